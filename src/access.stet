@@ -1,0 +1,60 @@
+// Who is calling, and what they may do.
+import error
+import settings
+import server/auth
+import server/config
+import server/http { SignedIn }
+import server/verbs
+
+// These aren't ranks: the manager can't do the agronomist's job, nor the other way around.
+pub const field_role = 1
+pub const manager_role = 2
+pub const agronomist_role = 3
+
+pub type People { managers: config.Tokens, agronomists: config.Tokens, field_staff: config.Tokens }
+
+pub fn People.from_settings() -> People {
+  managers = config.tokens_from_env("MANAGER_TOKENS")
+  agronomists = config.tokens_from_env("AGRONOMIST_TOKENS")
+  field_staff = if settings.has("FIELD_TOKENS") {
+    config.tokens_from_env("FIELD_TOKENS")
+  } else {
+    config.empty_tokens()
+  }
+
+  if managers.overlaps(agronomists) {
+    fail config.invalid("AGRONOMIST_TOKENS", "has a token that a manager has too")
+  }
+
+  if field_staff.overlaps(managers) or field_staff.overlaps(agronomists) {
+    fail config.invalid("FIELD_TOKENS", "has a token that another role has too")
+  }
+
+  People { managers, agronomists, field_staff }
+}
+
+pub fn sign_in(people: People, request: http.SignInRequest) -> auth.SignIn<Text> {
+  if auth.verify_token(request.bearer(), people.managers) is some(proof) {
+    return auth.by_proof(proof, manager_role)
+  }
+
+  if auth.verify_token(request.bearer(), people.agronomists) is some(proof) {
+    return auth.by_proof(proof, agronomist_role)
+  }
+
+  auth.by_proof(auth.verify_token(request.bearer(), people.field_staff), field_role)
+}
+
+// Anyone who works at the vineyard. They may all read everything.
+pub type Person = verbs.HasRole<Text, field_role>
+
+pub check Manager { pub readonly caller: SignedIn<Text> }
+
+pub Manager is verbs.Caller<Text> {
+  checks = ["manager"]
+
+  fn admit(take by: SignedIn<Text>, _given: (), edit _tx: verbs.NoDatabase) -> Manager {
+    if by.role != manager_role { fail error.forbidden("only the manager may do that") }
+    Manager { caller: by }
+  }
+}

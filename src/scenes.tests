@@ -1,0 +1,17 @@
+// Helpers for tests that run the real server on a simulated network, disk and clock. A scene
+// starts on 2027-03-01, just after 06:00 in Chile.
+import server/scenarios { TestClient, as_user }
+
+pub const tokens: List<Text> = [
+  "MANAGER_TOKENS=marta:token-of-marta-for-tests",
+  "AGRONOMIST_TOKENS=alonso:token-of-alonso-for-tests",
+  "FIELD_TOKENS=fabi:token-of-fabi-for-tests",
+]
+
+fn person(name: Str) -> TestClient {
+  as_user(name).with_header("authorization", "Bearer token-of-{name}-for-tests")
+}
+
+pub fn manager() -> TestClient { person("marta") }
+pub fn agronomist() -> TestClient { person("alonso") }
+pub fn field_worker() -> TestClient { person("fabi") }

@@ -1,0 +1,22 @@
+// The values that requests and stored rows are made of, and their ranges.
+import time
+
+const id_letters = ascii_set("abcdefghijklmnopqrstuvwxyz0123456789-_")
+
+// The vineyard chooses its own ids, such as "carmenere-3".
+pub type Id = Text
+  where 1 <= it.size <= 64 and it.bytes.all(letter => id_letters.has(letter)),
+    "must be 1 to 64 lower-case letters, digits, dashes or underscores"
+
+pub type Name = Text where 1 <= it.size <= 200
+
+// A date in the vineyard's own time zone.
+pub type Day = time.Date where 2000 <= it.year <= 2199, "must be in the years 2000 to 2199"
+
+pub type SquareMeters = Int where 1 <= it <= 100_000_000
+pub type Percent = Int where 0 <= it <= 100
+
+pub type Thousandths = Decimal(3)
+
+// How much the vines use for each millimeter of the station's evaporation.
+pub type CropFactor = Thousandths where 0 <= it <= 2
