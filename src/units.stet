@@ -20,3 +20,11 @@ pub type Thousandths = Decimal(3)
 
 // How much the vines use for each millimeter of the station's evaporation.
 pub type CropFactor = Thousandths where 0 <= it <= 2
+
+// No station has ever measured this much rain in a day.
+pub type Millimeters = Thousandths where 0 <= it <= 2_000
+
+pub type Liters = Int where 0 <= it
+
+// The liters that a block's soil can hold for its vines, from wilting point to field capacity.
+pub type Capacity = Int where 1 <= it <= 1_000_000_000_000

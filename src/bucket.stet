@@ -1,0 +1,114 @@
+// A block's soil as a bucket. Each day rain and irrigation go in, then the vines drink, and then
+// whatever the soil can't hold drains away.
+import json { Json }
+import ./units { Capacity, CropFactor, Liters, Millimeters, SquareMeters }
+
+// The account of one day, or of several in a row.
+pub type Balance {
+  pub readonly opening_liters: Liters,
+  pub readonly rain_liters: Liters,
+  pub readonly irrigation_liters: Liters,
+  pub readonly use_liters: Liters,
+  pub readonly drainage_liters: Liters,
+  pub readonly closing_liters: Liters,
+}
+  claim @opening_liters + @rain_liters + @irrigation_liters - @use_liters - @drainage_liters
+    == @closing_liters
+
+pub Balance is Json
+
+// What one day brings to a block. `demand` is what the vines would use if they had it.
+pub data Conditions { capacity: Capacity, rain: Liters, irrigation: Liters, demand: Liters }
+
+// A millimeter on a square meter is a liter.
+pub fn rain_liters(rain: Millimeters, area: SquareMeters) -> Liters {
+  claim (result * 1_000 - rain.units * area).abs() <= 500
+
+  (rain.units * area + 500) / 1_000
+}
+
+pub fn demand_liters(evaporation: Millimeters, factor: CropFactor, area: SquareMeters) -> Liters {
+  claim (result * 1_000_000 - evaporation.units * factor.units * area).abs() <= 500_000
+
+  (evaporation.units * factor.units * area + 500_000) / 1_000_000
+}
+
+// Whether `balance` is what the bucket does on such a day. With Balance's own claim, this leaves
+// only one answer for each opening.
+spec fn is_account_of(balance: Balance, day: Conditions) -> Bool {
+  balance.rain_liters == day.rain
+    and balance.irrigation_liters == day.irrigation
+    and balance.closing_liters <= day.capacity
+    and balance.use_liters <= day.demand
+    and (balance.use_liters == day.demand or balance.closing_liters == 0)
+    and (balance.drainage_liters == 0 or balance.closing_liters == day.capacity)
+}
+
+fn pass_day(opening: Liters, day: Conditions) -> Balance {
+  claim result.opening_liters == opening and is_account_of(result, day)
+
+  available = opening + day.rain + day.irrigation
+  used = min(day.demand, available)
+  closing = min(available - used, day.capacity)
+  Balance {
+    opening_liters: opening,
+    rain_liters: day.rain,
+    irrigation_liters: day.irrigation,
+    use_liters: used,
+    drainage_liters: available - used - closing,
+    closing_liters: closing,
+  }
+}
+
+// Returns the account of each day.
+pub fn pass_days(opening: Liters, days: [Conditions]) -> List<Balance> {
+  claim result.size == days.size
+  claim every i in 0..days.size { is_account_of(result[i], days[i]) }
+
+  // No water appears or vanishes overnight.
+  claim if result.size > 0 { result[0].opening_liters == opening }
+  claim every i in 1..result.size { result[i].opening_liters == result[i - 1].closing_liters }
+
+  var balances = List<Balance>(), level = opening
+  for day in days {
+    invariant if balances.is_empty() {
+      level == opening
+    } else {
+      balances[0].opening_liters == opening
+    }
+
+    balance = pass_day(level, day)
+    level = balance.closing_liters
+    balances.push(balance)
+  }
+
+  balances
+}
+
+// Returns the account of a run of days as a whole.
+pub fn total(days: [Balance]) -> Balance {
+  require days.size > 0
+  require every i in 1..days.size { days[i].opening_liters == days[i - 1].closing_liters }
+  claim result.opening_liters == days[0].opening_liters
+  claim result.closing_liters == days[days.size - 1].closing_liters
+  claim result.rain_liters == days.sum(day => day.rain_liters)
+  claim result.irrigation_liters == days.sum(day => day.irrigation_liters)
+  claim result.use_liters == days.sum(day => day.use_liters)
+  claim result.drainage_liters == days.sum(day => day.drainage_liters)
+
+  var sum = days[0]
+  for i in 1..days.size {
+    invariant sum.closing_liters == days[i - 1].closing_liters
+
+    sum = Balance {
+      opening_liters: sum.opening_liters,
+      rain_liters: sum.rain_liters + days[i].rain_liters,
+      irrigation_liters: sum.irrigation_liters + days[i].irrigation_liters,
+      use_liters: sum.use_liters + days[i].use_liters,
+      drainage_liters: sum.drainage_liters + days[i].drainage_liters,
+      closing_liters: days[i].closing_liters,
+    }
+  }
+
+  sum
+}
