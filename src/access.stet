@@ -48,6 +48,17 @@ pub fn sign_in(people: People, request: http.SignInRequest) -> auth.SignIn<Text>
 // Anyone who works at the vineyard. They may all read everything.
 pub type Person = verbs.HasRole<Text, field_role>
 
+pub check Agronomist { pub readonly caller: SignedIn<Text> }
+
+pub Agronomist is verbs.Caller<Text> {
+  checks = ["agronomist"]
+
+  fn admit(take by: SignedIn<Text>, _given: (), edit _tx: verbs.NoDatabase) -> Agronomist {
+    if by.role != agronomist_role { fail error.forbidden("only the agronomist may do that") }
+    Agronomist { caller: by }
+  }
+}
+
 pub check Manager { pub readonly caller: SignedIn<Text> }
 
 pub Manager is verbs.Caller<Text> {

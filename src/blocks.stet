@@ -1,15 +1,21 @@
 // The routes that describe each block of vines.
+import error
 import format
 import json { Json }
 import server/http { Request, Response }
 import server/verbs { Verbs }
-import ./access { Manager, Person }
-import ./state { Block, database }
-import ./units { CropFactor, Day, Id, Name, Percent, SquareMeters }
+import ./access { Agronomist, Manager, Person }
+import ./state { Block, Soil, Stage, database }
+import ./units { Capacity, CropFactor, Day, Id, Name, Percent, SquareMeters, Target }
 
 pub fn add_routes(edit router: http.Router<Text>) {
   router.write("PUT /blocks/:id", put_block)
   router.read("GET /blocks", list_blocks)
+  router.read("GET /blocks/:id", show_block)
+  router.write("PUT /blocks/:id/soils/:from", put_soil)
+  router.write("DELETE /blocks/:id/soils/:from", remove_soil)
+  router.write("PUT /blocks/:id/stages/:from", put_stage)
+  router.write("DELETE /blocks/:id/stages/:from", remove_stage)
 }
 
 data BlockForm is Json {
@@ -28,11 +34,15 @@ fn view_of(id: Id, block: Block) -> BlockView {
   BlockView { id, block: format.Flat(form) }
 }
 
+pub fn put_status(was_there: Bool) -> u16 {
+  if was_there { 200 } else { 201 }
+}
+
 fn put_block(manager: Manager, request: Request, id: Id, form: BlockForm) -> Response {
   BlockForm { name, area_m2, crop_factor, first_day, opening_percent } = form
   block = Block { name, area_m2, crop_factor, first_day, opening_percent }
   database.write(request, manager.caller, (state, _) => {
-    status: u16 = if state.blocks.has(id) { 200 } else { 201 }
+    status = put_status(state.blocks.has(id))
     state.blocks.put(id, block)
     http.json_of(status, view_of(id, block))
   })
@@ -43,5 +53,67 @@ data BlockList is Json { blocks: List<BlockView> }
 fn list_blocks(_: Person, request: Request) -> BlockList {
   database.read(request, state => {
     BlockList { blocks: state.blocks.all().map(row => view_of(row.key(), row.value())) }
+  })
+}
+
+data SoilView is Json { from: Day, capacity_liters: Capacity }
+data StageView is Json { from: Day, name: Name, crop_factor: CropFactor?, target: Target? }
+
+fn stage_view(from: Day, stage: Stage) -> StageView {
+  StageView { from, name: stage.name, crop_factor: stage.crop_factor, target: stage.target }
+}
+
+data BlockDetails is Json {
+  block: format.Flat<BlockView>,
+  soils: List<SoilView>,
+  stages: List<StageView>,
+}
+
+fn show_block(_: Person, request: Request, id: Id) -> BlockDetails {
+  database.read(request, state => BlockDetails {
+    block: format.Flat(view_of(id, error.found(state.blocks.get(id)))),
+    soils: state.soils.all().under(id).map(row => {
+      SoilView { from: row.key().1, capacity_liters: row.value().capacity }
+    }),
+    stages: state.stages.all().under(id).map(row => stage_view(row.key().1, row.value())),
+  })
+}
+
+data SoilForm is Json { capacity_liters: Capacity }
+
+fn put_soil(by: Agronomist, request: Request, id: Id, from: Day, form: SoilForm) -> Response {
+  database.write(request, by.caller, (state, _) => {
+    _ = error.found(state.blocks.get(id))
+    status = put_status(state.soils.has((id, from)))
+    state.soils.put((id, from), Soil { capacity: form.capacity_liters })
+    http.json_of(status, SoilView { from, capacity_liters: form.capacity_liters })
+  })
+}
+
+fn remove_soil(by: Agronomist, request: Request, id: Id, from: Day) -> Response {
+  database.write(request, by.caller, (state, _) => {
+    _ = error.found(state.soils.get((id, from)))
+    state.soils.remove((id, from))
+    http.empty(204)
+  })
+}
+
+data StageForm is Json { name: Name, crop_factor: CropFactor?, target: Target? }
+
+fn put_stage(manager: Manager, request: Request, id: Id, from: Day, form: StageForm) -> Response {
+  stage = Stage { name: form.name, crop_factor: form.crop_factor, target: form.target }
+  database.write(request, manager.caller, (state, _) => {
+    _ = error.found(state.blocks.get(id))
+    status = put_status(state.stages.has((id, from)))
+    state.stages.put((id, from), stage)
+    http.json_of(status, stage_view(from, stage))
+  })
+}
+
+fn remove_stage(manager: Manager, request: Request, id: Id, from: Day) -> Response {
+  database.write(request, manager.caller, (state, _) => {
+    _ = error.found(state.stages.get((id, from)))
+    state.stages.remove((id, from))
+    http.empty(204)
   })
 }

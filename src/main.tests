@@ -22,3 +22,28 @@ test "only the manager adds a block, and it survives a crash" {
     expect anonymous().get("/blocks").status() == 401
   })
 }
+
+test "the agronomist sets soil sizes, and the manager sets stages" {
+  with_server(() => {
+    (soil, size) = ("/blocks/north/soils/2027-02-01", `{"capacity_liters":1000000}`)
+    stage = "/blocks/north/stages/2027-02-10"
+    thirsty = `{"name":"veraison","target":{"low_percent":30,"high_percent":50}}`
+    expect agronomist().put(soil, size).status() == 404
+    expect manager().put(stage, thirsty).status() == 404
+    expect manager().put("/blocks/north", block_form).status() == 201
+
+    expect manager().put(soil, size).status() == 403
+    expect agronomist().put(soil, `{"capacity_liters":0}`).status() == 400
+    expect agronomist().put(soil, size).status() == 201
+    expect agronomist().put(stage, thirsty).status() == 403
+    expect manager().put(stage, thirsty.replace("30", "51")).status() == 400
+    expect manager().put(stage, thirsty).status() == 201
+
+    north = field_worker().get("/blocks/north")
+    expect north.json_at("soils") == `[{"from":"2027-02-01","capacity_liters":1000000}]`
+    expect north.int_at("stages.0.target.high_percent") == 50
+
+    expect agronomist().delete(soil).status() == 204 and agronomist().delete(soil).status() == 404
+    expect manager().delete(stage).status() == 204 and manager().delete(stage).status() == 404
+  })
+}

@@ -1,4 +1,5 @@
 // The values that requests and stored rows are made of, and their ranges.
+import json { Json }
 import time
 
 const id_letters = ascii_set("abcdefghijklmnopqrstuvwxyz0123456789-_")
@@ -28,3 +29,7 @@ pub type Liters = Int where 0 <= it
 
 // The liters that a block's soil can hold for its vines, from wilting point to field capacity.
 pub type Capacity = Int where 1 <= it <= 1_000_000_000_000
+
+// How full the soil should be at the end of a day, as a share of its capacity.
+pub data Target is Json { low_percent: Percent, high_percent: Percent }
+  where low_percent <= high_percent, "low_percent can't be above high_percent"

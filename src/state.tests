@@ -1,0 +1,38 @@
+// These break each rule in `State.rules` on purpose. The routes never do, so nothing else would
+// notice if a rule were weakened.
+import time
+import ./access { field_role }
+
+const first_day: Day = time.Date { year: 2027, month: 2, day: 1 }
+
+const block = Block { name: "North", area_m2: 100, crop_factor: 1, first_day, opening_percent: 100 }
+
+fn vineyard() -> State {
+  var state = State {}
+  state.blocks.put("north", block)
+  state
+}
+
+fn is_allowed(user_id: Str, role: Int, make_edit: fn(edit State)) -> Bool {
+  before = vineyard()
+  var after = copy before, tx = saved_state.fake_tx(user_id, Moment.epoch(), role)
+  make_edit(edit after)
+  saved_state.run_rules(before, after, edit tx)
+  tx.broken_rule is none
+}
+
+test "only the manager lays out the vineyard" {
+  role = each(field_role, manager_role, agronomist_role)
+  stage = Stage { name: "veraison", crop_factor: none, target: none }
+  expect is_allowed("ann", role, state => state.blocks.put("south", block))
+    == (role == manager_role)
+  expect is_allowed("ann", role, state => state.stages.put(("north", first_day), stage))
+    == (role == manager_role)
+}
+
+test "only the agronomist sets soil sizes" {
+  role = each(field_role, manager_role, agronomist_role)
+  expect is_allowed("ann", role, state => state.soils.put(("north", first_day), Soil {
+    capacity: 9,
+  })) == (role == agronomist_role)
+}
