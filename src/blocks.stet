@@ -21,6 +21,7 @@ pub fn add_routes(edit router: http.Router<Text>) {
 data BlockForm is Json {
   name: Name,
   area_m2: SquareMeters,
+  station: Id,
   crop_factor: CropFactor,
   first_day: Day,
   opening_percent: Percent = 100,
@@ -29,8 +30,8 @@ data BlockForm is Json {
 data BlockView is Json { id: Id, block: format.Flat<BlockForm> }
 
 fn view_of(id: Id, block: Block) -> BlockView {
-  Block { name, area_m2, crop_factor, first_day, opening_percent } = block
-  form = BlockForm { name, area_m2, crop_factor, first_day, opening_percent }
+  Block { name, area_m2, station, crop_factor, first_day, opening_percent } = block
+  form = BlockForm { name, area_m2, station, crop_factor, first_day, opening_percent }
   BlockView { id, block: format.Flat(form) }
 }
 
@@ -39,9 +40,10 @@ pub fn put_status(was_there: Bool) -> u16 {
 }
 
 fn put_block(manager: Manager, request: Request, id: Id, form: BlockForm) -> Response {
-  BlockForm { name, area_m2, crop_factor, first_day, opening_percent } = form
-  block = Block { name, area_m2, crop_factor, first_day, opening_percent }
+  BlockForm { name, area_m2, station, crop_factor, first_day, opening_percent } = form
+  block = Block { name, area_m2, station, crop_factor, first_day, opening_percent }
   database.write(request, manager.caller, (state, _) => {
+    error.check(state.devices.get(station) is some(:station), "there is no such station")
     status = put_status(state.blocks.has(id))
     state.blocks.put(id, block)
     http.json_of(status, view_of(id, block))

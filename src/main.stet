@@ -7,10 +7,12 @@ import server/http
 import server/saved_state
 import ./access
 import ./blocks
+import ./devices
 import ./state { database }
 
 fn add_routes(edit router: http.Router<Text>) {
   blocks.add_routes(edit router)
+  devices.add_routes(edit router)
   router.health("/healthz", () => true)
 }
 

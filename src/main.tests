@@ -1,15 +1,17 @@
 import server/scenarios { anonymous, kill, start }
-import ./scenes { agronomist, field_worker, manager }
+import ./scenes { add_device, agronomist, field_worker, manager }
 
 with scenarios
 
 fn with_server(scene: fn()) { scenarios.run(main, settings: scenes.tokens, scene) }
 
 const block_form: Str =
-  `{"name":"Carmenere","area_m2":10000,"crop_factor":0.5,"first_day":"2027-02-01"}`
+  `{"name":"Carmenere","area_m2":10000,"station":"hill","crop_factor":0.5,"first_day":"2027-02-01"}`
 
 test "only the manager adds a block, and it survives a crash" {
   with_server(() => {
+    expect manager().put("/blocks/north", block_form).status() == 400
+    add_device("hill", `{"kind":"station"}`)
     expect anonymous().put("/blocks/north", block_form).status() == 401
     expect field_worker().put("/blocks/north", block_form).status() == 403
     expect agronomist().put("/blocks/north", block_form).status() == 403
@@ -25,6 +27,7 @@ test "only the manager adds a block, and it survives a crash" {
 
 test "the agronomist sets soil sizes, and the manager sets stages" {
   with_server(() => {
+    add_device("hill", `{"kind":"station"}`)
     (soil, size) = ("/blocks/north/soils/2027-02-01", `{"capacity_liters":1000000}`)
     stage = "/blocks/north/stages/2027-02-10"
     thirsty = `{"name":"veraison","target":{"low_percent":30,"high_percent":50}}`
@@ -45,5 +48,28 @@ test "the agronomist sets soil sizes, and the manager sets stages" {
 
     expect agronomist().delete(soil).status() == 204 and agronomist().delete(soil).status() == 404
     expect manager().delete(stage).status() == 204 and manager().delete(stage).status() == 404
+  })
+}
+
+test "a valve needs a block and a meter, and a device keeps its kind" {
+  with_server(() => {
+    valve = `{"kind":"valve","block":"north","meter":"pump","liters_per_hour":6000}`
+    add_device("hill", `{"kind":"station"}`)
+    add_device("pump", `{"kind":"meter"}`)
+    expect manager().put("/devices/v1", valve).contains("no such block")
+    expect manager()
+      .put("/devices/p1", `{"kind":"probe","block":"north"}`)
+      .contains("no such block")
+    expect manager().put("/blocks/north", block_form).status() == 201
+    expect manager().put("/devices/v1", valve.replace("pump", "hill")).contains("no such meter")
+    expect agronomist().put("/devices/v1", valve).status() == 403
+    expect manager().put("/devices/hill", valve).status() == 409
+
+    for i in 0..100 { add_device("v{i}", valve) }
+    expect manager().put("/devices/v100", valve).text_at("error") == "over_quota"
+    expect manager().put("/devices/v0", valve.replace("6000", "5000")).status() == 200
+    listed = field_worker().get("/devices")
+    expect listed.int_at("devices.size") == 102
+    expect listed.int_at("devices.2.device.liters_per_hour") == 5000
   })
 }

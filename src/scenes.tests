@@ -15,3 +15,7 @@ fn person(name: Str) -> TestClient {
 pub fn manager() -> TestClient { person("marta") }
 pub fn agronomist() -> TestClient { person("alonso") }
 pub fn field_worker() -> TestClient { person("fabi") }
+
+pub fn add_device(id: Str, device: Str) {
+  expect manager().put("/devices/{id}", device).status() == 201
+}

@@ -1,12 +1,14 @@
 // The stored data, and the rules that every change to it has to pass.
+import json { Json }
 import server/saved_state { Tx }
 import server/store
 import ./access { agronomist_role, manager_role }
-import ./units { Capacity, CropFactor, Day, Id, Name, Percent, SquareMeters, Target }
+import ./units { Capacity, CropFactor, Day, Id, LitersPerHour, Name, Percent, SquareMeters, Target }
 
 pub data Block {
   name: Name,
   area_m2: SquareMeters,
+  station: Id,
   crop_factor: CropFactor,
   first_day: Day,
   opening_percent: Percent,  // How full the soil is as the first day begins.
@@ -17,7 +19,36 @@ pub data Soil { capacity: Capacity }
 // A stage with no crop factor uses its block's.
 pub data Stage { name: Name, crop_factor: CropFactor?, target: Target? }
 
+// A valve lets water from a meter into a block, at about its rated flow.
+pub data Valve { block: Id, meter: Id, liters_per_hour: LitersPerHour }
+pub Valve is Json
+
+pub data Probe { block: Id }
+pub Probe is Json
+
+pub type Device = station | meter | valve(Valve) | probe(Probe)
+pub Device is Json { tag = :member("kind") }
+
+pub fn Device.kind(self) -> Str {
+  match self {
+    :station => "station"
+    :meter => "meter"
+    :valve(_) => "valve"
+    :probe(_) => "probe"
+  }
+}
+
+pub data DeviceIndexes { valve_of_meter: store.Index<Id> }
+
+pub DeviceIndexes is store.Indexes<Id, Device> {
+  fn add_keys(edit self, _id: Id, device: Device) {
+    if device is :valve(valve) { @valve_of_meter.add(valve.meter) }
+  }
+}
+
 pub type State {
+  pub devices: store.Table<Id, Device, store.InMemory, DeviceIndexes> =
+    store.Table.new(max_rows: 20_000),
   pub blocks: store.Table<Id, Block> = store.Table.new(max_rows: 2_000),
 
   // These are keyed by a block and the day on which they begin. Each lasts until the next begins.
@@ -32,15 +63,23 @@ pub const database = saved_state.Database<State>.new()
 pub State is saved_state.Stored {
   fn rules(before: State, after: State, edit tx: Tx) {
     // A new table won't compile until it's listed here.
-    State { blocks, soils, stages } = after
+    State { devices, blocks, soils, stages } = after
 
     is_manager = tx.role == manager_role
     layout_by_manager = blocks.all_changes(before.blocks, (_, _, _) => is_manager)
       and stages.all_changes(before.stages, (_, _, _) => is_manager)
+      and devices.all_changes(before.devices, (_, _, _) => is_manager)
     tx.guard_rule("only the manager lays out the vineyard", layout_by_manager)
 
     is_agronomist = tx.role == agronomist_role
     soils_by_agronomist = soils.all_changes(before.soils, (_, _, _) => is_agronomist)
     tx.guard_rule("only the agronomist sets soil sizes", soils_by_agronomist)
+
+    // Blocks and events refer to devices, and count on this.
+    kinds_are_fixed = devices.all_changes(before.devices, (_, old_device, new_device) => {
+      old_device is none or old_device?.kind() == new_device?.kind()
+    })
+
+    tx.guard_rule("a device stays, and keeps its kind", kinds_are_fixed)
   }
 }

@@ -5,10 +5,18 @@ import ./access { field_role }
 
 const first_day: Day = time.Date { year: 2027, month: 2, day: 1 }
 
-const block = Block { name: "North", area_m2: 100, crop_factor: 1, first_day, opening_percent: 100 }
+const block = Block {
+  name: "North",
+  area_m2: 100,
+  station: "hill",
+  crop_factor: 1,
+  first_day,
+  opening_percent: 100,
+}
 
 fn vineyard() -> State {
   var state = State {}
+  state.devices.put("hill", :station)
   state.blocks.put("north", block)
   state
 }
@@ -23,6 +31,8 @@ fn is_allowed(user_id: Str, role: Int, make_edit: fn(edit State)) -> Bool {
 
 test "only the manager lays out the vineyard" {
   role = each(field_role, manager_role, agronomist_role)
+  expect is_allowed("ann", role, state => state.devices.put("pump", :meter))
+    == (role == manager_role)
   stage = Stage { name: "veraison", crop_factor: none, target: none }
   expect is_allowed("ann", role, state => state.blocks.put("south", block))
     == (role == manager_role)
@@ -35,4 +45,9 @@ test "only the agronomist sets soil sizes" {
   expect is_allowed("ann", role, state => state.soils.put(("north", first_day), Soil {
     capacity: 9,
   })) == (role == agronomist_role)
+}
+
+test "a device stays, and keeps its kind" {
+  expect not is_allowed("ann", manager_role, state => state.devices.put("hill", :meter))
+  expect not is_allowed("ann", manager_role, state => state.devices.remove("hill"))
 }

@@ -33,3 +33,5 @@ pub type Capacity = Int where 1 <= it <= 1_000_000_000_000
 // How full the soil should be at the end of a day, as a share of its capacity.
 pub data Target is Json { low_percent: Percent, high_percent: Percent }
   where low_percent <= high_percent, "low_percent can't be above high_percent"
+
+pub type LitersPerHour = Int where 1 <= it <= 1_000_000

@@ -1,0 +1,55 @@
+// The routes that register stations, meters, valves and probes.
+import error
+import json { Json }
+import server/http { Request, Response }
+import server/verbs { Verbs }
+import ./access { Manager, Person }
+import ./blocks { put_status }
+import ./state { Device, State, database }
+import ./units { Id }
+
+const max_valves_per_meter = 100
+
+pub fn add_routes(edit router: http.Router<Text>) {
+  // allow(mass-assignment): the manager chooses every field of a device.
+  router.write("PUT /devices/:id", put_device)
+  router.read("GET /devices", list_devices)
+}
+
+data DeviceView is Json { id: Id, device: Device }
+
+// Adds a device, or corrects what was said of one.
+pub fn register(edit state: State, id: Id, device: Device) {
+  if state.devices.get(id) is some(earlier) and earlier.kind() != device.kind() {
+    fail error.conflict("another kind of device has that id", code: "id_taken")
+  }
+
+  state.devices.put(id, device)
+  match device {
+    :station | :meter => {}
+    :probe(probe) => error.check(state.blocks.has(probe.block), "there is no such block")
+    :valve(valve) => {
+      error.check(state.blocks.has(valve.block), "there is no such block")
+      error.check(state.devices.get(valve.meter) is some(:meter), "there is no such meter")
+      if state.devices.count_by(it => it.valve_of_meter, valve.meter) > max_valves_per_meter {
+        fail error.conflict("a meter may have {max_valves_per_meter} valves", code: "over_quota")
+      }
+    }
+  }
+}
+
+fn put_device(manager: Manager, request: Request, id: Id, device: Device) -> Response {
+  database.write(request, manager.caller, (state, _) => {
+    status = put_status(state.devices.has(id))
+    register(edit state, id, device)
+    http.json_of(status, DeviceView { id, device })
+  })
+}
+
+data DeviceList is Json { devices: List<DeviceView> }
+
+fn list_devices(_: Person, request: Request) -> DeviceList {
+  database.read(request, state => DeviceList {
+    devices: state.devices.all().map(row => DeviceView { id: row.key(), device: row.value() }),
+  })
+}
