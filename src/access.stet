@@ -1,12 +1,15 @@
 // Who is calling, and what they may do.
+import codec
 import error
 import settings
 import server/auth
 import server/config
 import server/http { SignedIn }
 import server/verbs
+import ./state { database }
 
 // These aren't ranks: the manager can't do the agronomist's job, nor the other way around.
+pub const device_role = 0
 pub const field_role = 1
 pub const manager_role = 2
 pub const agronomist_role = 3
@@ -42,8 +45,18 @@ pub fn sign_in(people: People, request: http.SignInRequest) -> auth.SignIn<Text>
     return auth.by_proof(proof, agronomist_role)
   }
 
-  auth.by_proof(auth.verify_token(request.bearer(), people.field_staff), field_role)
+  if auth.verify_token(request.bearer(), people.field_staff) is some(proof) {
+    return auth.by_proof(proof, field_role)
+  }
+
+  auth.by_hash(request.bearer(), hash => {
+    (device, _) = database.state().keys.find(it => it.hash, codec.hex(hash)) else return :unknown
+    :found(device_user(device), device_role)
+  })
 }
+
+// The name that a device signs in as.
+pub fn device_user(device: Str) -> Text { "device:{device}" }
 
 // Anyone who works at the vineyard. They may all read everything.
 pub type Person = verbs.HasRole<Text, field_role>

@@ -1,11 +1,13 @@
 // The routes that register stations, meters, valves and probes.
+import codec
 import error
 import json { Json }
+import server/auth
 import server/http { Request, Response }
 import server/verbs { Verbs }
 import ./access { Manager, Person }
 import ./blocks { put_status }
-import ./state { Device, State, database }
+import ./state { Device, DeviceKey, State, database }
 import ./units { Id }
 
 const max_valves_per_meter = 100
@@ -14,6 +16,8 @@ pub fn add_routes(edit router: http.Router<Text>) {
   // allow(mass-assignment): the manager chooses every field of a device.
   router.write("PUT /devices/:id", put_device)
   router.read("GET /devices", list_devices)
+  router.write("POST /devices/:id/key", issue_key)
+  router.write("DELETE /devices/:id/key", revoke_key)
 }
 
 data DeviceView is Json { id: Id, device: Device }
@@ -51,5 +55,23 @@ data DeviceList is Json { devices: List<DeviceView> }
 fn list_devices(_: Person, request: Request) -> DeviceList {
   database.read(request, state => DeviceList {
     devices: state.devices.all().map(row => DeviceView { id: row.key(), device: row.value() }),
+  })
+}
+
+// A device has one key at a time, so this ends the last one. Only the new key's hash is stored.
+fn issue_key(manager: Manager, request: Request, id: Id) -> Response {
+  token = auth.new_token()
+  database.write(request, manager.caller, (state, _) => {
+    _ = error.found(state.devices.get(id))
+    state.keys.put(id, DeviceKey { hash: codec.hex(token.hash) })
+    http.json(201, json.object().put("id", id).finish()).with_token("key", token)
+  })
+}
+
+fn revoke_key(manager: Manager, request: Request, id: Id) -> Response {
+  database.write(request, manager.caller, (state, _) => {
+    _ = error.found(state.keys.get(id))
+    state.keys.remove(id)
+    http.empty(204)
   })
 }

@@ -1,5 +1,5 @@
 import server/scenarios { anonymous, kill, start }
-import ./scenes { add_device, agronomist, field_worker, manager }
+import ./scenes { add_device, agronomist, field_worker, manager, with_new_key }
 
 with scenarios
 
@@ -71,5 +71,21 @@ test "a valve needs a block and a meter, and a device keeps its kind" {
     listed = field_worker().get("/devices")
     expect listed.int_at("devices.size") == 102
     expect listed.int_at("devices.2.device.liters_per_hour") == 5000
+  })
+}
+
+test "a device's key reads nothing, and ends when it's replaced or revoked" {
+  with_server(() => {
+    add_device("hill", `{"kind":"station"}`)
+    expect manager().post("/devices/nowhere/key", "").status() == 404
+    expect agronomist().post("/devices/hill/key", "").status() == 403
+    first = with_new_key("hill")
+    expect first.get("/devices").status() == 403
+    expect first.post("/devices/hill/key", "").status() == 403
+
+    second = with_new_key("hill")
+    expect first.get("/devices").status() == 401 and second.get("/devices").status() == 403
+    expect manager().delete("/devices/hill/key").status() == 204
+    expect second.get("/devices").status() == 401
   })
 }

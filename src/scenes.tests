@@ -19,3 +19,9 @@ pub fn field_worker() -> TestClient { person("fabi") }
 pub fn add_device(id: Str, device: Str) {
   expect manager().put("/devices/{id}", device).status() == 201
 }
+
+// Issues a key to a device, and returns a client that sends it.
+pub fn with_new_key(id: Str) -> TestClient {
+  key = manager().post("/devices/{id}/key", "").text_at("key")
+  as_user(id).with_header("authorization", "Bearer {key}")
+}

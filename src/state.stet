@@ -1,4 +1,5 @@
 // The stored data, and the rules that every change to it has to pass.
+import error
 import json { Json }
 import server/saved_state { Tx }
 import server/store
@@ -46,9 +47,17 @@ pub DeviceIndexes is store.Indexes<Id, Device> {
   }
 }
 
+pub data DeviceKey { hash: Text }
+pub data KeyIndexes { hash: store.Index<Text> }
+
+pub KeyIndexes is store.Indexes<Id, DeviceKey> {
+  fn add_keys(edit self, _device: Id, key: DeviceKey) { @hash.add_unique(key.hash) }
+}
+
 pub type State {
   pub devices: store.Table<Id, Device, store.InMemory, DeviceIndexes> =
     store.Table.new(max_rows: 20_000),
+  pub keys: store.Table<Id, DeviceKey, store.InMemory, KeyIndexes> = store.Table(),
   pub blocks: store.Table<Id, Block> = store.Table.new(max_rows: 2_000),
 
   // These are keyed by a block and the day on which they begin. Each lasts until the next begins.
@@ -61,14 +70,21 @@ pub State is store.Tables
 pub const database = saved_state.Database<State>.new()
 
 pub State is saved_state.Stored {
+  // A key may be revoked while a request that used it is under way.
+  fn check_caller(self, user: saved_state.AppUser, _now: Moment) {
+    hash = user.key_hash else return
+    if @keys.find(it => it.hash, hash) is none { fail error.new(401, code: "key_revoked") }
+  }
+
   fn rules(before: State, after: State, edit tx: Tx) {
     // A new table won't compile until it's listed here.
-    State { devices, blocks, soils, stages } = after
+    State { devices, keys, blocks, soils, stages } = after
 
     is_manager = tx.role == manager_role
     layout_by_manager = blocks.all_changes(before.blocks, (_, _, _) => is_manager)
       and stages.all_changes(before.stages, (_, _, _) => is_manager)
       and devices.all_changes(before.devices, (_, _, _) => is_manager)
+      and keys.all_changes(before.keys, (_, _, _) => is_manager)
     tx.guard_rule("only the manager lays out the vineyard", layout_by_manager)
 
     is_agronomist = tx.role == agronomist_role
