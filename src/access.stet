@@ -82,3 +82,25 @@ pub Manager is verbs.Caller<Text> {
     Manager { caller: by }
   }
 }
+
+// The manager can report for any device, as when a valve was closed by hand or a station is down.
+pub fn speaks_for(user: Str, role: Int, device: Str) -> Bool {
+  role == manager_role or (role == device_role and user == device_user(device))
+}
+
+// Someone who may report the events of the device in the path.
+pub check Reporter { pub readonly caller: SignedIn<Text> }
+
+pub data AtDevice { id: Text }
+
+pub Reporter is verbs.Caller<Text> {
+  checks = ["device or manager"]
+
+  fn admit(take by: SignedIn<Text>, given: AtDevice, edit _tx: verbs.NoDatabase) -> Reporter {
+    if not speaks_for(by.id, by.role, given.id) {
+      fail error.forbidden("only that device or the manager may do that")
+    }
+
+    Reporter { caller: by }
+  }
+}

@@ -1,12 +1,13 @@
-// The routes that register stations, meters, valves and probes.
+// The routes that register stations, meters, valves and probes, and take their events.
 import codec
 import error
 import json { Json }
 import server/auth
 import server/http { Request, Response }
 import server/verbs { Verbs }
-import ./access { Manager, Person }
+import ./access { Manager, Person, Reporter }
 import ./blocks { put_status }
+import ./events { Event }
 import ./state { Device, DeviceKey, State, database }
 import ./units { Id }
 
@@ -18,6 +19,11 @@ pub fn add_routes(edit router: http.Router<Text>) {
   router.read("GET /devices", list_devices)
   router.write("POST /devices/:id/key", issue_key)
   router.write("DELETE /devices/:id/key", revoke_key)
+
+  // A device may never retry, so its event is saved even if it hangs up.
+  router.with(http.Options { slow: :finish }, group => {
+    group.write("POST /devices/:id/events", post_event)
+  })
 }
 
 data DeviceView is Json { id: Id, device: Device }
@@ -73,5 +79,14 @@ fn revoke_key(manager: Manager, request: Request, id: Id) -> Response {
     _ = error.found(state.keys.get(id))
     state.keys.remove(id)
     http.empty(204)
+  })
+}
+
+data Receipt is Json { outcome: events.Outcome }
+
+fn post_event(reporter: Reporter, request: Request, id: Id, event: Event) -> Response {
+  database.write(request, reporter.caller, (state, tx) => {
+    outcome = events.record(edit state, id, event, tx.now)
+    http.json_of(put_status(outcome is :repeated), Receipt { outcome })
   })
 }

@@ -89,3 +89,31 @@ test "a device's key reads nothing, and ends when it's replaced or revoked" {
     expect second.get("/devices").status() == 401
   })
 }
+
+test "a station's events are taken once, from it or from the manager" {
+  with_server(() => {
+    for id in ["hill", "river"] { add_device(id, `{"kind":"station"}`) }
+    (hill, path) = (with_new_key("hill"), "/devices/hill/events")
+    rain = `{"type":"rain","at":"2027-02-02T10:00:00-03:00","mm":2.5}`
+    for stranger in [with_new_key("river"), agronomist(), field_worker()] {
+      expect stranger.post(path, rain).status() == 403
+    }
+
+    expect hill.post(path, rain).status() == 201
+    expect hill.post(path, rain.replace("10:00:00-03:00", "13:00:00Z")).status() == 200
+    expect hill.post(path, rain.replace("2.5", "2.6")).text_at("error") == "contradiction"
+    expect hill.post(path, rain.replace("2.5", "-1")).status() == 400
+    expect hill.post(path, rain.replace("2027", "1970")).status() == 400
+    expect hill.post(path, rain.replace("2027", "9999")).text_at("error") == "in_future"
+
+    evaporation = `{"type":"evaporation","day":"2027-02-02","mm":6}`
+    expect manager().post(path, evaporation).status() == 201
+    expect hill.post(path, evaporation).status() == 200
+    expect hill.post(path, evaporation.replace(":6", ":7")).status() == 409
+    expect hill.post(path, evaporation.replace("02-02", "03-02")).text_at("error") == "in_future"
+    expect manager().post("/devices/nowhere/events", rain).status() == 404
+
+    add_device("pump", `{"kind":"meter"}`)
+    expect manager().post("/devices/pump/events", rain).status() == 400
+  })
+}

@@ -3,8 +3,10 @@ import error
 import json { Json }
 import server/saved_state { Tx }
 import server/store
-import ./access { agronomist_role, manager_role }
-import ./units { Capacity, CropFactor, Day, Id, LitersPerHour, Name, Percent, SquareMeters, Target }
+import ./access { agronomist_role, manager_role, speaks_for }
+import ./units {
+  Capacity, CropFactor, Day, Id, LitersPerHour, Millimeters, Name, Percent, SquareMeters, Target,
+}
 
 pub data Block {
   name: Name,
@@ -54,6 +56,12 @@ pub KeyIndexes is store.Indexes<Id, DeviceKey> {
   fn add_keys(edit self, _device: Id, key: DeviceKey) { @hash.add_unique(key.hash) }
 }
 
+// One station's day.
+pub data Weather { rain: Millimeters = 0, evaporation: Millimeters? = none }
+
+// `counted_in` is the key of the Weather whose total has this rain.
+pub data Rain { counted_in: (Id, Day), mm: Millimeters }
+
 pub type State {
   pub devices: store.Table<Id, Device, store.InMemory, DeviceIndexes> =
     store.Table.new(max_rows: 20_000),
@@ -63,6 +71,10 @@ pub type State {
   // These are keyed by a block and the day on which they begin. Each lasts until the next begins.
   pub soils: store.Table<(Id, Day), Soil> = store.Table(),
   pub stages: store.Table<(Id, Day), Stage> = store.Table(),
+
+  // Events are keyed by their device and their time. They keep coming, so they're on disk.
+  pub rains: store.Table<(Id, Moment), Rain, store.OnDisk> = store.Table(),
+  pub weather: store.Table<(Id, Day), Weather> = store.Table(),
 }
 
 pub State is store.Tables
@@ -78,7 +90,7 @@ pub State is saved_state.Stored {
 
   fn rules(before: State, after: State, edit tx: Tx) {
     // A new table won't compile until it's listed here.
-    State { devices, keys, blocks, soils, stages } = after
+    State { devices, keys, blocks, soils, stages, rains, weather } = after
 
     is_manager = tx.role == manager_role
     layout_by_manager = blocks.all_changes(before.blocks, (_, _, _) => is_manager)
@@ -90,6 +102,21 @@ pub State is saved_state.Stored {
     is_agronomist = tx.role == agronomist_role
     soils_by_agronomist = soils.all_changes(before.soils, (_, _, _) => is_agronomist)
     tx.guard_rule("only the agronomist sets soil sizes", soils_by_agronomist)
+
+    (user, role) = (tx.user_id, tx.role)
+    own_events = rains.all_changes(before.rains, ((id, _), _, _) => speaks_for(user, role, id))
+      and weather.all_changes(before.weather, ((id, _), _, _) => speaks_for(user, role, id))
+    tx.guard_rule("only a device or the manager reports its events", own_events)
+
+    rain_adds_up = rains.totals_match(
+      before.rains,
+      key: rain => rain.counted_in,
+      amount: rain => rain.mm.units,
+      totals: weather,
+      totals_before: before.weather,
+      total: day => day.rain.units,
+    )
+    tx.guard_rule("a day's rain is the sum of its reports", rain_adds_up)
 
     // Blocks and events refer to devices, and count on this.
     kinds_are_fixed = devices.all_changes(before.devices, (_, old_device, new_device) => {

@@ -1,7 +1,7 @@
 // These break each rule in `State.rules` on purpose. The routes never do, so nothing else would
 // notice if a rule were weakened.
 import time
-import ./access { field_role }
+import ./access { device_role, field_role }
 
 const first_day: Day = time.Date { year: 2027, month: 2, day: 1 }
 
@@ -52,4 +52,20 @@ test "only the agronomist sets soil sizes" {
 test "a device stays, and keeps its kind" {
   expect not is_allowed("ann", manager_role, state => state.devices.put("hill", :meter))
   expect not is_allowed("ann", manager_role, state => state.devices.remove("hill"))
+}
+
+fn add_rain(edit state: State, reported: Millimeters, total: Millimeters) {
+  state.rains.put(("hill", Moment.epoch()), Rain { counted_in: ("hill", first_day), mm: reported })
+  state.weather.put(("hill", first_day), Weather { rain: total })
+}
+
+test "only a device or the manager reports its events" {
+  expect is_allowed("device:hill", device_role, state => add_rain(edit state, 1, 1))
+  expect is_allowed("ann", manager_role, state => add_rain(edit state, 1, 1))
+  expect not is_allowed("device:river", device_role, state => add_rain(edit state, 1, 1))
+  expect not is_allowed("device:hill", field_role, state => add_rain(edit state, 1, 1))
+}
+
+test "a day's rain is the sum of its reports" {
+  expect not is_allowed("ann", manager_role, state => add_rain(edit state, 1, 2))
 }

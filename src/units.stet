@@ -14,6 +14,11 @@ pub type Name = Text where 1 <= it.size <= 200
 // A date in the vineyard's own time zone.
 pub type Day = time.Date where 2000 <= it.year <= 2199, "must be in the years 2000 to 2199"
 
+const first_time = Moment.from_seconds(946_695_600)  // The first Day begins.
+
+// When an event happened. This turns away a device whose clock has gone back to 1970.
+pub type Time = Moment where it >= first_time, "must be in the year 2000 or later"
+
 pub type SquareMeters = Int where 1 <= it <= 100_000_000
 pub type Percent = Int where 0 <= it <= 100
 

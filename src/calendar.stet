@@ -1,0 +1,15 @@
+// The vineyard's days, which run from midnight to midnight in mainland Chile. The clocks change at
+// midnight there, so one day a year has 25 hours, and another has 23 and begins at 01:00.
+import time
+import tzdata
+import ./units { Day }
+
+const chile = tzdata.load("America/Santiago") else panic("tzdata has America/Santiago")
+
+pub fn day_of(moment: Moment) -> Day { chile.to_local(moment).date }
+pub fn start_of(day: Day) -> Moment { chile.start_of_day(day) }
+pub fn end_of(day: Day) -> Moment { chile.start_of_day(shifted(day, 1)) }
+
+pub fn shifted(day: time.Date, days: Int) -> time.Date {
+  day.plus_days(days) else panic("a Day is far from the ends of the calendar")
+}

@@ -1,0 +1,92 @@
+// What devices report. An event is known by its device and its time, so a device can send it again
+// until it gets a reply, and events may arrive late or in any order.
+import error
+import json { Json }
+import server/store
+import ./calendar
+import ./state { Rain, State, Weather }
+import ./units { Day, Id, Millimeters, Time }
+
+// How far ahead of ours a device's clock may be.
+const clock_allowance = 10m
+
+// That's one a minute, even on a day of 25 hours.
+const max_daily_events = 1_500
+
+// The rain that has fallen since the station's last report.
+pub data RainEvent { at: Time, mm: Millimeters }
+pub data EvaporationEvent { day: Day, mm: Millimeters }
+
+pub type Event = rain(RainEvent) | evaporation(EvaporationEvent)
+pub Event is Json { tag = :member("type") }
+
+fn Event.device_kind(self) -> Str {
+  match self {
+    :rain(_) | :evaporation(_) => "station"
+  }
+}
+
+// The earliest that a device could know of this event.
+fn Event.known_at(self) -> Moment {
+  match self {
+    :rain(rain) => rain.at
+    :evaporation(evaporation) => calendar.start_of(evaporation.day)
+  }
+}
+
+pub type Outcome = recorded | repeated
+
+// Call this in a change, since it may fail after it has edited the state.
+pub fn record(edit state: State, id: Id, event: Event, now: Moment) -> Outcome {
+  device = error.found(state.devices.get(id))
+  error.check(device.kind() == event.device_kind(), "this device can't report that type of event")
+  error.check(event.known_at() <= now + clock_allowance, "that's in the future", code: "in_future")
+  match event {
+    :rain(rain) => record_rain(edit state, id, rain)
+    :evaporation(evaporation) => record_evaporation(edit state, id, evaporation)
+  }
+}
+
+// The answer to an event whose time already has one.
+fn repeated_if(is_same: Bool) -> Outcome {
+  if not is_same {
+    fail error.conflict("a different event has that time", code: "contradiction")
+  }
+
+  :repeated
+}
+
+fn check_quota<V: Copy + Owned + store.DiskRow>(
+  events: store.Table<(Id, Moment), V, store.OnDisk>,
+  id: Id,
+  at: Moment,
+  limit: Int,
+) {
+  day = calendar.day_of(at)
+  if events.all().from((id, calendar.start_of(day))).before((id, calendar.end_of(day))).count()
+      >= limit {
+    fail error.conflict("this device may report {limit} events a day", code: "over_quota")
+  }
+}
+
+fn record_rain(edit state: State, station: Id, event: RainEvent) -> Outcome {
+  if state.rains.get((station, event.at)) is some(earlier) {
+    return repeated_if(earlier.mm == event.mm)
+  }
+
+  check_quota(state.rains, station, event.at, max_daily_events)
+  day = calendar.day_of(event.at)
+  weather = state.weather.get((station, day)) else Weather {}
+  rain = Millimeters.of(weather.rain + event.mm)
+    else fail error.conflict("that makes over 2,000 mm of rain in a day", code: "too_much_rain")
+  state.weather.put((station, day), Weather { ..weather, rain })
+  state.rains.insert((station, event.at), Rain { counted_in: (station, day), mm: event.mm })
+  :recorded
+}
+
+fn record_evaporation(edit state: State, station: Id, event: EvaporationEvent) -> Outcome {
+  weather = state.weather.get((station, event.day)) else Weather {}
+  if weather.evaporation is some(earlier) { return repeated_if(earlier == event.mm) }
+  state.weather.put((station, event.day), Weather { ..weather, evaporation: event.mm })
+  :recorded
+}
