@@ -40,3 +40,4 @@ pub data Target is Json { low_percent: Percent, high_percent: Percent }
   where low_percent <= high_percent, "low_percent can't be above high_percent"
 
 pub type LitersPerHour = Int where 1 <= it <= 1_000_000
+pub type MeteredLiters = Int where 0 <= it <= 10_000_000_000
