@@ -5,6 +5,7 @@ import json { Json }
 import server/http { Request, Response }
 import server/verbs { Verbs }
 import ./access { Agronomist, Manager, Person }
+import ./events
 import ./state { Block, Soil, Stage, database }
 import ./units { Capacity, CropFactor, Day, Id, Name, Percent, SquareMeters, Target }
 
@@ -46,6 +47,10 @@ fn put_block(manager: Manager, request: Request, id: Id, form: BlockForm) -> Res
     error.check(state.devices.get(station) is some(:station), "there is no such station")
     status = put_status(state.blocks.has(id))
     state.blocks.put(id, block)
+    for device in state.devices.all_with_key(it => it.of_block, id).keys() {
+      events.check_within_account(state, device)
+    }
+
     http.json_of(status, view_of(id, block))
   })
 }

@@ -22,6 +22,7 @@ pub fn add_routes(edit router: http.Router<Text>) {
 
   // A device may never retry, so its event is saved even if it hangs up.
   router.with(http.Options { slow: :finish }, group => {
+    // allow(mass-assignment): a meter reports every field of a volume.
     group.write("POST /devices/:id/events", post_event)
   })
 }
@@ -41,6 +42,7 @@ pub fn register(edit state: State, id: Id, device: Device) {
     :valve(valve) => {
       error.check(state.blocks.has(valve.block), "there is no such block")
       error.check(state.devices.get(valve.meter) is some(:meter), "there is no such meter")
+      events.check_within_account(state, id)
       if state.devices.count_by(it => it.valve_of_meter, valve.meter) > max_valves_per_meter {
         fail error.conflict("a meter may have {max_valves_per_meter} valves", code: "over_quota")
       }

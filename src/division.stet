@@ -7,6 +7,8 @@ import ./units { Day, Id, Liters, LitersPerHour, MeteredLiters, Time }
 pub data Volume { from: Time, to: Time, liters: MeteredLiters }
   where 0s < to - from <= longest_volume, "must end after it begins, and within 31 days"
 
+pub Volume is Json
+
 pub const longest_volume = 745h  // 31 days, even if the clocks go back.
 
 // A time during which a valve was open.

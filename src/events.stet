@@ -4,7 +4,8 @@ import error
 import json { Json }
 import server/store
 import ./calendar
-import ./state { Rain, State, Weather }
+import ./division { Volume }
+import ./state { Position, Rain, State, Weather }
 import ./units { Day, Id, Millimeters, Time }
 
 // How far ahead of ours a device's clock may be.
@@ -12,17 +13,27 @@ const clock_allowance = 10m
 
 // That's one a minute, even on a day of 25 hours.
 const max_daily_events = 1_500
+const max_daily_valve_events = 200
 
 // The rain that has fallen since the station's last report.
 pub data RainEvent { at: Time, mm: Millimeters }
 pub data EvaporationEvent { day: Day, mm: Millimeters }
+pub data ValveEvent { at: Time }
 
-pub type Event = rain(RainEvent) | evaporation(EvaporationEvent)
+pub type Event =
+  | rain(RainEvent)
+  | evaporation(EvaporationEvent)
+  | opened(ValveEvent)
+  | closed(ValveEvent)
+  | volume(Volume)
+
 pub Event is Json { tag = :member("type") }
 
 fn Event.device_kind(self) -> Str {
   match self {
     :rain(_) | :evaporation(_) => "station"
+    :opened(_) | :closed(_) => "valve"
+    :volume(_) => "meter"
   }
 }
 
@@ -31,6 +42,8 @@ fn Event.known_at(self) -> Moment {
   match self {
     :rain(rain) => rain.at
     :evaporation(evaporation) => calendar.start_of(evaporation.day)
+    :opened(turn) | :closed(turn) => turn.at
+    :volume(volume) => volume.to
   }
 }
 
@@ -44,6 +57,9 @@ pub fn record(edit state: State, id: Id, event: Event, now: Moment) -> Outcome {
   match event {
     :rain(rain) => record_rain(edit state, id, rain)
     :evaporation(evaporation) => record_evaporation(edit state, id, evaporation)
+    :opened(turn) => record_position(edit state, id, turn.at, :open)
+    :closed(turn) => record_position(edit state, id, turn.at, :closed)
+    :volume(volume) => record_volume(edit state, id, volume)
   }
 }
 
@@ -88,5 +104,40 @@ fn record_evaporation(edit state: State, station: Id, event: EvaporationEvent) -
   weather = state.weather.get((station, event.day)) else Weather {}
   if weather.evaporation is some(earlier) { return repeated_if(earlier == event.mm) }
   state.weather.put((station, event.day), Weather { ..weather, evaporation: event.mm })
+  :recorded
+}
+
+fn record_position(edit state: State, valve: Id, at: Time, position: Position) -> Outcome {
+  if state.positions.get((valve, at)) is some(earlier) { return repeated_if(earlier == position) }
+  check_quota(state.positions, valve, at, max_daily_valve_events)
+  state.positions.insert((valve, at), position)
+  check_within_account(state, valve)
+  :recorded
+}
+
+// A valve can't be used before its block's first day, or its water would be in nobody's account.
+pub fn check_within_account(state: State, id: Id) {
+  :valve(valve) = error.found(state.devices.get(id)) else return
+  block = state.blocks.get(valve.block) else panic("a valve's block is there")
+  too_early = state.positions.all().under(id).before((id, calendar.start_of(block.first_day)))
+  if not too_early.limit(1).keys().is_empty() {
+    fail error.conflict(
+      "a valve would have an event before its block's first day",
+      code: "before_first_day",
+    )
+  }
+}
+
+fn record_volume(edit state: State, meter: Id, volume: Volume) -> Outcome {
+  if state.volumes.get((meter, volume.from)) is some(earlier) {
+    return repeated_if(earlier == volume)
+  }
+
+  if state.has_overlap(meter, volume) {
+    fail error.conflict("some of that time has already been metered", code: "overlap")
+  }
+
+  check_quota(state.volumes, meter, volume.from, max_daily_events)
+  state.volumes.insert((meter, volume.from), volume)
   :recorded
 }

@@ -1,12 +1,13 @@
+import tasks
 import server/scenarios { anonymous, kill, start }
-import ./scenes { add_device, agronomist, field_worker, manager, with_new_key }
+import ./scenes {
+  add_device, agronomist, block_form, field_worker, lay_out_vineyard, manager, post, report, turn,
+  valve_form, volume, with_new_key,
+}
 
 with scenarios
 
 fn with_server(scene: fn()) { scenarios.run(main, settings: scenes.tokens, scene) }
-
-const block_form: Str =
-  `{"name":"Carmenere","area_m2":10000,"station":"hill","crop_factor":0.5,"first_day":"2027-02-01"}`
 
 test "only the manager adds a block, and it survives a crash" {
   with_server(() => {
@@ -115,5 +116,53 @@ test "a station's events are taken once, from it or from the manager" {
 
     add_device("pump", `{"kind":"meter"}`)
     expect manager().post("/devices/pump/events", rain).status() == 400
+  })
+}
+
+test "no time is metered twice" {
+  with_server(() => {
+    lay_out_vineyard()
+    report("pump", volume("02T08:00", "02T10:00", 500))
+    expect post("pump", volume("02T08:00", "02T10:00", 500)).status() == 200
+    expect post("pump", volume("02T08:00", "02T10:00", 501)).text_at("error") == "contradiction"
+    for (from, to) in [
+      ("07:00", "08:01"),
+      ("09:59", "11:00"),
+      ("08:30", "09:00"),
+      ("07:00", "11:00"),
+    ] {
+      expect post("pump", volume("02T{from}", "02T{to}", 9)).text_at("error") == "overlap"
+    }
+
+    expect post("pump", volume("02T12:00", "02T12:00", 9)).status() == 400
+    report("pump", volume("02T07:00", "02T08:00", 9))
+    report("pump", volume("02T10:00", "02T11:00", 9))
+  })
+}
+
+test "of overlapping volumes that are sent at once, one is taken" {
+  with_server(() => {
+    lay_out_vineyard()
+    statuses = simulate(only: [], () => tasks.map_index(3, i => {
+      post("pump", volume("02T0{i}:00", "02T09:00", 500)).status()
+    }))
+
+    expect statuses.sorted() == [201, 409, 409]
+  })
+}
+
+test "a valve has one position at a time, and none before its block's first day" {
+  with_server(() => {
+    lay_out_vineyard()
+    report("north-valve", turn("opened", "01T00:00"))
+    expect post("north-valve", turn("opened", "01T00:00")).status() == 200
+    expect post("north-valve", turn("closed", "01T00:00")).text_at("error") == "contradiction"
+
+    later_form = block_form.replace("02-01", "02-02")
+    expect manager().put("/blocks/north", later_form).text_at("error") == "before_first_day"
+    expect manager().put("/blocks/south", later_form).status() == 200
+    expect post("south-valve", turn("opened", "01T23:59")).text_at("error") == "before_first_day"
+    expect manager().put("/devices/north-valve", valve_form("south", 9)).text_at("error")
+      == "before_first_day"
   })
 }

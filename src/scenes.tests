@@ -1,6 +1,7 @@
 // Helpers for tests that run the real server on a simulated network, disk and clock. A scene
 // starts on 2027-03-01, just after 06:00 in Chile.
-import server/scenarios { TestClient, as_user }
+import json
+import server/scenarios { Reply, TestClient, as_user }
 
 pub const tokens: List<Text> = [
   "MANAGER_TOKENS=marta:token-of-marta-for-tests",
@@ -25,3 +26,45 @@ pub fn with_new_key(id: Str) -> TestClient {
   key = manager().post("/devices/{id}/key", "").text_at("key")
   as_user(id).with_header("authorization", "Bearer {key}")
 }
+
+// Two blocks of a hectare each, from 2027-02-01. They share the station "hill" and the meter
+// "pump". North's valve is rated at 3,000 liters an hour, and south's at 1,000.
+pub fn lay_out_vineyard() {
+  add_device("hill", `{"kind":"station"}`)
+  add_device("pump", `{"kind":"meter"}`)
+  for (block, flow) in [("north", 3_000), ("south", 1_000)] {
+    expect manager().put("/blocks/{block}", block_form).status() == 201
+    add_device("{block}-valve", valve_form(block, flow))
+  }
+}
+
+pub const block_form: Str =
+  `{"name":"Carmenere","area_m2":10000,"station":"hill","crop_factor":0.5,"first_day":"2027-02-01"}`
+
+pub fn valve_form(block: Str, liters_per_hour: Int, meter: Str = "pump") -> Text {
+  json.object()
+    .put("kind", "valve")
+    .put("block", block)
+    .put("meter", meter)
+    .put("liters_per_hour", liters_per_hour)
+    .finish()
+}
+
+// Turns a day and a time of February 2027, such as "02T08:00", into a time in Chile.
+fn in_february(day_and_time: Str) -> Text { "2027-02-{day_and_time}:00-03:00" }
+
+pub fn turn(to: Str, at: Str) -> Text {
+  json.object().put("type", to).put("at", in_february(at)).finish()
+}
+
+pub fn volume(from: Str, to: Str, liters: Int) -> Text {
+  json.object()
+    .put("type", "volume")
+    .put("from", in_february(from))
+    .put("to", in_february(to))
+    .put("liters", liters)
+    .finish()
+}
+
+pub fn post(device: Str, event: Str) -> Reply { manager().post("/devices/{device}/events", event) }
+pub fn report(device: Str, event: Str) { expect post(device, event).status() == 201 }

@@ -4,6 +4,7 @@ import json { Json }
 import server/saved_state { Tx }
 import server/store
 import ./access { agronomist_role, manager_role, speaks_for }
+import ./division { Volume }
 import ./units {
   Capacity, CropFactor, Day, Id, LitersPerHour, Millimeters, Name, Percent, SquareMeters, Target,
 }
@@ -41,11 +42,18 @@ pub fn Device.kind(self) -> Str {
   }
 }
 
-pub data DeviceIndexes { valve_of_meter: store.Index<Id> }
+pub data DeviceIndexes { valve_of_meter: store.Index<Id>, of_block: store.Index<Id> }
 
 pub DeviceIndexes is store.Indexes<Id, Device> {
   fn add_keys(edit self, _id: Id, device: Device) {
-    if device is :valve(valve) { @valve_of_meter.add(valve.meter) }
+    match device {
+      :station | :meter => {}
+      :probe(probe) => @of_block.add(probe.block)
+      :valve(valve) => {
+        @valve_of_meter.add(valve.meter)
+        @of_block.add(valve.block)
+      }
+    }
   }
 }
 
@@ -62,6 +70,8 @@ pub data Weather { rain: Millimeters = 0, evaporation: Millimeters? = none }
 // `counted_in` is the key of the Weather whose total has this rain.
 pub data Rain { counted_in: (Id, Day), mm: Millimeters }
 
+pub type Position = open | closed
+
 pub type State {
   pub devices: store.Table<Id, Device, store.InMemory, DeviceIndexes> =
     store.Table.new(max_rows: 20_000),
@@ -74,10 +84,20 @@ pub type State {
 
   // Events are keyed by their device and their time. They keep coming, so they're on disk.
   pub rains: store.Table<(Id, Moment), Rain, store.OnDisk> = store.Table(),
+  pub positions: store.Table<(Id, Moment), Position, store.OnDisk> = store.Table(),
+  pub volumes: store.Table<(Id, Moment), Volume, store.OnDisk> = store.Table(),
   pub weather: store.Table<(Id, Day), Weather> = store.Table(),
 }
 
 pub State is store.Tables
+
+// Whether a volume that begins at another time shares any of this one's. Only the last to begin
+// before it can reach into it, since those that are stored don't overlap.
+pub fn State.has_overlap(self, meter: Id, volume: Volume) -> Bool {
+  earlier = @volumes.all().under(meter).before((meter, volume.from)).reversed().limit(1).values()
+  later = @volumes.all().under(meter).after((meter, volume.from)).limit(1).values()
+  earlier.any(other => other.to > volume.from) or later.any(other => other.from < volume.to)
+}
 
 pub const database = saved_state.Database<State>.new()
 
@@ -90,7 +110,7 @@ pub State is saved_state.Stored {
 
   fn rules(before: State, after: State, edit tx: Tx) {
     // A new table won't compile until it's listed here.
-    State { devices, keys, blocks, soils, stages, rains, weather } = after
+    State { devices, keys, blocks, soils, stages, rains, positions, volumes, weather } = after
 
     is_manager = tx.role == manager_role
     layout_by_manager = blocks.all_changes(before.blocks, (_, _, _) => is_manager)
@@ -105,6 +125,8 @@ pub State is saved_state.Stored {
 
     (user, role) = (tx.user_id, tx.role)
     own_events = rains.all_changes(before.rains, ((id, _), _, _) => speaks_for(user, role, id))
+      and positions.all_changes(before.positions, ((id, _), _, _) => speaks_for(user, role, id))
+      and volumes.all_changes(before.volumes, ((id, _), _, _) => speaks_for(user, role, id))
       and weather.all_changes(before.weather, ((id, _), _, _) => speaks_for(user, role, id))
     tx.guard_rule("only a device or the manager reports its events", own_events)
 
@@ -117,6 +139,13 @@ pub State is saved_state.Stored {
       total: day => day.rain.units,
     )
     tx.guard_rule("a day's rain is the sum of its reports", rain_adds_up)
+
+    metered_once = volumes.all_changes(before.volumes, ((meter, from), _, new_volume) => {
+      volume = new_volume else return true
+      volume.from == from and not after.has_overlap(meter, volume)
+    })
+
+    tx.guard_rule("a meter's volumes don't overlap", metered_once)
 
     // Blocks and events refer to devices, and count on this.
     kinds_are_fixed = devices.all_changes(before.devices, (_, old_device, new_device) => {

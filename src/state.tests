@@ -1,6 +1,7 @@
 // These break each rule in `State.rules` on purpose. The routes never do, so nothing else would
 // notice if a rule were weakened.
 import time
+import ./fixtures { moment }
 import ./access { device_role, field_role }
 
 const first_day: Day = time.Date { year: 2027, month: 2, day: 1 }
@@ -64,8 +65,31 @@ test "only a device or the manager reports its events" {
   expect is_allowed("ann", manager_role, state => add_rain(edit state, 1, 1))
   expect not is_allowed("device:river", device_role, state => add_rain(edit state, 1, 1))
   expect not is_allowed("device:hill", field_role, state => add_rain(edit state, 1, 1))
+  expect not is_allowed("device:hill", device_role, state => add_volume(edit state, 0h, 1h))
+  expect not is_allowed(
+    "device:hill",
+    device_role,
+    state => state.positions.put(("valve", Moment.epoch()), :open),
+  )
 }
 
 test "a day's rain is the sum of its reports" {
   expect not is_allowed("ann", manager_role, state => add_rain(edit state, 1, 2))
+}
+
+fn add_volume(edit state: State, from: Duration, to: Duration) {
+  midnight = moment("2027-02-02T00:00:00Z")
+  state.volumes.put(("pump", midnight + from), Volume {
+    from: midnight + from,
+    to: midnight + to,
+    liters: 1,
+  })
+}
+
+test "a meter's volumes don't overlap" {
+  start = each(1h, 2h)
+  expect is_allowed("device:pump", device_role, state => {
+    add_volume(edit state, 0h, 2h)
+    add_volume(edit state, start, 3h)
+  }) == (start == 2h)
 }
