@@ -6,6 +6,9 @@ import ./units { Day }
 
 const chile = tzdata.load("America/Santiago") else panic("tzdata has America/Santiago")
 
+pub const first_day: Day = time.Date { year: 2000, month: 1, day: 1 }
+
+pub fn today() -> Day { day_of(Clock.now()) }
 pub fn day_of(moment: Moment) -> Day { chile.to_local(moment).date }
 pub fn start_of(day: Day) -> Moment { chile.start_of_day(day) }
 pub fn end_of(day: Day) -> Moment { chile.start_of_day(shifted(day, 1)) }

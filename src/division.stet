@@ -56,6 +56,32 @@ pub fn divide(volume: Volume, openings: [Opening]) -> List<Portion> {
   portions
 }
 
+// Divides several of one meter's volumes, and adds up each block's and each leak's day.
+pub fn divide_all(volumes: [Volume], openings: [Opening]) -> List<Portion> {
+  claim result.sum(portion => portion.liters) == volumes.sum(volume => volume.liters)
+
+  var portions = List<Portion>()
+  for volume in volumes { portions.append(divide(volume, openings)) }
+
+  merged(portions)
+}
+
+// Adds up the portions that have the same day and place, in order of day, and leaves out zeros.
+pub fn merged(portions: [Portion]) -> List<Portion> {
+  claim result.sum(portion => portion.liters) == portions.sum(portion => portion.liters)
+
+  var sums = List<Portion>()
+  for portion in portions.sorted_by(portion => (portion.day, portion.block else "")) {
+    if sums.last() is some(last) and last.day == portion.day and last.block == portion.block {
+      sums[sums.size - 1].liters += portion.liters
+    } else if portion.liters > 0 {
+      sums.push(portion)
+    }
+  }
+
+  sums
+}
+
 // The parts of the openings that fall within the volume's time.
 fn clipped(openings: [Opening], volume: Volume) -> List<Opening> {
   claim every part in result { volume.from <= part.from < part.to <= volume.to }

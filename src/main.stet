@@ -9,11 +9,13 @@ import server/saved_state_disk
 import ./access
 import ./blocks
 import ./devices
+import ./reports
 import ./state { database }
 
 fn add_routes(edit router: http.Router<Text>) {
   blocks.add_routes(edit router)
   devices.add_routes(edit router)
+  reports.add_routes(edit router)
   router.health("/healthz", () => true)
 }
 

@@ -166,3 +166,38 @@ test "a valve has one position at a time, and none before its block's first day"
       == "before_first_day"
   })
 }
+
+test "water is a possible leak until a valve's late report explains it" {
+  with_server(() => {
+    lay_out_vineyard()
+    report("pump", volume("02T08:00", "02T09:00", 4_001))
+    report("pump", volume("02T22:00", "02T23:00", 35))
+    expect field_worker().get("/leaks").json_at("possible_leaks")
+      == `[{"meter":"pump","day":"2027-02-02","liters":4036}]`
+
+    for valve in ["north-valve", "south-valve"] {
+      report(valve, turn("closed", "02T09:00"))
+      report(valve, turn("opened", "02T08:00"))
+    }
+
+    expect field_worker().get("/leaks").int_at("possible_leaks.0.liters") == 35
+    flow = field_worker().get("/meters/pump/flow?from=2027-02-02&to=2027-02-02")
+    expect flow.int_at("metered_liters") == 4_036 and flow.int_at("credited_liters") == 4_001
+    expect flow.json_at("portions.0") == `{"day":"2027-02-02","block":null,"liters":35}`
+    expect flow.json_at("portions.1") == `{"day":"2027-02-02","block":"north","liters":3001}`
+    expect flow.json_at("portions.2") == `{"day":"2027-02-02","block":"south","liters":1000}`
+    expect field_worker().get("/meters/hill/flow").status() == 404
+  })
+}
+
+test "a report covers 30 days unless it's told otherwise, and stops at today" {
+  with_server(() => {
+    usual = field_worker().get("/leaks")
+    expect usual.text_at("from") == "2027-01-31" and usual.text_at("to") == "2027-03-01"
+    expect field_worker().get("/leaks?from=2026-03-01&to=2199-12-31").text_at("to") == "2027-03-01"
+    expect field_worker().get("/leaks?to=2000-01-02").text_at("from") == "2000-01-01"
+    for query in ["from=2026-02-28", "from=2027-03-02", "from=2027-02-02&to=2027-02-01", "to=x"] {
+      expect field_worker().get("/leaks?{query}").status() == 400
+    }
+  })
+}

@@ -1,0 +1,64 @@
+// The routes that say where the water went.
+import error
+import json { Json }
+import server/http { Request }
+import server/verbs { Verbs }
+import ./access { Person }
+import ./calendar
+import ./division { Portion }
+import ./flow
+import ./period { Period, Wanted }
+import ./state { database }
+import ./units { Day, Id, Liters }
+
+pub fn add_routes(edit router: http.Router<Text>) {
+  router.read("GET /meters/:id/flow", show_flow)
+  router.read("GET /leaks", list_leaks)
+}
+
+data FlowReport is Json {
+  from: Day,
+  to: Day,
+  metered_liters: Liters,
+  credited_liters: Liters,
+  possible_leak_liters: Liters,
+  portions: List<Portion>,
+}
+
+fn show_flow(_: Person, request: Request, id: Id, wanted: Wanted) -> FlowReport {
+  Period { first, last } = wanted.period(calendar.today())
+  database.read(request, state => {
+    if state.devices.get(id) is not some(:meter) { fail error.not_found() }
+    portions = flow.portions(state, id, first, last)
+    metered = portions.sum(portion => portion.liters)
+    leaked = portions.filter(portion => portion.block is none).sum(portion => portion.liters)
+    FlowReport {
+      from: first,
+      to: last,
+      metered_liters: metered,
+      credited_liters: metered - leaked,
+      possible_leak_liters: leaked,
+      portions,
+    }
+  })
+}
+
+data Leak { meter: Id, day: Day, liters: Liters }
+data LeakReport is Json { from: Day, to: Day, possible_leaks: List<Leak> }
+
+fn list_leaks(_: Person, request: Request, wanted: Wanted) -> LeakReport {
+  Period { first, last } = wanted.period(calendar.today())
+  database.read(request, state => {
+    var leaks = List<Leak>()
+    for (meter, device) in state.devices.all().to_list() {
+      if device is not :meter { continue }
+      for portion in flow.portions(state, meter, first, last) {
+        if portion.block is none {
+          leaks.push(Leak { meter, day: portion.day, liters: portion.liters })
+        }
+      }
+    }
+
+    LeakReport { from: first, to: last, possible_leaks: leaks }
+  })
+}
