@@ -1,8 +1,8 @@
 import tasks
-import server/scenarios { anonymous, kill, start }
+import server/scenarios { Reply, anonymous, kill, start }
 import ./scenes {
-  add_device, agronomist, block_form, field_worker, lay_out_vineyard, manager, post, report, turn,
-  valve_form, volume, with_new_key,
+  add_device, agronomist, block_form, field_worker, lay_out_vineyard, manager, evaporation, post,
+  rain, set_soil, set_stage, report, turn, valve_form, volume, with_new_key,
 }
 
 with scenarios
@@ -199,5 +199,44 @@ test "a report covers 30 days unless it's told otherwise, and stops at today" {
     for query in ["from=2026-02-28", "from=2027-03-02", "from=2027-02-02&to=2027-02-01", "to=x"] {
       expect field_worker().get("/leaks?{query}").status() == 400
     }
+  })
+}
+
+// A day's opening, rain, irrigation, use, drainage and closing.
+fn liters_at(account: Reply, path: Str) -> List<Int> {
+  ["opening", "rain", "irrigation", "use", "drainage", "closing"].map(
+    name => account.int_at("{path}.{name}_liters")
+  )
+}
+
+test "a block's account, worked by hand" {
+  with_server(() => {
+    lay_out_vineyard()
+    path = "/blocks/north/account?from=2027-01-30&to=2027-02-05"
+    expect field_worker().get(path).text_at("error") == "no_soil"
+    set_soil("north", "02", 100_000)
+    set_soil("north", "05", 60_000)
+    set_stage("north", "02", `{"name":"veraison","crop_factor":0.25}`)
+    set_stage("north", "03", `{"name":"ripening"}`)
+    for day in ["01", "02", "03", "05"] { report("hill", evaporation(day, 8)) }
+    report("north-valve", turn("opened", "02T23:00"))
+    report("pump", volume("02T23:00", "03T02:00", 9_000))
+    report("hill", rain("03T23:59", 4))
+    report("hill", rain("03T12:00", 7))
+
+    account = field_worker().get(path)
+    expect account.int_at("days.size") == 5 and account.text_at("days.0.day") == "2027-02-01"
+    expect liters_at(account, "days.0") == [100_000, 0, 0, 40_000, 0, 60_000]
+    expect liters_at(account, "days.1") == [60_000, 0, 3_000, 20_000, 0, 43_000]
+    expect liters_at(account, "days.2") == [43_000, 110_000, 6_000, 40_000, 19_000, 100_000]
+    expect liters_at(account, "days.3") == [100_000, 0, 0, 0, 0, 100_000]
+    expect liters_at(account, "days.4") == [100_000, 0, 0, 40_000, 0, 60_000]
+    expect liters_at(account, "total") == [100_000, 110_000, 9_000, 140_000, 19_000, 60_000]
+    expect account.json_at("days_without_evaporation") == `["2027-02-04"]`
+
+    one_day = field_worker().get("/blocks/north/account?from=2027-02-03&to=2027-02-03")
+    expect one_day.json_at("days.0") == account.json_at("days.2")
+    expect field_worker().get("/blocks/north/account?to=2027-01-31").json_at("total") == "null"
+    expect field_worker().get("/blocks/west/account").status() == 404
   })
 }

@@ -1,19 +1,69 @@
 // The routes that say where the water went.
 import error
+import format
 import json { Json }
 import server/http { Request }
 import server/verbs { Verbs }
 import ./access { Person }
+import ./account { Entry }
+import ./bucket { Balance }
 import ./calendar
 import ./division { Portion }
 import ./flow
 import ./period { Period, Wanted }
 import ./state { database }
-import ./units { Day, Id, Liters }
+import ./units { Capacity, Day, Id, Liters, Millimeters }
 
 pub fn add_routes(edit router: http.Router<Text>) {
+  router.read("GET /blocks/:id/account", show_account)
   router.read("GET /meters/:id/flow", show_flow)
   router.read("GET /leaks", list_leaks)
+}
+
+data DayView {
+  day: Day,
+  balance: format.Flat<Balance>,
+  capacity_liters: Capacity,
+  evaporation_mm: Millimeters?,
+}
+
+DayView is Json { writes_null = true }
+
+fn day_view(entry: Entry) -> DayView {
+  DayView {
+    day: entry.day,
+    balance: format.Flat(entry.balance),
+    capacity_liters: entry.soil.capacity,
+    evaporation_mm: entry.evaporation,
+  }
+}
+
+data AccountReport {
+  from: Day,
+  to: Day,
+  total: Balance?,  // None if the period ends before the block's first day.
+  days_without_evaporation: List<Day>,
+  days: List<DayView>,
+}
+
+AccountReport is Json { writes_null = true }
+
+fn show_account(_: Person, request: Request, id: Id, wanted: Wanted) -> AccountReport {
+  today = calendar.today()
+  period = wanted.period(today)
+  database.read(request, state => {
+    _ = error.found(state.blocks.get(id))
+    found = account.of_block(state, id, period, today)
+      else fail error.conflict("the agronomist hasn't set this soil's size", code: "no_soil")
+    balances = found.entries.map(entry => entry.balance)
+    AccountReport {
+      from: period.first,
+      to: period.last,
+      total: if balances.is_empty() { none } else { bucket.total(balances) },
+      days_without_evaporation: found.days_without_evaporation,
+      days: found.entries.map(day_view),
+    }
+  })
 }
 
 data FlowReport is Json {

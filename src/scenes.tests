@@ -68,3 +68,20 @@ pub fn volume(from: Str, to: Str, liters: Int) -> Text {
 
 pub fn post(device: Str, event: Str) -> Reply { manager().post("/devices/{device}/events", event) }
 pub fn report(device: Str, event: Str) { expect post(device, event).status() == 201 }
+
+pub fn set_soil(block: Str, from: Str, capacity_liters: Int) {
+  size = json.object().put("capacity_liters", capacity_liters).finish()
+  expect agronomist().put("/blocks/{block}/soils/2027-02-{from}", size).status() == 201
+}
+
+pub fn set_stage(block: Str, from: Str, stage: Str) {
+  expect manager().put("/blocks/{block}/stages/2027-02-{from}", stage).status() == 201
+}
+
+pub fn evaporation(day: Str, mm: Int) -> Text {
+  json.object().put("type", "evaporation").put("day", "2027-02-{day}").put("mm", mm).finish()
+}
+
+pub fn rain(at: Str, mm: Int) -> Text {
+  json.object().put("type", "rain").put("at", in_february(at)).put("mm", mm).finish()
+}

@@ -1,0 +1,91 @@
+// A block's daily account. It's worked out from the block's first day each time that it's read, so
+// a late event or a correction carries through to every day after it.
+import time
+import ./bucket { Balance, Conditions }
+import ./flow
+import ./period { Period }
+import ./state { Block, Soil, Stage, State, Weather }
+import ./units { Day, Id, Liters, Millimeters }
+
+pub data Entry { day: Day, soil: Soil, stage: Stage?, evaporation: Millimeters?, balance: Balance }
+
+pub data Account {
+  entries: List<Entry>,
+  // These count no plant use, so they leave later days too wet. They may be before the period.
+  days_without_evaporation: List<Day>,
+}
+
+// Returns none if the agronomist hasn't set the soil's size yet.
+pub fn of_block(state: State, id: Id, period: Period, today: Day) -> Account? {
+  block = state.blocks.get(id) else panic("the caller found this block")
+  soils = state.soils.all().under(id).map(row => (row.key().1, row.value()))
+  stages = state.stages.all().under(id).map(row => (row.key().1, row.value()))
+  (_, first_soil) = try soils.first()
+  irrigation = irrigation_by_day(state, id, block.first_day, period.last)
+  plans = block.first_day.through(period.last).map(day => DayPlan {
+    day,
+    soil: in_force(soils, day) else first_soil,
+    stage: in_force(stages, day),
+    weather: state.weather.get((block.station, day)) else Weather {},
+    irrigation: irrigation.get(day) else 0,
+  })
+
+  opening_soil = in_force(soils, block.first_day) else first_soil
+  opening = opening_soil.capacity * block.opening_percent / 100
+  balances = bucket.pass_days(opening, plans.map(plan => plan.conditions(block)))
+  var account = Account { entries: [], days_without_evaporation: [] }
+  for i, plan in plans {
+    DayPlan { day, soil, stage, weather, .. } = plan
+    if day < today and weather.evaporation is none { account.days_without_evaporation.push(day) }
+    if day < period.first { continue }
+    account.entries.push(Entry {
+      day,
+      soil,
+      stage,
+      evaporation: weather.evaporation,
+      balance: balances[i],
+    })
+  }
+
+  account
+}
+
+// All that's known of one day before the bucket is run.
+data DayPlan { day: Day, soil: Soil, stage: Stage?, weather: Weather, irrigation: Liters }
+
+fn DayPlan.conditions(self, block: Block) -> Conditions {
+  crop_factor = if @stage is some(stage) {
+    stage.crop_factor else block.crop_factor
+  } else {
+    block.crop_factor
+  }
+
+  Conditions {
+    capacity: @soil.capacity,
+    rain: bucket.rain_liters(@weather.rain, block.area_m2),
+    irrigation: @irrigation,
+    demand: bucket.demand_liters(@weather.evaporation else 0, crop_factor, block.area_m2),
+  }
+}
+
+// Of settings in order of their first days, returns the last that has begun by this day.
+fn in_force<T: Copy + Owned>(settings: [(Day, T)], day: Day) -> T? {
+  begun = settings.partition_point(((from, _)) => from <= day)
+  if begun == 0 { none } else { settings[begun - 1].1 }
+}
+
+fn irrigation_by_day(state: State, block: Id, first: Day, last: Day) -> Map<time.Date, Int> {
+  var meters = Set<Id>()
+  for device in state.devices.all_with_key(it => it.of_block, block).values() {
+    if device is :valve(valve) { meters.add(valve.meter) }
+  }
+
+  var liters = Map<time.Date, Int>()
+  for meter in meters {
+    for portion in flow.portions(state, meter, first, last) {
+      if portion.block == some(block) { liters.get_or_insert(portion.day, 0) += portion.liters }
+    }
+  }
+
+  liters
+}
