@@ -5,9 +5,26 @@ import ./bucket { Balance, Conditions }
 import ./flow
 import ./period { Period }
 import ./state { Block, Soil, Stage, State, Weather }
-import ./units { Day, Id, Liters, Millimeters }
+import ./targets { Standing }
+import ./units { Day, Id, Liters, Millimeters, Tenths }
 
-pub data Entry { day: Day, soil: Soil, stage: Stage?, evaporation: Millimeters?, balance: Balance }
+pub data Entry {
+  day: Day,
+  soil: Soil,
+  stage: Stage?,
+  evaporation: Millimeters?,
+  balance: Balance,
+  is_complete: Bool,
+}
+
+pub fn Entry.standing(self) -> Standing {
+  targets.standing(@balance.closing_liters, @soil.capacity, @stage?.target, @is_complete)
+}
+
+// What share of this day's soil so much water fills, rounded down.
+pub fn Entry.percent_full(self, liters: Liters) -> Tenths {
+  Tenths.units(liters * 1_000 / @soil.capacity)
+}
 
 pub data Account {
   entries: List<Entry>,
@@ -44,6 +61,7 @@ pub fn of_block(state: State, id: Id, period: Period, today: Day) -> Account? {
       stage,
       evaporation: weather.evaporation,
       balance: balances[i],
+      is_complete: day < today and weather.evaporation is not none,
     })
   }
 
@@ -54,12 +72,7 @@ pub fn of_block(state: State, id: Id, period: Period, today: Day) -> Account? {
 data DayPlan { day: Day, soil: Soil, stage: Stage?, weather: Weather, irrigation: Liters }
 
 fn DayPlan.conditions(self, block: Block) -> Conditions {
-  crop_factor = if @stage is some(stage) {
-    stage.crop_factor else block.crop_factor
-  } else {
-    block.crop_factor
-  }
-
+  crop_factor = @stage?.crop_factor else block.crop_factor
   Conditions {
     capacity: @soil.capacity,
     rain: bucket.rain_liters(@weather.rain, block.area_m2),

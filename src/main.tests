@@ -1,5 +1,5 @@
 import tasks
-import server/scenarios { Reply, anonymous, kill, start }
+import server/scenarios { Reply, anonymous, kill, start, wait }
 import ./scenes {
   add_device, agronomist, block_form, field_worker, lay_out_vineyard, manager, evaporation, post,
   rain, set_soil, set_stage, report, turn, valve_form, volume, with_new_key,
@@ -238,5 +238,41 @@ test "a block's account, worked by hand" {
     expect one_day.json_at("days.0") == account.json_at("days.2")
     expect field_worker().get("/blocks/north/account?to=2027-01-31").json_at("total") == "null"
     expect field_worker().get("/blocks/west/account").status() == 404
+  })
+}
+
+test "field staff read the days spent in the target range" {
+  with_server(() => {
+    lay_out_vineyard()
+    set_soil("north", "01", 100_000)
+    set_stage("north", "02", `{"name":"veraison","target":{"low_percent":20,"high_percent":40}}`)
+
+    // The block closes these days at 80, 60, 40, 20 and 0 percent.
+    for day in ["01", "02", "03", "04", "05"] { report("hill", evaporation(day, 4)) }
+    overview = field_worker().get("/targets?from=2027-02-01&to=2027-02-07")
+    expect overview.json_at("blocks.0.target_days")
+      == `{"in_range":2,"too_dry":1,"too_wet":1,"no_target":1,"incomplete":2}`
+    expect overview.text_at("blocks.0.last_complete_day.day") == "2027-02-05"
+    expect overview.int_at("blocks.0.days_without_evaporation") == 2
+    expect overview.json_at("blocks_without_soil") == `["south"]`
+
+    account = field_worker().get("/blocks/north/account?from=2027-02-01&to=2027-02-07")
+    expect account.json_at("target_days") == overview.json_at("blocks.0.target_days")
+    expect account.json_at("days.2.closing_percent") == "40.0"
+    expect account.text_at("days.2.stage") == "veraison"
+  })
+}
+
+test "today isn't judged until midnight in Chile" {
+  with_server(() => {
+    lay_out_vineyard()
+    set_soil("north", "01", 100_000)
+    set_stage("north", "01", `{"name":"veraison","target":{"low_percent":20,"high_percent":90}}`)
+    report("hill", `{"type":"evaporation","day":"2027-03-01","mm":4}`)
+    path = "/blocks/north/account?from=2027-03-01"
+    wait(17h)
+    expect field_worker().get(path).text_at("days.0.standing") == "incomplete"
+    wait(1h)
+    expect field_worker().get(path).text_at("days.0.standing") == "in_range"
   })
 }

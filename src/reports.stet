@@ -12,10 +12,12 @@ import ./division { Portion }
 import ./flow
 import ./period { Period, Wanted }
 import ./state { database }
-import ./units { Capacity, Day, Id, Liters, Millimeters }
+import ./targets { Standing, Tally }
+import ./units { Capacity, Day, Id, Liters, Millimeters, Name, Target, Tenths }
 
 pub fn add_routes(edit router: http.Router<Text>) {
   router.read("GET /blocks/:id/account", show_account)
+  router.read("GET /targets", list_targets)
   router.read("GET /meters/:id/flow", show_flow)
   router.read("GET /leaks", list_leaks)
 }
@@ -24,7 +26,11 @@ data DayView {
   day: Day,
   balance: format.Flat<Balance>,
   capacity_liters: Capacity,
+  closing_percent: Tenths,
   evaporation_mm: Millimeters?,
+  stage: Name?,
+  target: Target?,
+  standing: Standing,
 }
 
 DayView is Json { writes_null = true }
@@ -35,6 +41,10 @@ fn day_view(entry: Entry) -> DayView {
     balance: format.Flat(entry.balance),
     capacity_liters: entry.soil.capacity,
     evaporation_mm: entry.evaporation,
+    closing_percent: entry.percent_full(entry.balance.closing_liters),
+    stage: entry.stage?.name,
+    target: entry.stage?.target,
+    standing: entry.standing(),
   }
 }
 
@@ -42,6 +52,7 @@ data AccountReport {
   from: Day,
   to: Day,
   total: Balance?,  // None if the period ends before the block's first day.
+  target_days: Tally,
   days_without_evaporation: List<Day>,
   days: List<DayView>,
 }
@@ -60,9 +71,55 @@ fn show_account(_: Person, request: Request, id: Id, wanted: Wanted) -> AccountR
       from: period.first,
       to: period.last,
       total: if balances.is_empty() { none } else { bucket.total(balances) },
+      target_days: targets.tally(found.entries.map(entry => entry.standing())),
       days_without_evaporation: found.days_without_evaporation,
       days: found.entries.map(day_view),
     }
+  })
+}
+
+data BlockTargets {
+  block: Id,
+  name: Name,
+  target_days: Tally,
+  days_without_evaporation: Int,
+  last_complete_day: DayView?,
+}
+
+BlockTargets is Json { writes_null = true }
+
+data TargetsReport is Json {
+  from: Day,
+  to: Day,
+  blocks: List<BlockTargets>,
+  blocks_without_soil: List<Id>,
+}
+
+fn list_targets(_: Person, request: Request, wanted: Wanted) -> TargetsReport {
+  today = calendar.today()
+  period = wanted.period(today)
+  database.read(request, state => {
+    var report = TargetsReport {
+      from: period.first,
+      to: period.last,
+      blocks: [],
+      blocks_without_soil: [],
+    }
+
+    for (id, block) in state.blocks.all().to_list() {
+      match account.of_block(state, id, period, today) {
+        none => report.blocks_without_soil.push(id)
+        some(found) => report.blocks.push(BlockTargets {
+          block: id,
+          name: block.name,
+          target_days: targets.tally(found.entries.map(entry => entry.standing())),
+          days_without_evaporation: found.days_without_evaporation.size,
+          last_complete_day: found.entries.last_where(entry => entry.is_complete).map(day_view),
+        })
+      }
+    }
+
+    report
   })
 }
 

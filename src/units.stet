@@ -41,3 +41,5 @@ pub data Target is Json { low_percent: Percent, high_percent: Percent }
 
 pub type LitersPerHour = Int where 1 <= it <= 1_000_000
 pub type MeteredLiters = Int where 0 <= it <= 10_000_000_000
+
+pub type Tenths = Decimal(1)
