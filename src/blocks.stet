@@ -63,7 +63,12 @@ fn list_blocks(_: Person, request: Request) -> BlockList {
   })
 }
 
-data SoilView is Json { from: Day, capacity_liters: Capacity }
+data SoilView is Json { from: Day, capacity_liters: Capacity, probe_tolerance_percent: Percent }
+
+fn soil_view(from: Day, soil: Soil) -> SoilView {
+  SoilView { from, capacity_liters: soil.capacity, probe_tolerance_percent: soil.probe_tolerance }
+}
+
 data StageView is Json { from: Day, name: Name, crop_factor: CropFactor?, target: Target? }
 
 fn stage_view(from: Day, stage: Stage) -> StageView {
@@ -79,21 +84,20 @@ data BlockDetails is Json {
 fn show_block(_: Person, request: Request, id: Id) -> BlockDetails {
   database.read(request, state => BlockDetails {
     block: format.Flat(view_of(id, error.found(state.blocks.get(id)))),
-    soils: state.soils.all().under(id).map(row => {
-      SoilView { from: row.key().1, capacity_liters: row.value().capacity }
-    }),
+    soils: state.soils.all().under(id).map(row => soil_view(row.key().1, row.value())),
     stages: state.stages.all().under(id).map(row => stage_view(row.key().1, row.value())),
   })
 }
 
-data SoilForm is Json { capacity_liters: Capacity }
+data SoilForm is Json { capacity_liters: Capacity, probe_tolerance_percent: Percent = 10 }
 
 fn put_soil(by: Agronomist, request: Request, id: Id, from: Day, form: SoilForm) -> Response {
+  soil = Soil { capacity: form.capacity_liters, probe_tolerance: form.probe_tolerance_percent }
   database.write(request, by.caller, (state, _) => {
     _ = error.found(state.blocks.get(id))
     status = put_status(state.soils.has((id, from)))
-    state.soils.put((id, from), Soil { capacity: form.capacity_liters })
-    http.json_of(status, SoilView { from, capacity_liters: form.capacity_liters })
+    state.soils.put((id, from), soil)
+    http.json_of(status, soil_view(from, soil))
   })
 }
 

@@ -6,7 +6,7 @@ import server/store
 import ./calendar
 import ./division { Volume }
 import ./state { Position, Rain, State, Weather }
-import ./units { Day, Id, Millimeters, Time }
+import ./units { Day, Id, Millimeters, Moisture, Time }
 
 // How far ahead of ours a device's clock may be.
 const clock_allowance = 10m
@@ -19,6 +19,7 @@ const max_daily_valve_events = 200
 pub data RainEvent { at: Time, mm: Millimeters }
 pub data EvaporationEvent { day: Day, mm: Millimeters }
 pub data ValveEvent { at: Time }
+pub data MoistureEvent { at: Time, percent: Moisture }
 
 pub type Event =
   | rain(RainEvent)
@@ -26,6 +27,7 @@ pub type Event =
   | opened(ValveEvent)
   | closed(ValveEvent)
   | volume(Volume)
+  | moisture(MoistureEvent)
 
 pub Event is Json { tag = :member("type") }
 
@@ -34,6 +36,7 @@ fn Event.device_kind(self) -> Str {
     :rain(_) | :evaporation(_) => "station"
     :opened(_) | :closed(_) => "valve"
     :volume(_) => "meter"
+    :moisture(_) => "probe"
   }
 }
 
@@ -44,6 +47,7 @@ fn Event.known_at(self) -> Moment {
     :evaporation(evaporation) => calendar.start_of(evaporation.day)
     :opened(turn) | :closed(turn) => turn.at
     :volume(volume) => volume.to
+    :moisture(moisture) => moisture.at
   }
 }
 
@@ -60,6 +64,7 @@ pub fn record(edit state: State, id: Id, event: Event, now: Moment) -> Outcome {
     :opened(turn) => record_position(edit state, id, turn.at, :open)
     :closed(turn) => record_position(edit state, id, turn.at, :closed)
     :volume(volume) => record_volume(edit state, id, volume)
+    :moisture(moisture) => record_moisture(edit state, id, moisture)
   }
 }
 
@@ -139,5 +144,15 @@ fn record_volume(edit state: State, meter: Id, volume: Volume) -> Outcome {
 
   check_quota(state.volumes, meter, volume.from, max_daily_events)
   state.volumes.insert((meter, volume.from), volume)
+  :recorded
+}
+
+fn record_moisture(edit state: State, probe: Id, event: MoistureEvent) -> Outcome {
+  if state.moistures.get((probe, event.at)) is some(earlier) {
+    return repeated_if(earlier == event.percent)
+  }
+
+  check_quota(state.moistures, probe, event.at, max_daily_events)
+  state.moistures.insert((probe, event.at), event.percent)
   :recorded
 }

@@ -10,12 +10,14 @@ import ./access
 import ./blocks
 import ./devices
 import ./reports
+import ./reviews
 import ./state { database }
 
 fn add_routes(edit router: http.Router<Text>) {
   blocks.add_routes(edit router)
   devices.add_routes(edit router)
   reports.add_routes(edit router)
+  reviews.add_routes(edit router)
   router.health("/healthz", () => true)
 }
 

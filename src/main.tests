@@ -1,8 +1,8 @@
 import tasks
 import server/scenarios { Reply, anonymous, kill, start, wait }
 import ./scenes {
-  add_device, agronomist, block_form, field_worker, lay_out_vineyard, manager, evaporation, post,
-  rain, set_soil, set_stage, report, turn, valve_form, volume, with_new_key,
+  add_device, agronomist, block_form, field_worker, lay_out_vineyard, manager, evaporation,
+  moisture, post, rain, set_soil, set_stage, report, turn, valve_form, volume, with_new_key,
 }
 
 with scenarios
@@ -44,7 +44,8 @@ test "the agronomist sets soil sizes, and the manager sets stages" {
     expect manager().put(stage, thirsty).status() == 201
 
     north = field_worker().get("/blocks/north")
-    expect north.json_at("soils") == `[{"from":"2027-02-01","capacity_liters":1000000}]`
+    expect north.json_at("soils")
+      == `[{"from":"2027-02-01","capacity_liters":1000000,"probe_tolerance_percent":10}]`
     expect north.int_at("stages.0.target.high_percent") == 50
 
     expect agronomist().delete(soil).status() == 204 and agronomist().delete(soil).status() == 404
@@ -274,5 +275,34 @@ test "today isn't judged until midnight in Chile" {
     expect field_worker().get(path).text_at("days.0.standing") == "incomplete"
     wait(1h)
     expect field_worker().get(path).text_at("days.0.standing") == "in_range"
+  })
+}
+
+// North goes from 100 to 90 percent on the 1st, and to 80 on the 2nd, when its probe ends at 55.
+fn set_up_disagreement() {
+  lay_out_vineyard()
+  set_soil("north", "01", 100_000)
+  add_device("north-probe", `{"kind":"probe","block":"north"}`)
+  for day in ["01", "02"] { report("hill", evaporation(day, 2)) }
+  for (at, percent) in [("01T23:00", 85), ("01T06:00", 5), ("02T18:00", 55), ("03T00:00", 5)] {
+    report("north-probe", moisture(at, percent))
+  }
+}
+
+test "a probe's last reading of a complete day is compared with the model" {
+  with_server(() => {
+    set_up_disagreement()
+    expect post("north-probe", moisture("02T18:00", 55)).status() == 200
+    expect post("north-probe", moisture("02T18:00", 56)).status() == 409
+    listed = agronomist().get("/disagreements")
+    expect listed.int_at("disagreements.size") == 1
+    expect listed.text_at("disagreements.0.day") == "2027-02-02"
+    expect listed.json_at("disagreements.0.comparison")
+      == `{"probe_percent":55.0,"opening_percent":90.0,"closing_percent":80.0}`
+    expect agronomist().get("/blocks/north/account").int_at("total.closing_liters") == 80_000
+
+    lenient = `{"capacity_liters":100000,"probe_tolerance_percent":25}`
+    expect agronomist().put("/blocks/north/soils/2027-02-01", lenient).status() == 200
+    expect agronomist().get("/disagreements").int_at("disagreements.size") == 0
   })
 }

@@ -85,3 +85,7 @@ pub fn evaporation(day: Str, mm: Int) -> Text {
 pub fn rain(at: Str, mm: Int) -> Text {
   json.object().put("type", "rain").put("at", in_february(at)).put("mm", mm).finish()
 }
+
+pub fn moisture(at: Str, percent: Int) -> Text {
+  json.object().put("type", "moisture").put("at", in_february(at)).put("percent", percent).finish()
+}

@@ -6,7 +6,8 @@ import server/store
 import ./access { agronomist_role, manager_role, speaks_for }
 import ./division { Volume }
 import ./units {
-  Capacity, CropFactor, Day, Id, LitersPerHour, Millimeters, Name, Percent, SquareMeters, Target,
+  Capacity, CropFactor, Day, Id, LitersPerHour, Millimeters, Moisture, Name, Percent, SquareMeters,
+  Target,
 }
 
 pub data Block {
@@ -18,7 +19,8 @@ pub data Block {
   opening_percent: Percent,  // How full the soil is as the first day begins.
 }
 
-pub data Soil { capacity: Capacity }
+// `probe_tolerance` is how many percentage points a probe may be from the model.
+pub data Soil { capacity: Capacity, probe_tolerance: Percent }
 
 // A stage with no crop factor uses its block's.
 pub data Stage { name: Name, crop_factor: CropFactor?, target: Target? }
@@ -86,6 +88,7 @@ pub type State {
   pub rains: store.Table<(Id, Moment), Rain, store.OnDisk> = store.Table(),
   pub positions: store.Table<(Id, Moment), Position, store.OnDisk> = store.Table(),
   pub volumes: store.Table<(Id, Moment), Volume, store.OnDisk> = store.Table(),
+  pub moistures: store.Table<(Id, Moment), Moisture, store.OnDisk> = store.Table(),
   pub weather: store.Table<(Id, Day), Weather> = store.Table(),
 }
 
@@ -110,7 +113,8 @@ pub State is saved_state.Stored {
 
   fn rules(before: State, after: State, edit tx: Tx) {
     // A new table won't compile until it's listed here.
-    State { devices, keys, blocks, soils, stages, rains, positions, volumes, weather } = after
+    State { devices, keys, blocks, soils, stages, rains, positions, volumes, moistures, weather } =
+      after
 
     is_manager = tx.role == manager_role
     layout_by_manager = blocks.all_changes(before.blocks, (_, _, _) => is_manager)
@@ -127,6 +131,7 @@ pub State is saved_state.Stored {
     own_events = rains.all_changes(before.rains, ((id, _), _, _) => speaks_for(user, role, id))
       and positions.all_changes(before.positions, ((id, _), _, _) => speaks_for(user, role, id))
       and volumes.all_changes(before.volumes, ((id, _), _, _) => speaks_for(user, role, id))
+      and moistures.all_changes(before.moistures, ((id, _), _, _) => speaks_for(user, role, id))
       and weather.all_changes(before.weather, ((id, _), _, _) => speaks_for(user, role, id))
     tx.guard_rule("only a device or the manager reports its events", own_events)
 

@@ -47,6 +47,7 @@ test "only the agronomist sets soil sizes" {
   role = each(field_role, manager_role, agronomist_role)
   expect is_allowed("ann", role, state => state.soils.put(("north", first_day), Soil {
     capacity: 9,
+    probe_tolerance: 10,
   })) == (role == agronomist_role)
 }
 
@@ -66,6 +67,11 @@ test "only a device or the manager reports its events" {
   expect not is_allowed("device:river", device_role, state => add_rain(edit state, 1, 1))
   expect not is_allowed("device:hill", field_role, state => add_rain(edit state, 1, 1))
   expect not is_allowed("device:hill", device_role, state => add_volume(edit state, 0h, 1h))
+  expect not is_allowed(
+    "device:hill",
+    device_role,
+    state => state.moistures.put(("probe", Moment.epoch()), 50),
+  )
   expect not is_allowed(
     "device:hill",
     device_role,

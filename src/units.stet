@@ -43,3 +43,7 @@ pub type LitersPerHour = Int where 1 <= it <= 1_000_000
 pub type MeteredLiters = Int where 0 <= it <= 10_000_000_000
 
 pub type Tenths = Decimal(1)
+
+// How full a probe finds the soil, in percent: 0 at wilting point and 100 at field capacity. Soil
+// that hasn't drained yet is over 100, and soil can dry out past wilting point.
+pub type Moisture = Tenths where -100 <= it <= 300

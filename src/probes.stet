@@ -1,0 +1,53 @@
+// Where a moisture probe and the model disagree. A probe never changes the account.
+import json { Json }
+import ./account { Entry }
+import ./calendar
+import ./period { Period }
+import ./state { State }
+import ./units { Day, Id, Moisture, Percent, Tenths }
+
+// A probe's last reading of a day, beside the model's figures for that day.
+pub data Comparison { probe_percent: Moisture, opening_percent: Tenths, closing_percent: Tenths }
+pub Comparison is Json
+
+// The model has no time of day, so the probe may be anywhere between its opening and its closing.
+fn Comparison.disagrees(self, tolerance: Percent) -> Bool {
+  margin = Tenths.units(tolerance * 10)
+  @probe_percent < min(@opening_percent, @closing_percent) - margin
+    or @probe_percent > max(@opening_percent, @closing_percent) + margin
+}
+
+pub data Disagreement { probe: Id, block: Id, day: Day, comparison: Comparison }
+
+// Returns those of all of a block's probes. A block whose soil has no size has no model to compare.
+pub fn disagreements(state: State, block: Id, period: Period, today: Day) -> List<Disagreement> {
+  probes = state.devices
+    .all_with_key(it => it.of_block, block)
+    .to_list()
+    .filter(((_, device)) => device is :probe(_))
+  if probes.is_empty() { return [] }
+  model = account.of_block(state, block, period, today) else return []
+  var found = List<Disagreement>()
+  for entry in model.entries {
+    if not entry.is_complete { continue }
+    for (probe, _) in probes {
+      if compare(state, probe, entry) is some(comparison)
+          and comparison.disagrees(entry.soil.probe_tolerance) {
+        found.push(Disagreement { probe, block, day: entry.day, comparison })
+      }
+    }
+  }
+
+  found
+}
+
+fn compare(state: State, probe: Id, entry: Entry) -> Comparison? {
+  (start, end) = (calendar.start_of(entry.day), calendar.end_of(entry.day))
+  last =
+    state.moistures.all().from((probe, start)).before((probe, end)).reversed().limit(1).values()
+  Comparison {
+    probe_percent: try last.first(),
+    opening_percent: entry.percent_full(entry.balance.opening_liters),
+    closing_percent: entry.percent_full(entry.balance.closing_liters),
+  }
+}
