@@ -26,7 +26,7 @@ fn main() {
   host = settings.host("HOST") else "127.0.0.1"
   port = settings.port("PORT") else 8080
   people = access.People.from_settings()
-  http_config = http.Config { max_body: 65_536, logged_params: ["id", "from"] }
+  http_config = http.Config { max_body: 65_536, logged_params: ["id", "from", "day"] }
 
   // Check the settings first, since opening the data may upgrade it, and that can't be undone.
   http_config.validate(host)

@@ -306,3 +306,30 @@ test "a probe's last reading of a complete day is compared with the model" {
     expect agronomist().get("/disagreements").int_at("disagreements.size") == 0
   })
 }
+
+test "a review settles a disagreement until its figures change" {
+  with_server(() => {
+    set_up_disagreement()
+    path = "/probes/north-probe/reviews/2027-02-02"
+    verdict = `{"verdict":"model_is_wrong","note":"gravel under row 9"}`
+    expect agronomist().get("/disagreements").int_at("unreviewed") == 1
+    expect manager().put(path, verdict).status() == 403
+    for day in ["2027-02-01", "2199-12-31"] {
+      expect agronomist().put(path.replace("2027-02-02", day), verdict).text_at("error")
+        == "no_disagreement"
+    }
+
+    expect agronomist().put(path.replace("north-probe", "pump"), verdict).status() == 404
+    expect agronomist().put(path, verdict).status() == 201
+    settled = field_worker().get("/disagreements")
+    expect settled.int_at("unreviewed") == 0
+      and settled.text_at("disagreements.0.review.by") == "alonso"
+
+    report("hill", rain("02T12:00", 1))
+    expect agronomist().get("/disagreements").json_at("disagreements.0.review") == "null"
+    expect agronomist().get("/probes/north-probe/reviews").text_at("reviews.0.note")
+      == "gravel under row 9"
+    expect agronomist().put(path, verdict).status() == 200
+    expect agronomist().get("/disagreements").int_at("unreviewed") == 0
+  })
+}

@@ -18,6 +18,7 @@ fn Comparison.disagrees(self, tolerance: Percent) -> Bool {
 }
 
 pub data Disagreement { probe: Id, block: Id, day: Day, comparison: Comparison }
+pub Disagreement is Json
 
 // Returns those of all of a block's probes. A block whose soil has no size has no model to compare.
 pub fn disagreements(state: State, block: Id, period: Period, today: Day) -> List<Disagreement> {

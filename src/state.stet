@@ -5,9 +5,10 @@ import server/saved_state { Tx }
 import server/store
 import ./access { agronomist_role, manager_role, speaks_for }
 import ./division { Volume }
+import ./probes { Comparison }
 import ./units {
-  Capacity, CropFactor, Day, Id, LitersPerHour, Millimeters, Moisture, Name, Percent, SquareMeters,
-  Target,
+  Capacity, CropFactor, Day, Id, LitersPerHour, Millimeters, Moisture, Name, Note, Percent,
+  SquareMeters, Target,
 }
 
 pub data Block {
@@ -74,6 +75,9 @@ pub data Rain { counted_in: (Id, Day), mm: Millimeters }
 
 pub type Position = open | closed
 
+pub type Verdict = probe_is_wrong | model_is_wrong | inconclusive
+pub data Review { comparison: Comparison, verdict: Verdict, note: Note, by: Text, at: Moment }
+
 pub type State {
   pub devices: store.Table<Id, Device, store.InMemory, DeviceIndexes> =
     store.Table.new(max_rows: 20_000),
@@ -90,6 +94,9 @@ pub type State {
   pub volumes: store.Table<(Id, Moment), Volume, store.OnDisk> = store.Table(),
   pub moistures: store.Table<(Id, Moment), Moisture, store.OnDisk> = store.Table(),
   pub weather: store.Table<(Id, Day), Weather> = store.Table(),
+
+  // These are keyed by a probe and the day on which it disagreed.
+  pub reviews: store.Table<(Id, Day), Review> = store.Table(),
 }
 
 pub State is store.Tables
@@ -113,8 +120,19 @@ pub State is saved_state.Stored {
 
   fn rules(before: State, after: State, edit tx: Tx) {
     // A new table won't compile until it's listed here.
-    State { devices, keys, blocks, soils, stages, rains, positions, volumes, moistures, weather } =
-      after
+    State {
+      devices,
+      keys,
+      blocks,
+      soils,
+      stages,
+      rains,
+      positions,
+      volumes,
+      moistures,
+      weather,
+      reviews,
+    } = after
 
     is_manager = tx.role == manager_role
     layout_by_manager = blocks.all_changes(before.blocks, (_, _, _) => is_manager)
@@ -126,6 +144,9 @@ pub State is saved_state.Stored {
     is_agronomist = tx.role == agronomist_role
     soils_by_agronomist = soils.all_changes(before.soils, (_, _, _) => is_agronomist)
     tx.guard_rule("only the agronomist sets soil sizes", soils_by_agronomist)
+
+    reviews_by_agronomist = reviews.all_changes(before.reviews, (_, _, _) => is_agronomist)
+    tx.guard_rule("only the agronomist reviews disagreements", reviews_by_agronomist)
 
     (user, role) = (tx.user_id, tx.role)
     own_events = rains.all_changes(before.rains, ((id, _), _, _) => speaks_for(user, role, id))

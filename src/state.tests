@@ -99,3 +99,11 @@ test "a meter's volumes don't overlap" {
     add_volume(edit state, start, 3h)
   }) == (start == 2h)
 }
+
+test "only the agronomist reviews disagreements" {
+  role = each(device_role, field_role, manager_role, agronomist_role)
+  comparison = Comparison { probe_percent: 10, opening_percent: 50, closing_percent: 50 }
+  review = Review { comparison, verdict: :inconclusive, note: "", by: "ann", at: Moment.epoch() }
+  expect is_allowed("ann", role, state => state.reviews.put(("probe", first_day), review))
+    == (role == agronomist_role)
+}

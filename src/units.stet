@@ -10,6 +10,7 @@ pub type Id = Text
     "must be 1 to 64 lower-case letters, digits, dashes or underscores"
 
 pub type Name = Text where 1 <= it.size <= 200
+pub type Note = Text where it.size <= 4_000
 
 // A date in the vineyard's own time zone.
 pub type Day = time.Date where 2000 <= it.year <= 2199, "must be in the years 2000 to 2199"
