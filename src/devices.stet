@@ -7,9 +7,10 @@ import server/http { Request, Response }
 import server/verbs { Verbs }
 import ./access { Manager, Person, Reporter }
 import ./blocks { put_status }
+import ./calendar
 import ./events { Event }
 import ./state { Device, DeviceKey, State, database }
-import ./units { Id }
+import ./units { Day, Id }
 
 const max_valves_per_meter = 100
 
@@ -19,6 +20,10 @@ pub fn add_routes(edit router: http.Router<Text>) {
   router.read("GET /devices", list_devices)
   router.write("POST /devices/:id/key", issue_key)
   router.write("DELETE /devices/:id/key", revoke_key)
+  router.read("GET /devices/:id/events", list_events)
+
+  // allow(mass-assignment): the event is only compared with those that are stored.
+  router.write("POST /devices/:id/withdrawals", withdraw_event)
 
   // A device may never retry, so its event is saved even if it hangs up.
   router.with(http.Options { slow: :finish }, group => {
@@ -90,5 +95,20 @@ fn post_event(reporter: Reporter, request: Request, id: Id, event: Event) -> Res
   database.write(request, reporter.caller, (state, tx) => {
     outcome = events.record(edit state, id, event, tx.now)
     http.json_of(put_status(outcome is :repeated), Receipt { outcome })
+  })
+}
+
+data OnDay is http.Query { day: Day? }
+data EventList is Json { day: Day, events: List<Event> }
+
+fn list_events(_: Person, request: Request, id: Id, wanted: OnDay) -> EventList {
+  day = wanted.day else calendar.today()
+  database.read(request, state => EventList { day, events: events.on_day(state, id, day) })
+}
+
+fn withdraw_event(manager: Manager, request: Request, id: Id, event: Event) -> Response {
+  database.write(request, manager.caller, (state, tx) => {
+    events.withdraw(edit state, id, event, tx.now)
+    http.empty(204)
   })
 }

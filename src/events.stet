@@ -51,6 +51,15 @@ fn Event.known_at(self) -> Moment {
   }
 }
 
+// The day under which this event is listed.
+fn Event.day(self) -> Day {
+  match self {
+    :evaporation(evaporation) => evaporation.day
+    :volume(volume) => calendar.day_of(volume.from)
+    :rain(_) | :opened(_) | :closed(_) | :moisture(_) => calendar.day_of(@known_at())
+  }
+}
+
 pub type Outcome = recorded | repeated
 
 // Call this in a change, since it may fail after it has edited the state.
@@ -155,4 +164,58 @@ fn record_moisture(edit state: State, probe: Id, event: MoistureEvent) -> Outcom
   check_quota(state.moistures, probe, event.at, max_daily_events)
   state.moistures.insert((probe, event.at), event.percent)
   :recorded
+}
+
+fn rows_on<V: Copy + Owned + store.DiskRow>(
+  events: store.Table<(Id, Moment), V, store.OnDisk>,
+  id: Id,
+  day: Day,
+) -> List<(Moment, V)> {
+  rows = events.all().from((id, calendar.start_of(day))).before((id, calendar.end_of(day)))
+  rows.map(row => (row.key().1, row.value()))
+}
+
+// Returns what a device has reported for one day, in order of time.
+pub fn on_day(state: State, id: Id, day: Day) -> List<Event> {
+  match error.found(state.devices.get(id)) {
+    :station => {
+      var found =
+        rows_on(state.rains, id, day).map(((at, rain)) => Event.rain(RainEvent { at, mm: rain.mm }))
+      if state.weather.get((id, day))?.evaporation is some(mm) {
+        found.push(:evaporation(EvaporationEvent { day, mm }))
+      }
+
+      found
+    }
+    :valve(_) => rows_on(state.positions, id, day).map(((at, position)) => match position {
+      :open => Event.opened(ValveEvent { at })
+      :closed => Event.closed(ValveEvent { at })
+    })
+    :meter => rows_on(state.volumes, id, day).map(((_, volume)) => Event.volume(volume))
+    :probe(_) => rows_on(state.moistures, id, day)
+      .map(((at, percent)) => Event.moisture(MoistureEvent { at, percent }))
+  }
+}
+
+// Takes back a wrong event, as if it had never been sent.
+pub fn withdraw(edit state: State, id: Id, event: Event, now: Moment) {
+  if event.known_at() > now + clock_allowance or not on_day(state, id, event.day()).has(event) {
+    fail error.not_found("this device has no such event")
+  }
+
+  match event {
+    :rain(rain) => withdraw_rain(edit state, id, rain.at)
+    :evaporation(evaporation) => {
+      _ = state.weather.update((id, evaporation.day), weather => { weather.evaporation = none })
+    }
+    :opened(turn) | :closed(turn) => state.positions.remove((id, turn.at))
+    :volume(volume) => state.volumes.remove((id, volume.from))
+    :moisture(moisture) => state.moistures.remove((id, moisture.at))
+  }
+}
+
+fn withdraw_rain(edit state: State, station: Id, at: Time) {
+  rain = state.rains.get((station, at)) else panic("the caller found this report")
+  _ = state.weather.update(rain.counted_in, weather => { weather.rain -= rain.mm })
+  state.rains.remove((station, at))
 }

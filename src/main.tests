@@ -333,3 +333,33 @@ test "a review settles a disagreement until its figures change" {
     expect agronomist().get("/disagreements").int_at("unreviewed") == 0
   })
 }
+
+test "the manager can list an event of any type, and withdraw it" {
+  with_server(() => {
+    set_up_disagreement()
+    report("hill", rain("02T01:00", 1))
+    account = field_worker().get("/blocks/north/account").body
+    for (device, event) in [
+      ("hill", rain("04T23:59", 9)),
+      ("hill", evaporation("04", 9)),
+      ("north-valve", turn("opened", "04T00:00")),
+      ("north-valve", turn("closed", "04T08:00")),
+      ("pump", volume("04T23:00", "05T01:00", 9)),
+      ("north-probe", moisture("04T08:00", 9)),
+    ] {
+      (list, withdraw) =
+        ("/devices/{device}/events?day=2027-02-04", "/devices/{device}/withdrawals")
+      report(device, event)
+      listed = field_worker().get(list).json_at("events.0")
+      expect with_new_key(device).post(withdraw, listed).status() == 403
+      expect manager().post(withdraw, listed).status() == 204
+      expect manager().post(withdraw, event).status() == 404
+      expect field_worker().get(list).int_at("events.size") == 0
+    }
+
+    expect field_worker().get("/blocks/north/account").body == account
+    for wrong in [rain("02T01:00", 2), rain("02T01:00", 1).replace("2027", "9999")] {
+      expect manager().post("/devices/hill/withdrawals", wrong).status() == 404
+    }
+  })
+}
