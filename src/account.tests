@@ -16,9 +16,10 @@ const meter_ids: List<Id> = ["m", "n"]
 
 fn day_number(hour: Int) -> Int { [24, 49, 73].count(midnight => hour >= midnight) }
 
-// There are few values, so that steps often meet. A slot is four hours.
-type Slot = Int where 0 <= it <= 14
-type Slots = Int where 1 <= it <= 8
+// There are few values, so that steps often meet. A slot is three hours, so that some fall on
+// midnight in Chile and some on midnight in UTC.
+type Slot = Int where 0 <= it <= 20
+type Slots = Int where 1 <= it <= 10
 type OfTwo = Int where 0 <= it <= 1
 type OfThree = Int where 0 <= it <= 2
 
@@ -128,7 +129,7 @@ fn new_vineyard(valves: [Valve]) -> State {
   state
 }
 
-// When an event took place, in a form in which two of one device's events may not overlap.
+// When an event took place, for telling whether two of one device's events clash.
 fn span(event: Event) -> (Moment, Moment) {
   match event {
     :volume(volume) => (volume.from, volume.to)
@@ -141,7 +142,10 @@ fn span(event: Event) -> (Moment, Moment) {
 
 fn send(edit state: State, edit model: Model, device: Id, event: Event) {
   clashes = model.events.any(((other_device, other)) => {
-    other_device == device and span(other).0 < span(event).1 and span(event).0 < span(other).1
+    other_device == device
+      and (other is :rain(_)) == (event is :rain(_))
+      and span(other).0 < span(event).1
+      and span(event).0 < span(other).1
   })
 
   if model.events.has((device, event)) {
@@ -157,15 +161,15 @@ fn send(edit state: State, edit model: Model, device: Id, event: Event) {
 fn take_step(edit state: State, edit model: Model, step: Step) {
   match step {
     :turn(valve, slot, opens) => {
-      turn = ValveEvent { at: at_hour(slot * 4) }
+      turn = ValveEvent { at: at_hour(slot * 3) }
       send(edit state, edit model, "v{valve}", if opens { :opened(turn) } else { :closed(turn) })
     }
     :meter(meter, slot, slots, liters) => {
-      volume = Volume { from: at_hour(slot * 4), to: at_hour((slot + slots) * 4), liters }
+      volume = Volume { from: at_hour(slot * 3), to: at_hour((slot + slots) * 3), liters }
       send(edit state, edit model, meter_ids[meter], :volume(volume))
     }
     :rain(slot, mm) => {
-      rain = RainEvent { at: at_hour(slot * 4), mm: Thousandths.units(Int(mm) * 1_000) }
+      rain = RainEvent { at: at_hour(slot * 3), mm: Thousandths.units(Int(mm) * 1_000) }
       send(edit state, edit model, "hill", :rain(rain))
     }
     :evaporate(number, mm) => {
@@ -191,7 +195,7 @@ fn take_step(edit state: State, edit model: Model, step: Step) {
 fn expect_agreement(state: State, model: Model) {
   for meter in meter_ids {
     var liters = Map<(Text, Int), Int>()
-    for portion in flow.portions(state, meter, dates[0], dates[3]) {
+    for portion in dates.flat_map(date => flow.portions(state, meter, date, date)) {
       number = time.days_between(dates[0], portion.day)
       liters.get_or_insert((portion.block else "leak", number), 0) += portion.liters
     }
