@@ -159,6 +159,7 @@ fn send(edit state: State, edit model: Model, device: Id, event: Event) {
 }
 
 fn take_step(edit state: State, edit model: Model, step: Step) {
+  before = copy state
   match step {
     :turn(valve, slot, opens) => {
       turn = ValveEvent { at: at_hour(slot * 3) }
@@ -190,6 +191,8 @@ fn take_step(edit state: State, edit model: Model, step: Step) {
       devices.register(edit state, "v{valve}", :valve(model.valves[valve]))
     }
   }
+
+  flow.reopen_batches(before, edit state, now)
 }
 
 fn expect_agreement(state: State, model: Model) {
@@ -222,14 +225,22 @@ test "accounts and leaks match the model, in whatever order events arrive" (step
   }
 
   var state = new_vineyard(model.valves)
-  for step in steps { take_step(edit state, edit model, step) }
+  for step in steps {
+    take_step(edit state, edit model, step)
+    expect_agreement(state, model)
+
+    // The next step then has to reopen every batch that it alters.
+    for key in state.batches.all().keys() { flow.settle(edit state, key) }
+  }
 
   expect_agreement(state, model)
 
-  var backwards = new_vineyard(model.valves)
+  empty = new_vineyard(model.valves)
+  var backwards = copy empty
   for (device, event) in model.events.reversed() {
     expect events.record(edit backwards, device, event, now) == :recorded
   }
 
+  flow.reopen_batches(empty, edit backwards, now)
   expect_agreement(backwards, model)
 }

@@ -4,11 +4,13 @@ import settings
 import system
 import server/config
 import server/http
+import server/jobs
 import server/saved_state
 import server/saved_state_disk
 import ./access
 import ./blocks
 import ./devices
+import ./flow
 import ./reports
 import ./reviews
 import ./state { database }
@@ -19,6 +21,13 @@ fn add_routes(edit router: http.Router<Text>) {
   reports.add_routes(edit router)
   reviews.add_routes(edit router)
   router.health("/healthz", () => true)
+  router.background(
+    () => jobs.when_due(
+      database,
+      state => state.batches.times(it => it.due),
+      (state, _, key) => flow.settle(edit state, key),
+    )
+  )
 }
 
 fn main() {

@@ -176,6 +176,8 @@ test "water is a possible leak until a valve's late report explains it" {
     expect field_worker().get("/leaks").json_at("possible_leaks")
       == `[{"meter":"pump","day":"2027-02-02","liters":4036}]`
 
+    wait(1m)  // The division has been saved by now.
+
     for valve in ["north-valve", "south-valve"] {
       report(valve, turn("closed", "02T09:00"))
       report(valve, turn("opened", "02T08:00"))

@@ -1,10 +1,12 @@
 // The stored data, and the rules that every change to it has to pass.
 import error
 import json { Json }
+import time
 import server/saved_state { Tx }
 import server/store
 import ./access { agronomist_role, manager_role, speaks_for }
-import ./division { Volume }
+import ./division { Portion, Volume }
+import ./flow
 import ./probes { Comparison }
 import ./units {
   Capacity, CropFactor, Day, Id, LitersPerHour, Millimeters, Moisture, Name, Note, Percent,
@@ -75,6 +77,19 @@ pub data Rain { counted_in: (Id, Day), mm: Millimeters }
 
 pub type Position = open | closed
 
+// A batch is a meter's volumes that begin on one date in UTC. Unlike a day in Chile, that can't be
+// moved by a new law, so each volume stays in exactly one batch. A pending batch is divided afresh
+// at each read, until its time comes and its portions are saved.
+pub type Batch = pending(Moment) | divided(List<Portion>)
+
+pub data BatchIndexes { due: store.Due }
+
+pub BatchIndexes is store.Indexes<(Id, time.Date), Batch> {
+  fn add_keys(edit self, _key: (Id, time.Date), batch: Batch) {
+    if batch is :pending(due) { @due.add(due) }
+  }
+}
+
 pub type Verdict = probe_is_wrong | model_is_wrong | inconclusive
 pub data Review { comparison: Comparison, verdict: Verdict, note: Note, by: Text, at: Moment }
 
@@ -95,6 +110,9 @@ pub type State {
   pub moistures: store.Table<(Id, Moment), Moisture, store.OnDisk> = store.Table(),
   pub weather: store.Table<(Id, Day), Weather> = store.Table(),
 
+  // Only src/flow.stet uses this, so that a read needn't go through years of events.
+  pub batches: store.Table<(Id, time.Date), Batch, store.InMemory, BatchIndexes> = store.Table(),
+
   // These are keyed by a probe and the day on which it disagreed.
   pub reviews: store.Table<(Id, Day), Review> = store.Table(),
 }
@@ -109,6 +127,11 @@ pub fn State.has_overlap(self, meter: Id, volume: Volume) -> Bool {
   earlier.any(other => other.to > volume.from) or later.any(other => other.from < volume.to)
 }
 
+pub fn State.volumes_in(self, meter: Id, batch: time.Date) -> List<Volume> {
+  start = batch.start_of_day()
+  @volumes.all().from((meter, start)).before((meter, start + 24h)).values()
+}
+
 pub const database = saved_state.Database<State>.new()
 
 pub State is saved_state.Stored {
@@ -116,6 +139,10 @@ pub State is saved_state.Stored {
   fn check_caller(self, user: saved_state.AppUser, _now: Moment) {
     hash = user.key_hash else return
     if @keys.find(it => it.hash, hash) is none { fail error.new(401, code: "key_revoked") }
+  }
+
+  fn add_to_change(before: State, edit after: State, edit tx: Tx) {
+    flow.reopen_batches(before, edit after, tx.now)
   }
 
   fn rules(before: State, after: State, edit tx: Tx) {
@@ -131,6 +158,7 @@ pub State is saved_state.Stored {
       volumes,
       moistures,
       weather,
+      batches,
       reviews,
     } = after
 
@@ -172,6 +200,17 @@ pub State is saved_state.Stored {
     })
 
     tx.guard_rule("a meter's volumes don't overlap", metered_once)
+
+    batches_add_up = batches.all_changes(before.batches, ((meter, date), _, new_batch) => {
+      match new_batch {
+        none => false
+        some(:pending(_)) => true
+        some(:divided(portions)) => portions.sum(portion => portion.liters)
+          == after.volumes_in(meter, date).sum(volume => volume.liters)
+      }
+    })
+
+    tx.guard_rule("a batch's portions add up to its volumes", batches_add_up)
 
     // Blocks and events refer to devices, and count on this.
     kinds_are_fixed = devices.all_changes(before.devices, (_, old_device, new_device) => {

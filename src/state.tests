@@ -18,6 +18,7 @@ const block = Block {
 fn vineyard() -> State {
   var state = State {}
   state.devices.put("hill", :station)
+  state.devices.put("valve", :valve(Valve { block: "north", meter: "pump", liters_per_hour: 9 }))
   state.blocks.put("north", block)
   state
 }
@@ -106,4 +107,15 @@ test "only the agronomist reviews disagreements" {
   review = Review { comparison, verdict: :inconclusive, note: "", by: "ann", at: Moment.epoch() }
   expect is_allowed("ann", role, state => state.reviews.put(("probe", first_day), review))
     == (role == agronomist_role)
+}
+
+test "a batch's portions add up to its volumes" {
+  liters: Int = each(0, 1, 2)
+  date = time.Date { year: 2027, month: 2, day: 2 }
+  var before = vineyard()
+  add_volume(edit before, 0h, 1h)
+  var after = copy before, tx = saved_state.fake_tx("", Moment.epoch())
+  after.batches.put(("pump", date), :divided([Portion { day: date, block: none, liters }]))
+  saved_state.run_rules(before, after, edit tx)
+  expect (tx.broken_rule is none) == (liters == 1)
 }
