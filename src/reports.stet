@@ -16,10 +16,13 @@ import ./targets { Standing, Tally }
 import ./units { Capacity, Day, Id, Liters, Millimeters, Name, Target, Tenths }
 
 pub fn add_routes(edit router: http.Router<Text>) {
-  router.read("GET /blocks/:id/account", show_account)
-  router.read("GET /targets", list_targets)
-  router.read("GET /meters/:id/flow", show_flow)
-  router.read("GET /leaks", list_leaks)
+  // These go through every day since a block's first, so they may run long, behind other work.
+  router.with(http.Options { slow: :cut }, group => {
+    group.read("GET /blocks/:id/account", show_account)
+    group.read("GET /targets", list_targets)
+    group.read("GET /meters/:id/flow", show_flow)
+    group.read("GET /leaks", list_leaks)
+  })
 }
 
 data DayView {

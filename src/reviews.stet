@@ -13,7 +13,10 @@ import ./state { Review, State, Verdict, database }
 import ./units { Day, Id, Note }
 
 pub fn add_routes(edit router: http.Router<Text>) {
-  router.read("GET /disagreements", list_disagreements)
+  router.with(
+    http.Options { slow: :cut },
+    group => group.read("GET /disagreements", list_disagreements),
+  )
   router.read("GET /probes/:id/reviews", list_reviews)
   router.write("PUT /probes/:id/reviews/:day", put_review)
 }
