@@ -66,12 +66,32 @@ pub fn divide_all(volumes: [Volume], openings: [Opening]) -> List<Portion> {
   merged(portions)
 }
 
+spec fn liters_to(block: Id?, day: Day, portions: [Portion]) -> Int {
+  portions.sum(portion => if portion.block == block and portion.day == day {
+    portion.liters
+  } else {
+    0
+  })
+}
+
 // Adds up the portions that have the same day and place, in order of day, and leaves out zeros.
 pub fn merged(portions: [Portion]) -> List<Portion> {
   claim result.sum(portion => portion.liters) == portions.sum(portion => portion.liters)
+  claim every day: Day {
+    every block: Id? {
+      liters_to(block, day, result) == liters_to(block, day, portions)
+    }
+  }
 
   var sums = List<Portion>()
-  for portion in portions.sorted_by(portion => (portion.day, portion.block else "")) {
+  in_order = portions.sorted_by(portion => (portion.day, portion.block else ""))
+  for done, portion in in_order {
+    invariant every day: Day {
+      every block: Id? {
+        liters_to(block, day, sums) == liters_to(block, day, in_order[..done])
+      }
+    }
+
     if sums.last() is some(last) and last.day == portion.day and last.block == portion.block {
       sums[sums.size - 1].liters += portion.liters
     } else if portion.liters > 0 {
