@@ -1,4 +1,7 @@
+import json
 import tasks
+import server/access_test { Customer }
+import server/request_search
 import server/scenarios { Reply, anonymous, kill, start, wait }
 import ./scenes {
   add_device, agronomist, block_form, field_worker, lay_out_vineyard, manager, evaporation,
@@ -336,19 +339,23 @@ test "a review settles a disagreement until its figures change" {
   })
 }
 
+fn one_of_each_event(station: Str, valve: Str, meter: Str, probe: Str) -> List<(Text, Text)> {
+  [
+    (station, rain("04T23:59", 9)),
+    (station, evaporation("04", 9)),
+    (valve, turn("opened", "04T00:00")),
+    (valve, turn("closed", "04T08:00")),
+    (meter, volume("04T23:00", "05T01:00", 9)),
+    (probe, moisture("04T08:00", 9)),
+  ]
+}
+
 test "the manager can list an event of any type, and withdraw it" {
   with_server(() => {
     set_up_disagreement()
     report("hill", rain("02T01:00", 1))
     account = field_worker().get("/blocks/north/account").body
-    for (device, event) in [
-      ("hill", rain("04T23:59", 9)),
-      ("hill", evaporation("04", 9)),
-      ("north-valve", turn("opened", "04T00:00")),
-      ("north-valve", turn("closed", "04T08:00")),
-      ("pump", volume("04T23:00", "05T01:00", 9)),
-      ("north-probe", moisture("04T08:00", 9)),
-    ] {
+    for (device, event) in one_of_each_event("hill", "north-valve", "pump", "north-probe") {
       (list, withdraw) =
         ("/devices/{device}/events?day=2027-02-04", "/devices/{device}/withdrawals")
       report(device, event)
@@ -364,4 +371,89 @@ test "the manager can list an event of any type, and withdraw it" {
       expect manager().post("/devices/hill/withdrawals", wrong).status() == 404
     }
   })
+}
+
+// Each device sends one event, all at the same time.
+fn send_morning() -> List<Reply> {
+  morning: List<(Text, Text)> = [
+    ("pump", volume("02T08:00", "02T09:00", 4_000)),
+    ("north-valve", turn("opened", "02T07:00")),
+    ("south-valve", turn("opened", "02T08:00")),
+    ("hill", rain("02T08:00", 1)),
+  ]
+
+  tasks.map_index(morning.size, i => post(morning[i].0, morning[i].1))
+}
+
+test "whatever fails, an acknowledged event is kept, and a retry isn't counted twice" {
+  set_time_limit(5m)
+  with_server(() => {
+    lay_out_vineyard()
+    set_soil("north", "01", 100_000)
+    first_tries = simulate(() => {
+      replies = send_morning()
+      wait(15s)  // The division is saved meanwhile.
+      replies
+    })
+
+    for i, retry in send_morning() {
+      if first_tries[i].end is :status(201) { expect retry.status() == 200 }
+      expect retry.status() == 200 or retry.status() == 201
+    }
+
+    expect liters_at(field_worker().get("/blocks/north/account"), "total")
+      == [100_000, 10_000, 3_000, 0, 13_000, 100_000]
+    flow = field_worker().get("/meters/pump/flow")
+    expect flow.int_at("metered_liters") == 4_000 and flow.int_at("possible_leak_liters") == 0
+  })
+}
+
+// Everyone works at the one vineyard, so it's laid out before the tests below make their customers.
+fn with_vineyard(scene: fn()) {
+  with_server(() => {
+    set_up_disagreement()
+    scene()
+  })
+}
+
+// Sends a working request to each route that's hard to find one for.
+fn set_up_customer(name: Str) -> Customer {
+  expect manager().put("/blocks/{name}", block_form).status() == 201
+  set_soil(name, "01", 100_000)
+  set_stage(name, "01", `{"name":"veraison","target":{"low_percent":20,"high_percent":40}}`)
+  add_device("{name}-pump", `{"kind":"meter"}`)
+  add_device("{name}-valve", valve_form(name, 1_000, "{name}-pump"))
+  add_device("{name}-probe", json.object().put("kind", "probe").put("block", name).finish())
+  report("{name}-valve", turn("opened", "03T08:00"))
+  report("{name}-pump", volume("03T07:00", "03T09:00", 9_000))
+  report("{name}-probe", moisture("02T08:00", 5))
+  for (device, event) in one_of_each_event("hill", "{name}-valve", "{name}-pump", "{name}-probe") {
+    report(device, event)
+    expect manager().post("/devices/{device}/withdrawals", event).status() == 204
+  }
+
+  verdict = `{"verdict":"inconclusive"}`
+  expect agronomist().put("/probes/{name}-probe/reviews/2027-02-02", verdict).status() == 201
+
+  add_device(name, `{"kind":"station"}`)
+  station = with_new_key(name)
+  Customer {
+    people: [manager(), agronomist(), field_worker(), station],
+    refused: [
+      (field_worker(), "POST PUT DELETE /*"),
+      (agronomist(), "POST PUT DELETE /* except /blocks/:id/soils/:from /probes/:id/reviews/:day"),
+      (manager(), "PUT DELETE /blocks/:id/soils/:from /probes/:id/reviews/:day"),
+      (station, "/* except /devices/:id/events /healthz"),
+    ],
+  }
+}
+
+test "each route refuses the roles that it isn't for" {
+  set_time_limit(5m)
+  access_test.run(with_vineyard, set_up_customer, [:shared("/*")])
+}
+
+test "no sequence of requests breaks a rule" (seed: request_search.Seed) {
+  set_time_limit(5m)
+  request_search.run(with_vineyard, seed, set_up_customer)
 }
