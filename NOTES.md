@@ -25,3 +25,50 @@
    arrive in.
 6. Only the agronomist sets soil sizes and reviews disagreements, field staff change nothing, and a
    device speaks only for itself.
+
+## Other rules
+**Days and reports**
+- A day runs from midnight to midnight in mainland Chile (America/Santiago), with its clock changes.
+- A report stops at today, and covers at most 366 days.
+- No day is ever closed. A late event, a withdrawal or a correction restates every day from then on.
+
+**The bucket**
+- Each day, rain and irrigation go in, then the vines use water, and then the excess drains.
+- Demand is evaporation × crop factor × area, and all rain counts. Each is rounded to the nearest liter.
+- A rain report counts on the day of its `at`, so one at 00:00 belongs to the new day.
+- A day with no evaporation report counts no use, which leaves later days too wet until it's sent.
+  Reports show such days back to the block's first, and the manager can post an estimate.
+- A soil size or a stage lasts from its day until the next one. The first soil size also covers
+  earlier days. If a soil is made smaller, the excess drains that day.
+- A block with no soil size has no account or disagreements yet, and its water is kept for when it has.
+- Before its first stage a block has no target. It uses its own crop factor unless a stage gives one.
+- A day is judged by its closing water, once it's over and has its evaporation. Until then it's
+  `incomplete`. Both ends of a target are in range.
+
+**Metered water**
+- A valve is closed until its first report, and then stays as it last said. A lost closing leaves
+  it open until the manager posts one.
+- Water is credited on the day that the valve was open. A possible leak is dated on the day that
+  its volume begins.
+- Shares are rounded down, and the odd liters go to the largest remainders. A tie goes to the valve
+  whose id sorts first.
+- Time that a meter never reports counts as no water, even if a valve was open.
+- A valve can't have an event before its block's first day.
+
+**Probes**
+- A probe disagrees if its last reading of a complete day is further than the soil's tolerance
+  outside the span from the model's opening to its closing, in percentage points.
+- A review is of the figures at the time. If they change and still disagree, it's needed again.
+
+**Devices and layout**
+- A `PUT` of a block or a device is a correction, and applies to all of its history. For a valve or
+  a probe that has really been moved, register a new one, and close the old valve.
+- Blocks and devices can't be deleted, and a device keeps its kind. To retire one, revoke its key.
+- A device has one key at a time, and can read nothing. People's tokens change at a restart.
+- An event may be 10 minutes in the future at most, and can't be from before 2000.
+- A withdrawn event leaves no record, and is taken as new if it's sent again.
+
+**Quotas**
+- There may be 2,000 blocks and 20,000 devices, and 100 valves on a meter.
+- A valve may report 200 events a day, and another device 1,500.
+- A volume may cover 31 days, and a station's day may have 2,000 mm of rain.

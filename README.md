@@ -1,2 +1,88 @@
 # Vineyard soil water balance
-An HTTP service that keeps a daily account of the water available to each block of vines.
+An HTTP service that keeps a daily account, in whole liters, of the water available to each block of
+vines. Stations post rain and evaporation, valves post openings and closings, and shared meters post
+volumes. The service divides metered water among the open blocks, reports possible leaks, counts the
+days that each block spends in its target range, and lists where moisture probes disagree with it.
+NOTES.md has the open questions and the finer rules.
+
+## Running it
+    stet build
+    export MANAGER_TOKENS=marta:replace-this-manager-token
+    export AGRONOMIST_TOKENS=alonso:replace-this-agronomist-token
+    export FIELD_TOKENS=fabi:replace-this-field-token
+    tmp/main
+
+Each of those is a list of `name:token` pairs with commas between them, and `FIELD_TOKENS` may be left
+out. `HOST` (127.0.0.1), `PORT` (8080) and `DATA` (data) say where it listens and keeps its data.
+
+In another shell, lay out one block, water it, and read its account:
+
+    call() { curl -s -X "$2" "127.0.0.1:8080$3" -H "Authorization: Bearer [REDACTED]" ${4:+--json "$4"}; echo; }
+    call manager PUT /devices/hill '{"kind":"station"}'
+    call manager PUT /devices/pump '{"kind":"meter"}'
+    call manager PUT /blocks/north '{"name":"Carmenere","area_m2":10000,"station":"hill","crop_factor":0.5,"first_day":"2027-01-04","opening_percent":45}'
+    call manager PUT /devices/v1 '{"kind":"valve","block":"north","meter":"pump","liters_per_hour":6000}'
+    call agronomist PUT /blocks/north/soils/2027-01-04 '{"capacity_liters":1000000}'
+    call manager PUT /blocks/north/stages/2027-01-04 '{"name":"veraison","target":{"low_percent":30,"high_percent":50}}'
+    call manager POST /devices/hill/events '{"type":"evaporation","day":"2027-01-04","mm":6.4}'
+    call manager POST /devices/v1/events '{"type":"opened","at":"2027-01-04T06:00:00-03:00"}'
+    call manager POST /devices/v1/events '{"type":"closed","at":"2027-01-04T08:00:00-03:00"}'
+    call manager POST /devices/pump/events '{"type":"volume","from":"2027-01-04T06:00:00-03:00","to":"2027-01-04T08:00:00-03:00","liters":12000}'
+    call field GET '/blocks/north/account?from=2027-01-04&to=2027-01-04'
+
+The day opens with 450,000 liters, gains 12,000, uses 32,000 and closes in range with 430,000.
+
+## Routes
+Every route but `GET /healthz` needs a bearer token. The manager, the agronomist and field staff may
+all use every `GET`. One marked * takes `?from=DAY&to=DAY`, and otherwise covers the last 30 days.
+
+| Read | To get |
+|-|-|
+| `GET /blocks/:id/account` * | Each day's opening, rain, irrigation, use, drainage, closing and standing, and their total |
+| `GET /targets` * | Each block's days in range, too dry and too wet |
+| `GET /meters/:id/flow` * | Where a meter's water went on each day |
+| `GET /leaks` * | Every meter's possible leaks |
+| `GET /disagreements` * | The days on which a probe and the model disagree, with their reviews |
+| `GET /probes/:id/reviews` * | A probe's past reviews |
+| `GET /blocks`, `GET /blocks/:id`, `GET /devices` | The layout, and a block's soil sizes and stages |
+| `GET /devices/:id/events?day=DAY` | What a device reported |
+
+| Write | Who | Body, where `?` marks what's optional |
+|-|-|-|
+| `PUT /blocks/:id` | Manager | `name`, `area_m2`, `station`, `crop_factor`, `first_day`, `opening_percent?` (100) |
+| `PUT`, `DELETE /blocks/:id/stages/:from` | Manager | `name`, `crop_factor?`, `target?` with `low_percent` and `high_percent` |
+| `PUT /devices/:id` | Manager | `kind`: `station`, `meter`, `probe` with `block`, or `valve` with `block`, `meter` and its rated `liters_per_hour` |
+| `POST`, `DELETE /devices/:id/key` | Manager | None. The reply's `key` is the device's bearer token, and is shown once |
+| `POST /devices/:id/events` | That device, or the manager | An event |
+| `POST /devices/:id/withdrawals` | Manager | The wrong event to take back |
+| `PUT`, `DELETE /blocks/:id/soils/:from` | Agronomist | `capacity_liters`, `probe_tolerance_percent?` (10) |
+| `PUT /probes/:id/reviews/:day` | Agronomist | `verdict`: `probe_is_wrong`, `model_is_wrong` or `inconclusive`, and `note?` |
+
+| Device | Event's `type` | Other fields |
+|-|-|-|
+| Station | `rain` | `at`, and the `mm` since its last report, to three places |
+| Station | `evaporation` | `day`, and that day's reference evaporation in `mm` |
+| Valve | `opened`, `closed` | `at` |
+| Meter | `volume` | `from`, `to`, and the whole `liters` between them |
+| Probe | `moisture` | `at`, and `percent`, to one place: 0 at wilting point and 100 at field capacity |
+
+Events may come late and in any order. A new one gets 201, and an exact repeat gets 200. One that
+contradicts another, or meters the same time again, gets 409.
+
+## What's proved, and what's tested
+**Proved,** for every call that returns:
+- Each day's account, and each period's total, balances to the liter, and a day opens with what the
+  last one closed with. A day closes between empty and the soil's capacity. The vines go short only
+  if the soil ends empty, and water drains only if it ends full.
+- Dividing a meter's volumes gives out exactly their liters. A block gets none of a volume unless
+  one of its valves was open during it, and none is called a leak if one valve stayed open throughout.
+- A day counts as in range exactly when it's complete and closes within its target.
+
+**Checked at every save:** who may change what, that a meter's volumes don't overlap, that a saved
+division adds up to its volumes, and that a day's rain is the sum of its reports.
+
+**Only tested:** finding the weather, soil, stage, volumes and openings that those calculations are
+given; the size of each block's share, and of a leak when valves were open part of the time; that
+late events, corrections and the order of arrival are handled; Chile's days; probes and reviews; and
+that events survive crashes and count once after retries. The accounts are compared with a plain
+hour-by-hour model on generated events, and test/season.py runs a season through the built server.
