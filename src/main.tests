@@ -421,13 +421,14 @@ fn set_up_customer(name: Str) -> Customer {
   expect manager().put("/blocks/{name}", block_form).status() == 201
   set_soil(name, "01", 100_000)
   set_stage(name, "01", `{"name":"veraison","target":{"low_percent":20,"high_percent":40}}`)
+  add_device(name, `{"kind":"station"}`)
   add_device("{name}-pump", `{"kind":"meter"}`)
   add_device("{name}-valve", valve_form(name, 1_000, "{name}-pump"))
   add_device("{name}-probe", json.object().put("kind", "probe").put("block", name).finish())
   report("{name}-valve", turn("opened", "03T08:00"))
   report("{name}-pump", volume("03T07:00", "03T09:00", 9_000))
   report("{name}-probe", moisture("02T08:00", 5))
-  for (device, event) in one_of_each_event("hill", "{name}-valve", "{name}-pump", "{name}-probe") {
+  for (device, event) in one_of_each_event(name, "{name}-valve", "{name}-pump", "{name}-probe") {
     report(device, event)
     expect manager().post("/devices/{device}/withdrawals", event).status() == 204
   }
@@ -435,7 +436,6 @@ fn set_up_customer(name: Str) -> Customer {
   verdict = `{"verdict":"inconclusive"}`
   expect agronomist().put("/probes/{name}-probe/reviews/2027-02-02", verdict).status() == 201
 
-  add_device(name, `{"kind":"station"}`)
   station = with_new_key(name)
   Customer {
     people: [manager(), agronomist(), field_worker(), station],
