@@ -2,7 +2,7 @@ import json
 import tasks
 import server/access_test { Customer }
 import server/request_search
-import server/scenarios { Reply, anonymous, kill, start, wait }
+import server/scenarios { Reply, anonymous, kill, set_disk_fault, start, wait }
 import ./scenes {
   add_device, agronomist, block_form, field_worker, lay_out_vineyard, manager, evaporation,
   moisture, post, rain, set_soil, set_stage, report, turn, valve_form, volume, with_new_key,
@@ -92,6 +92,26 @@ test "a device's key reads nothing, and ends when it's replaced or revoked" {
     expect first.get("/devices").status() == 401 and second.get("/devices").status() == 403
     expect manager().delete("/devices/hill/key").status() == 204
     expect second.get("/devices").status() == 401
+  })
+}
+
+test "a key that ends while its request is under way saves nothing" {
+  method = each("DELETE", "POST")  // The key is revoked, or replaced.
+  with_server(() => {
+    for id in ["hill", "river"] { add_device(id, `{"kind":"station"}`) }
+    (hill, river) = (with_new_key("hill"), with_new_key("river"))
+
+    // Sign-in reads what's on disk, so it still takes hill's key while its end is being saved.
+    set_disk_fault(:slow(2s))
+    replies = tasks.map_index(3, i => match i {
+      0 => manager().call(method, "/devices/hill/key", "")
+      1 => hill.post("/devices/hill/events", rain("02T10:00", 3))
+      else => river.post("/devices/river/events", rain("02T10:00", 3))
+    })
+
+    expect replies[1].status() == 401 and replies[1].text_at("error") == "key_revoked"
+    expect replies[2].status() == 201
+    expect manager().get("/devices/hill/events?day=2027-02-02").int_at("events.size") == 0
   })
 }
 
@@ -244,6 +264,54 @@ test "a block's account, worked by hand" {
     expect one_day.json_at("days.0") == account.json_at("days.2")
     expect field_worker().get("/blocks/north/account?to=2027-01-31").json_at("total") == "null"
     expect field_worker().get("/blocks/west/account").status() == 404
+  })
+}
+
+test "a block opens with its share of the soil that it has on its first day" {
+  with_server(() => {
+    lay_out_vineyard()
+    from_the_third = block_form.replace(`"2027-02-01"`, `"2027-02-03","opening_percent":40`)
+    expect manager().put("/blocks/north", from_the_third).status() == 200
+    path = "/blocks/north/account?from=2027-02-03"
+
+    // The first soil size also covers earlier days. Each of the others begins nearer to the third.
+    for (from, capacity) in [("09", 90_000), ("01", 10_000), ("02", 20_000), ("03", 30_000)] {
+      set_soil("north", from, capacity)
+      account = field_worker().get(path)
+      expect account.int_at("days.0.capacity_liters") == capacity
+      expect account.int_at("days.0.opening_liters") == capacity * 40 / 100
+    }
+  })
+}
+
+test "a report that begins partway through a monthly volume has its days of it" {
+  with_server(() => {
+    lay_out_vineyard()
+    from_december = block_form.replace("2027-02-01", "2026-12-01")
+    expect manager().put("/blocks/north", from_december).status() == 200
+    set_soil("north", "01", 100_000)
+
+    // This is the longest volume there can be, at 10 liters an hour. It begins as late in its date
+    // in UTC as it can, and ends at 22:00 on the 1st.
+    report("north-valve", `{"type":"opened","at":"2026-12-01T12:00:00Z"}`)
+    report(
+      "pump",
+      `{"type":"volume","from":"2027-01-01T23:59:59Z","to":"2027-02-02T00:59:59Z","liters":7450}`,
+    )
+
+    for _ in ["pending", "saved"] {
+      for (from, liters) in [("01-01", 7_450), ("01-02", 7_420), ("01-20", 3_100), ("02-01", 220)] {
+        period = "from=2027-{from}&to=2027-02-01"
+        expect field_worker().get("/meters/pump/flow?{period}").int_at("credited_liters") == liters
+        expect field_worker()
+            .get("/blocks/north/account?{period}")
+            .int_at("total.irrigation_liters")
+          == liters
+      }
+
+      expect field_worker().get("/meters/pump/flow?from=2027-02-02").int_at("metered_liters") == 0
+      wait(1m)
+    }
   })
 }
 
