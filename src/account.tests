@@ -3,10 +3,11 @@
 import error
 import ./devices
 import ./division { Volume }
-import ./events { EvaporationEvent, Event, RainEvent, ValveEvent }
+import ./events { EvaporationEvent, Event, MoistureEvent, RainEvent, ValveEvent }
 import ./fixtures { day, moment }
-import ./state { Valve }
-import ./units { Thousandths }
+import ./probes
+import ./state { Probe, Valve }
+import ./units { Percent, Target, Thousandths }
 
 const origin = moment("2026-04-03T00:00:00-03:00")
 const dates = day("2026-04-03").through(day("2026-04-06"))
@@ -33,8 +34,24 @@ type Step =
 
 fn at_hour(hour: Int) -> Moment { origin + hour * 1h }
 
-// The valves as they're wired now, and the events that were taken and not withdrawn.
-data Model { valves: List<Valve>, events: List<(Text, Event)> = [] }
+// The vineyard as it's laid out now, and the events that were taken and not withdrawn. Soils and
+// stages are keyed by a block and a day's number.
+data Model {
+  valves: List<Valve> = [
+    Valve { block: "a", meter: "m", liters_per_hour: 300 },
+    Valve { block: "b", meter: "m", liters_per_hour: 100 },
+    Valve { block: "a", meter: "n", liters_per_hour: 70 },
+  ],
+  opening_percent: Percent = 50,
+  soils: Map<(Text, Int), Soil> = Map.of_pairs([(("a", 0), usual_soil), (("b", 0), usual_soil)]),
+  stages: Map<(Text, Int), Stage> = Map(),
+  events: List<(Text, Event)> = [],
+  today: Int = 28,
+}
+
+const usual_soil = Soil { capacity: 30_000, probe_tolerance: 10 }
+
+fn date_of(number: Int) -> Day { dates[0].plus_days(number) else panic("that's a near day") }
 
 fn Model.is_open(self, valve: Int, hour: Int) -> Bool {
   for earlier in reverse 0..=hour {
@@ -81,32 +98,86 @@ fn Model.metered(self, meters: [Id]) -> Map<(Text, Int), Int> {
   liters
 }
 
-// Each day's use, drainage and closing. A block has 100 m² with a crop factor of 0.5, and its soil
-// holds 30,000 liters and starts half full.
-fn Model.days(self, block: Str) -> List<(Liters, Liters, Liters)> {
+// The latest setting that has begun. None begins over two days before the first.
+fn latest<T: Copy + Owned>(settings: Map<(Text, Int), T>, block: Str, number: Int) -> T? {
+  for earlier in reverse -2..=number {
+    if settings.get((block, earlier)) is some(setting) { return setting }
+  }
+
+  none
+}
+
+// Before any soil size has begun, this takes the next one that will.
+fn Model.soil(self, block: Str, number: Int) -> Soil? {
+  for later in number..dates.size {
+    if latest(@soils, block, later) is some(soil) { return soil }
+  }
+
+  none
+}
+
+// `liters` are the opening, rain, irrigation, use, drainage and closing.
+data ModelDay { liters: List<Int>, soil: Soil, is_complete: Bool, standing: Standing }
+
+// A block has 100 m², and a crop factor of 0.5.
+fn Model.days(self, block: Str) -> List<ModelDay>? {
   metered = @metered(meter_ids)
-  var water = 15_000, days = List<(Liters, Liters, Liters)>()
+  var water = (try @soil(block, 0)).capacity * @opening_percent / 100, days = List<ModelDay>()
   for number, date in dates {
-    water += metered.get((block, number)) else 0
-    var thirst = 0
+    (soil, stage) = (try @soil(block, number), latest(@stages, block, number))
+    liters_per_mm = (stage?.crop_factor else 0.5).units / 10
+    var rained = 0, thirst: Int? = none
     for (_, event) in @events {
       if event is :rain(rain) and day_number((rain.at - origin) / 1h) == number {
-        water += rain.mm.to_int(:floor) * 100
+        rained += rain.mm.to_int(:floor) * 100
       }
 
-      if event is :evaporation(it) and it.day == date { thirst = it.mm.to_int(:floor) * 50 }
+      if event is :evaporation(it) and it.day == date {
+        thirst = it.mm.to_int(:floor) * liters_per_mm
+      }
     }
 
-    used = min(thirst, water)
-    drained = max(water - used - 30_000, 0)
+    (opening, watered) = (water, metered.get((block, number)) else 0)
+    water += rained + watered
+    used = min(thirst else 0, water)
+    drained = max(water - used - soil.capacity, 0)
     water -= used + drained
-    days.push((used, drained, water))
+
+    is_complete = thirst is not none and number < @today
+    standing: Standing = match stage?.target {
+      none => :no_target
+      some(_) if not is_complete => :incomplete
+      some(target) if water * 100 / soil.capacity < target.low_percent => :too_dry
+      some(target) if water > soil.capacity * target.high_percent / 100 => :too_wet
+      some(_) => :in_range
+    }
+
+    liters: List<Int> = [opening, rained, watered, used, drained, water]
+    days.push(ModelDay { liters, soil, is_complete, standing })
   }
 
   days
 }
 
-fn new_vineyard(valves: [Valve]) -> State {
+// If a probe disagrees with this day, returns its reading in tenths of a percent.
+fn Model.disagreement(self, probe: Str, number: Int, modeled: ModelDay) -> Int? {
+  var last: Int? = none
+  for hour in 0..97 {
+    for (device, event) in @events {
+      if device == probe and event is :moisture(it) and it.at == at_hour(hour) {
+        if day_number(hour) == number { last = it.percent.units }
+      }
+    }
+  }
+
+  reading = try last
+  ends = [modeled.liters[0], modeled.liters[5]].map(it => it * 1_000 / modeled.soil.capacity)
+  margin = modeled.soil.probe_tolerance * 10
+  is_far = ends.all(end => reading - end > margin) or ends.all(end => end - reading > margin)
+  if modeled.is_complete and is_far { reading } else { none }
+}
+
+fn new_vineyard(model: Model) -> State {
   var state = State {}
   devices.register(edit state, "hill", :station)
   for meter in meter_ids { devices.register(edit state, meter, :meter) }
@@ -118,13 +189,15 @@ fn new_vineyard(valves: [Valve]) -> State {
       station: "hill",
       crop_factor: 0.5,
       first_day: dates[0],
-      opening_percent: 50,
+      opening_percent: model.opening_percent,
     })
 
-    state.soils.put((id, dates[0]), Soil { capacity: 30_000, probe_tolerance: 10 })
+    devices.register(edit state, "{id}-probe", :probe(Probe { block: id }))
   }
 
-  for i, valve in valves { devices.register(edit state, "v{i}", :valve(valve)) }
+  for (block, number), soil in model.soils { state.soils.put((block, date_of(number)), soil) }
+  for (block, number), stage in model.stages { state.stages.put((block, date_of(number)), stage) }
+  for i, valve in model.valves { devices.register(edit state, "v{i}", :valve(valve)) }
 
   state
 }
@@ -206,25 +279,57 @@ fn expect_agreement(state: State, model: Model) {
     expect liters == model.metered([meter])
   }
 
-  for block in block_ids {
-    found = of_block(state, block, Period { first: dates[0], last: dates[3] }, day("2026-05-01"))
-      else panic("the block has soil")
-    balances = found.entries.map(entry => entry.balance)
-    expect balances.map(it => (it.use_liters, it.drainage_liters, it.closing_liters))
-      == model.days(block)
+  for block in block_ids { expect_account(state, model, block, 0) }
+}
+
+// Reads a block's account and its disagreements, from the day with the number `first`.
+fn expect_account(state: State, model: Model, block: Id, first: Int) {
+  (period, today) = (Period { first: dates[first], last: dates[3] }, date_of(model.today))
+  account = of_block(state, block, period, today)
+  disagreements = probes.disagreements(state, block, period, today)
+  days = model.days(block) else {
+    expect account is none and disagreements.is_empty()
+    return
+  }
+
+  found = account else panic("the block has soil")
+  expect found.entries.map(entry => entry.day) == dates[first..]
+  expect found.entries.map(as_modeled) == days[first..]
+  expect found.days_without_evaporation == dates.filter(date => {
+    date < today
+      and not model.events.any(((_, it)) => it is :evaporation(sent) and sent.day == date)
+  })
+
+  var expected = List<(Day, Int)>()
+  for number in first..dates.size {
+    if model.disagreement("{block}-probe", number, days[number]) is some(reading) {
+      expected.push((dates[number], reading))
+    }
+  }
+
+  expect disagreements.map(it => (it.day, it.comparison.probe_percent.units)) == expected
+}
+
+fn as_modeled(entry: Entry) -> ModelDay {
+  it = entry.balance
+  ModelDay {
+    liters: [
+      it.opening_liters,
+      it.rain_liters,
+      it.irrigation_liters,
+      it.use_liters,
+      it.drainage_liters,
+      it.closing_liters,
+    ],
+    soil: entry.soil,
+    is_complete: entry.is_complete,
+    standing: entry.standing(),
   }
 }
 
 test "accounts and leaks match the model, in whatever order events arrive" (steps: List<Step>) {
-  var model = Model {
-    valves: [
-      Valve { block: "a", meter: "m", liters_per_hour: 300 },
-      Valve { block: "b", meter: "m", liters_per_hour: 100 },
-      Valve { block: "a", meter: "n", liters_per_hour: 70 },
-    ],
-  }
-
-  var state = new_vineyard(model.valves)
+  var model = Model {}
+  var state = new_vineyard(model)
   for step in steps {
     take_step(edit state, edit model, step)
     expect_agreement(state, model)
@@ -235,7 +340,7 @@ test "accounts and leaks match the model, in whatever order events arrive" (step
 
   expect_agreement(state, model)
 
-  empty = new_vineyard(model.valves)
+  empty = new_vineyard(model)
   var backwards = copy empty
   for (device, event) in model.events.reversed() {
     expect events.record(edit backwards, device, event, now) == :recorded
@@ -243,4 +348,58 @@ test "accounts and leaks match the model, in whatever order events arrive" (step
 
   flow.reopen_batches(empty, edit backwards, now)
   expect_agreement(backwards, model)
+}
+
+// A soil size or a stage may begin before the block's first day.
+type Start = Int where -2 <= it <= 3
+type OfFour = Int where 0 <= it <= 3
+type Fifths = Int where 0 <= it <= 5
+type Reading = Int where 0 <= it <= 1_000
+
+data SoilPlan { block: OfTwo, from: Start, size: OfFour, tolerance: Fifths }
+data StagePlan { block: OfTwo, from: Start, factor: Fifths?, target: (Fifths, Fifths)? }
+
+fn StagePlan.stage(self) -> Stage {
+  var stage = Stage { name: "stage", crop_factor: none, target: none }
+  if @factor is some(fifths) { stage.crop_factor = Thousandths.units(fifths * 200) }
+  if @target is some((one, other)) {
+    stage.target = Target { low_percent: min(one, other) * 20, high_percent: max(one, other) * 20 }
+  }
+
+  stage
+}
+
+test "soil sizes, stages, targets and probes match the model" (
+  soils: List<SoilPlan>,
+  stages: List<StagePlan>,
+  opening_percent: Percent,
+  evaporations: [u8; 3],
+  readings: List<(OfTwo, Slot, Reading)>,
+  steps: List<Step>,
+  today: Fifths,
+) {
+  var model = Model { opening_percent, soils: Map(), today }
+  for plan in stages {
+    model.stages[(block_ids[plan.block], plan.from)] = plan.stage()
+  }
+
+  for plan in soils {
+    capacity = [5_000, 20_000, 30_001, 90_000][plan.size]
+    model.soils[(block_ids[plan.block], plan.from)] = Soil {
+      capacity,
+      probe_tolerance: plan.tolerance * 5,
+    }
+  }
+
+  var state = new_vineyard(model)
+  for number, mm in evaporations { take_step(edit state, edit model, :evaporate(number, mm)) }
+  for (block, slot, tenths) in readings {
+    reading = MoistureEvent { at: at_hour(slot * 3), percent: Tenths.units(tenths) }
+    send(edit state, edit model, "{block_ids[block]}-probe", :moisture(reading))
+  }
+
+  for step in steps { take_step(edit state, edit model, step) }
+  for block in block_ids {
+    for first in 0..dates.size { expect_account(state, model, block, first) }
+  }
 }
