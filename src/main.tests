@@ -1,4 +1,5 @@
 import json
+import sim
 import tasks
 import server/access_test { Customer }
 import server/request_search
@@ -453,12 +454,18 @@ fn send_morning() -> List<Reply> {
   tasks.map_index(morning.size, i => post(morning[i].0, morning[i].1))
 }
 
+// One simulation tries only so many faults, so the kinds that have the most each get their own.
+const common_faults: List<sim.FaultKind> = [:error, :crash, :power_loss, :slow]
+
 test "whatever fails, an acknowledged event is kept, and a retry isn't counted twice" {
-  set_time_limit(5m)
+  set_time_limit(10m)
+  kind = common_faults.get(each(0..=common_faults.size))  // None stands for all the other kinds.
+  kinds = sim.FaultKind.all.filter(it => kind is none or kind == it)
+  left_out = common_faults.filter(_ => kind is none)
   with_server(() => {
     lay_out_vineyard()
     set_soil("north", "01", 100_000)
-    first_tries = simulate(() => {
+    first_tries = simulate(only: kinds, except: left_out, () => {
       replies = send_morning()
       wait(15s)  // The division is saved meanwhile.
       replies
