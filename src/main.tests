@@ -3,7 +3,10 @@ import sim
 import tasks
 import server/access_test { Customer }
 import server/request_search
-import server/scenarios { Reply, anonymous, kill, set_disk_fault, start, wait }
+import server/scenarios {
+  Reply, anonymous, as_user, checkpoint, count_files_containing, kill, set_disk_fault, start, wait,
+}
+import server/two_worlds
 import ./scenes {
   add_device, agronomist, block_form, field_worker, lay_out_vineyard, manager, evaporation,
   moisture, post, rain, set_soil, set_stage, report, turn, valve_form, volume, with_new_key,
@@ -442,6 +445,109 @@ test "the manager can list an event of any type, and withdraw it" {
   })
 }
 
+fn events_of_the_fourth(device: Str) -> Int {
+  field_worker().get("/devices/{device}/events?day=2027-02-04").int_at("events.size")
+}
+
+test "each type of event is taken from its own device alone, and withdrawn by the manager alone" {
+  with_server(() => {
+    set_up_disagreement()
+    ids: List<Text> = ["hill", "north-valve", "south-valve", "pump", "north-probe"]
+    keys = ids.map(id => with_new_key(id))
+    for (device, event) in one_of_each_event("hill", "north-valve", "pump", "north-probe") {
+      (send, withdraw) = ("/devices/{device}/events", "/devices/{device}/withdrawals")
+      expect anonymous().post(send, event).status() == 401
+      for person in [agronomist(), field_worker()] {
+        expect person.post(send, event).status() == 403
+      }
+
+      for i, id in ids {
+        if id == device { continue }
+        expect keys[i].post(send, event).status() == 403
+        if not (id.ends_with("valve") and device.ends_with("valve")) {
+          expect keys[i].post("/devices/{id}/events", event).status() == 400
+        }
+      }
+
+      expect ids.all(id => events_of_the_fourth(id) == 0)
+      expect keys[ids.find(device) else panic("it's listed")].post(send, event).status() == 201
+
+      expect anonymous().post(withdraw, event).status() == 401
+      for other in keys + [agronomist(), field_worker()] {
+        expect other.post(withdraw, event).status() == 403
+      }
+
+      expect events_of_the_fourth(device) == 1
+      expect manager().post(withdraw, event).status() == 204
+    }
+  })
+}
+
+test "each kind of device is registered by the manager alone, and keeps its kind" {
+  with_server(() => {
+    lay_out_vineyard()
+    others = [with_new_key("hill"), agronomist(), field_worker()]
+    forms: List<Text> = [
+      `{"kind":"station"}`,
+      `{"kind":"meter"}`,
+      valve_form("north", 9),
+      `{"kind":"probe","block":"north"}`,
+    ]
+
+    for i, form in forms {
+      path = "/devices/new-{i}"
+      expect anonymous().put(path, form).status() == 401
+      for other in others { expect other.put(path, form).status() == 403 }
+      expect manager().put(path, form).status() == 201
+      for j, correction in forms {
+        expect manager().put(path, correction).status() == if i == j { 200 } else { 409 }
+      }
+    }
+  })
+}
+
+test "a device's key is neither saved nor logged" {
+  with_server(() => {
+    add_device("hill", `{"kind":"station"}`)
+    since = checkpoint()
+    issuer = manager().with_header("idempotency-key", "first-key-of-hill")
+    key = issuer.post("/devices/hill/key", "").text_at("key")
+    hill = as_user("hill").with_header("authorization", "Bearer {key}")
+    expect hill.post("/devices/hill/events", rain("02T10:00", 3)).status() == 201
+    expect count_files_containing(key) == 0 and since.places_reached(key).is_empty()
+  })
+}
+
+test "a device learns nothing of another's events, even from a refusal" {
+  set_time_limit(5m)
+  two_worlds.run(with_vineyard, worlds => {
+    south = with_new_key("south-valve")
+    _ = worlds.secretly(
+      owner: manager(),
+      outsiders: [south, anonymous()],
+      () => post("north-valve", turn("opened", "28T08:00")),
+    )
+
+    worlds.also_get(["/devices/north-valve/events?day=2027-02-28"])
+    for id in ["north-valve", "south-valve"] {
+      _ = south.post("/devices/{id}/events", turn("closed", "28T08:00"))
+      for outsider in [south, anonymous()] {
+        _ = outsider.post("/devices/{id}/withdrawals", turn("opened", "28T08:00"))
+      }
+    }
+  })
+}
+
+test "the server won't start if two roles share a token" {
+  (one, other) = each(("marta", "alonso"), ("marta", "fabi"), ("alonso", "fabi"))
+  shared_token = scenes.tokens.map(it => it.replace("token-of-{other}", "token-of-{one}"))
+  scenarios.run(main, autostart: false, settings: shared_token, () => {
+    since = checkpoint()
+    start([])
+    expect since.exit_codes() == [2]
+  })
+}
+
 // Each device sends one event, all at the same time.
 fn send_morning() -> List<Reply> {
   morning: List<(Text, Text)> = [
@@ -523,6 +629,9 @@ fn set_up_customer(name: Str) -> Customer {
   }
 }
 
+// This tries each case of a body on one device's id. A device keeps its kind, so the other kinds'
+// cases are refused, and reported as not tested. The "each type of event" and "each kind of device"
+// tests try every case as every caller.
 test "each route refuses the roles that it isn't for" {
   set_time_limit(5m)
   access_test.run(with_vineyard, set_up_customer, [:shared("/*")])
