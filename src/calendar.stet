@@ -9,9 +9,25 @@ const chile = tzdata.load("America/Santiago") else panic("tzdata has America/San
 pub const first_day: Day = time.Date { year: 2000, month: 1, day: 1 }
 
 pub fn today() -> Day { day_of(Clock.now()) }
-pub fn day_of(moment: Moment) -> Day { chile.to_local(moment).date }
 pub fn start_of(day: Day) -> Moment { chile.start_of_day(day) }
 pub fn end_of(day: Day) -> Moment { chile.start_of_day(shifted(day, 1)) }
+
+pub spec fn is_on(moment: Moment, day: Day) -> Bool {
+  chile.to_local(moment).date == day and is_near(moment, day)
+}
+
+// Chile's clocks are behind UTC, by less than a day.
+fn is_near(moment: Moment, day: Day) -> Bool {
+  day.start_of_day() <= moment < day.start_of_day() + 48h
+}
+
+pub fn day_of(moment: Moment) -> Day {
+  claim is_on(moment, result)
+
+  day: Day = chile.to_local(moment).date
+  if not is_near(moment, day) { panic("Chile is less than a day behind UTC") }
+  day
+}
 
 pub fn shifted(day: time.Date, days: Int) -> time.Date {
   day.plus_days(days) else panic("a Day is far from the ends of the calendar")

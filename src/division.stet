@@ -18,35 +18,75 @@ pub data Opening { block: Id, liters_per_hour: LitersPerHour, from: Moment, to: 
 pub data Portion { day: Day, block: Id?, liters: Liters }
 pub Portion is Json { writes_null = true }
 
-spec fn is_during(opening: Opening, volume: Volume) -> Bool {
-  opening.from < opening.to and opening.from < volume.to and volume.from < opening.to
+pub spec fn Opening.has(self, moment: Moment) -> Bool { @from <= moment < @to }
+pub spec fn Volume.has(self, moment: Moment) -> Bool { @from <= moment < @to }
+
+pub spec fn is_all_closed(moment: Moment, openings: [Opening]) -> Bool {
+  every opening in openings { not opening.has(moment) }
 }
 
-spec fn was_open(block: Id, volume: Volume, openings: [Opening]) -> Bool {
-  any opening in openings { opening.block == block and is_during(opening, volume) }
+// Whether one of the block's valves was open on this day, at a moment that the volume covers.
+pub spec fn was_open(block: Id, day: Day, volume: Volume, openings: [Opening]) -> Bool {
+  any moment: Moment {
+    volume.has(moment)
+      and calendar.is_on(moment, day)
+      and any opening in openings { opening.block == block and opening.has(moment) }
+  }
 }
 
-spec fn stayed_open(volume: Volume, openings: [Opening]) -> Bool {
-  any opening in openings { opening.from <= volume.from and volume.to <= opening.to }
+pub spec fn was_ever_all_closed(volume: Volume, openings: [Opening]) -> Bool {
+  any moment: Moment { volume.has(moment) and is_all_closed(moment, openings) }
+}
+
+pub spec fn stayed_closed(volume: Volume, openings: [Opening]) -> Bool {
+  every moment: Moment {
+    if volume.has(moment) { is_all_closed(moment, openings) }
+  }
+}
+
+// Whether any of a volume may be counted on this day, for this block or else as a leak. A block
+// gets nothing on a day when its valves were closed. There's no false alarm while some valve is
+// open, even if they take turns.
+pub spec fn may_get(block: Id?, day: Day, volume: Volume, openings: [Opening]) -> Bool {
+  opaque
+  match block {
+    some(id) => was_open(id, day, volume, openings)
+    none => calendar.is_on(volume.from, day) and was_ever_all_closed(volume, openings)
+  }
+}
+
+pub spec fn liters_to(block: Id?, day: Day, portions: [Portion]) -> Int {
+  portions.sum(portion => if portion.block == block and portion.day == day {
+    portion.liters
+  } else {
+    0
+  })
+}
+
+pub spec fn leaked(portions: [Portion]) -> Int {
+  portions.sum(portion => if portion.block is none { portion.liters } else { 0 })
 }
 
 // `openings` are those of the meter's valves. A leak is dated on the day that the volume begins.
 pub fn divide(volume: Volume, openings: [Opening]) -> List<Portion> {
-  // Every liter goes to exactly one place.
+  // Every liter goes to exactly one place, which may get it.
   claim result.sum(portion => portion.liters) == volume.liters
+  claim every portion in result { may_get(portion.block, portion.day, volume, openings) }
 
-  // A block gets nothing unless one of its valves was open. So if none was, it's all a leak.
-  claim every portion in result {
-    if portion.block is some(block) { was_open(block, volume, openings) }
-  }
-
-  // There's no false alarm while a valve stays open.
-  claim if stayed_open(volume, openings) {
-    every portion in result { portion.block is not none }
-  }
+  // Flow while every valve is closed is all a leak.
+  claim if stayed_closed(volume, openings) { leaked(result) == volume.liters }
 
   during = clipped(openings, volume)
   draws = draws_of(during)
+  prove every draw in draws { was_open(draw.block, draw.day, volume, openings) }
+  prove every draw in draws { may_get(draw.block, draw.day, volume, openings) }
+  prove if stayed_closed(volume, openings) { during.is_empty() } by {
+    if during.size > 0 {
+      prove volume.has(during[0].from) and not is_all_closed(during[0].from, openings)
+    }
+  }
+
+  prove if was_ever_all_closed(volume, during) { was_ever_all_closed(volume, openings) }
   leak = possible_leak(volume, closed_time(volume, during), rated_liters(draws))
   var portions = share_out(volume.liters - leak, draws)
   if leak > 0 {
@@ -59,19 +99,53 @@ pub fn divide(volume: Volume, openings: [Opening]) -> List<Portion> {
 // Divides several of one meter's volumes, and adds up each block's and each leak's day.
 pub fn divide_all(volumes: [Volume], openings: [Opening]) -> List<Portion> {
   claim result.sum(portion => portion.liters) == volumes.sum(volume => volume.liters)
+  claim every portion in result {
+    any volume in volumes { may_get(portion.block, portion.day, volume, openings) }
+  }
+
+  // One volume's water doesn't go to a place that only another's may.
+  claim every day: Day {
+    every block: Id? {
+      liters_to(block, day, result) <= most_for(block, day, volumes, openings)
+    }
+  }
+
+  claim leaked(result) >= flow_while_closed(volumes, openings)
 
   var portions = List<Portion>()
-  for volume in volumes { portions.append(divide(volume, openings)) }
+  for done, volume in volumes {
+    invariant every portion in portions {
+      any earlier in volumes { may_get(portion.block, portion.day, earlier, openings) }
+    }
+
+    invariant every day: Day {
+      every block: Id? {
+        liters_to(block, day, portions) <= most_for(block, day, volumes[..done], openings)
+      }
+    }
+
+    invariant leaked(portions) >= flow_while_closed(volumes[..done], openings)
+
+    shares = divide(volume, openings)
+    prove every day: Day {
+      every block: Id? {
+        liters_to(block, day, shares)
+          <= if may_get(block, day, volume, openings) { volume.liters } else { 0 }
+      }
+    }
+
+    portions.append(shares)
+  }
 
   merged(portions)
 }
 
-spec fn liters_to(block: Id?, day: Day, portions: [Portion]) -> Int {
-  portions.sum(portion => if portion.block == block and portion.day == day {
-    portion.liters
-  } else {
-    0
-  })
+spec fn most_for(block: Id?, day: Day, volumes: [Volume], openings: [Opening]) -> Int {
+  volumes.sum(volume => if may_get(block, day, volume, openings) { volume.liters } else { 0 })
+}
+
+spec fn flow_while_closed(volumes: [Volume], openings: [Opening]) -> Int {
+  volumes.sum(volume => if stayed_closed(volume, openings) { volume.liters } else { 0 })
 }
 
 // Adds up the portions that have the same day and place, in order of day, and leaves out zeros.
@@ -83,6 +157,12 @@ pub fn merged(portions: [Portion]) -> List<Portion> {
     }
   }
 
+  claim leaked(result) == leaked(portions)
+  claim every sum in result {
+    sum.liters > 0
+      and any portion in portions { portion.day == sum.day and portion.block == sum.block }
+  }
+
   var sums = List<Portion>()
   in_order = portions.sorted_by(portion => (portion.day, portion.block else ""))
   for done, portion in in_order {
@@ -90,6 +170,11 @@ pub fn merged(portions: [Portion]) -> List<Portion> {
       every block: Id? {
         liters_to(block, day, sums) == liters_to(block, day, in_order[..done])
       }
+    }
+
+    invariant leaked(sums) == leaked(in_order[..done])
+    invariant every sum in sums {
+      sum.liters > 0 and any each in portions { each.day == sum.day and each.block == sum.block }
     }
 
     if sums.last() is some(last) and last.day == portion.day and last.block == portion.block {
@@ -105,11 +190,24 @@ pub fn merged(portions: [Portion]) -> List<Portion> {
 // The parts of the openings that fall within the volume's time.
 fn clipped(openings: [Opening], volume: Volume) -> List<Opening> {
   claim every part in result { volume.from <= part.from < part.to <= volume.to }
-  claim every part in result { was_open(part.block, volume, openings) }
-  claim if stayed_open(volume, openings) { stayed_open(volume, result) }
+  claim every part in result {
+    any opening in openings {
+      opening.block == part.block and opening.from <= part.from and part.to <= opening.to
+    }
+  }
+
+  claim every moment: Moment {
+    if volume.has(moment) and is_all_closed(moment, result) { is_all_closed(moment, openings) }
+  }
 
   var parts = List<Opening>()
-  for opening in openings {
+  for done, opening in openings {
+    invariant every moment: Moment {
+      if volume.has(moment) and is_all_closed(moment, parts) {
+        is_all_closed(moment, openings[..done])
+      }
+    }
+
     (from, to) = (max(opening.from, volume.from), min(opening.to, volume.to))
     if from < to { parts.push(Opening { ..opening, from, to }) }
   }
@@ -120,19 +218,23 @@ fn clipped(openings: [Opening], volume: Volume) -> List<Opening> {
 // For how much of the volume's time every valve was closed.
 fn closed_time(volume: Volume, during: [Opening]) -> Duration {
   proved require every part in during { volume.from <= part.from < part.to <= volume.to }
-  claim if stayed_open(volume, during) { result == 0s }
+  claim result == 0s or was_ever_all_closed(volume, during)
 
   in_order = during.sorted_by(opening => opening.from)
   var closed = 0s, reached: Moment = volume.from
   for done, opening in in_order {
     invariant volume.from <= reached <= volume.to
     invariant every i in 0..done { in_order[i].to <= reached }
-    invariant if stayed_open(volume, in_order) { closed == 0s }
+    invariant closed == 0s or was_ever_all_closed(volume, during)
 
+    prove if opening.from > reached { volume.has(reached) and is_all_closed(reached, in_order) }
+    prove if opening.from > reached { is_all_closed(reached, during) }
     if opening.from > reached { closed += opening.from - reached }
     reached = max(reached, opening.to)
   }
 
+  prove is_all_closed(reached, in_order)
+  prove if reached < volume.to { volume.has(reached) and is_all_closed(reached, during) }
   closed + (volume.to - reached)
 }
 
@@ -140,17 +242,29 @@ fn closed_time(volume: Volume, during: [Opening]) -> Duration {
 // per hour times milliseconds.
 data Draw { block: Id, day: Day, weight: Int }
 
-fn draws_of(during: [Opening]) -> List<Draw> {
-  claim every draw in result {
-    any opening in during { opening.block == draw.block }
+spec fn is_open_on(block: Id, day: Day, openings: [Opening]) -> Bool {
+  any moment: Moment {
+    calendar.is_on(moment, day)
+      and any opening in openings { opening.block == block and opening.has(moment) }
   }
+}
+
+fn draws_of(during: [Opening]) -> List<Draw> {
+  claim every draw in result { is_open_on(draw.block, draw.day, during) }
 
   var draws = List<Draw>()
   for opening in during {
+    invariant every draw in draws { is_open_on(draw.block, draw.day, during) }
+
     var from = opening.from
     while from < opening.to {
+      invariant opening.from <= from
+      invariant every draw in draws { is_open_on(draw.block, draw.day, during) }
+
       day = calendar.day_of(from)
+      prove opening.has(from) and is_open_on(opening.block, day, during)
       to = min(opening.to, calendar.end_of(day))
+      if to <= from { panic("a day ends after each of its moments") }
       weight = opening.liters_per_hour * (to - from).micros().ceil_div(1_000)
       match draws.find_last_where(draw => draw.day == day and draw.block == opening.block) {
         some(at) => draws[at].weight += weight
@@ -185,7 +299,9 @@ type WholeLiters = Decimal(0)
 fn share_out(liters: Liters, draws: [Draw]) -> List<Portion> {
   claim result.sum(portion => portion.liters) == liters
   claim every portion in result {
-    any draw in draws { portion.block == some(draw.block) }
+    any draw in draws {
+      portion.block == some(draw.block) and portion.day == draw.day
+    }
   }
 
   if liters == 0 { return [] }
