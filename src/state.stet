@@ -6,6 +6,7 @@ import server/saved_state { Tx }
 import server/store
 import ./access { agronomist_role, manager_role, speaks_for }
 import ./division { Portion, Volume }
+import ./facts
 import ./flow
 import ./probes { Comparison }
 import ./units {
@@ -128,8 +129,28 @@ pub fn State.has_overlap(self, meter: Id, volume: Volume) -> Bool {
 }
 
 pub fn State.volumes_in(self, meter: Id, batch: time.Date) -> List<Volume> {
+  claim result.sum(volume => volume.liters) == facts.batch_liters(self, meter, batch)
+  claim every volume in result {
+    any from: Moment {
+      facts.is_in_batch(from, batch) and @volumes.row((meter, from)) == volume
+    }
+  }
+
   start = batch.start_of_day()
-  @volumes.all().from((meter, start)).before((meter, start + 24h)).values()
+  rows = @volumes.all().under(meter).from((meter, start)).before((meter, start + 24h)).to_list()
+  spec wanted =
+    @volumes.entries().filter(row => row.0.0 == meter and facts.is_in_batch(row.0.1, batch))
+  prove every row in rows { row.0.0 == meter and facts.is_in_batch(row.0.1, batch) }
+  prove every row in rows { @volumes.entries().has(row) }
+  prove every row in rows { wanted.has(row) }
+  prove every row in wanted { rows.has(row) }
+  proof same_members_sorted(rows, wanted, (a, b) => a.0.1 < b.0.1)
+  proof filter_sum(
+    @volumes.entries(),
+    row => row.0.0 == meter and facts.is_in_batch(row.0.1, batch),
+    row => row.1.liters,
+  )
+  rows.map(row => row.1)
 }
 
 pub const database = saved_state.Database<State>.new()
