@@ -1,9 +1,11 @@
 // What the stored events say about a meter's water, in the words that claims use. None of this
 // runs.
+part lemmas/facts
+
 import time
 import ./calendar
-import ./division { Portion, Volume }
-import ./state { State }
+import ./division { Portion, Volume, liters_to }
+import ./state { Batch, State }
 import ./units { Day, Id }
 
 // A valve is open from a report that it opened until one that it closed.
@@ -72,28 +74,72 @@ pub spec fn is_division(state: State, meter: Id, batch: time.Date, portions: [Po
     }
 }
 
-pub proof fn is_as_reported(state: State, valve: Id, at: Moment) {
-  claim if state.positions.row((valve, at)) is some(position) {
-    is_open(state, valve, at) == (position is :open)
-  }
-
-  prove if state.positions.row((valve, at)) is some(:open) { has_been_open(state, valve, at, at) }
-}
-
-pub proof fn stays_as_it_was(state: State, valve: Id, from: Moment, to: Moment) {
-  require every moment: Moment {
-    if from < moment < to { state.positions.row((valve, moment)) is none }
-  }
-
-  claim every moment: Moment {
-    if from <= moment < to { is_open(state, valve, moment) == is_open(state, valve, from) }
-  }
-
-  prove every moment: Moment {
-    every since: Moment {
-      if from <= moment < to {
-        has_been_open(state, valve, since, moment) == has_been_open(state, valve, since, from)
+// Whether each volume is in a batch, and each saved batch is a division of its volumes.
+pub spec fn is_sound(state: State) -> Bool {
+  every meter: Id {
+    every from: Moment {
+      if state.volumes.row((meter, from)) is some(volume) {
+        volume.from == from and any batch: time.Date {
+          is_in_batch(from, batch) and state.batches.row((meter, batch)) is not none
+        }
       }
     }
   }
+    and every meter: Id {
+      every batch: time.Date {
+        if state.batches.row((meter, batch)) is some(:divided(saved)) {
+          is_division(state, meter, batch, saved)
+        }
+      }
+    }
+}
+
+pub spec fn is_explained(state: State, meter: Id, block: Id?, day: Day) -> Bool {
+  any from: Moment {
+    state.volumes.row((meter, from)) is some(volume)
+      and could_send(state, meter, volume, block, day)
+  }
+}
+
+pub spec fn metered_liters(state: State, meter: Id) -> Int {
+  state.volumes.entries().sum(row => if row.0.0 == meter { row.1.liters } else { 0 })
+}
+
+// Whether these days cover every volume that the meter has sent.
+pub spec fn covers(state: State, meter: Id, first: Day, last: Day) -> Bool {
+  opaque
+  every from: Moment {
+    every moment: Moment {
+      if state.volumes.row((meter, from)) is some(volume) and volume.has(moment) {
+        any day: Day { first <= day <= last and calendar.is_on(moment, day) }
+      }
+    }
+  }
+}
+
+// Whether a volume in this batch could run on this day.
+pub spec fn reaches(batch: time.Date, day: Day) -> Bool {
+  batch.start_of_day() < day.start_of_day() + 48h
+    and day.start_of_day() < batch.start_of_day() + 24h + division.longest_volume
+}
+
+// Whether the meter has no pending batch that could have water for this day.
+pub spec fn is_settled(state: State, meter: Id, day: Day) -> Bool {
+  every batch: time.Date {
+    if reaches(batch, day) { state.batches.row((meter, batch)) is not some(:pending(_)) }
+  }
+}
+
+pub spec fn saved_in(batch: Batch, block: Id?, day: Day) -> Int {
+  opaque
+  match batch {
+    :divided(saved) => liters_to(block, day, saved)
+    :pending(_) => 0
+  }
+}
+
+// What all of a meter's saved batches, of any date, have for this block or leak on this day.
+pub spec fn saved_liters(state: State, meter: Id, block: Id?, day: Day) -> Int {
+  opaque
+  state.batches.entries().sum(row => if row.0.0 == meter { saved_in(row.1, block, day) } else { 0 })
 }

@@ -2,7 +2,7 @@
 // the water that it should.
 import time
 import ./calendar
-import ./division { Opening, Portion }
+import ./division { Opening, Portion, liters_to }
 import ./facts
 import ./state { State, Valve }
 import ./units { Day, Id }
@@ -12,19 +12,159 @@ const settling_time = 10s
 
 // Returns one portion for each of these days and each place that the meter's water went to.
 pub fn portions(state: State, meter: Id, first: Day, last: Day) -> List<Portion> {
-  earliest = time.date(calendar.start_of(first) - division.longest_volume)
-  latest = time.date(calendar.end_of(last))
+  // A block gets water only on a day when its valve was open, and a leak needs them all closed.
+  claim if facts.is_sound(state) {
+    every portion in result { facts.is_explained(state, meter, portion.block, portion.day) }
+  }
+
+  // No liter is lost or counted twice, whether its batch is pending or saved.
+  claim every portion in result { first <= portion.day <= last }
+  claim if facts.is_sound(state) and facts.covers(state, meter, first, last) {
+    result.sum(portion => portion.liters) == facts.metered_liters(state, meter)
+  }
+
+  // A day has all that was saved for it, wherever the period begins.
+  claim every day: Day {
+    every block: Id? {
+      if facts.is_sound(state) and first <= day <= last and facts.is_settled(state, meter, day) {
+        liters_to(block, day, result) == facts.saved_liters(state, meter, block, day)
+      }
+    }
+  }
+
+  earliest = time.date(first.start_of_day() - division.longest_volume)
+  dates = earliest.through(calendar.shifted(last, 1))
+  spec start = time.epoch_day(earliest)
+  prove start == time.epoch_day(first) - 32
+  proof facts.nothing_between(state, meter, start)
   var found = List<Portion>()
-  for row in state.batches.all().from((meter, earliest)).through((meter, latest)) {
-    all = match row.value() {
-      :divided(saved) => saved
-      :pending(_) => divide_batch(state, meter, row.key().1)
+  for done, date in dates {
+    invariant every portion in found { first <= portion.day <= last }
+    invariant if facts.is_sound(state) {
+      every portion in found { facts.is_explained(state, meter, portion.block, portion.day) }
     }
 
-    found.append(all.filter(portion => first <= portion.day <= last))
+    invariant if facts.is_sound(state) and facts.covers(state, meter, first, last) {
+      found.sum(portion => portion.liters)
+        == facts.metered_between(state, meter, start, start + done)
+    }
+
+    invariant every day: Day {
+      every block: Id? {
+        if facts.is_sound(state) and first <= day <= last and facts.is_settled(state, meter, day) {
+          liters_to(block, day, found)
+            == facts.saved_between(state, meter, start, start + done, block, day)
+        }
+      }
+    }
+
+    prove time.epoch_day(date) == start + done
+    proof facts.metered_up_to(state, meter, start, date)
+    prove every day: Day {
+      every block: Id? {
+        facts.saved_between(state, meter, start, start + done + 1, block, day)
+          == facts.saved_between(state, meter, start, start + done, block, day)
+            + if state.batches.row((meter, date)) is some(row) {
+              facts.saved_in(row, block, day)
+            } else {
+              0
+            }
+      }
+    } by {
+      facts.saved_up_to(state, meter, start, date, block, day)
+    }
+
+    found.append(batch_portions(state, meter, date, first, last))
+  }
+
+  prove every day: Day {
+    every block: Id? {
+      if facts.is_sound(state) and first <= day <= last {
+        facts.saved_between(state, meter, start, start + dates.size, block, day)
+          == facts.saved_liters(state, meter, block, day)
+      }
+    }
+  } by {
+    facts.none_saved_outside(state, meter, start, start + dates.size, block, day)
+  }
+
+  prove if facts.is_sound(state) and facts.covers(state, meter, first, last) {
+    facts.metered_between(state, meter, start, start + dates.size)
+      == facts.metered_liters(state, meter)
+  } by {
+    facts.none_metered_outside(state, meter, first, last, start, start + dates.size)
   }
 
   division.merged(found)
+}
+
+// Returns what one batch has for these days.
+fn batch_portions(
+  state: State,
+  meter: Id,
+  batch: time.Date,
+  first: Day,
+  last: Day,
+) -> List<Portion> {
+  claim every portion in result { first <= portion.day <= last }
+  claim if facts.is_sound(state) {
+    every portion in result { facts.is_explained(state, meter, portion.block, portion.day) }
+  }
+
+  claim if facts.is_sound(state) and facts.covers(state, meter, first, last) {
+    result.sum(portion => portion.liters)
+      == if state.batches.row((meter, batch)) is none {
+        0
+      } else {
+        facts.batch_liters(state, meter, batch)
+      }
+  }
+
+  claim every day: Day {
+    every block: Id? {
+      if facts.is_sound(state) and first <= day <= last and facts.is_settled(state, meter, day) {
+        liters_to(block, day, result)
+          == if state.batches.row((meter, batch)) is some(row) {
+            facts.saved_in(row, block, day)
+          } else {
+            0
+          }
+      }
+    }
+  }
+
+  all = match state.batches.get((meter, batch)) {
+    none => return []
+    some(:divided(saved)) => saved
+    some(:pending(_)) => divide_batch(state, meter, batch)
+  }
+
+  prove if facts.is_sound(state) { facts.is_division(state, meter, batch, all) }
+  prove if facts.is_sound(state) {
+    every portion in all {
+      facts.reaches(batch, portion.day)
+        and facts.is_explained(state, meter, portion.block, portion.day)
+    }
+  } by {
+    facts.stays_within_reach(state, meter, batch, all)
+  }
+
+  prove every portion in all {
+    if facts.is_sound(state) and facts.covers(state, meter, first, last) {
+      first <= portion.day <= last
+    }
+  } by {
+    facts.is_covered(state, meter, first, last, portion.block, portion.day)
+  }
+
+  wanted = all.filter(portion => first <= portion.day <= last)
+  prove every day: Day {
+    every block: Id? {
+      if first <= day <= last { liters_to(block, day, wanted) == liters_to(block, day, all) }
+    }
+  }
+
+  wanted
 }
 
 // Saves a pending batch's portions.
