@@ -143,3 +143,29 @@ pub spec fn saved_liters(state: State, meter: Id, block: Id?, day: Day) -> Int {
   opaque
   state.batches.entries().sum(row => if row.0.0 == meter { saved_in(row.1, block, day) } else { 0 })
 }
+
+pub spec fn feeds(state: State, meter: Id, block: Id) -> Bool {
+  any id: Id {
+    state.devices.row(id) is some(:valve(valve)) and valve.meter == meter and valve.block == block
+  }
+}
+
+// Whether every meter with a valve to this block is settled for this day.
+pub spec fn is_block_settled(state: State, block: Id, day: Day) -> Bool {
+  every meter: Id {
+    if feeds(state, meter, block) { is_settled(state, meter, day) }
+  }
+}
+
+// What all saved batches, of any meter, have for this block on this day.
+pub spec fn saved_irrigation(state: State, block: Id, day: Day) -> Int {
+  opaque
+  state.batches.entries().sum(row => saved_in(row.1, block, day))
+}
+
+// Whether a block's account may show so much irrigation on this day.
+pub spec fn is_irrigation(state: State, block: Id, day: Day, liters: Int) -> Bool {
+  opaque
+  (liters == 0 or any meter: Id { is_explained(state, meter, block, day) })
+    and if is_block_settled(state, block, day) { liters == saved_irrigation(state, block, day) }
+}

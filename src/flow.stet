@@ -1,11 +1,12 @@
 // Where each meter's water went. It's worked out from the events, so a valve's late report moves
 // the water that it should.
+import json { Json }
 import time
 import ./calendar
 import ./division { Opening, Portion, liters_to }
 import ./facts
 import ./state { State, Valve }
-import ./units { Day, Id }
+import ./units { Day, Id, Liters }
 
 // A burst of events then leads to one division, and not to one each.
 const settling_time = 10s
@@ -165,6 +166,79 @@ fn batch_portions(
   }
 
   wanted
+}
+
+pub data Leak is Json { meter: Id, day: Day, liters: Liters }
+
+spec fn leaked_at(meter: Id, day: Day, found: [Leak]) -> Int {
+  found.sum(leak => if leak.meter == meter and leak.day == day { leak.liters } else { 0 })
+}
+
+// Returns every meter's possible leaks.
+pub fn leaks(state: State, first: Day, last: Day) -> List<Leak> {
+  claim if facts.is_sound(state) {
+    every leak in result { facts.is_explained(state, leak.meter, none, leak.day) }
+  }
+
+  claim every meter: Id {
+    every day: Day {
+      if facts.is_sound(state)
+          and state.devices.row(meter) is some(:meter)
+          and first <= day <= last
+          and facts.is_settled(state, meter, day) {
+        leaked_at(meter, day, result) == facts.saved_liters(state, meter, none, day)
+      }
+    }
+  }
+
+  var found = List<Leak>()
+  devices = state.devices.all().to_list()
+  for done, (id, device) in devices {
+    invariant if facts.is_sound(state) {
+      every leak in found { facts.is_explained(state, leak.meter, none, leak.day) }
+    }
+
+    invariant every leak in found {
+      every i in done..devices.size { devices[i].0 != leak.meter }
+    }
+
+    invariant every i in 0..done {
+      every day: Day {
+        if facts.is_sound(state)
+            and devices[i].1 is :meter
+            and first <= day <= last
+            and facts.is_settled(state, devices[i].0, day) {
+          leaked_at(devices[i].0, day, found) == facts.saved_liters(state, devices[i].0, none, day)
+        }
+      }
+    }
+
+    prove every i in 0..devices.size { i == done or devices[i].0 != id }
+    prove every day: Day { leaked_at(id, day, found) == 0 }
+    if device is :meter {
+      found.append(leaks_among(id, portions(state, id, first, last)))
+    }
+  }
+
+  found
+}
+
+fn leaks_among(meter: Id, portions: [Portion]) -> List<Leak> {
+  claim every leak in result {
+    leak.meter == meter
+      and any portion in portions { portion.block is none and portion.day == leak.day }
+  }
+
+  claim every other: Id {
+    every day: Day {
+      leaked_at(other, day, result)
+        == if other == meter { liters_to(none, day, portions) } else { 0 }
+    }
+  }
+
+  portions
+    .filter(portion => portion.block is none)
+    .map(portion => Leak { meter, day: portion.day, liters: portion.liters })
 }
 
 // Saves a pending batch's portions.

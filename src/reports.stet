@@ -9,7 +9,7 @@ import ./account { Entry }
 import ./bucket { Balance }
 import ./calendar
 import ./division { Portion }
-import ./flow
+import ./flow { Leak }
 import ./period { Period, Wanted }
 import ./state { database }
 import ./targets { Standing, Tally }
@@ -153,22 +153,11 @@ fn show_flow(_: Person, request: Request, id: Id, wanted: Wanted) -> FlowReport 
   })
 }
 
-data Leak { meter: Id, day: Day, liters: Liters }
 data LeakReport is Json { from: Day, to: Day, possible_leaks: List<Leak> }
 
 fn list_leaks(_: Person, request: Request, wanted: Wanted) -> LeakReport {
   Period { first, last } = wanted.period(calendar.today())
   database.read(request, state => {
-    var leaks = List<Leak>()
-    for (meter, device) in state.devices.all().to_list() {
-      if device is not :meter { continue }
-      for portion in flow.portions(state, meter, first, last) {
-        if portion.block is none {
-          leaks.push(Leak { meter, day: portion.day, liters: portion.liters })
-        }
-      }
-    }
-
-    LeakReport { from: first, to: last, possible_leaks: leaks }
+    LeakReport { from: first, to: last, possible_leaks: flow.leaks(state, first, last) }
   })
 }

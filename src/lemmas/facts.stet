@@ -161,3 +161,35 @@ pub proof fn stays_as_it_was(state: State, valve: Id, from: Moment, to: Moment) 
     }
   }
 }
+
+pub spec fn saved_by(state: State, meters: [Id], block: Id, day: Day) -> Int {
+  opaque
+  state.batches.entries()
+    .sum(row => if meters.has(row.0.0) { saved_in(row.1, block, day) } else { 0 })
+}
+
+pub proof fn saved_by_one_more(state: State, meters: [Id], done: Int, block: Id, day: Day) {
+  require 0 <= done < meters.size, not meters[..done].has(meters[done])
+  claim saved_by(state, meters[..done + 1], block, day)
+    == saved_by(state, meters[..done], block, day) + saved_liters(state, meters[done], block, day)
+
+  prove meters[..done + 1] == meters[..done] + [meters[done]]
+}
+
+pub proof fn only_its_meters_feed(state: State, meters: [Id], block: Id, day: Day) {
+  require is_sound(state)
+  require every meter: Id {
+    if feeds(state, meter, block) { meters.has(meter) }
+  }
+
+  claim saved_by(state, meters, block, day) == saved_irrigation(state, block, day)
+
+  prove every row in state.batches.entries() {
+    if not meters.has(row.0.0) { saved_in(row.1, block, day) == 0 }
+  } by {
+    if row.1 is :divided(saved) {
+      stays_within_reach(state, row.0.0, row.0.1, saved)
+      prove not is_explained(state, row.0.0, block, day)
+    }
+  }
+}
