@@ -34,57 +34,164 @@ pub data Account {
   days_without_evaporation: List<Day>,
 }
 
+// A soil size lasts from its day until the next one, and the first also covers earlier days.
+spec fn is_soil_on(state: State, id: Id, day: Day, soil: Soil) -> Bool {
+  opaque
+  any from: Day {
+    state.soils.row((id, from)) == soil and every other: Day {
+      if state.soils.row((id, other)) is not none {
+        if from <= day { other <= from or day < other } else { from <= other }
+      }
+    }
+  }
+}
+
+// So does a stage, but there's none before the first.
+spec fn is_stage_on(state: State, id: Id, day: Day, stage: Stage?) -> Bool {
+  opaque
+  if stage is none {
+    every from: Day { day < from or state.stages.row((id, from)) is none }
+  } else {
+    any from: Day {
+      from <= day and state.stages.row((id, from)) == stage and every other: Day {
+        other <= from or day < other or state.stages.row((id, other)) is none
+      }
+    }
+  }
+}
+
+// Whether an entry is what the bucket does with that day's stored soil, stage, weather and water.
+spec fn is_entry_of(state: State, id: Id, block: Block, today: Day, entry: Entry) -> Bool {
+  opaque
+  weather = state.weather.row((block.station, entry.day)) else Weather {}
+  crop_factor = entry.stage?.crop_factor else block.crop_factor
+  is_soil_on(state, id, entry.day, entry.soil)
+    and is_stage_on(state, id, entry.day, entry.stage)
+    and entry.evaporation == weather.evaporation
+    and entry.is_complete == (entry.day < today and weather.evaporation is not none)
+    and bucket.is_account_of(entry.balance, Conditions {
+      capacity: entry.soil.capacity,
+      rain: bucket.rain_liters(weather.rain, block.area_m2),
+      irrigation: entry.balance.irrigation_liters,
+      demand: bucket.demand_liters(weather.evaporation else 0, crop_factor, block.area_m2),
+    })
+    and if facts.is_sound(state) {
+      facts.is_irrigation(state, id, entry.day, entry.balance.irrigation_liters)
+    }
+}
+
+// Whether these are a block's days from its first to `last`, each opening as the one before closed.
+spec fn is_history(state: State, id: Id, last: Day, today: Day, entries: [Entry]) -> Bool {
+  state.blocks.row(id) is some(block)
+    and entries.size == max(time.epoch_day(last) - time.epoch_day(block.first_day) + 1, 0)
+    and every i, entry in entries {
+      time.epoch_day(entry.day) == time.epoch_day(block.first_day) + i
+        and is_entry_of(state, id, block, today, entry)
+        and entry.balance.opening_liters
+          == if i == 0 {
+            entry.soil.capacity * block.opening_percent / 100
+          } else {
+            entries[i - 1].balance.closing_liters
+          }
+    }
+}
+
 // Returns none if the agronomist hasn't set the soil's size yet.
 pub fn of_block(state: State, id: Id, period: Period, today: Day) -> Account? {
-  claim if facts.is_sound(state) and result is some(found) {
-    every entry in found.entries {
-      facts.is_irrigation(state, id, entry.day, entry.balance.irrigation_liters)
+  claim (result is none) == every from: Day { state.soils.row((id, from)) is none }
+  claim if result is some(found) {
+    any all: List<Entry> {
+      is_history(state, id, period.last, today, all)
+        and found.entries == all.filter(entry => entry.day >= period.first)
+        and found.days_without_evaporation
+          == all
+            .filter(entry => entry.day < today and entry.evaporation is none)
+            .map(entry => entry.day)
     }
   }
 
-  block = state.blocks.get(id) else panic("the caller found this block")
-  soils = state.soils.all().under(id).map(row => (row.key().1, row.value()))
-  stages = state.stages.all().under(id).map(row => (row.key().1, row.value()))
-  (_, first_soil) = try soils.first()
-  irrigation = irrigation_by_day(state, id, block.first_day, period.last)
-  plans = block.first_day.through(period.last).map(day => DayPlan {
-    day,
-    soil: in_force(soils, day) else first_soil,
-    stage: in_force(stages, day),
-    weather: state.weather.get((block.station, day)) else Weather {},
-    irrigation: irrigation.get(day) else 0,
-  })
+  entries = try history(state, id, period.last, today)
+  unreported = entries.filter(entry => entry.day < today and entry.evaporation is none)
+  Account {
+    entries: entries.filter(entry => entry.day >= period.first),
+    days_without_evaporation: unreported.map(entry => entry.day),
+  }
+}
 
-  opening_soil = in_force(soils, block.first_day) else first_soil
-  opening = opening_soil.capacity * block.opening_percent / 100
-  balances = bucket.pass_days(opening, plans.map(plan => plan.conditions(block)))
-  var account = Account { entries: [], days_without_evaporation: [] }
-  prove every plan in plans { block.first_day <= plan.day <= period.last }
-  prove every i in 0..plans.size {
-    balances[i].irrigation_liters == (irrigation.get(plans[i].day) else 0)
+fn history(state: State, id: Id, last: Day, today: Day) -> List<Entry>? {
+  claim (result is none) == every from: Day { state.soils.row((id, from)) is none }
+  claim if result is some(entries) { is_history(state, id, last, today, entries) }
+
+  block = state.blocks.get(id) else panic("the caller found this block")
+  soils = state.soils.all().under(id).to_list()
+  stages = state.stages.all().under(id).to_list()
+  prove every from: Day {
+    if state.soils.row((id, from)) is some(soil) { soils.has(((id, from), soil)) }
   }
 
+  prove every from: Day {
+    if state.stages.row((id, from)) is some(stage) { stages.has(((id, from), stage)) }
+  }
+
+  prove every row in soils { state.soils.row((id, row.0.1)) == row.1 }
+  prove every row in stages { state.stages.row((id, row.0.1)) == row.1 }
+  prove is_in_order(soils) and is_in_order(stages)
+  (_, first_soil) = try soils.first()
+  irrigation = irrigation_by_day(state, id, block.first_day, last)
+  var plans = List<DayPlan>()
+  days = block.first_day.through(last)
+  for done, date in days {
+    invariant plans.size == done
+    invariant every i, plan in plans {
+      plan.day == days[i]
+        and is_soil_on(state, id, plan.day, plan.soil)
+        and is_stage_on(state, id, plan.day, plan.stage)
+        and plan.weather == (state.weather.row((block.station, plan.day)) else Weather {})
+        and plan.irrigation == (irrigation.get(plan.day) else 0)
+    }
+
+    day: Day = date
+    (soil, stage) = (in_force(soils, day) else first_soil, in_force(stages, day))
+    prove is_soil_on(state, id, day, soil)
+    prove is_stage_on(state, id, day, stage)
+    plans.push(DayPlan {
+      day,
+      soil,
+      stage,
+      weather: state.weather.get((block.station, day)) else Weather {},
+      irrigation: irrigation.get(day) else 0,
+    })
+  }
+
+  first = plans.first() else return List<Entry>()
+  opening = first.soil.capacity * block.opening_percent / 100
+  balances = bucket.pass_days(opening, plans.map(plan => plan.conditions(block)))
+  prove every plan in plans { block.first_day <= plan.day <= last }
+  var entries = List<Entry>()
   for i, plan in plans {
-    invariant if facts.is_sound(state) {
-      every entry in account.entries {
-        facts.is_irrigation(state, id, entry.day, entry.balance.irrigation_liters)
-      }
+    invariant entries.size == i
+    invariant every j, entry in entries {
+      entry.day == plans[j].day
+        and entry.soil == plans[j].soil
+        and entry.balance == balances[j]
+        and is_entry_of(state, id, block, today, entry)
     }
 
     DayPlan { day, soil, stage, weather, .. } = plan
-    if day < today and weather.evaporation is none { account.days_without_evaporation.push(day) }
-    if day < period.first { continue }
-    account.entries.push(Entry {
+    entry = Entry {
       day,
       soil,
       stage,
       evaporation: weather.evaporation,
       balance: balances[i],
       is_complete: day < today and weather.evaporation is not none,
-    })
+    }
+
+    prove is_entry_of(state, id, block, today, entry)
+    entries.push(entry)
   }
 
-  account
+  entries
 }
 
 // All that's known of one day before the bucket is run.
@@ -100,9 +207,25 @@ fn DayPlan.conditions(self, block: Block) -> Conditions {
   }
 }
 
-// Of settings in order of their first days, returns the last that has begun by this day.
-fn in_force<T: Copy + Owned>(settings: [(Day, T)], day: Day) -> T? {
-  begun = settings.partition_point(((from, _)) => from <= day)
+spec fn is_in_order<T: Exact>(settings: [((Id, Day), T)]) -> Bool {
+  every j in 0..settings.size {
+    every i in 0..j { settings[i].0.1 < settings[j].0.1 }
+  }
+}
+
+// Of one block's settings, returns the last that has begun by this day.
+fn in_force<T: Copy + Owned + Equal>(settings: [((Id, Day), T)], day: Day) -> T? {
+  proved require is_in_order(settings)
+  claim (result is none) == every row in settings { day < row.0.1 }
+  claim if result is some(setting) {
+    any row in settings {
+      row.1 == setting
+        and row.0.1 <= day
+        and every other in settings { other.0.1 <= row.0.1 or day < other.0.1 }
+    }
+  }
+
+  begun = settings.partition_point(row => row.0.1 <= day)
   if begun == 0 { none } else { settings[begun - 1].1 }
 }
 

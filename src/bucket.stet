@@ -35,7 +35,7 @@ pub fn demand_liters(evaporation: Millimeters, factor: CropFactor, area: SquareM
 
 // Whether `balance` is what the bucket does on such a day. With Balance's own claim, this leaves
 // only one answer for each opening.
-spec fn is_account_of(balance: Balance, day: Conditions) -> Bool {
+pub spec fn is_account_of(balance: Balance, day: Conditions) -> Bool {
   balance.rain_liters == day.rain
     and balance.irrigation_liters == day.irrigation
     and balance.closing_liters <= day.capacity
