@@ -1,8 +1,9 @@
 // What the stored events say about a meter's water, in the words that claims use. None of this
 // runs.
-part lemmas/facts
+part lemmas/facts, lemmas/changes
 
 import time
+import server/store
 import ./calendar
 import ./division { Portion, Volume, liters_to }
 import ./state { Batch, State }
@@ -74,8 +75,38 @@ pub spec fn is_division(state: State, meter: Id, batch: time.Date, portions: [Po
     }
 }
 
-// Whether each volume is in a batch, and each saved batch is a division of its volumes.
+// Whether each volume is stored under its start, and no time is metered twice.
+pub spec fn are_volumes_apart(state: State) -> Bool {
+  opaque
+  every meter: Id {
+    every from: Moment {
+      if state.volumes.row((meter, from)) is some(volume) {
+        volume.from == from and from < calendar.end_of_time and every later: Moment {
+          if from < later and state.volumes.row((meter, later)) is not none { volume.to <= later }
+        }
+      }
+    }
+  }
+}
+
+pub spec fn only_valves_turn(state: State) -> Bool {
+  opaque
+  every id: Id {
+    every at: Moment {
+      state.positions.row((id, at)) is none or state.devices.row(id) is some(:valve(_))
+    }
+  }
+}
+
+// Whether each volume is in a batch, and each saved batch is a division of its volumes by the
+// valves as they're now reported.
 pub spec fn is_sound(state: State) -> Bool {
+  are_volumes_apart(state) and only_valves_turn(state) and are_batches_sound(state)
+}
+
+pub proof fn a_new_store_is_sound() { claim is_sound(State {}) }
+
+pub spec fn are_batches_sound(state: State) -> Bool {
   every meter: Id {
     every from: Moment {
       if state.volumes.row((meter, from)) is some(volume) {

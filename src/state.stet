@@ -5,6 +5,7 @@ import time
 import server/saved_state { Tx }
 import server/store
 import ./access { agronomist_role, manager_role, speaks_for }
+import ./calendar
 import ./division { Portion, Volume }
 import ./facts
 import ./flow
@@ -123,9 +124,105 @@ pub State is store.Tables
 // Whether a volume that begins at another time shares any of this one's. Only the last to begin
 // before it can reach into it, since those that are stored don't overlap.
 pub fn State.has_overlap(self, meter: Id, volume: Volume) -> Bool {
-  earlier = @volumes.all().under(meter).before((meter, volume.from)).reversed().limit(1).values()
-  later = @volumes.all().under(meter).after((meter, volume.from)).limit(1).values()
-  earlier.any(other => other.to > volume.from) or later.any(other => other.from < volume.to)
+  claim result or facts.clears_neighbors(self, meter, volume)
+
+  (earlier, later) = (@volume_before(meter, volume.from), @volume_after(meter, volume.from))
+  (earlier is some((_, other)) and other.to > volume.from)
+    or (later is some((_, next)) and next.from < volume.to)
+}
+
+// Returns the last of a meter's volumes to begin before a moment, and its key's time.
+pub fn State.volume_before(self, meter: Id, moment: Moment) -> (Moment, Volume)? {
+  claim if result is some((from, volume)) {
+    from < moment and @volumes.row((meter, from)) == volume
+  }
+
+  claim every at: Moment {
+    if at < moment and @volumes.row((meter, at)) is not none {
+      result is some((from, _)) and at <= from
+    }
+  }
+
+  rows = @volumes.all().under(meter).before((meter, moment)).reversed().limit(1).to_list()
+  prove every at: Moment {
+    if at < moment and @volumes.row((meter, at)) is not none {
+      rows.size == 1 and at <= rows[0].0.1
+    }
+  }
+
+  [((id, from), volume)] = rows else return none
+  prove id == meter
+  prove @volumes.row((id, from)) == volume
+  (from, volume)
+}
+
+fn State.volume_after(self, meter: Id, moment: Moment) -> (Moment, Volume)? {
+  claim if result is some((from, volume)) {
+    moment < from and @volumes.row((meter, from)) == volume
+  }
+
+  claim every at: Moment {
+    if moment < at and @volumes.row((meter, at)) is not none {
+      result is some((from, _)) and from <= at
+    }
+  }
+
+  rows = @volumes.all().under(meter).after((meter, moment)).limit(1).to_list()
+  prove every at: Moment {
+    if moment < at and @volumes.row((meter, at)) is not none {
+      rows.size == 1 and rows[0].0.1 <= at
+    }
+  }
+
+  [((id, from), volume)] = rows else return none
+  prove id == meter
+  prove @volumes.row((id, from)) == volume
+  (from, volume)
+}
+
+fn keeps_volumes_apart(before: State, after: State) -> Bool {
+  claim if result
+      and facts.is_edit_of(after.volumes, before.volumes)
+      and facts.are_volumes_apart(before) {
+    facts.are_volumes_apart(after)
+  }
+
+  keys = changed_keys(before.volumes, after.volumes)
+  for done, (meter, from) in keys {
+    invariant every i in 0..done { facts.fits(after, keys[i]) }
+
+    volume = after.volumes.get((meter, from)) else continue
+    if volume.from != from or from >= calendar.end_of_time { return false }
+    if after.has_overlap(meter, volume) { return false }
+  }
+
+  prove if facts.is_edit_of(after.volumes, before.volumes) and facts.are_volumes_apart(before) {
+    facts.are_volumes_apart(after)
+  } by {
+    facts.volumes_stay_apart(before, after)
+  }
+
+  true
+}
+
+// Returns the keys of the rows that this change has added, edited or removed.
+pub fn changed_keys<K: store.SavedKey + Key + Copy, V: Copy + Owned + Equal, In: store.Place<V>, By: store.Indexes<K, V>>(
+  before: store.Table<K, V, In, By>,
+  after: store.Table<K, V, In, By>,
+) -> List<K> {
+  claim if facts.is_edit_of(after, before) {
+    every key: K { after.row(key) == before.row(key) or result.has(key) }
+  }
+
+  var keys = Set<K>()
+  _ = after.all_changes(before, (key, _, _) => {
+    keys.add(key)
+    true
+  })
+
+  // A proof follows what `all_changes` answers, but not what its function collects.
+  if not after.all_changes(before, (key, _, _) => keys.has(key)) { panic("it visits every edit") }
+  keys.keys()
 }
 
 pub fn State.volumes_in(self, meter: Id, batch: time.Date) -> List<Volume> {
@@ -215,11 +312,7 @@ pub State is saved_state.Stored {
     )
     tx.guard_rule("a day's rain is the sum of its reports", rain_adds_up)
 
-    metered_once = volumes.all_changes(before.volumes, ((meter, from), _, new_volume) => {
-      volume = new_volume else return true
-      volume.from == from and not after.has_overlap(meter, volume)
-    })
-
+    metered_once = keeps_volumes_apart(before, after)
     tx.guard_rule("a meter's volumes don't overlap", metered_once)
 
     batches_add_up = batches.all_changes(before.batches, ((meter, date), _, new_batch) => {
