@@ -3,7 +3,6 @@
 part lemmas/facts, lemmas/changes
 
 import time
-import server/store
 import ./calendar
 import ./division { Portion, Volume, liters_to }
 import ./state { Batch, State }
@@ -99,8 +98,9 @@ pub spec fn only_valves_turn(state: State) -> Bool {
 }
 
 // Whether each volume is in a batch, and each saved batch is a division of its volumes by the
-// valves as they're now reported.
+// valves as they're now reported. `State.rules` proves that every change keeps this true.
 pub spec fn is_sound(state: State) -> Bool {
+  opaque
   are_volumes_apart(state) and only_valves_turn(state) and are_batches_sound(state)
 }
 

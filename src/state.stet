@@ -182,7 +182,7 @@ fn State.volume_after(self, meter: Id, moment: Moment) -> (Moment, Volume)? {
 
 fn keeps_volumes_apart(before: State, after: State) -> Bool {
   claim if result
-      and facts.is_edit_of(after.volumes, before.volumes)
+      and after.volumes.has_same_origin(before.volumes)
       and facts.are_volumes_apart(before) {
     facts.are_volumes_apart(after)
   }
@@ -196,7 +196,7 @@ fn keeps_volumes_apart(before: State, after: State) -> Bool {
     if after.has_overlap(meter, volume) { return false }
   }
 
-  prove if facts.is_edit_of(after.volumes, before.volumes) and facts.are_volumes_apart(before) {
+  prove if after.volumes.has_same_origin(before.volumes) and facts.are_volumes_apart(before) {
     facts.are_volumes_apart(after)
   } by {
     facts.volumes_stay_apart(before, after)
@@ -210,7 +210,7 @@ pub fn changed_keys<K: store.SavedKey + Key + Copy, V: Copy + Owned + Equal, In:
   before: store.Table<K, V, In, By>,
   after: store.Table<K, V, In, By>,
 ) -> List<K> {
-  claim if facts.is_edit_of(after, before) {
+  claim if after.has_same_origin(before) {
     every key: K { after.row(key) == before.row(key) or result.has(key) }
   }
 
@@ -260,6 +260,11 @@ pub State is saved_state.Stored {
   }
 
   fn add_to_change(before: State, edit after: State, edit tx: Tx) {
+    // No route or job removes a batch, or saves one that isn't a division of its volumes.
+    if not tx.skips_proof {
+      proved require facts.saves_only_divisions(before, after)
+    }
+
     flow.reopen_batches(before, edit after, tx.now)
   }
 
@@ -331,6 +336,14 @@ pub State is saved_state.Stored {
       old_device is none or old_device?.kind() == new_device?.kind()
     })
 
-    tx.guard_rule("a device stays, and keeps its kind", kinds_are_fixed)
+    kept_kinds = tx.keeps_rule("a device stays, and keeps its kind", kinds_are_fixed)
+    proved require kept_kinds
+
+    // Whatever a route or a job changes, no saved division is left wrong for the events as they
+    // now are. Only tests skip this, to break a rule on purpose.
+    if not tx.skips_proof {
+      proved require facts.is_change_of(after, before) and facts.keeps_valves(before, after)
+      proved require if facts.is_sound(before) and metered_once { facts.is_sound(after) }
+    }
   }
 }

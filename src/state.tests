@@ -119,3 +119,13 @@ test "a batch's portions add up to its volumes" {
   saved_state.run_rules(before, after, edit tx)
   expect (tx.broken_rule is none) == (liters == 1)
 }
+
+test "a batch is never removed" {
+  key: (Id, time.Date) = ("pump", time.Date { year: 2027, month: 2, day: 2 })
+  var before = vineyard()
+  before.batches.put(key, :divided([]))
+  var after = copy before, tx = saved_state.fake_tx("", Moment.epoch())
+  after.batches.remove(key)
+  saved_state.run_rules(before, after, edit tx)
+  expect tx.broken_rule is not none
+}

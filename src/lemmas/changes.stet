@@ -1,14 +1,6 @@
 // Why a change keeps the store sound.
 part of facts
 
-// Whether `after` is `before` with one change's edits, which is all that `all_changes` can compare.
-pub spec fn is_edit_of<K: store.SavedKey, V: Copy + Owned, In: store.Place<V>, By: store.Indexes<K, V>>(
-  after: store.Table<K, V, In, By>,
-  before: store.Table<K, V, In, By>,
-) -> Bool {
-  identical(after.origin(), before.contents()) and identical(before.origin(), before.contents())
-}
-
 pub spec fn has_none_between(state: State, meter: Id, from: Moment, to: Moment) -> Bool {
   every at: Moment {
     if from < at < to { state.volumes.row((meter, at)) is none }
@@ -76,5 +68,372 @@ pub proof fn volumes_stay_apart(before: State, after: State) {
     }
   } by {
     ends_before(before, after, meter, from, later)
+  }
+}
+
+// Whether both are states of one change, which is all that `all_changes` can compare.
+pub spec fn is_change_of(after: State, before: State) -> Bool {
+  after.volumes.has_same_origin(before.volumes)
+    and after.positions.has_same_origin(before.positions)
+    and after.devices.has_same_origin(before.devices)
+}
+
+pub spec fn has_same_events(one: State, other: State) -> Bool {
+  identical(one.volumes, other.volumes)
+    and identical(one.positions, other.positions)
+    and identical(one.devices, other.devices)
+}
+
+pub spec fn keeps_valves(before: State, after: State) -> Bool {
+  every id: Id {
+    before.devices.row(id) is none
+      or (before.devices.row(id) is some(:valve(_))) == (after.devices.row(id) is some(:valve(_)))
+  }
+}
+
+// Whether each batch that a change edits ends up pending, or divided as it should be.
+pub spec fn saves_only_divisions(before: State, after: State) -> Bool {
+  every meter: Id {
+    every batch: time.Date {
+      after.batches.row((meter, batch)) == before.batches.row((meter, batch))
+        or match after.batches.row((meter, batch)) {
+          none => false
+          some(:pending(_)) => true
+          some(:divided(saved)) => is_division(after, meter, batch, saved)
+        }
+    }
+  }
+}
+
+// Whether the valves that were open at a moment still are, and if none was, still none is.
+pub spec fn waters_alike(before: State, after: State, meter: Id, moment: Moment) -> Bool {
+  (if is_all_closed(before, meter, moment) { is_all_closed(after, meter, moment) })
+    and every block: Id {
+      if is_watering(before, meter, block, moment) { is_watering(after, meter, block, moment) }
+    }
+}
+
+pub spec fn has_same_volumes(before: State, after: State, meter: Id, batch: time.Date) -> Bool {
+  every from: Moment {
+    if is_in_batch(from, batch) {
+      after.volumes.row((meter, from)) == before.volumes.row((meter, from))
+    }
+  }
+}
+
+pub spec fn is_unaltered(before: State, after: State, meter: Id, batch: time.Date) -> Bool {
+  opaque
+  has_same_volumes(before, after, meter, batch) and every from: Moment {
+    every moment: Moment {
+      if is_in_batch(from, batch)
+          and after.volumes.row((meter, from)) is some(volume)
+          and volume.has(moment) {
+        waters_alike(before, after, meter, moment)
+      }
+    }
+  }
+}
+
+proof fn same_liters(before: State, after: State, meter: Id, batch: time.Date) {
+  require has_same_volumes(before, after, meter, batch)
+  claim batch_liters(before, meter, batch) == batch_liters(after, meter, batch)
+
+  spec was =
+    before.volumes.entries().filter(row => row.0.0 == meter and is_in_batch(row.0.1, batch))
+  spec now = after.volumes.entries().filter(row => row.0.0 == meter and is_in_batch(row.0.1, batch))
+  prove every row in was { after.volumes.row(row.0) == row.1 }
+  prove every row in now { before.volumes.row(row.0) == row.1 }
+  prove every row in was { after.volumes.entries().has(row) }
+  prove every row in now { before.volumes.entries().has(row) }
+  prove every row in was { now.has(row) }
+  prove every row in now { was.has(row) }
+  same_members_sorted(was, now, (a, b) => a.0.1 < b.0.1)
+  filter_sum(
+    before.volumes.entries(),
+    row => row.0.0 == meter and is_in_batch(row.0.1, batch),
+    row => row.1.liters,
+  )
+  filter_sum(
+    after.volumes.entries(),
+    row => row.0.0 == meter and is_in_batch(row.0.1, batch),
+    row => row.1.liters,
+  )
+}
+
+pub proof fn stays_a_division(
+  before: State,
+  after: State,
+  meter: Id,
+  batch: time.Date,
+  portions: [Portion],
+) {
+  require is_unaltered(before, after, meter, batch), is_division(before, meter, batch, portions)
+  claim is_division(after, meter, batch, portions)
+
+  same_liters(before, after, meter, batch)
+  prove every portion in portions {
+    every from: Moment {
+      if is_in_batch(from, batch)
+          and before.volumes.row((meter, from)) is some(volume)
+          and could_send(before, meter, volume, portion.block, portion.day) {
+        after.volumes.row((meter, from)) == volume
+          and could_send(after, meter, volume, portion.block, portion.day)
+      }
+    }
+  }
+}
+
+pub proof fn batches_alter_nothing(before: State, after: State, meter: Id, batch: time.Date) {
+  require has_same_events(before, after)
+  claim is_unaltered(before, after, meter, batch)
+
+  prove every id: Id {
+    every moment: Moment {
+      every since: Moment {
+        has_been_open(before, id, since, moment) == has_been_open(after, id, since, moment)
+      }
+    }
+  }
+
+  prove every id: Id {
+    every moment: Moment { is_open(before, id, moment) == is_open(after, id, moment) }
+  }
+
+  prove every moment: Moment { waters_alike(before, after, meter, moment) }
+}
+
+// Whether a valve has reported since `at`, by this moment.
+pub spec fn is_superseded(state: State, valve: Id, at: Moment, moment: Moment) -> Bool {
+  any later: Moment {
+    at < later <= moment and state.positions.row((valve, later)) is not none
+  }
+}
+
+spec fn are_edits_superseded(before: State, after: State, valve: Id, moment: Moment) -> Bool {
+  every at: Moment {
+    if at <= moment and after.positions.row((valve, at)) != before.positions.row((valve, at)) {
+      is_superseded(after, valve, at, moment)
+    }
+  }
+}
+
+proof fn same_since_report(before: State, after: State, valve: Id, at: Moment, moment: Moment) {
+  require are_edits_superseded(before, after, valve, moment)
+  require at <= moment, after.positions.row((valve, at)) is not none
+  claim is_open(before, valve, moment) == is_open(after, valve, moment)
+  decreases moment.micros() - at.micros()
+
+  prove every later: Moment {
+    if at < later <= moment and after.positions.row((valve, later)) is not none {
+      is_open(before, valve, moment) == is_open(after, valve, moment)
+    }
+  } by {
+    same_since_report(before, after, valve, later, moment)
+  }
+
+  if not is_superseded(after, valve, at, moment) {
+    prove every later: Moment {
+      if at <= later <= moment {
+        after.positions.row((valve, later)) == before.positions.row((valve, later))
+      }
+    }
+
+    prove every later: Moment {
+      if at < later <= moment {
+        after.positions.row((valve, later)) is none and before.positions.row((valve, later)) is none
+      }
+    }
+
+    is_as_last_reported(before, valve, at, moment)
+    is_as_last_reported(after, valve, at, moment)
+  }
+}
+
+proof fn is_as_last_reported(state: State, valve: Id, at: Moment, moment: Moment) {
+  require at <= moment, not is_superseded(state, valve, at, moment)
+  claim if state.positions.row((valve, at)) is some(position) {
+    is_open(state, valve, moment) == (position is :open)
+  }
+
+  prove if state.positions.row((valve, at)) is some(:open) {
+    has_been_open(state, valve, at, moment)
+  }
+}
+
+proof fn same_position(before: State, after: State, valve: Id, moment: Moment) {
+  require are_edits_superseded(before, after, valve, moment)
+  claim is_open(before, valve, moment) == is_open(after, valve, moment)
+
+  prove every at: Moment {
+    if at <= moment and after.positions.row((valve, at)) is not none {
+      is_open(before, valve, moment) == is_open(after, valve, moment)
+    }
+  } by {
+    same_since_report(before, after, valve, at, moment)
+  }
+}
+
+// Whether `keys` has each batch with a volume that runs while this report is the valve's latest.
+pub spec fn has_batches_under(state: State, keys: [(Id, time.Date)], id: Id, at: Moment) -> Bool {
+  opaque
+  state.devices.row(id) is some(:valve(valve)) and every batch: time.Date {
+    keys.has((valve.meter, batch))
+      or state.batches.row((valve.meter, batch)) is none
+      or is_clear_of(state, valve.meter, batch, id, at)
+  }
+}
+
+pub spec fn is_clear_of(state: State, meter: Id, batch: time.Date, valve: Id, at: Moment) -> Bool {
+  opaque
+  every from: Moment {
+    every moment: Moment {
+      if is_in_batch(from, batch)
+          and state.volumes.row((meter, from)) is some(volume)
+          and volume.has(moment)
+          and at <= moment {
+        is_superseded(state, valve, at, moment)
+      }
+    }
+  }
+}
+
+// Whether no valve of this meter has been corrected, or moved to or from it.
+pub spec fn has_same_valves(before: State, after: State, meter: Id) -> Bool {
+  every id: Id {
+    if before.devices.row(id) is some(:valve(was))
+        and after.devices.row(id) is some(:valve(valve)) {
+      was == valve or (was.meter != meter and valve.meter != meter)
+    }
+  }
+}
+
+pub proof fn waters_as_before(before: State, after: State, meter: Id, moment: Moment) {
+  require only_valves_turn(before),
+    keeps_valves(before, after),
+    has_same_valves(before, after, meter)
+  require every id: Id {
+    if after.devices.row(id) is some(:valve(valve)) and valve.meter == meter {
+      are_edits_superseded(before, after, id, moment)
+    }
+  }
+
+  claim waters_alike(before, after, meter, moment)
+
+  prove every id: Id {
+    if after.devices.row(id) is some(:valve(valve)) and valve.meter == meter {
+      is_open(before, id, moment) == is_open(after, id, moment)
+    }
+  } by {
+    same_position(before, after, id, moment)
+  }
+
+  prove every id: Id {
+    if before.devices.row(id) is none { not is_open(before, id, moment) }
+  }
+
+  prove every id: Id {
+    if before.devices.row(id) is some(:valve(was)) and was.meter == meter {
+      after.devices.row(id) == before.devices.row(id)
+    }
+  }
+
+  prove every id: Id {
+    if after.devices.row(id) is some(:valve(valve)) and valve.meter == meter {
+      before.devices.row(id) is none or after.devices.row(id) == before.devices.row(id)
+    }
+  }
+}
+
+pub proof fn is_left_unaltered(before: State, after: State, meter: Id, batch: time.Date) {
+  require only_valves_turn(before),
+    keeps_valves(before, after),
+    has_same_valves(before, after, meter)
+  require has_same_volumes(before, after, meter, batch)
+  require every id: Id {
+    every at: Moment {
+      if after.devices.row(id) is some(:valve(valve))
+          and valve.meter == meter
+          and after.positions.row((id, at)) != before.positions.row((id, at)) {
+        is_clear_of(after, meter, batch, id, at)
+      }
+    }
+  }
+
+  claim is_unaltered(before, after, meter, batch)
+
+  prove every from: Moment {
+    every moment: Moment {
+      if is_in_batch(from, batch)
+          and after.volumes.row((meter, from)) is some(volume)
+          and volume.has(moment) {
+        waters_alike(before, after, meter, moment)
+      }
+    }
+  } by {
+    waters_as_before(before, after, meter, moment)
+  }
+}
+
+// Whether `keys` has every batch whose volumes have changed, and every other that's been altered.
+pub spec fn has_altered_batches(before: State, after: State, keys: [(Id, time.Date)]) -> Bool {
+  every meter: Id {
+    every batch: time.Date {
+      keys.has((meter, batch))
+        or (has_same_volumes(before, after, meter, batch)
+          and (after.batches.row((meter, batch)) is none
+            or is_unaltered(before, after, meter, batch)))
+    }
+  }
+}
+
+pub spec fn reopens(edited: State, after: State, keys: [(Id, time.Date)]) -> Bool {
+  has_same_events(edited, after) and every key: (Id, time.Date) {
+    if keys.has(key) {
+      after.batches.row(key) is some(:pending(_))
+    } else {
+      after.batches.row(key) == edited.batches.row(key)
+    }
+  }
+}
+
+pub proof fn stays_sound(before: State, edited: State, after: State, keys: [(Id, time.Date)]) {
+  require is_sound(before), are_volumes_apart(after), only_valves_turn(edited)
+  require saves_only_divisions(before, edited),
+    has_altered_batches(before, edited, keys),
+    reopens(edited, after, keys)
+  claim is_sound(after)
+
+  prove only_valves_turn(after)
+  prove every meter: Id {
+    every batch: time.Date {
+      if after.batches.row((meter, batch)) is some(:divided(saved)) {
+        is_division(after, meter, batch, saved)
+      }
+    }
+  } by {
+    if after.batches.row((meter, batch)) is some(:divided(portions)) {
+      prove not keys.has((meter, batch))
+      if edited.batches.row((meter, batch)) == before.batches.row((meter, batch)) {
+        stays_a_division(before, edited, meter, batch, portions)
+      }
+
+      batches_alter_nothing(edited, after, meter, batch)
+      stays_a_division(edited, after, meter, batch, portions)
+    }
+  }
+
+  prove every meter: Id {
+    every from: Moment {
+      if after.volumes.row((meter, from)) is some(volume) {
+        volume.from == from
+          and is_in_batch(from, time.date(from))
+          and after.batches.row((meter, time.date(from))) is not none
+      }
+    }
+  } by {
+    prove is_in_batch(from, time.date(from))
+    prove every batch: time.Date {
+      if is_in_batch(from, batch) { batch == time.date(from) }
+    }
   }
 }
