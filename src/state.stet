@@ -250,6 +250,18 @@ pub fn State.volumes_in(self, meter: Id, batch: time.Date) -> List<Volume> {
   rows.map(row => row.1)
 }
 
+// When the account of a valve's block begins.
+fn State.account_start(self, id: Id) -> Moment? {
+  some(:valve(valve)) = @devices.get(id) else return none
+  calendar.start_of((try @blocks.get(valve.block)).first_day)
+}
+
+fn State.is_within_account(self, id: Id) -> Bool {
+  if @devices.get(id) is not some(:valve(_)) { return true }
+  start = @account_start(id) else return false
+  @positions.all().under(id).limit(1).keys().all(((_, at)) => start <= at)
+}
+
 pub const database = saved_state.Database<State>.new()
 
 pub State is saved_state.Stored {
@@ -306,6 +318,28 @@ pub State is saved_state.Stored {
       and moistures.all_changes(before.moistures, ((id, _), _, _) => speaks_for(user, role, id))
       and weather.all_changes(before.weather, ((id, _), _, _) => speaks_for(user, role, id))
     tx.guard_rule("only a device or the manager reports its events", own_events)
+
+    events_are_kept = is_manager
+      or (rains.all_old_rows(before.rains, _ => false)
+        and positions.all_old_rows(before.positions, _ => false)
+        and volumes.all_old_rows(before.volumes, _ => false)
+        and moistures.all_old_rows(before.moistures, _ => false)
+        and weather.all_changes(before.weather, (_, old_day, new_day) => {
+          old_day?.evaporation is none or old_day?.evaporation == new_day?.evaporation
+        }))
+
+    tx.guard_rule("only the manager takes back an event", events_are_kept)
+
+    // Otherwise that valve's water would be in nobody's account.
+    valves_in_accounts = positions.all_changes(before.positions, ((id, at), _, position) => {
+      position is none or (after.account_start(id) is some(start) and start <= at)
+    })
+      and devices.all_changes(before.devices, (id, _, _) => after.is_within_account(id))
+      and blocks.all_changes(before.blocks, (block, _, _) => {
+        devices.all_with_key(it => it.of_block, block).keys().all(id => after.is_within_account(id))
+      })
+
+    tx.guard_rule("a valve has a block, and no event before its first day", valves_in_accounts)
 
     rain_adds_up = rains.totals_match(
       before.rains,

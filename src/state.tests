@@ -23,8 +23,13 @@ fn vineyard() -> State {
   state
 }
 
+const first_moment = moment("2027-02-01T00:00:00-03:00")
+
 fn is_allowed(user_id: Str, role: Int, make_edit: fn(edit State)) -> Bool {
-  before = vineyard()
+  is_allowed_in(vineyard(), user_id, role, make_edit)
+}
+
+fn is_allowed_in(before: State, user_id: Str, role: Int, make_edit: fn(edit State)) -> Bool {
   var after = copy before, tx = saved_state.fake_tx(user_id, Moment.epoch(), role)
   make_edit(edit after)
   saved_state.run_rules(before, after, edit tx)
@@ -76,7 +81,7 @@ test "only a device or the manager reports its events" {
   expect not is_allowed(
     "device:hill",
     device_role,
-    state => state.positions.put(("valve", Moment.epoch()), :open),
+    state => state.positions.put(("valve", first_moment), :open),
   )
 }
 
@@ -91,6 +96,48 @@ fn add_volume(edit state: State, from: Duration, to: Duration) {
     to: midnight + to,
     liters: 1,
   })
+}
+
+test "only the manager takes back an event" {
+  var before = vineyard()
+  before.rains.put(("hill", first_moment), Rain { counted_in: ("hill", first_day), mm: 0 })
+  before.weather.put(("hill", first_day), Weather { evaporation: 5 })
+  before.positions.put(("valve", first_moment), :open)
+  before.moistures.put(("probe", first_moment), 50)
+  add_volume(edit before, 0h, 1h)
+
+  (which, role) = (each(0..5), each(device_role, manager_role))
+  user = ["device:hill", "device:hill", "device:valve", "device:probe", "device:pump"][which]
+  expect is_allowed_in(before, user, role, state => match which {
+    0 => state.rains.remove(("hill", first_moment))
+    1 => state.weather.put(("hill", first_day), Weather { evaporation: 6 })
+    2 => state.positions.put(("valve", first_moment), :closed)
+    3 => state.moistures.remove(("probe", first_moment))
+    else => add_volume(edit state, 0h, 2h)
+  }) == (role == manager_role)
+}
+
+test "a valve has a block, and no event before its first day" {
+  at = first_moment + each(-1us, 0s)
+  expect is_allowed("ann", manager_role, state => state.positions.put(("valve", at), :open))
+    == (at == first_moment)
+
+  var before = vineyard()
+  before.positions.put(("valve", first_moment), :open)
+  later = Block { ..block, first_day: calendar.shifted(first_day, 1) }
+  before.blocks.put("south", later)
+  before.blocks.put("east", block)
+  expect not is_allowed_in(before, "ann", manager_role, state => state.blocks.put("north", later))
+  expect not is_allowed_in(before, "ann", manager_role, state => state.blocks.remove("north"))
+  for moved_to in ["east", "south", "west"] {
+    valve = Valve { block: moved_to, meter: "pump", liters_per_hour: 9 }
+    expect is_allowed_in(
+      before,
+      "ann",
+      manager_role,
+      state => state.devices.put("valve", :valve(valve)),
+    ) == (moved_to == "east")
+  }
 }
 
 test "a meter's volumes don't overlap" {
