@@ -12,7 +12,7 @@ test "the days on which the clocks change have 23 and 25 hours" {
 }
 
 test "each day's first and last moments are in it" {
-  for date in day("2000-01-01").through(day("2040-01-01")) {
+  for date in day("2000-01-01").through(day("2199-12-31")) {
     expect day_of(start_of(date)) == date and day_of(end_of(date) - 1us) == date
   }
 }

@@ -1,4 +1,5 @@
 import ./fixtures { day, moment }
+import ./state { Block, Probe, Valve }
 
 fn rain(at: Moment, mm: Millimeters) -> Event { :rain(RainEvent { at, mm }) }
 
@@ -21,4 +22,63 @@ test "a day's rain adds up, within the day's limits" {
     status: 409,
     ..,
   }
+}
+
+const day_start = moment("2027-02-02T00:00:00-03:00")
+
+fn vineyard() -> State {
+  var state = State {}
+  state.blocks.put("north", Block {
+    name: "North",
+    area_m2: 100,
+    station: "hill",
+    crop_factor: 1,
+    first_day: day("2027-02-01"),
+    opening_percent: 100,
+  })
+
+  state.devices.put("pump", :meter)
+  state.devices.put("valve", :valve(Valve { block: "north", meter: "pump", liters_per_hour: 9 }))
+  state.devices.put("probe", :probe(Probe { block: "north" }))
+  state
+}
+
+fn event_from(device: Str, at: Moment) -> Event {
+  match device {
+    "valve" => :opened(ValveEvent { at })
+    "pump" => :volume(Volume { from: at, to: at + 1s, liters: 1 })
+    else => :moisture(MoistureEvent { at, percent: 50 })
+  }
+}
+
+test "a device's quota is for one day in Chile, and doesn't refuse a repeat" {
+  (device, quota): (Id, Int) = each(("valve", 200), ("pump", 1_500), ("probe", 1_500))
+  var state = vineyard()
+  now = day_start + 48h
+  for i in 0..quota {
+    expect record(edit state, device, event_from(device, day_start + i * 1s), now) == :recorded
+  }
+
+  expect record(
+    edit state,
+    device,
+    event_from(device, day_start + 24h - 1s),
+    now,
+  ) fails error.Error { status: 409, .. }
+  expect record(edit state, device, event_from(device, day_start), now) == :repeated
+  for at in [day_start - 1s, day_start + 24h] {
+    expect record(edit state, device, event_from(device, at), now) == :recorded
+  }
+}
+
+test "an event may be 10 minutes in the future, and a volume is judged by its end" {
+  (device, latest): (Id, Duration) = each(("valve", 10m), ("probe", 10m), ("pump", 10m - 1s))
+  var state = vineyard()
+  expect record(
+    edit state,
+    device,
+    event_from(device, day_start + latest + 1ms),
+    day_start,
+  ) fails error.Error { status: 400, .. }
+  expect record(edit state, device, event_from(device, day_start + latest), day_start) == :recorded
 }
