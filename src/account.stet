@@ -321,7 +321,6 @@ fn meters_of(state: State, block: Id) -> List<Id> {
       if devices[i].1 is :valve(valve) { meters.has(valve.meter) }
     }
 
-    prove state.devices.row(id) == device
     if device is :valve(valve) { meters.add(valve.meter) }
   }
 

@@ -118,21 +118,9 @@ pub fn divide_all(volumes: [Volume], openings: [Opening]) -> List<Portion> {
       any earlier in volumes { may_get(portion.block, portion.day, earlier, openings) }
     }
 
-    invariant every day: Day {
-      every block: Id? {
-        liters_to(block, day, portions) <= most_for(block, day, volumes[..done], openings)
-      }
-    }
-
     invariant leaked(portions) >= flow_while_closed(volumes[..done], openings)
 
     shares = divide(volume, openings)
-    prove every day: Day {
-      every block: Id? {
-        liters_to(block, day, shares)
-          <= if may_get(block, day, volume, openings) { volume.liters } else { 0 }
-      }
-    }
 
     portions.append(shares)
   }
@@ -201,13 +189,7 @@ fn clipped(openings: [Opening], volume: Volume) -> List<Opening> {
   }
 
   var parts = List<Opening>()
-  for done, opening in openings {
-    invariant every moment: Moment {
-      if volume.has(moment) and is_all_closed(moment, parts) {
-        is_all_closed(moment, openings[..done])
-      }
-    }
-
+  for opening in openings {
     (from, to) = (max(opening.from, volume.from), min(opening.to, volume.to))
     if from < to { parts.push(Opening { ..opening, from, to }) }
   }
@@ -227,14 +209,10 @@ fn closed_time(volume: Volume, during: [Opening]) -> Duration {
     invariant every i in 0..done { in_order[i].to <= reached }
     invariant closed == 0s or was_ever_all_closed(volume, during)
 
-    prove if opening.from > reached { volume.has(reached) and is_all_closed(reached, in_order) }
-    prove if opening.from > reached { is_all_closed(reached, during) }
     if opening.from > reached { closed += opening.from - reached }
     reached = max(reached, opening.to)
   }
 
-  prove is_all_closed(reached, in_order)
-  prove if reached < volume.to { volume.has(reached) and is_all_closed(reached, during) }
   closed + (volume.to - reached)
 }
 
@@ -254,15 +232,12 @@ fn draws_of(during: [Opening]) -> List<Draw> {
 
   var draws = List<Draw>()
   for opening in during {
-    invariant every draw in draws { is_open_on(draw.block, draw.day, during) }
-
     var from = opening.from
     while from < opening.to {
       invariant opening.from <= from
       invariant every draw in draws { is_open_on(draw.block, draw.day, during) }
 
       day = calendar.day_of(from)
-      prove opening.has(from) and is_open_on(opening.block, day, during)
       to = min(opening.to, calendar.end_of(day))
       if to <= from { panic("a day ends after each of its moments") }
       weight = opening.liters_per_hour * (to - from).micros().ceil_div(1_000)

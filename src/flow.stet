@@ -33,11 +33,11 @@ pub fn portions(state: State, meter: Id, first: Day, last: Day) -> List<Portion>
     }
   }
 
+  // A batch's date is in UTC, where a day in Chile runs into the next.
   earliest = time.date(first.start_of_day() - division.longest_volume)
   dates = earliest.through(calendar.shifted(last, 1))
   spec start = time.epoch_day(earliest)
   prove start == time.epoch_day(first) - 32
-  proof facts.nothing_between(state, meter, start)
   var found = List<Portion>()
   for done, date in dates {
     invariant every portion in found { first <= portion.day <= last }
@@ -59,7 +59,6 @@ pub fn portions(state: State, meter: Id, first: Day, last: Day) -> List<Portion>
       }
     }
 
-    prove time.epoch_day(date) == start + done
     proof facts.metered_up_to(state, meter, start, date)
     prove every day: Day {
       every block: Id? {
@@ -140,7 +139,6 @@ fn batch_portions(
     some(:pending(_)) => divide_batch(state, meter, batch)
   }
 
-  prove if facts.is_sound(state) { facts.is_division(state, meter, batch, all) }
   prove if facts.is_sound(state) {
     every portion in all {
       facts.reaches(batch, portion.day)
@@ -158,14 +156,7 @@ fn batch_portions(
     facts.is_covered(state, meter, first, last, portion.block, portion.day)
   }
 
-  wanted = all.filter(portion => first <= portion.day <= last)
-  prove every day: Day {
-    every block: Id? {
-      if first <= day <= last { liters_to(block, day, wanted) == liters_to(block, day, all) }
-    }
-  }
-
-  wanted
+  all.filter(portion => first <= portion.day <= last)
 }
 
 pub data Leak is Json { meter: Id, day: Day, liters: Liters }
@@ -194,10 +185,6 @@ pub fn leaks(state: State, first: Day, last: Day) -> List<Leak> {
   var found = List<Leak>()
   devices = state.devices.all().to_list()
   for done, (id, device) in devices {
-    invariant if facts.is_sound(state) {
-      every leak in found { facts.is_explained(state, leak.meter, none, leak.day) }
-    }
-
     invariant every leak in found {
       every i in done..devices.size { devices[i].0 != leak.meter }
     }
@@ -269,7 +256,6 @@ pub fn reopen_batches(before: State, edit after: State, now: Moment) {
   spec edited = after
   keys = altered_batches(before, after)
   for done, key in keys {
-    invariant identical(after, State { ..edited, batches: after.batches })
     invariant facts.reopens(edited, after, keys[..done])
 
     if after.batches.get(key) is not some(:pending(_)) {
@@ -277,7 +263,6 @@ pub fn reopen_batches(before: State, edit after: State, now: Moment) {
     }
   }
 
-  prove facts.are_volumes_apart(after) == facts.are_volumes_apart(edited)
   prove if facts.is_change_of(after, before)
       and facts.is_sound(before)
       and facts.are_volumes_apart(after)
@@ -333,12 +318,6 @@ fn batches_with_new_volumes(before: State, after: State) -> List<(Id, time.Date)
 
   changed = changed_keys(before.volumes, after.volumes)
   keys = changed.map(((meter, from)) => (meter, time.date(from)))
-  prove every key in changed { keys.has((key.0, time.date(key.1))) }
-  prove every from: Moment {
-    every batch: time.Date {
-      if facts.is_in_batch(from, batch) { batch == time.date(from) }
-    }
-  }
 
   keys
 }
@@ -516,12 +495,6 @@ fn openings(state: State, meter: Id, from: Moment, to: Moment) -> List<Opening> 
   }
 
   for done, (id, device) in valves {
-    invariant every opening in found {
-      every moment: Moment {
-        if opening.has(moment) { facts.is_watering(state, meter, opening.block, moment) }
-      }
-    }
-
     invariant every moment: Moment {
       if from <= moment < to and division.is_all_closed(moment, found) {
         every i in 0..done { not facts.is_open(state, valves[i].0, moment) }
@@ -529,7 +502,6 @@ fn openings(state: State, meter: Id, from: Moment, to: Moment) -> List<Opening> 
     }
 
     :valve(valve) = device else panic("only valves are in that index")
-    prove valve.meter == meter and state.devices.row(id) == device
     found.append(valve_openings(state, id, valve, from, to))
   }
 

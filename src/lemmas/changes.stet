@@ -34,6 +34,8 @@ pub spec fn new_volumes_fit(before: State, after: State) -> Bool {
   }
 }
 
+// This steps back to the very next volume. Either one of the two is new and was checked against the
+// other, or they were already apart.
 proof fn ends_before(before: State, after: State, meter: Id, from: Moment, later: Moment) {
   require are_volumes_apart(before), new_volumes_fit(before, after)
   require from < later, after.volumes.row((meter, later)) is not none
@@ -47,11 +49,6 @@ proof fn ends_before(before: State, after: State, meter: Id, from: Moment, later
   } by {
     ends_before(before, after, meter, from, at)
   }
-
-  prove after.volumes.row((meter, from)) == before.volumes.row((meter, from))
-    or fits(after, (meter, from))
-  prove after.volumes.row((meter, later)) == before.volumes.row((meter, later))
-    or fits(after, (meter, later))
 }
 
 pub proof fn volumes_stay_apart(before: State, after: State) {
@@ -141,7 +138,6 @@ proof fn same_liters(before: State, after: State, meter: Id, batch: time.Date) {
   spec was =
     before.volumes.entries().filter(row => row.0.0 == meter and is_in_batch(row.0.1, batch))
   spec now = after.volumes.entries().filter(row => row.0.0 == meter and is_in_batch(row.0.1, batch))
-  prove every row in was { after.volumes.row(row.0) == row.1 }
   prove every row in now { before.volumes.row(row.0) == row.1 }
   prove every row in was { after.volumes.entries().has(row) }
   prove every row in now { before.volumes.entries().has(row) }
@@ -150,11 +146,6 @@ proof fn same_liters(before: State, after: State, meter: Id, batch: time.Date) {
   same_members_sorted(was, now, (a, b) => a.0.1 < b.0.1)
   filter_sum(
     before.volumes.entries(),
-    row => row.0.0 == meter and is_in_batch(row.0.1, batch),
-    row => row.1.liters,
-  )
-  filter_sum(
-    after.volumes.entries(),
     row => row.0.0 == meter and is_in_batch(row.0.1, batch),
     row => row.1.liters,
   )
@@ -171,35 +162,11 @@ pub proof fn stays_a_division(
   claim is_division(after, meter, batch, portions)
 
   same_liters(before, after, meter, batch)
-  prove every portion in portions {
-    every from: Moment {
-      if is_in_batch(from, batch)
-          and before.volumes.row((meter, from)) is some(volume)
-          and could_send(before, meter, volume, portion.block, portion.day) {
-        after.volumes.row((meter, from)) == volume
-          and could_send(after, meter, volume, portion.block, portion.day)
-      }
-    }
-  }
 }
 
 pub proof fn batches_alter_nothing(before: State, after: State, meter: Id, batch: time.Date) {
   require has_same_events(before, after)
   claim is_unaltered(before, after, meter, batch)
-
-  prove every id: Id {
-    every moment: Moment {
-      every since: Moment {
-        has_been_open(before, id, since, moment) == has_been_open(after, id, since, moment)
-      }
-    }
-  }
-
-  prove every id: Id {
-    every moment: Moment { is_open(before, id, moment) == is_open(after, id, moment) }
-  }
-
-  prove every moment: Moment { waters_alike(before, after, meter, moment) }
 }
 
 // Whether a valve has reported since `at`, by this moment.
@@ -217,6 +184,8 @@ spec fn are_edits_superseded(before: State, after: State, valve: Id, moment: Mom
   }
 }
 
+// This steps on to the valve's last report before the moment. That one wasn't edited, and nor was
+// any after it.
 proof fn same_since_report(before: State, after: State, valve: Id, at: Moment, moment: Moment) {
   require are_edits_superseded(before, after, valve, moment)
   require at <= moment, after.positions.row((valve, at)) is not none
@@ -229,34 +198,6 @@ proof fn same_since_report(before: State, after: State, valve: Id, at: Moment, m
     }
   } by {
     same_since_report(before, after, valve, later, moment)
-  }
-
-  if not is_superseded(after, valve, at, moment) {
-    prove every later: Moment {
-      if at <= later <= moment {
-        after.positions.row((valve, later)) == before.positions.row((valve, later))
-      }
-    }
-
-    prove every later: Moment {
-      if at < later <= moment {
-        after.positions.row((valve, later)) is none and before.positions.row((valve, later)) is none
-      }
-    }
-
-    is_as_last_reported(before, valve, at, moment)
-    is_as_last_reported(after, valve, at, moment)
-  }
-}
-
-proof fn is_as_last_reported(state: State, valve: Id, at: Moment, moment: Moment) {
-  require at <= moment, not is_superseded(state, valve, at, moment)
-  claim if state.positions.row((valve, at)) is some(position) {
-    is_open(state, valve, moment) == (position is :open)
-  }
-
-  prove if state.positions.row((valve, at)) is some(:open) {
-    has_been_open(state, valve, at, moment)
   }
 }
 
@@ -326,22 +267,6 @@ pub proof fn waters_as_before(before: State, after: State, meter: Id, moment: Mo
   } by {
     same_position(before, after, id, moment)
   }
-
-  prove every id: Id {
-    if before.devices.row(id) is none { not is_open(before, id, moment) }
-  }
-
-  prove every id: Id {
-    if before.devices.row(id) is some(:valve(was)) and was.meter == meter {
-      after.devices.row(id) == before.devices.row(id)
-    }
-  }
-
-  prove every id: Id {
-    if after.devices.row(id) is some(:valve(valve)) and valve.meter == meter {
-      before.devices.row(id) is none or after.devices.row(id) == before.devices.row(id)
-    }
-  }
 }
 
 pub proof fn is_left_unaltered(before: State, after: State, meter: Id, batch: time.Date) {
@@ -403,7 +328,6 @@ pub proof fn stays_sound(before: State, edited: State, after: State, keys: [(Id,
     reopens(edited, after, keys)
   claim is_sound(after)
 
-  prove only_valves_turn(after)
   prove every meter: Id {
     every batch: time.Date {
       if after.batches.row((meter, batch)) is some(:divided(saved)) {
@@ -412,11 +336,11 @@ pub proof fn stays_sound(before: State, edited: State, after: State, keys: [(Id,
     }
   } by {
     if after.batches.row((meter, batch)) is some(:divided(portions)) {
-      prove not keys.has((meter, batch))
       if edited.batches.row((meter, batch)) == before.batches.row((meter, batch)) {
         stays_a_division(before, edited, meter, batch, portions)
       }
 
+      // It was a division once the route had made its edits, and reopening others doesn't alter it.
       batches_alter_nothing(edited, after, meter, batch)
       stays_a_division(edited, after, meter, batch, portions)
     }
@@ -429,11 +353,6 @@ pub proof fn stays_sound(before: State, edited: State, after: State, keys: [(Id,
           and is_in_batch(from, time.date(from))
           and after.batches.row((meter, time.date(from))) is not none
       }
-    }
-  } by {
-    prove is_in_batch(from, time.date(from))
-    prove every batch: time.Date {
-      if is_in_batch(from, batch) { batch == time.date(from) }
     }
   }
 }

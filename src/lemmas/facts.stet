@@ -51,21 +51,12 @@ pub proof fn saved_up_to(
       + if state.batches.row((meter, batch)) is some(row) { saved_in(row, block, day) } else { 0 }
 
   spec rows = state.batches.entries()
-  prove every row in rows {
-    (row.0.0 == meter and time.epoch_day(row.0.1) == time.epoch_day(batch))
-      == (row.0 == (meter, batch))
-  }
 
   prove saved_between(state, meter, from, time.epoch_day(batch) + 1, block, day)
     == saved_between(state, meter, from, time.epoch_day(batch), block, day)
       + rows.sum(row => if row.0 == (meter, batch) { saved_in(row.1, block, day) } else { 0 })
   if rows.find_where(row => row.0 == (meter, batch)) is some(at) {
     prove every row in rows.without(at) { row.0 != (meter, batch) }
-    sum_without(rows, at, row => if row.0 == (meter, batch) {
-      saved_in(row.1, block, day)
-    } else {
-      0
-    })
   }
 }
 
@@ -76,10 +67,6 @@ pub proof fn metered_up_to(state: State, meter: Id, from: Int, batch: time.Date)
       + batch_liters(state, meter, batch)
   claim if is_sound(state) and state.batches.row((meter, batch)) is none {
     batch_liters(state, meter, batch) == 0
-  }
-
-  prove if is_sound(state) and state.batches.row((meter, batch)) is none {
-    every row in state.volumes.entries() { not (row.0.0 == meter and is_in_batch(row.0.1, batch)) }
   }
 }
 
@@ -121,27 +108,18 @@ pub proof fn none_metered_outside(
     if row.0.0 == meter {
       from * 86_400_000_000 <= row.0.1.micros() < to * 86_400_000_000
     }
-  } by {
-    prove state.volumes.row((meter, row.0.1)) == row.1 and row.1.has(row.0.1)
-    prove any day: Day { first <= day <= last and calendar.is_on(row.0.1, day) }
   }
 }
 
 pub proof fn is_covered(state: State, meter: Id, first: Day, last: Day, block: Id?, day: Day) {
   require is_sound(state), covers(state, meter, first, last), is_explained(state, meter, block, day)
   claim first <= day <= last
-
-  prove every from: Moment {
-    if state.volumes.row((meter, from)) is some(volume) { volume.has(volume.from) }
-  }
 }
 
 pub proof fn is_as_reported(state: State, valve: Id, at: Moment) {
   claim if state.positions.row((valve, at)) is some(position) {
     is_open(state, valve, at) == (position is :open)
   }
-
-  prove if state.positions.row((valve, at)) is some(:open) { has_been_open(state, valve, at, at) }
 }
 
 pub proof fn stays_as_it_was(state: State, valve: Id, from: Moment, to: Moment) {
@@ -151,14 +129,6 @@ pub proof fn stays_as_it_was(state: State, valve: Id, from: Moment, to: Moment) 
 
   claim every moment: Moment {
     if from <= moment < to { is_open(state, valve, moment) == is_open(state, valve, from) }
-  }
-
-  prove every moment: Moment {
-    every since: Moment {
-      if from <= moment < to {
-        has_been_open(state, valve, since, moment) == has_been_open(state, valve, since, from)
-      }
-    }
   }
 }
 
@@ -172,8 +142,6 @@ pub proof fn saved_by_one_more(state: State, meters: [Id], done: Int, block: Id,
   require 0 <= done < meters.size, not meters[..done].has(meters[done])
   claim saved_by(state, meters[..done + 1], block, day)
     == saved_by(state, meters[..done], block, day) + saved_liters(state, meters[done], block, day)
-
-  prove meters[..done + 1] == meters[..done] + [meters[done]]
 }
 
 pub proof fn only_its_meters_feed(state: State, meters: [Id], block: Id, day: Day) {
@@ -187,9 +155,6 @@ pub proof fn only_its_meters_feed(state: State, meters: [Id], block: Id, day: Da
   prove every row in state.batches.entries() {
     if not meters.has(row.0.0) { saved_in(row.1, block, day) == 0 }
   } by {
-    if row.1 is :divided(saved) {
-      stays_within_reach(state, row.0.0, row.0.1, saved)
-      prove not is_explained(state, row.0.0, block, day)
-    }
+    if row.1 is :divided(saved) { prove not is_explained(state, row.0.0, block, day) }
   }
 }
