@@ -8,6 +8,7 @@ import ./fixtures { day, moment }
 import ./probes
 import ./state { Probe, Valve }
 import ./units { Percent, Target, Thousandths }
+import ./reopening
 
 const origin = moment("2026-04-03T00:00:00-03:00")
 const dates = day("2026-04-03").through(day("2026-04-06"))
@@ -265,7 +266,7 @@ fn take_step(edit state: State, edit model: Model, step: Step) {
     }
   }
 
-  flow.reopen_batches(before, edit state, now)
+  reopening.reopen_batches(before, edit state, now)
 }
 
 fn expect_agreement(state: State, model: Model) {
@@ -346,7 +347,7 @@ test "accounts and leaks match the model, in whatever order events arrive" (step
     expect events.record(edit backwards, device, event, now) == :recorded
   }
 
-  flow.reopen_batches(empty, edit backwards, now)
+  reopening.reopen_batches(empty, edit backwards, now)
   expect_agreement(backwards, model)
 }
 

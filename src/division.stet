@@ -120,9 +120,7 @@ pub fn divide_all(volumes: [Volume], openings: [Opening]) -> List<Portion> {
 
     invariant leaked(portions) >= flow_while_closed(volumes[..done], openings)
 
-    shares = divide(volume, openings)
-
-    portions.append(shares)
+    portions.append(divide(volume, openings))
   }
 
   merged(portions)

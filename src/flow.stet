@@ -8,9 +8,6 @@ import ./facts
 import ./state { State, Valve, changed_keys }
 import ./units { Day, Id, Liters }
 
-// A burst of events then leads to one division, and not to one each.
-const settling_time = 10s
-
 // Returns one portion for each of these days and each place that the meter's water went to.
 pub fn portions(state: State, meter: Id, first: Day, last: Day) -> List<Portion> {
   // A block gets water only on a day when its valve was open, and a leak needs them all closed.
@@ -239,218 +236,6 @@ pub fn settle(edit state: State, key: (Id, time.Date)) {
   state.batches.put(key, :divided(divided))
   proof facts.batches_alter_nothing(before, state, key.0, key.1)
   proof facts.stays_a_division(before, state, key.0, key.1, saved)
-}
-
-// Makes each batch pending if this change could alter its division. It runs after every change, so
-// no route can forget to.
-pub fn reopen_batches(before: State, edit after: State, now: Moment) {
-  claim identical(after, State { ..old after, batches: after.batches })
-  claim if facts.is_change_of(after, before)
-      and facts.is_sound(before)
-      and facts.are_volumes_apart(after)
-      and facts.keeps_valves(before, after)
-      and facts.saves_only_divisions(before, old after) {
-    facts.is_sound(after)
-  }
-
-  spec edited = after
-  keys = altered_batches(before, after)
-  for done, key in keys {
-    invariant facts.reopens(edited, after, keys[..done])
-
-    if after.batches.get(key) is not some(:pending(_)) {
-      after.batches.put(key, :pending(now + settling_time))
-    }
-  }
-
-  prove if facts.is_change_of(after, before)
-      and facts.is_sound(before)
-      and facts.are_volumes_apart(after)
-      and facts.keeps_valves(before, after)
-      and facts.saves_only_divisions(before, edited) {
-    facts.is_sound(after)
-  } by {
-    facts.stays_sound(before, edited, after, keys)
-  }
-}
-
-spec fn is_fair_change(before: State, after: State) -> Bool {
-  facts.is_change_of(after, before)
-    and facts.are_volumes_apart(before)
-    and facts.only_valves_turn(before)
-    and facts.are_volumes_apart(after)
-    and facts.keeps_valves(before, after)
-}
-
-fn altered_batches(before: State, after: State) -> List<(Id, time.Date)> {
-  claim if is_fair_change(before, after) {
-    facts.only_valves_turn(after) and facts.has_altered_batches(before, after, result)
-  }
-
-  metered = batches_with_new_volumes(before, after)
-  turned = batches_under_new_positions(before, after)
-  rewired = batches_of_corrected_valves(before, after)
-  prove every meter: Id {
-    every batch: time.Date {
-      if is_fair_change(before, after)
-          and after.batches.row((meter, batch)) is not none
-          and not metered.has((meter, batch))
-          and not turned.has((meter, batch))
-          and not rewired.has((meter, batch)) {
-        facts.is_unaltered(before, after, meter, batch)
-      }
-    }
-  } by {
-    facts.is_left_unaltered(before, after, meter, batch)
-  }
-
-  metered + turned + rewired
-}
-
-fn batches_with_new_volumes(before: State, after: State) -> List<(Id, time.Date)> {
-  claim every meter: Id {
-    every batch: time.Date {
-      if is_fair_change(before, after) and not result.has((meter, batch)) {
-        facts.has_same_volumes(before, after, meter, batch)
-      }
-    }
-  }
-
-  changed = changed_keys(before.volumes, after.volumes)
-  keys = changed.map(((meter, from)) => (meter, time.date(from)))
-
-  keys
-}
-
-fn batches_under_new_positions(before: State, after: State) -> List<(Id, time.Date)> {
-  claim every id: Id {
-    every at: Moment {
-      if is_fair_change(before, after)
-          and after.positions.row((id, at)) != before.positions.row((id, at)) {
-        facts.has_batches_under(after, result, id, at)
-      }
-    }
-  }
-
-  var keys = List<(Id, time.Date)>()
-  changed = changed_keys(before.positions, after.positions)
-  for done, (valve, at) in changed {
-    invariant every i in 0..done {
-      if facts.are_volumes_apart(after) {
-        facts.has_batches_under(after, keys, changed[i].0, changed[i].1)
-      }
-    }
-
-    keys.append(batches_under_position(after, valve, at))
-  }
-
-  keys
-}
-
-// A valve that's corrected may have been moved from one meter to another.
-fn batches_of_corrected_valves(before: State, after: State) -> List<(Id, time.Date)> {
-  claim every meter: Id {
-    every batch: time.Date {
-      if is_fair_change(before, after)
-          and after.batches.row((meter, batch)) is not none
-          and not result.has((meter, batch)) {
-        facts.has_same_valves(before, after, meter)
-      }
-    }
-  }
-
-  var keys = List<(Id, time.Date)>()
-  changed = changed_keys(before.devices, after.devices)
-  for done, id in changed {
-    invariant every i in 0..done {
-      every key: (Id, time.Date) {
-        if before.devices.row(changed[i]) is some(:valve(was))
-            and after.devices.row(changed[i]) is some(:valve(valve))
-            and (key.0 == was.meter or key.0 == valve.meter)
-            and after.batches.row(key) is not none {
-          keys.has(key)
-        }
-      }
-    }
-
-    if before.devices.get(id) is some(:valve(was))
-        and after.devices.get(id) is some(:valve(valve)) {
-      keys.append(after.batches.all().under(was.meter).keys())
-      keys.append(after.batches.all().under(valve.meter).keys())
-    }
-  }
-
-  keys
-}
-
-// The batches with a volume that runs at any time from `at` to the valve's next report.
-fn batches_under_position(state: State, id: Id, at: Moment) -> List<(Id, time.Date)> {
-  claim if facts.are_volumes_apart(state) { facts.has_batches_under(state, result, id, at) }
-
-  meter = match state.devices.get(id) {
-    some(:valve(valve)) => valve.meter
-    else => panic("only a valve has a position")
-  }
-
-  newest = state.batches.all().under(meter).reversed().limit(1).keys()
-  prove every batch: time.Date {
-    if state.batches.row((meter, batch)) is not none { newest.size == 1 and batch <= newest[0].1 }
-  }
-
-  [(_, newest_batch)] = newest else return []
-  start = if state.volume_before(meter, at) is some((from, volume)) and volume.to > at {
-    from
-  } else {
-    at
-  }
-
-  next = state.positions.all().under(id).after((id, at)).limit(1).keys()
-  prove every key in next { key.0 == id }
-  prove every key in next { at < key.1 and state.positions.row((id, key.1)) is not none }
-  last = if next is [(_, reported)] { min(time.date(reported), newest_batch) } else { newest_batch }
-  prove every from: Moment {
-    if facts.are_volumes_apart(state)
-        and from < start
-        and state.volumes.row((meter, from)) is some(volume) {
-      volume.to <= at
-    }
-  }
-
-  prove every batch: time.Date {
-    every from: Moment {
-      if facts.is_in_batch(from, batch) and batch < time.date(start) { from < start }
-    }
-  }
-
-  prove every batch: time.Date {
-    if facts.are_volumes_apart(state) and batch < time.date(start) {
-      facts.is_clear_of(state, meter, batch, id, at)
-    }
-  }
-
-  prove every batch: time.Date {
-    every from: Moment {
-      if facts.is_in_batch(from, batch) and last < batch <= newest_batch {
-        next.size == 1 and next[0].1 <= from
-      }
-    }
-  }
-
-  prove every batch: time.Date {
-    if facts.are_volumes_apart(state) and last < batch <= newest_batch {
-      facts.is_clear_of(state, meter, batch, id, at)
-    }
-  }
-
-  dates = time.date(start).through(last)
-  keys = dates.map(date => (meter, date)).filter(key => state.batches.has(key))
-  prove every batch: time.Date {
-    if time.date(start) <= batch <= last and state.batches.row((meter, batch)) is not none {
-      dates.has(batch) and keys.has((meter, batch))
-    }
-  }
-
-  keys
 }
 
 fn divide_batch(state: State, meter: Id, batch: time.Date) -> List<Portion> {

@@ -8,8 +8,8 @@ import ./access { agronomist_role, manager_role, speaks_for }
 import ./calendar
 import ./division { Portion, Volume }
 import ./facts
-import ./flow
 import ./probes { Comparison }
+import ./reopening
 import ./units {
   Capacity, CropFactor, Day, Id, LitersPerHour, Millimeters, Moisture, Name, Note, Percent,
   SquareMeters, Target,
@@ -112,7 +112,7 @@ pub type State {
   pub moistures: store.Table<(Id, Moment), Moisture, store.OnDisk> = store.Table(),
   pub weather: store.Table<(Id, Day), Weather> = store.Table(),
 
-  // Only src/flow.stet uses this, so that a read needn't go through years of events.
+  // src/flow.stet saves these, so that a read needn't go through years of events.
   pub batches: store.Table<(Id, time.Date), Batch, store.InMemory, BatchIndexes> = store.Table(),
 
   // These are keyed by a probe and the day on which it disagreed.
@@ -277,7 +277,7 @@ pub State is saved_state.Stored {
       proved require facts.saves_only_divisions(before, after)
     }
 
-    flow.reopen_batches(before, edit after, tx.now)
+    reopening.reopen_batches(before, edit after, tx.now)
   }
 
   fn rules(before: State, after: State, edit tx: Tx) {
