@@ -21,8 +21,8 @@
    its meter sends it.
 4. A block gets no metered water while its valves are closed. Flow while every valve is closed is a
    possible leak.
-5. An event that was acknowledged is kept, and the account is the same whatever order events
-   arrive in.
+5. An event that was acknowledged is kept unless the manager withdraws it, and the account is the
+   same whatever order events arrive in.
 6. Only the agronomist sets soil sizes and reviews disagreements, field staff change nothing, and a
    device speaks only for itself.
 

@@ -70,19 +70,54 @@ Events may come late and in any order. A new one gets 201, and an exact repeat g
 contradicts another, or meters the same time again, gets 409.
 
 ## What's proved, and what's tested
+A meter's volumes are divided in batches, one for each date. A batch's division is saved about 10
+seconds after an event alters it. Until then the batch is *pending*, and is divided at each read.
+
 **Proved,** for every call that returns:
-- Each day's account, and each period's total, balances to the liter, and a day opens with what the
-  last one closed with. A day closes between empty and the soil's capacity. The vines go short only
-  if the soil ends empty, and water drains only if it ends full.
-- Dividing a meter's volumes gives out exactly their liters. A block gets none of a volume unless
-  one of its valves was open during it, and none is called a leak if one valve stayed open throughout.
+- A block's account has each day from the block's first. It opens with its share of that day's soil,
+  and each later day opens with what the last one closed with. Each day uses the soil size, stage and
+  weather that are stored for it.
+- Each day's account, and each period's total, balances to the liter. A day closes between empty and
+  the soil's capacity. The vines go short only if the soil ends empty, and water drains only if it
+  ends full.
 - A day counts as in range exactly when it's complete and closes within its target.
+- A batch's division has exactly the liters of its stored volumes. A volume that has every valve
+  closed throughout is all divided as a leak.
+- An account or a meter's report shows water for a block on a day only if a valve to that block was
+  open that day, while a volume ran on its meter. A possible leak is shown only for a volume that
+  begins that day, and during which there was a moment with every valve closed.
+- After any route or job, each volume is in a batch, and each saved division still has just its
+  volumes' liters, in places that the valves' reports allow. No device is removed or changes its kind.
+- A meter's report that covers all of its volumes adds up to exactly those, pending or not.
+- Wherever a period begins, a day's irrigation, a meter's portions and its leak are exactly what all
+  the saved divisions have for that day, so long as none of those meters has a pending batch dated
+  from 32 days before it to the day after.
 
-**Checked at every save:** who may change what, that a meter's volumes don't overlap, that a saved
-division adds up to its volumes, and that a day's rain is the sum of its reports.
+**Where those proofs stop:**
+- They're about `account.of_block`, `flow.portions`, `flow.leaks` and what those call. The routes'
+  work of choosing the period, totaling a meter's report and writing JSON is only tested.
+- They start from an empty store, and take the store library's word for what its tables do. They
+  don't cover rows that an earlier build saved, or a change in Chile's clocks after a batch is saved.
+- They say where water may go, and not how much goes to each place.
 
-**Only tested:** finding the weather, soil, stage, volumes and openings that those calculations are
-given; the size of each block's share, and of a leak when valves were open part of the time; that
-late events, corrections and the order of arrival are handled; Chile's days; probes and reviews; and
-that events survive crashes and count once after retries. The accounts are compared with a plain
-hour-by-hour model on generated events, and test/season.py runs a season through the built server.
+**Checked at run time,** at every save: who may change what; that only the manager takes back an
+event; that a day's rain is the sum of its reports; that a valve has no event before its block's
+first day; that a saved division adds up; and that a new volume doesn't overlap its neighbors. It's
+proved that this last check keeps all of a meter's volumes apart, and the proofs above rely on it.
+They also rely on a check, at each call, that Chile is less than a day behind UTC.
+
+**Only tested:**
+- The size of each block's share, and of a leak when valves were open part of the time, and that those
+  are redone after a late event or a correction. Each day's amounts while a batch is pending.
+- That a valid event is accepted, that the order of arrival makes no difference, and the quotas.
+- Chile's days, the counts of days in range, probes and reviews.
+- That a device's key is never saved or logged, reads nothing, tells nothing of another device's
+  events, and saves nothing once it's revoked, even in a request that's under way.
+- That events survive crashes, and count once after retries. The simulation tries each of its faults
+  singly, but not every combination.
+
+Accounts, standings, leaks and disagreements are compared with a plain hour-by-hour model, on
+generated events, soils and stages. test/season.py runs a season through the built server.
+
+The access test reports three cases as not tested, because it tries every kind of body on one device,
+which keeps its kind. Two scenes try each type of event and each kind of device as each caller.
