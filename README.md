@@ -81,8 +81,8 @@ seconds after an event alters it. Until then the batch is *pending*, and is divi
   the soil's capacity. The vines go short only if the soil ends empty, and water drains only if it
   ends full.
 - A day counts as in range exactly when it's complete and closes within its target.
-- A batch's division has exactly the liters of its stored volumes. A volume that has every valve
-  closed throughout is all divided as a leak.
+- A batch's division has exactly the liters of its stored volumes. `division.divide_all`, which
+  works it out, counts the whole of a volume as a leak if no valve was open during it.
 - An account or a meter's report shows water for a block on a day only if a valve to that block was
   open that day, while a volume ran on its meter. A possible leak is shown only for a volume that
   begins that day, and during which there was a moment with every valve closed.
@@ -90,8 +90,8 @@ seconds after an event alters it. Until then the batch is *pending*, and is divi
   volumes' liters, in places that the valves' reports allow. No device is removed or changes its kind.
 - A meter's report that covers all of its volumes adds up to exactly those, pending or not.
 - Wherever a period begins, a day's irrigation, a meter's portions and its leak are exactly what all
-  the saved divisions have for that day, so long as none of those meters has a pending batch dated
-  from 32 days before it to the day after.
+  the saved divisions have for that day, so long as the meter, or each meter that feeds the block,
+  has no pending batch dated from 32 days before that day to the day after.
 
 **Where those proofs stop:**
 - They're about `account.of_block`, `flow.portions`, `flow.leaks` and what those call. The routes'
