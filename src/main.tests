@@ -220,6 +220,30 @@ test "water is a possible leak until a valve's late report explains it" {
   })
 }
 
+test "a monthly reading's leak is in the usual report, on the days when the valves were closed" {
+  with_server(() => {
+    lay_out_vineyard()
+    report("north-valve", turn("opened", "01T00:00"))
+    report("north-valve", turn("closed", "02T00:00"))
+
+    // A burst pipe loses 3,000 liters an hour for the 31 days to midnight.
+    report(
+      "pump",
+      `{"type":"volume","from":"2027-01-29T03:00:00Z","to":"2027-03-01T03:00:00Z","liters":2232000}`,
+    )
+
+    for _ in ["pending", "saved"] {
+      leaks = field_worker().get("/leaks")
+      expect leaks.int_at("possible_leaks.size") == 28
+      expect leaks.json_at("possible_leaks.0")
+        == `{"meter":"pump","day":"2027-01-31","liters":72000}`
+      expect leaks.json_at("possible_leaks.1")
+        == `{"meter":"pump","day":"2027-02-02","liters":72000}`
+      wait(1m)
+    }
+  })
+}
+
 test "a report covers 30 days unless it's told otherwise, and stops at today" {
   with_server(() => {
     usual = field_worker().get("/leaks")
