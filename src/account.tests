@@ -79,13 +79,22 @@ fn Model.divide(self, meter: Str, volume: Volume, edit liters: Map<(Text, Int), 
   whole = rated.values().sum()
   even_share = volume.liters * (to - from - open_hours.size) / (to - from)
   leak = min(even_share, max(volume.liters - whole, 0))
-  liters.get_or_insert(("leak", day_number(from)), 0) += leak
 
-  credited = volume.liters - leak
-  odd_liters = credited - rated.values().sum(weight => credited * weight / whole)
-  for rank, share in rated.entry_list().sorted_by(share => -(credited * share.value % whole)) {
+  var closed_hours = Map<(Text, Int), Int>()
+  for hour in from..to {
+    if not open_hours.has(hour) { closed_hours.increment(("leak", day_number(hour))) }
+  }
+
+  add_shares(edit liters, leak, closed_hours)
+  add_shares(edit liters, volume.liters - leak, rated)
+}
+
+fn add_shares(edit liters: Map<(Text, Int), Int>, amount: Int, weights: Map<(Text, Int), Int>) {
+  whole = weights.values().sum()
+  odd_liters = amount - weights.values().sum(weight => amount * weight / whole)
+  for rank, share in weights.entry_list().sorted_by(share => -(amount * share.value % whole)) {
     odd = if rank < odd_liters { 1 } else { 0 }
-    liters.get_or_insert(share.key, 0) += credited * share.value / whole + odd
+    liters.get_or_insert(share.key, 0) += amount * share.value / whole + odd
   }
 }
 

@@ -34,6 +34,13 @@ pub spec fn was_open(block: Id, day: Day, volume: Volume, openings: [Opening]) -
   }
 }
 
+// Whether every valve was closed at some moment of this day that the volume covers.
+pub spec fn was_all_closed(day: Day, volume: Volume, openings: [Opening]) -> Bool {
+  any moment: Moment {
+    volume.has(moment) and calendar.is_on(moment, day) and is_all_closed(moment, openings)
+  }
+}
+
 pub spec fn was_ever_all_closed(volume: Volume, openings: [Opening]) -> Bool {
   any moment: Moment { volume.has(moment) and is_all_closed(moment, openings) }
 }
@@ -45,13 +52,13 @@ pub spec fn stayed_closed(volume: Volume, openings: [Opening]) -> Bool {
 }
 
 // Whether any of a volume may be counted on this day, for this block or else as a leak. A block
-// gets nothing on a day when its valves were closed. There's no false alarm while some valve is
-// open, even if they take turns.
+// gets nothing on a day when its valves were closed. There's no false alarm on a day when some
+// valve was always open, even if they took turns.
 pub spec fn may_get(block: Id?, day: Day, volume: Volume, openings: [Opening]) -> Bool {
   opaque
   match block {
     some(id) => was_open(id, day, volume, openings)
-    none => calendar.is_on(volume.from, day) and was_ever_all_closed(volume, openings)
+    none => was_all_closed(day, volume, openings)
   }
 }
 

@@ -45,8 +45,9 @@ pub spec fn could_send(state: State, meter: Id, volume: Volume, block: Id?, day:
     some(id) => any moment: Moment {
       volume.has(moment) and calendar.is_on(moment, day) and is_watering(state, meter, id, moment)
     }
-    none => calendar.is_on(volume.from, day)
-      and any moment: Moment { volume.has(moment) and is_all_closed(state, meter, moment) }
+    none => any moment: Moment {
+      volume.has(moment) and calendar.is_on(moment, day) and is_all_closed(state, meter, moment)
+    }
   }
 }
 
