@@ -48,10 +48,10 @@
 **Metered water**
 - A valve is closed until its first report, and then stays as it last said. A lost closing leaves
   it open until the manager posts one.
-- Water is credited on the day that the valve was open. A possible leak is dated on the day that
-  its volume begins.
+- Water is credited on the day that the valve was open. A possible leak is spread evenly over the
+  part of its volume's time when every valve was closed, and is listed on those days.
 - Shares are rounded down, and the odd liters go to the largest remainders. A tie goes to the valve
-  whose id sorts first.
+  whose id sorts first, and between a leak's days, to the earlier.
 - Time that a meter never reports counts as no water, even if a valve was open.
 - A valve can't have an event before its block's first day.
 

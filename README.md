@@ -84,8 +84,8 @@ seconds after an event alters it. Until then the batch is *pending*, and is divi
 - A batch's division has exactly the liters of its stored volumes. `division.divide_all`, which
   works it out, counts the whole of a volume as a leak if no valve was open during it.
 - An account or a meter's report shows water for a block on a day only if a valve to that block was
-  open that day, while a volume ran on its meter. A possible leak is shown only for a volume that
-  begins that day, and during which there was a moment with every valve closed.
+  open that day, while a volume ran on its meter. A possible leak is shown on a day only if,
+  at some moment of that day, a volume ran while all of the meter's valves were closed.
 - After any route or job, each volume is in a batch, and each saved division still has just its
   volumes' liters, in places that the valves' reports allow. No device is removed or changes its kind.
 - A meter's report that covers all of its volumes adds up to exactly those, pending or not.

@@ -41,10 +41,6 @@ pub spec fn was_all_closed(day: Day, volume: Volume, openings: [Opening]) -> Boo
   }
 }
 
-pub spec fn was_ever_all_closed(volume: Volume, openings: [Opening]) -> Bool {
-  any moment: Moment { volume.has(moment) and is_all_closed(moment, openings) }
-}
-
 pub spec fn stayed_closed(volume: Volume, openings: [Opening]) -> Bool {
   every moment: Moment {
     if volume.has(moment) { is_all_closed(moment, openings) }
@@ -74,7 +70,8 @@ pub spec fn leaked(portions: [Portion]) -> Int {
   portions.sum(portion => if portion.block is none { portion.liters } else { 0 })
 }
 
-// `openings` are those of the meter's valves. A leak is dated on the day that the volume begins.
+// `openings` are those of the meter's valves. A leak is spread evenly over the time when they were
+// all closed.
 pub fn divide(volume: Volume, openings: [Opening]) -> List<Portion> {
   // Every liter goes to exactly one place, which may get it.
   claim result.sum(portion => portion.liters) == volume.liters
@@ -85,7 +82,6 @@ pub fn divide(volume: Volume, openings: [Opening]) -> List<Portion> {
 
   during = clipped(openings, volume)
   draws = draws_of(during)
-  prove every draw in draws { was_open(draw.block, draw.day, volume, openings) }
   prove every draw in draws { may_get(draw.block, draw.day, volume, openings) }
   prove if stayed_closed(volume, openings) { during.is_empty() } by {
     if during.size > 0 {
@@ -93,14 +89,11 @@ pub fn divide(volume: Volume, openings: [Opening]) -> List<Portion> {
     }
   }
 
-  prove if was_ever_all_closed(volume, during) { was_ever_all_closed(volume, openings) }
-  leak = possible_leak(volume, closed_time(volume, during), rated_liters(draws))
-  var portions = share_out(volume.liters - leak, draws)
-  if leak > 0 {
-    portions.push(Portion { day: calendar.day_of(volume.from), block: none, liters: leak })
-  }
-
-  portions
+  gaps = closed_spans(volume, during)
+  leak = possible_leak(volume, gaps.sum(gap => gap.to - gap.from), rated_liters(draws))
+  leaks = leak_draws(gaps)
+  prove every draw in leaks { may_get(draw.block, draw.day, volume, openings) }
+  share_out(volume.liters - leak, draws) + share_out(leak, leaks)
 }
 
 // Divides several of one meter's volumes, and adds up each block's and each leak's day.
@@ -202,60 +195,97 @@ fn clipped(openings: [Opening], volume: Volume) -> List<Opening> {
   parts
 }
 
-// For how much of the volume's time every valve was closed.
-fn closed_time(volume: Volume, during: [Opening]) -> Duration {
+data Span { from: Moment, to: Moment }
+
+// The parts of the volume's time when every valve was closed.
+fn closed_spans(volume: Volume, during: [Opening]) -> List<Span> {
   proved require every part in during { volume.from <= part.from < part.to <= volume.to }
-  claim result == 0s or was_ever_all_closed(volume, during)
+  claim every gap in result { is_gap(gap, volume, during) }
+  claim if during.is_empty() { result == [Span { from: volume.from, to: volume.to }] }
 
   in_order = during.sorted_by(opening => opening.from)
-  var closed = 0s, reached: Moment = volume.from
+  var gaps = List<Span>(), reached: Moment = volume.from
   for done, opening in in_order {
     invariant volume.from <= reached <= volume.to
     invariant every i in 0..done { in_order[i].to <= reached }
-    invariant closed == 0s or was_ever_all_closed(volume, during)
+    invariant every gap in gaps { is_gap(gap, volume, during) }
 
-    if opening.from > reached { closed += opening.from - reached }
+    if opening.from > reached { gaps.push(Span { from: reached, to: opening.from }) }
     reached = max(reached, opening.to)
   }
 
-  closed + (volume.to - reached)
+  if reached < volume.to { gaps.push(Span { from: reached, to: volume.to }) }
+  gaps
 }
 
-// What a block's valves would let through on one day at their rated flows. The weight is in liters
-// per hour times milliseconds.
-data Draw { block: Id, day: Day, weight: Int }
-
-spec fn is_open_on(block: Id, day: Day, openings: [Opening]) -> Bool {
-  any moment: Moment {
-    calendar.is_on(moment, day)
-      and any opening in openings { opening.block == block and opening.has(moment) }
-  }
+spec fn is_gap(span: Span, volume: Volume, openings: [Opening]) -> Bool {
+  volume.from <= span.from
+    and span.to <= volume.to
+    and every opening in openings { opening.to <= span.from or span.to <= opening.from }
 }
 
+// The share that a block, or else a leak, has on one day. The weight is a flow in liters per hour,
+// times milliseconds.
+data Draw { block: Id?, day: Day, weight: Int }
+
+spec fn runs_on(day: Day, from: Moment, to: Moment) -> Bool {
+  any moment: Moment { from <= moment < to and calendar.is_on(moment, day) }
+}
+
+// What each block's valves would let through on each day, at their rated flows.
 fn draws_of(during: [Opening]) -> List<Draw> {
-  claim every draw in result { is_open_on(draw.block, draw.day, during) }
-
-  var draws = List<Draw>()
-  for opening in during {
-    var from = opening.from
-    while from < opening.to {
-      invariant opening.from <= from
-      invariant every draw in draws { is_open_on(draw.block, draw.day, during) }
-
-      day = calendar.day_of(from)
-      to = min(opening.to, calendar.end_of(day))
-      if to <= from { panic("a day ends after each of its moments") }
-      weight = opening.liters_per_hour * (to - from).micros().ceil_div(1_000)
-      match draws.find_last_where(draw => draw.day == day and draw.block == opening.block) {
-        some(at) => draws[at].weight += weight
-        none => draws.push(Draw { block: opening.block, day, weight })
-      }
-
-      from = to
+  claim every draw in result {
+    any opening in during {
+      draw.block == some(opening.block) and runs_on(draw.day, opening.from, opening.to)
     }
   }
 
+  var draws = List<Draw>()
+  for opening in during {
+    span = Span { from: opening.from, to: opening.to }
+    add_flow(edit draws, opening.block, opening.liters_per_hour, span)
+  }
+
   draws
+}
+
+// A leak is taken to be steady, so only the time counts, and any flow would do.
+fn leak_draws(gaps: [Span]) -> List<Draw> {
+  claim every draw in result {
+    draw.block is none and any gap in gaps { runs_on(draw.day, gap.from, gap.to) }
+  }
+
+  var draws = List<Draw>()
+  for gap in gaps { add_flow(edit draws, none, 1, gap) }
+  draws
+}
+
+// Adds a steady flow to the draw of each day that it runs on.
+fn add_flow(edit draws: List<Draw>, block: Id?, liters_per_hour: LitersPerHour, span: Span) {
+  claim draws.size >= old draws.size
+  claim every i, draw in draws {
+    if i < old draws.size {
+      draw.block == (old draws)[i].block and draw.day == (old draws)[i].day
+    } else {
+      draw.block == block and runs_on(draw.day, span.from, span.to)
+    }
+  }
+
+  var from = span.from
+  while from < span.to {
+    invariant span.from <= from
+
+    day = calendar.day_of(from)
+    to = min(span.to, calendar.end_of(day))
+    if to <= from { panic("a day ends after each of its moments") }
+    weight = liters_per_hour * (to - from).micros().ceil_div(1_000)
+    match draws.find_last_where(draw => draw.day == day and draw.block == block) {
+      some(at) => draws[at].weight += weight
+      none => draws.push(Draw { block, day, weight })
+    }
+
+    from = to
+  }
 }
 
 fn rated_liters(draws: [Draw]) -> Liters { draws.sum(draw => draw.weight).ceil_div(1h.ms()) }
@@ -279,14 +309,12 @@ type WholeLiters = Decimal(0)
 fn share_out(liters: Liters, draws: [Draw]) -> List<Portion> {
   claim result.sum(portion => portion.liters) == liters
   claim every portion in result {
-    any draw in draws {
-      portion.block == some(draw.block) and portion.day == draw.day
-    }
+    any draw in draws { portion.block == draw.block and portion.day == draw.day }
   }
 
   if liters == 0 { return [] }
   shares = WholeLiters.units(liters).split_by_weights(draws.map(draw => draw.weight))
-    else panic("water that didn't leak had an open valve")
+    else panic("credited water had an open valve, and a leak had a time with none")
   var portions = List<Portion>()
   for i, draw in draws {
     portions.push(Portion { day: draw.day, block: draw.block, liters: shares[i].units })

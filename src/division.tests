@@ -57,6 +57,14 @@ test "water that runs past midnight is credited to both days" {
   ]
 }
 
+test "a leak is spread over the time when every valve was closed" {
+  expect divide(metered(18h, 60h, 4_200), [open("a", 100, 24h, 48h)]) == [
+    Portion { day: day("2027-02-03"), block: "a", liters: 2_400 },
+    Portion { day: day("2027-02-02"), block: none, liters: 600 },
+    Portion { day: day("2027-02-04"), block: none, liters: 1_200 },
+  ]
+}
+
 test "the largest volume is divided among the most and largest valves" {
   openings = List.filled_by(100, i => open("b{i % 2}", 1_000_000, 0h, longest_volume))
   portions = divide(metered(0h, longest_volume, 10_000_000_000), openings)

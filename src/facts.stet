@@ -119,7 +119,7 @@ pub spec fn are_batches_sound(state: State) -> Bool {
   }
     and every meter: Id {
       every batch: time.Date {
-        if state.batches.row((meter, batch)) is some(:divided(saved)) {
+        if state.batches.row((meter, batch))?.progress is some(:divided(saved)) {
           is_division(state, meter, batch, saved)
         }
       }
@@ -158,13 +158,15 @@ pub spec fn reaches(batch: time.Date, day: Day) -> Bool {
 // Whether the meter has no pending batch that could have water for this day.
 pub spec fn is_settled(state: State, meter: Id, day: Day) -> Bool {
   every batch: time.Date {
-    if reaches(batch, day) { state.batches.row((meter, batch)) is not some(:pending(_)) }
+    if reaches(batch, day) {
+      state.batches.row((meter, batch))?.progress is not some(:pending(_))
+    }
   }
 }
 
 pub spec fn saved_in(batch: Batch, block: Id?, day: Day) -> Int {
   opaque
-  match batch {
+  match batch.progress {
     :divided(saved) => liters_to(block, day, saved)
     :pending(_) => 0
   }

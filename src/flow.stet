@@ -5,7 +5,7 @@ import time
 import ./calendar
 import ./division { Opening, Portion, liters_to }
 import ./facts
-import ./state { State, Valve, changed_keys }
+import ./state { Batch, State, Valve, changed_keys }
 import ./units { Day, Id, Liters }
 
 // Returns one portion for each of these days and each place that the meter's water went to.
@@ -130,7 +130,7 @@ fn batch_portions(
     }
   }
 
-  all = match state.batches.get((meter, batch)) {
+  all = match state.batches.get((meter, batch))?.progress {
     none => return []
     some(:divided(saved)) => saved
     some(:pending(_)) => divide_batch(state, meter, batch)
@@ -233,7 +233,7 @@ pub fn settle(edit state: State, key: (Id, time.Date)) {
   spec before = state
   divided = divide_batch(state, key.0, key.1)
   spec saved = divided
-  state.batches.put(key, :divided(divided))
+  state.batches.put(key, Batch { progress: :divided(divided) })
   proof facts.batches_alter_nothing(before, state, key.0, key.1)
   proof facts.stays_a_division(before, state, key.0, key.1, saved)
 }

@@ -1,7 +1,7 @@
 // Which saved divisions a change makes out of date.
 import time
 import ./facts
-import ./state { State, changed_keys }
+import ./state { Batch, State, changed_keys }
 import ./units { Id }
 
 // A burst of events then leads to one division, and not to one each.
@@ -24,8 +24,8 @@ pub fn reopen_batches(before: State, edit after: State, now: Moment) {
   for done, key in keys {
     invariant facts.reopens(edited, after, keys[..done])
 
-    if after.batches.get(key) is not some(:pending(_)) {
-      after.batches.put(key, :pending(now + settling_time))
+    if after.batches.get(key)?.progress is not some(:pending(_)) {
+      after.batches.put(key, Batch { progress: :pending(now + settling_time) })
     }
   }
 

@@ -82,13 +82,25 @@ pub type Position = open | closed
 // A batch is a meter's volumes that begin on one date in UTC. Unlike a day in Chile, that can't be
 // moved by a new law, so each volume stays in exactly one batch. A pending batch is divided afresh
 // at each read, until its time comes and its portions are saved.
-pub type Batch = pending(Moment) | divided(List<Portion>)
+pub data Batch { progress: Progress }
+pub type Progress = pending(Moment) | divided(List<Portion>)
+
+// When the way that water is divided changes, raise the version, and reopen what that alters.
+pub Batch is store.Row {
+  version = 2
+
+  // Version 1 dated a leak on the day that its volume began.
+  fn upgrade(take old: Progress) -> Batch {
+    has_leak = old is :divided(portions) and portions.any(portion => portion.block is none)
+    Batch { progress: if has_leak { :pending(Moment.epoch()) } else { old } }
+  }
+}
 
 pub data BatchIndexes { due: store.Due }
 
 pub BatchIndexes is store.Indexes<(Id, time.Date), Batch> {
   fn add_keys(edit self, _key: (Id, time.Date), batch: Batch) {
-    if batch is :pending(due) { @due.add(due) }
+    if batch.progress is :pending(due) { @due.add(due) }
   }
 }
 
@@ -355,7 +367,7 @@ pub State is saved_state.Stored {
     tx.guard_rule("a meter's volumes don't overlap", metered_once)
 
     batches_add_up = batches.all_changes(before.batches, ((meter, date), _, new_batch) => {
-      match new_batch {
+      match new_batch?.progress {
         none => false
         some(:pending(_)) => true
         some(:divided(portions)) => portions.sum(portion => portion.liters)

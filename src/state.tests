@@ -162,7 +162,10 @@ test "a batch's portions add up to its volumes" {
   var before = vineyard()
   add_volume(edit before, 0h, 1h)
   var after = copy before, tx = saved_state.fake_tx("", Moment.epoch())
-  after.batches.put(("pump", date), :divided([Portion { day: date, block: none, liters }]))
+  after.batches.put(("pump", date), Batch {
+    progress: :divided([Portion { day: date, block: none, liters }]),
+  })
+
   saved_state.run_rules(before, after, edit tx)
   expect (tx.broken_rule is none) == (liters == 1)
 }
@@ -170,9 +173,17 @@ test "a batch's portions add up to its volumes" {
 test "a batch is never removed" {
   key: (Id, time.Date) = ("pump", time.Date { year: 2027, month: 2, day: 2 })
   var before = vineyard()
-  before.batches.put(key, :divided([]))
+  before.batches.put(key, Batch { progress: :divided([]) })
   var after = copy before, tx = saved_state.fake_tx("", Moment.epoch())
   after.batches.remove(key)
   saved_state.run_rules(before, after, edit tx)
   expect tx.broken_rule is not none
+}
+
+test "a division that version 1 saved is redone if it has a leak" {
+  credit = Portion { day: first_day, block: "north", liters: 9 }
+  leak = Portion { ..credit, block: none }
+  expect Batch.upgrade(:divided([credit, leak])).progress == :pending(Moment.epoch())
+  expect Batch.upgrade(:divided([credit])).progress == :divided([credit])
+  expect Batch.upgrade(:pending(first_moment)).progress == :pending(first_moment)
 }

@@ -93,7 +93,7 @@ pub spec fn saves_only_divisions(before: State, after: State) -> Bool {
   every meter: Id {
     every batch: time.Date {
       after.batches.row((meter, batch)) == before.batches.row((meter, batch))
-        or match after.batches.row((meter, batch)) {
+        or match after.batches.row((meter, batch))?.progress {
           none => false
           some(:pending(_)) => true
           some(:divided(saved)) => is_division(after, meter, batch, saved)
@@ -314,7 +314,7 @@ pub spec fn has_altered_batches(before: State, after: State, keys: [(Id, time.Da
 pub spec fn reopens(edited: State, after: State, keys: [(Id, time.Date)]) -> Bool {
   has_same_events(edited, after) and every key: (Id, time.Date) {
     if keys.has(key) {
-      after.batches.row(key) is some(:pending(_))
+      after.batches.row(key)?.progress is some(:pending(_))
     } else {
       after.batches.row(key) == edited.batches.row(key)
     }
@@ -330,12 +330,12 @@ pub proof fn stays_sound(before: State, edited: State, after: State, keys: [(Id,
 
   prove every meter: Id {
     every batch: time.Date {
-      if after.batches.row((meter, batch)) is some(:divided(saved)) {
+      if after.batches.row((meter, batch))?.progress is some(:divided(saved)) {
         is_division(after, meter, batch, saved)
       }
     }
   } by {
-    if after.batches.row((meter, batch)) is some(:divided(portions)) {
+    if after.batches.row((meter, batch))?.progress is some(:divided(portions)) {
       if edited.batches.row((meter, batch)) == before.batches.row((meter, batch)) {
         stays_a_division(before, edited, meter, batch, portions)
       }

@@ -88,7 +88,7 @@ pub proof fn none_saved_outside(state: State, meter: Id, from: Int, to: Int, blo
   prove every row in state.batches.entries() {
     if row.0.0 == meter and not reaches(row.0.1, day) { saved_in(row.1, block, day) == 0 }
   } by {
-    if row.1 is :divided(saved) { stays_within_reach(state, meter, row.0.1, saved) }
+    if row.1.progress is :divided(saved) { stays_within_reach(state, meter, row.0.1, saved) }
   }
 }
 
@@ -155,6 +155,6 @@ pub proof fn only_its_meters_feed(state: State, meters: [Id], block: Id, day: Da
   prove every row in state.batches.entries() {
     if not meters.has(row.0.0) { saved_in(row.1, block, day) == 0 }
   } by {
-    if row.1 is :divided(saved) { prove not is_explained(state, row.0.0, block, day) }
+    if row.1.progress is :divided(saved) { prove not is_explained(state, row.0.0, block, day) }
   }
 }
