@@ -2,68 +2,15 @@
 """Sends the built server a season of events from several devices at once, kills it, and checks the
 accounts that it gives afterward. DAYS sets the season's length."""
 import datetime as dt
-import http.client
-import json
 import os
-import subprocess
-import threading
-import time
-from concurrent.futures import ThreadPoolExecutor
+import sys
+
+sys.dont_write_bytecode = True
+from client import add_block, add_device, get, send_all, start
 
 DAYS = int(os.environ.get("DAYS", 120))
 BLOCKS = [f"block-{i}" for i in range(10)]
-MANAGER, AGRONOMIST = "the-managers-long-token", "the-agronomists-long-token"
 FIRST_DAY = dt.date.today() - dt.timedelta(days=DAYS + 3)
-connections = threading.local()
-
-
-def start():
-    tokens = {"MANAGER_TOKENS": f"marta:{MANAGER}", "AGRONOMIST_TOKENS": f"alonso:{AGRONOMIST}"}
-    with open("log.txt", "a") as log:
-        server = subprocess.Popen(
-            [os.environ["PROGRAM"]], env=os.environ | tokens, stdout=subprocess.PIPE, stderr=log
-        )
-    assert server.stdout.readline(), open("log.txt").read()
-    connections.__dict__.clear()
-    return server
-
-
-def call(method, path, body=None, token=MANAGER, status=201):
-    if not hasattr(connections, "open"):
-        connections.open = http.client.HTTPConnection("127.0.0.1", os.environ["PORT"], timeout=90)
-    headers = {"authorization": f"Bearer {token}", "content-type": "application/json"}
-    connections.open.request(method, path, body and json.dumps(body), headers)
-    reply = connections.open.getresponse()
-    text = reply.read()
-    assert reply.status == status, (path, reply.status, text)
-    return json.loads(text)
-
-
-def get(path):
-    began = time.monotonic()
-    reply = call("GET", path, status=200)
-    print(f"{time.monotonic() - began:.3f} s for {path}")
-    return reply
-
-
-def add_device(name, **device):
-    call("PUT", f"/devices/{name}", device)
-    return name, call("POST", f"/devices/{name}/key")["key"]
-
-
-def add_block(name, first_day):
-    block = dict(name=name, area_m2=10_000, station="hill", crop_factor=0.5, first_day=str(first_day))
-    call("PUT", f"/blocks/{name}", block)
-    call("PUT", f"/blocks/{name}/soils/{first_day}", {"capacity_liters": 900_000}, AGRONOMIST)
-
-
-def send_all(events):
-    def send(item):
-        (name, key), event = item
-        call("POST", f"/devices/{name}/events", event, key)
-
-    with ThreadPoolExecutor(16) as pool:
-        list(pool.map(send, events))
 
 
 def at(day, minutes):

@@ -1,0 +1,75 @@
+#!/usr/bin/env python3
+"""Gives the built server the most blocks and the most valves on a meter that it allows, and three
+years of their water. Each report on the whole vineyard then has to come within a request's time."""
+import datetime as dt
+import sys
+from concurrent.futures import ThreadPoolExecutor
+
+sys.dont_write_bytecode = True
+from client import add_block, add_device, call, get, send_all, start
+
+METERS, VALVES, DAYS = 20, 100, 1_095
+FIRST_DAY = dt.date.today() - dt.timedelta(days=DAYS + 2)
+LAST_DAY = FIRST_DAY + dt.timedelta(days=DAYS - 1)
+PLACES = [(meter, valve) for valve in range(VALVES) for meter in range(METERS)]
+
+
+def block_at(meter, valve):
+    """In order of their ids, the blocks go round all of the meters."""
+    return f"block-{valve}-{meter}"
+
+
+def rated_flow(meter, valve):
+    return 1_000 + meter * VALVES + valve
+
+
+def lay_out(place):
+    """Adds a block whose valve is always open, and returns its devices' events."""
+    block, meter = block_at(*place), f"pump-{place[0]}"
+    add_block(block, FIRST_DAY)
+    valve = add_device(
+        f"{block}-valve", kind="valve", block=block, meter=meter, liters_per_hour=rated_flow(*place)
+    )
+    probe = add_device(f"{block}-probe", kind="probe", block=block)
+    return [
+        (valve, {"type": "opened", "at": f"{FIRST_DAY}T12:00:00Z"}),
+        (probe, {"type": "moisture", "at": f"{LAST_DAY}T12:00:00Z", "percent": 250}),
+    ]
+
+
+def send_years():
+    """Each pump runs for an hour a day, at its valves' rated flows."""
+    hill = add_device("hill", kind="station")
+    pumps = [add_device(f"pump-{meter}", kind="meter") for meter in range(METERS)]
+    with ThreadPoolExecutor(16) as pool:
+        events = [event for found in pool.map(lay_out, PLACES) for event in found]
+    for day in (FIRST_DAY + dt.timedelta(days=number) for number in range(DAYS)):
+        events.append((hill, {"type": "evaporation", "day": str(day), "mm": 5.5}))
+        for meter, pump in enumerate(pumps):
+            liters = sum(rated_flow(meter, valve) for valve in range(VALVES))
+            hour = {"from": f"{day}T12:00:00Z", "to": f"{day}T13:00:00Z"}
+            events.append((pump, {"type": "volume", "liters": liters} | hour))
+    send_all(events)
+
+
+def check_reports(liters_of_block):
+    blocks = get("/targets")["blocks"]
+    watered = {it["block"]: it["last_complete_day"]["irrigation_liters"] for it in blocks}
+    assert watered == liters_of_block
+    assert get("/disagreements")["unreviewed"] == len(PLACES)
+    assert get("/leaks")["possible_leaks"] == []
+
+
+server = start()
+try:
+    send_years()
+    liters_of_block = {block_at(*place): rated_flow(*place) for place in PLACES}
+    check_reports(liters_of_block)
+
+    # This correction leaves all of one meter's batches pending.
+    wrong, right = block_at(0, 0), block_at(1, 0)
+    valve = dict(kind="valve", block=right, meter="pump-0", liters_per_hour=rated_flow(0, 0))
+    call("PUT", f"/devices/{wrong}-valve", valve, status=200)
+    check_reports(liters_of_block | {wrong: 0, right: rated_flow(0, 0) + rated_flow(1, 0)})
+finally:
+    server.kill()
