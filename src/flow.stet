@@ -95,6 +95,11 @@ pub fn portions(state: State, meter: Id, first: Day, last: Day) -> List<Portion>
   division.merged(found)
 }
 
+// Whether a report has worked out each meter's water once at most, however many blocks share it.
+pub spec fn reads_each_meter_once() -> Bool {
+  every id: Id { portions(meter: id).calls.size <= 1 }
+}
+
 // Returns what one batch has for these days.
 fn batch_portions(
   state: State,

@@ -99,6 +99,8 @@ data TargetsReport is Json {
 }
 
 fn list_targets(_: Person, request: Request, wanted: Wanted) -> TargetsReport {
+  claim flow.reads_each_meter_once()
+
   today = calendar.today()
   period = wanted.period(today)
   database.read(request, state => {

@@ -11,6 +11,7 @@ import ./period { Period, Wanted }
 import ./probes { Comparison, Disagreement }
 import ./state { Review, State, Verdict, database }
 import ./units { Day, Id, Note }
+import ./flow
 
 pub fn add_routes(edit router: http.Router<Text>) {
   router.with(
@@ -57,6 +58,8 @@ data DisagreementReport is Json {
 }
 
 fn list_disagreements(_: Person, request: Request, wanted: Wanted) -> DisagreementReport {
+  claim flow.reads_each_meter_once()
+
   today = calendar.today()
   period = wanted.period(today)
   database.read(request, state => {
