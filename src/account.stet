@@ -2,9 +2,8 @@
 // a late event or a correction carries through to every day after it.
 import time
 import ./bucket { Balance, Conditions }
-import ./division { Portion, liters_to }
 import ./facts
-import ./flow
+import ./irrigation { Irrigation }
 import ./period { Period }
 import ./state { Block, Soil, Stage, State, Weather }
 import ./targets { Standing }
@@ -97,7 +96,14 @@ spec fn is_history(state: State, id: Id, last: Day, today: Day, entries: [Entry]
 }
 
 // Returns none if the agronomist hasn't set the soil's size yet.
-pub fn of_block(state: State, id: Id, period: Period, today: Day) -> Account? {
+pub fn of_block(
+  state: State,
+  id: Id,
+  irrigation: Irrigation,
+  period: Period,
+  today: Day,
+) -> Account? {
+  proved require irrigation.covers(state, id, period.last)
   claim (result is none) == every from: Day { state.soils.row((id, from)) is none }
   claim if result is some(found) {
     any all: List<Entry> {
@@ -110,7 +116,7 @@ pub fn of_block(state: State, id: Id, period: Period, today: Day) -> Account? {
     }
   }
 
-  entries = try history(state, id, period.last, today)
+  entries = try history(state, id, irrigation, period.last, today)
   unreported = entries.filter(entry => entry.day < today and entry.evaporation is none)
   Account {
     entries: entries.filter(entry => entry.day >= period.first),
@@ -118,7 +124,8 @@ pub fn of_block(state: State, id: Id, period: Period, today: Day) -> Account? {
   }
 }
 
-fn history(state: State, id: Id, last: Day, today: Day) -> List<Entry>? {
+fn history(state: State, id: Id, irrigation: Irrigation, last: Day, today: Day) -> List<Entry>? {
+  proved require irrigation.covers(state, id, last)
   claim (result is none) == every from: Day { state.soils.row((id, from)) is none }
   claim if result is some(entries) { is_history(state, id, last, today, entries) }
 
@@ -137,7 +144,6 @@ fn history(state: State, id: Id, last: Day, today: Day) -> List<Entry>? {
   prove every row in stages { state.stages.row((id, row.0.1)) == row.1 }
   prove is_in_order(soils) and is_in_order(stages)
   (_, first_soil) = try soils.first()
-  irrigation = irrigation_by_day(state, id, block.first_day, last)
   var plans = List<DayPlan>()
   days = block.first_day.through(last)
   for done, date in days {
@@ -147,7 +153,7 @@ fn history(state: State, id: Id, last: Day, today: Day) -> List<Entry>? {
         and is_soil_on(state, id, plan.day, plan.soil)
         and is_stage_on(state, id, plan.day, plan.stage)
         and plan.weather == (state.weather.row((block.station, plan.day)) else Weather {})
-        and plan.irrigation == (irrigation.get(plan.day) else 0)
+        and plan.irrigation == irrigation.on(id, plan.day)
     }
 
     day: Day = date
@@ -159,7 +165,7 @@ fn history(state: State, id: Id, last: Day, today: Day) -> List<Entry>? {
       soil,
       stage,
       weather: state.weather.get((block.station, day)) else Weather {},
-      irrigation: irrigation.get(day) else 0,
+      irrigation: irrigation.on(id, day),
     })
   }
 
@@ -227,102 +233,4 @@ fn in_force<T: Copy + Owned + Equal>(settings: [((Id, Day), T)], day: Day) -> T?
 
   begun = settings.partition_point(row => row.0.1 <= day)
   if begun == 0 { none } else { settings[begun - 1].1 }
-}
-
-fn irrigation_by_day(state: State, block: Id, first: Day, last: Day) -> Map<time.Date, Int> {
-  claim every day: Day {
-    if facts.is_sound(state) and first <= day <= last {
-      facts.is_irrigation(state, block, day, result.get(day) else 0)
-    }
-  }
-
-  meters = meters_of(state, block)
-  var liters = Map<time.Date, Int>()
-  for done, meter in meters {
-    invariant every day: Day {
-      if facts.is_sound(state) and (liters.get(day) else 0) != 0 {
-        any source: Id { facts.is_explained(state, source, block, day) }
-      }
-    }
-
-    invariant every day: Day {
-      if facts.is_sound(state)
-          and first <= day <= last
-          and facts.is_block_settled(state, block, day) {
-        (liters.get(day) else 0) == facts.saved_by(state, meters[..done], block, day)
-      }
-    }
-
-    prove not meters[..done].has(meter)
-    prove every day: Day {
-      facts.saved_by(state, meters[..done + 1], block, day)
-        == facts.saved_by(state, meters[..done], block, day)
-          + facts.saved_liters(state, meter, block, day)
-    } by {
-      facts.saved_by_one_more(state, meters, done, block, day)
-    }
-
-    portions = flow.portions(state, meter, first, last)
-    prove every day: Day {
-      if facts.is_sound(state) and liters_to(block, day, portions) != 0 {
-        facts.is_explained(state, meter, block, day)
-      }
-    }
-
-    add_portions(edit liters, block, portions)
-  }
-
-  prove every day: Day {
-    if facts.is_sound(state) {
-      facts.saved_by(state, meters, block, day) == facts.saved_irrigation(state, block, day)
-    }
-  } by {
-    facts.only_its_meters_feed(state, meters, block, day)
-  }
-
-  liters
-}
-
-fn add_portions(edit liters: Map<time.Date, Int>, block: Id, portions: [Portion]) {
-  claim every day: Day {
-    (liters.get(day) else 0) == ((old liters).get(day) else 0) + liters_to(block, day, portions)
-  }
-
-  for done, portion in portions {
-    invariant every day: Day {
-      (liters.get(day) else 0)
-        == ((old liters).get(day) else 0) + liters_to(block, day, portions[..done])
-    }
-
-    if portion.block == some(block) { liters.get_or_insert(portion.day, 0) += portion.liters }
-  }
-}
-
-fn meters_of(state: State, block: Id) -> List<Id> {
-  claim every meter: Id { result.has(meter) == facts.feeds(state, meter, block) }
-  claim every j in 0..result.size {
-    every i in 0..j { result[i] != result[j] }
-  }
-
-  var meters = Set<Id>()
-  devices = state.devices.all_with_key(it => it.of_block, block).to_list()
-  prove every id: Id {
-    if state.devices.row(id) is some(:valve(valve)) and valve.block == block {
-      any row in devices { row.0 == id }
-    }
-  }
-
-  for done, (id, device) in devices {
-    invariant every meter: Id {
-      if meters.has(meter) { facts.feeds(state, meter, block) }
-    }
-
-    invariant every i in 0..done {
-      if devices[i].1 is :valve(valve) { meters.has(valve.meter) }
-    }
-
-    if device is :valve(valve) { meters.add(valve.meter) }
-  }
-
-  meters.keys()
 }

@@ -9,6 +9,7 @@ import ./probes
 import ./state { Probe, Valve }
 import ./units { Percent, Target, Thousandths }
 import ./reopening
+import ./flow
 
 const origin = moment("2026-04-03T00:00:00-03:00")
 const dates = day("2026-04-03").through(day("2026-04-06"))
@@ -295,8 +296,12 @@ fn expect_agreement(state: State, model: Model) {
 // Reads a block's account and its disagreements, from the day with the number `first`.
 fn expect_account(state: State, model: Model, block: Id, first: Int) {
   (period, today) = (Period { first: dates[first], last: dates[3] }, date_of(model.today))
-  account = of_block(state, block, period, today)
-  disagreements = probes.disagreements(state, block, period, today)
+  account = of_block(state, block, Irrigation.of(state, [block], period.last), period, today)
+  expect of_block(state, block, Irrigation.of(state, block_ids, period.last), period, today)
+    == account
+  disagreements = probes.disagreements(state, [block], period, today)
+  expect probes.disagreements(state, block_ids, period, today).filter(it => it.block == block)
+    == disagreements
   days = model.days(block) else {
     expect account is none and disagreements.is_empty()
     return

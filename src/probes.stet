@@ -2,9 +2,11 @@
 import json { Json }
 import ./account { Entry }
 import ./calendar
+import ./irrigation { Irrigation }
 import ./period { Period }
 import ./state { State }
 import ./units { Day, Id, Moisture, Percent, Tenths }
+import ./flow
 
 // A probe's last reading of a day, beside the model's figures for that day.
 pub data Comparison { probe_percent: Moisture, opening_percent: Tenths, closing_percent: Tenths }
@@ -20,26 +22,34 @@ fn Comparison.disagrees(self, tolerance: Percent) -> Bool {
 pub data Disagreement { probe: Id, block: Id, day: Day, comparison: Comparison }
 pub Disagreement is Json
 
-// Returns those of all of a block's probes. A block whose soil has no size has no model to compare.
-pub fn disagreements(state: State, block: Id, period: Period, today: Day) -> List<Disagreement> {
-  probes = state.devices
-    .all_with_key(it => it.of_block, block)
-    .to_list()
-    .filter(((_, device)) => device is :probe(_))
-  if probes.is_empty() { return [] }
-  model = account.of_block(state, block, period, today) else return []
+// Returns those of all of these blocks' probes. A block whose soil has no size has no model to
+// compare.
+pub fn disagreements(state: State, blocks: [Id], period: Period, today: Day) -> List<Disagreement> {
+  claim flow.reads_each_meter_once()
+
+  probed = blocks.filter(block => not probes_of(state, block).is_empty())
+  irrigation = Irrigation.of(state, probed, period.last)
   var found = List<Disagreement>()
-  for entry in model.entries {
-    if not entry.is_complete { continue }
-    for (probe, _) in probes {
-      if compare(state, probe, entry) is some(comparison)
-          and comparison.disagrees(entry.soil.probe_tolerance) {
-        found.push(Disagreement { probe, block, day: entry.day, comparison })
+  for block in probed {
+    model = account.of_block(state, block, irrigation, period, today) else continue
+    probes = probes_of(state, block)
+    for entry in model.entries {
+      if not entry.is_complete { continue }
+      for probe in probes {
+        if compare(state, probe, entry) is some(comparison)
+            and comparison.disagrees(entry.soil.probe_tolerance) {
+          found.push(Disagreement { probe, block, day: entry.day, comparison })
+        }
       }
     }
   }
 
   found
+}
+
+fn probes_of(state: State, block: Id) -> List<Id> {
+  devices = state.devices.all_with_key(it => it.of_block, block).to_list()
+  devices.filter(((_, device)) => device is :probe(_)).map(((id, _)) => id)
 }
 
 fn compare(state: State, probe: Id, entry: Entry) -> Comparison? {

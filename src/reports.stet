@@ -10,6 +10,7 @@ import ./bucket { Balance }
 import ./calendar
 import ./division { Portion }
 import ./flow { Leak }
+import ./irrigation { Irrigation }
 import ./period { Period, Wanted }
 import ./state { database }
 import ./targets { Standing, Tally }
@@ -67,7 +68,7 @@ fn show_account(_: Person, request: Request, id: Id, wanted: Wanted) -> AccountR
   period = wanted.period(today)
   database.read(request, state => {
     _ = error.found(state.blocks.get(id))
-    found = account.of_block(state, id, period, today)
+    found = account.of_block(state, id, Irrigation.of(state, [id], period.last), period, today)
       else fail error.conflict("the agronomist hasn't set this soil's size", code: "no_soil")
     balances = found.entries.map(entry => entry.balance)
     AccountReport {
@@ -111,8 +112,10 @@ fn list_targets(_: Person, request: Request, wanted: Wanted) -> TargetsReport {
       blocks_without_soil: [],
     }
 
-    for (id, block) in state.blocks.all().to_list() {
-      match account.of_block(state, id, period, today) {
+    blocks = state.blocks.all().to_list()
+    irrigation = Irrigation.of(state, blocks.map(row => row.0), period.last)
+    for (id, block) in blocks {
+      match account.of_block(state, id, irrigation, period, today) {
         none => report.blocks_without_soil.push(id)
         some(found) => report.blocks.push(BlockTargets {
           block: id,

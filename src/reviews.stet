@@ -63,7 +63,7 @@ fn list_disagreements(_: Person, request: Request, wanted: Wanted) -> Disagreeme
   today = calendar.today()
   period = wanted.period(today)
   database.read(request, state => {
-    found = state.blocks.all().keys().flat_map(id => probes.disagreements(state, id, period, today))
+    found = probes.disagreements(state, state.blocks.all().keys(), period, today)
     disagreements = found.map(disagreement => with_review(state, disagreement))
     unreviewed = disagreements.count(view => view.review is none)
     DisagreementReport { from: period.first, to: period.last, unreviewed, disagreements }
@@ -101,7 +101,7 @@ fn put_review(by: Agronomist, request: Request, id: Id, day: Day, form: ReviewFo
   found = database.read(request, state => {
     block = block_of_probe(state, id)
     period = Period { first: day, last: day }
-    all = if day < today { probes.disagreements(state, block, period, today) } else { [] }
+    all = if day < today { probes.disagreements(state, [block], period, today) } else { [] }
     copy (all.first_where(disagreement => disagreement.probe == id) else fail error.conflict(
       "the probe has no disagreement on that day",
       code: "no_disagreement",

@@ -1,14 +1,18 @@
 #!/usr/bin/env python3
-"""Gives the built server the most blocks and the most valves on a meter that it allows, and three
-years of their water. Each report on the whole vineyard then has to come within a request's time."""
+"""Gives the built server the most valves on each meter that it allows, and three years of their
+water. Each report on the whole vineyard then has to come within a request's time. METERS sets how
+many meters there are, and slow/estate.sh runs this with the most blocks."""
 import datetime as dt
+import os
 import sys
+import time
 from concurrent.futures import ThreadPoolExecutor
+from pathlib import Path
 
 sys.dont_write_bytecode = True
-from client import add_block, add_device, call, get, send_all, start
+from client import add_block, add_device, call, connections, get, send_all, start
 
-METERS, VALVES, DAYS = 20, 100, 1_095
+METERS, VALVES, DAYS = int(os.environ.get("METERS", 2)), 100, 1_095
 FIRST_DAY = dt.date.today() - dt.timedelta(days=DAYS + 2)
 LAST_DAY = FIRST_DAY + dt.timedelta(days=DAYS - 1)
 PLACES = [(meter, valve) for valve in range(VALVES) for meter in range(METERS)]
@@ -52,6 +56,26 @@ def send_years():
     send_all(events)
 
 
+def last_write():
+    try:
+        return max(path.stat().st_mtime_ns for path in Path("data").iterdir())
+    except FileNotFoundError:  # The server has just replaced a file.
+        return time.time_ns()
+
+
+def wait_for_divisions():
+    """With 20 meters, 21,900 batches are pending at once, and saving them takes about as long as a
+    request may. The server begins within 10 seconds, and is done when it stops writing."""
+    time.sleep(10)
+    connections.__dict__.clear()  # An idle one may be closed meanwhile.
+    for _ in range(60):
+        written = last_write()
+        time.sleep(3)
+        if last_write() == written:
+            return
+    raise AssertionError("the server is still saving divisions")
+
+
 def check_reports(liters_of_block):
     blocks = get("/targets")["blocks"]
     watered = {it["block"]: it["last_complete_day"]["irrigation_liters"] for it in blocks}
@@ -63,6 +87,8 @@ def check_reports(liters_of_block):
 server = start()
 try:
     send_years()
+    if METERS > 2:
+        wait_for_divisions()
     liters_of_block = {block_at(*place): rated_flow(*place) for place in PLACES}
     check_reports(liters_of_block)
 

@@ -158,3 +158,13 @@ pub proof fn only_its_meters_feed(state: State, meters: [Id], block: Id, day: Da
     if row.1.progress is :divided(saved) { prove not is_explained(state, row.0.0, block, day) }
   }
 }
+
+pub proof fn none_saved_unless_fed(state: State, meter: Id, block: Id, day: Day) {
+  require is_sound(state), not feeds(state, meter, block)
+  claim not is_explained(state, meter, block, day) and saved_liters(state, meter, block, day) == 0
+
+  prove not is_explained(state, meter, block, day)
+  prove every row in state.batches.entries() {
+    if row.0.0 == meter { saved_in(row.1, block, day) == 0 }
+  }
+}
