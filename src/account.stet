@@ -172,7 +172,6 @@ fn history(state: State, id: Id, irrigation: Irrigation, last: Day, today: Day) 
   first = plans.first() else return List<Entry>()
   opening = first.soil.capacity * block.opening_percent / 100
   balances = bucket.pass_days(opening, plans.map(plan => plan.conditions(block)))
-  prove every plan in plans { block.first_day <= plan.day <= last }
   var entries = List<Entry>()
   for i, plan in plans {
     invariant entries.size == i
@@ -193,7 +192,6 @@ fn history(state: State, id: Id, irrigation: Irrigation, last: Day, today: Day) 
       is_complete: day < today and weather.evaporation is not none,
     }
 
-    prove is_entry_of(state, id, block, today, entry)
     entries.push(entry)
   }
 

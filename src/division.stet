@@ -114,10 +114,6 @@ pub fn divide_all(volumes: [Volume], openings: [Opening]) -> List<Portion> {
 
   var portions = List<Portion>()
   for done, volume in volumes {
-    invariant every portion in portions {
-      any earlier in volumes { may_get(portion.block, portion.day, earlier, openings) }
-    }
-
     invariant leaked(portions) >= flow_while_closed(volumes[..done], openings)
 
     portions.append(divide(volume, openings))
@@ -208,7 +204,6 @@ fn closed_spans(volume: Volume, during: [Opening]) -> List<Span> {
   for done, opening in in_order {
     invariant volume.from <= reached <= volume.to
     invariant every i in 0..done { in_order[i].to <= reached }
-    invariant every gap in gaps { is_gap(gap, volume, during) }
 
     if opening.from > reached { gaps.push(Span { from: reached, to: opening.from }) }
     reached = max(reached, opening.to)

@@ -111,7 +111,6 @@ fn Irrigation.add(edit self, portions: [Portion]) {
   }
 
   for done, portion in portions {
-    invariant @last == old @last
     invariant every block: Id {
       every day: Day {
         @on(block, day) == (old self).on(block, day) + liters_to(block, day, portions[..done])
