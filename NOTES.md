@@ -4,14 +4,38 @@
 1. **When did the water flow, if every valve was closed for just part of a metered interval?** A
    meter only gives the interval's total. For now, the possible leak is the smaller of two amounts:
    the closed time's share of an even flow, and what the open valves' rated flows can't explain. So
-   a meter that is read once a day raises no false alarm, and a valve that was open for a second
-   doesn't hide a burst pipe.
+   a valve that was open for a second doesn't hide a burst pipe. But this trusts the ratings: if a
+   valve passes 2,100 liters where it's rated for 2,000, a daily meter shows a leak of 100, and if
+   it passes less than its rating, a leak that makes up the difference is credited to its block.
+   The alternatives are a margin on the ratings, or meters that report whenever a valve turns.
 2. **How is water divided among blocks that are open together?** For now, by each valve's rated flow
    times the time that it was open.
 3. **Do thirsty vines use less?** For now they use the full demand until the bucket is empty. The
    manager can give a deficit stage a lower crop factor.
 4. **Should a probe correct the model?** For now it never does, since the spec's equation has no
    term for that. The agronomist records a verdict, and may change the soil's size.
+5. **Should a day be judged when some of its data is missing?** For now it is. If a valve was open
+   and its meter sent nothing, the day gets no water and no warning. The days after one with no
+   evaporation are judged on a soil that's too wet. Either could be `incomplete` instead.
+6. **Can a valve report over 200 times a day?** For now the rest is refused, even from the manager,
+   who has to withdraw one first. A valve that repeats its position every 5 minutes reaches that at
+   16:35. If its closing is then refused, its block is credited with any leak until its next report.
+   The limit could be 1,500, as for other devices, at the cost of slower divisions.
+7. **Are there blocks on a shared meter that are watered before their first day?** For now their
+   valves' events are refused, so their water goes to the other open blocks, or shows as a leak.
+   It could be listed as outside any account instead.
+8. **Which day has the rain that's reported at 00:00?** For now the new day, though it fell before.
+   So a station that reports once a day at midnight has all of its rain a day late. It could go to
+   the day that has just ended.
+9. **Should a station's evaporation replace an earlier figure?** For now the first one stays, and
+   the next is refused until the manager withdraws it. So the manager's estimate keeps out the real
+   reading, as does a figure sent before the day was over. Any value up to 2,000 mm is taken.
+10. **Should odd liters carry over from one volume to the next?** For now each volume is rounded by
+    itself, so the same block can win every time. Of 600 volumes of 1 liter, one of two equal blocks
+    gets all. A day's shares could be rounded together instead.
+11. **Should a review name the figures that the agronomist saw?** For now it takes those at the
+    moment that it's sent, so a reading that arrived in between counts as reviewed. And a second
+    review of a day replaces the first. The request could carry the figures, and both could be kept.
 
 ## Rules that must always hold
 1. A block's opening water plus rain and irrigation, minus use and drainage, is its closing water,
@@ -30,6 +54,8 @@
 **Days and reports**
 - A day runs from midnight to midnight in mainland Chile (America/Santiago), with its clock changes.
 - A report stops at today, and covers at most 366 days.
+- Just after years of events are sent at once, a report on every block may time out with 504, until
+  their divisions are saved. For 2,000 blocks and three years, that takes about half a minute.
 - No day is ever closed. A late event, a withdrawal or a correction restates every day from then on.
 
 **The bucket**

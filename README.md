@@ -92,10 +92,12 @@ seconds after an event alters it. Until then the batch is *pending*, and is divi
 - Wherever a period begins, a day's irrigation, a meter's portions and its leak are exactly what all
   the saved divisions have for that day, so long as the meter, or each meter that feeds the block,
   has no pending batch dated from 32 days before that day to the day after.
+- `/targets` and `/disagreements` work out each meter's water once, however many blocks share it.
 
 **Where those proofs stop:**
-- They're about `account.of_block`, `flow.portions`, `flow.leaks` and what those call. The routes'
-  work of choosing the period, totaling a meter's report and writing JSON is only tested.
+- They're about the functions that work out accounts, totals, standings, portions and leaks. Choosing
+  the period, handing a day's figures on to be judged or totaled, totaling a meter's report and
+  writing JSON are only tested.
 - They start from an empty store, and take the store library's word for what its tables do. They
   don't cover rows that an earlier build saved, or a change in Chile's clocks after a batch is saved.
 - They say where water may go, and not how much goes to each place.
@@ -107,8 +109,9 @@ proved that this last check keeps all of a meter's volumes apart, and the proofs
 They also rely on a check, at each call, that Chile is less than a day behind UTC.
 
 **Only tested:**
-- The size of each block's share, and of a leak when valves were open part of the time, and that those
-  are redone after a late event or a correction. Each day's amounts while a batch is pending.
+- The size of each block's share, of a leak when valves were open part of the time, and of each day's
+  part of a leak, and that those are redone after a late event or a correction. Each day's amounts
+  while a batch is pending.
 - That a valid event is accepted, that the order of arrival makes no difference, and the quotas.
 - Chile's days, the counts of days in range, probes and reviews.
 - That a device's key is never saved or logged, reads nothing, tells nothing of another device's
@@ -117,7 +120,8 @@ They also rely on a check, at each call, that Chile is less than a day behind UT
   singly, but not every combination.
 
 Accounts, standings, leaks and disagreements are compared with a plain hour-by-hour model, on
-generated events, soils and stages. test/season.py runs a season through the built server.
+generated events, soils and stages. test/season.py runs a season through the built server, and
+test/estate.py runs three years of 200 blocks. slow/estate.sh, which is run by hand, has 2,000.
 
 The access test reports three cases as not tested, because it tries every kind of body on one device,
 which keeps its kind. Two scenes try each type of event and each kind of device as each caller.
