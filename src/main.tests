@@ -8,8 +8,9 @@ import server/scenarios {
 }
 import server/two_worlds
 import ./scenes {
-  add_device, agronomist, block_form, field_worker, lay_out_vineyard, manager, evaporation,
-  moisture, post, rain, set_soil, set_stage, report, turn, valve_form, volume, with_new_key,
+  add_device, agronomist, block_form, field_worker, lay_out_example, lay_out_vineyard, manager,
+  evaporation, moisture, post, rain, set_soil, set_stage, report, turn, valve_form, volume,
+  with_new_key,
 }
 
 with scenarios
@@ -217,6 +218,38 @@ test "water is a possible leak until a valve's late report explains it" {
     expect flow.json_at("portions.1") == `{"day":"2027-02-02","block":"north","liters":3001}`
     expect flow.json_at("portions.2") == `{"day":"2027-02-02","block":"south","liters":1000}`
     expect field_worker().get("/meters/hill/flow").status() == 404
+  })
+}
+
+// A time on the 4th, so many seconds after midnight.
+fn on_the_fourth(seconds: Int) -> Text {
+  "04T" + [seconds / 3_600, seconds / 60 % 60, seconds % 60].map(it => it.zero_pad(2)).join(":")
+}
+
+test "a valve that repeats its position every five minutes still has its closing taken" {
+  with_server(() => {
+    lay_out_example()
+    for minute in 0..24 * 60 by 5 {
+      position = if 16 <= minute / 60 < 18 { "opened" } else { "closed" }
+      report("v1", turn(position, on_the_fourth(minute * 60)))
+    }
+
+    report("pump", volume("04T16:00", "04T18:00", 12_000))
+    report("pump", volume("04T20:00", "04T22:00", 5_000))
+    expect field_worker().get("/blocks/north/account").int_at("total.irrigation_liters") == 12_000
+    expect field_worker().get("/leaks").json_at("possible_leaks")
+      == `[{"meter":"pump","day":"2027-02-04","liters":5000}]`
+  })
+}
+
+test "a valve may report 1,500 events a day, and then only repeat them" {
+  set_time_limit(2m)
+  with_server(() => {
+    lay_out_example()
+    for i in 0..1_500 { report("v1", turn("closed", on_the_fourth(i * 30))) }
+    refused = post("v1", turn("closed", on_the_fourth(1_500 * 30)))
+    expect refused.status() == 409 and refused.text_at("error") == "over_quota"
+    expect post("v1", turn("closed", "04T00:00")).status() == 200
   })
 }
 

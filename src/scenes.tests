@@ -38,6 +38,18 @@ pub fn lay_out_vineyard() {
   }
 }
 
+// README.md's example without its events, a month later. North opens on 2027-02-04 with 450,000
+// liters of 1,000,000, and its target is 30% to 50%. Its valve is "v1".
+pub fn lay_out_example() {
+  add_device("hill", `{"kind":"station"}`)
+  add_device("pump", `{"kind":"meter"}`)
+  north = block_form.replace(`"2027-02-01"`, `"2027-02-04","opening_percent":45`)
+  expect manager().put("/blocks/north", north).status() == 201
+  add_device("v1", valve_form("north", 6_000))
+  set_soil("north", "04", 1_000_000)
+  set_stage("north", "04", `{"name":"veraison","target":{"low_percent":30,"high_percent":50}}`)
+}
+
 pub const block_form: Str =
   `{"name":"Carmenere","area_m2":10000,"station":"hill","crop_factor":0.5,"first_day":"2027-02-01"}`
 
@@ -50,8 +62,12 @@ pub fn valve_form(block: Str, liters_per_hour: Int, meter: Str = "pump") -> Text
     .finish()
 }
 
-// Turns a day and a time of February 2027, such as "02T08:00", into a time in Chile.
-fn in_february(day_and_time: Str) -> Text { "2027-02-{day_and_time}:00-03:00" }
+// Turns a day and a time of February 2027, such as "02T08:00" or "02T08:00:30", into a time in
+// Chile.
+fn in_february(day_and_time: Str) -> Text {
+  seconds = if day_and_time.count(":") == 1 { ":00" } else { "" }
+  "2027-02-{day_and_time}{seconds}-03:00"
+}
 
 pub fn turn(to: Str, at: Str) -> Text {
   json.object().put("type", to).put("at", in_february(at)).finish()
