@@ -37,6 +37,7 @@ fn vineyard() -> State {
     opening_percent: 100,
   })
 
+  state.devices.put("hill", :station)
   state.devices.put("pump", :meter)
   state.devices.put("valve", :valve(Valve { block: "north", meter: "pump", liters_per_hour: 9 }))
   state.devices.put("probe", :probe(Probe { block: "north" }))
@@ -45,6 +46,7 @@ fn vineyard() -> State {
 
 fn event_from(device: Str, at: Moment) -> Event {
   match device {
+    "hill" => rain(at, 0.1)
     "valve" => :opened(ValveEvent { at })
     "pump" => :volume(Volume { from: at, to: at + 1s, liters: 1 })
     else => :moisture(MoistureEvent { at, percent: 50 })
@@ -68,6 +70,20 @@ test "a device's quota is for one day in Chile, and doesn't refuse a repeat" {
   expect record(edit state, device, event_from(device, day_start), now) == :repeated
   for at in [day_start - 1s, day_start + 24h] {
     expect record(edit state, device, event_from(device, at), now) == :recorded
+  }
+}
+
+type Pace = Int where 60 <= it <= 900  // The seconds between a device's reports.
+type Offset = Int where 0 <= it < 60
+
+test "no device that reports once a minute or less is ever refused" (pace: Pace, offset: Offset) {
+  device: Id = each("hill", "valve", "pump", "probe")
+  var state = vineyard()
+  var at = moment("2027-04-03T00:00:00-03:00") + offset * 1s  // This day has 25 hours.
+  end = at + 26h
+  while at < end {
+    expect record(edit state, device, event_from(device, at), end) == :recorded
+    at += pace * 1s
   }
 }
 
