@@ -17,10 +17,6 @@
 5. **Should a day be judged when some of its data is missing?** For now it is. If a valve was open
    and its meter sent nothing, the day gets no water and no warning. The days after one with no
    evaporation are judged on a soil that's too wet. Either could be `incomplete` instead.
-6. **Can a valve report over 200 times a day?** For now the rest is refused, even from the manager,
-   who has to withdraw one first. A valve that repeats its position every 5 minutes reaches that at
-   16:35. If its closing is then refused, its block is credited with any leak until its next report.
-   The limit could be 1,500, as for other devices, at the cost of slower divisions.
 7. **Are there blocks on a shared meter that are watered before their first day?** For now their
    valves' events are refused, so their water goes to the other open blocks, or shows as a leak.
    It could be listed as outside any account instead.
@@ -96,5 +92,5 @@
 
 **Quotas**
 - There may be 2,000 blocks and 20,000 devices, and 100 valves on a meter.
-- A valve may report 200 events a day, and another device 1,500.
+- A device may report 1,500 events a day.
 - A volume may cover 31 days, and a station's day may have 2,000 mm of rain.

@@ -13,7 +13,6 @@ const clock_allowance = 10m
 
 // That's one a minute, even on a day of 25 hours.
 const max_daily_events = 1_500
-const max_daily_valve_events = 200
 
 // The rain that has fallen since the station's last report.
 pub data RainEvent { at: Time, mm: Millimeters }
@@ -90,12 +89,14 @@ fn check_quota<V: Copy + Owned + store.DiskRow>(
   events: store.Table<(Id, Moment), V, store.OnDisk>,
   id: Id,
   at: Moment,
-  limit: Int,
 ) {
   day = calendar.day_of(at)
   if events.all().from((id, calendar.start_of(day))).before((id, calendar.end_of(day))).count()
-      >= limit {
-    fail error.conflict("this device may report {limit} events a day", code: "over_quota")
+      >= max_daily_events {
+    fail error.conflict(
+      "this device may report {max_daily_events} events a day",
+      code: "over_quota",
+    )
   }
 }
 
@@ -104,7 +105,7 @@ fn record_rain(edit state: State, station: Id, event: RainEvent) -> Outcome {
     return repeated_if(earlier.mm == event.mm)
   }
 
-  check_quota(state.rains, station, event.at, max_daily_events)
+  check_quota(state.rains, station, event.at)
   day = calendar.day_of(event.at)
   weather = state.weather.get((station, day)) else Weather {}
   rain = Millimeters.of(weather.rain + event.mm)
@@ -123,7 +124,7 @@ fn record_evaporation(edit state: State, station: Id, event: EvaporationEvent) -
 
 fn record_position(edit state: State, valve: Id, at: Time, position: Position) -> Outcome {
   if state.positions.get((valve, at)) is some(earlier) { return repeated_if(earlier == position) }
-  check_quota(state.positions, valve, at, max_daily_valve_events)
+  check_quota(state.positions, valve, at)
   state.positions.insert((valve, at), position)
   check_within_account(state, valve)
   :recorded
@@ -151,7 +152,7 @@ fn record_volume(edit state: State, meter: Id, volume: Volume) -> Outcome {
     fail error.conflict("some of that time has already been metered", code: "overlap")
   }
 
-  check_quota(state.volumes, meter, volume.from, max_daily_events)
+  check_quota(state.volumes, meter, volume.from)
   state.volumes.insert((meter, volume.from), volume)
   :recorded
 }
@@ -161,7 +162,7 @@ fn record_moisture(edit state: State, probe: Id, event: MoistureEvent) -> Outcom
     return repeated_if(earlier == event.percent)
   }
 
-  check_quota(state.moistures, probe, event.at, max_daily_events)
+  check_quota(state.moistures, probe, event.at)
   state.moistures.insert((probe, event.at), event.percent)
   :recorded
 }

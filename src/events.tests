@@ -54,10 +54,10 @@ fn event_from(device: Str, at: Moment) -> Event {
 }
 
 test "a device's quota is for one day in Chile, and doesn't refuse a repeat" {
-  (device, quota): (Id, Int) = each(("valve", 200), ("pump", 1_500), ("probe", 1_500))
+  device: Id = each("valve", "pump", "probe")
   var state = vineyard()
   now = day_start + 48h
-  for i in 0..quota {
+  for i in 0..1_500 {
     expect record(edit state, device, event_from(device, day_start + i * 1s), now) == :recorded
   }
 
