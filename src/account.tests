@@ -109,6 +109,22 @@ fn Model.metered(self, meters: [Id]) -> Map<(Text, Int), Int> {
   liters
 }
 
+// Whether a valve to the block was open for an hour of this day that its meter didn't report.
+fn Model.is_unmetered(self, block: Str, number: Int) -> Bool {
+  for i, valve in @valves {
+    for hour in 0..97 {
+      if valve.block != block or day_number(hour) != number { continue }
+      is_covered = @events.any(((meter, event)) => {
+        meter == valve.meter and event is :volume(it) and it.from <= at_hour(hour) < it.to
+      })
+
+      if not is_covered and @is_open(i, hour) { return true }
+    }
+  }
+
+  false
+}
+
 // The latest setting that has begun. None begins over two days before the first.
 fn latest<T: Copy + Owned>(settings: Map<(Text, Int), T>, block: Str, number: Int) -> T? {
   for earlier in reverse -2..=number {
@@ -154,7 +170,7 @@ fn Model.days(self, block: Str) -> List<ModelDay>? {
     drained = max(water - used - soil.capacity, 0)
     water -= used + drained
 
-    is_complete = thirst is not none and number < @today
+    is_complete = thirst is not none and number < @today and not @is_unmetered(block, number)
     standing: Standing = match stage?.target {
       none => :no_target
       some(_) if not is_complete => :incomplete
