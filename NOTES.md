@@ -14,9 +14,6 @@
    manager can give a deficit stage a lower crop factor.
 4. **Should a probe correct the model?** For now it never does, since the spec's equation has no
    term for that. The agronomist records a verdict, and may change the soil's size.
-5. **Should a day be judged when some of its data is missing?** For now it is. If a valve was open
-   and its meter sent nothing, the day gets no water and no warning. The days after one with no
-   evaporation are judged on a soil that's too wet. Either could be `incomplete` instead.
 7. **Are there blocks on a shared meter that are watered before their first day?** For now their
    valves' events are refused, so their water goes to the other open blocks, or shows as a leak.
    It could be listed as outside any account instead.
@@ -45,6 +42,9 @@
    same whatever order events arrive in.
 6. Only the agronomist sets soil sizes and reviews disagreements, field staff change nothing, and a
    device speaks only for itself.
+7. No unmetered day is counted as in range, too dry or too wet, and every one before today is listed,
+   whatever order the events came in.
+8. Reports on the whole vineyard come within seconds, with 2,000 blocks and three years of water.
 
 ## Other rules
 **Days and reports**
@@ -64,8 +64,9 @@
   earlier days. If a soil is made smaller, the excess drains that day.
 - A block with no soil size has no account or disagreements yet, and its water is kept for when it has.
 - Before its first stage a block has no target. It uses its own crop factor unless a stage gives one.
-- A day is judged by its closing water, once it's over and has its evaporation. Until then it's
-  `incomplete`. Both ends of a target are in range.
+- A day is judged by its closing water, once it's over, has its evaporation and isn't unmetered.
+  Until then it's `incomplete`. Both ends of a target are in range. Days after an incomplete one are
+  still judged.
 
 **Metered water**
 - A valve is closed until its first report, and then stays as it last said. A lost closing leaves

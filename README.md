@@ -69,6 +69,12 @@ all use every `GET`. One marked * takes `?from=DAY&to=DAY`, and otherwise covers
 Events may come late and in any order. A new one gets 201, and an exact repeat gets 200. One that
 contradicts another, or meters the same time again, gets 409.
 
+A block's day is *unmetered* if any one of its valves was open for over 10 minutes of it, in all, at
+times that no volume of that valve's meter covers. Like a day without evaporation, it's `incomplete`,
+and no probe is compared on it. The account lists such days in `days_without_metering` and
+`days_without_evaporation`, from the block's first day to the end of the period, leaving out today.
+`/targets` counts them. No water is guessed and later days are still judged, so heed those lists.
+
 ## What's proved, and what's tested
 A meter's volumes are divided in batches, one for each date. A batch's division is saved about 10
 seconds after an event alters it. Until then the batch is *pending*, and is divided at each read.

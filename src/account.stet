@@ -15,6 +15,7 @@ pub data Entry {
   stage: Stage?,
   evaporation: Millimeters?,
   balance: Balance,
+  is_unmetered: Bool,
   is_complete: Bool,
 }
 
@@ -31,6 +32,8 @@ pub data Account {
   entries: List<Entry>,
   // These count no plant use, so they leave later days too wet. They may be before the period.
   days_without_evaporation: List<Day>,
+  // These lack some of their water, so they leave later days too dry. They may be before it too.
+  days_without_metering: List<Day>,
 }
 
 // A soil size lasts from its day until the next one, and the first also covers earlier days.
@@ -67,7 +70,8 @@ spec fn is_entry_of(state: State, id: Id, block: Block, today: Day, entry: Entry
   is_soil_on(state, id, entry.day, entry.soil)
     and is_stage_on(state, id, entry.day, entry.stage)
     and entry.evaporation == weather.evaporation
-    and entry.is_complete == (entry.day < today and weather.evaporation is not none)
+    and entry.is_complete
+      == (entry.day < today and weather.evaporation is not none and not entry.is_unmetered)
     and bucket.is_account_of(entry.balance, Conditions {
       capacity: entry.soil.capacity,
       rain: bucket.rain_liters(weather.rain, block.area_m2),
@@ -113,14 +117,18 @@ pub fn of_block(
           == all
             .filter(entry => entry.day < today and entry.evaporation is none)
             .map(entry => entry.day)
+        and found.days_without_metering
+          == all.filter(entry => entry.day < today and entry.is_unmetered).map(entry => entry.day)
     }
   }
 
   entries = try history(state, id, irrigation, period.last, today)
   unreported = entries.filter(entry => entry.day < today and entry.evaporation is none)
+  unmetered = entries.filter(entry => entry.day < today and entry.is_unmetered)
   Account {
     entries: entries.filter(entry => entry.day >= period.first),
     days_without_evaporation: unreported.map(entry => entry.day),
+    days_without_metering: unmetered.map(entry => entry.day),
   }
 }
 
@@ -183,13 +191,15 @@ fn history(state: State, id: Id, irrigation: Irrigation, last: Day, today: Day) 
     }
 
     DayPlan { day, soil, stage, weather, .. } = plan
+    is_unmetered = irrigation.unmetered.has(id, day)
     entry = Entry {
       day,
       soil,
       stage,
       evaporation: weather.evaporation,
       balance: balances[i],
-      is_complete: day < today and weather.evaporation is not none,
+      is_unmetered,
+      is_complete: day < today and weather.evaporation is not none and not is_unmetered,
     }
 
     entries.push(entry)

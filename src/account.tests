@@ -331,6 +331,10 @@ fn expect_account(state: State, model: Model, block: Id, first: Int) {
       and not model.events.any(((_, it)) => it is :evaporation(sent) and sent.day == date)
   })
 
+  expect found.days_without_metering == dates.filter(date => {
+    date < today and model.is_unmetered(block, time.days_between(dates[0], date))
+  })
+
   var expected = List<(Day, Int)>()
   for number in first..dates.size {
     if model.disagreement("{block}-probe", number, days[number]) is some(reading) {

@@ -191,7 +191,7 @@ fn clipped(openings: [Opening], volume: Volume) -> List<Opening> {
   parts
 }
 
-data Span { from: Moment, to: Moment }
+pub data Span { from: Moment, to: Moment }
 
 // The parts of the volume's time when every valve was closed.
 fn closed_spans(volume: Volume, during: [Opening]) -> List<Span> {

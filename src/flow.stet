@@ -299,7 +299,13 @@ fn openings(state: State, meter: Id, from: Moment, to: Moment) -> List<Opening> 
 }
 
 // A valve is closed until its first report, and then stays as it last said.
-fn valve_openings(state: State, id: Id, valve: Valve, from: Moment, to: Moment) -> List<Opening> {
+pub fn valve_openings(
+  state: State,
+  id: Id,
+  valve: Valve,
+  from: Moment,
+  to: Moment,
+) -> List<Opening> {
   claim every opening in result {
     opening.block == valve.block
       and opening.liters_per_hour == valve.liters_per_hour

@@ -1,14 +1,20 @@
-// The metered water that blocks got on each day. A report asks for all of its blocks at once, so
-// that a meter's water is worked out only once, however many of them share it.
+// The metered water that blocks got on each day, and the days when some wasn't metered. A report
+// asks for all of its blocks at once, so that a meter's water is worked out only once, however many
+// of them share it.
 import time
 import ./division { Portion, liters_to }
 import ./facts
 import ./flow
+import ./metering { Unmetered }
 import ./state { State }
 import ./units { Day, Id }
 
 // Each block's list counts back from the last day.
-pub type Irrigation { last: Day, liters: Map<Id, List<Int>> = Map() }
+pub type Irrigation {
+  last: Day,
+  liters: Map<Id, List<Int>> = Map(),
+  pub readonly unmetered: Unmetered,
+}
 
 pub fn Irrigation.on(self, block: Id, day: Day) -> Int {
   @liters.get(block)?.get(time.days_between(day, @last)) else 0
@@ -29,9 +35,9 @@ pub fn Irrigation.of(state: State, blocks: [Id], last: Day) -> Irrigation {
   claim every block in blocks { result.covers(state, block, last) }
   claim flow.reads_each_meter_once()
 
-  var found = Irrigation { last }
-  first = earliest_day(state, blocks) else return found
+  first = earliest_day(state, blocks) else last
   meters = meters_of(state, blocks)
+  var found = Irrigation { last, unmetered: Unmetered.of(state, meters, first, last) }
   for done, meter in meters {
     invariant found.last == last
     invariant every id: Id {

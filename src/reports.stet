@@ -58,6 +58,7 @@ data AccountReport {
   total: Balance?,  // None if the period ends before the block's first day.
   target_days: Tally,
   days_without_evaporation: List<Day>,
+  days_without_metering: List<Day>,
   days: List<DayView>,
 }
 
@@ -77,6 +78,7 @@ fn show_account(_: Person, request: Request, id: Id, wanted: Wanted) -> AccountR
       total: if balances.is_empty() { none } else { bucket.total(balances) },
       target_days: targets.tally(found.entries.map(entry => entry.standing())),
       days_without_evaporation: found.days_without_evaporation,
+      days_without_metering: found.days_without_metering,
       days: found.entries.map(day_view),
     }
   })
@@ -87,6 +89,7 @@ data BlockTargets {
   name: Name,
   target_days: Tally,
   days_without_evaporation: Int,
+  days_without_metering: Int,
   last_complete_day: DayView?,
 }
 
@@ -122,6 +125,7 @@ fn list_targets(_: Person, request: Request, wanted: Wanted) -> TargetsReport {
           name: block.name,
           target_days: targets.tally(found.entries.map(entry => entry.standing())),
           days_without_evaporation: found.days_without_evaporation.size,
+          days_without_metering: found.days_without_metering.size,
           last_complete_day: found.entries.last_where(entry => entry.is_complete).map(day_view),
         })
       }

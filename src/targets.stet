@@ -2,7 +2,7 @@
 import json { Json }
 import ./units { Capacity, Liters, Target }
 
-// A day is incomplete until it's over and its evaporation has come in.
+// A day is incomplete until it's over, its evaporation has come in and its watering is metered.
 pub type Standing = in_range | too_dry | too_wet | no_target | incomplete
 
 // Both ends of a target are in range. The comparison is exact, and not of a rounded percentage.
