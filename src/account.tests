@@ -10,6 +10,7 @@ import ./state { Probe, Valve }
 import ./units { Percent, Target, Thousandths }
 import ./reopening
 import ./flow
+import ./metering
 
 const origin = moment("2026-04-03T00:00:00-03:00")
 const dates = day("2026-04-03").through(day("2026-04-06"))
@@ -293,6 +294,7 @@ fn take_step(edit state: State, edit model: Model, step: Step) {
   }
 
   reopening.reopen_batches(before, edit state, now)
+  reopening.reopen_surveys(before, edit state, now)
 }
 
 fn expect_agreement(state: State, model: Model) {
@@ -369,8 +371,9 @@ test "accounts and leaks match the model, in whatever order events arrive" (step
     take_step(edit state, edit model, step)
     expect_agreement(state, model)
 
-    // The next step then has to reopen every batch that it alters.
+    // The next step then has to reopen every batch and survey that it alters.
     for key in state.batches.all().keys() { flow.settle(edit state, key) }
+    for meter in state.surveys.all().keys() { metering.advance(edit state, meter, now) }
   }
 
   expect_agreement(state, model)
@@ -382,6 +385,7 @@ test "accounts and leaks match the model, in whatever order events arrive" (step
   }
 
   reopening.reopen_batches(empty, edit backwards, now)
+  reopening.reopen_surveys(empty, edit backwards, now)
   expect_agreement(backwards, model)
 }
 

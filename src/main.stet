@@ -11,9 +11,11 @@ import ./access
 import ./blocks
 import ./devices
 import ./flow
+import ./metering
 import ./reports
 import ./reviews
 import ./state { database }
+import ./upgrade
 
 fn add_routes(edit router: http.Router<Text>) {
   blocks.add_routes(edit router)
@@ -28,6 +30,13 @@ fn add_routes(edit router: http.Router<Text>) {
       (state, _, key) => flow.settle(edit state, key),
     )
   )
+  router.background(
+    () => jobs.when_due(
+      database,
+      state => state.surveys.times(it => it.due),
+      (state, tx, meter) => metering.advance(edit state, meter, tx.now),
+    )
+  )
 }
 
 fn main() {
@@ -40,6 +49,7 @@ fn main() {
   // Check the settings first, since opening the data may upgrade it, and that can't be undone.
   http_config.validate(host)
   with saved_state.Store = saved_state_disk.open(database) {
+    upgrade.run()
     cores.each(config.core_count(port), _ => {
       http.serve(
         host,

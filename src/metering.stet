@@ -1,16 +1,17 @@
 // The days on which a block was watered while its meter said nothing. No water is guessed for them,
-// so they aren't judged.
+// so they aren't judged. A job surveys each meter's days in order and saves what it finds, so a
+// read goes through the events of only the days that it hasn't reached.
 import time
 import ./calendar
 import ./division { Opening, Span }
 import ./flow
-import ./state { State }
+import ./state { State, Survey }
 import ./units { Day, Id }
 
 // How long a valve may be open in one day, in all, at times that its meter doesn't report.
 const allowance = 10m
 
-// So many days' events are held at once.
+// So many days' events are held at once. Other writers wait while the job goes through them.
 const days_at_once = 7
 
 // Each block's list counts back from the last day.
@@ -27,40 +28,66 @@ pub fn Unmetered.of(state: State, meters: [Id], first: Day, last: Day) -> Unmete
 }
 
 fn Unmetered.add_meter(edit self, state: State, meter: Id, first: Day) {
-  var from: time.Date = first
+  survey = state.surveys.get(meter) else return
+  saved = state.lapses.all().under(meter).before((meter, survey.next_day)).to_list()
+  for ((_, day), blocks) in saved {
+    if day <= @last { @add(day, blocks) }
+  }
+
+  var from: time.Date = max(first, survey.next_day)
   while from <= @last {
-    to = min(calendar.shifted(from, days_at_once - 1), @last)
-    for lapse in lapses(state, meter, from, to) { @add(lapse) }
+    to = stretch_end(from, @last)
+    for (day, blocks) in lapses(state, meter, from, to) { @add(day, blocks) }
     from = calendar.shifted(to, 1)
   }
 }
 
-fn Unmetered.add(edit self, lapse: Lapse) {
-  days_back = time.days_between(lapse.day, @last)
-  edit days = @days.get_or_insert(lapse.block, [])
-  days.grow_to(days_back + 1, false)
-  days[days_back] = true
+fn Unmetered.add(edit self, day: Day, blocks: [Id]) {
+  days_back = time.days_between(day, @last)
+  for block in blocks {
+    edit days = @days.get_or_insert(block, [])
+    days.grow_to(days_back + 1, false)
+    days[days_back] = true
+  }
 }
 
-// A day on which one of a block's valves was unmetered for too long.
-data Lapse { day: Day, block: Id }
+fn stretch_end(first: Day, last: Day) -> Day {
+  min(calendar.shifted(first, days_at_once - 1), last)
+}
 
-// Works out one meter's from the events.
-fn lapses(state: State, meter: Id, first: Day, last: Day) -> List<Lapse> {
+// Saves the lapses of the next few days that are over, and says when to go on.
+pub fn advance(edit state: State, meter: Id, now: Moment) {
+  var next_day = (state.surveys.get(meter) else panic("a survey that's due is there")).next_day
+  today = calendar.day_of(now)
+  if next_day < today {
+    last = stretch_end(next_day, calendar.shifted(today, -1))
+    for (day, blocks) in lapses(state, meter, next_day, last) {
+      if blocks.is_empty() {
+        state.lapses.remove((meter, day))
+      } else {
+        state.lapses.put((meter, day), blocks)
+      }
+    }
+
+    next_day = calendar.shifted(last, 1)
+  }
+
+  state.surveys.put(meter, Survey { next_day, due: max(calendar.end_of(next_day), now + 1ms) })
+}
+
+// Returns each of these days, with the blocks that this meter left unmetered on it.
+fn lapses(state: State, meter: Id, first: Day, last: Day) -> List<(Day, List<Id>)> {
   (from, to) = (calendar.start_of(first), calendar.end_of(last))
+  var found: List<(Day, List<Id>)> = first.through(last).map(day => (day, []))
   silent = silences(state, meter, from, to)
-  if silent.is_empty() { return [] }
+  if silent.is_empty() { return found }
 
-  days = first.through(last)
-  spans = days.map(day => Span { from: calendar.start_of(day), to: calendar.end_of(day) })
-  var found = List<Lapse>()
+  spans = found.map(((day, _)) => Span { from: calendar.start_of(day), to: calendar.end_of(day) })
   for (id, device) in state.devices.all_with_key(it => it.valve_of_meter, meter).to_list() {
     :valve(valve) = device else panic("only valves are in that index")
     unmetered = overlaps(flow.valve_openings(state, id, valve, from, to), silent)
-    for i, day in days {
-      if time_within(spans[i], unmetered) > allowance {
-        found.push(Lapse { day, block: valve.block })
-      }
+    for i, span in spans {
+      if time_within(span, unmetered) > allowance { found[i].1.push(valve.block) }
     }
   }
 

@@ -4,6 +4,7 @@ import ./devices
 import ./division { Volume }
 import ./events { Event, ValveEvent }
 import ./fixtures { day, moment }
+import ./reopening
 import ./state { Block, Valve }
 
 // The first of these days has 25 hours.
@@ -113,6 +114,7 @@ fn volume(from: Int, to: Int) -> Event {
 }
 
 fn take_step(edit state: State, edit model: Model, step: Step) {
+  before = copy state
   match step {
     :turn(valve, at, opens) => send(edit state, edit model, "v{valve}", turn(opens, at.minute()))
     :water(valve, at, minutes) => {
@@ -136,6 +138,8 @@ fn take_step(edit state: State, edit model: Model, step: Step) {
       devices.register(edit state, "v{valve}", :valve(model.valves[valve]))
     }
   }
+
+  reopening.reopen_surveys(before, edit state, now)
 }
 
 fn expect_agreement(state: State, model: Model) {
@@ -153,11 +157,32 @@ fn expect_agreement(state: State, model: Model) {
   }
 }
 
-test "the unmetered days match a count of minutes" (steps: List<Step>) {
+// After each step, the job gets through no days, a week or all of them.
+test "the unmetered days match a count of minutes, however many are saved" (
+  steps: List<(Step, OfThree)>,
+) {
   var model = Model {}
   var state = new_vineyard(model)
-  for step in steps {
+  for (step, runs) in steps {
     take_step(edit state, edit model, step)
     expect_agreement(state, model)
+    for _ in 0..runs {
+      for meter in state.surveys.all().keys() { advance(edit state, meter, now) }
+      expect_agreement(state, model)
+    }
   }
+}
+
+test "a survey goes on at once until today, and its days aren't read from the events again" {
+  var model = Model {}
+  var state = new_vineyard(model)
+  take_step(edit state, edit model, :turn(0, Near { night: 0, offset: -11 }, true))
+  advance(edit state, "m", now)
+  expect state.surveys.get("m") == Survey { next_day: dates[7], due: now + 1ms }
+  advance(edit state, "m", now)
+  expect state.surveys.get("m")
+    == Survey { next_day: day("2026-04-14"), due: moment("2026-04-15T00:00:00-04:00") }
+
+  state.positions.clear()
+  expect_agreement(state, model)
 }

@@ -1,7 +1,8 @@
-// Which saved divisions a change makes out of date.
+// Which saved divisions and surveys a change makes out of date.
 import time
+import ./calendar
 import ./facts
-import ./state { Batch, State, changed_keys }
+import ./state { Batch, State, Survey, changed_keys }
 import ./units { Id }
 
 // A burst of events then leads to one division, and not to one each.
@@ -215,4 +216,39 @@ fn batches_under_position(state: State, id: Id, at: Moment) -> List<(Id, time.Da
   }
 
   keys
+}
+
+// Takes each meter's survey back to the first day that this change could alter. This too runs after
+// every change.
+pub fn reopen_surveys(before: State, edit after: State, now: Moment) {
+  var edits = changed_keys(before.volumes, after.volumes)
+  for (id, at) in changed_keys(before.positions, after.positions) {
+    some(:valve(valve)) = after.devices.get(id) else panic("only a valve has a position")
+    edits.push((valve.meter, at))
+  }
+
+  valves = changed_keys(before.devices, after.devices)
+  edits.append(first_reports(before, valves) + first_reports(after, valves))
+  survey_again(edit after, edits, now)
+}
+
+// For each of these devices that's a valve and has reported, its meter and when it first did.
+pub fn first_reports(state: State, devices: [Id]) -> List<(Id, Moment)> {
+  var found = List<(Id, Moment)>()
+  for id in devices {
+    some(:valve(valve)) = state.devices.get(id) else continue
+    [(_, at)] = state.positions.all().under(id).limit(1).keys() else continue
+    found.push((valve.meter, at))
+  }
+
+  found
+}
+
+// Has each of these meters surveyed from the day of its moment, or earlier.
+pub fn survey_again(edit state: State, starts: [(Id, Moment)], now: Moment) {
+  for (meter, at) in starts {
+    day = calendar.day_of(at)
+    if state.surveys.get(meter) is some(survey) and survey.next_day <= day { continue }
+    state.surveys.put(meter, Survey { next_day: day, due: now + settling_time })
+  }
 }

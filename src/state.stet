@@ -104,6 +104,16 @@ pub BatchIndexes is store.Indexes<(Id, time.Date), Batch> {
   }
 }
 
+// How far a meter's days have been searched for unmetered watering. Its lapses are saved for the
+// days before `next_day`, and the search goes on when it's `due`. A meter can be without one only
+// while none of its valves has reported.
+pub data Survey { next_day: Day, due: Moment }
+pub data SurveyIndexes { due: store.Due }
+
+pub SurveyIndexes is store.Indexes<Id, Survey> {
+  fn add_keys(edit self, _meter: Id, survey: Survey) { @due.add(survey.due) }
+}
+
 pub type Verdict = probe_is_wrong | model_is_wrong | inconclusive
 pub data Review { comparison: Comparison, verdict: Verdict, note: Note, by: Text, at: Moment }
 
@@ -127,8 +137,16 @@ pub type State {
   // src/flow.stet saves these, so that a read needn't go through years of events.
   pub batches: store.Table<(Id, time.Date), Batch, store.InMemory, BatchIndexes> = store.Table(),
 
+  // src/metering.stet saves these, for the same reason. A lapse is keyed by a meter and a day, and
+  // has the blocks that it left unmetered. From its survey's next day on, it may be out of date.
+  pub surveys: store.Table<Id, Survey, store.InMemory, SurveyIndexes> = store.Table(),
+  pub lapses: store.Table<(Id, Day), List<Id>> = store.Table(),
+
   // These are keyed by a probe and the day on which it disagreed.
   pub reviews: store.Table<(Id, Day), Review> = store.Table(),
+
+  // src/upgrade.stet raises this, once it has brought an earlier build's rows up to date.
+  pub data_version: Int = 1,
 }
 
 pub State is store.Tables
@@ -290,6 +308,7 @@ pub State is saved_state.Stored {
     }
 
     reopening.reopen_batches(before, edit after, tx.now)
+    reopening.reopen_surveys(before, edit after, tx.now)
   }
 
   fn rules(before: State, after: State, edit tx: Tx) {
@@ -306,7 +325,10 @@ pub State is saved_state.Stored {
       moistures,
       weather,
       batches,
+      surveys: _,
+      lapses: _,
       reviews,
+      data_version: _,
     } = after
 
     is_manager = tx.role == manager_role
