@@ -520,6 +520,48 @@ test "a valve that's left open is unmetered on each day that passes, but not yet
   })
 }
 
+fn rain_of_two_days(period: Str) -> List<Int> {
+  account = field_worker().get("/blocks/north/account?{period}")
+  ["0", "1"].map(day => account.int_at("days.{day}.rain_liters"))
+}
+
+test "rain that's reported at midnight counts on the day that has just ended" {
+  with_server(() => {
+    lay_out_example()
+    report("hill", rain("05T00:00:00", 12))
+    report("hill", rain("05T00:00:01", 1))
+    expect rain_of_two_days("from=2027-02-04") == [120_000, 10_000]
+    for (day, mm) in [("04", "12.000"), ("05", "1.000")] {
+      listed = field_worker().get("/devices/hill/events?day=2027-02-{day}")
+      expect listed.int_at("events.size") == 1 and listed.json_at("events.0.mm") == mm
+    }
+
+    withdraw_event("hill", rain("05T00:00:00", 12))
+    expect rain_of_two_days("from=2027-02-04") == [0, 10_000]
+  })
+}
+
+test "so does rain at 01:00, on the day when the clocks skip midnight" {
+  with_server(() => {
+    lay_out_example()
+    from_september = block_form.replace("2027-02-01", "2026-09-05")
+    expect manager().put("/blocks/north", from_september).status() == 200
+    report("hill", `{"type":"rain","at":"2026-09-06T01:00:00-03:00","mm":2}`)
+    expect rain_of_two_days("from=2026-09-05") == [20_000, 0]
+  })
+}
+
+test "rain at the midnight that ends 1999 is refused like an earlier event" {
+  with_server(() => {
+    lay_out_example()
+    rain_at_midnight = `{"type":"rain","at":"2000-01-01T00:00:00-03:00","mm":2}`
+    refused = post("hill", rain_at_midnight)
+    expect refused.status() == 400
+    expect refused.body == post("hill", rain_at_midnight.replace("2000", "1999")).body
+    report("hill", rain_at_midnight.replace(":00-", ":01-"))
+  })
+}
+
 // North goes from 100 to 90 percent on the 1st, and to 80 on the 2nd, when its probe ends at 55.
 fn set_up_disagreement() {
   lay_out_vineyard()
