@@ -18,7 +18,7 @@ const now = moment("2026-05-01T00:00:00Z")
 const block_ids: List<Id> = ["a", "b"]
 const meter_ids: List<Id> = ["m", "n"]
 
-fn day_number(hour: Int) -> Int { [24, 49, 73].count(midnight => hour >= midnight) }
+fn day_number(hour: Int) -> Int { [0, 24, 49, 73].count(midnight => hour >= midnight) - 1 }
 
 // There are few values, so that steps often meet. A slot is three hours, so that some fall on
 // midnight in Chile and some on midnight in UTC.
@@ -156,7 +156,8 @@ fn Model.days(self, block: Str) -> List<ModelDay>? {
     liters_per_mm = (stage?.crop_factor else 0.5).units / 10
     var rained = 0, thirst: Int? = none
     for (_, event) in @events {
-      if event is :rain(rain) and day_number((rain.at - origin) / 1h) == number {
+      // It fell in the hour before its report.
+      if event is :rain(rain) and day_number((rain.at - origin) / 1h - 1) == number {
         rained += rain.mm.to_int(:floor) * 100
       }
 

@@ -24,6 +24,29 @@ test "a day's rain adds up, within the day's limits" {
   }
 }
 
+type DayNumber = Int where 0 <= it < 73_000  // Counted from the first day of 2000.
+type Ticks = Int where -1 <= it <= 1
+
+// The two fixed days end as the clocks change.
+test "rain counts and is listed once, on the day that ran until its report" (
+  number: DayNumber,
+  ticks: Ticks,
+) {
+  date = each(calendar.shifted(calendar.first_day, number), day("2026-04-04"), day("2026-09-05"))
+  days = date.through(calendar.shifted(date, 2))
+  at = calendar.end_of(date) + ticks * 1us
+  var state = vineyard()
+  expect record(edit state, "hill", rain(at, 3), at) == :recorded
+  for other in days {
+    fell = calendar.start_of(other) < at <= calendar.end_of(other)
+    expect (state.weather.get(("hill", other))?.rain else 0) == if fell { 3 } else { 0 }
+    expect on_day(state, "hill", other) == if fell { [rain(at, 3)] } else { [] }
+  }
+
+  withdraw(edit state, "hill", rain(at, 3), at)
+  expect state.weather.all().values().all(weather => weather.rain == 0)
+}
+
 const day_start = moment("2027-02-02T00:00:00-03:00")
 
 fn vineyard() -> State {
