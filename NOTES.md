@@ -17,9 +17,6 @@
 7. **Are there blocks on a shared meter that are watered before their first day?** For now their
    valves' events are refused, so their water goes to the other open blocks, or shows as a leak.
    It could be listed as outside any account instead.
-8. **Which day has the rain that's reported at 00:00?** For now the new day, though it fell before.
-   So a station that reports once a day at midnight has all of its rain a day late. It could go to
-   the day that has just ended.
 9. **Should a station's evaporation replace an earlier figure?** For now the first one stays, and
    the next is refused until the manager withdraws it. So the manager's estimate keeps out the real
    reading, as does a figure sent before the day was over. Any value up to 2,000 mm is taken.
@@ -45,6 +42,7 @@
 7. No unmetered day is counted as in range, too dry or too wet, and every one before today is listed,
    whatever order the events came in.
 8. Reports on the whole vineyard come within seconds, with 2,000 blocks and three years of water.
+9. Each report of rain counts once, on one day.
 
 ## Other rules
 **Days and reports**
@@ -57,7 +55,9 @@
 **The bucket**
 - Each day, rain and irrigation go in, then the vines use water, and then the excess drains.
 - Demand is evaporation × crop factor × area, and all rain counts. Each is rounded to the nearest liter.
-- A rain report counts on the day of its `at`, so one at 00:00 belongs to the new day.
+- A rain report counts on the day of its `at`. But one at the very moment that a day begins belongs
+  to the day that has just ended, as do its place in the list of events and its part of the quotas.
+  If that day is before 2000, it's refused.
 - A day with no evaporation report counts no use, which leaves later days too wet until it's sent.
   Reports show such days back to the block's first, and the manager can post an estimate.
 - A soil size or a stage lasts from its day until the next one. The first soil size also covers

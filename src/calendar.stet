@@ -31,6 +31,12 @@ pub fn day_of(moment: Moment) -> Day {
   day
 }
 
+// The day that ran until this moment, so midnight belongs to the day that it ends. It's none if
+// that was before 2000.
+pub fn day_until(moment: Moment) -> Day? {
+  if moment <= start_of(first_day) { none } else { day_of(moment - 1us) }
+}
+
 pub fn shifted(day: time.Date, days: Int) -> time.Date {
   day.plus_days(days) else panic("a Day is far from the ends of the calendar")
 }

@@ -55,7 +55,9 @@ fn Event.day(self) -> Day {
   match self {
     :evaporation(evaporation) => evaporation.day
     :volume(volume) => calendar.day_of(volume.from)
-    :rain(_) | :opened(_) | :closed(_) | :moisture(_) => calendar.day_of(@known_at())
+    // An earlier build took rain at the first moment of 2000, and that stays on its first day.
+    :rain(rain) => calendar.day_until(rain.at) else calendar.first_day
+    :opened(_) | :closed(_) | :moisture(_) => calendar.day_of(@known_at())
   }
 }
 
@@ -91,8 +93,13 @@ fn check_quota<V: Copy + Owned + store.DiskRow>(
   at: Moment,
 ) {
   day = calendar.day_of(at)
-  if events.all().from((id, calendar.start_of(day))).before((id, calendar.end_of(day))).count()
-      >= max_daily_events {
+  check_room(
+    events.all().from((id, calendar.start_of(day))).before((id, calendar.end_of(day))).count()
+  )
+}
+
+fn check_room(events_that_day: Int) {
+  if events_that_day >= max_daily_events {
     fail error.conflict(
       "this device may report {max_daily_events} events a day",
       code: "over_quota",
@@ -101,12 +108,14 @@ fn check_quota<V: Copy + Owned + store.DiskRow>(
 }
 
 fn record_rain(edit state: State, station: Id, event: RainEvent) -> Outcome {
+  day = calendar.day_until(event.at)
+    else fail error.with_field(error.bad_request("must be in the year 2000 or later"), "at")
   if state.rains.get((station, event.at)) is some(earlier) {
     return repeated_if(earlier.mm == event.mm)
   }
 
-  check_quota(state.rains, station, event.at)
-  day = calendar.day_of(event.at)
+  (start, end) = (calendar.start_of(day), calendar.end_of(day))
+  check_room(state.rains.all().after((station, start)).through((station, end)).count())
   weather = state.weather.get((station, day)) else Weather {}
   rain = Millimeters.of(weather.rain + event.mm)
     else fail error.conflict("that makes over 2,000 mm of rain in a day", code: "too_much_rain")
@@ -180,8 +189,13 @@ fn rows_on<V: Copy + Owned + store.DiskRow>(
 pub fn on_day(state: State, id: Id, day: Day) -> List<Event> {
   match error.found(state.devices.get(id)) {
     :station => {
-      var found =
-        rows_on(state.rains, id, day).map(((at, rain)) => Event.rain(RainEvent { at, mm: rain.mm }))
+      (start, end) = (calendar.start_of(day), calendar.end_of(day))
+      var found = state.rains.all()
+        .from((id, start))
+        .through((id, end))
+        .to_list()
+        .filter(((_, rain)) => rain.counted_in == (id, day))
+        .map((((_, at), rain)) => Event.rain(RainEvent { at, mm: rain.mm }))
       if state.weather.get((id, day))?.evaporation is some(mm) {
         found.push(:evaporation(EvaporationEvent { day, mm }))
       }

@@ -385,6 +385,12 @@ pub State is saved_state.Stored {
     )
     tx.guard_rule("a day's rain is the sum of its reports", rain_adds_up)
 
+    rain_is_dated = rains.all_changes(before.rains, ((id, at), _, rain) => {
+      rain is none or (calendar.day_until(at) is some(day) and rain?.counted_in == some((id, day)))
+    })
+
+    tx.guard_rule("rain counts on the day that ran until its report", rain_is_dated)
+
     metered_once = keeps_volumes_apart(before, after)
     tx.guard_rule("a meter's volumes don't overlap", metered_once)
 

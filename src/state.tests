@@ -63,7 +63,11 @@ test "a device stays, and keeps its kind" {
 }
 
 fn add_rain(edit state: State, reported: Millimeters, total: Millimeters) {
-  state.rains.put(("hill", Moment.epoch()), Rain { counted_in: ("hill", first_day), mm: reported })
+  state.rains.put(("hill", first_moment + 1h), Rain {
+    counted_in: ("hill", first_day),
+    mm: reported,
+  })
+
   state.weather.put(("hill", first_day), Weather { rain: total })
 }
 
@@ -87,6 +91,16 @@ test "only a device or the manager reports its events" {
 
 test "a day's rain is the sum of its reports" {
   expect not is_allowed("ann", manager_role, state => add_rain(edit state, 1, 2))
+}
+
+test "rain counts on the day that ran until its report" {
+  after_start = each(0s, 1us, 24h, 24h + 1us)
+  rain = Rain { counted_in: ("hill", first_day), mm: 0 }
+  expect is_allowed(
+    "ann",
+    manager_role,
+    state => state.rains.put(("hill", first_moment + after_start), rain),
+  ) == (0s < after_start <= 24h)
 }
 
 fn add_volume(edit state: State, from: Duration, to: Duration) {
