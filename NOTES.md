@@ -58,6 +58,8 @@
 - A rain report counts on the day of its `at`. But one at the very moment that a day begins belongs
   to the day that has just ended, as do its place in the list of events and its part of the quotas.
   If that day is before 2000, it's refused.
+- Such rain that an earlier build stored is moved at the first start, even if that takes a day past
+  its quotas. A stored report from the first moment of 2000 is kept, and stays on 1 January.
 - A day with no evaporation report counts no use, which leaves later days too wet until it's sent.
   Reports show such days back to the block's first, and the manager can post an estimate.
 - A soil size or a stage lasts from its day until the next one. The first soil size also covers

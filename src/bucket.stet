@@ -1,7 +1,7 @@
 // A block's soil as a bucket. Each day rain and irrigation go in, then the vines drink, and then
 // whatever the soil can't hold drains away.
 import json { Json }
-import ./units { Capacity, CropFactor, Liters, Millimeters, SquareMeters }
+import ./units { Capacity, CropFactor, DailyRain, Liters, Millimeters, SquareMeters }
 
 // The account of one day, or of several in a row.
 pub type Balance {
@@ -21,7 +21,7 @@ pub Balance is Json
 pub data Conditions { capacity: Capacity, rain: Liters, irrigation: Liters, demand: Liters }
 
 // A millimeter on a square meter is a liter.
-pub fn rain_liters(rain: Millimeters, area: SquareMeters) -> Liters {
+pub fn rain_liters(rain: DailyRain, area: SquareMeters) -> Liters {
   claim (result * 1_000 - rain.units * area).abs() <= 500
 
   (rain.units * area + 500) / 1_000

@@ -11,8 +11,8 @@ import ./facts
 import ./probes { Comparison }
 import ./reopening
 import ./units {
-  Capacity, CropFactor, Day, Id, LitersPerHour, Millimeters, Moisture, Name, Note, Percent,
-  SquareMeters, Target,
+  Capacity, CropFactor, DailyRain, Day, Id, LitersPerHour, Millimeters, Moisture, Name, Note,
+  Percent, SquareMeters, Target,
 }
 
 pub data Block {
@@ -72,7 +72,7 @@ pub KeyIndexes is store.Indexes<Id, DeviceKey> {
 }
 
 // One station's day.
-pub data Weather { rain: Millimeters = 0, evaporation: Millimeters? = none }
+pub data Weather { rain: DailyRain = 0, evaporation: Millimeters? = none }
 
 // `counted_in` is the key of the Weather whose total has this rain.
 pub data Rain { counted_in: (Id, Day), mm: Millimeters }
@@ -345,16 +345,24 @@ pub State is saved_state.Stored {
     reviews_by_agronomist = reviews.all_changes(before.reviews, (_, _, _) => is_agronomist)
     tx.guard_rule("only the agronomist reviews disagreements", reviews_by_agronomist)
 
+    // A report's day and a day's total aren't events. They follow from those, by the rules below.
     (user, role) = (tx.user_id, tx.role)
-    own_events = rains.all_changes(before.rains, ((id, _), _, _) => speaks_for(user, role, id))
+    own_events = rains.all_changes(before.rains, ((id, _), old_rain, new_rain) => {
+      old_rain?.mm == new_rain?.mm or speaks_for(user, role, id)
+    })
       and positions.all_changes(before.positions, ((id, _), _, _) => speaks_for(user, role, id))
       and volumes.all_changes(before.volumes, ((id, _), _, _) => speaks_for(user, role, id))
       and moistures.all_changes(before.moistures, ((id, _), _, _) => speaks_for(user, role, id))
-      and weather.all_changes(before.weather, ((id, _), _, _) => speaks_for(user, role, id))
+      and weather.all_changes(before.weather, ((id, _), old_day, new_day) => {
+        old_day?.evaporation == new_day?.evaporation or speaks_for(user, role, id)
+      })
+
     tx.guard_rule("only a device or the manager reports its events", own_events)
 
     events_are_kept = is_manager
-      or (rains.all_old_rows(before.rains, _ => false)
+      or (rains.all_changes(before.rains, (_, old_rain, new_rain) => {
+        old_rain is none or old_rain?.mm == new_rain?.mm
+      })
         and positions.all_old_rows(before.positions, _ => false)
         and volumes.all_old_rows(before.volumes, _ => false)
         and moistures.all_old_rows(before.moistures, _ => false)

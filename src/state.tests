@@ -103,6 +103,21 @@ test "rain counts on the day that ran until its report" {
   ) == (0s < after_start <= 24h)
 }
 
+test "with no caller, rain can move to its right day, and no weather can change" {
+  var before = vineyard()
+  key: (Id, Moment) = ("hill", first_moment)
+  before.rains.put(key, Rain { counted_in: ("hill", first_day), mm: 2 })
+  before.weather.put(("hill", first_day), Weather { rain: 2 })
+  (days, mm, evaporation): (Int, Millimeters, Millimeters?) =
+    (each(-1, 1), each(2, 3), each(none, 5))
+  counted_in: (Id, Day) = ("hill", calendar.shifted(first_day, days))
+  expect is_allowed_in(before, "", device_role, state => {
+    state.rains.put(key, Rain { counted_in, mm })
+    state.weather.put(("hill", first_day), Weather {})
+    state.weather.put(counted_in, Weather { rain: mm, evaporation })
+  }) == (days == -1 and mm == 2 and evaporation is none)
+}
+
 fn add_volume(edit state: State, from: Duration, to: Duration) {
   midnight = moment("2027-02-02T00:00:00Z")
   state.volumes.put(("pump", midnight + from), Volume {

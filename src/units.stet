@@ -31,6 +31,9 @@ pub type CropFactor = Thousandths where 0 <= it <= 2
 // No station has ever measured this much rain in a day.
 pub type Millimeters = Thousandths where 0 <= it <= 2_000
 
+// A day's rain. It can pass that limit only where src/upgrade.stet has moved a report to it.
+pub type DailyRain = Thousandths where 0 <= it <= 4_000
+
 pub type Liters = Int where 0 <= it
 
 // The liters that a block's soil can hold for its vines, from wilting point to field capacity.

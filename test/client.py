@@ -30,7 +30,7 @@ def call(method, path, body=None, token=MANAGER, status=201):
     reply = connections.open.getresponse()
     text = reply.read()
     assert reply.status == status, (path, reply.status, text)
-    return json.loads(text)
+    return text and json.loads(text)
 
 
 def get(path):

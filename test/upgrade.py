@@ -1,0 +1,61 @@
+#!/usr/bin/env python3
+"""Starts the built server on data that an earlier build saved, and checks that it follows today's
+rules. version-1.tar.gz has README.md's example, with 6.4 mm of evaporation on 4 and 5 January, v1
+open from 06:00 to 08:00 on the 4th, no volumes, and the rain below. The station "river" serves the
+block "south", which has 1 m² and begins with 2000."""
+import subprocess
+import sys
+from pathlib import Path
+
+sys.dont_write_bytecode = True
+from client import call, get, start
+
+# Each report's station, time in Chile and millimeters, and the day that it should count on.
+RAIN = [
+    ("hill", "2027-01-05T00:00:00", 12, "2027-01-04"),
+    ("hill", "2027-01-05T00:00:01", 1, "2027-01-05"),
+    ("river", "2000-01-01T00:00:00", 7, "2000-01-01"),  # There's no earlier day.
+    ("river", "2000-01-03T00:00:00", 1_500, "2000-01-02"),
+    ("river", "2000-01-04T12:00:00", 2_000, "2000-01-04"),
+    ("river", "2000-01-05T00:00:00", 2_000, "2000-01-04"),  # That's over a day's quota.
+    ("river", "2000-01-06T00:00:00", 2_000, "2000-01-05"),
+    ("river", "2026-09-06T01:00:00", 2, "2026-09-05"),
+]
+PERIODS = [
+    ("hill", "north", 10_000, "from=2027-01-04&to=2027-01-05"),
+    ("river", "south", 1, "from=2000-01-01&to=2000-01-07"),
+    ("river", "south", 1, "from=2026-09-05&to=2026-09-06"),
+]
+
+
+def check_rain(reports):
+    for station, block, area, period in PERIODS:
+        for day in get(f"/blocks/{block}/account?{period}")["days"]:
+            expected = [mm for id, _, mm, on in reports if (id, on) == (station, day["day"])]
+            assert day["rain_liters"] == sum(expected) * area, day
+            events = call("GET", f"/devices/{station}/events?day={day['day']}", status=200)["events"]
+            assert [event["mm"] for event in events if event["type"] == "rain"] == expected, events
+
+
+def check_metering():
+    account = get("/blocks/north/account?from=2027-01-04&to=2027-01-05")
+    assert account["days_without_metering"] == ["2027-01-04"], account
+    assert account["days"][0]["standing"] == "incomplete", account
+
+
+subprocess.run(["tar", "-xzf", Path(__file__).with_name("version-1.tar.gz")], check=True)
+server = start()
+try:
+    check_rain(RAIN)
+    check_metering()
+    server.kill()
+    server.wait()
+    server = start()
+    check_metering()
+    for done, (station, at, mm, _) in enumerate(RAIN):
+        check_rain(RAIN[done:])
+        event = {"type": "rain", "at": f"{at}-03:00", "mm": mm}
+        call("POST", f"/devices/{station}/withdrawals", event, status=204)
+    check_rain([])
+finally:
+    server.kill()
