@@ -42,7 +42,8 @@ def lay_out(place):
 
 
 def send_years():
-    """Each pump runs for an hour a day, at its valves' rated flows."""
+    """Each pump runs for an hour a day, at its valves' rated flows. Its meter reports the other
+    hours only around the last day, so all of the earlier days are unmetered."""
     hill = add_device("hill", kind="station")
     pumps = [add_device(f"pump-{meter}", kind="meter") for meter in range(METERS)]
     with ThreadPoolExecutor(16) as pool:
@@ -53,6 +54,9 @@ def send_years():
             liters = sum(rated_flow(meter, valve) for valve in range(VALVES))
             hour = {"from": f"{day}T12:00:00Z", "to": f"{day}T13:00:00Z"}
             events.append((pump, {"type": "volume", "liters": liters} | hour))
+    for day in (LAST_DAY - dt.timedelta(days=1), LAST_DAY):
+        idle = {"from": f"{day}T13:00:00Z", "to": f"{day + dt.timedelta(days=1)}T12:00:00Z"}
+        events += [(pump, {"type": "volume", "liters": 0} | idle) for pump in pumps]
     send_all(events)
 
 
@@ -77,9 +81,11 @@ def wait_for_divisions():
 
 
 def check_reports(liters_of_block):
-    blocks = get("/targets")["blocks"]
+    blocks = get(f"/targets?to={LAST_DAY}")["blocks"]
     watered = {it["block"]: it["last_complete_day"]["irrigation_liters"] for it in blocks}
     assert watered == liters_of_block
+    unmetered = {it["block"]: it["days_without_metering"] for it in blocks}
+    assert unmetered == {block: DAYS - 1 if liters else 0 for block, liters in watered.items()}
     assert get("/disagreements")["unreviewed"] == len(PLACES)
     assert get("/leaks")["possible_leaks"] == []
 
