@@ -50,6 +50,8 @@
 - A report stops at today, and covers at most 366 days.
 - Just after years of events are sent at once, a report on every block may time out with 504, until
   their divisions are saved. For 2,000 blocks and three years, that takes about half a minute.
+- A monthly volume over 100 valves that all turn 1,500 times a day takes a few seconds to divide.
+  Writes wait while it's saved, and until then a report on it is slow, or may get 503.
 - No day is ever closed. A late event, a withdrawal or a correction restates every day from then on.
 
 **The bucket**

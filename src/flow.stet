@@ -8,6 +8,10 @@ import ./facts
 import ./state { Batch, State, Valve, changed_keys }
 import ./units { Day, Id, Liters }
 
+// What a request may need to divide the largest pending batch: a monthly volume over 100 valves
+// that turn at every report.
+pub const most_memory = 1 << 30
+
 // Returns one portion for each of these days and each place that the meter's water went to.
 pub fn portions(state: State, meter: Id, first: Day, last: Day) -> List<Portion> {
   // A block gets water only on a day when its valve was open, and a leak needs them all closed.

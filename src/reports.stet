@@ -18,7 +18,7 @@ import ./units { Capacity, Day, Id, Liters, Millimeters, Name, Target, Tenths }
 
 pub fn add_routes(edit router: http.Router<Text>) {
   // These go through every day since a block's first, so they may run long, behind other work.
-  router.with(http.Options { slow: :cut }, group => {
+  router.with(http.Options { slow: :cut, memory: flow.most_memory }, group => {
     group.read("GET /blocks/:id/account", show_account)
     group.read("GET /targets", list_targets)
     group.read("GET /meters/:id/flow", show_flow)

@@ -15,11 +15,14 @@ import ./flow
 
 pub fn add_routes(edit router: http.Router<Text>) {
   router.with(
-    http.Options { slow: :cut },
+    http.Options { slow: :cut, memory: flow.most_memory },
     group => group.read("GET /disagreements", list_disagreements),
   )
   router.read("GET /probes/:id/reviews", list_reviews)
-  router.write("PUT /probes/:id/reviews/:day", put_review)
+  router.with(
+    http.Options { memory: flow.most_memory },
+    group => group.write("PUT /probes/:id/reviews/:day", put_review),
+  )
 }
 
 data ReviewView is Json {
