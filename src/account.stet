@@ -20,6 +20,8 @@ pub data Entry {
 }
 
 pub fn Entry.standing(self) -> Standing {
+  claim @is_complete or result is :incomplete | :no_target
+
   targets.standing(@balance.closing_liters, @soil.capacity, @stage?.target, @is_complete)
 }
 
@@ -80,6 +82,9 @@ spec fn is_entry_of(state: State, id: Id, block: Block, today: Day, entry: Entry
     })
     and if facts.is_sound(state) {
       facts.is_irrigation(state, id, entry.day, entry.balance.irrigation_liters)
+        and if facts.are_surveys_sound(state) {
+          entry.is_unmetered == facts.is_unmetered(state, id, entry.day)
+        }
     }
 }
 
@@ -122,9 +127,51 @@ pub fn of_block(
     }
   }
 
+  // No unmetered day is judged, and just those that are over are listed.
+  spec is_sound = facts.is_sound(state) and facts.are_surveys_sound(state)
+  claim if is_sound and result is some(found) {
+    every entry in found.entries {
+      if facts.is_unmetered(state, id, entry.day) { not entry.is_complete }
+    }
+  }
+
+  claim if is_sound and result is some(found) and state.blocks.row(id) is some(block) {
+    every day: Day {
+      found.days_without_metering.has(day)
+        == (block.first_day <= day <= period.last
+          and day < today
+          and facts.is_unmetered(state, id, day))
+    }
+  }
+
   entries = try history(state, id, irrigation, period.last, today)
   unreported = entries.filter(entry => entry.day < today and entry.evaporation is none)
   unmetered = entries.filter(entry => entry.day < today and entry.is_unmetered)
+  prove every day: Day {
+    if state.blocks.row(id) is some(block) and block.first_day <= day <= period.last {
+      entries[time.epoch_day(day) - time.epoch_day(block.first_day)].day == day
+    }
+  }
+
+  prove every entry in entries {
+    if is_sound {
+      entry.is_unmetered == facts.is_unmetered(state, id, entry.day)
+    }
+  }
+
+  prove every entry in entries {
+    state.blocks.row(id) is some(block) and block.first_day <= entry.day <= period.last
+  }
+
+  spec listed = unmetered.map(entry => entry.day)
+  prove every entry in entries {
+    if entry.day < today and entry.is_unmetered { listed.has(entry.day) }
+  }
+
+  prove every day in listed {
+    any entry in entries { entry.day == day and day < today and entry.is_unmetered }
+  }
+
   Account {
     entries: entries.filter(entry => entry.day >= period.first),
     days_without_evaporation: unreported.map(entry => entry.day),

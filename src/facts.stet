@@ -1,11 +1,12 @@
 // What the stored events say about a meter's water, in the words that claims use. None of this
 // runs.
-part lemmas/facts, lemmas/changes
+part lemmas/facts, lemmas/changes, lemmas/surveys
 
 import time
+import server/store
 import ./calendar
 import ./division { Portion, Volume, liters_to }
-import ./state { Batch, State }
+import ./state { Batch, State, Survey, SurveyIndexes }
 import ./units { Day, Id }
 
 // A valve is open from a report that it opened until one that it closed.
@@ -202,4 +203,56 @@ pub spec fn is_irrigation(state: State, block: Id, day: Day, liters: Int) -> Boo
   opaque
   (liters == 0 or any meter: Id { is_explained(state, meter, block, day) })
     and if is_block_settled(state, block, day) { liters == saved_irrigation(state, block, day) }
+}
+
+pub spec fn is_metered(state: State, meter: Id, moment: Moment) -> Bool {
+  opaque
+  any from: Moment {
+    state.volumes.row((meter, from)) is some(volume) and from <= moment < volume.to
+  }
+}
+
+// How many microseconds between two times a valve was open, with no volume of this meter running.
+pub spec fn unmetered_time(state: State, valve: Id, meter: Id, from: Moment, to: Moment) -> Int {
+  decreases to.micros() - from.micros()
+
+  if to <= from { return 0 }
+  last = to - 1us
+  unmetered_time(state, valve, meter, from, last)
+    + if is_open(state, valve, last) and not is_metered(state, meter, last) { 1 } else { 0 }
+}
+
+// Whether a valve was open for over 10 minutes of a day that this meter didn't report.
+pub spec fn has_lapsed(state: State, valve: Id, meter: Id, day: Day) -> Bool {
+  unmetered_time(state, valve, meter, calendar.start_of(day), calendar.end_of(day)) > 10m.micros()
+}
+
+pub spec fn is_lapse(state: State, meter: Id, block: Id, day: Day) -> Bool {
+  opaque
+  any id: Id {
+    state.devices.row(id) is some(:valve(valve))
+      and valve.meter == meter
+      and valve.block == block
+      and has_lapsed(state, id, meter, day)
+  }
+}
+
+pub spec fn is_unmetered(state: State, block: Id, day: Day) -> Bool {
+  any meter: Id { is_lapse(state, meter, block, day) }
+}
+
+// Whether the lapses that are saved for each surveyed day are just those that the events give.
+// `State.rules` proves that every change keeps this true.
+pub spec fn are_surveys_sound(state: State) -> Bool {
+  surveys_match(state.surveys, state.lapses, state)
+}
+
+pub proof fn a_new_store_has_sound_surveys() {
+  claim are_surveys_sound(State {})
+
+  prove every meter: Id {
+    every block: Id {
+      every day: Day { not is_lapse(State {}, meter, block, day) }
+    }
+  }
 }

@@ -27,6 +27,9 @@ pub spec fn Irrigation.covers(self, state: State, id: Id, last: Day) -> Bool {
         and state.blocks.row(id) is some(block)
         and block.first_day <= day <= last {
       facts.is_irrigation(state, id, day, @on(id, day))
+        and if facts.are_surveys_sound(state) {
+          @unmetered.has(id, day) == facts.is_unmetered(state, id, day)
+        }
     }
   }
 }
@@ -38,8 +41,9 @@ pub fn Irrigation.of(state: State, blocks: [Id], last: Day) -> Irrigation {
   first = earliest_day(state, blocks) else last
   meters = meters_of(state, blocks)
   var found = Irrigation { last, unmetered: Unmetered.of(state, meters, first, last) }
+  spec unmetered = found.unmetered
   for done, meter in meters {
-    invariant found.last == last
+    invariant found.last == last and identical(found.unmetered, unmetered)
     invariant every id: Id {
       flow.portions(meter: id).calls.size <= if meters[..done].has(id) { 1 } else { 0 }
     }
@@ -109,7 +113,7 @@ pub fn Irrigation.of(state: State, blocks: [Id], last: Day) -> Irrigation {
 }
 
 fn Irrigation.add(edit self, portions: [Portion]) {
-  claim @last == old @last
+  claim @last == old @last and identical(@unmetered, old @unmetered)
   claim every block: Id {
     every day: Day {
       @on(block, day) == (old self).on(block, day) + liters_to(block, day, portions)

@@ -3,13 +3,10 @@
 // read goes through the events of only the days that it hasn't reached.
 import time
 import ./calendar
-import ./division { Opening, Span }
-import ./flow
+import ./facts
+import ./lapses { Lapse }
 import ./state { State, Survey }
 import ./units { Day, Id }
-
-// How long a valve may be open in one day, in all, at times that its meter doesn't report.
-const allowance = 10m
 
 // So many days' events are held at once. Other writers wait while the job goes through them.
 const days_at_once = 7
@@ -22,50 +19,168 @@ pub fn Unmetered.has(self, block: Id, day: Day) -> Bool {
 }
 
 pub fn Unmetered.of(state: State, meters: [Id], first: Day, last: Day) -> Unmetered {
+  claim every block: Id {
+    every day: Day {
+      if is_sound(state) and first <= day <= last {
+        result.has(block, day) == any meter in meters { facts.is_lapse(state, meter, block, day) }
+      }
+    }
+  }
+
   var found = Unmetered { last }
-  for meter in meters { found.add_meter(state, meter, first) }
+  for done, meter in meters {
+    invariant found.last == last
+    invariant every block: Id {
+      every day: Day {
+        if is_sound(state) and first <= day <= last {
+          found.has(block, day) == any i in 0..done { facts.is_lapse(state, meters[i], block, day) }
+        }
+      }
+    }
+
+    survey = state.surveys.get(meter) else continue
+    found.add_saved(state, meter, survey.next_day)
+    found.add_unsurveyed(state, meter, max(first, survey.next_day))
+  }
+
   found
 }
 
-fn Unmetered.add_meter(edit self, state: State, meter: Id, first: Day) {
-  survey = state.surveys.get(meter) else return
-  saved = state.lapses.all().under(meter).before((meter, survey.next_day)).to_list()
-  for ((_, day), blocks) in saved {
-    if day <= @last { @add(day, blocks) }
+spec fn is_sound(state: State) -> Bool {
+  facts.are_volumes_apart(state) and facts.are_surveys_sound(state)
+}
+
+fn Unmetered.add_saved(edit self, state: State, meter: Id, next_day: Day) {
+  claim @last == old @last
+  claim every block: Id {
+    every day: Day {
+      @has(block, day)
+        == ((old self).has(block, day)
+          or (day < next_day
+            and day <= @last
+            and facts.is_saved_lapse(state.lapses, meter, block, day)))
+    }
   }
 
-  var from: time.Date = max(first, survey.next_day)
+  keys = state.lapses.all().under(meter).keys()
+  prove every key in keys { key.0 == meter }
+  prove every day: Day {
+    if state.lapses.row((meter, day)) is not none { keys.has((meter, day)) }
+  }
+
+  for done, (_, date) in keys {
+    invariant @last == old @last
+    invariant every block: Id {
+      every day: Day {
+        @has(block, day)
+          == ((old self).has(block, day)
+            or (day < next_day
+              and day <= @last
+              and keys[..done].has((meter, day))
+              and facts.is_saved_lapse(state.lapses, meter, block, day)))
+      }
+    }
+
+    if date >= next_day or date > @last { continue }
+    blocks = state.lapses.get((meter, date)) else panic("the walk found this key")
+    @add(blocks.map(block => Lapse { block, day: date }))
+  }
+}
+
+fn Unmetered.add_unsurveyed(edit self, state: State, meter: Id, first: Day) {
+  claim @last == old @last
+  claim every block: Id {
+    every day: Day {
+      if facts.are_volumes_apart(state) {
+        @has(block, day)
+          == ((old self).has(block, day)
+            or (first <= day <= @last and facts.is_lapse(state, meter, block, day)))
+      }
+    }
+  }
+
+  var from: time.Date = first
   while from <= @last {
+    invariant @last == old @last and first <= from
+    invariant every block: Id {
+      every day: Day {
+        if facts.are_volumes_apart(state) {
+          @has(block, day)
+            == ((old self).has(block, day)
+              or (first <= day <= @last
+                and day < from
+                and facts.is_lapse(state, meter, block, day)))
+        }
+      }
+    }
+
     to = stretch_end(from, @last)
-    for (day, blocks) in lapses(state, meter, from, to) { @add(day, blocks) }
+    @add(lapses.of_meter(state, meter, from, to))
     from = calendar.shifted(to, 1)
   }
 }
 
-fn Unmetered.add(edit self, day: Day, blocks: [Id]) {
-  days_back = time.days_between(day, @last)
-  for block in blocks {
-    edit days = @days.get_or_insert(block, [])
+fn Unmetered.add(edit self, found: [Lapse]) {
+  claim @last == old @last
+  claim every block: Id {
+    every day: Day {
+      @has(block, day) == ((old self).has(block, day) or found.has(Lapse { block, day }))
+    }
+  }
+
+  for done, lapse in found {
+    invariant @last == old @last
+    invariant every block: Id {
+      every day: Day {
+        @has(block, day) == ((old self).has(block, day) or found[..done].has(Lapse { block, day }))
+      }
+    }
+
+    days_back = time.days_between(lapse.day, @last)
+    edit days = @days.get_or_insert(lapse.block, [])
     days.grow_to(days_back + 1, false)
     days[days_back] = true
   }
 }
 
 fn stretch_end(first: Day, last: Day) -> Day {
+  claim if first <= last { first <= result <= last }
+
   min(calendar.shifted(first, days_at_once - 1), last)
 }
 
 // Saves the lapses of the next few days that are over, and says when to go on.
 pub fn advance(edit state: State, meter: Id, now: Moment) {
-  var next_day = (state.surveys.get(meter) else panic("a survey that's due is there")).next_day
+  claim identical(state, State { ..old state, surveys: state.surveys, lapses: state.lapses })
+  claim facts.saves_only_lapses(old state, state)
+
+  spec before = state
+  first = (state.surveys.get(meter) else panic("a survey that's due is there")).next_day
   today = calendar.day_of(now)
-  if next_day < today {
-    last = stretch_end(next_day, calendar.shifted(today, -1))
-    for (day, blocks) in lapses(state, meter, next_day, last) {
+  var next_day = first
+  if first < today {
+    last = stretch_end(first, calendar.shifted(today, -1))
+    found = lapses.of_meter(state, meter, first, last)
+    for done, date in first.through(last) {
+      invariant every id: Id {
+        every block: Id {
+          every day: Day {
+            facts.is_saved_lapse(state.lapses, id, block, day)
+              == if id == meter and 0 <= time.epoch_day(day) - time.epoch_day(first) < done {
+                found.has(Lapse { block, day })
+              } else {
+                facts.is_saved_lapse(before.lapses, id, block, day)
+              }
+          }
+        }
+      }
+
+      blocks = found.filter(lapse => lapse.day == date).map(lapse => lapse.block)
+      prove every block: Id { blocks.has(block) == found.has(Lapse { block, day: date }) }
       if blocks.is_empty() {
-        state.lapses.remove((meter, day))
+        state.lapses.remove((meter, date))
       } else {
-        state.lapses.put((meter, day), blocks)
+        state.lapses.put((meter, date), blocks)
       }
     }
 
@@ -73,53 +188,4 @@ pub fn advance(edit state: State, meter: Id, now: Moment) {
   }
 
   state.surveys.put(meter, Survey { next_day, due: max(calendar.end_of(next_day), now + 1ms) })
-}
-
-// Returns each of these days, with the blocks that this meter left unmetered on it.
-fn lapses(state: State, meter: Id, first: Day, last: Day) -> List<(Day, List<Id>)> {
-  (from, to) = (calendar.start_of(first), calendar.end_of(last))
-  var found: List<(Day, List<Id>)> = first.through(last).map(day => (day, []))
-  silent = silences(state, meter, from, to)
-  if silent.is_empty() { return found }
-
-  spans = found.map(((day, _)) => Span { from: calendar.start_of(day), to: calendar.end_of(day) })
-  for (id, device) in state.devices.all_with_key(it => it.valve_of_meter, meter).to_list() {
-    :valve(valve) = device else panic("only valves are in that index")
-    unmetered = overlaps(flow.valve_openings(state, id, valve, from, to), silent)
-    for i, span in spans {
-      if time_within(span, unmetered) > allowance { found[i].1.push(valve.block) }
-    }
-  }
-
-  found
-}
-
-// When none of the meter's volumes ran, between two times.
-fn silences(state: State, meter: Id, from: Moment, to: Moment) -> List<Span> {
-  var found = List<Span>(), reached = from
-  if state.volume_before(meter, from) is some((_, earlier)) { reached = max(from, earlier.to) }
-  rows = state.volumes.all().under(meter).from((meter, from)).before((meter, to)).to_list()
-  for (_, volume) in rows {
-    if reached < volume.from { found.push(Span { from: reached, to: volume.from }) }
-    reached = volume.to
-  }
-
-  if reached < to { found.push(Span { from: reached, to }) }
-  found
-}
-
-// The times that are in both lists, each of which is in order.
-fn overlaps(openings: [Opening], silent: [Span]) -> List<Span> {
-  var found = List<Span>(), i = 0, j = 0
-  while i < openings.size and j < silent.size {
-    (from, to) = (max(openings[i].from, silent[j].from), min(openings[i].to, silent[j].to))
-    if from < to { found.push(Span { from, to }) }
-    if openings[i].to <= silent[j].to { i += 1 } else { j += 1 }
-  }
-
-  found
-}
-
-fn time_within(whole: Span, spans: [Span]) -> Duration {
-  spans.sum(span => max(min(span.to, whole.to) - max(span.from, whole.from), 0s))
 }

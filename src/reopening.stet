@@ -3,7 +3,7 @@ import time
 import ./calendar
 import ./facts
 import ./state { Batch, State, Survey, changed_keys }
-import ./units { Id }
+import ./units { Day, Id }
 
 // A burst of events then leads to one division, and not to one each.
 const settling_time = 10s
@@ -152,11 +152,7 @@ fn batches_of_corrected_valves(before: State, after: State) -> List<(Id, time.Da
 fn batches_under_position(state: State, id: Id, at: Moment) -> List<(Id, time.Date)> {
   claim if facts.are_volumes_apart(state) { facts.has_batches_under(state, result, id, at) }
 
-  meter = match state.devices.get(id) {
-    some(:valve(valve)) => valve.meter
-    else => panic("only a valve has a position")
-  }
-
+  meter = meter_of(state, id)
   newest = state.batches.all().under(meter).reversed().limit(1).keys()
   prove every batch: time.Date {
     if state.batches.row((meter, batch)) is not none { newest.size == 1 and batch <= newest[0].1 }
@@ -221,24 +217,63 @@ fn batches_under_position(state: State, id: Id, at: Moment) -> List<(Id, time.Da
 // Takes each meter's survey back to the first day that this change could alter. This too runs after
 // every change.
 pub fn reopen_surveys(before: State, edit after: State, now: Moment) {
-  var edits = changed_keys(before.volumes, after.volumes)
-  for (id, at) in changed_keys(before.positions, after.positions) {
-    some(:valve(valve)) = after.devices.get(id) else panic("only a valve has a position")
-    edits.push((valve.meter, at))
+  claim identical(after, State { ..old after, surveys: after.surveys })
+  claim if facts.is_sound(old after) { facts.is_sound(after) }
+  claim if facts.is_change_of(after, before)
+      and facts.is_sound(before)
+      and facts.are_surveys_sound(before)
+      and facts.saves_only_lapses(before, old after) {
+    facts.are_surveys_sound(after)
   }
 
-  valves = changed_keys(before.devices, after.devices)
-  edits.append(first_reports(before, valves) + first_reports(after, valves))
-  survey_again(edit after, edits, now)
+  spec edited = after
+  starts = edited_times(before, after)
+  survey_again(edit after, starts, now)
+  prove if facts.is_sound(edited) { facts.is_sound(after) } by {
+    facts.surveys_alter_nothing(edited, after)
+  }
+
+  prove if facts.is_change_of(after, before)
+      and facts.surveys_match(edited.surveys, after.lapses, before) {
+    facts.are_surveys_sound(after)
+  } by {
+    facts.surveys_stay_sound(before, edited.surveys, after, starts)
+  }
+}
+
+// The meter and the time of each event that this change has edited, or moved with its valve.
+fn edited_times(before: State, after: State) -> List<(Id, Moment)> {
+  claim if facts.is_change_of(after, before) { facts.has_edits(before, after, result) }
+
+  metered = changed_keys(before.volumes, after.volumes)
+  turned =
+    changed_keys(before.positions, after.positions).map(((id, at)) => (meter_of(after, id), at))
+  devices = changed_keys(before.devices, after.devices)
+  metered + turned + first_reports(before, devices) + first_reports(after, devices)
+}
+
+fn meter_of(state: State, id: Id) -> Id {
+  claim state.devices.row(id) is some(:valve(valve)) and valve.meter == result
+
+  some(:valve(valve)) = state.devices.get(id) else panic("only a valve has a position")
+  valve.meter
 }
 
 // For each of these devices that's a valve and has reported, its meter and when it first did.
 pub fn first_reports(state: State, devices: [Id]) -> List<(Id, Moment)> {
+  claim every id in devices { facts.has_reports(state, result, id) }
+
   var found = List<(Id, Moment)>()
-  for id in devices {
+  for done, id in devices {
+    invariant every i in 0..done { facts.has_reports(state, found, devices[i]) }
+
     some(:valve(valve)) = state.devices.get(id) else continue
-    [(_, at)] = state.positions.all().under(id).limit(1).keys() else continue
-    found.push((valve.meter, at))
+    first = state.positions.all().under(id).limit(1).keys()
+    prove every at: Moment {
+      if state.positions.row((id, at)) is not none { first.size == 1 and first[0].1 <= at }
+    }
+
+    if first is [(_, at)] { found.push((valve.meter, at)) }
   }
 
   found
@@ -246,8 +281,20 @@ pub fn first_reports(state: State, devices: [Id]) -> List<(Id, Moment)> {
 
 // Has each of these meters surveyed from the day of its moment, or earlier.
 pub fn survey_again(edit state: State, starts: [(Id, Moment)], now: Moment) {
-  for (meter, at) in starts {
+  claim identical(state, State { ..old state, surveys: state.surveys })
+  claim facts.are_taken_back(old state.surveys, state.surveys, starts)
+
+  spec was = state.surveys
+  for done, (meter, at) in starts {
+    invariant facts.are_taken_back(was, state.surveys, starts[..done])
+
     day = calendar.day_of(at)
+    prove every earlier: Day {
+      if earlier < day { calendar.end_of(earlier) <= at }
+    } by {
+      calendar.has_ended(earlier, day, at)
+    }
+
     if state.surveys.get(meter) is some(survey) and survey.next_day <= day { continue }
     state.surveys.put(meter, Survey { next_day: day, due: now + settling_time })
   }

@@ -302,9 +302,11 @@ pub State is saved_state.Stored {
   }
 
   fn add_to_change(before: State, edit after: State, edit tx: Tx) {
-    // No route or job removes a batch, or saves one that isn't a division of its volumes.
+    // No route or job removes a batch, or saves one that isn't a division of its volumes. Nor does
+    // one save a wrong lapse.
     if not tx.skips_proof {
       proved require facts.saves_only_divisions(before, after)
+      proved require facts.saves_only_lapses(before, after)
     }
 
     reopening.reopen_batches(before, edit after, tx.now)
@@ -421,11 +423,14 @@ pub State is saved_state.Stored {
     kept_kinds = tx.keeps_rule("a device stays, and keeps its kind", kinds_are_fixed)
     proved require kept_kinds
 
-    // Whatever a route or a job changes, no saved division is left wrong for the events as they
-    // now are. Only tests skip this, to break a rule on purpose.
+    // Whatever a route or a job changes, no saved division or lapse is left wrong for the events as
+    // they now are. Only tests skip this, to break a rule on purpose.
     if not tx.skips_proof {
       proved require facts.is_change_of(after, before) and facts.keeps_valves(before, after)
       proved require if facts.is_sound(before) and metered_once { facts.is_sound(after) }
+      proved require if facts.is_sound(before) and facts.are_surveys_sound(before) {
+        facts.are_surveys_sound(after)
+      }
     }
   }
 }

@@ -17,6 +17,8 @@ pub fn standing(
       and target is some(range)
       and range.low_percent * capacity <= closing * 100 <= range.high_percent * capacity)
 
+  claim is_complete or result is :incomplete | :no_target
+
   // Nobody is told to water a full block, or to hold back on an empty one.
   claim if result is :too_dry { closing < capacity }
   claim if result is :too_wet { closing > 0 }
