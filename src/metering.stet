@@ -8,8 +8,9 @@ import ./lapses { Lapse }
 import ./state { State, Survey }
 import ./units { Day, Id }
 
-// So many days' events are held at once. Other writers wait while the job goes through them.
-const days_at_once = 7
+// How many days' events are gone through at once. The job takes fewer, since writers wait for it.
+const days_per_read = 31
+const days_per_step = 7
 
 // Each block's list counts back from the last day.
 pub type Unmetered { last: Day, days: Map<Id, List<Bool>> = Map() }
@@ -114,7 +115,7 @@ fn Unmetered.add_unsurveyed(edit self, state: State, meter: Id, first: Day) {
       }
     }
 
-    to = stretch_end(from, @last)
+    to = stretch_end(from, days_per_read, @last)
     @add(lapses.of_meter(state, meter, from, to))
     from = calendar.shifted(to, 1)
   }
@@ -143,10 +144,10 @@ fn Unmetered.add(edit self, found: [Lapse]) {
   }
 }
 
-fn stretch_end(first: Day, last: Day) -> Day {
-  claim if first <= last { first <= result <= last }
+fn stretch_end(first: Day, days: Int, last: Day) -> Day {
+  claim if first <= last and days > 0 { first <= result <= last }
 
-  min(calendar.shifted(first, days_at_once - 1), last)
+  min(calendar.shifted(first, days - 1), last)
 }
 
 // Saves the lapses of the next few days that are over, and says when to go on.
@@ -159,7 +160,7 @@ pub fn advance(edit state: State, meter: Id, now: Moment) {
   today = calendar.day_of(now)
   var next_day = first
   if first < today {
-    last = stretch_end(first, calendar.shifted(today, -1))
+    last = stretch_end(first, days_per_step, calendar.shifted(today, -1))
     found = lapses.of_meter(state, meter, first, last)
     for done, date in first.through(last) {
       invariant every id: Id {
