@@ -1,31 +1,7 @@
 # Notes
 
 ## Open questions about the spec
-1. **When did the water flow, if every valve was closed for just part of a metered interval?** A
-   meter only gives the interval's total. For now, the possible leak is the smaller of two amounts:
-   the closed time's share of an even flow, and what the open valves' rated flows can't explain. So
-   a valve that was open for a second doesn't hide a burst pipe. But this trusts the ratings: if a
-   valve passes 2,100 liters where it's rated for 2,000, a daily meter shows a leak of 100, and if
-   it passes less than its rating, a leak that makes up the difference is credited to its block.
-   The alternatives are a margin on the ratings, or meters that report whenever a valve turns.
-2. **How is water divided among blocks that are open together?** For now, by each valve's rated flow
-   times the time that it was open.
-3. **Do thirsty vines use less?** For now they use the full demand until the bucket is empty. The
-   manager can give a deficit stage a lower crop factor.
-4. **Should a probe correct the model?** For now it never does, since the spec's equation has no
-   term for that. The agronomist records a verdict, and may change the soil's size.
-7. **Are there blocks on a shared meter that are watered before their first day?** For now their
-   valves' events are refused, so their water goes to the other open blocks, or shows as a leak.
-   It could be listed as outside any account instead.
-9. **Should a station's evaporation replace an earlier figure?** For now the first one stays, and
-   the next is refused until the manager withdraws it. So the manager's estimate keeps out the real
-   reading, as does a figure sent before the day was over. Any value up to 2,000 mm is taken.
-10. **Should odd liters carry over from one volume to the next?** For now each volume is rounded by
-    itself, so the same block can win every time. Of 600 volumes of 1 liter, one of two equal blocks
-    gets all. A day's shares could be rounded together instead.
-11. **Should a review name the figures that the agronomist saw?** For now it takes those at the
-    moment that it's sent, so a reading that arrived in between counts as reviewed. And a second
-    review of a day replaces the first. The request could carry the figures, and both could be kept.
+None.
 
 ## Rules that must always hold
 1. A block's opening water plus rain and irrigation, minus use and drainage, is its closing water,
@@ -50,6 +26,8 @@
 - A report stops at today, and covers at most 366 days.
 - Just after years of events are sent at once, a report on every block may time out with 504, until
   their divisions are saved. For 2,000 blocks and three years, that takes about half a minute.
+- For about as long after the first start on an earlier build's data, such a report takes around
+  5 seconds in place of 1.
 - A monthly volume over 100 valves that all turn 1,500 times a day takes a few seconds to divide.
   Writes wait while it's saved, and until then a report on it is slow, or may get 503.
 - No day is ever closed. A late event, a withdrawal or a correction restates every day from then on.
@@ -57,6 +35,7 @@
 **The bucket**
 - Each day, rain and irrigation go in, then the vines use water, and then the excess drains.
 - Demand is evaporation × crop factor × area, and all rain counts. Each is rounded to the nearest liter.
+- The vines use their full demand until the bucket is empty. A stage can lower the crop factor.
 - A rain report counts on the day of its `at`. But one at the very moment that a day begins belongs
   to the day that has just ended, as do its place in the list of events and its part of the quotas.
   If that day is before 2000, it's refused.
@@ -64,6 +43,7 @@
   its quotas. A stored report from the first moment of 2000 is kept, and stays on 1 January.
 - A day with no evaporation report counts no use, which leaves later days too wet until it's sent.
   Reports show such days back to the block's first, and the manager can post an estimate.
+- A day's first evaporation stays until the manager withdraws it, and a different one is refused.
 - A soil size or a stage lasts from its day until the next one. The first soil size also covers
   earlier days. If a soil is made smaller, the excess drains that day.
 - A block with no soil size has no account or disagreements yet, and its water is kept for when it has.
@@ -75,17 +55,24 @@
 **Metered water**
 - A valve is closed until its first report, and then stays as it last said. A lost closing leaves
   it open until the manager posts one.
+- A meter gives only an interval's total. If every valve was closed for part of it, the possible leak
+  is the smaller of two amounts: the closed time's share of an even flow, and what the open valves'
+  rated flows can't explain.
+- The rest is shared by each valve's rated flow times the time that it was open.
 - Water is credited on the day that the valve was open. A possible leak is spread evenly over the
   part of its volume's time when every valve was closed, and is listed on those days.
-- Shares are rounded down, and the odd liters go to the largest remainders. A tie goes to the valve
-  whose id sorts first, and between a leak's days, to the earlier.
-- Time that a meter never reports counts as no water, even if a valve was open.
+- Each volume is rounded by itself. Shares are rounded down, and the odd liters go to the largest
+  remainders. A tie goes to the valve whose id sorts first, and between a leak's days, to the earlier.
+- Time that a meter never reports counts as no water. Each valve has its own 10 minutes a day of being
+  open then, and the minutes of a block's valves aren't added together.
 - A valve can't have an event before its block's first day.
 
 **Probes**
 - A probe disagrees if its last reading of a complete day is further than the soil's tolerance
   outside the span from the model's opening to its closing, in percentage points.
-- A review is of the figures at the time. If they change and still disagree, it's needed again.
+- A probe never corrects the model.
+- A review is of the figures when it's sent, and replaces any earlier one of that day. If they change
+  and still disagree, it's needed again.
 
 **Devices and layout**
 - A `PUT` of a block or a device is a correction, and applies to all of its history. For a valve or

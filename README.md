@@ -3,7 +3,7 @@ An HTTP service that keeps a daily account, in whole liters, of the water availa
 vines. Stations post rain and evaporation, valves post openings and closings, and shared meters post
 volumes. The service divides metered water among the open blocks, reports possible leaks, counts the
 days that each block spends in its target range, and lists where moisture probes disagree with it.
-NOTES.md has the open questions and the finer rules.
+NOTES.md has the finer rules.
 
 ## Running it
     stet build
@@ -14,6 +14,8 @@ NOTES.md has the open questions and the finer rules.
 
 Each of those is a list of `name:token` pairs with commas between them, and `FIELD_TOKENS` may be left
 out. `HOST` (127.0.0.1), `PORT` (8080) and `DATA` (data) say where it listens and keeps its data.
+The first start on an earlier build's data upgrades it. That build can't open it afterward, so take a
+backup first.
 
 In another shell, lay out one block, water it, and read its account:
 
@@ -60,7 +62,7 @@ all use every `GET`. One marked * takes `?from=DAY&to=DAY`, and otherwise covers
 
 | Device | Event's `type` | Other fields |
 |-|-|-|
-| Station | `rain` | `at`, and the `mm` since its last report, to three places |
+| Station | `rain` | `at`, and the `mm` since its last report, to three places. At midnight, it counts on the day that has just ended |
 | Station | `evaporation` | `day`, and that day's reference evaporation in `mm` |
 | Valve | `opened`, `closed` | `at` |
 | Meter | `volume` | `from`, `to`, and the whole `liters` between them |
@@ -75,9 +77,19 @@ and no probe is compared on it. The account lists such days in `days_without_met
 `days_without_evaporation`, from the block's first day to the end of the period, leaving out today.
 `/targets` counts them. No water is guessed and later days are still judged, so heed those lists.
 
+## Limits to know of
+- Leaks are judged by the valves' rated flows. A wrong rating can raise a false leak or hide a real one.
+- A block on a shared meter must begin no later than its first watering. Its valve's earlier events
+  are refused, so that water would go to the other open blocks, or show as a leak.
+- A meter must report all the time that a valve is open, even when nothing flows. A volume of 0
+  liters covers its time like any other.
+- The manager must withdraw an estimate of evaporation before the station's figure is taken.
+- A device may report 1,500 events a day. After that even a valve's closing is refused.
+
 ## What's proved, and what's tested
 A meter's volumes are divided in batches, one for each date. A batch's division is saved about 10
 seconds after an event alters it. Until then the batch is *pending*, and is divided at each read.
+Unmetered days are saved in much the same way, and those that aren't yet are worked out at each read.
 
 **Proved,** for every call that returns:
 - A block's account has each day from the block's first. It opens with its share of that day's soil,
@@ -87,6 +99,9 @@ seconds after an event alters it. Until then the batch is *pending*, and is divi
   the soil's capacity. The vines go short only if the soil ends empty, and water drains only if it
   ends full.
 - A day counts as in range exactly when it's complete and closes within its target.
+- An unmetered day isn't complete, so it's never in range, too dry or too wet. An account lists
+  exactly the unmetered days from the block's first to the period's last, apart from today. That goes
+  by the stored events alone, after any route or job, however they arrived and whatever has been saved.
 - A batch's division has exactly the liters of its stored volumes. `division.divide_all`, which
   works it out, counts the whole of a volume as a leak if no valve was open during it.
 - An account or a meter's report shows water for a block on a day only if a valve to that block was
@@ -105,29 +120,35 @@ seconds after an event alters it. Until then the batch is *pending*, and is divi
   the period, handing a day's figures on to be judged or totaled, totaling a meter's report and
   writing JSON are only tested.
 - They start from an empty store, and take the store library's word for what its tables do. They
-  don't cover rows that an earlier build saved, or a change in Chile's clocks after a batch is saved.
+  don't cover rows that an earlier build saved, or a change in Chile's clocks after a batch or an
+  unmetered day is saved.
 - They say where water may go, and not how much goes to each place.
 
 **Checked at run time,** at every save: who may change what; that only the manager takes back an
-event; that a day's rain is the sum of its reports; that a valve has no event before its block's
-first day; that a saved division adds up; and that a new volume doesn't overlap its neighbors. It's
-proved that this last check keeps all of a meter's volumes apart, and the proofs above rely on it.
-They also rely on a check, at each call, that Chile is less than a day behind UTC.
+event; that each report of rain is dated on the day that ran until it, and a day's rain is the sum
+of its reports; that a valve has no event before its block's first day; that a saved division adds
+up; and that a new volume doesn't overlap its neighbors. It's proved that this last check keeps all
+of a meter's volumes apart, and the proofs above rely on it. They also rely on a check, at each
+call, that Chile is less than a day behind UTC.
 
 **Only tested:**
 - The size of each block's share, of a leak when valves were open part of the time, and of each day's
   part of a leak, and that those are redone after a late event or a correction. Each day's amounts
   while a batch is pending.
 - That a valid event is accepted, that the order of arrival makes no difference, and the quotas.
-- Chile's days, the counts of days in range, probes and reviews.
+- Chile's days, which day midnight's rain belongs to, the counts of days in range, the last complete
+  day, probes and reviews.
+- That an earlier build's data gets its midnight rain moved and its unmetered days found.
+  test/upgrade.py tries that on a small store, but doesn't crash the server partway through.
 - That a device's key is never saved or logged, reads nothing, tells nothing of another device's
   events, and saves nothing once it's revoked, even in a request that's under way.
 - That events survive crashes, and count once after retries. The simulation tries each of its faults
   singly, but not every combination.
 
 Accounts, standings, leaks and disagreements are compared with a plain hour-by-hour model, on
-generated events, soils and stages. test/season.py runs a season through the built server, and
-test/estate.py runs three years of 200 blocks. slow/estate.sh, which is run by hand, has 2,000.
+generated events, soils and stages, and unmetered days with a count of minutes too. test/season.py
+runs a season through the built server, and test/estate.py runs three years of 200 blocks.
+slow/estate.sh, which is run by hand, has 2,000.
 
 The access test reports three cases as not tested, because it tries every kind of body on one device,
 which keeps its kind. Two scenes try each type of event and each kind of device as each caller.
