@@ -31,11 +31,6 @@ pub fn day_of(moment: Moment) -> Day {
   day
 }
 
-pub proof fn has_ended(earlier: Day, day: Day, moment: Moment) {
-  require earlier < day, is_on(moment, day)
-  claim end_of(earlier) <= moment
-}
-
 pub proof fn days_are_in_order(earlier: Day, later: Day) {
   require earlier <= later
   claim start_of(earlier) <= start_of(later) and end_of(earlier) <= end_of(later)

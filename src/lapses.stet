@@ -230,8 +230,6 @@ fn overlaps(openings: [Opening], silent: [Span]) -> List<Span> {
 
   var found = List<Span>(), i = 0, j = 0
   while i < openings.size and j < silent.size {
-    invariant 0 <= i <= openings.size and 0 <= j <= silent.size
-    invariant if ordered { are_in_order(found) }
     invariant if ordered {
       every span in found {
         every a in i..openings.size { span.to <= openings[a].from }
@@ -275,14 +273,6 @@ fn micros_within(day: Span, spans: [Span]) -> Int {
   spans.sum(span => max(min(span.to, day.to).micros() - max(span.from, day.from).micros(), 0))
 }
 
-proof fn is_in_one(moment: Moment, spans: [Span]) {
-  require are_in_order(spans)
-  claim spans.count(span => span.from <= moment < span.to)
-    == if is_among(moment, spans) { 1 } else { 0 }
-
-  if spans.size > 0 { is_in_one(moment, spans[..spans.size - 1]) }
-}
-
 proof fn counts_each_moment(
   state: State,
   id: Id,
@@ -305,8 +295,5 @@ proof fn counts_each_moment(
   if from < to {
     spec last = to - 1us
     counts_each_moment(state, id, meter, spans, from, last)
-    is_in_one(last, spans)
-    prove shared_micros(from, to, spans)
-      == shared_micros(from, last, spans) + spans.count(span => span.from <= last < span.to)
   }
 }

@@ -30,7 +30,6 @@ pub fn Unmetered.of(state: State, meters: [Id], first: Day, last: Day) -> Unmete
 
   var found = Unmetered { last }
   for done, meter in meters {
-    invariant found.last == last
     invariant every block: Id {
       every day: Day {
         if is_sound(state) and first <= day <= last {
@@ -70,7 +69,6 @@ fn Unmetered.add_saved(edit self, state: State, meter: Id, next_day: Day) {
   }
 
   for done, (_, date) in keys {
-    invariant @last == old @last
     invariant every block: Id {
       every day: Day {
         @has(block, day)
@@ -130,7 +128,6 @@ fn Unmetered.add(edit self, found: [Lapse]) {
   }
 
   for done, lapse in found {
-    invariant @last == old @last
     invariant every block: Id {
       every day: Day {
         @has(block, day) == ((old self).has(block, day) or found[..done].has(Lapse { block, day }))

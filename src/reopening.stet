@@ -291,8 +291,6 @@ pub fn survey_again(edit state: State, starts: [(Id, Moment)], now: Moment) {
     day = calendar.day_of(at)
     prove every earlier: Day {
       if earlier < day { calendar.end_of(earlier) <= at }
-    } by {
-      calendar.has_ended(earlier, day, at)
     }
 
     if state.surveys.get(meter) is some(survey) and survey.next_day <= day { continue }

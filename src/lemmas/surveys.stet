@@ -96,7 +96,6 @@ proof fn same_time(before: State, after: State, id: Id, meter: Id, from: Moment,
   if from < to {
     spec last = to - 1us
     same_time(before, after, id, meter, from, last)
-    same_position(before, after, id, last)
     prove is_metered(after, meter, last) == is_metered(before, meter, last)
   }
 }
@@ -145,7 +144,6 @@ proof fn same_lapse(
       not has_lapsed(before, id, meter, day)
     }
   } by {
-    prove every at: Moment { at >= to or before.positions.row((id, at)) is none }
     no_time(before, id, meter, from, to)
   }
 
@@ -156,6 +154,7 @@ proof fn same_lapse(
       not has_lapsed(after, id, meter, day)
     }
   } by {
+    // A corrected valve had no report by the end of this day, or it would be among the starts.
     prove every at: Moment { at >= to or after.positions.row((id, at)) is none }
     no_time(after, id, meter, from, to)
   }
@@ -183,12 +182,6 @@ pub proof fn surveys_stay_sound(before: State, was: Surveys, after: State, start
 pub proof fn surveys_alter_nothing(before: State, after: State) {
   require is_sound(before), has_same_events(before, after), identical(before.batches, after.batches)
   claim is_sound(after)
-
-  prove every meter: Id {
-    every batch: time.Date { is_unaltered(before, after, meter, batch) }
-  } by {
-    batches_alter_nothing(before, after, meter, batch)
-  }
 
   stays_sound(before, after, after, [])
 }
