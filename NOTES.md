@@ -1,11 +1,13 @@
 # Notes
 
 ## Open questions about the spec
-None.
+- Should a day that's measured at exactly its target's upper end be in range? Its closing is rounded
+  up to a liter, and is what's judged. So 50% of 333,333 liters closes with 166,667, and is `too_wet`
+  for a target of 30% to 50%. That can't happen if the capacity is a multiple of 100 liters.
 
 ## Rules that must always hold
-1. A block's opening water plus rain and irrigation, minus use and drainage, is its closing water,
-   in whole liters, and the next day opens with that.
+1. A block's opening water plus rain, irrigation and correction, minus use and drainage, is its
+   closing water, in whole liters, and the next day opens with that.
 2. A block never holds less than nothing, or more than its soil can.
 3. Every metered liter is counted exactly once, for one block or as a possible leak, however often
    its meter sends it.
@@ -13,12 +15,14 @@ None.
    possible leak.
 5. An event that was acknowledged is kept unless the manager withdraws it, and the account is the
    same whatever order events arrive in.
-6. Only the agronomist sets soil sizes and reviews disagreements, field staff change nothing, and a
-   device speaks only for itself.
+6. Only the agronomist sets soil sizes and measurements and reviews disagreements, field staff change
+   nothing, and a device speaks only for itself.
 7. No unmetered day is counted as in range, too dry or too wet, and every one before today is listed,
    whatever order the events came in.
 8. Reports on the whole vineyard come within seconds, with 2,000 blocks and three years of water.
 9. Each report of rain counts once, on one day.
+10. A measured day closes at its measurement, whatever is reported or withdrawn later.
+11. A measurement changes no earlier day, and no figure for rain, irrigation or leaks.
 
 ## Other rules
 **Days and reports**
@@ -30,19 +34,24 @@ None.
   5 seconds in place of 1.
 - A monthly volume over 100 valves that all turn 1,500 times a day takes a few seconds to divide.
   Writes wait while it's saved, and until then a report on it is slow, or may get 503.
-- No day is ever closed. A late event, a withdrawal or a correction restates every day from then on.
+- No day is ever final. A late event, a withdrawal or a change to a block or its soil restates the
+  days from then on, including a measured day's correction. The measured percent stays.
 
 **The bucket**
-- Each day, rain and irrigation go in, then the vines use water, and then the excess drains.
+- Each day, rain and irrigation go in, then the vines use water, and then the excess drains. After
+  that, a measured day closes at its share of that day's capacity, rounded up to a liter.
 - Demand is evaporation × crop factor × area, and all rain counts. Each is rounded to the nearest liter.
-- The vines use their full demand until the bucket is empty. A stage can lower the crop factor.
+- A soil's mark is exactly `stress_below_percent` of its capacity. If the block holds less than that
+  once the day's water is in, the vines use demand × water held ÷ mark, rounded down. Otherwise they
+  use their full demand. They never use more than is there. A stage can lower the crop factor.
 - A rain report counts on the day of its `at`. But one at the very moment that a day begins belongs
   to the day that has just ended, as do its place in the list of events and its part of the quotas.
   If that day is before 2000, it's refused.
 - Such rain that an earlier build stored is moved at the first start, even if that takes a day past
   its quotas. A stored report from the first moment of 2000 is kept, and stays on 1 January.
-- A day with no evaporation report counts no use, which leaves later days too wet until it's sent.
-  Reports show such days back to the block's first, and the manager can post an estimate.
+- A day with no evaporation report counts no use, which leaves later days too wet until it's sent
+  or the soil is measured. Reports show such days back to the block's first, and the manager can post
+  an estimate.
 - A day's first evaporation stays until the manager withdraws it, and a different one is refused.
 - A soil size or a stage lasts from its day until the next one. The first soil size also covers
   earlier days. If a soil is made smaller, the excess drains that day.
@@ -51,6 +60,16 @@ None.
 - A day is judged by its closing water, once it's over, has its evaporation and isn't unmetered.
   Until then it's `incomplete`. Both ends of a target are in range. Days after an incomplete one are
   still judged.
+
+**Measurements and doubt**
+- A measurement is taken only for a day that's over, and isn't before the block's first.
+- It's kept, with no effect, while its block has no soil size or begins after it. One from before the
+  block's first day can be deleted, but not replaced.
+- A replacement keeps nothing of the earlier measurement, not even its note.
+- A complete day is doubtful if an earlier day of the block isn't complete, and there's no measurement
+  on either of the two or between them. Nothing else ends the doubt, even a soil that fills.
+- A doubtful day is still judged. A measurement makes no day complete, and takes none off the lists
+  of days without evaporation or metering.
 
 **Metered water**
 - A valve is closed until its first report, and then stays as it last said. A lost closing leaves
@@ -69,7 +88,8 @@ None.
 
 **Probes**
 - A probe disagrees if its last reading of a complete day is further than the soil's tolerance
-  outside the span from the model's opening to its closing, in percentage points.
+  outside the span from the model's opening to its closing, in percentage points. On a measured day,
+  that's the corrected closing.
 - A probe never corrects the model.
 - A review is of the figures when it's sent, and replaces any earlier one of that day. If they change
   and still disagree, it's needed again.
