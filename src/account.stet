@@ -76,6 +76,7 @@ spec fn is_entry_of(state: State, id: Id, block: Block, today: Day, entry: Entry
       == (entry.day < today and weather.evaporation is not none and not entry.is_unmetered)
     and bucket.is_account_of(entry.balance, Conditions {
       capacity: entry.soil.capacity,
+      stress_below: entry.soil.stress_below,
       rain: bucket.rain_liters(weather.rain, block.area_m2),
       irrigation: entry.balance.irrigation_liters,
       demand: bucket.demand_liters(weather.evaporation else 0, crop_factor, block.area_m2),
@@ -262,6 +263,7 @@ fn DayPlan.conditions(self, block: Block) -> Conditions {
   crop_factor = @stage?.crop_factor else block.crop_factor
   Conditions {
     capacity: @soil.capacity,
+    stress_below: @soil.stress_below,
     rain: bucket.rain_liters(@weather.rain, block.area_m2),
     irrigation: @irrigation,
     demand: bucket.demand_liters(@weather.evaporation else 0, crop_factor, block.area_m2),

@@ -145,7 +145,7 @@ fn Model.soil(self, block: Str, number: Int) -> Soil? {
 }
 
 // `liters` are the opening, rain, irrigation, use, drainage and closing.
-data ModelDay { liters: List<Int>, soil: Soil, is_complete: Bool, standing: Standing }
+data ModelDay { liters: List<Int>, demand: Int, soil: Soil, is_complete: Bool, standing: Standing }
 
 // A block has 100 m², and a crop factor of 0.5.
 fn Model.days(self, block: Str) -> List<ModelDay>? {
@@ -168,7 +168,15 @@ fn Model.days(self, block: Str) -> List<ModelDay>? {
 
     (opening, watered) = (water, metered.get((block, number)) else 0)
     water += rained + watered
-    used = min(thirst else 0, water)
+    demand = thirst else 0
+    is_stressed = water * 100 < soil.capacity * soil.stress_below
+    wanted = if is_stressed {
+      demand * water * 100 / soil.capacity / soil.stress_below
+    } else {
+      demand
+    }
+
+    used = min(wanted, water)
     drained = max(water - used - soil.capacity, 0)
     water -= used + drained
 
@@ -182,7 +190,7 @@ fn Model.days(self, block: Str) -> List<ModelDay>? {
     }
 
     liters: List<Int> = [opening, rained, watered, used, drained, water]
-    days.push(ModelDay { liters, soil, is_complete, standing })
+    days.push(ModelDay { liters, demand, soil, is_complete, standing })
   }
 
   days
@@ -359,6 +367,7 @@ fn as_modeled(entry: Entry) -> ModelDay {
       it.drainage_liters,
       it.closing_liters,
     ],
+    demand: it.demand_liters,
     soil: entry.soil,
     is_complete: entry.is_complete,
     standing: entry.standing(),
@@ -396,7 +405,7 @@ type OfFour = Int where 0 <= it <= 3
 type Fifths = Int where 0 <= it <= 5
 type Reading = Int where 0 <= it <= 1_000
 
-data SoilPlan { block: OfTwo, from: Start, size: OfFour, tolerance: Fifths }
+data SoilPlan { block: OfTwo, from: Start, size: OfFour, tolerance: Fifths, stress: Fifths }
 data StagePlan { block: OfTwo, from: Start, factor: Fifths?, target: (Fifths, Fifths)? }
 
 fn StagePlan.stage(self) -> Stage {
@@ -428,6 +437,7 @@ test "soil sizes, stages, targets and probes match the model" (
     model.soils[(block_ids[plan.block], plan.from)] = Soil {
       capacity,
       probe_tolerance: plan.tolerance * 5,
+      stress_below: plan.stress * 20,
     }
   }
 

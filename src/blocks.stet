@@ -63,10 +63,20 @@ fn list_blocks(_: Person, request: Request) -> BlockList {
   })
 }
 
-data SoilView is Json { from: Day, capacity_liters: Capacity, probe_tolerance_percent: Percent }
+data SoilView is Json {
+  from: Day,
+  capacity_liters: Capacity,
+  probe_tolerance_percent: Percent,
+  stress_below_percent: Percent,
+}
 
 fn soil_view(from: Day, soil: Soil) -> SoilView {
-  SoilView { from, capacity_liters: soil.capacity, probe_tolerance_percent: soil.probe_tolerance }
+  SoilView {
+    from,
+    capacity_liters: soil.capacity,
+    probe_tolerance_percent: soil.probe_tolerance,
+    stress_below_percent: soil.stress_below,
+  }
 }
 
 data StageView is Json { from: Day, name: Name, crop_factor: CropFactor?, target: Target? }
@@ -89,10 +99,19 @@ fn show_block(_: Person, request: Request, id: Id) -> BlockDetails {
   })
 }
 
-data SoilForm is Json { capacity_liters: Capacity, probe_tolerance_percent: Percent = 10 }
+data SoilForm is Json {
+  capacity_liters: Capacity,
+  probe_tolerance_percent: Percent = 10,
+  stress_below_percent: Percent = 0,
+}
 
 fn put_soil(by: Agronomist, request: Request, id: Id, from: Day, form: SoilForm) -> Response {
-  soil = Soil { capacity: form.capacity_liters, probe_tolerance: form.probe_tolerance_percent }
+  soil = Soil {
+    capacity: form.capacity_liters,
+    probe_tolerance: form.probe_tolerance_percent,
+    stress_below: form.stress_below_percent,
+  }
+
   database.write(request, by.caller, (state, _) => {
     _ = error.found(state.blocks.get(id))
     status = put_status(state.soils.has((id, from)))

@@ -1,13 +1,14 @@
 // A block's soil as a bucket. Each day rain and irrigation go in, then the vines drink, and then
 // whatever the soil can't hold drains away.
 import json { Json }
-import ./units { Capacity, CropFactor, DailyRain, Liters, Millimeters, SquareMeters }
+import ./units { Capacity, CropFactor, DailyRain, Liters, Millimeters, Percent, SquareMeters }
 
 // The account of one day, or of several in a row.
 pub type Balance {
   pub readonly opening_liters: Liters,
   pub readonly rain_liters: Liters,
   pub readonly irrigation_liters: Liters,
+  pub readonly demand_liters: Liters,
   pub readonly use_liters: Liters,
   pub readonly drainage_liters: Liters,
   pub readonly closing_liters: Liters,
@@ -17,8 +18,15 @@ pub type Balance {
 
 pub Balance is Json
 
-// What one day brings to a block. `demand` is what the vines would use if they had it.
-pub data Conditions { capacity: Capacity, rain: Liters, irrigation: Liters, demand: Liters }
+// What one day brings to a block. `demand` is what the vines would use if they weren't thirsty.
+// They are once the soil holds less than its mark, which is `stress_below` of its capacity.
+pub data Conditions {
+  capacity: Capacity,
+  stress_below: Percent,
+  rain: Liters,
+  irrigation: Liters,
+  demand: Liters,
+}
 
 // A millimeter on a square meter is a liter.
 pub fn rain_liters(rain: DailyRain, area: SquareMeters) -> Liters {
@@ -33,14 +41,40 @@ pub fn demand_liters(evaporation: Millimeters, factor: CropFactor, area: SquareM
   (evaporation.units * factor.units * area + 500_000) / 1_000_000
 }
 
+// Whether the vines use so much, when the soil holds `held` with the day's rain and irrigation.
+spec fn is_use_of(used: Int, held: Int, day: Conditions) -> Bool {
+  hundred_marks = day.capacity * day.stress_below
+  if held * 100 >= hundred_marks {
+    used == min(day.demand, held)
+  } else {
+    used <= held
+      and used * hundred_marks <= day.demand * held * 100
+      and (used == held or day.demand * held * 100 < (used + 1) * hundred_marks)
+  }
+}
+
+fn use_liters(held: Liters, day: Conditions) -> Liters {
+  claim is_use_of(result, held, day)
+
+  // Thirst never makes the vines use more, or water that isn't there.
+  claim result <= day.demand and result <= held
+
+  // The mark needn't be a whole liter, so this compares hundredths.
+  mark = day.capacity * day.stress_below
+  if held >= mark.ceil_div(100) { return min(day.demand, held) }
+  min(day.demand.mul_div(held * 100, mark, :floor) else never, held)
+}
+
 // Whether `balance` is what the bucket does on such a day. With Balance's own claim, this leaves
 // only one answer for each opening.
 pub spec fn is_account_of(balance: Balance, day: Conditions) -> Bool {
+  held = balance.opening_liters + day.rain + day.irrigation
   balance.rain_liters == day.rain
     and balance.irrigation_liters == day.irrigation
+    and balance.demand_liters == day.demand
     and balance.closing_liters <= day.capacity
     and balance.use_liters <= day.demand
-    and (balance.use_liters == day.demand or balance.closing_liters == 0)
+    and is_use_of(balance.use_liters, held, day)
     and (balance.drainage_liters == 0 or balance.closing_liters == day.capacity)
 }
 
@@ -48,12 +82,13 @@ fn pass_day(opening: Liters, day: Conditions) -> Balance {
   claim result.opening_liters == opening and is_account_of(result, day)
 
   available = opening + day.rain + day.irrigation
-  used = min(day.demand, available)
+  used = use_liters(available, day)
   closing = min(available - used, day.capacity)
   Balance {
     opening_liters: opening,
     rain_liters: day.rain,
     irrigation_liters: day.irrigation,
+    demand_liters: day.demand,
     use_liters: used,
     drainage_liters: available - used - closing,
     closing_liters: closing,
@@ -93,6 +128,7 @@ pub fn total(days: [Balance]) -> Balance {
   claim result.closing_liters == days[days.size - 1].closing_liters
   claim result.rain_liters == days.sum(day => day.rain_liters)
   claim result.irrigation_liters == days.sum(day => day.irrigation_liters)
+  claim result.demand_liters == days.sum(day => day.demand_liters)
   claim result.use_liters == days.sum(day => day.use_liters)
   claim result.drainage_liters == days.sum(day => day.drainage_liters)
 
@@ -104,6 +140,7 @@ pub fn total(days: [Balance]) -> Balance {
       opening_liters: sum.opening_liters,
       rain_liters: sum.rain_liters + days[i].rain_liters,
       irrigation_liters: sum.irrigation_liters + days[i].irrigation_liters,
+      demand_liters: sum.demand_liters + days[i].demand_liters,
       use_liters: sum.use_liters + days[i].use_liters,
       drainage_liters: sum.drainage_liters + days[i].drainage_liters,
       closing_liters: days[i].closing_liters,

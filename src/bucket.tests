@@ -1,5 +1,5 @@
 fn day(rain: Liters = 0, irrigation: Liters = 0, demand: Liters = 0) -> Conditions {
-  Conditions { capacity: 1_000, rain, irrigation, demand }
+  Conditions { capacity: 1_000, stress_below: 0, rain, irrigation, demand }
 }
 
 test "the vines drink before the soil overflows" {
@@ -10,6 +10,11 @@ test "the vines drink before the soil overflows" {
 test "the vines can't use water that isn't there" {
   expect pass_day(30, day(rain: 10, demand: 100))
     is Balance { use_liters: 40, drainage_liters: 0, closing_liters: 0, .. }
+}
+
+test "the mark is exact, even if it isn't a whole liter" {
+  thirsty = Conditions { ..day(demand: 400), capacity: 1_001, stress_below: 50 }
+  expect [0, 250, 500, 501].map(held => use_liters(held, thirsty)) == [0, 199, 399, 400]
 }
 
 test "water that a smaller soil can't hold drains away" {
@@ -23,6 +28,7 @@ test "several days add up to one account" {
     opening_liters: 500,
     rain_liters: 1_300,
     irrigation_liters: 20,
+    demand_liters: 670,
     use_liters: 570,
     drainage_liters: 300,
     closing_liters: 950,

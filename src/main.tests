@@ -46,6 +46,11 @@ test "the agronomist sets soil sizes, and the manager sets stages" {
 
     expect manager().put(soil, size).status() == 403
     expect agronomist().put(soil, `{"capacity_liters":0}`).status() == 400
+    for percent in ["-1", "101", "60.5"] {
+      stressed = size.replace("}", `,"stress_below_percent":` + percent + "}")
+      expect agronomist().put(soil, stressed).status() == 400
+    }
+
     expect agronomist().put(soil, size).status() == 201
     expect agronomist().put(stage, thirsty).status() == 403
     expect manager().put(stage, thirsty.replace("30", "51")).status() == 400
@@ -53,7 +58,7 @@ test "the agronomist sets soil sizes, and the manager sets stages" {
 
     north = field_worker().get("/blocks/north")
     expect north.json_at("soils")
-      == `[{"from":"2027-02-01","capacity_liters":1000000,"probe_tolerance_percent":10}]`
+      == `[{"from":"2027-02-01","capacity_liters":1000000,"probe_tolerance_percent":10,"stress_below_percent":0}]`
     expect north.int_at("stages.0.target.high_percent") == 50
 
     expect agronomist().delete(soil).status() == 204 and agronomist().delete(soil).status() == 404
@@ -414,10 +419,10 @@ test "today isn't judged until midnight in Chile" {
 
 const evaporation_of_the_fourth: Str = `{"type":"evaporation","day":"2027-02-04","mm":6.4}`
 
-// The example, with evaporation on the 4th and the 5th.
-fn lay_out_dry_days() {
+// The example, with evaporation on these days.
+fn lay_out_dry_days(days: [Str] = ["04", "05"]) {
   lay_out_example()
-  for day in ["04", "05"] {
+  for day in days {
     report("hill", evaporation_of_the_fourth.replace("-04", "-{day}"))
   }
 }
@@ -559,6 +564,74 @@ test "rain at the midnight that ends 1999 is refused like an earlier event" {
     expect refused.status() == 400
     expect refused.body == post("hill", rain_at_midnight.replace("2000", "1999")).body
     report("hill", rain_at_midnight.replace(":00-", ":01-"))
+  })
+}
+
+// North's account from the 4th to the 6th.
+fn first_days() -> Reply { field_worker().get("/blocks/north/account?to=2027-02-06") }
+
+// One figure of each of those days.
+fn daily(field: Str) -> List<Int> {
+  account = first_days()
+  List.filled_by(account.int_at("days.size"), i => account.int_at("days.{i}.{field}"))
+}
+
+fn set_stress(percent: Int, capacity: Int = 1_000_000) {
+  size = json.object().put("capacity_liters", capacity).put("stress_below_percent", percent)
+  saved = agronomist().put("/blocks/north/soils/2027-02-04", size.finish())
+  expect saved.status() == 200 and saved.int_at("stress_below_percent") == percent
+}
+
+test "vines use less once the soil holds less than its mark" {
+  with_server(() => {
+    lay_out_dry_days()
+    set_stress(60)
+    expect field_worker().get("/blocks/north").int_at("soils.0.stress_below_percent") == 60
+    expect daily("demand_liters") == [32_000, 32_000, 0]
+    expect daily("use_liters") == [24_000, 22_720, 0]
+    expect daily("closing_liters") == [426_000, 403_280, 403_280]
+    expect first_days().int_at("total.demand_liters") == 64_000
+    expect first_days().int_at("total.use_liters") == 46_720
+
+    set_stress(45)
+    expect daily("use_liters") == [32_000, 29_724, 0]
+
+    plain = `{"capacity_liters":1000000}`
+    expect agronomist().put("/blocks/north/soils/2027-02-04", plain).status() == 200
+    expect daily("use_liters") == [32_000, 32_000, 0]
+  })
+}
+
+test "the day's rain and irrigation go in before the mark is looked at" {
+  with_server(() => {
+    lay_out_dry_days()
+    set_stress(60)
+    water("v1", "04T06:00", "04T08:00")
+    report("pump", volume("04T06:00", "04T08:00", 12_000))
+    expect liters_at(first_days(), "days.0") == [450_000, 0, 12_000, 24_640, 0, 437_360]
+
+    report("hill", rain("04T12:00", 15))
+    expect liters_at(first_days(), "days.0") == [450_000, 150_000, 12_000, 32_000, 0, 580_000]
+  })
+}
+
+test "thirsty vines empty a small soil, and use an exact share of the largest" {
+  with_server(() => {
+    lay_out_dry_days()
+    set_stress(60, capacity: 10_000)
+    expect liters_at(first_days(), "days.0") == [4_500, 0, 0, 4_500, 0, 0]
+
+    set_stress(70, capacity: 1_000_000_000_000)
+    largest = block_form
+      .replace("10000", "100000000")
+      .replace("0.5", "2")
+      .replace(`"2027-02-01"`, `"2027-02-04","opening_percent":45`)
+    expect manager().put("/blocks/north", largest).status() == 200
+    withdraw_event("hill", evaporation_of_the_fourth)
+    report("hill", evaporation("04", 2_000))
+    expect daily("demand_liters")[0] == 400_000_000_000
+    expect liters_at(first_days(), "days.0")
+      == [450_000_000_000, 0, 0, 257_142_857_142, 0, 192_857_142_858]
   })
 }
 

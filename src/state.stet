@@ -24,8 +24,9 @@ pub data Block {
   opening_percent: Percent,  // How full the soil is as the first day begins.
 }
 
-// `probe_tolerance` is how many percentage points a probe may be from the model.
-pub data Soil { capacity: Capacity, probe_tolerance: Percent }
+// `probe_tolerance` is how many percentage points a probe may be from the model. The vines use less
+// while the soil holds under `stress_below` of its capacity.
+pub data Soil { capacity: Capacity, probe_tolerance: Percent, stress_below: Percent = 0 }
 
 // A stage with no crop factor uses its block's.
 pub data Stage { name: Name, crop_factor: CropFactor?, target: Target? }
