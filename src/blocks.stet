@@ -2,12 +2,16 @@
 import error
 import format
 import json { Json }
+import time
 import server/http { Request, Response }
 import server/verbs { Verbs }
 import ./access { Agronomist, Manager, Person }
+import ./calendar
 import ./events
-import ./state { Block, Soil, Stage, database }
-import ./units { Capacity, CropFactor, Day, Id, Name, Percent, SquareMeters, Target }
+import ./state { Block, Measurement, Soil, Stage, database }
+import ./units {
+  Capacity, CropFactor, Day, Fullness, Id, Name, Note, Percent, SquareMeters, Target,
+}
 
 pub fn add_routes(edit router: http.Router<Text>) {
   router.write("PUT /blocks/:id", put_block)
@@ -17,6 +21,8 @@ pub fn add_routes(edit router: http.Router<Text>) {
   router.write("DELETE /blocks/:id/soils/:from", remove_soil)
   router.write("PUT /blocks/:id/stages/:from", put_stage)
   router.write("DELETE /blocks/:id/stages/:from", remove_stage)
+  router.write("PUT /blocks/:id/measurements/:day", put_measurement)
+  router.write("DELETE /blocks/:id/measurements/:day", remove_measurement)
 }
 
 data BlockForm is Json {
@@ -85,10 +91,18 @@ fn stage_view(from: Day, stage: Stage) -> StageView {
   StageView { from, name: stage.name, crop_factor: stage.crop_factor, target: stage.target }
 }
 
+data MeasurementView is Json { day: Day, percent: Fullness, note: Note, by: Text }
+
+fn measurement_view(day: Day, measurement: Measurement) -> MeasurementView {
+  Measurement { percent, note, by } = measurement
+  MeasurementView { day, percent, note, by }
+}
+
 data BlockDetails is Json {
   block: format.Flat<BlockView>,
   soils: List<SoilView>,
   stages: List<StageView>,
+  measurements: List<MeasurementView>,
 }
 
 fn show_block(_: Person, request: Request, id: Id) -> BlockDetails {
@@ -96,6 +110,9 @@ fn show_block(_: Person, request: Request, id: Id) -> BlockDetails {
     block: format.Flat(view_of(id, error.found(state.blocks.get(id)))),
     soils: state.soils.all().under(id).map(row => soil_view(row.key().1, row.value())),
     stages: state.stages.all().under(id).map(row => stage_view(row.key().1, row.value())),
+    measurements: state.measurements.all()
+      .under(id)
+      .map(row => measurement_view(row.key().1, row.value())),
   })
 }
 
@@ -144,6 +161,35 @@ fn remove_stage(manager: Manager, request: Request, id: Id, from: Day) -> Respon
   database.write(request, manager.caller, (state, _) => {
     _ = error.found(state.stages.get((id, from)))
     state.stages.remove((id, from))
+    http.empty(204)
+  })
+}
+
+data MeasurementForm is Json { percent: Fullness, note: Note = "" }
+
+// This takes any date, so that one outside a Day's years gets the same 400 as a nearer one.
+fn put_measurement(
+  by: Agronomist,
+  request: Request,
+  id: Id,
+  day: time.Date,
+  form: MeasurementForm,
+) -> Response {
+  database.write(request, by.caller, (state, tx) => {
+    block = error.found(state.blocks.get(id))
+    error.check(day >= block.first_day, "that day is before the block's first")
+    error.check(day < calendar.day_of(tx.now), "that day isn't over")
+    measurement = Measurement { percent: form.percent, note: form.note, by: tx.user_id }
+    status = put_status(state.measurements.has((id, day)))
+    state.measurements.put((id, day), measurement)
+    http.json_of(status, measurement_view(day, measurement))
+  })
+}
+
+fn remove_measurement(by: Agronomist, request: Request, id: Id, day: Day) -> Response {
+  database.write(request, by.caller, (state, _) => {
+    _ = error.found(state.measurements.get((id, day)))
+    state.measurements.remove((id, day))
     http.empty(204)
   })
 }

@@ -10,7 +10,7 @@ import server/two_worlds
 import ./scenes {
   add_device, agronomist, block_form, field_worker, lay_out_example, lay_out_vineyard, manager,
   evaporation, moisture, post, rain, set_soil, set_stage, report, turn, valve_form, volume,
-  with_new_key,
+  with_new_key, measure, measurement_path, remove_measurement,
 }
 
 with scenarios
@@ -635,6 +635,71 @@ test "thirsty vines empty a small soil, and use an exact share of the largest" {
   })
 }
 
+fn measurements() -> Text { field_worker().get("/blocks/north").json_at("measurements") }
+
+test "a block's measurements are listed in order of day, until they're replaced or removed" {
+  with_server(() => {
+    lay_out_vineyard()  // Its blocks have no soil size yet.
+    expect agronomist().put(measurement_path("06"), `{"percent":40,"note":"auger"}`).status() == 201
+    expect measure("05", 25.5).status() == 201 and measure("04", 9, "south").status() == 201
+    fifth = `{"day":"2027-02-05","percent":25.5,"note":"","by":"alonso"}`
+    sixth = `{"day":"2027-02-06","percent":40.0,"note":"auger","by":"alonso"}`
+    expect measurements() == "[{fifth},{sixth}]"
+    expect field_worker().get("/blocks/north/account").text_at("error") == "no_soil"
+
+    replaced = measure("06", 40)
+    expect replaced.status() == 200 and replaced.body == sixth.replace("auger", "")
+    expect remove_measurement("06").status() == 204 and remove_measurement("06").status() == 404
+    expect measurements() == "[{fifth}]"
+  })
+}
+
+test "a measurement is refused unless it's the agronomist's, of one of the block's past days" {
+  with_server(() => {
+    lay_out_dry_days()
+    add_device("north-probe", `{"kind":"probe","block":"north"}`)
+    expect measure("05", 25.5).status() == 201
+    (listed, account) = (measurements(), first_days().body)
+    (path, half) = (measurement_path("05"), `{"percent":50}`)
+    for other in [manager(), field_worker(), with_new_key("north-probe")] {
+      expect other.put(path, half).status() == 403 and other.delete(path).status() == 403
+    }
+
+    for percent in ["-0.1", "100.1", "25.55", "null"] {
+      expect agronomist().put(path, half.replace("50", percent)).status() == 400
+    }
+
+    long_note = json.object().put("percent", 50).put("note", "x".repeat(4_001)).finish()
+    expect agronomist().put(path, long_note).status() == 400
+    for day in ["2027-03-01", "2027-02-03", "1999-12-31", "2200-01-01"] {
+      expect agronomist().put("/blocks/north/measurements/{day}", half).status() == 400
+    }
+
+    expect measure("05", 50, "west").status() == 404
+    expect agronomist().delete(measurement_path("05", "west")).status() == 404
+    expect measurements() == listed and first_days().body == account
+  })
+}
+
+test "today can't be measured until midnight in Chile" {
+  with_server(() => {
+    lay_out_example()
+    (path, half) = ("/blocks/north/measurements/2027-03-01", `{"percent":50}`)
+    wait(17h)
+    expect agronomist().put(path, half).status() == 400
+    wait(1h)
+    expect agronomist().put(path, half).status() == 201
+  })
+}
+
+test "of measurements of one day that are sent at once, one is new" {
+  with_server(() => {
+    lay_out_example()
+    statuses = simulate(only: [], () => tasks.map_index(3, _ => measure("05", 50).status()))
+    expect statuses.sorted() == [200, 200, 201]
+  })
+}
+
 // North goes from 100 to 90 percent on the 1st, and to 80 on the 2nd, when its probe ends at 55.
 fn set_up_disagreement() {
   lay_out_vineyard()
@@ -896,14 +961,16 @@ fn set_up_customer(name: Str) -> Customer {
 
   verdict = `{"verdict":"inconclusive"}`
   expect agronomist().put("/probes/{name}-probe/reviews/2027-02-02", verdict).status() == 201
+  expect measure("03", 50, name).status() == 201
 
   station = with_new_key(name)
+  agronomy = "/blocks/:id/soils/:from /blocks/:id/measurements/:day /probes/:id/reviews/:day"
   Customer {
     people: [manager(), agronomist(), field_worker(), station],
     refused: [
       (field_worker(), "POST PUT DELETE /*"),
-      (agronomist(), "POST PUT DELETE /* except /blocks/:id/soils/:from /probes/:id/reviews/:day"),
-      (manager(), "PUT DELETE /blocks/:id/soils/:from /probes/:id/reviews/:day"),
+      (agronomist(), "POST PUT DELETE /* except {agronomy}"),
+      (manager(), "PUT DELETE {agronomy}"),
       (station, "/* except /devices/:id/events /healthz"),
     ],
   }

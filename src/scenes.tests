@@ -2,6 +2,7 @@
 // starts on 2027-03-01, just after 06:00 in Chile.
 import json
 import server/scenarios { Reply, TestClient, as_user }
+import ./units { Tenths }
 
 pub const tokens: List<Text> = [
   "MANAGER_TOKENS=marta:token-of-marta-for-tests",
@@ -105,3 +106,13 @@ pub fn rain(at: Str, mm: Int) -> Text {
 pub fn moisture(at: Str, percent: Int) -> Text {
   json.object().put("type", "moisture").put("at", in_february(at)).put("percent", percent).finish()
 }
+
+pub fn measurement_path(day: Str, block: Str = "north") -> Text {
+  "/blocks/{block}/measurements/2027-02-{day}"
+}
+
+pub fn measure(day: Str, percent: Tenths, block: Str = "north") -> Reply {
+  agronomist().put(measurement_path(day, block), json.object().put("percent", percent).finish())
+}
+
+pub fn remove_measurement(day: Str) -> Reply { agronomist().delete(measurement_path(day)) }

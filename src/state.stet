@@ -11,8 +11,8 @@ import ./facts
 import ./probes { Comparison }
 import ./reopening
 import ./units {
-  Capacity, CropFactor, DailyRain, Day, Id, LitersPerHour, Millimeters, Moisture, Name, Note,
-  Percent, SquareMeters, Target,
+  Capacity, CropFactor, DailyRain, Day, Fullness, Id, LitersPerHour, Millimeters, Moisture, Name,
+  Note, Percent, SquareMeters, Target,
 }
 
 pub data Block {
@@ -27,6 +27,9 @@ pub data Block {
 // `probe_tolerance` is how many percentage points a probe may be from the model. The vines use less
 // while the soil holds under `stress_below` of its capacity.
 pub data Soil { capacity: Capacity, probe_tolerance: Percent, stress_below: Percent = 0 }
+
+// How full a block's soil really was when a day ended.
+pub data Measurement { percent: Fullness, note: Note, by: Text }
 
 // A stage with no crop factor uses its block's.
 pub data Stage { name: Name, crop_factor: CropFactor?, target: Target? }
@@ -127,6 +130,9 @@ pub type State {
   // These are keyed by a block and the day on which they begin. Each lasts until the next begins.
   pub soils: store.Table<(Id, Day), Soil> = store.Table(),
   pub stages: store.Table<(Id, Day), Stage> = store.Table(),
+
+  // These are keyed by a block and the day whose end was measured.
+  pub measurements: store.Table<(Id, Day), Measurement> = store.Table(),
 
   // Events are keyed by their device and their time. They keep coming, so they're on disk.
   pub rains: store.Table<(Id, Moment), Rain, store.OnDisk> = store.Table(),
@@ -322,6 +328,7 @@ pub State is saved_state.Stored {
       blocks,
       soils,
       stages,
+      measurements,
       rains,
       positions,
       volumes,
@@ -344,6 +351,10 @@ pub State is saved_state.Stored {
     is_agronomist = tx.role == agronomist_role
     soils_by_agronomist = soils.all_changes(before.soils, (_, _, _) => is_agronomist)
     tx.guard_rule("only the agronomist sets soil sizes", soils_by_agronomist)
+
+    measured_by_agronomist =
+      measurements.all_changes(before.measurements, (_, _, _) => is_agronomist)
+    tx.guard_rule("only the agronomist sets measurements", measured_by_agronomist)
 
     reviews_by_agronomist = reviews.all_changes(before.reviews, (_, _, _) => is_agronomist)
     tx.guard_rule("only the agronomist reviews disagreements", reviews_by_agronomist)

@@ -57,6 +57,19 @@ test "only the agronomist sets soil sizes" {
   })) == (role == agronomist_role)
 }
 
+test "only the agronomist sets or removes a measurement" {
+  role = each(device_role, field_role, manager_role, agronomist_role)
+  key: (Id, Day) = ("north", first_day)
+  measurement = Measurement { percent: 25.5, note: "", by: "ann" }
+  expect is_allowed("ann", role, state => state.measurements.put(key, measurement))
+    == (role == agronomist_role)
+
+  var before = vineyard()
+  before.measurements.put(key, measurement)
+  expect is_allowed_in(before, "ann", role, state => state.measurements.remove(key))
+    == (role == agronomist_role)
+}
+
 test "a device stays, and keeps its kind" {
   expect not is_allowed("ann", manager_role, state => state.devices.put("hill", :meter))
   expect not is_allowed("ann", manager_role, state => state.devices.remove("hill"))

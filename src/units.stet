@@ -51,3 +51,6 @@ pub type Tenths = Decimal(1)
 // How full a probe finds the soil, in percent: 0 at wilting point and 100 at field capacity. Soil
 // that hasn't drained yet is over 100, and soil can dry out past wilting point.
 pub type Moisture = Tenths where -100 <= it <= 300
+
+// How full the agronomist found the soil, in percent of its capacity.
+pub type Fullness = Tenths where 0 <= it <= 100
