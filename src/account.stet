@@ -7,13 +7,14 @@ import ./irrigation { Irrigation }
 import ./period { Period }
 import ./state { Block, Soil, Stage, State, Weather }
 import ./targets { Standing }
-import ./units { Day, Id, Liters, Millimeters, Tenths }
+import ./units { Day, Fullness, Id, Liters, Millimeters, Tenths }
 
 pub data Entry {
   day: Day,
   soil: Soil,
   stage: Stage?,
   evaporation: Millimeters?,
+  measured: Fullness?,
   balance: Balance,
   is_unmetered: Bool,
   is_complete: Bool,
@@ -64,7 +65,8 @@ spec fn is_stage_on(state: State, id: Id, day: Day, stage: Stage?) -> Bool {
   }
 }
 
-// Whether an entry is what the bucket does with that day's stored soil, stage, weather and water.
+// Whether an entry is what the bucket does with that day's stored soil, stage, weather, water and
+// measurement.
 spec fn is_entry_of(state: State, id: Id, block: Block, today: Day, entry: Entry) -> Bool {
   opaque
   weather = state.weather.row((block.station, entry.day)) else Weather {}
@@ -72,6 +74,7 @@ spec fn is_entry_of(state: State, id: Id, block: Block, today: Day, entry: Entry
   is_soil_on(state, id, entry.day, entry.soil)
     and is_stage_on(state, id, entry.day, entry.stage)
     and entry.evaporation == weather.evaporation
+    and entry.measured == state.measurements.row((id, entry.day))?.percent
     and entry.is_complete
       == (entry.day < today and weather.evaporation is not none and not entry.is_unmetered)
     and bucket.is_account_of(entry.balance, Conditions {
@@ -80,6 +83,7 @@ spec fn is_entry_of(state: State, id: Id, block: Block, today: Day, entry: Entry
       rain: bucket.rain_liters(weather.rain, block.area_m2),
       irrigation: entry.balance.irrigation_liters,
       demand: bucket.demand_liters(weather.evaporation else 0, crop_factor, block.area_m2),
+      measured: entry.measured,
     })
     and if facts.is_sound(state) {
       facts.is_irrigation(state, id, entry.day, entry.balance.irrigation_liters)
@@ -210,6 +214,7 @@ fn history(state: State, id: Id, irrigation: Irrigation, last: Day, today: Day) 
         and is_stage_on(state, id, plan.day, plan.stage)
         and plan.weather == (state.weather.row((block.station, plan.day)) else Weather {})
         and plan.irrigation == irrigation.on(id, plan.day)
+        and plan.measured == state.measurements.row((id, plan.day))?.percent
     }
 
     day: Day = date
@@ -222,6 +227,7 @@ fn history(state: State, id: Id, irrigation: Irrigation, last: Day, today: Day) 
       stage,
       weather: state.weather.get((block.station, day)) else Weather {},
       irrigation: irrigation.on(id, day),
+      measured: state.measurements.read((id, day), it => it.percent),
     })
   }
 
@@ -238,13 +244,14 @@ fn history(state: State, id: Id, irrigation: Irrigation, last: Day, today: Day) 
         and is_entry_of(state, id, block, today, entry)
     }
 
-    DayPlan { day, soil, stage, weather, .. } = plan
+    DayPlan { day, soil, stage, weather, measured, .. } = plan
     is_unmetered = irrigation.unmetered.has(id, day)
     entry = Entry {
       day,
       soil,
       stage,
       evaporation: weather.evaporation,
+      measured,
       balance: balances[i],
       is_unmetered,
       is_complete: day < today and weather.evaporation is not none and not is_unmetered,
@@ -257,7 +264,14 @@ fn history(state: State, id: Id, irrigation: Irrigation, last: Day, today: Day) 
 }
 
 // All that's known of one day before the bucket is run.
-data DayPlan { day: Day, soil: Soil, stage: Stage?, weather: Weather, irrigation: Liters }
+data DayPlan {
+  day: Day,
+  soil: Soil,
+  stage: Stage?,
+  weather: Weather,
+  irrigation: Liters,
+  measured: Fullness?,
+}
 
 fn DayPlan.conditions(self, block: Block) -> Conditions {
   crop_factor = @stage?.crop_factor else block.crop_factor
@@ -267,6 +281,7 @@ fn DayPlan.conditions(self, block: Block) -> Conditions {
     rain: bucket.rain_liters(@weather.rain, block.area_m2),
     irrigation: @irrigation,
     demand: bucket.demand_liters(@weather.evaporation else 0, crop_factor, block.area_m2),
+    measured: @measured,
   }
 }
 

@@ -6,7 +6,7 @@ import ./division { Volume }
 import ./events { EvaporationEvent, Event, MoistureEvent, RainEvent, ValveEvent }
 import ./fixtures { day, moment }
 import ./probes
-import ./state { Probe, Valve }
+import ./state { Measurement, Probe, Valve }
 import ./units { Percent, Target, Thousandths }
 import ./reopening
 import ./flow
@@ -34,11 +34,12 @@ type Step =
   | evaporate(OfThree, u8)
   | withdraw(u8)
   | rewire(OfThree, OfTwo, OfTwo, u8)
+  | measure(OfTwo, Start, Reading?)
 
 fn at_hour(hour: Int) -> Moment { origin + hour * 1h }
 
-// The vineyard as it's laid out now, and the events that were taken and not withdrawn. Soils and
-// stages are keyed by a block and a day's number.
+// The vineyard as it's laid out now, and the events that were taken and not withdrawn. Soils,
+// stages and measurements are keyed by a block and a day's number.
 data Model {
   valves: List<Valve> = [
     Valve { block: "a", meter: "m", liters_per_hour: 300 },
@@ -48,6 +49,7 @@ data Model {
   opening_percent: Percent = 50,
   soils: Map<(Text, Int), Soil> = Map.of_pairs([(("a", 0), usual_soil), (("b", 0), usual_soil)]),
   stages: Map<(Text, Int), Stage> = Map(),
+  measured_tenths: Map<(Text, Int), Int> = Map(),
   events: List<(Text, Event)> = [],
   today: Int = 28,
 }
@@ -145,7 +147,14 @@ fn Model.soil(self, block: Str, number: Int) -> Soil? {
 }
 
 // `liters` are the opening, rain, irrigation, use, drainage and closing.
-data ModelDay { liters: List<Int>, demand: Int, soil: Soil, is_complete: Bool, standing: Standing }
+data ModelDay {
+  liters: List<Int>,
+  demand: Int,
+  correction: Int,
+  soil: Soil,
+  is_complete: Bool,
+  standing: Standing,
+}
 
 // A block has 100 m², and a crop factor of 0.5.
 fn Model.days(self, block: Str) -> List<ModelDay>? {
@@ -180,6 +189,12 @@ fn Model.days(self, block: Str) -> List<ModelDay>? {
     drained = max(water - used - soil.capacity, 0)
     water -= used + drained
 
+    var correction = 0
+    if @measured_tenths.get((block, number)) is some(tenths) {
+      correction = soil.capacity - soil.capacity * (1_000 - tenths) / 1_000 - water
+      water += correction
+    }
+
     is_complete = thirst is not none and number < @today and not @is_unmetered(block, number)
     standing: Standing = match stage?.target {
       none => :no_target
@@ -190,7 +205,7 @@ fn Model.days(self, block: Str) -> List<ModelDay>? {
     }
 
     liters: List<Int> = [opening, rained, watered, used, drained, water]
-    days.push(ModelDay { liters, demand, soil, is_complete, standing })
+    days.push(ModelDay { liters, demand, correction, soil, is_complete, standing })
   }
 
   days
@@ -235,8 +250,15 @@ fn new_vineyard(model: Model) -> State {
   for (block, number), soil in model.soils { state.soils.put((block, date_of(number)), soil) }
   for (block, number), stage in model.stages { state.stages.put((block, date_of(number)), stage) }
   for i, valve in model.valves { devices.register(edit state, "v{i}", :valve(valve)) }
+  for (block, number), tenths in model.measured_tenths {
+    state.measurements.put((block, date_of(number)), measurement(tenths))
+  }
 
   state
+}
+
+fn measurement(tenths: Int) -> Measurement {
+  Measurement { percent: Tenths.units(tenths), note: "", by: "ann" }
 }
 
 // When an event took place, for telling whether two of one device's events clash.
@@ -299,6 +321,14 @@ fn take_step(edit state: State, edit model: Model, step: Step) {
       }
 
       devices.register(edit state, "v{valve}", :valve(model.valves[valve]))
+    }
+    :measure(block, number, some(tenths)) => {
+      model.measured_tenths[(block_ids[block], number)] = tenths
+      state.measurements.put((block_ids[block], date_of(number)), measurement(tenths))
+    }
+    :measure(block, number, none) => {
+      _ = model.measured_tenths.swap_remove((block_ids[block], number))
+      state.measurements.remove((block_ids[block], date_of(number)))
     }
   }
 
@@ -368,6 +398,7 @@ fn as_modeled(entry: Entry) -> ModelDay {
       it.closing_liters,
     ],
     demand: it.demand_liters,
+    correction: it.correction_liters,
     soil: entry.soil,
     is_complete: entry.is_complete,
     standing: entry.standing(),
@@ -399,7 +430,7 @@ test "accounts and leaks match the model, in whatever order events arrive" (step
   expect_agreement(backwards, model)
 }
 
-// A soil size or a stage may begin before the block's first day.
+// A soil size, a stage or a measurement may be from before the block's first day.
 type Start = Int where -2 <= it <= 3
 type OfFour = Int where 0 <= it <= 3
 type Fifths = Int where 0 <= it <= 5
@@ -452,4 +483,29 @@ test "soil sizes, stages, targets and probes match the model" (
   for block in block_ids {
     for first in 0..dates.size { expect_account(state, model, block, first) }
   }
+}
+
+fn entries_of(state: State, block: Id) -> List<Entry> {
+  period = Period { first: dates[0], last: dates[3] }
+  found = of_block(state, block, Irrigation.of(state, [block], period.last), period, date_of(28))
+  (found else panic("the block has soil")).entries
+}
+
+test "a measurement changes no earlier day, other block, rain, irrigation or leak" (
+  steps: List<Step>,
+  number: OfFour,
+  tenths: Reading?,
+) {
+  var model = Model {}
+  var state = new_vineyard(model)
+  for step in steps { take_step(edit state, edit model, step) }
+  before = copy state
+  take_step(edit state, edit model, :measure(0, number, tenths))
+
+  (was, now_is) = (entries_of(before, "a"), entries_of(state, "a"))
+  expect now_is[..number] == was[..number]
+  expect now_is.map(it => (it.balance.rain_liters, it.balance.irrigation_liters))
+    == was.map(it => (it.balance.rain_liters, it.balance.irrigation_liters))
+  expect entries_of(state, "b") == entries_of(before, "b")
+  expect flow.leaks(state, dates[0], dates[3]) == flow.leaks(before, dates[0], dates[3])
 }

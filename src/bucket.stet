@@ -1,19 +1,27 @@
 // A block's soil as a bucket. Each day rain and irrigation go in, then the vines drink, and then
-// whatever the soil can't hold drains away.
+// whatever the soil can't hold drains away. If the day's end was measured, that sets the level.
 import json { Json }
-import ./units { Capacity, CropFactor, DailyRain, Liters, Millimeters, Percent, SquareMeters }
+import ./units {
+  Capacity, CropFactor, DailyRain, Fullness, Liters, Millimeters, Percent, SquareMeters,
+}
 
 // The account of one day, or of several in a row.
 pub type Balance {
   pub readonly opening_liters: Liters,
   pub readonly rain_liters: Liters,
   pub readonly irrigation_liters: Liters,
+  pub readonly correction_liters: Int,  // It's negative if a measurement took water away.
   pub readonly demand_liters: Liters,
   pub readonly use_liters: Liters,
   pub readonly drainage_liters: Liters,
   pub readonly closing_liters: Liters,
 }
-  claim @opening_liters + @rain_liters + @irrigation_liters - @use_liters - @drainage_liters
+  claim @opening_liters
+      + @rain_liters
+      + @irrigation_liters
+      + @correction_liters
+      - @use_liters
+      - @drainage_liters
     == @closing_liters
 
 pub Balance is Json
@@ -26,6 +34,7 @@ pub data Conditions {
   rain: Liters,
   irrigation: Liters,
   demand: Liters,
+  measured: Fullness?,
 }
 
 // A millimeter on a square meter is a liter.
@@ -65,17 +74,28 @@ fn use_liters(held: Liters, day: Conditions) -> Liters {
   min(day.demand.mul_div(held * 100, mark, :floor) else never, held)
 }
 
+// Whether these liters are that share of the capacity, rounded up.
+pub spec fn is_share(liters: Int, percent: Fullness, capacity: Int) -> Bool {
+  0 <= liters * 1_000 - percent.units * capacity < 1_000
+}
+
 // Whether `balance` is what the bucket does on such a day. With Balance's own claim, this leaves
 // only one answer for each opening.
 pub spec fn is_account_of(balance: Balance, day: Conditions) -> Bool {
   held = balance.opening_liters + day.rain + day.irrigation
+  uncorrected = balance.closing_liters - balance.correction_liters
   balance.rain_liters == day.rain
     and balance.irrigation_liters == day.irrigation
     and balance.demand_liters == day.demand
     and balance.closing_liters <= day.capacity
     and balance.use_liters <= day.demand
     and is_use_of(balance.use_liters, held, day)
-    and (balance.drainage_liters == 0 or balance.closing_liters == day.capacity)
+    and 0 <= uncorrected <= day.capacity
+    and (balance.drainage_liters == 0 or uncorrected == day.capacity)
+    and match day.measured {
+      some(percent) => is_share(balance.closing_liters, percent, day.capacity)
+      none => balance.correction_liters == 0
+    }
 }
 
 fn pass_day(opening: Liters, day: Conditions) -> Balance {
@@ -83,14 +103,20 @@ fn pass_day(opening: Liters, day: Conditions) -> Balance {
 
   available = opening + day.rain + day.irrigation
   used = use_liters(available, day)
-  closing = min(available - used, day.capacity)
+  left = min(available - used, day.capacity)
+  closing = match day.measured {
+    some(percent) => (day.capacity * percent.units).ceil_div(1_000)
+    none => left
+  }
+
   Balance {
     opening_liters: opening,
     rain_liters: day.rain,
     irrigation_liters: day.irrigation,
+    correction_liters: closing - left,
     demand_liters: day.demand,
     use_liters: used,
-    drainage_liters: available - used - closing,
+    drainage_liters: available - used - left,
     closing_liters: closing,
   }
 }
@@ -128,6 +154,7 @@ pub fn total(days: [Balance]) -> Balance {
   claim result.closing_liters == days[days.size - 1].closing_liters
   claim result.rain_liters == days.sum(day => day.rain_liters)
   claim result.irrigation_liters == days.sum(day => day.irrigation_liters)
+  claim result.correction_liters == days.sum(day => day.correction_liters)
   claim result.demand_liters == days.sum(day => day.demand_liters)
   claim result.use_liters == days.sum(day => day.use_liters)
   claim result.drainage_liters == days.sum(day => day.drainage_liters)
@@ -140,6 +167,7 @@ pub fn total(days: [Balance]) -> Balance {
       opening_liters: sum.opening_liters,
       rain_liters: sum.rain_liters + days[i].rain_liters,
       irrigation_liters: sum.irrigation_liters + days[i].irrigation_liters,
+      correction_liters: sum.correction_liters + days[i].correction_liters,
       demand_liters: sum.demand_liters + days[i].demand_liters,
       use_liters: sum.use_liters + days[i].use_liters,
       drainage_liters: sum.drainage_liters + days[i].drainage_liters,

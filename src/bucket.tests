@@ -1,5 +1,5 @@
 fn day(rain: Liters = 0, irrigation: Liters = 0, demand: Liters = 0) -> Conditions {
-  Conditions { capacity: 1_000, stress_below: 0, rain, irrigation, demand }
+  Conditions { capacity: 1_000, stress_below: 0, rain, irrigation, demand, measured: none }
 }
 
 test "the vines drink before the soil overflows" {
@@ -28,6 +28,7 @@ test "several days add up to one account" {
     opening_liters: 500,
     rain_liters: 1_300,
     irrigation_liters: 20,
+    correction_liters: 0,
     demand_liters: 670,
     use_liters: 570,
     drainage_liters: 300,

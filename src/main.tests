@@ -700,6 +700,95 @@ test "of measurements of one day that are sent at once, one is new" {
   })
 }
 
+// One field of each of the first days, as JSON.
+fn daily_json(field: Str) -> List<Text> {
+  account = first_days()
+  List.filled_by(account.int_at("days.size"), i => account.json_at("days.{i}.{field}"))
+}
+
+test "a measured day closes at its measurement, even after late rain and a restart" {
+  with_server(() => {
+    lay_out_dry_days(["04", "05", "06"])
+    expect measure("05", 25.5).status() == 201
+    expect daily_json("measured_percent") == ["null", "25.5", "null"]
+    expect daily("use_liters") == [32_000, 32_000, 32_000]
+    expect daily("correction_liters") == [0, -131_000, 0]
+    expect daily("closing_liters") == [418_000, 255_000, 223_000]
+    expect first_days().text_at("days.1.standing") == "too_dry"
+    expect liters_at(first_days(), "total") == [450_000, 0, 0, 96_000, 0, 223_000]
+    expect first_days().int_at("total.correction_liters") == -131_000
+
+    report("hill", rain("04T12:00", 70))
+    for _ in ["running", "restarted"] {
+      expect daily("drainage_liters") == [118_000, 0, 0]
+      expect daily("correction_liters") == [0, -713_000, 0]
+      expect daily("closing_liters") == [1_000_000, 255_000, 223_000]
+      kill()
+      start([])
+    }
+
+    expect remove_measurement("05").status() == 204
+    expect daily("closing_liters") == [1_000_000, 968_000, 936_000]
+    expect remove_measurement("05").status() == 404
+  })
+}
+
+test "a measurement is a share of its day's soil, and has no effect before the block begins" {
+  with_server(() => {
+    lay_out_dry_days(["04", "05", "06"])
+    expect measure("05", 25.5).status() == 201
+    set_soil("north", "05", 333_333)
+    expect liters_at(first_days(), "days.1") == [418_000, 0, 0, 32_000, 52_667, 85_000]
+    expect daily("correction_liters") == [0, -248_333, 0]
+
+    listed = measurements()
+    from_the_sixth = block_form.replace(`"2027-02-01"`, `"2027-02-06","opening_percent":45`)
+    expect manager().put("/blocks/north", from_the_sixth).status() == 200
+    expect measurements() == listed and daily("opening_liters") == [149_999]
+    expect measure("05", 30).status() == 400 and remove_measurement("05").status() == 204
+  })
+}
+
+test "a measurement can close a day empty or full" {
+  with_server(() => {
+    lay_out_dry_days()
+    expect measure("04", 0).status() == 201 and daily("closing_liters") == [0, 0, 0]
+    expect measure("04", 100).status() == 200
+    expect daily("closing_liters") == [1_000_000, 968_000, 968_000]
+  })
+}
+
+test "a measured day is judged by its closing, which is rounded up" {
+  with_server(() => {
+    lay_out_dry_days()
+    set_soil("north", "05", 333_333)
+    expect measure("04", 50).status() == 201 and measure("05", 50).status() == 201
+    expect daily("closing_liters") == [500_000, 166_667, 166_667]
+    expect daily_json("standing") == [`"in_range"`, `"too_wet"`, `"incomplete"`]
+  })
+}
+
+test "probes are compared with the corrected closing, and a review outlasts a measurement" {
+  with_server(() => {
+    lay_out_dry_days(["04", "05", "06"])
+    add_device("north-probe", `{"kind":"probe","block":"north"}`)
+    for day in ["04", "05"] { report("north-probe", moisture("{day}T20:00", 20)) }
+    verdict = `{"verdict":"model_is_wrong"}`
+    expect agronomist().put("/probes/north-probe/reviews/2027-02-04", verdict).status() == 201
+    reviewed = agronomist().get("/disagreements")
+    expect reviewed.int_at("disagreements.size") == 2
+    expect reviewed.text_at("disagreements.0.review.verdict") == "model_is_wrong"
+
+    expect measure("04", 22).status() == 201
+    expect daily("closing_liters") == [220_000, 188_000, 156_000]
+    expect agronomist().get("/disagreements").int_at("disagreements.size") == 0
+    expect agronomist().get("/probes/north-probe/reviews").text_at("reviews.0.day") == "2027-02-04"
+
+    expect remove_measurement("04").status() == 204
+    expect agronomist().get("/disagreements").body == reviewed.body
+  })
+}
+
 // North goes from 100 to 90 percent on the 1st, and to 80 on the 2nd, when its probe ends at 55.
 fn set_up_disagreement() {
   lay_out_vineyard()

@@ -14,7 +14,7 @@ import ./irrigation { Irrigation }
 import ./period { Period, Wanted }
 import ./state { database }
 import ./targets { Standing, Tally }
-import ./units { Capacity, Day, Id, Liters, Millimeters, Name, Target, Tenths }
+import ./units { Capacity, Day, Fullness, Id, Liters, Millimeters, Name, Target, Tenths }
 
 pub fn add_routes(edit router: http.Router<Text>) {
   // These go through every day since a block's first, so they may run long, behind other work.
@@ -31,6 +31,7 @@ data DayView {
   balance: format.Flat<Balance>,
   capacity_liters: Capacity,
   closing_percent: Tenths,
+  measured_percent: Fullness?,
   evaporation_mm: Millimeters?,
   stage: Name?,
   target: Target?,
@@ -46,6 +47,7 @@ fn day_view(entry: Entry) -> DayView {
     capacity_liters: entry.soil.capacity,
     evaporation_mm: entry.evaporation,
     closing_percent: entry.percent_full(entry.balance.closing_liters),
+    measured_percent: entry.measured,
     stage: entry.stage?.name,
     target: entry.stage?.target,
     standing: entry.standing(),
