@@ -18,6 +18,7 @@ pub data Entry {
   balance: Balance,
   is_unmetered: Bool,
   is_complete: Bool,
+  is_doubtful: Bool,
 }
 
 pub fn Entry.standing(self) -> Standing {
@@ -38,6 +39,8 @@ pub data Account {
   // These lack some of their water, so they leave later days too dry. They may be before it too.
   days_without_metering: List<Day>,
 }
+
+pub fn Account.doubtful_days(self) -> Int { @entries.count(entry => entry.is_doubtful) }
 
 // A soil size lasts from its day until the next one, and the first also covers earlier days.
 spec fn is_soil_on(state: State, id: Id, day: Day, soil: Soil) -> Bool {
@@ -234,7 +237,7 @@ fn history(state: State, id: Id, irrigation: Irrigation, last: Day, today: Day) 
   first = plans.first() else return List<Entry>()
   opening = first.soil.capacity * block.opening_percent / 100
   balances = bucket.pass_days(opening, plans.map(plan => plan.conditions(block)))
-  var entries = List<Entry>()
+  var entries = List<Entry>(), is_level_wrong = false
   for i, plan in plans {
     invariant entries.size == i
     invariant every j, entry in entries {
@@ -246,6 +249,10 @@ fn history(state: State, id: Id, irrigation: Irrigation, last: Day, today: Day) 
 
     DayPlan { day, soil, stage, weather, measured, .. } = plan
     is_unmetered = irrigation.unmetered.has(id, day)
+    is_complete = day < today and weather.evaporation is not none and not is_unmetered
+
+    // An incomplete day leaves the level wrong, until somebody measures it.
+    is_level_wrong = measured is none and (is_level_wrong or not is_complete)
     entry = Entry {
       day,
       soil,
@@ -254,7 +261,8 @@ fn history(state: State, id: Id, irrigation: Irrigation, last: Day, today: Day) 
       measured,
       balance: balances[i],
       is_unmetered,
-      is_complete: day < today and weather.evaporation is not none and not is_unmetered,
+      is_complete,
+      is_doubtful: is_complete and is_level_wrong,
     }
 
     entries.push(entry)

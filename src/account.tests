@@ -153,6 +153,7 @@ data ModelDay {
   correction: Int,
   soil: Soil,
   is_complete: Bool,
+  is_doubtful: Bool,
   standing: Standing,
 }
 
@@ -196,6 +197,12 @@ fn Model.days(self, block: Str) -> List<ModelDay>? {
     }
 
     is_complete = thirst is not none and number < @today and not @is_unmetered(block, number)
+    var is_doubtful = false
+    for earlier in 0..number {
+      was_measured = @measured_tenths.any(((id, on), _) => id == block and earlier <= on <= number)
+      if is_complete and not days[earlier].is_complete and not was_measured { is_doubtful = true }
+    }
+
     standing: Standing = match stage?.target {
       none => :no_target
       some(_) if not is_complete => :incomplete
@@ -205,7 +212,7 @@ fn Model.days(self, block: Str) -> List<ModelDay>? {
     }
 
     liters: List<Int> = [opening, rained, watered, used, drained, water]
-    days.push(ModelDay { liters, demand, correction, soil, is_complete, standing })
+    days.push(ModelDay { liters, demand, correction, soil, is_complete, is_doubtful, standing })
   }
 
   days
@@ -367,6 +374,7 @@ fn expect_account(state: State, model: Model, block: Id, first: Int) {
   found = account else panic("the block has soil")
   expect found.entries.map(entry => entry.day) == dates[first..]
   expect found.entries.map(as_modeled) == days[first..]
+  expect found.doubtful_days() == days[first..].count(it => it.is_doubtful)
   expect found.days_without_evaporation == dates.filter(date => {
     date < today
       and not model.events.any(((_, it)) => it is :evaporation(sent) and sent.day == date)
@@ -401,6 +409,7 @@ fn as_modeled(entry: Entry) -> ModelDay {
     correction: it.correction_liters,
     soil: entry.soil,
     is_complete: entry.is_complete,
+    is_doubtful: entry.is_doubtful,
     standing: entry.standing(),
   }
 }

@@ -789,6 +789,48 @@ test "probes are compared with the corrected closing, and a review outlasts a me
   })
 }
 
+// Checks the 4th, 5th and 6th, in a report on all three and in one on the 6th alone.
+fn expect_doubtful(days: [Bool]) {
+  expect daily_json("is_doubtful") == days.map(is_doubtful => "{is_doubtful}")
+  for (from, skipped) in [("04", 0), ("06", 2)] {
+    period = "from=2027-02-{from}&to=2027-02-06"
+    count = days[skipped..].count(is_doubtful => is_doubtful)
+    expect field_worker().get("/blocks/north/account?{period}").int_at("doubtful_days") == count
+    expect field_worker().get("/targets?{period}").int_at("blocks.0.doubtful_days") == count
+  }
+}
+
+test "the days after an unmetered one are judged, but doubtful until a measurement" {
+  with_server(() => {
+    lay_out_dry_days(["04", "05", "06"])
+    water("v1", "04T06:00", "04T08:00")
+    standings = daily_json("standing")
+    expect standings == [`"incomplete"`, `"in_range"`, `"in_range"`]
+    expect_doubtful([false, true, true])
+
+    expect measure("06", 40).status() == 201 and daily("correction_liters") == [0, 0, 46_000]
+    expect_doubtful([false, true, false])
+
+    expect remove_measurement("06").status() == 204 and measure("04", 40).status() == 201
+    expect_doubtful([false, false, false])
+    expect daily("closing_liters") == [400_000, 368_000, 336_000]
+    expect daily_json("standing") == standings and unmetered_days("north") == `["2027-02-04"]`
+  })
+}
+
+test "so are the days after one without evaporation, even if they have no target" {
+  with_server(() => {
+    lay_out_dry_days(["05", "06"])
+    expect_doubtful([false, true, true])
+    expect manager().delete("/blocks/north/stages/2027-02-04").status() == 204
+    expect_doubtful([false, true, true])
+
+    expect measure("04", 40).status() == 201
+    expect_doubtful([false, false, false])
+    expect first_days().json_at("days_without_evaporation") == `["2027-02-04"]`
+  })
+}
+
 // North goes from 100 to 90 percent on the 1st, and to 80 on the 2nd, when its probe ends at 55.
 fn set_up_disagreement() {
   lay_out_vineyard()

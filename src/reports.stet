@@ -36,6 +36,7 @@ data DayView {
   stage: Name?,
   target: Target?,
   standing: Standing,
+  is_doubtful: Bool,
 }
 
 DayView is Json { writes_null = true }
@@ -51,6 +52,7 @@ fn day_view(entry: Entry) -> DayView {
     stage: entry.stage?.name,
     target: entry.stage?.target,
     standing: entry.standing(),
+    is_doubtful: entry.is_doubtful,
   }
 }
 
@@ -59,6 +61,7 @@ data AccountReport {
   to: Day,
   total: Balance?,  // None if the period ends before the block's first day.
   target_days: Tally,
+  doubtful_days: Int,
   days_without_evaporation: List<Day>,
   days_without_metering: List<Day>,
   days: List<DayView>,
@@ -79,6 +82,7 @@ fn show_account(_: Person, request: Request, id: Id, wanted: Wanted) -> AccountR
       to: period.last,
       total: if balances.is_empty() { none } else { bucket.total(balances) },
       target_days: targets.tally(found.entries.map(entry => entry.standing())),
+      doubtful_days: found.doubtful_days(),
       days_without_evaporation: found.days_without_evaporation,
       days_without_metering: found.days_without_metering,
       days: found.entries.map(day_view),
@@ -90,6 +94,7 @@ data BlockTargets {
   block: Id,
   name: Name,
   target_days: Tally,
+  doubtful_days: Int,
   days_without_evaporation: Int,
   days_without_metering: Int,
   last_complete_day: DayView?,
@@ -126,6 +131,7 @@ fn list_targets(_: Person, request: Request, wanted: Wanted) -> TargetsReport {
           block: id,
           name: block.name,
           target_days: targets.tally(found.entries.map(entry => entry.standing())),
+          doubtful_days: found.doubtful_days(),
           days_without_evaporation: found.days_without_evaporation.size,
           days_without_metering: found.days_without_metering.size,
           last_complete_day: found.entries.last_where(entry => entry.is_complete).map(day_view),
