@@ -13,10 +13,16 @@ import ./units {
   Capacity, CropFactor, Day, Fullness, Id, Name, Note, Percent, SquareMeters, Target,
 }
 
+// A measurement of every day since 2000, each with the longest note, can take 240 MB as JSON.
+const most_details_memory = 1 << 30
+
 pub fn add_routes(edit router: http.Router<Text>) {
   router.write("PUT /blocks/:id", put_block)
   router.read("GET /blocks", list_blocks)
-  router.read("GET /blocks/:id", show_block)
+  router.with(
+    http.Options { memory: most_details_memory },
+    group => group.read("GET /blocks/:id", show_block),
+  )
   router.write("PUT /blocks/:id/soils/:from", put_soil)
   router.write("DELETE /blocks/:id/soils/:from", remove_soil)
   router.write("PUT /blocks/:id/stages/:from", put_stage)
@@ -105,15 +111,16 @@ data BlockDetails is Json {
   measurements: List<MeasurementView>,
 }
 
-fn show_block(_: Person, request: Request, id: Id) -> BlockDetails {
-  database.read(request, state => BlockDetails {
+// The JSON can be long, so it's written inside the read, where other requests get their turns.
+fn show_block(_: Person, request: Request, id: Id) -> Response {
+  database.read(request, state => http.json_of(200, BlockDetails {
     block: format.Flat(view_of(id, error.found(state.blocks.get(id)))),
     soils: state.soils.all().under(id).map(row => soil_view(row.key().1, row.value())),
     stages: state.stages.all().under(id).map(row => stage_view(row.key().1, row.value())),
     measurements: state.measurements.all()
       .under(id)
       .map(row => measurement_view(row.key().1, row.value())),
-  })
+  }))
 }
 
 data SoilForm is Json {
