@@ -10,7 +10,7 @@ from concurrent.futures import ThreadPoolExecutor
 from pathlib import Path
 
 sys.dont_write_bytecode = True
-from client import add_block, add_device, call, connections, get, send_all, start
+from client import AGRONOMIST, add_block, add_device, call, connections, get, send_all, start
 
 METERS, VALVES, DAYS = int(os.environ.get("METERS", 2)), 100, 1_095
 FIRST_DAY = dt.date.today() - dt.timedelta(days=DAYS + 2)
@@ -90,6 +90,26 @@ def check_reports(liters_of_block):
     assert get("/leaks")["possible_leaks"] == []
 
 
+def calibrate(block):
+    """Gives the soil a mark, and measures the last day but one."""
+    soil = {"capacity_liters": 900_000, "stress_below_percent": 60}
+    call("PUT", f"/blocks/{block}/soils/{FIRST_DAY}", soil, AGRONOMIST, status=200)
+    day = LAST_DAY - dt.timedelta(days=1)
+    call("PUT", f"/blocks/{block}/measurements/{day}", {"percent": 30}, AGRONOMIST)
+
+
+def check_calibration(liters_of_block):
+    """Every other block is calibrated. The rest stay in doubt, and their vines drink them dry."""
+    calibrated = set(list(liters_of_block)[::2])
+    with ThreadPoolExecutor(16) as pool:
+        list(pool.map(calibrate, calibrated))
+    for it in get(f"/targets?to={LAST_DAY}")["blocks"]:
+        liters, is_calibrated = liters_of_block[it["block"]], it["block"] in calibrated
+        used = 27_500 * (270_000 + liters) // 540_000 if is_calibrated else liters
+        assert it["last_complete_day"]["use_liters"] == used, it
+        assert it["doubtful_days"] == (0 if is_calibrated else 1), it
+
+
 server = start()
 try:
     send_years()
@@ -97,6 +117,7 @@ try:
         wait_for_divisions()
     liters_of_block = {block_at(*place): rated_flow(*place) for place in PLACES}
     check_reports(liters_of_block)
+    check_calibration(liters_of_block)
 
     # This correction leaves all of one meter's batches pending.
     wrong, right = block_at(0, 0), block_at(1, 0)

@@ -8,7 +8,7 @@ import sys
 from pathlib import Path
 
 sys.dont_write_bytecode = True
-from client import call, get, start
+from client import AGRONOMIST, call, get, start
 
 # Each report's station, time in Chile and millimeters, and the day that it should count on.
 RAIN = [
@@ -43,11 +43,22 @@ def check_metering():
     assert account["days"][0]["standing"] == "incomplete", account
 
 
+def check_calibration():
+    """A stored soil has no mark, so the vines use their full demand, until a measurement."""
+    north = get("/blocks/north")
+    assert north["soils"][0]["stress_below_percent"] == 0 and north["measurements"] == [], north
+    path = "/blocks/north/account?from=2027-01-04&to=2027-01-05"
+    assert [day["closing_liters"] for day in get(path)["days"]] == [538_000, 516_000]
+    call("PUT", "/blocks/north/measurements/2027-01-04", {"percent": 10}, AGRONOMIST)
+    assert [day["closing_liters"] for day in get(path)["days"]] == [100_000, 78_000]
+
+
 subprocess.run(["tar", "-xzf", Path(__file__).with_name("version-1.tar.gz")], check=True)
 server = start()
 try:
     check_rain(RAIN)
     check_metering()
+    check_calibration()
     server.kill()
     server.wait()
     server = start()
