@@ -96,6 +96,13 @@ spec fn is_entry_of(state: State, id: Id, block: Block, today: Day, entry: Entry
     }
 }
 
+// Whether one of these days isn't complete, and neither it nor a later one was measured.
+spec fn has_unmeasured_gap(entries: [Entry]) -> Bool {
+  any gap in 0..entries.size {
+    not entries[gap].is_complete and every i in gap..entries.size { entries[i].measured is none }
+  }
+}
+
 // Whether these are a block's days from its first to `last`, each opening as the one before closed.
 spec fn is_history(state: State, id: Id, last: Day, today: Day, entries: [Entry]) -> Bool {
   state.blocks.row(id) is some(block)
@@ -103,6 +110,7 @@ spec fn is_history(state: State, id: Id, last: Day, today: Day, entries: [Entry]
     and every i, entry in entries {
       time.epoch_day(entry.day) == time.epoch_day(block.first_day) + i
         and is_entry_of(state, id, block, today, entry)
+        and entry.is_doubtful == (entry.is_complete and has_unmeasured_gap(entries[..i + 1]))
         and entry.balance.opening_liters
           == if i == 0 {
             entry.soil.capacity * block.opening_percent / 100
@@ -132,6 +140,16 @@ pub fn of_block(
             .map(entry => entry.day)
         and found.days_without_metering
           == all.filter(entry => entry.day < today and entry.is_unmetered).map(entry => entry.day)
+    }
+  }
+
+  // A measured day closes at its measurement, whatever events are stored. No other is corrected.
+  claim if result is some(found) {
+    every entry in found.entries {
+      match state.measurements.row((id, entry.day)) {
+        some(it) => bucket.is_share(entry.balance.closing_liters, it.percent, entry.soil.capacity)
+        none => entry.balance.correction_liters == 0
+      }
     }
   }
 
@@ -245,6 +263,11 @@ fn history(state: State, id: Id, irrigation: Irrigation, last: Day, today: Day) 
         and entry.soil == plans[j].soil
         and entry.balance == balances[j]
         and is_entry_of(state, id, block, today, entry)
+    }
+
+    invariant is_level_wrong == has_unmeasured_gap(entries)
+    invariant every j, entry in entries {
+      entry.is_doubtful == (entry.is_complete and has_unmeasured_gap(entries[..j + 1]))
     }
 
     DayPlan { day, soil, stage, weather, measured, .. } = plan

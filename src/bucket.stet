@@ -146,6 +146,21 @@ pub fn pass_days(opening: Liters, days: [Conditions]) -> List<Balance> {
   balances
 }
 
+// Nothing about a later day, such as its measurement, changes the first `count`.
+pub proof fn earlier_days_stand(
+  opening: Liters,
+  one: [Conditions],
+  other: [Conditions],
+  count: Int,
+) {
+  require 0 <= count <= one.size and count <= other.size
+  require every i in 0..count { one[i] == other[i] }
+  claim every i in 0..count { pass_days(opening, one)[i] == pass_days(opening, other)[i] }
+  decreases count
+
+  if count > 0 { earlier_days_stand(opening, one, other, count - 1) }
+}
+
 // Returns the account of a run of days as a whole.
 pub fn total(days: [Balance]) -> Balance {
   require days.size > 0
