@@ -138,7 +138,6 @@ proof fn same_liters(before: State, after: State, meter: Id, batch: time.Date) {
   spec was =
     before.volumes.entries().filter(row => row.0.0 == meter and is_in_batch(row.0.1, batch))
   spec now = after.volumes.entries().filter(row => row.0.0 == meter and is_in_batch(row.0.1, batch))
-  prove every row in now { before.volumes.row(row.0) == row.1 }
   prove every row in was { after.volumes.entries().has(row) }
   prove every row in now { before.volumes.entries().has(row) }
   prove every row in was { now.has(row) }

@@ -96,7 +96,6 @@ proof fn same_time(before: State, after: State, id: Id, meter: Id, from: Moment,
   if from < to {
     spec last = to - 1us
     same_time(before, after, id, meter, from, last)
-    prove is_metered(after, meter, last) == is_metered(before, meter, last)
   }
 }
 
