@@ -3,7 +3,7 @@ An HTTP service that keeps a daily account, in whole liters, of the water availa
 vines. Stations post rain and evaporation, valves post openings and closings, and shared meters post
 volumes. The service divides metered water among the open blocks, reports possible leaks, counts the
 days that each block spends in its target range, and lists where moisture probes disagree with it.
-NOTES.md has the finer rules.
+The agronomist can calibrate a block against its real soil. NOTES.md has the finer rules.
 
 ## Running it
     stet build
@@ -34,19 +34,43 @@ In another shell, lay out one block, water it, and read its account:
 
 The day opens with 450,000 liters, gains 12,000, uses 32,000 and closes in range with 430,000.
 
+## Calibrating a block
+Thirsty vines drink less. The agronomist says below what share of the soil's capacity that begins:
+
+    call agronomist PUT /blocks/north/soils/2027-01-04 '{"capacity_liters":1000000,"stress_below_percent":60}'
+    call field GET '/blocks/north/account?from=2027-01-04&to=2027-01-04'
+
+Once it's watered, the block holds 462,000 liters, which is under its *mark* of 600,000. So of their
+`demand_liters` of 32,000 the vines use 32,000 × 462,000 ÷ 600,000 = 24,640, and the day closes with
+437,360. That restates every day of this soil size. To leave past days alone, put a new one from a
+later day.
+
+The agronomist can also say how full the soil really was when a day ended:
+
+    call agronomist PUT /blocks/north/measurements/2027-01-04 '{"percent":35.5,"note":"auger, row 9"}'
+    call field GET '/blocks/north/account?from=2027-01-04&to=2027-01-04'
+
+The day now shows `measured_percent` 35.5, has `correction_liters` of −82,360 and closes with 355,000,
+which the next day opens with. A late event changes the correction, and not the closing. Each day and
+each total balances as opening + rain + irrigation + correction − use − drainage = closing.
+
+After a day without evaporation or metering, the level is wrong until the missing events come or
+somebody measures it. The complete days in between have `is_doubtful`, and are still judged. The
+account and `/targets` count them as `doubtful_days`, which shows the blocks that need measuring.
+
 ## Routes
 Every route but `GET /healthz` needs a bearer token. The manager, the agronomist and field staff may
 all use every `GET`. One marked * takes `?from=DAY&to=DAY`, and otherwise covers the last 30 days.
 
 | Read | To get |
 |-|-|
-| `GET /blocks/:id/account` * | Each day's opening, rain, irrigation, use, drainage, closing and standing, and their total |
-| `GET /targets` * | Each block's days in range, too dry and too wet |
+| `GET /blocks/:id/account` * | Each day's opening, rain, irrigation, correction, demand, use, drainage, closing and standing, and their total |
+| `GET /targets` * | Each block's days in range, too dry and too wet, and how many are doubtful |
 | `GET /meters/:id/flow` * | Where a meter's water went on each day |
 | `GET /leaks` * | Every meter's possible leaks |
 | `GET /disagreements` * | The days on which a probe and the model disagree, with their reviews |
 | `GET /probes/:id/reviews` * | A probe's past reviews |
-| `GET /blocks`, `GET /blocks/:id`, `GET /devices` | The layout, and a block's soil sizes and stages |
+| `GET /blocks`, `GET /blocks/:id`, `GET /devices` | The layout, and a block's soil sizes, stages and measurements |
 | `GET /devices/:id/events?day=DAY` | What a device reported |
 
 | Write | Who | Body, where `?` marks what's optional |
@@ -57,7 +81,8 @@ all use every `GET`. One marked * takes `?from=DAY&to=DAY`, and otherwise covers
 | `POST`, `DELETE /devices/:id/key` | Manager | None. The reply's `key` is the device's bearer token, and is shown once |
 | `POST /devices/:id/events` | That device, or the manager | An event |
 | `POST /devices/:id/withdrawals` | Manager | The wrong event to take back |
-| `PUT`, `DELETE /blocks/:id/soils/:from` | Agronomist | `capacity_liters`, `probe_tolerance_percent?` (10) |
+| `PUT`, `DELETE /blocks/:id/soils/:from` | Agronomist | `capacity_liters`, `probe_tolerance_percent?` (10), `stress_below_percent?` (0) |
+| `PUT`, `DELETE /blocks/:id/measurements/:day` | Agronomist | `percent`, from 0 to 100 to one place, and `note?`. The day must be over, and not before the block's first |
 | `PUT /probes/:id/reviews/:day` | Agronomist | `verdict`: `probe_is_wrong`, `model_is_wrong` or `inconclusive`, and `note?` |
 
 | Device | Event's `type` | Other fields |
@@ -93,11 +118,17 @@ Unmetered days are saved in much the same way, and those that aren't yet are wor
 
 **Proved,** for every call that returns:
 - A block's account has each day from the block's first. It opens with its share of that day's soil,
-  and each later day opens with what the last one closed with. Each day uses the soil size, stage and
-  weather that are stored for it.
+  and each later day opens with what the last one closed with. Each day uses the soil size, stage,
+  weather and measurement that are stored for it.
 - Each day's account, and each period's total, balances to the liter. A day closes between empty and
-  the soil's capacity. The vines go short only if the soil ends empty, and water drains only if it
-  ends full.
+  the soil's capacity. Water drains only if the soil is full before any correction.
+- At or above the mark the vines use their demand, and below it demand × water held ÷ mark, rounded
+  down. If that's more than is there, they use what's there.
+- A measured day closes at its measured share of that day's capacity, rounded up, whatever events are
+  stored. No other day has a correction. Given the same water and weather for earlier days, the bucket
+  gives those days the same figures, whatever is measured later.
+- A complete day is doubtful exactly when an earlier day of the block isn't complete, with no
+  measurement on either or between them. No other day is.
 - A day counts as in range exactly when it's complete and closes within its target.
 - An unmetered day isn't complete, so it's never in range, too dry or too wet. An account lists
   exactly the unmetered days from the block's first to the period's last, apart from today. That goes
@@ -136,19 +167,22 @@ call, that Chile is less than a day behind UTC.
   part of a leak, and that those are redone after a late event or a correction. Each day's amounts
   while a batch is pending.
 - That a valid event is accepted, that the order of arrival makes no difference, and the quotas.
-- Chile's days, which day midnight's rain belongs to, the counts of days in range, the last complete
-  day, probes and reviews.
-- That an earlier build's data gets its midnight rain moved and its unmetered days found.
-  test/upgrade.py tries that on a small store, but doesn't crash the server partway through.
+- Chile's days, which day midnight's rain belongs to, the counts of days in range and in doubt, the
+  last complete day, probes and reviews.
+- Which measurements are accepted, and that one leaves rain, irrigation, leaks and other blocks alone.
+- That an earlier build's data opens with no marks or measurements, and gets its midnight rain moved
+  and its unmetered days found. test/upgrade.py tries that on a small store, but doesn't crash the
+  server partway through.
 - That a device's key is never saved or logged, reads nothing, tells nothing of another device's
   events, and saves nothing once it's revoked, even in a request that's under way.
 - That events survive crashes, and count once after retries. The simulation tries each of its faults
   singly, but not every combination.
 
-Accounts, standings, leaks and disagreements are compared with a plain hour-by-hour model, on
-generated events, soils and stages, and unmetered days with a count of minutes too. test/season.py
-runs a season through the built server, and test/estate.py runs three years of 200 blocks.
-slow/estate.sh, which is run by hand, has 2,000.
+Accounts, standings, doubt, leaks and disagreements are compared with a plain hour-by-hour model, on
+generated events, soils, stages and measurements, and unmetered days with a count of minutes too.
+test/season.py runs a season through the built server, and test/estate.py runs three years of 200
+blocks. slow/estate.sh, which is run by hand, has 2,000. test/measured.py gives one block a
+measurement of every day since 2000.
 
 The access test reports three cases as not tested, because it tries every kind of body on one device,
 which keeps its kind. Two scenes try each type of event and each kind of device as each caller.
