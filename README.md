@@ -125,8 +125,8 @@ Unmetered days are saved in much the same way, and those that aren't yet are wor
 - At or above the mark the vines use their demand, and below it demand × water held ÷ mark, rounded
   down. If that's more than is there, they use what's there.
 - A measured day closes at its measured share of that day's capacity, rounded up, whatever events are
-  stored. No other day has a correction. Given the same water and weather for earlier days, the bucket
-  gives those days the same figures, whatever is measured later.
+  stored. No other day has a correction. Given the same inputs for earlier days, the bucket gives those
+  days the same figures, whatever is measured later.
 - A complete day is doubtful exactly when an earlier day of the block isn't complete, with no
   measurement on either or between them. No other day is.
 - A day counts as in range exactly when it's complete and closes within its target.
@@ -169,7 +169,8 @@ call, that Chile is less than a day behind UTC.
 - That a valid event is accepted, that the order of arrival makes no difference, and the quotas.
 - Chile's days, which day midnight's rain belongs to, the counts of days in range and in doubt, the
   last complete day, probes and reviews.
-- Which measurements are accepted, and that one leaves rain, irrigation, leaks and other blocks alone.
+- Which measurements are accepted, and that one changes no rain, irrigation, leak or other block,
+  and so none of an earlier day's inputs.
 - That an earlier build's data opens with no marks or measurements, and gets its midnight rain moved
   and its unmetered days found. test/upgrade.py tries that on a small store, but doesn't crash the
   server partway through.
