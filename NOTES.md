@@ -1,9 +1,9 @@
 # Notes
 
 ## Open questions about the spec
-- Should a day that's measured at exactly its target's upper end be in range? Its closing is rounded
-  up to a liter, and is what's judged. So 50% of 333,333 liters closes with 166,667, and is `too_wet`
-  for a target of 30% to 50%. That can't happen if the capacity is a multiple of 100 liters.
+- Should a meter's allowance cover a volume during which no valve was open at all? The ticket would
+  make a small one irrigation, but no block has a share in it, and rules 3 and 4 make it a possible
+  leak. So it's reported in full, however small. A meter that creeps on idle days still fills `/leaks`.
 
 ## Rules that must always hold
 1. A block's opening water plus rain, irrigation and correction, minus use and drainage, is its
@@ -23,6 +23,9 @@
 9. Each report of rain counts once, on one day.
 10. A measured day closes at its measurement, whatever is reported or withdrawn later.
 11. A measurement changes no earlier day, and no figure for rain, irrigation or leaks.
+12. A possible leak that's larger than its meter's allowance is reported in full, so an allowance of 0
+    changes nothing.
+13. The figures are the same whether an allowance was set before the events came or long after.
 
 ## Other rules
 **Days and reports**
@@ -57,9 +60,9 @@
   earlier days. If a soil is made smaller, the excess drains that day.
 - A block with no soil size has no account or disagreements yet, and its water is kept for when it has.
 - Before its first stage a block has no target. It uses its own crop factor unless a stage gives one.
-- A day is judged by its closing water, once it's over, has its evaporation and isn't unmetered.
-  Until then it's `incomplete`. Both ends of a target are in range. Days after an incomplete one are
-  still judged.
+- A day is judged once it's over, has its evaporation and isn't unmetered. Until then it's
+  `incomplete`. Both ends of a target are in range. Days after an incomplete one are still judged.
+- A measured day is judged by its measured percent, and any other by its closing water.
 
 **Measurements and doubt**
 - A measurement is taken only for a day that's over, and isn't before the block's first.
@@ -77,6 +80,8 @@
 - A meter gives only an interval's total. If every valve was closed for part of it, the possible leak
   is the smaller of two amounts: the closed time's share of an even flow, and what the open valves'
   rated flows can't explain.
+- If that's no more than the meter's allowance, and a valve was open for some of the interval, there's
+  no leak. Each volume is judged by itself and as a whole, even if it covers several days.
 - The rest is shared by each valve's rated flow times the time that it was open.
 - Water is credited on the day that the valve was open. A possible leak is spread evenly over the
   part of its volume's time when every valve was closed, and is listed on those days.
