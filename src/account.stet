@@ -7,7 +7,7 @@ import ./irrigation { Irrigation }
 import ./period { Period }
 import ./state { Block, Soil, Stage, State, Weather }
 import ./targets { Standing }
-import ./units { Day, Fullness, Id, Liters, Millimeters, Tenths }
+import ./units { Capacity, Day, Fullness, Id, Liters, Millimeters, Tenths }
 
 pub data Entry {
   day: Day,
@@ -24,7 +24,14 @@ pub data Entry {
 pub fn Entry.standing(self) -> Standing {
   claim @is_complete or result is :incomplete | :no_target
 
-  targets.standing(@balance.closing_liters, @soil.capacity, @stage?.target, @is_complete)
+  // A measured day's closing is rounded up, so it's judged in tenths of a percent and not in
+  // liters.
+  (held, capacity): (Liters, Capacity) = match @measured {
+    some(percent) => (percent.units, 1_000)
+    none => (@balance.closing_liters, @soil.capacity)
+  }
+
+  targets.standing(held, capacity, @stage?.target, @is_complete)
 }
 
 // What share of this day's soil so much water fills, rounded down.

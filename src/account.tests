@@ -206,6 +206,9 @@ fn Model.days(self, block: Str) -> List<ModelDay>? {
     standing: Standing = match stage?.target {
       none => :no_target
       some(_) if not is_complete => :incomplete
+      some(target) if @measured_tenths.get((block, number)) is some(tenths) => {
+        measured_standing(tenths, target)
+      }
       some(target) if water * 100 / soil.capacity < target.low_percent => :too_dry
       some(target) if water > soil.capacity * target.high_percent / 100 => :too_wet
       some(_) => :in_range
@@ -216,6 +219,11 @@ fn Model.days(self, block: Str) -> List<ModelDay>? {
   }
 
   days
+}
+
+fn measured_standing(tenths: Int, target: Target) -> Standing {
+  if tenths < target.low_percent * 10 { return :too_dry }
+  if tenths > target.high_percent * 10 { :too_wet } else { :in_range }
 }
 
 // If a probe disagrees with this day, returns its reading in tenths of a percent.
@@ -517,4 +525,17 @@ test "a measurement changes no earlier day, other block, rain, irrigation or lea
     == was.map(it => (it.balance.rain_liters, it.balance.irrigation_liters))
   expect entries_of(state, "b") == entries_of(before, "b")
   expect flow.leaks(state, dates[0], dates[3]) == flow.leaks(before, dates[0], dates[3])
+}
+
+// A drawn measurement seldom meets a target's end, so this tries those on soils that round badly.
+test "a measurement at or beside either end of its target is judged as in the model" {
+  var model = Model {}
+  model.soils[("a", 0)] = Soil { ..usual_soil, capacity: each(1, 7, 30_001, 1_000_000_000_000) }
+  target = Target { low_percent: 30, high_percent: 50 }
+  model.stages[("a", 0)] = Stage { name: "stage", crop_factor: none, target }
+  model.measured_tenths[("a", 0)] = each(299, 300, 500, 501)
+  var state = new_vineyard(model)
+  expect_account(state, model, "a", 0)
+  for number in 0..2 { take_step(edit state, edit model, :evaporate(number, 0)) }
+  expect_account(state, model, "a", 0)
 }

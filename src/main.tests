@@ -12,6 +12,7 @@ import ./scenes {
   evaporation, moisture, post, rain, set_soil, set_stage, report, turn, valve_form, volume,
   with_new_key, measure, measurement_path, remove_measurement,
 }
+import ./units { Tenths }
 
 with scenarios
 
@@ -758,13 +759,38 @@ test "a measurement can close a day empty or full" {
   })
 }
 
-test "a measured day is judged by its closing, which is rounded up" {
+test "a measured day is judged by its percent, though its closing is rounded up" {
   with_server(() => {
     lay_out_dry_days()
     set_soil("north", "05", 333_333)
     expect measure("04", 50).status() == 201 and measure("05", 50).status() == 201
     expect daily("closing_liters") == [500_000, 166_667, 166_667]
-    expect daily_json("standing") == [`"in_range"`, `"too_wet"`, `"incomplete"`]
+    expect daily_json("standing") == [`"in_range"`, `"in_range"`, `"incomplete"`]
+  })
+}
+
+test "a day that's measured at either end of its target is in range, and the next goes by liters" {
+  with_server(() => {
+    lay_out_dry_days(["04"])
+    report("hill", evaporation("05", 0))
+    set_stress(0, capacity: 333_333)
+    cases: List<(Tenths, Int, Text, Text)> = [
+      (50, 166_667, "in_range", "too_wet"),
+      (50.1, 167_000, "too_wet", "too_wet"),
+      (30, 100_000, "in_range", "in_range"),
+      (29.9, 99_667, "too_dry", "too_dry"),
+    ]
+
+    for i, (percent, closing, standing, next_standing) in cases {
+      expect measure("04", percent).status() == if i == 0 { 201 } else { 200 }
+      expect daily("closing_liters") == [closing, closing, closing]
+      expect first_days().text_at("days.0.standing") == standing
+      expect first_days().text_at("days.1.standing") == next_standing
+
+      overview = field_worker().get("/targets?to=2027-02-04")
+      expect overview.int_at("blocks.0.target_days.{standing}") == 1
+      expect overview.text_at("blocks.0.last_complete_day.standing") == standing
+    }
   })
 }
 

@@ -6,6 +6,7 @@ import ./units { Capacity, Liters, Target }
 pub type Standing = in_range | too_dry | too_wet | no_target | incomplete
 
 // Both ends of a target are in range. The comparison is exact, and not of a rounded percentage.
+// `closing` and `capacity` may be in any one unit.
 pub fn standing(
   closing: Liters,
   capacity: Capacity,
