@@ -9,8 +9,8 @@ import ./access { Manager, Person, Reporter }
 import ./blocks { put_status }
 import ./calendar
 import ./events { Event }
-import ./state { Device, DeviceKey, State, database }
-import ./units { Day, Id }
+import ./state { Device, DeviceKey, Probe, State, Valve, database }
+import ./units { Allowance, Day, Id }
 
 const max_valves_per_meter = 100
 
@@ -32,7 +32,33 @@ pub fn add_routes(edit router: http.Router<Text>) {
   })
 }
 
-data DeviceView is Json { id: Id, device: Device }
+// A device as it's sent and shown.
+type DeviceForm = station | meter(MeterForm) | valve(Valve) | probe(Probe)
+DeviceForm is Json { tag = :member("kind") }
+
+data MeterForm { leak_allowance_liters: Allowance = 0 }
+
+fn DeviceForm.device(self) -> Device {
+  match self {
+    :station => :station
+    :meter(_) => :meter
+    :valve(valve) => :valve(valve)
+    :probe(probe) => :probe(probe)
+  }
+}
+
+data DeviceView is Json { id: Id, device: DeviceForm }
+
+fn device_view(state: State, id: Id, device: Device) -> DeviceView {
+  form: DeviceForm = match device {
+    :station => :station
+    :meter => :meter(MeterForm { leak_allowance_liters: state.allowance_of(id) })
+    :valve(valve) => :valve(valve)
+    :probe(probe) => :probe(probe)
+  }
+
+  DeviceView { id, device: form }
+}
 
 // Adds a device, or corrects what was said of one.
 pub fn register(edit state: State, id: Id, device: Device) {
@@ -55,11 +81,12 @@ pub fn register(edit state: State, id: Id, device: Device) {
   }
 }
 
-fn put_device(manager: Manager, request: Request, id: Id, device: Device) -> Response {
+fn put_device(manager: Manager, request: Request, id: Id, form: DeviceForm) -> Response {
   database.write(request, manager.caller, (state, _) => {
     status = put_status(state.devices.has(id))
-    register(edit state, id, device)
-    http.json_of(status, DeviceView { id, device })
+    register(edit state, id, form.device())
+    if form is :meter(meter) { state.allowances.put(id, meter.leak_allowance_liters) }
+    http.json_of(status, DeviceView { id, device: form })
   })
 }
 
@@ -67,7 +94,7 @@ data DeviceList is Json { devices: List<DeviceView> }
 
 fn list_devices(_: Person, request: Request) -> DeviceList {
   database.read(request, state => DeviceList {
-    devices: state.devices.all().map(row => DeviceView { id: row.key(), device: row.value() }),
+    devices: state.devices.all().map(row => device_view(state, row.key(), row.value())),
   })
 }
 

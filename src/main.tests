@@ -10,7 +10,7 @@ import server/two_worlds
 import ./scenes {
   add_device, agronomist, block_form, field_worker, lay_out_example, lay_out_vineyard, manager,
   evaporation, moisture, post, rain, set_soil, set_stage, report, turn, valve_form, volume,
-  with_new_key, measure, measurement_path, remove_measurement,
+  with_new_key, measure, measurement_path, remove_measurement, meter_form, set_allowance,
 }
 import ./units { Tenths }
 
@@ -87,6 +87,46 @@ test "a valve needs a block and a meter, and a device keeps its kind" {
     listed = field_worker().get("/devices")
     expect listed.int_at("devices.size") == 102
     expect listed.int_at("devices.2.device.liters_per_hour") == 5000
+  })
+}
+
+// The example's pump, as the list of devices has it.
+fn listed_pump() -> Text { field_worker().get("/devices").json_at("devices.1.device") }
+
+test "a meter shows its allowance, which is 0 if it's left out" {
+  with_server(() => {
+    lay_out_example()
+    expect listed_pump() == meter_form(0)
+    added = manager().put("/devices/well", meter_form(7))
+    expect added.status() == 201 and added.json_at("device") == meter_form(7)
+    expect listed_pump() == meter_form(0)
+
+    set_allowance(1_000_000)
+    expect listed_pump() == meter_form(1_000_000)
+    expect manager().put("/devices/pump", `{"kind":"meter"}`).json_at("device") == meter_form(0)
+    expect listed_pump() == meter_form(0)
+  })
+}
+
+test "an allowance is refused unless it's the manager's, for a meter, and in range" {
+  with_server(() => {
+    lay_out_example()
+    set_allowance(500)
+    listed = field_worker().get("/devices").body
+    form = meter_form(9)
+    for liters in ["-1", "1.5", "1000001", "null", `"9"`] {
+      expect manager().put("/devices/pump", form.replace("9", liters)).status() == 400
+    }
+
+    expect manager().put("/devices/hill", form.replace("meter", "station")).status() == 400
+    valve = valve_form("north", 6_000).replace("}", `,"leak_allowance_liters":9}`)
+    expect manager().put("/devices/v1", valve).status() == 400
+    expect manager().put("/devices/hill", form).status() == 409
+    for other in [agronomist(), field_worker(), with_new_key("pump")] {
+      expect other.put("/devices/pump", form).status() == 403
+    }
+
+    expect field_worker().get("/devices").body == listed
   })
 }
 
@@ -1105,7 +1145,7 @@ fn set_up_customer(name: Str) -> Customer {
   set_soil(name, "01", 100_000)
   set_stage(name, "01", `{"name":"veraison","target":{"low_percent":20,"high_percent":40}}`)
   add_device(name, `{"kind":"station"}`)
-  add_device("{name}-pump", `{"kind":"meter"}`)
+  add_device("{name}-pump", meter_form(100))
   add_device("{name}-valve", valve_form(name, 1_000, "{name}-pump"))
   add_device("{name}-probe", json.object().put("kind", "probe").put("block", name).finish())
   report("{name}-valve", turn("opened", "03T08:00"))

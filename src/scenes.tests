@@ -54,6 +54,14 @@ pub fn lay_out_example() {
 pub const block_form: Str =
   `{"name":"Carmenere","area_m2":10000,"station":"hill","crop_factor":0.5,"first_day":"2027-02-01"}`
 
+pub fn meter_form(allowance: Int) -> Text {
+  json.object().put("kind", "meter").put("leak_allowance_liters", allowance).finish()
+}
+
+pub fn set_allowance(liters: Int) {
+  expect manager().put("/devices/pump", meter_form(liters)).status() == 200
+}
+
 pub fn valve_form(block: Str, liters_per_hour: Int, meter: Str = "pump") -> Text {
   json.object()
     .put("kind", "valve")

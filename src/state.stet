@@ -11,8 +11,8 @@ import ./facts
 import ./probes { Comparison }
 import ./reopening
 import ./units {
-  Capacity, CropFactor, DailyRain, Day, Fullness, Id, LitersPerHour, Millimeters, Moisture, Name,
-  Note, Percent, SquareMeters, Target,
+  Allowance, Capacity, CropFactor, DailyRain, Day, Fullness, Id, LitersPerHour, Millimeters,
+  Moisture, Name, Note, Percent, SquareMeters, Target,
 }
 
 pub data Block {
@@ -42,7 +42,6 @@ pub data Probe { block: Id }
 pub Probe is Json
 
 pub type Device = station | meter | valve(Valve) | probe(Probe)
-pub Device is Json { tag = :member("kind") }
 
 pub fn Device.kind(self) -> Str {
   match self {
@@ -127,6 +126,9 @@ pub type State {
   pub keys: store.Table<Id, DeviceKey, store.InMemory, KeyIndexes> = store.Table(),
   pub blocks: store.Table<Id, Block> = store.Table.new(max_rows: 2_000),
 
+  // These are keyed by a meter. They aren't in its Device, since a saved case can't gain a value.
+  pub allowances: store.Table<Id, Allowance> = store.Table(),
+
   // These are keyed by a block and the day on which they begin. Each lasts until the next begins.
   pub soils: store.Table<(Id, Day), Soil> = store.Table(),
   pub stages: store.Table<(Id, Day), Stage> = store.Table(),
@@ -157,6 +159,9 @@ pub type State {
 }
 
 pub State is store.Tables
+
+// A meter that an earlier build saved has no row.
+pub fn State.allowance_of(self, meter: Id) -> Allowance { @allowances.get(meter) else 0 }
 
 // Whether a volume that begins at another time shares any of this one's. Only the last to begin
 // before it can reach into it, since those that are stored don't overlap.
@@ -326,6 +331,7 @@ pub State is saved_state.Stored {
       devices,
       keys,
       blocks,
+      allowances,
       soils,
       stages,
       measurements,
@@ -345,6 +351,7 @@ pub State is saved_state.Stored {
     layout_by_manager = blocks.all_changes(before.blocks, (_, _, _) => is_manager)
       and stages.all_changes(before.stages, (_, _, _) => is_manager)
       and devices.all_changes(before.devices, (_, _, _) => is_manager)
+      and allowances.all_changes(before.allowances, (_, _, _) => is_manager)
       and keys.all_changes(before.keys, (_, _, _) => is_manager)
     tx.guard_rule("only the manager lays out the vineyard", layout_by_manager)
 

@@ -40,6 +40,7 @@ test "only the manager lays out the vineyard" {
   role = each(field_role, manager_role, agronomist_role)
   expect is_allowed("ann", role, state => state.devices.put("pump", :meter))
     == (role == manager_role)
+  expect is_allowed("ann", role, state => state.allowances.put("pump", 9)) == (role == manager_role)
   expect is_allowed("ann", role, state => state.keys.put("hill", DeviceKey { hash: "00" }))
     == (role == manager_role)
   stage = Stage { name: "veraison", crop_factor: none, target: none }

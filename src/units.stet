@@ -46,6 +46,9 @@ pub data Target is Json { low_percent: Percent, high_percent: Percent }
 pub type LitersPerHour = Int where 1 <= it <= 1_000_000
 pub type MeteredLiters = Int where 0 <= it <= 10_000_000_000
 
+// The largest possible leak in one volume that's put down to drippers running over their rating.
+pub type Allowance = Int where 0 <= it <= 1_000_000
+
 pub type Tenths = Decimal(1)
 
 // How full a probe finds the soil, in percent: 0 at wilting point and 100 at field capacity. Soil

@@ -53,12 +53,18 @@ def check_calibration():
     assert [day["closing_liters"] for day in get(path)["days"]] == [100_000, 78_000]
 
 
+def check_allowance():
+    devices = {it["id"]: it["device"] for it in get("/devices")["devices"]}
+    assert devices["pump"] == {"kind": "meter", "leak_allowance_liters": 0}, devices
+
+
 subprocess.run(["tar", "-xzf", Path(__file__).with_name("version-1.tar.gz")], check=True)
 server = start()
 try:
     check_rain(RAIN)
     check_metering()
     check_calibration()
+    check_allowance()
     server.kill()
     server.wait()
     server = start()
