@@ -35,6 +35,7 @@ type Step =
   | withdraw(u8)
   | rewire(OfThree, OfTwo, OfTwo, u8)
   | measure(OfTwo, Start, Reading?)
+  | allow(OfTwo, u16)
 
 fn at_hour(hour: Int) -> Moment { origin + hour * 1h }
 
@@ -46,6 +47,7 @@ data Model {
     Valve { block: "b", meter: "m", liters_per_hour: 100 },
     Valve { block: "a", meter: "n", liters_per_hour: 70 },
   ],
+  allowances: Map<Text, u16> = Map(),
   opening_percent: Percent = 50,
   soils: Map<(Text, Int), Soil> = Map.of_pairs([(("a", 0), usual_soil), (("b", 0), usual_soil)]),
   stages: Map<(Text, Int), Stage> = Map(),
@@ -82,7 +84,8 @@ fn Model.divide(self, meter: Str, volume: Volume, edit liters: Map<(Text, Int), 
 
   whole = rated.values().sum()
   even_share = volume.liters * (to - from - open_hours.size) / (to - from)
-  leak = min(even_share, max(volume.liters - whole, 0))
+  var leak = min(even_share, max(volume.liters - whole, 0))
+  if open_hours.size > 0 and leak <= (@allowances.get(meter) else 0) { leak = 0 }
 
   var closed_hours = Map<(Text, Int), Int>()
   for hour in from..to {
@@ -248,6 +251,7 @@ fn new_vineyard(model: Model) -> State {
   var state = State {}
   devices.register(edit state, "hill", :station)
   for meter in meter_ids { devices.register(edit state, meter, :meter) }
+  for meter, liters in model.allowances { state.allowances.put(meter, liters) }
 
   for id in block_ids {
     state.blocks.put(id, Block {
@@ -344,6 +348,10 @@ fn take_step(edit state: State, edit model: Model, step: Step) {
     :measure(block, number, none) => {
       _ = model.measured_tenths.swap_remove((block_ids[block], number))
       state.measurements.remove((block_ids[block], date_of(number)))
+    }
+    :allow(meter, liters) => {
+      model.allowances[meter_ids[meter]] = liters
+      state.allowances.put(meter_ids[meter], liters)
     }
   }
 
@@ -445,6 +453,42 @@ test "accounts and leaks match the model, in whatever order events arrive" (step
   reopening.reopen_batches(empty, edit backwards, now)
   reopening.reopen_surveys(empty, edit backwards, now)
   expect_agreement(backwards, model)
+}
+
+// Drawn steps seldom leave a small leak beside an open valve, so this begins with two. They're in
+// different batches, and are at most 1,000 liters.
+test "an allowance gives the model's figures, whether it's set first or last" (steps: List<Step>) {
+  watering: List<Step> = [
+    :turn(0, 1, true),
+    :turn(0, 2, false),
+    :meter(0, 0, 4, 1_400),
+    :turn(1, 15, true),
+    :turn(1, 17, false),
+    :meter(0, 14, 5, 1_600),
+  ]
+
+  others = watering + steps.filter(step => step is not :allow(_, _))
+  var model = Model {}
+  var state = new_vineyard(model)
+  take_step(edit state, edit model, :allow(0, 1_000))
+  for step in others { take_step(edit state, edit model, step) }
+  for liters in [1_000, 0, 500, 999, 1_000] {
+    take_step(edit state, edit model, :allow(0, u16(liters)))
+    for key in state.batches.all().keys() {
+      if state.batches.get(key)?.progress is some(:pending(_)) { flow.settle(edit state, key) }
+    }
+
+    expect_agreement(state, model)
+  }
+}
+
+test "a meter's batches stay saved if its allowance is put as it was, or another's changes" {
+  var model = Model {}
+  var state = new_vineyard(model)
+  take_step(edit state, edit model, :meter(0, 0, 4, 1_400))
+  for key in state.batches.all().keys() { flow.settle(edit state, key) }
+  take_step(edit state, edit model, each(:allow(0, 0), :allow(1, 9)))
+  expect state.batches.all().values().map(batch => batch.progress is :divided(_)) == [true]
 }
 
 // A soil size, a stage or a measurement may be from before the block's first day.

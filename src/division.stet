@@ -1,7 +1,7 @@
 // How one metered volume is divided among the blocks whose valves were open.
 import json { Json }
 import ./calendar
-import ./units { Day, Id, Liters, LitersPerHour, MeteredLiters, Time }
+import ./units { Allowance, Day, Id, Liters, LitersPerHour, MeteredLiters, Time }
 
 // The water that passed a meter between two times.
 pub data Volume { from: Time, to: Time, liters: MeteredLiters }
@@ -72,12 +72,12 @@ pub spec fn leaked(portions: [Portion]) -> Int {
 
 // `openings` are those of the meter's valves. A leak is spread evenly over the time when they were
 // all closed.
-pub fn divide(volume: Volume, openings: [Opening]) -> List<Portion> {
+pub fn divide(volume: Volume, openings: [Opening], allowance: Allowance) -> List<Portion> {
   // Every liter goes to exactly one place, which may get it.
   claim result.sum(portion => portion.liters) == volume.liters
   claim every portion in result { may_get(portion.block, portion.day, volume, openings) }
 
-  // Flow while every valve is closed is all a leak.
+  // Flow while every valve is closed is all a leak, whatever the allowance.
   claim if stayed_closed(volume, openings) { leaked(result) == volume.liters }
 
   during = clipped(openings, volume)
@@ -90,14 +90,17 @@ pub fn divide(volume: Volume, openings: [Opening]) -> List<Portion> {
   }
 
   gaps = closed_spans(volume, during)
-  leak = possible_leak(volume, gaps.sum(gap => gap.to - gap.from), rated_liters(draws))
+  possible = possible_leak(volume, gaps.sum(gap => gap.to - gap.from), rated_liters(draws))
+
+  // Drippers can only have run over their rating if a valve was open.
+  leak = if possible <= allowance and not during.is_empty() { 0 } else { possible }
   leaks = leak_draws(gaps)
   prove every draw in leaks { may_get(draw.block, draw.day, volume, openings) }
   share_out(volume.liters - leak, draws) + share_out(leak, leaks)
 }
 
 // Divides several of one meter's volumes, and adds up each block's and each leak's day.
-pub fn divide_all(volumes: [Volume], openings: [Opening]) -> List<Portion> {
+pub fn divide_all(volumes: [Volume], openings: [Opening], allowance: Allowance) -> List<Portion> {
   claim result.sum(portion => portion.liters) == volumes.sum(volume => volume.liters)
   claim every portion in result {
     any volume in volumes { may_get(portion.block, portion.day, volume, openings) }
@@ -116,7 +119,7 @@ pub fn divide_all(volumes: [Volume], openings: [Opening]) -> List<Portion> {
   for done, volume in volumes {
     invariant leaked(portions) >= flow_while_closed(volumes[..done], openings)
 
-    portions.append(divide(volume, openings))
+    portions.append(divide(volume, openings, allowance))
   }
 
   merged(portions)

@@ -254,7 +254,7 @@ fn divide_batch(state: State, meter: Id, batch: time.Date) -> List<Portion> {
   earliest = volumes.min_by(volume => volume.from) else return []
   latest = volumes.max_by(volume => volume.to) else return []
   found = openings(state, meter, earliest.from, latest.to)
-  divided = division.divide_all(volumes, found)
+  divided = division.divide_all(volumes, found, state.allowance_of(meter))
   prove every portion in divided {
     every volume in volumes {
       if division.may_get(portion.block, portion.day, volume, found) {

@@ -71,7 +71,7 @@ fn altered_batches(before: State, after: State) -> List<(Id, time.Date)> {
     facts.is_left_unaltered(before, after, meter, batch)
   }
 
-  metered + turned + rewired
+  metered + turned + rewired + batches_with_new_allowances(before, after)
 }
 
 fn batches_with_new_volumes(before: State, after: State) -> List<(Id, time.Date)> {
@@ -142,6 +142,17 @@ fn batches_of_corrected_valves(before: State, after: State) -> List<(Id, time.Da
         and after.devices.get(id) is some(:valve(valve)) {
       keys.append(after.batches.all().under(was.meter).keys())
       keys.append(after.batches.all().under(valve.meter).keys())
+    }
+  }
+
+  keys
+}
+
+fn batches_with_new_allowances(before: State, after: State) -> List<(Id, time.Date)> {
+  var keys = List<(Id, time.Date)>()
+  for meter in changed_keys(before.allowances, after.allowances) {
+    if after.allowance_of(meter) != before.allowance_of(meter) {
+      keys.append(after.batches.all().under(meter).keys())
     }
   }
 
