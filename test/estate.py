@@ -119,6 +119,10 @@ try:
     check_reports(liters_of_block)
     check_calibration(liters_of_block)
 
+    # An allowance has all of its meter's batches divided again, and here it covers nothing.
+    call("PUT", "/devices/pump-1", dict(kind="meter", leak_allowance_liters=1_000_000), status=200)
+    check_reports(liters_of_block)
+
     # This correction leaves all of one meter's batches pending.
     wrong, right = block_at(0, 0), block_at(1, 0)
     valve = dict(kind="valve", block=right, meter="pump-0", liters_per_hour=rated_flow(0, 0))
