@@ -21,8 +21,31 @@ pub data Entry {
   is_doubtful: Bool,
 }
 
+spec fn is_judged(standing: Standing, level: Int, low: Int, high: Int) -> Bool {
+  (standing is :too_dry) == (level < low)
+    and (standing is :in_range) == (low <= level <= high)
+    and (standing is :too_wet) == (high < level)
+}
+
 pub fn Entry.standing(self) -> Standing {
   claim @is_complete or result is :incomplete | :no_target
+  claim if @is_complete and @stage?.target is some(range) {
+    (low, high) = (range.low_percent, range.high_percent)
+    match @measured {
+      some(percent) => is_judged(result, percent.units, low * 10, high * 10)
+      none => is_judged(
+        result,
+        @balance.closing_liters * 100,
+        low * @soil.capacity,
+        high * @soil.capacity,
+      )
+    }
+  }
+
+  // Nobody is told to water a block that was measured full, or to hold back on an empty one.
+  claim if @measured is some(percent) {
+    (if result is :too_dry { percent < 100 }) and (if result is :too_wet { percent > 0 })
+  }
 
   // A measured day's closing is rounded up, so it's judged in tenths of a percent and not in
   // liters.

@@ -80,6 +80,18 @@ pub fn divide(volume: Volume, openings: [Opening], allowance: Allowance) -> List
   // Flow while every valve is closed is all a leak, whatever the allowance.
   claim if stayed_closed(volume, openings) { leaked(result) == volume.liters }
 
+  // Otherwise the allowance takes away all of the possible leak, or none of it.
+  claim leaked(result)
+    == if leak_in(volume, openings) > allowance or stayed_closed(volume, openings) {
+      leak_in(volume, openings)
+    } else {
+      0
+    }
+
+  // No burst pipe is hidden: the blocks get at most the allowance of what may have leaked.
+  claim result.sum(portion => portion.liters) - leaked(result)
+    <= volume.liters - leak_in(volume, openings) + allowance
+
   during = clipped(openings, volume)
   draws = draws_of(during)
   prove every draw in draws { may_get(draw.block, draw.day, volume, openings) }
@@ -97,6 +109,13 @@ pub fn divide(volume: Volume, openings: [Opening], allowance: Allowance) -> List
   leaks = leak_draws(gaps)
   prove every draw in leaks { may_get(draw.block, draw.day, volume, openings) }
   share_out(volume.liters - leak, draws) + share_out(leak, leaks)
+}
+
+// A volume's possible leak, before any allowance. Only claims use this.
+fn leak_in(volume: Volume, openings: [Opening]) -> Liters {
+  during = clipped(openings, volume)
+  closed = closed_spans(volume, during).sum(gap => gap.to - gap.from)
+  possible_leak(volume, closed, rated_liters(draws_of(during)))
 }
 
 // Divides several of one meter's volumes, and adds up each block's and each leak's day.

@@ -20,6 +20,13 @@ pub fn reopen_batches(before: State, edit after: State, now: Moment) {
     facts.is_sound(after)
   }
 
+  // No division that was saved under another allowance is left.
+  claim every key: (Id, time.Date) {
+    if has_new_allowance(before, old after, key.0) {
+      after.batches.row(key)?.progress is not some(:divided(_))
+    }
+  }
+
   spec edited = after
   keys = altered_batches(before, after)
   for done, key in keys {
@@ -41,6 +48,19 @@ pub fn reopen_batches(before: State, edit after: State, now: Moment) {
   }
 }
 
+spec fn has_new_allowance(before: State, after: State, meter: Id) -> Bool {
+  after.allowances.has_same_origin(before.allowances)
+    and (after.allowances.row(meter) else 0) != (before.allowances.row(meter) else 0)
+}
+
+spec fn covers_new_allowances(before: State, after: State, keys: [(Id, time.Date)]) -> Bool {
+  every key: (Id, time.Date) {
+    if has_new_allowance(before, after, key.0) and after.batches.row(key) is not none {
+      keys.has(key)
+    }
+  }
+}
+
 spec fn is_fair_change(before: State, after: State) -> Bool {
   facts.is_change_of(after, before)
     and facts.are_volumes_apart(before)
@@ -53,6 +73,8 @@ fn altered_batches(before: State, after: State) -> List<(Id, time.Date)> {
   claim if is_fair_change(before, after) {
     facts.only_valves_turn(after) and facts.has_altered_batches(before, after, result)
   }
+
+  claim covers_new_allowances(before, after, result)
 
   metered = batches_with_new_volumes(before, after)
   turned = batches_under_new_positions(before, after)
@@ -149,8 +171,21 @@ fn batches_of_corrected_valves(before: State, after: State) -> List<(Id, time.Da
 }
 
 fn batches_with_new_allowances(before: State, after: State) -> List<(Id, time.Date)> {
+  claim covers_new_allowances(before, after, result)
+
   var keys = List<(Id, time.Date)>()
-  for meter in changed_keys(before.allowances, after.allowances) {
+  changed = changed_keys(before.allowances, after.allowances)
+  for done, meter in changed {
+    invariant every i in 0..done {
+      every key: (Id, time.Date) {
+        if key.0 == changed[i]
+            and has_new_allowance(before, after, key.0)
+            and after.batches.row(key) is not none {
+          keys.has(key)
+        }
+      }
+    }
+
     if after.allowance_of(meter) != before.allowance_of(meter) {
       keys.append(after.batches.all().under(meter).keys())
     }
