@@ -137,8 +137,21 @@ pub fn divide_all(volumes: [Volume], openings: [Opening], allowance: Allowance) 
   var portions = List<Portion>()
   for done, volume in volumes {
     invariant leaked(portions) >= flow_while_closed(volumes[..done], openings)
+    invariant every day: Day {
+      every block: Id? {
+        liters_to(block, day, portions) <= most_for(block, day, volumes[..done], openings)
+      }
+    }
 
-    portions.append(divide(volume, openings, allowance))
+    divided = divide(volume, openings, allowance)
+    prove every day: Day {
+      every block: Id? {
+        liters_to(block, day, divided)
+          <= if may_get(block, day, volume, openings) { volume.liters } else { 0 }
+      }
+    }
+
+    portions.append(divided)
   }
 
   merged(portions)
