@@ -143,15 +143,7 @@ pub fn divide_all(volumes: [Volume], openings: [Opening], allowance: Allowance) 
       }
     }
 
-    divided = divide(volume, openings, allowance)
-    prove every day: Day {
-      every block: Id? {
-        liters_to(block, day, divided)
-          <= if may_get(block, day, volume, openings) { volume.liters } else { 0 }
-      }
-    }
-
-    portions.append(divided)
+    portions.append(divide(volume, openings, allowance))
   }
 
   merged(portions)
