@@ -4,6 +4,8 @@
 - Should a meter's allowance cover a volume during which no valve was open at all? The ticket would
   make a small one irrigation, but no block has a share in it, and rules 3 and 4 make it a possible
   leak. So it's reported in full, however small. A meter that creeps on idle days still fills `/leaks`.
+- May rule 8 lapse for under a minute after every meter gets a new allowance at once, as it does after
+  years of events? With 2,000 blocks and three years, `/targets` then took 24 seconds in place of 1.
 
 ## Rules that must always hold
 1. A block's opening water plus rain, irrigation and correction, minus use and drainage, is its
@@ -33,7 +35,9 @@
 - A report stops at today, and covers at most 366 days.
 - Just after years of events are sent at once, a report on every block may time out with 504, until
   their divisions are saved. For 2,000 blocks and three years, that takes about half a minute.
-- For about as long after the first start on an earlier build's data, such a report takes around
+- So may one just after all of their meters get new allowances, or a valve on each is corrected. One
+  meter with 100 valves and three years adds about a second.
+- For about half a minute after the first start on an earlier build's data, such a report takes around
   5 seconds in place of 1.
 - A monthly volume over 100 valves that all turn 1,500 times a day takes a few seconds to divide.
   Writes wait while it's saved, and until then a report on it is slow, or may get 503.

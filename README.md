@@ -52,11 +52,34 @@ The agronomist can also say how full the soil really was when a day ended:
 
 The day now shows `measured_percent` 35.5, has `correction_liters` of −82,360 and closes with 355,000,
 which the next day opens with. A late event changes the correction, and not the closing. Each day and
-each total balances as opening + rain + irrigation + correction − use − drainage = closing.
+each total balances as opening + rain + irrigation + correction − use − drainage = closing. A measured
+day is judged against its target by its measured percent, and not by that closing, which is rounded up.
 
 After a day without evaporation or metering, the level is wrong until the missing events come or
 somebody measures it. The complete days in between have `is_doubtful`, and are still judged. The
 account and `/targets` count them as `doubtful_days`, which shows the blocks that need measuring.
+
+## Allowing for drippers that run over their rating
+Drippers never give exactly their rated flow. If a volume also covers time when every valve was closed,
+as a daily reading does, what's over the rating shows as a possible leak. On the 5th, they give 8% more:
+
+    call manager POST /devices/v1/events '{"type":"opened","at":"2027-01-05T06:00:00-03:00"}'
+    call manager POST /devices/v1/events '{"type":"closed","at":"2027-01-05T08:00:00-03:00"}'
+    call manager POST /devices/pump/events '{"type":"volume","from":"2027-01-05T00:00:00-03:00","to":"2027-01-06T00:00:00-03:00","liters":12960}'
+    call field GET '/leaks?from=2027-01-05&to=2027-01-05'
+
+The block gets 12,000 liters, and 960 are a possible leak. The manager can give the meter an allowance:
+
+    call manager PUT /devices/pump '{"kind":"meter","leak_allowance_liters":1000}'
+    call field GET '/leaks?from=2027-01-05&to=2027-01-05'
+
+Now the block gets all 12,960, and there's no leak. That restates all of the meter's history. A possible
+leak over the allowance is still reported in full, and so is any volume during which no valve was open.
+A `PUT` of the meter that leaves the field out sets it back to 0.
+
+**An allowance can hide a real leak of that size,** in every volume during which a valve was open, and
+the blocks are credited with water that they never got. It's for each volume and not each day, so a
+meter that reports more often needs a smaller one.
 
 ## Routes
 Every route but `GET /healthz` needs a bearer token. The manager, the agronomist and field staff may
@@ -77,7 +100,7 @@ all use every `GET`. One marked * takes `?from=DAY&to=DAY`, and otherwise covers
 |-|-|-|
 | `PUT /blocks/:id` | Manager | `name`, `area_m2`, `station`, `crop_factor`, `first_day`, `opening_percent?` (100) |
 | `PUT`, `DELETE /blocks/:id/stages/:from` | Manager | `name`, `crop_factor?`, `target?` with `low_percent` and `high_percent` |
-| `PUT /devices/:id` | Manager | `kind`: `station`, `meter`, `probe` with `block`, or `valve` with `block`, `meter` and its rated `liters_per_hour` |
+| `PUT /devices/:id` | Manager | `kind`: `station`, `meter` with `leak_allowance_liters?` (0, and at most 1,000,000), `probe` with `block`, or `valve` with `block`, `meter` and its rated `liters_per_hour` |
 | `POST`, `DELETE /devices/:id/key` | Manager | None. The reply's `key` is the device's bearer token, and is shown once |
 | `POST /devices/:id/events` | That device, or the manager | An event |
 | `POST /devices/:id/withdrawals` | Manager | The wrong event to take back |
@@ -104,6 +127,8 @@ and no probe is compared on it. The account lists such days in `days_without_met
 
 ## Limits to know of
 - Leaks are judged by the valves' rated flows. A wrong rating can raise a false leak or hide a real one.
+- A new allowance has all of its meter's water divided again, and reports are slower until that's saved.
+  On a large vineyard, set one meter's at a time, about 15 seconds apart.
 - A block on a shared meter must begin no later than its first watering. Its valve's earlier events
   are refused, so that water would go to the other open blocks, or show as a leak.
 - A meter must report all the time that a valve is open, even when nothing flows. A volume of 0
@@ -129,12 +154,18 @@ Unmetered days are saved in much the same way, and those that aren't yet are wor
   days the same figures, whatever is measured later.
 - A complete day is doubtful exactly when an earlier day of the block isn't complete, with no
   measurement on either or between them. No other day is.
-- A day counts as in range exactly when it's complete and closes within its target.
+- A complete day with a target is too dry, in range or too wet exactly as it's under, within or over
+  that target. That goes by its measured percent if it has one, and otherwise by its closing. No other
+  day is in range.
 - An unmetered day isn't complete, so it's never in range, too dry or too wet. An account lists
   exactly the unmetered days from the block's first to the period's last, apart from today. That goes
   by the stored events alone, after any route or job, however they arrived and whatever has been saved.
 - A batch's division has exactly the liters of its stored volumes. `division.divide_all`, which
-  works it out, counts the whole of a volume as a leak if no valve was open during it.
+  works it out, counts the whole of a volume as a leak if no valve was open during it, whatever
+  the allowance.
+- Given any other volume's possible leak and an allowance, `division.divide` reports that leak in full
+  if it's the larger, and otherwise reports none. A change that gives a meter another allowance leaves
+  all of its batches pending.
 - An account or a meter's report shows water for a block on a day only if a valve to that block was
   open that day, while a volume ran on its meter. A possible leak is shown on a day only if,
   at some moment of that day, a volume ran while all of the meter's valves were closed.
@@ -166,24 +197,26 @@ call, that Chile is less than a day behind UTC.
 - The size of each block's share, of a leak when valves were open part of the time, and of each day's
   part of a leak, and that those are redone after a late event or a correction. Each day's amounts
   while a batch is pending.
+- That a meter's own allowance is the one that's used, that one of 0 gives each block what it got before,
+  and that the figures don't depend on when it was set.
 - That a valid event is accepted, that the order of arrival makes no difference, and the quotas.
 - Chile's days, which day midnight's rain belongs to, the counts of days in range and in doubt, the
   last complete day, probes and reviews.
 - Which measurements are accepted, and that one changes no rain, irrigation, leak or other block,
   and so none of an earlier day's inputs.
-- That an earlier build's data opens with no marks or measurements, and gets its midnight rain moved
-  and its unmetered days found. test/upgrade.py tries that on a small store, but doesn't crash the
-  server partway through.
+- That an earlier build's data opens with no marks, measurements or allowances, and gets its midnight
+  rain moved and its unmetered days found. test/upgrade.py tries that on a small store, but doesn't
+  crash the server partway through.
 - That a device's key is never saved or logged, reads nothing, tells nothing of another device's
   events, and saves nothing once it's revoked, even in a request that's under way.
 - That events survive crashes, and count once after retries. The simulation tries each of its faults
   singly, but not every combination.
 
 Accounts, standings, doubt, leaks and disagreements are compared with a plain hour-by-hour model, on
-generated events, soils, stages and measurements, and unmetered days with a count of minutes too.
+generated events, soils, stages, measurements and allowances, and unmetered days with a count of minutes.
 test/season.py runs a season through the built server, and test/estate.py runs three years of 200
 blocks. slow/estate.sh, which is run by hand, has 2,000. test/measured.py gives one block a
-measurement of every day since 2000.
+measurement of every day since 2000, and test/allowance.py sets an allowance over as many days.
 
 The access test reports three cases as not tested, because it tries every kind of body on one device,
 which keeps its kind. Two scenes try each type of event and each kind of device as each caller.
