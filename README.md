@@ -137,8 +137,8 @@ and no probe is compared on it. The account lists such days in `days_without_met
 - A device may report 1,500 events a day. After that even a valve's closing is refused.
 
 ## What's proved, and what's tested
-A meter's volumes are divided in batches, one for each date. A batch's division is saved about 10
-seconds after an event alters it. Until then the batch is *pending*, and is divided at each read.
+A meter's volumes are divided among blocks and leaks in batches, one for each date. A batch's division
+is usually saved about 10 seconds after a change. Until then it's *pending*, and is redone at each read.
 Unmetered days are saved in much the same way, and those that aren't yet are worked out at each read.
 
 **Proved,** for every call that returns:
@@ -155,36 +155,34 @@ Unmetered days are saved in much the same way, and those that aren't yet are wor
 - A complete day is doubtful exactly when an earlier day of the block isn't complete, with no
   measurement on either or between them. No other day is.
 - A complete day with a target is too dry, in range or too wet exactly as it's under, within or over
-  that target. That goes by its measured percent if it has one, and otherwise by its closing. No other
-  day is in range.
-- An unmetered day isn't complete, so it's never in range, too dry or too wet. An account lists
-  exactly the unmetered days from the block's first to the period's last, apart from today. That goes
-  by the stored events alone, after any route or job, however they arrived and whatever has been saved.
-- A batch's division has exactly the liters of its stored volumes. `division.divide_all`, which
-  works it out, counts the whole of a volume as a leak if no valve was open during it, whatever
-  the allowance.
-- Given any other volume's possible leak and an allowance, `division.divide` reports that leak in full
-  if it's the larger, and otherwise reports none. A change that gives a meter another allowance leaves
-  all of its batches pending.
-- An account or a meter's report shows water for a block on a day only if a valve to that block was
-  open that day, while a volume ran on its meter. A possible leak is shown on a day only if,
-  at some moment of that day, a volume ran while all of the meter's valves were closed.
-- After any route or job, each volume is in a batch, and each saved division still has just its
-  volumes' liters, in places that the valves' reports allow. No device is removed or changes its kind.
-- A meter's report that covers all of its volumes adds up to exactly those, pending or not.
-- Wherever a period begins, a day's irrigation, a meter's portions and its leak are exactly what all
-  the saved divisions have for that day, so long as the meter, or each meter that feeds the block,
-  has no pending batch dated from 32 days before that day to the day after.
+  that target. That goes by its measured percent if it has one, and otherwise by its closing. A day
+  that isn't complete is never judged. That a day with no target isn't judged is only tested.
+- An unmetered day isn't complete. An account lists exactly the unmetered days from the block's first
+  to the period's last, apart from today, whatever order the events came in.
+- Every metered liter is counted once. Each volume is in a batch, and a batch's division has exactly
+  its volumes' liters, even after a late event, a withdrawal or a correction.
+- A block is shown water on a day only if one of its valves was open that day, while a volume ran on
+  that valve's meter. A possible leak is shown on a day only if a volume ran at some moment of it
+  while all of the meter's valves were closed.
+- When a volume is divided, all of it is a leak if no valve was open during it, whatever the allowance.
+  Any other possible leak is kept in full if it's over the allowance, and otherwise goes to the blocks.
+- A new allowance has all of its meter's water divided again.
+- Accounts, meters' reports and `/leaks` show exactly the saved water for each day, wherever the period
+  begins. That's proved while the meters concerned have no pending batch dated from 32 days before that
+  day to the day after. A meter's report that covers all of its volumes adds up to them, pending or not.
+- No device is removed or changes its kind.
 - `/targets` and `/disagreements` work out each meter's water once, however many blocks share it.
 
 **Where those proofs stop:**
-- They're about the functions that work out accounts, totals, standings, portions and leaks. Choosing
-  the period, handing a day's figures on to be judged or totaled, totaling a meter's report and
-  writing JSON are only tested.
+- They don't show that every leak is reported, or that a block gets its right share. The rule on leaks
+  and allowances is proved for dividing one volume, and takes the possible leak's size as given. That
+  the saved divisions and the reports keep that answer is only tested.
+- They're about working out figures from what's stored. Storing a request as it was sent, choosing the
+  period, handing a day's figures on to be judged or totaled, totaling a meter's report and writing
+  JSON are only tested.
 - They start from an empty store, and take the store library's word for what its tables do. They
   don't cover rows that an earlier build saved, or a change in Chile's clocks after a batch or an
   unmetered day is saved.
-- They say where water may go, and not how much goes to each place.
 
 **Checked at run time,** at every save: who may change what; that only the manager takes back an
 event; that each report of rain is dated on the day that ran until it, and a day's rain is the sum
