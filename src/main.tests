@@ -812,6 +812,72 @@ test "of allowances that are put as a division is saved, the one that's kept cou
   })
 }
 
+// Adds a block like north, with a valve "v2" like "v1".
+fn add_south() {
+  like_north = block_form.replace(`"2027-02-01"`, `"2027-02-04","opening_percent":45`)
+  expect manager().put("/blocks/south", like_north).status() == 201
+  set_soil("south", "04", 1_000_000)
+  add_device("v2", valve_form("south", 6_000))
+}
+
+fn leaks_between(from: Str, to: Str) -> Reply {
+  field_worker().get("/leaks?from=2027-02-{from}&to=2027-02-{to}")
+}
+
+fn left_open(from: Str, to: Str) -> Text { leaks_between(from, to).json_at("valves_left_open") }
+
+test "a valve whose closing was lost is listed, until the manager posts one" {
+  with_server(() => {
+    lay_out_dry_days(["04", "05", "06"])
+    add_south()
+    report("v1", turn("opened", "04T06:00"))
+    water("v2", "05T06:00", "05T08:00")
+    for (day, liters) in [(4, 12_000), (5, 12_000), (6, 50_000)] {
+      report("pump", volume("0{day}T00:00", "0{day + 1}T00:00", liters))
+    }
+
+    expect leaks_between("04", "06").json_at("possible_leaks") == "[]"
+    expect left_open("04", "06")
+      == `[{"valve":"v1","meter":"pump","days":2,"first_day":"2027-02-05"}]`
+    expect left_open("06", "06")
+      == `[{"valve":"v1","meter":"pump","days":1,"first_day":"2027-02-06"}]`
+    expect left_open("04", "04") == "[]"
+
+    report("v1", turn("closed", "04T08:00"))
+    expect left_open("04", "06") == "[]"
+    expect field_worker().get("/blocks/south/account").int_at("days.1.irrigation_liters") == 12_000
+    expect_water([12_000, 0, 0], leaks: [0, 0, 50_000])
+  })
+}
+
+test "a valve is listed for just a whole day, even if its meter says nothing" {
+  (closing, listed) = each(
+    ("06T00:00", `[{"valve":"v1","meter":"pump","days":1,"first_day":"2027-02-05"}]`),
+    ("05T23:59:59", "[]"),
+  )
+  with_server(() => {
+    lay_out_example()
+    report("v1", turn("opened", "05T00:00"))
+    water("v1", "05T12:00", closing)
+    expect left_open("04", "28") == listed
+  })
+}
+
+test "a valve that opened as today began isn't listed until today is over" {
+  with_server(() => {
+    lay_out_example()
+    report("v1", `{"type":"opened","at":"2027-03-01T00:00:00-03:00"}`)
+    wait(17h)
+    for path in ["/leaks", "/leaks?from=2027-03-01"] {
+      expect field_worker().get(path).json_at("valves_left_open") == "[]"
+    }
+
+    wait(1h)
+    expect field_worker().get("/leaks").json_at("valves_left_open")
+      == `[{"valve":"v1","meter":"pump","days":1,"first_day":"2027-03-01"}]`
+  })
+}
+
 fn measurements() -> Text { field_worker().get("/blocks/north").json_at("measurements") }
 
 test "a block's measurements are listed in order of day, until they're replaced or removed" {
