@@ -878,6 +878,59 @@ test "a valve that opened as today began isn't listed until today is over" {
   })
 }
 
+type OfTwo = Int where 0 <= it <= 1
+type OfFour = Int where 0 <= it <= 3
+
+// Times are the start of one of four days, a second later, noon and its last second.
+data DrawnTurn { valve: OfTwo, day: OfFour, time: OfFour, opens: Bool }
+
+fn DrawnTurn.event(self) -> Text {
+  time = ["00:00:00", "00:00:01", "12:00:00", "23:59:59"][@time]
+  turn(if @opens { "opened" } else { "closed" }, "0{4 + @day}T{time}")
+}
+
+// Whether the valve is open once each of the 16 times has come.
+fn positions_of(valve: OfTwo, turns: [DrawnTurn]) -> List<Bool> {
+  var is_open = false
+  List.filled_by(16, i => {
+    opening = DrawnTurn { valve, day: i / 4, time: i % 4, opens: true }
+    if turns.has(opening) { is_open = true }
+    if turns.has(DrawnTurn { ..opening, opens: false }) { is_open = false }
+    is_open
+  })
+}
+
+test "just the valves that were open for a whole day are listed, whatever they report" (
+  turns: List<DrawnTurn>,
+) {
+  with_server(() => {
+    lay_out_example()
+    add_device("well", `{"kind":"meter"}`)
+    add_device("v0", valve_form("north", 9, "well"))
+    taken = turns.filter(it => post("v{it.valve}", it.event()).status() != 409)
+    for first in 0..4 {
+      for last in first..4 {
+        var expected = List<Text>()
+        for valve, meter in ["well", "pump"] {
+          positions = positions_of(valve, taken)
+          days = List
+            .filled_by(last - first + 1, i => first + i)
+            .filter(day => { positions[day * 4..day * 4 + 4].all(is_open => is_open) })
+
+          entry = json.object()
+            .put("valve", "v{valve}")
+            .put("meter", meter)
+            .put("days", days.size)
+            .put("first_day", "2027-02-0{4 + (days.first() else continue)}")
+          expected.push(entry.finish())
+        }
+
+        expect left_open("0{4 + first}", "0{4 + last}") == "[{expected.join(",")}]"
+      }
+    }
+  })
+}
+
 fn measurements() -> Text { field_worker().get("/blocks/north").json_at("measurements") }
 
 test "a block's measurements are listed in order of day, until they're replaced or removed" {
