@@ -1,11 +1,7 @@
 # Notes
 
 ## Open questions about the spec
-- Should a meter's allowance cover a volume during which no valve was open at all? The ticket would
-  make a small one irrigation, but no block has a share in it, and rules 3 and 4 make it a possible
-  leak. So it's reported in full, however small. A meter that creeps on idle days still fills `/leaks`.
-- May rule 8 lapse for under a minute after every meter gets a new allowance at once, as it does after
-  years of events? With 2,000 blocks and three years, `/targets` then took 24 seconds in place of 1.
+None.
 
 ## Rules that must always hold
 1. A block's opening water plus rain, irrigation and correction, minus use and drainage, is its
@@ -28,6 +24,7 @@
 12. A possible leak that's larger than its meter's allowance is reported in full, so an allowance of 0
     changes nothing.
 13. The figures are the same whether an allowance was set before the events came or long after.
+14. Every valve that was open for a whole day of a report's period, before today, is listed.
 
 ## Other rules
 **Days and reports**
@@ -35,8 +32,8 @@
 - A report stops at today, and covers at most 366 days.
 - Just after years of events are sent at once, a report on every block may time out with 504, until
   their divisions are saved. For 2,000 blocks and three years, that takes about half a minute.
-- So may one just after all of their meters get new allowances, or a valve on each is corrected. One
-  meter with 100 valves and three years adds about a second.
+- Reports may be slow for about a minute after every meter gets a new allowance at once, or a valve
+  on each is corrected. One meter with 100 valves and three years adds about a second.
 - For about half a minute after the first start on an earlier build's data, such a report takes around
   5 seconds in place of 1.
 - A monthly volume over 100 valves that all turn 1,500 times a day takes a few seconds to divide.
@@ -85,7 +82,8 @@
   is the smaller of two amounts: the closed time's share of an even flow, and what the open valves'
   rated flows can't explain.
 - If that's no more than the meter's allowance, and a valve was open for some of the interval, there's
-  no leak. Each volume is judged by itself and as a whole, even if it covers several days.
+  no leak. Each volume is judged by itself and as a whole, even if it covers several days. One during
+  which no valve was open is a possible leak, however small.
 - The rest is shared by each valve's rated flow times the time that it was open.
 - Water is credited on the day that the valve was open. A possible leak is spread evenly over the
   part of its volume's time when every valve was closed, and is listed on those days.

@@ -81,6 +81,17 @@ A `PUT` of the meter that leaves the field out sets it back to 0.
 the blocks are credited with water that they never got. It's for each volume and not each day, so a
 meter that reports more often needs a smaller one.
 
+## When a valve is left open
+A valve stays as it last said. So if its closing is lost, its block is given its neighbors' water and
+any leak. `/leaks` therefore has `valves_left_open`, which lists by id the valves that were open for
+the whole of any day of the period before today, as in
+`{"valve":"v1","meter":"pump","days":2,"first_day":"2027-01-05"}`. That changes no figure or standing.
+
+Go and look at such a valve. If it's really closed, find its last opening in `/devices/:id/events`, and
+have the manager post a `closed` event for when that watering ended. The accounts and leaks are then
+restated. **Shorter spells aren't listed,** even one that runs through a night, so a closing that's
+lost between two daily waterings raises no warning.
+
 ## Routes
 Every route but `GET /healthz` needs a bearer token. The manager, the agronomist and field staff may
 all use every `GET`. One marked * takes `?from=DAY&to=DAY`, and otherwise covers the last 30 days.
@@ -90,7 +101,7 @@ all use every `GET`. One marked * takes `?from=DAY&to=DAY`, and otherwise covers
 | `GET /blocks/:id/account` * | Each day's opening, rain, irrigation, correction, demand, use, drainage, closing and standing, and their total |
 | `GET /targets` * | Each block's days in range, too dry and too wet, and how many are doubtful |
 | `GET /meters/:id/flow` * | Where a meter's water went on each day |
-| `GET /leaks` * | Every meter's possible leaks |
+| `GET /leaks` * | Every meter's possible leaks, and the valves that were left open |
 | `GET /disagreements` * | The days on which a probe and the model disagree, with their reviews |
 | `GET /probes/:id/reviews` * | A probe's past reviews |
 | `GET /blocks`, `GET /blocks/:id`, `GET /devices` | The layout, and a block's soil sizes, stages and measurements |

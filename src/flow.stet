@@ -397,7 +397,7 @@ pub fn valve_openings(
   found
 }
 
-fn is_open_at(state: State, valve: Id, moment: Moment) -> Bool {
+pub fn is_open_at(state: State, valve: Id, moment: Moment) -> Bool {
   claim result == facts.is_open(state, valve, moment)
 
   last = state.positions.all().under(valve).through((valve, moment)).reversed().limit(1).to_list()

@@ -11,6 +11,7 @@ import ./calendar
 import ./division { Portion }
 import ./flow { Leak }
 import ./irrigation { Irrigation }
+import ./left_open { LeftOpen }
 import ./period { Period, Wanted }
 import ./state { database }
 import ./targets { Standing, Tally }
@@ -170,11 +171,20 @@ fn show_flow(_: Person, request: Request, id: Id, wanted: Wanted) -> FlowReport 
   })
 }
 
-data LeakReport is Json { from: Day, to: Day, possible_leaks: List<Leak> }
+data LeakReport is Json {
+  from: Day,
+  to: Day,
+  possible_leaks: List<Leak>,
+  valves_left_open: List<LeftOpen>,
+}
 
 fn list_leaks(_: Person, request: Request, wanted: Wanted) -> LeakReport {
-  Period { first, last } = wanted.period(calendar.today())
-  database.read(request, state => {
-    LeakReport { from: first, to: last, possible_leaks: flow.leaks(state, first, last) }
+  today = calendar.today()
+  period = wanted.period(today)
+  database.read(request, state => LeakReport {
+    from: period.first,
+    to: period.last,
+    possible_leaks: flow.leaks(state, period.first, period.last),
+    valves_left_open: left_open.valves(state, period, today),
   })
 }
