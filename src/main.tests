@@ -734,10 +734,7 @@ test "what an allowance covers is divided by the usual shares" {
   (liters, north, south, leak) = each((19_000, 12_667, 6_333, 0), (19_001, 12_000, 6_000, 1_001))
   with_server(() => {
     lay_out_dry_days(["04"])
-    like_north = block_form.replace(`"2027-02-01"`, `"2027-02-04","opening_percent":45`)
-    expect manager().put("/blocks/south", like_north).status() == 201
-    set_soil("south", "04", 1_000_000)
-    add_device("v2", valve_form("south", 3_000))
+    add_south(3_000)
     set_allowance(1_000)
     water("v1", "04T06:00", "04T08:00")
     water("v2", "04T10:00", "04T12:00")
@@ -812,12 +809,12 @@ test "of allowances that are put as a division is saved, the one that's kept cou
   })
 }
 
-// Adds a block like north, with a valve "v2" like "v1".
-fn add_south() {
+// Adds a block like north, whose valve is "v2".
+fn add_south(liters_per_hour: Int) {
   like_north = block_form.replace(`"2027-02-01"`, `"2027-02-04","opening_percent":45`)
   expect manager().put("/blocks/south", like_north).status() == 201
   set_soil("south", "04", 1_000_000)
-  add_device("v2", valve_form("south", 6_000))
+  add_device("v2", valve_form("south", liters_per_hour))
 }
 
 fn leaks_between(from: Str, to: Str) -> Reply {
@@ -829,7 +826,7 @@ fn left_open(from: Str, to: Str) -> Text { leaks_between(from, to).json_at("valv
 test "a valve whose closing was lost is listed, until the manager posts one" {
   with_server(() => {
     lay_out_dry_days(["04", "05", "06"])
-    add_south()
+    add_south(6_000)
     report("v1", turn("opened", "04T06:00"))
     water("v2", "05T06:00", "05T08:00")
     for (day, liters) in [(4, 12_000), (5, 12_000), (6, 50_000)] {
@@ -858,7 +855,9 @@ test "a valve is listed for just a whole day, even if its meter says nothing" {
   with_server(() => {
     lay_out_example()
     report("v1", turn("opened", "05T00:00"))
-    water("v1", "05T12:00", closing)
+    report("v1", turn("opened", "05T12:00"))
+    for to in ["closed", "opened"] { report("v1", turn(to, "05T18:00")) }
+    report("v1", turn("closed", closing))
     expect left_open("04", "28") == listed
   })
 }
@@ -875,6 +874,84 @@ test "a valve that opened as today began isn't listed until today is over" {
     wait(1h)
     expect field_worker().get("/leaks").json_at("valves_left_open")
       == `[{"valve":"v1","meter":"pump","days":1,"first_day":"2027-03-01"}]`
+  })
+}
+
+const back_to_back: List<(Text, Text)> = [
+  ("v1", turn("opened", "04T06:00")),
+  ("v1", turn("closed", "04T08:00")),
+  ("v1", turn("opened", "04T08:00")),
+  ("v1", turn("closed", "04T10:00")),
+  ("pump", volume("04T00:00", "05T00:00", 24_000)),
+]
+
+test "back-to-back waterings are both credited, in every order of arrival" {
+  set_time_limit(2m)
+  with_server(() => {
+    lay_out_dry_days(["04", "05", "06"])
+    for order in 0..120 {
+      var left = copy back_to_back, choice = order
+      while not left.is_empty() {
+        count = left.size
+        (device, event) = left.remove(choice % count)
+        report(device, event)
+        choice /= count
+      }
+
+      expect liters_at(first_days(), "days.0") == [450_000, 0, 24_000, 32_000, 0, 442_000]
+      expect leaks_between("04", "06").json_at("possible_leaks") == "[]"
+      for (device, event) in back_to_back { withdraw_event(device, event) }
+    }
+  })
+}
+
+test "each of two reports at one moment is listed, repeated and withdrawn by itself" {
+  (withdrawn, kept, north) = each(("opened", "closed", 12_000), ("closed", "opened", 24_000))
+  with_server(() => {
+    lay_out_dry_days(["04", "05", "06"])
+    for (device, event) in back_to_back { report(device, event) }
+    for _ in ["running", "restarted"] {
+      listed = field_worker().get("/devices/v1/events?day=2027-02-04")
+      expect List.filled_by(listed.int_at("events.size"), i => listed.text_at("events.{i}.type"))
+        == ["opened", "closed", "opened", "closed"]
+      for (device, event) in back_to_back { expect post(device, event).status() == 200 }
+      expect_water([24_000, 0, 0], leaks: [])
+      kill()
+      start([])
+    }
+
+    withdraw_event("v1", turn(withdrawn, "04T08:00"))
+    expect manager().post("/devices/v1/withdrawals", turn(withdrawn, "04T08:00")).status() == 404
+    expect events_of_the_fourth("v1") == 3 and post("v1", turn(kept, "04T08:00")).status() == 200
+    expect_water([north, 0, 0], leaks: [24_000 - north])
+  })
+}
+
+test "an opening and a closing that are sent at once are both taken" {
+  with_server(() => {
+    lay_out_dry_days(["04"])
+    valve = with_new_key("v1")
+    statuses = simulate(only: [], () => tasks.map_index(4, i => {
+      valve.post("/devices/v1/events", back_to_back[i].1).status()
+    }))
+
+    expect statuses == [201, 201, 201, 201]
+    report("pump", back_to_back[4].1)
+    expect_water([24_000, 0, 0], leaks: [])
+  })
+}
+
+test "an opening and a closing at one moment leave a valve as a late report says that it was" {
+  with_server(() => {
+    lay_out_dry_days(["04", "05", "06"])
+    water("v1", "05T01:00", "05T01:00")
+    report("v1", turn("closed", "05T02:00"))
+    report("pump", volume("05T00:00", "06T00:00", 12_000))
+    expect_water([0, 0, 0], leaks: [0, 12_000])
+
+    report("v1", turn("opened", "04T23:00"))
+    expect_water([0, 12_000, 0], leaks: [])
+    expect daily("closing_liters")[1] == 398_000 and unmetered_days("north") == `["2027-02-04"]`
   })
 }
 
