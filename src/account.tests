@@ -29,6 +29,7 @@ type OfThree = Int where 0 <= it <= 2
 
 type Step =
   | turn(OfThree, Slot, Bool)
+  | turn_both_ways(OfThree, Slot, Bool)
   | meter(OfTwo, Slot, Slots, u16)
   | rain(Slot, u8)
   | evaporate(OfThree, u8)
@@ -63,8 +64,8 @@ fn date_of(number: Int) -> Day { dates[0].plus_days(number) else panic("that's a
 fn Model.is_open(self, valve: Int, hour: Int) -> Bool {
   for earlier in reverse 0..=hour {
     turn = ValveEvent { at: at_hour(earlier) }
-    if @events.has(("v{valve}", :opened(turn))) { return true }
-    if @events.has(("v{valve}", :closed(turn))) { return false }
+    opened = @events.has(("v{valve}", :opened(turn)))
+    if opened != @events.has(("v{valve}", :closed(turn))) { return opened }
   }
 
   false
@@ -294,6 +295,7 @@ fn span(event: Event) -> (Moment, Moment) {
 fn send(edit state: State, edit model: Model, device: Id, event: Event) {
   clashes = model.events.any(((other_device, other)) => {
     other_device == device
+      and event is not :opened(_) | :closed(_)
       and (other is :rain(_)) == (event is :rain(_))
       and span(other).0 < span(event).1
       and span(event).0 < span(other).1
@@ -315,6 +317,9 @@ fn take_step(edit state: State, edit model: Model, step: Step) {
     :turn(valve, slot, opens) => {
       turn = ValveEvent { at: at_hour(slot * 3) }
       send(edit state, edit model, "v{valve}", if opens { :opened(turn) } else { :closed(turn) })
+    }
+    :turn_both_ways(valve, slot, opens_first) => for opens in [opens_first, not opens_first] {
+      take_step(edit state, edit model, :turn(valve, slot, opens))
     }
     :meter(meter, slot, slots, liters) => {
       volume = Volume { from: at_hour(slot * 3), to: at_hour((slot + slots) * 3), liters }
@@ -371,6 +376,11 @@ fn expect_agreement(state: State, model: Model) {
   }
 
   for block in block_ids { expect_account(state, model, block, 0) }
+  for valve in 0..model.valves.size {
+    listed = dates.flat_map(date => events.on_day(state, "v{valve}", date))
+    sent = model.events.filter(((device, _)) => device == "v{valve}").map(((_, event)) => event)
+    expect listed == sent.sorted_by(event => (span(event).0, event is :opened(_)))
+  }
 }
 
 // Reads a block's account and its disagreements, from the day with the number `first`.

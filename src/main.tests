@@ -971,8 +971,10 @@ fn positions_of(valve: OfTwo, turns: [DrawnTurn]) -> List<Bool> {
   var is_open = false
   List.filled_by(16, i => {
     opening = DrawnTurn { valve, day: i / 4, time: i % 4, opens: true }
-    if turns.has(opening) { is_open = true }
-    if turns.has(DrawnTurn { ..opening, opens: false }) { is_open = false }
+    if turns.has(opening) != turns.has(DrawnTurn { ..opening, opens: false }) {
+      is_open = turns.has(opening)
+    }
+
     is_open
   })
 }
@@ -984,12 +986,15 @@ test "just the valves that were open for a whole day are listed, whatever they r
     lay_out_example()
     add_device("well", `{"kind":"meter"}`)
     add_device("v0", valve_form("north", 9, "well"))
-    taken = turns.filter(it => post("v{it.valve}", it.event()).status() != 409)
+    for i, it in turns {
+      expect post("v{it.valve}", it.event()).status() == if turns[..i].has(it) { 200 } else { 201 }
+    }
+
     for first in 0..4 {
       for last in first..4 {
         var expected = List<Text>()
         for valve, meter in ["well", "pump"] {
-          positions = positions_of(valve, taken)
+          positions = positions_of(valve, turns)
           days = List
             .filled_by(last - first + 1, i => first + i)
             .filter(day => { positions[day * 4..day * 4 + 4].all(is_open => is_open) })

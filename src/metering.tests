@@ -20,7 +20,7 @@ fn midnight(number: Int) -> Int {
 
 type OfTwo = Int where 0 <= it <= 1
 type OfThree = Int where 0 <= it <= 2
-type Minutes = Int where 1 <= it <= 24
+type Minutes = Int where 0 <= it <= 24
 
 // A time within a quarter of an hour of one of three midnights. The second ends the first week.
 type Offset = Int where -15 <= it <= 15
@@ -48,12 +48,12 @@ data Model {
 
 // The days on which this valve was open and unreported for over 10 minutes.
 fn Model.unmetered_days(self, valve: Int) -> List<Day> {
-  var turns: List<Bool?> = List.filled(midnight(dates.size), none)
+  var turns = List.filled(midnight(dates.size), 0)
   var is_covered = List.filled(turns.size, false)
   for (device, event) in @events {
     match event {
       :opened(it) | :closed(it) if device == "v{valve}" => {
-        turns[(it.at - origin) / 1m] = event is :opened(_)
+        turns[(it.at - origin) / 1m] += if event is :opened(_) { 1 } else { -1 }
       }
       :volume(it) if device == @valves[valve].meter => {
         for minute in (it.from - origin) / 1m..(it.to - origin) / 1m { is_covered[minute] = true }
@@ -66,7 +66,7 @@ fn Model.unmetered_days(self, valve: Int) -> List<Day> {
   for number, date in dates {
     var minutes = 0
     for minute in midnight(number)..midnight(number + 1) {
-      is_open = turns[minute] else is_open
+      if turns[minute] != 0 { is_open = turns[minute] > 0 }
       if is_open and not is_covered[minute] { minutes += 1 }
     }
 
@@ -94,10 +94,10 @@ fn new_vineyard(model: Model) -> State {
   state
 }
 
-// An event that clashes with an earlier one is refused, and the model leaves it out.
+// A volume that clashes with an earlier one is refused, and the model leaves it out.
 fn send(edit state: State, edit model: Model, device: Id, event: Event) {
   outcome = events.record(edit state, device, event, now) catch e {
-    expect e.status == 409
+    expect e.status == 409 and event is :volume(_)
     return
   }
 
@@ -122,7 +122,8 @@ fn take_step(edit state: State, edit model: Model, step: Step) {
       send(edit state, edit model, "v{valve}", turn(false, at.minute() + minutes))
     }
     :meter(meter, at, minutes) => {
-      send(edit state, edit model, meter_ids[meter], volume(at.minute(), at.minute() + minutes))
+      end = at.minute() + max(minutes, 1)
+      send(edit state, edit model, meter_ids[meter], volume(at.minute(), end))
     }
     :meter_between(meter, one, other) => {
       (from, to) = (min(one.minute(), other.minute()), max(one.minute(), other.minute()) + 1)
