@@ -12,7 +12,8 @@ None.
 4. A block gets no metered water while its valves are closed. Flow while every valve is closed is a
    possible leak.
 5. An event that was acknowledged is kept unless the manager withdraws it, and the account is the
-   same whatever order events arrive in.
+   same whatever order events arrive in. So are the warnings, even if two of a valve's reports share
+   a moment.
 6. Only the agronomist sets soil sizes and measurements and reviews disagreements, field staff change
    nothing, and a device speaks only for itself.
 7. No unmetered day is counted as in range, too dry or too wet, and every one before today is listed,
@@ -78,6 +79,7 @@ None.
 **Metered water**
 - A valve is closed until its first report, and then stays as it last said. A lost closing leaves
   it open until the manager posts one.
+- Of a valve's closing and opening at one moment, the day's events list the closing first.
 - A meter gives only an interval's total. If every valve was closed for part of it, the possible leak
   is the smaller of two amounts: the closed time's share of an even flow, and what the open valves'
   rated flows can't explain.

@@ -130,6 +130,10 @@ all use every `GET`. One marked * takes `?from=DAY&to=DAY`, and otherwise covers
 Events may come late and in any order. A new one gets 201, and an exact repeat gets 200. One that
 contradicts another, or meters the same time again, gets 409.
 
+A valve's opening and closing with the same `at` don't contradict each other. Both are taken, and they
+leave the valve as it was just before, whichever came first. Each is listed, counted toward the day's
+1,500, repeated and withdrawn by itself.
+
 A block's day is *unmetered* if any one of its valves was open for over 10 minutes of it, in all, at
 times that no volume of that valve's meter covers. Like a day without evaporation, it's `incomplete`,
 and no probe is compared on it. The account lists such days in `days_without_metering` and
@@ -197,7 +201,7 @@ Unmetered days are saved in much the same way, and those that aren't yet are wor
 
 **Checked at run time,** at every save: who may change what; that only the manager takes back an
 event; that each report of rain is dated on the day that ran until it, and a day's rain is the sum
-of its reports; that a valve has no event before its block's first day; that a saved division adds
+of its reports; that a valve has no event before its block's first day, and none stored twice; that a saved division adds
 up; and that a new volume doesn't overlap its neighbors. It's proved that this last check keeps all
 of a meter's volumes apart, and the proofs above rely on it. They also rely on a check, at each
 call, that Chile is less than a day behind UTC.

@@ -5,7 +5,7 @@ import json { Json }
 import server/store
 import ./calendar
 import ./division { Volume }
-import ./state { Position, Rain, State, Weather }
+import ./state { Position, Rain, State, Tie, Weather }
 import ./units { Day, Id, Millimeters, Moisture, Time }
 
 // How far ahead of ours a device's clock may be.
@@ -87,15 +87,14 @@ fn repeated_if(is_same: Bool) -> Outcome {
   :repeated
 }
 
-fn check_quota<V: Copy + Owned + store.DiskRow>(
+// How many of a device's rows are on the same day as this moment.
+fn count_on_day<V: Copy + Owned + store.DiskRow>(
   events: store.Table<(Id, Moment), V, store.OnDisk>,
   id: Id,
   at: Moment,
-) {
+) -> Int {
   day = calendar.day_of(at)
-  check_room(
-    events.all().from((id, calendar.start_of(day))).before((id, calendar.end_of(day))).count()
-  )
+  events.all().from((id, calendar.start_of(day))).before((id, calendar.end_of(day))).count()
 }
 
 fn check_room(events_that_day: Int) {
@@ -132,9 +131,16 @@ fn record_evaporation(edit state: State, station: Id, event: EvaporationEvent) -
 }
 
 fn record_position(edit state: State, valve: Id, at: Time, position: Position) -> Outcome {
-  if state.positions.get((valve, at)) is some(earlier) { return repeated_if(earlier == position) }
-  check_quota(state.positions, valve, at)
-  state.positions.insert((valve, at), position)
+  earlier = state.positions.get((valve, at))
+  if earlier == position or state.ties.has((valve, at)) { return :repeated }
+  check_room(count_on_day(state.positions, valve, at) + 2 * count_on_day(state.ties, valve, at))
+  if earlier is none {
+    state.positions.insert((valve, at), position)
+  } else {
+    state.positions.remove((valve, at))
+    state.ties.insert((valve, at), Tie {})
+  }
+
   check_within_account(state, valve)
   :recorded
 }
@@ -143,8 +149,7 @@ fn record_position(edit state: State, valve: Id, at: Time, position: Position) -
 pub fn check_within_account(state: State, id: Id) {
   :valve(valve) = error.found(state.devices.get(id)) else return
   block = state.blocks.get(valve.block) else panic("a valve's block is there")
-  too_early = state.positions.all().under(id).before((id, calendar.start_of(block.first_day)))
-  if not too_early.limit(1).keys().is_empty() {
+  if state.has_reported_before(id, calendar.start_of(block.first_day)) {
     fail error.conflict(
       "a valve would have an event before its block's first day",
       code: "before_first_day",
@@ -161,7 +166,7 @@ fn record_volume(edit state: State, meter: Id, volume: Volume) -> Outcome {
     fail error.conflict("some of that time has already been metered", code: "overlap")
   }
 
-  check_quota(state.volumes, meter, volume.from)
+  check_room(count_on_day(state.volumes, meter, volume.from))
   state.volumes.insert((meter, volume.from), volume)
   :recorded
 }
@@ -171,7 +176,7 @@ fn record_moisture(edit state: State, probe: Id, event: MoistureEvent) -> Outcom
     return repeated_if(earlier == event.percent)
   }
 
-  check_quota(state.moistures, probe, event.at)
+  check_room(count_on_day(state.moistures, probe, event.at))
   state.moistures.insert((probe, event.at), event.percent)
   :recorded
 }
@@ -202,10 +207,14 @@ pub fn on_day(state: State, id: Id, day: Day) -> List<Event> {
 
       found
     }
-    :valve(_) => rows_on(state.positions, id, day).map(((at, position)) => match position {
-      :open => Event.opened(ValveEvent { at })
-      :closed => Event.closed(ValveEvent { at })
-    })
+    :valve(_) => {
+      var reports = rows_on(state.positions, id, day)
+      for (at, _) in rows_on(state.ties, id, day) { reports.extend([(at, :closed), (at, :open)]) }
+      reports.sorted_by(((at, _)) => at).map(((at, position)) => match position {
+        :open => Event.opened(ValveEvent { at })
+        :closed => Event.closed(ValveEvent { at })
+      })
+    }
     :meter => rows_on(state.volumes, id, day).map(((_, volume)) => Event.volume(volume))
     :probe(_) => rows_on(state.moistures, id, day)
       .map(((at, percent)) => Event.moisture(MoistureEvent { at, percent }))
@@ -223,7 +232,8 @@ pub fn withdraw(edit state: State, id: Id, event: Event, now: Moment) {
     :evaporation(evaporation) => {
       _ = state.weather.update((id, evaporation.day), weather => { weather.evaporation = none })
     }
-    :opened(turn) | :closed(turn) => state.positions.remove((id, turn.at))
+    :opened(turn) => withdraw_position(edit state, id, turn.at, opposite: :closed)
+    :closed(turn) => withdraw_position(edit state, id, turn.at, opposite: :open)
     :volume(volume) => state.volumes.remove((id, volume.from))
     :moisture(moisture) => state.moistures.remove((id, moisture.at))
   }
@@ -233,4 +243,14 @@ fn withdraw_rain(edit state: State, station: Id, at: Time) {
   rain = state.rains.get((station, at)) else panic("the caller found this report")
   _ = state.weather.update(rain.counted_in, weather => { weather.rain -= rain.mm })
   state.rains.remove((station, at))
+}
+
+// If the report was half of a tie, the opposite one is left.
+fn withdraw_position(edit state: State, valve: Id, at: Time, opposite: Position) {
+  if state.ties.has((valve, at)) {
+    state.ties.remove((valve, at))
+    state.positions.insert((valve, at), opposite)
+  } else {
+    state.positions.remove((valve, at))
+  }
 }

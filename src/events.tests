@@ -95,6 +95,24 @@ test "a device's quota is for one day in Chile, and doesn't refuse a repeat" {
   }
 }
 
+test "each of a valve's two reports at one moment counts toward its quota" {
+  var state = vineyard()
+  now = day_start + 48h
+  for i in 0..=750 {
+    turn = ValveEvent { at: day_start + i * 1s }
+    expect record(edit state, "valve", :opened(turn), now) == :recorded
+    if 0 < i < 750 {
+      expect record(edit state, "valve", :closed(turn), now) == :recorded
+    }
+  }
+
+  (alone, tied) = (ValveEvent { at: day_start }, ValveEvent { at: day_start + 1s })
+  expect record(edit state, "valve", :closed(alone), now) fails error.Error { status: 409, .. }
+  expect record(edit state, "valve", :closed(tied), now) == :repeated
+  withdraw(edit state, "valve", :opened(tied), now)
+  expect record(edit state, "valve", :closed(alone), now) == :recorded
+}
+
 type Pace = Int where 60 <= it <= 900  // The seconds between a device's reports.
 type Offset = Int where 0 <= it < 60
 

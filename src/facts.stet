@@ -9,7 +9,8 @@ import ./division { Portion, Volume, liters_to }
 import ./state { Batch, State, Survey, SurveyIndexes }
 import ./units { Day, Id }
 
-// A valve is open from a report that it opened until one that it closed.
+// A valve is open from a report that it opened until one that it closed. The two reports of a
+// tie aren't among its positions.
 pub spec fn is_open(state: State, valve: Id, moment: Moment) -> Bool {
   opaque
   any since: Moment { has_been_open(state, valve, since, moment) }

@@ -82,6 +82,9 @@ pub data Rain { counted_in: (Id, Day), mm: Millimeters }
 
 pub type Position = open | closed
 
+// A valve's opening and closing at one moment, which leave it as it was just before.
+pub data Tie {}
+
 // A batch is a meter's volumes that begin on one date in UTC. Unlike a day in Chile, that can't be
 // moved by a new law, so each volume stays in exactly one batch. A pending batch is divided afresh
 // at each read, until its time comes and its portions are saved.
@@ -142,6 +145,10 @@ pub type State {
   pub volumes: store.Table<(Id, Moment), Volume, store.OnDisk> = store.Table(),
   pub moistures: store.Table<(Id, Moment), Moisture, store.OnDisk> = store.Table(),
   pub weather: store.Table<(Id, Day), Weather> = store.Table(),
+
+  // A tie takes the place of its moment's position. So a valve is always as its last position says,
+  // and finding that never means going through years of ties.
+  pub ties: store.Table<(Id, Moment), Tie, store.OnDisk> = store.Table(),
 
   // src/flow.stet saves these, so that a read needn't go through years of events.
   pub batches: store.Table<(Id, time.Date), Batch, store.InMemory, BatchIndexes> = store.Table(),
@@ -301,7 +308,12 @@ fn State.account_start(self, id: Id) -> Moment? {
 fn State.is_within_account(self, id: Id) -> Bool {
   if @devices.get(id) is not some(:valve(_)) { return true }
   start = @account_start(id) else return false
-  @positions.all().under(id).limit(1).keys().all(((_, at)) => start <= at)
+  not @has_reported_before(id, start)
+}
+
+pub fn State.has_reported_before(self, valve: Id, moment: Moment) -> Bool {
+  first = @positions.all().under(valve).limit(1).keys() + @ties.all().under(valve).limit(1).keys()
+  first.any(((_, at)) => at < moment)
 }
 
 pub const database = saved_state.Database<State>.new()
@@ -340,6 +352,7 @@ pub State is saved_state.Stored {
       volumes,
       moistures,
       weather,
+      ties,
       batches,
       surveys: _,
       lapses: _,
@@ -372,6 +385,7 @@ pub State is saved_state.Stored {
       old_rain?.mm == new_rain?.mm or speaks_for(user, role, id)
     })
       and positions.all_changes(before.positions, ((id, _), _, _) => speaks_for(user, role, id))
+      and ties.all_changes(before.ties, ((id, _), _, _) => speaks_for(user, role, id))
       and volumes.all_changes(before.volumes, ((id, _), _, _) => speaks_for(user, role, id))
       and moistures.all_changes(before.moistures, ((id, _), _, _) => speaks_for(user, role, id))
       and weather.all_changes(before.weather, ((id, _), old_day, new_day) => {
@@ -384,7 +398,8 @@ pub State is saved_state.Stored {
       or (rains.all_changes(before.rains, (_, old_rain, new_rain) => {
         old_rain is none or old_rain?.mm == new_rain?.mm
       })
-        and positions.all_old_rows(before.positions, _ => false)
+        and positions.all_changes(before.positions, (key, was, _) => was is none or ties.has(key))
+        and ties.all_old_rows(before.ties, _ => false)
         and volumes.all_old_rows(before.volumes, _ => false)
         and moistures.all_old_rows(before.moistures, _ => false)
         and weather.all_changes(before.weather, (_, old_day, new_day) => {
@@ -393,10 +408,17 @@ pub State is saved_state.Stored {
 
     tx.guard_rule("only the manager takes back an event", events_are_kept)
 
+    ties_stand_alone = positions.all_changes(before.positions, (key, _, position) => {
+      position is none or not ties.has(key)
+    }) and ties.all_changes(before.ties, (key, _, tie) => tie is none or not positions.has(key))
+
+    tx.guard_rule("no moment has both a position and a tie", ties_stand_alone)
+
     // Otherwise that valve's water would be in nobody's account.
     valves_in_accounts = positions.all_changes(before.positions, ((id, at), _, position) => {
       position is none or (after.account_start(id) is some(start) and start <= at)
     })
+      and ties.all_changes(before.ties, ((id, _), _, _) => after.is_within_account(id))
       and devices.all_changes(before.devices, (id, _, _) => after.is_within_account(id))
       and blocks.all_changes(before.blocks, (block, _, _) => {
         devices.all_with_key(it => it.of_block, block).keys().all(id => after.is_within_account(id))

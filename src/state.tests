@@ -160,9 +160,33 @@ test "only the manager takes back an event" {
   }) == (role == manager_role)
 }
 
+test "a valve can make a tie of its position, but only the manager can undo one" {
+  key: (Id, Moment) = ("valve", first_moment)
+  var open = vineyard(), tied = vineyard()
+  open.positions.put(key, :open)
+  tied.ties.put(key, Tie {})
+  user = each("device:valve", "device:hill")
+  expect is_allowed(user, device_role, state => state.ties.put(key, Tie {}))
+    == (user == "device:valve")
+  expect is_allowed_in(open, user, device_role, state => {
+    state.positions.remove(key)
+    state.ties.put(key, Tie {})
+  }) == (user == "device:valve")
+
+  expect not is_allowed_in(open, user, device_role, state => state.positions.remove(key))
+  expect not is_allowed_in(tied, user, device_role, state => state.ties.remove(key))
+  expect is_allowed_in(tied, "ann", manager_role, state => state.ties.remove(key))
+
+  // No moment has both.
+  expect not is_allowed_in(open, "ann", manager_role, state => state.ties.put(key, Tie {}))
+  expect not is_allowed_in(tied, "ann", manager_role, state => state.positions.put(key, :open))
+}
+
 test "a valve has a block, and no event before its first day" {
   at = first_moment + each(-1us, 0s)
   expect is_allowed("ann", manager_role, state => state.positions.put(("valve", at), :open))
+    == (at == first_moment)
+  expect is_allowed("ann", manager_role, state => state.ties.put(("valve", at), Tie {}))
     == (at == first_moment)
 
   var before = vineyard()
