@@ -7,6 +7,7 @@ import server/scenarios {
   Reply, anonymous, as_user, checkpoint, count_files_containing, kill, set_disk_fault, start, wait,
 }
 import server/two_worlds
+import ./fixtures
 import ./scenes {
   add_device, agronomist, block_form, field_worker, lay_out_example, lay_out_vineyard, manager,
   evaporation, moisture, post, rain, set_soil, set_stage, report, turn, valve_form, volume,
@@ -953,6 +954,41 @@ test "an opening and a closing at one moment leave a valve as a late report says
     report("v1", turn("opened", "04T23:00"))
     expect_water([0, 12_000, 0], leaks: [])
     expect daily("closing_liters")[1] == 398_000 and unmetered_days("north") == `["2027-02-04"]`
+  })
+}
+
+fn with_mm(event: Str, mm: Str) -> Text { event.replace(":0}", ":" + mm + "}") }
+
+test "a station's error codes are refused, whoever sends them" {
+  is_station = each(true, false)
+  with_server(() => {
+    lay_out_dry_days(["04"])
+    (sender, path) =
+      (if is_station { with_new_key("hill") } else { manager() }, "/devices/hill/events")
+    for mm in ["999.9", "30.001"] {
+      expect sender.post(path, with_mm(evaporation("05", 0), mm)).status() == 400
+    }
+
+    expect first_days().json_at("days_without_evaporation") == `["2027-02-05","2027-02-06"]`
+    expect sender.post(path, evaporation("05", 30)).status() == 201
+    expect daily("closing_liters")[1] == 268_000
+    for (mm, status) in [("999.9", 400), ("500.001", 400), ("500", 201)] {
+      expect sender.post(path, with_mm(rain("06T12:00", 0), mm)).status() == status
+    }
+  })
+}
+
+test "a part day's evaporation is refused, so it can't keep out the full day's" {
+  is_station = each(true, false)
+  with_server(() => {
+    lay_out_example()
+    (sender, path) =
+      (if is_station { with_new_key("hill") } else { manager() }, "/devices/hill/events")
+    full = `{"type":"evaporation","day":"2027-03-01","mm":6.4}`
+    wait(fixtures.moment("2027-03-01T23:49:59-03:00") - Clock.now())
+    expect sender.post(path, full.replace("6.4", "2.1")).status() == 400
+    wait(1s)
+    expect sender.post(path, full).status() == 201
   })
 }
 
