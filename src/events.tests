@@ -1,5 +1,6 @@
 import ./fixtures { day, moment }
 import ./state { Block, Probe, Valve }
+import ./units { Thousandths }
 
 fn rain(at: Moment, mm: Millimeters) -> Event { :rain(RainEvent { at, mm }) }
 
@@ -44,6 +45,30 @@ test "rain counts and is listed once, on the day that ran until its report" (
 
   withdraw(edit state, "hill", rain(at, 3), at)
   expect state.weather.all().values().all(weather => weather.rain == 0)
+}
+
+type Nudge = Int where -2 <= it <= 2
+
+// The two fixed days end as the clocks change.
+test "weather is taken just if it could be true, and the rest leaves no trace" (
+  number: DayNumber,
+  drawn_mm: Millimeters,
+  drawn_minutes: i16,
+  nudge: Nudge,
+) {
+  date = each(calendar.shifted(calendar.first_day, number), day("2026-04-04"), day("2026-09-05"))
+  mm: Millimeters = each(drawn_mm, 30 + Thousandths.units(nudge), 500 + Thousandths.units(nudge))
+  (end, is_rain) = (calendar.end_of(date), each(false, true))
+  early = each(Int(drawn_minutes) * 1m, 10m + nudge * 1us)
+  event = if is_rain { rain(end, mm) } else { :evaporation(EvaporationEvent { day: date, mm }) }
+  var state = vineyard()
+  if early <= 10m and mm <= if is_rain { 500 } else { 30 } {
+    expect record(edit state, "hill", event, end - early) == :recorded
+    expect on_day(state, "hill", date) == [event]
+  } else {
+    expect record(edit state, "hill", event, end - early) fails error.Error { status: 400, .. }
+    expect state.weather.size() == 0 and state.rains.size() == 0
+  }
 }
 
 const day_start = moment("2027-02-02T00:00:00-03:00")
