@@ -58,6 +58,7 @@ None.
   or the soil is measured. Reports show such days back to the block's first, and the manager can post
   an estimate.
 - A day's first evaporation stays until the manager withdraws it, and a different one is refused.
+- A station's limits are checked first, so even a repeat of a false figure that's stored gets 400.
 - A soil size or a stage lasts from its day until the next one. The first soil size also covers
   earlier days. If a soil is made smaller, the excess drains that day.
 - A block with no soil size has no account or disagreements yet, and its water is kept for when it has.

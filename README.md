@@ -130,6 +130,10 @@ all use every `GET`. One marked * takes `?from=DAY&to=DAY`, and otherwise covers
 Events may come late and in any order. A new one gets 201, and an exact repeat gets 200. One that
 contradicts another, or meters the same time again, gets 409.
 
+A station's figure that can't be weather gets 400, whoever sends it: an evaporation over 30 mm, one
+report of over 500 mm of rain, or an evaporation that's sent more than 10 minutes before its day ends.
+Such reports that an earlier build stored still count, until the manager withdraws them.
+
 A valve's opening and closing with the same `at` don't contradict each other. Both are taken, and they
 leave the valve as it was just before, whichever came first. Each is listed, counted toward the day's
 1,500, repeated and withdrawn by itself.

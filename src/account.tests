@@ -301,7 +301,16 @@ fn send(edit state: State, edit model: Model, device: Id, event: Event) {
       and span(event).0 < span(other).1
   })
 
-  if model.events.has((device, event)) {
+  if event is :evaporation(it) and it.mm > 30 {
+    expect events.record(edit state, device, event, now) fails error.Error { status: 400, .. }
+
+    // An earlier build would have stored it, and then it counts.
+    if not clashes {
+      weather = state.weather.get((device, it.day)) else Weather {}
+      state.weather.put((device, it.day), Weather { ..weather, evaporation: it.mm })
+      model.events.push((device, event))
+    }
+  } else if model.events.has((device, event)) {
     expect events.record(edit state, device, event, now) == :repeated
   } else if clashes {
     expect events.record(edit state, device, event, now) fails error.Error { status: 409, .. }
@@ -456,9 +465,12 @@ test "accounts and leaks match the model, in whatever order events arrive" (step
 
   empty = new_vineyard(model)
   var backwards = copy empty
+  var resent = Model {}
   for (device, event) in model.events.reversed() {
-    expect events.record(edit backwards, device, event, now) == :recorded
+    send(edit backwards, edit resent, device, event)
   }
+
+  expect resent.events == model.events.reversed()
 
   reopening.reopen_batches(empty, edit backwards, now)
   reopening.reopen_surveys(empty, edit backwards, now)
@@ -592,4 +604,19 @@ test "a measurement at or beside either end of its target is judged as in the mo
   expect_account(state, model, "a", 0)
   for number in 0..2 { take_step(edit state, edit model, :evaporate(number, 0)) }
   expect_account(state, model, "a", 0)
+}
+
+test "the most evaporation that an earlier build stored takes an exact share of the largest soil" {
+  var model = Model { opening_percent: 45 }
+  model.soils[("a", 0)] = Soil { ..usual_soil, capacity: 1_000_000_000_000, stress_below: 70 }
+  var state = new_vineyard(model)
+  _ = state.blocks.update("a", block => {
+    block.area_m2 = 100_000_000
+    block.crop_factor = 2
+  })
+
+  state.weather.put(("hill", dates[0]), Weather { evaporation: 2_000 })
+  first = as_modeled(entries_of(state, "a")[0])
+  expect first.demand == 400_000_000_000
+  expect first.liters == [450_000_000_000, 0, 0, 257_142_857_142, 0, 192_857_142_858]
 }

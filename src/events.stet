@@ -14,6 +14,11 @@ const clock_allowance = 10m
 // That's one a minute, even on a day of 25 hours.
 const max_daily_events = 1_500
 
+// A larger figure is a station's error code. These aren't in the events' types, since an earlier
+// build stored such reports, and they can still be listed and withdrawn.
+const max_evaporation: Millimeters = 30
+const max_rain: Millimeters = 500
+
 // The rain that has fallen since the station's last report.
 pub data RainEvent { at: Time, mm: Millimeters }
 pub data EvaporationEvent { day: Day, mm: Millimeters }
@@ -43,7 +48,7 @@ fn Event.device_kind(self) -> Str {
 fn Event.known_at(self) -> Moment {
   match self {
     :rain(rain) => rain.at
-    :evaporation(evaporation) => calendar.start_of(evaporation.day)
+    :evaporation(evaporation) => calendar.end_of(evaporation.day)
     :opened(turn) | :closed(turn) => turn.at
     :volume(volume) => volume.to
     :moisture(moisture) => moisture.at
@@ -109,6 +114,7 @@ fn check_room(events_that_day: Int) {
 fn record_rain(edit state: State, station: Id, event: RainEvent) -> Outcome {
   day = calendar.day_until(event.at)
     else fail error.with_field(error.bad_request("must be in the year 2000 or later"), "at")
+  error.check(event.mm <= max_rain, "one report may have 500 mm of rain at most")
   if state.rains.get((station, event.at)) is some(earlier) {
     return repeated_if(earlier.mm == event.mm)
   }
@@ -124,6 +130,7 @@ fn record_rain(edit state: State, station: Id, event: RainEvent) -> Outcome {
 }
 
 fn record_evaporation(edit state: State, station: Id, event: EvaporationEvent) -> Outcome {
+  error.check(event.mm <= max_evaporation, "a day's evaporation may be 30 mm at most")
   weather = state.weather.get((station, event.day)) else Weather {}
   if weather.evaporation is some(earlier) { return repeated_if(earlier == event.mm) }
   state.weather.put((station, event.day), Weather { ..weather, evaporation: event.mm })
@@ -223,7 +230,9 @@ pub fn on_day(state: State, id: Id, day: Day) -> List<Event> {
 
 // Takes back a wrong event, as if it had never been sent.
 pub fn withdraw(edit state: State, id: Id, event: Event, now: Moment) {
-  if event.known_at() > now + clock_allowance or not on_day(state, id, event.day()).has(event) {
+  // An earlier build took a day's evaporation before it could be known.
+  is_in_future = event is not :evaporation(_) and event.known_at() > now + clock_allowance
+  if is_in_future or not on_day(state, id, event.day()).has(event) {
     fail error.not_found("this device has no such event")
   }
 

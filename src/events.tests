@@ -18,7 +18,10 @@ test "a day's rain adds up, within the day's limits" {
   }
 
   expect record(edit state, "hill", rain(midnight, 0.2), now) == :recorded
-  expect record(edit state, "hill", rain(midnight + 24h + 1us, 2_000), now) == :recorded
+  for i in 1..=4 {
+    expect record(edit state, "hill", rain(midnight + 24h + i * 1us, 500), now) == :recorded
+  }
+
   for at in [midnight + 25h, midnight + 48h] {
     expect record(edit state, "hill", rain(at, 0.001), now) fails error.Error { status: 409, .. }
   }
@@ -69,6 +72,15 @@ test "weather is taken just if it could be true, and the rest leaves no trace" (
     expect record(edit state, "hill", event, end - early) fails error.Error { status: 400, .. }
     expect state.weather.size() == 0 and state.rains.size() == 0
   }
+}
+
+test "a part day's evaporation that an earlier build stored can be withdrawn on that day" {
+  (date, noon) = (day("2027-02-02"), day_start + 12h)
+  part = Event.evaporation(EvaporationEvent { day: date, mm: 2.1 })
+  var state = vineyard()
+  state.weather.put(("hill", date), Weather { evaporation: 2.1 })
+  withdraw(edit state, "hill", part, noon)
+  expect on_day(state, "hill", date).is_empty()
 }
 
 const day_start = moment("2027-02-02T00:00:00-03:00")

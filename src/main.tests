@@ -451,9 +451,9 @@ test "today isn't judged until midnight in Chile" {
     lay_out_vineyard()
     set_soil("north", "01", 100_000)
     set_stage("north", "01", `{"name":"veraison","target":{"low_percent":20,"high_percent":90}}`)
-    report("hill", `{"type":"evaporation","day":"2027-03-01","mm":4}`)
     path = "/blocks/north/account?from=2027-03-01"
-    wait(17h)
+    wait(17h + 55m)
+    report("hill", `{"type":"evaporation","day":"2027-03-01","mm":4}`)
     expect field_worker().get(path).text_at("days.0.standing") == "incomplete"
     wait(1h)
     expect field_worker().get(path).text_at("days.0.standing") == "in_range"
@@ -671,10 +671,10 @@ test "thirsty vines empty a small soil, and use an exact share of the largest" {
       .replace(`"2027-02-01"`, `"2027-02-04","opening_percent":45`)
     expect manager().put("/blocks/north", largest).status() == 200
     withdraw_event("hill", evaporation_of_the_fourth)
-    report("hill", evaporation("04", 2_000))
-    expect daily("demand_liters")[0] == 400_000_000_000
+    report("hill", evaporation("04", 30))
+    expect daily("demand_liters")[0] == 6_000_000_000
     expect liters_at(first_days(), "days.0")
-      == [450_000_000_000, 0, 0, 257_142_857_142, 0, 192_857_142_858]
+      == [450_000_000_000, 0, 0, 3_857_142_857, 0, 446_142_857_143]
   })
 }
 

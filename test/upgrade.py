@@ -2,7 +2,9 @@
 """Starts the built server on data that an earlier build saved, and checks that it follows today's
 rules. version-1.tar.gz has README.md's example, with 6.4 mm of evaporation on 4 and 5 January, v1
 open from 06:00 to 08:00 on the 4th, no volumes, and the rain below. The station "river" serves the
-block "south", which has 1 m² and begins with 2000."""
+block "south", which has 1 m² and begins with 2000. version-2.tar.gz has the example with no events
+but 6.4 mm of evaporation on the 4th and 999.9 on the 5th."""
+import shutil
 import subprocess
 import sys
 from pathlib import Path
@@ -58,8 +60,22 @@ def check_allowance():
     assert devices["pump"] == {"kind": "meter", "leak_allowance_liters": 0}, devices
 
 
-subprocess.run(["tar", "-xzf", Path(__file__).with_name("version-1.tar.gz")], check=True)
-server = start()
+def check_false_weather():
+    path = "/blocks/north/account?from=2027-01-05&to=2027-01-05"
+    assert get(path)["total"]["closing_liters"] == 0
+    event = {"type": "evaporation", "day": "2027-01-05", "mm": 999.9}
+    call("POST", "/devices/hill/withdrawals", event, status=204)
+    call("POST", "/devices/hill/events", event | {"mm": 6.4})
+    assert get(path)["total"]["closing_liters"] == 386_000
+
+
+def start_on(archive):
+    shutil.rmtree("data", ignore_errors=True)
+    subprocess.run(["tar", "-xzf", Path(__file__).with_name(archive)], check=True)
+    return start()
+
+
+server = start_on("version-1.tar.gz")
 try:
     check_rain(RAIN)
     check_metering()
@@ -74,5 +90,9 @@ try:
         event = {"type": "rain", "at": f"{at}-03:00", "mm": mm}
         call("POST", f"/devices/{station}/withdrawals", event, status=204)
     check_rain([])
+    server.kill()
+    server.wait()
+    server = start_on("version-2.tar.gz")
+    check_false_weather()
 finally:
     server.kill()
