@@ -26,6 +26,7 @@ None.
     changes nothing.
 13. The figures are the same whether an allowance was set before the events came or long after.
 14. Every valve that was open for a whole day of a report's period, before today, is listed.
+15. One meter's load, within the quotas, can't keep stalling other devices' events.
 
 ## Other rules
 **Days and reports**
@@ -37,8 +38,8 @@ None.
   on each is corrected. One meter with 100 valves and three years adds about a second.
 - For about half a minute after the first start on an earlier build's data, such a report takes around
   5 seconds in place of 1.
-- A monthly volume over 100 valves that all turn 1,500 times a day takes a few seconds to divide.
-  Writes wait while it's saved, and until then a report on it is slow, or may get 503.
+- A month's water over 100 valves that all turn 1,500 times a day takes about 2 seconds to divide, and
+  a report on it takes that much longer until it's saved. Writes wait a quarter of a second at a time.
 - No day is ever final. A late event, a withdrawal or a change to a block or its soil restates the
   days from then on, including a measured day's correction. The measured percent stays.
 

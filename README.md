@@ -158,6 +158,7 @@ and no probe is compared on it. The account lists such days in `days_without_met
 ## What's proved, and what's tested
 A meter's volumes are divided among blocks and leaks in batches, one for each date. A batch's division
 is usually saved about 10 seconds after a change. Until then it's *pending*, and is redone at each read.
+Writes wait while it's saved, so a long volume over busy valves is gone through a day at a time.
 Unmetered days are saved in much the same way, and those that aren't yet are worked out at each read.
 
 **Proved,** for every call that returns:

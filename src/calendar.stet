@@ -10,6 +10,8 @@ pub const first_day: Day = time.Date { year: 2000, month: 1, day: 1 }
 
 pub const end_of_time = Moment.from_seconds(7_258_118_400)  // The year 2200 begins, in UTC.
 
+pub const longest_day = 25h
+
 pub fn today() -> Day { day_of(Clock.now()) }
 pub fn start_of(day: Day) -> Moment { chile.start_of_day(day) }
 pub fn end_of(day: Day) -> Moment { chile.start_of_day(shifted(day, 1)) }

@@ -11,8 +11,12 @@ pub Volume is Json
 
 pub const longest_volume = 745h  // 31 days, even if the clocks go back.
 
+pub data Span { from: Moment, to: Moment }
+
+pub fn Volume.span(self) -> Span { Span { from: @from, to: @to } }
+
 // A time during which a valve was open.
-pub data Opening { block: Id, liters_per_hour: LitersPerHour, from: Moment, to: Moment }
+pub data Opening { valve: Id, block: Id, liters_per_hour: LitersPerHour, from: Moment, to: Moment }
 
 // Some of a meter's water, and where it went. With no block, it's a possible leak.
 pub data Portion { day: Day, block: Id?, liters: Liters }
@@ -20,24 +24,25 @@ pub Portion is Json { writes_null = true }
 
 pub spec fn Opening.has(self, moment: Moment) -> Bool { @from <= moment < @to }
 pub spec fn Volume.has(self, moment: Moment) -> Bool { @from <= moment < @to }
+pub spec fn Span.has(self, moment: Moment) -> Bool { @from <= moment < @to }
 
 pub spec fn is_all_closed(moment: Moment, openings: [Opening]) -> Bool {
   every opening in openings { not opening.has(moment) }
 }
 
-// Whether one of the block's valves was open on this day, at a moment that the volume covers.
-pub spec fn was_open(block: Id, day: Day, volume: Volume, openings: [Opening]) -> Bool {
+// Whether one of the block's valves was open on this day, at a moment of the span.
+pub spec fn was_open(block: Id, day: Day, span: Span, openings: [Opening]) -> Bool {
   any moment: Moment {
-    volume.has(moment)
+    span.has(moment)
       and calendar.is_on(moment, day)
       and any opening in openings { opening.block == block and opening.has(moment) }
   }
 }
 
-// Whether every valve was closed at some moment of this day that the volume covers.
-pub spec fn was_all_closed(day: Day, volume: Volume, openings: [Opening]) -> Bool {
+// Whether every valve was closed at some moment of this day that's in the span.
+pub spec fn was_all_closed(day: Day, span: Span, openings: [Opening]) -> Bool {
   any moment: Moment {
-    volume.has(moment) and calendar.is_on(moment, day) and is_all_closed(moment, openings)
+    span.has(moment) and calendar.is_on(moment, day) and is_all_closed(moment, openings)
   }
 }
 
@@ -47,14 +52,14 @@ pub spec fn stayed_closed(volume: Volume, openings: [Opening]) -> Bool {
   }
 }
 
-// Whether any of a volume may be counted on this day, for this block or else as a leak. A block
+// Whether a span's water may be counted on this day, for this block or else as a leak. A block
 // gets nothing on a day when its valves were closed. There's no false alarm on a day when some
 // valve was always open, even if they took turns.
-pub spec fn may_get(block: Id?, day: Day, volume: Volume, openings: [Opening]) -> Bool {
+pub spec fn may_get(block: Id?, day: Day, span: Span, openings: [Opening]) -> Bool {
   opaque
   match block {
-    some(id) => was_open(id, day, volume, openings)
-    none => was_all_closed(day, volume, openings)
+    some(id) => was_open(id, day, span, openings)
+    none => was_all_closed(day, span, openings)
   }
 }
 
@@ -75,7 +80,7 @@ pub spec fn leaked(portions: [Portion]) -> Int {
 pub fn divide(volume: Volume, openings: [Opening], allowance: Allowance) -> List<Portion> {
   // Every liter goes to exactly one place, which may get it.
   claim result.sum(portion => portion.liters) == volume.liters
-  claim every portion in result { may_get(portion.block, portion.day, volume, openings) }
+  claim every portion in result { may_get(portion.block, portion.day, volume.span(), openings) }
 
   // Flow while every valve is closed is all a leak, whatever the allowance.
   claim if stayed_closed(volume, openings) { leaked(result) == volume.liters }
@@ -92,37 +97,62 @@ pub fn divide(volume: Volume, openings: [Opening], allowance: Allowance) -> List
   claim result.sum(portion => portion.liters) - leaked(result)
     <= volume.liters - leak_in(volume, openings) + allowance
 
-  during = clipped(openings, volume)
-  draws = draws_of(during)
-  prove every draw in draws { may_get(draw.block, draw.day, volume, openings) }
-  prove if stayed_closed(volume, openings) { during.is_empty() } by {
-    if during.size > 0 {
-      prove volume.has(during[0].from) and not is_all_closed(during[0].from, openings)
-    }
-  }
-
-  gaps = closed_spans(volume, during)
-  possible = possible_leak(volume, gaps.sum(gap => gap.to - gap.from), rated_liters(draws))
-
-  // Drippers can only have run over their rating if a valve was open.
-  leak = if possible <= allowance and not during.is_empty() { 0 } else { possible }
-  leaks = leak_draws(gaps)
-  prove every draw in leaks { may_get(draw.block, draw.day, volume, openings) }
-  share_out(volume.liters - leak, draws) + share_out(leak, leaks)
+  divide_by(volume, Usage.of(volume.span(), openings), allowance)
 }
 
 // A volume's possible leak, before any allowance. Only claims use this.
 fn leak_in(volume: Volume, openings: [Opening]) -> Liters {
-  during = clipped(openings, volume)
-  closed = closed_spans(volume, during).sum(gap => gap.to - gap.from)
-  possible_leak(volume, closed, rated_liters(draws_of(during)))
+  Usage.of(volume.span(), openings).leak_in(volume)
+}
+
+// What a meter's valves did from the start of a volume `until` some moment, which is all that
+// dividing it takes. `leaks` and `closed` are of the time when every one was closed.
+pub data Usage { until: Moment, draws: List<Draw>, leaks: List<Draw>, closed: Duration }
+
+pub fn Usage.of(span: Span, openings: [Opening]) -> Usage {
+  claim every draw in result.draws {
+    draw.block is not none and may_get(draw.block, draw.day, span, openings)
+  }
+
+  claim every draw in result.leaks {
+    draw.block is none and may_get(draw.block, draw.day, span, openings)
+  }
+
+  during = clipped(openings, span)
+  gaps = closed_spans(span, during)
+  closed = gaps.sum(gap => gap.to - gap.from)
+  Usage { until: span.to, draws: draws_of(during), leaks: leak_draws(gaps), closed }
+}
+
+// Joins two that meet at midnight. The result is what `Usage.of` gives for both spans at once, with
+// the draws in the same order, since that settles who gets an odd liter.
+pub fn Usage.followed_by(self, next: Usage) -> Usage {
+  Usage {
+    until: next.until,
+    draws: (@draws + next.draws).sorted_by(draw => draw.first_valve else ""),
+    leaks: @leaks + next.leaks,
+    closed: @closed + next.closed,
+  }
+}
+
+fn Usage.leak_in(self, volume: Volume) -> Liters {
+  possible_leak(volume, @closed, rated_liters(@draws))
+}
+
+// `usage` is that of the volume's whole time.
+pub fn divide_by(volume: Volume, usage: Usage, allowance: Allowance) -> List<Portion> {
+  possible = usage.leak_in(volume)
+
+  // Drippers can only have run over their rating if a valve was open.
+  leak = if possible <= allowance and not usage.draws.is_empty() { 0 } else { possible }
+  share_out(volume.liters - leak, usage.draws) + share_out(leak, usage.leaks)
 }
 
 // Divides several of one meter's volumes, and adds up each block's and each leak's day.
 pub fn divide_all(volumes: [Volume], openings: [Opening], allowance: Allowance) -> List<Portion> {
   claim result.sum(portion => portion.liters) == volumes.sum(volume => volume.liters)
   claim every portion in result {
-    any volume in volumes { may_get(portion.block, portion.day, volume, openings) }
+    any volume in volumes { may_get(portion.block, portion.day, volume.span(), openings) }
   }
 
   // One volume's water doesn't go to a place that only another's may.
@@ -150,7 +180,11 @@ pub fn divide_all(volumes: [Volume], openings: [Opening], allowance: Allowance) 
 }
 
 spec fn most_for(block: Id?, day: Day, volumes: [Volume], openings: [Opening]) -> Int {
-  volumes.sum(volume => if may_get(block, day, volume, openings) { volume.liters } else { 0 })
+  volumes.sum(volume => if may_get(block, day, volume.span(), openings) {
+    volume.liters
+  } else {
+    0
+  })
 }
 
 spec fn flow_while_closed(volumes: [Volume], openings: [Opening]) -> Int {
@@ -196,9 +230,9 @@ pub fn merged(portions: [Portion]) -> List<Portion> {
   sums
 }
 
-// The parts of the openings that fall within the volume's time.
-fn clipped(openings: [Opening], volume: Volume) -> List<Opening> {
-  claim every part in result { volume.from <= part.from < part.to <= volume.to }
+// The parts of the openings that fall within the span.
+pub fn clipped(openings: [Opening], span: Span) -> List<Opening> {
+  claim every part in result { span.from <= part.from < part.to <= span.to }
   claim every part in result {
     any opening in openings {
       opening.block == part.block and opening.from <= part.from and part.to <= opening.to
@@ -206,49 +240,47 @@ fn clipped(openings: [Opening], volume: Volume) -> List<Opening> {
   }
 
   claim every moment: Moment {
-    if volume.has(moment) and is_all_closed(moment, result) { is_all_closed(moment, openings) }
+    if span.has(moment) and is_all_closed(moment, result) { is_all_closed(moment, openings) }
   }
 
   var parts = List<Opening>()
   for opening in openings {
-    (from, to) = (max(opening.from, volume.from), min(opening.to, volume.to))
+    (from, to) = (max(opening.from, span.from), min(opening.to, span.to))
     if from < to { parts.push(Opening { ..opening, from, to }) }
   }
 
   parts
 }
 
-pub data Span { from: Moment, to: Moment }
-
-// The parts of the volume's time when every valve was closed.
-fn closed_spans(volume: Volume, during: [Opening]) -> List<Span> {
-  proved require every part in during { volume.from <= part.from < part.to <= volume.to }
-  claim every gap in result { is_gap(gap, volume, during) }
-  claim if during.is_empty() { result == [Span { from: volume.from, to: volume.to }] }
+// The parts of the span when every valve was closed.
+fn closed_spans(span: Span, during: [Opening]) -> List<Span> {
+  proved require every part in during { span.from <= part.from < part.to <= span.to }
+  claim every gap in result { is_gap(gap, span, during) }
+  claim if during.is_empty() { result == [span] }
 
   in_order = during.sorted_by(opening => opening.from)
-  var gaps = List<Span>(), reached: Moment = volume.from
+  var gaps = List<Span>(), reached: Moment = span.from
   for done, opening in in_order {
-    invariant volume.from <= reached <= volume.to
+    invariant span.from <= reached <= span.to
     invariant every i in 0..done { in_order[i].to <= reached }
 
     if opening.from > reached { gaps.push(Span { from: reached, to: opening.from }) }
     reached = max(reached, opening.to)
   }
 
-  if reached < volume.to { gaps.push(Span { from: reached, to: volume.to }) }
+  if reached < span.to { gaps.push(Span { from: reached, to: span.to }) }
   gaps
 }
 
-spec fn is_gap(span: Span, volume: Volume, openings: [Opening]) -> Bool {
-  volume.from <= span.from
-    and span.to <= volume.to
-    and every opening in openings { opening.to <= span.from or span.to <= opening.from }
+spec fn is_gap(gap: Span, span: Span, openings: [Opening]) -> Bool {
+  span.from <= gap.from
+    and gap.to <= span.to
+    and every opening in openings { opening.to <= gap.from or gap.to <= opening.from }
 }
 
 // The share that a block, or else a leak, has on one day. The weight is a flow in liters per hour,
-// times milliseconds.
-data Draw { block: Id?, day: Day, weight: Int }
+// times milliseconds. A block's draw is ranked by the first of its valves that was open.
+pub data Draw { block: Id?, day: Day, first_valve: Id?, weight: Int }
 
 spec fn runs_on(day: Day, from: Moment, to: Moment) -> Bool {
   any moment: Moment { from <= moment < to and calendar.is_on(moment, day) }
@@ -265,7 +297,7 @@ fn draws_of(during: [Opening]) -> List<Draw> {
   var draws = List<Draw>()
   for opening in during {
     span = Span { from: opening.from, to: opening.to }
-    add_flow(edit draws, opening.block, opening.liters_per_hour, span)
+    add_flow(edit draws, opening.block, opening.valve, opening.liters_per_hour, span)
   }
 
   draws
@@ -278,12 +310,18 @@ fn leak_draws(gaps: [Span]) -> List<Draw> {
   }
 
   var draws = List<Draw>()
-  for gap in gaps { add_flow(edit draws, none, 1, gap) }
+  for gap in gaps { add_flow(edit draws, none, none, 1, gap) }
   draws
 }
 
 // Adds a steady flow to the draw of each day that it runs on.
-fn add_flow(edit draws: List<Draw>, block: Id?, liters_per_hour: LitersPerHour, span: Span) {
+fn add_flow(
+  edit draws: List<Draw>,
+  block: Id?,
+  valve: Id?,
+  liters_per_hour: LitersPerHour,
+  span: Span,
+) {
   claim draws.size >= old draws.size
   claim every i, draw in draws {
     if i < old draws.size {
@@ -303,7 +341,7 @@ fn add_flow(edit draws: List<Draw>, block: Id?, liters_per_hour: LitersPerHour, 
     weight = liters_per_hour * (to - from).micros().ceil_div(1_000)
     match draws.find_last_where(draw => draw.day == day and draw.block == block) {
       some(at) => draws[at].weight += weight
-      none => draws.push(Draw { block, day, weight })
+      none => draws.push(Draw { block, day, first_valve: valve, weight })
     }
 
     from = to

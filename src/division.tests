@@ -7,7 +7,7 @@ fn metered(from: Duration, to: Duration, liters: MeteredLiters) -> Volume {
 }
 
 fn open(block: Id, liters_per_hour: LitersPerHour, from: Duration, to: Duration) -> Opening {
-  Opening { block, liters_per_hour, from: midnight + from, to: midnight + to }
+  Opening { valve: block, block, liters_per_hour, from: midnight + from, to: midnight + to }
 }
 
 fn divided(volume: Volume, openings: [Opening], allowance: Allowance = 0) -> Text {

@@ -161,7 +161,7 @@ pub spec fn reaches(batch: time.Date, day: Day) -> Bool {
 pub spec fn is_settled(state: State, meter: Id, day: Day) -> Bool {
   every batch: time.Date {
     if reaches(batch, day) {
-      state.batches.row((meter, batch))?.progress is not some(:pending(_))
+      state.batches.row((meter, batch))?.progress is none | some(:divided(_))
     }
   }
 }
@@ -170,7 +170,7 @@ pub spec fn saved_in(batch: Batch, block: Id?, day: Day) -> Int {
   opaque
   match batch.progress {
     :divided(saved) => liters_to(block, day, saved)
-    :pending(_) => 0
+    :pending(_) | :underway(_, _) => 0
   }
 }
 

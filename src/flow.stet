@@ -3,14 +3,20 @@
 import json { Json }
 import time
 import ./calendar
-import ./division { Opening, Portion, liters_to }
+import ./division { Opening, Portion, Span, Usage, Volume, liters_to }
 import ./facts
-import ./state { Batch, State, Valve, changed_keys }
+import ./state { Batch, Progress, State, Valve, changed_keys }
 import ./units { Day, Id, Liters }
 
-// What a request may need to divide the largest pending batch: a monthly volume over 100 valves
-// that turn at every report.
+// What a request may need for the largest report.
 pub const most_memory = 1 << 30
+
+// Writers wait for a step of the job, so it reads about so many valve reports at most. That's over
+// a day's, for the most valves at their quota.
+const reports_per_step = 200_000
+
+// Each volume is compared with all of the openings that it's given, so it gets just its run's.
+const volumes_per_run = 50
 
 // Returns one portion for each of these days and each place that the meter's water went to.
 pub fn portions(state: State, meter: Id, first: Day, last: Day) -> List<Portion> {
@@ -139,11 +145,8 @@ fn batch_portions(
     }
   }
 
-  all = match state.batches.get((meter, batch))?.progress {
-    none => return []
-    some(:divided(saved)) => saved
-    some(:pending(_)) => divide_batch(state, meter, batch)
-  }
+  row = state.batches.get((meter, batch)) else return []
+  all = finished(state, meter, batch, row.progress)
 
   prove if facts.is_sound(state) {
     every portion in all {
@@ -234,36 +237,88 @@ fn leaks_among(meter: Id, portions: [Portion]) -> List<Leak> {
     .map(portion => Leak { meter, day: portion.day, liters: portion.liters })
 }
 
-// Saves a pending batch's portions.
-pub fn settle(edit state: State, key: (Id, time.Date)) {
+// Saves the next step of a batch's division, which is usually the whole of it.
+pub fn settle(edit state: State, key: (Id, time.Date), most_reports: Int = reports_per_step) {
   claim identical(state, State { ..old state, batches: state.batches })
   claim facts.saves_only_divisions(old state, state)
 
-  spec before = state
-  divided = divide_batch(state, key.0, key.1)
-  spec saved = divided
-  state.batches.put(key, Batch { progress: :divided(divided) })
-  proof facts.batches_alter_nothing(before, state, key.0, key.1)
-  proof facts.stays_a_division(before, state, key.0, key.1, saved)
+  row = state.batches.get(key) else panic("a batch that's due is there")
+  progress = advanced(state, key.0, key.1, row.progress, most_reports)
+  state.batches.put(key, Batch { progress })
 }
 
-fn divide_batch(state: State, meter: Id, batch: time.Date) -> List<Portion> {
-  claim facts.is_division(state, meter, batch, result)
+// Takes the steps that the job hasn't yet.
+fn finished(state: State, meter: Id, batch: time.Date, take saved: Progress) -> List<Portion> {
+  var progress = saved
+  loop {
+    if progress is :divided(divided) { return divided }
+    progress = advanced(state, meter, batch, progress, reports_per_step)
+  }
+}
+
+// Divides the batch, unless that means reading too many reports. Then it goes through one more day
+// of the last volume.
+fn advanced(
+  state: State,
+  meter: Id,
+  batch: time.Date,
+  take progress: Progress,
+  most_reports: Int,
+) -> Progress {
+  (due, so_far): (Moment, Usage?) = match take progress {
+    :divided(saved) => return :divided(saved)
+    :pending(due) => (due, none)
+    :underway(due, usage) => (due, usage)
+  }
 
   volumes = state.volumes_in(meter, batch)
-  earliest = volumes.min_by(volume => volume.from) else return []
-  latest = volumes.max_by(volume => volume.to) else return []
-  found = openings(state, meter, earliest.from, latest.to)
-  divided = division.divide_all(volumes, found, state.allowance_of(meter))
-  prove every portion in divided {
-    every volume in volumes {
-      if division.may_get(portion.block, portion.day, volume, found) {
-        facts.could_send(state, meter, volume, portion.block, portion.day)
-      }
-    }
+  last = volumes.last() else return :divided([])
+  from = so_far?.until else last.from
+  if last.to - from > calendar.longest_day
+      and count_reports(state, meter, from, last.to) > most_reports {
+    midnight = calendar.end_of(calendar.day_of(from))
+    return :underway(due + 1ms, usage_until(state, meter, last, so_far, midnight))
+  }
+
+  divided = if so_far is none {
+    divide_each(state, meter, volumes)
+  } else {
+    usage = usage_until(state, meter, last, so_far, last.to)
+    divide_each(state, meter, volumes[..volumes.size - 1])
+      + division.divide_by(last, usage, state.allowance_of(meter))
+  }
+
+  :divided(division.merged(divided))
+}
+
+fn count_reports(state: State, meter: Id, from: Moment, to: Moment) -> Int {
+  valves = state.devices.all_with_key(it => it.valve_of_meter, meter).keys()
+  valves.sum(id => state.positions.all().from((id, from)).before((id, to)).count())
+}
+
+fn usage_until(state: State, meter: Id, volume: Volume, so_far: Usage?, to: Moment) -> Usage {
+  from = so_far?.until else volume.from
+  next = Usage.of(Span { from, to }, openings(state, meter, from, to))
+  if so_far is some(earlier) { earlier.followed_by(next) } else { next }
+}
+
+fn divide_each(state: State, meter: Id, volumes: [Volume]) -> List<Portion> {
+  whole = span_of(volumes) else return []
+  found = openings(state, meter, whole.from, whole.to)
+  var divided = List<Portion>()
+  for run in volumes.chunks(volumes_per_run) {
+    near = division.clipped(found, span_of(run) else panic("no chunk is empty"))
+    divided.append(division.divide_all(run, near, state.allowance_of(meter)))
   }
 
   divided
+}
+
+fn span_of(volumes: [Volume]) -> Span? {
+  Span {
+    from: (try volumes.min_by(volume => volume.from)).from,
+    to: (try volumes.max_by(volume => volume.to)).to,
+  }
 }
 
 // When the meter's valves were open, between two times.
@@ -330,7 +385,14 @@ pub fn valve_openings(
 
   var found = List<Opening>()
   var open_since: Moment? = if is_open_at(state, id, from) { from } else { none }
-  whole = Opening { block: valve.block, liters_per_hour: valve.liters_per_hour, from, to }
+  whole = Opening {
+    valve: id,
+    block: valve.block,
+    liters_per_hour: valve.liters_per_hour,
+    from,
+    to,
+  }
+
   reports = state.positions.all().under(id).after((id, from)).before((id, to)).to_list()
   prove every row in reports {
     row.0.0 == id and from < row.0.1 < to and state.positions.row((id, row.0.1)) == row.1

@@ -29,7 +29,8 @@ fn add_volume(edit state: State, from: Moment, to: Moment, liters: Int) {
 }
 
 // Writers wait for a step. A test counts its time in calls and loop passes, which is the same on
-// every machine. With 10 valves, this limit is about a quarter of a real second with 100.
+// every machine. This is for a tenth of the most valves, and stands for a quarter of a second with
+// all.
 fn briefly(state: State, step: concurrent fn(edit State)) -> State {
   tasks.isolated(limits: tasks.Limits { cpu: :total(100ms) }, () => {
     var next = copy state
@@ -53,11 +54,64 @@ test "no step of a job holds up writers for long, whatever a meter reports withi
     add_volume(edit state, reached, reached + last, 100_000_000)
     state.batches.put(key, Batch { progress: :pending(now) })
     while state.batches.get(key)?.progress is not some(:divided(_)) {
-      state = briefly(state, next => settle(edit next, key))
+      state = briefly(state, next => settle(edit next, key, reports_per_step / 10))
     }
 
     _ = briefly(state, next => metering.advance(edit next, "pump", now))
     expect portions(state, "pump", day("2026-11-30"), day("2027-01-02")).sum(it => it.liters)
       == 100_000_000 + 100 * short_volumes
   }
+}
+
+// The third of these days has 25 hours. A slot is five hours, and there are few, so that shares
+// tie.
+const origin = moment("2026-04-02T00:00:00-03:00")
+const valve_ids: List<Id> = ["v1", "v1-a", "v10", "v2"]
+
+type Slot = Int where 0 <= it <= 24
+type OfFour = Int where 0 <= it <= 3
+type Step = turn(OfFour, Slot, Bool) | allow(u16) | move(OfFour, OfFour) | settle
+
+fn put_valve(edit state: State, valve: OfFour, block: Int) {
+  state.devices.put(valve_ids[valve], :valve(Valve {
+    block: "b{block}",
+    meter: "pump",
+    liters_per_hour: 9,
+  }))
+}
+
+test "a batch that's divided a day at a time ends the same, whatever changes partway" (
+  steps: List<Step>,
+  liters: u16,
+  end: Slot,
+) {
+  batch: (Id, time.Date) = ("pump", day("2026-04-02"))
+  (first, last) = (day("2026-04-02"), day("2026-04-10"))
+  var state = State {}
+  state.devices.put("pump", :meter)
+  for valve, block in [2, 1, 0, 2] { put_valve(edit state, valve, block) }
+  add_volume(edit state, origin, origin + 7h, 101)
+  add_volume(edit state, origin + 7h, origin + 60h + end * 5h, liters)
+  state.batches.put(batch, Batch { progress: :pending(now) })
+  for step in steps + List.filled(9, Step.settle) {
+    before = copy state
+    match step {
+      :turn(valve, slot, opens) => {
+        state.positions.put(
+          (valve_ids[valve], origin + slot * 5h),
+          if opens { :open } else { :closed },
+        )
+      }
+      :allow(allowance) => state.allowances.put("pump", allowance)
+      :move(valve, block) => put_valve(edit state, valve, block)
+      :settle => settle(edit state, batch, most_reports: -1)
+    }
+
+    reopening.reopen_batches(before, edit state, now)
+    found = openings(state, "pump", origin, now)
+    expect portions(state, "pump", first, last)
+      == division.divide_all(state.volumes_in("pump", batch.1), found, state.allowance_of("pump"))
+  }
+
+  expect state.batches.get(batch)?.progress is some(:divided(_))
 }

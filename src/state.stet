@@ -6,7 +6,7 @@ import server/saved_state { Tx }
 import server/store
 import ./access { agronomist_role, manager_role, speaks_for }
 import ./calendar
-import ./division { Portion, Volume }
+import ./division { Portion, Usage, Volume }
 import ./facts
 import ./probes { Comparison }
 import ./reopening
@@ -89,7 +89,10 @@ pub data Tie {}
 // moved by a new law, so each volume stays in exactly one batch. A pending batch is divided afresh
 // at each read, until its time comes and its portions are saved.
 pub data Batch { progress: Progress }
-pub type Progress = pending(Moment) | divided(List<Portion>)
+
+// A batch with too many valve reports for one step of the job is `underway` in between, and has the
+// usage of its last volume so far. No other volume of it runs past the end of its date.
+pub type Progress = pending(Moment) | divided(List<Portion>) | underway(Moment, Usage)
 
 // When the way that water is divided changes, raise the version, and reopen what that alters.
 pub Batch is store.Row {
@@ -106,7 +109,7 @@ pub data BatchIndexes { due: store.Due }
 
 pub BatchIndexes is store.Indexes<(Id, time.Date), Batch> {
   fn add_keys(edit self, _key: (Id, time.Date), batch: Batch) {
-    if batch.progress is :pending(due) { @due.add(due) }
+    if batch.progress is :pending(due) | :underway(due, _) { @due.add(due) }
   }
 }
 
@@ -448,7 +451,7 @@ pub State is saved_state.Stored {
     batches_add_up = batches.all_changes(before.batches, ((meter, date), _, new_batch) => {
       match new_batch?.progress {
         none => false
-        some(:pending(_)) => true
+        some(:pending(_) | :underway(_, _)) => true
         some(:divided(portions)) => portions.sum(portion => portion.liters)
           == after.volumes_in(meter, date).sum(volume => volume.liters)
       }

@@ -95,7 +95,7 @@ pub spec fn saves_only_divisions(before: State, after: State) -> Bool {
       after.batches.row((meter, batch)) == before.batches.row((meter, batch))
         or match after.batches.row((meter, batch))?.progress {
           none => false
-          some(:pending(_)) => true
+          some(:pending(_) | :underway(_, _)) => true
           some(:divided(saved)) => is_division(after, meter, batch, saved)
         }
     }
