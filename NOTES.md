@@ -31,7 +31,8 @@ None.
 ## Other rules
 **Days and reports**
 - A day runs from midnight to midnight in mainland Chile (America/Santiago), with its clock changes.
-- A report stops at today, and covers at most 366 days.
+- A report stops at today, and covers at most 366 days. Every probe counts toward the limit on
+  `/disagreements`, even one that has never reported or whose block has no soil size.
 - Just after years of events are sent at once, a report on every block may time out with 504, until
   their divisions are saved. For 2,000 blocks and three years, that takes about half a minute.
 - Reports may be slow for about a minute after every meter gets a new allowance at once, or a valve

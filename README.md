@@ -145,6 +145,8 @@ and no probe is compared on it. The account lists such days in `days_without_met
 `/targets` counts them. No water is guessed and later days are still judged, so heed those lists.
 
 ## Limits to know of
+- `/disagreements` gets 400 if the vineyard's number of probes times the period's days, up to today, is
+  over 750,000. The reply says how many days may be asked for. With 8,000 probes, that's 93.
 - Leaks are judged by the valves' rated flows. A wrong rating can raise a false leak or hide a real one.
 - A new allowance has all of its meter's water divided again, and reports are slower until that's saved.
   On a large vineyard, set one meter's at a time, about 15 seconds apart.

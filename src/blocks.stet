@@ -14,13 +14,15 @@ import ./units {
 }
 
 // A measurement of every day since 2000, each with the longest note, can take 240 MB as JSON.
+// Copying that out of the read is one step that can't be paused.
 const most_details_memory = 1 << 30
+const most_details_cpu = 2s
 
 pub fn add_routes(edit router: http.Router<Text>) {
   router.write("PUT /blocks/:id", put_block)
   router.read("GET /blocks", list_blocks)
   router.with(
-    http.Options { memory: most_details_memory },
+    http.Options { memory: most_details_memory, cpu: most_details_cpu },
     group => group.read("GET /blocks/:id", show_block),
   )
   router.write("PUT /blocks/:id/soils/:from", put_soil)

@@ -6,7 +6,7 @@ import ./calendar
 import ./units { Day }
 
 const usual_days = 30
-const max_days = 366
+pub const max_days = 366
 
 // As in ?from=2027-01-01&to=2027-01-31, which includes both days.
 pub data Wanted is http.Query { from: Day?, to: Day? }
@@ -14,10 +14,10 @@ pub data Wanted is http.Query { from: Day?, to: Day? }
 pub data Period { first: Day, last: Day } where first <= last
 
 // A report stops at today. Without `from`, it covers 30 days.
-pub fn Wanted.period(self, today: Day) -> Period {
+pub fn Wanted.period(self, today: Day, most_days: Int = max_days) -> Period {
   last = min(@to else today, today)
   first = @from else (Day.of(calendar.shifted(last, 1 - usual_days)) else calendar.first_day)
   error.check(first <= last, "`from` can't be after `to`, or after today")
-  error.check(time.days_between(first, last) < max_days, "a report may cover {max_days} days")
+  error.check(time.days_between(first, last) < most_days, "a report may cover {most_days} days")
   Period { first, last }
 }

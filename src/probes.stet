@@ -3,10 +3,19 @@ import json { Json }
 import ./account { Entry }
 import ./calendar
 import ./irrigation { Irrigation }
-import ./period { Period }
+import ./period { Period, max_days }
 import ./state { State }
 import ./units { Day, Id, Moisture, Percent, Tenths }
 import ./flow
+
+// The most that a report may compare, counting each of the vineyard's probes on each of its days.
+const max_probe_days = 750_000
+
+// How many days a report of disagreements may cover.
+pub fn most_days(state: State) -> Int {
+  probes = state.devices.all().values().count(device => device is :probe(_))
+  if probes * max_days <= max_probe_days { max_days } else { max_probe_days / probes }
+}
 
 // A probe's last reading of a day, beside the model's figures for that day.
 pub data Comparison { probe_percent: Moisture, opening_percent: Tenths, closing_percent: Tenths }

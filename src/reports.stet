@@ -2,7 +2,7 @@
 import error
 import format
 import json { Json }
-import server/http { Request }
+import server/http { Request, Response }
 import server/verbs { Verbs }
 import ./access { Person }
 import ./account { Entry }
@@ -178,13 +178,14 @@ data LeakReport is Json {
   valves_left_open: List<LeftOpen>,
 }
 
-fn list_leaks(_: Person, request: Request, wanted: Wanted) -> LeakReport {
+// The JSON can be long, so it's written inside the read, which may run past the limit on CPU time.
+fn list_leaks(_: Person, request: Request, wanted: Wanted) -> Response {
   today = calendar.today()
   period = wanted.period(today)
-  database.read(request, state => LeakReport {
+  database.read(request, state => http.json_of(200, LeakReport {
     from: period.first,
     to: period.last,
     possible_leaks: flow.leaks(state, period.first, period.last),
     valves_left_open: left_open.valves(state, period, today),
-  })
+  }))
 }

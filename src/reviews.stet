@@ -14,8 +14,9 @@ import ./units { Day, Id, Note }
 import ./flow
 
 pub fn add_routes(edit router: http.Router<Text>) {
+  // The longest reply is 200 MB, and copying that out of the read is one step that can't be paused.
   router.with(
-    http.Options { slow: :cut, memory: flow.most_memory },
+    http.Options { slow: :cut, memory: flow.most_memory, cpu: 2s },
     group => group.read("GET /disagreements", list_disagreements),
   )
   router.read("GET /probes/:id/reviews", list_reviews)
@@ -60,16 +61,18 @@ data DisagreementReport is Json {
   disagreements: List<DisagreementView>,
 }
 
-fn list_disagreements(_: Person, request: Request, wanted: Wanted) -> DisagreementReport {
+// The JSON can be long, so it's written inside the read, which may run past the limit on CPU time.
+fn list_disagreements(_: Person, request: Request, wanted: Wanted) -> Response {
   claim flow.reads_each_meter_once()
 
   today = calendar.today()
-  period = wanted.period(today)
   database.read(request, state => {
+    period = wanted.period(today, probes.most_days(state))
     found = probes.disagreements(state, state.blocks.all().keys(), period, today)
     disagreements = found.map(disagreement => with_review(state, disagreement))
     unreviewed = disagreements.count(view => view.review is none)
-    DisagreementReport { from: period.first, to: period.last, unreviewed, disagreements }
+    report = DisagreementReport { from: period.first, to: period.last, unreviewed, disagreements }
+    http.json_of(200, report)
   })
 }
 
