@@ -189,6 +189,8 @@ Unmetered days are saved in much the same way, and those that aren't yet are wor
 - When a volume is divided, all of it is a leak if no valve was open during it, whatever the allowance.
   Any other possible leak is kept in full if it's over the allowance, and otherwise goes to the blocks.
 - A new allowance has all of its meter's water divided again.
+- `/leaks` lists each valve that was open for the whole of a day of the period before today, with the
+  first such day, and no other valve.
 - Accounts, meters' reports and `/leaks` show exactly the saved water for each day, wherever the period
   begins. That's proved while the meters concerned have no pending batch dated from 32 days before that
   day to the day after. A meter's report that covers all of its volumes adds up to them, pending or not.
@@ -198,7 +200,10 @@ Unmetered days are saved in much the same way, and those that aren't yet are wor
 **Where those proofs stop:**
 - They don't show that every leak is reported, or that a block gets its right share. The rule on leaks
   and allowances is proved for dividing one volume, and takes the possible leak's size as given. That
-  the saved divisions and the reports keep that answer is only tested.
+  the saved divisions and the reports keep that answer is only tested, and so is that a volume that's
+  gone through a day at a time gets the same shares and leak.
+- They go by a valve's stored openings and closings, apart from those that share a moment. That both
+  of such a pair are taken, and set aside, is only tested.
 - They're about working out figures from what's stored. Storing a request as it was sent, choosing the
   period, handing a day's figures on to be judged or totaled, totaling a meter's report and writing
   JSON are only tested.
@@ -219,14 +224,17 @@ call, that Chile is less than a day behind UTC.
   while a batch is pending.
 - That a meter's own allowance is the one that's used, that one of 0 gives each block what it got before,
   and that the figures don't depend on when it was set.
-- That a valid event is accepted, that the order of arrival makes no difference, and the quotas.
+- That a valid event is accepted, that the order of arrival makes no difference, the quotas, the limits
+  on a station's figures, and the limit on `/disagreements`.
+- How many days a valve was left open, and that list's order and meters.
+- That no step of a job holds up writes for long.
 - Chile's days, which day midnight's rain belongs to, the counts of days in range and in doubt, the
   last complete day, probes and reviews.
 - Which measurements are accepted, and that one changes no rain, irrigation, leak or other block,
   and so none of an earlier day's inputs.
 - That an earlier build's data opens with no marks, measurements or allowances, and gets its midnight
-  rain moved and its unmetered days found. test/upgrade.py tries that on a small store, but doesn't
-  crash the server partway through.
+  rain moved and its unmetered days found, and that its false weather still counts. test/upgrade.py
+  tries that on small stores, but doesn't crash the server partway through.
 - That a device's key is never saved or logged, reads nothing, tells nothing of another device's
   events, and saves nothing once it's revoked, even in a request that's under way.
 - That events survive crashes, and count once after retries. The simulation tries each of its faults
@@ -236,7 +244,9 @@ Accounts, standings, doubt, leaks and disagreements are compared with a plain ho
 generated events, soils, stages, measurements and allowances, and unmetered days with a count of minutes.
 test/season.py runs a season through the built server, and test/estate.py runs three years of 200
 blocks. slow/estate.sh, which is run by hand, has 2,000. test/measured.py gives one block a
-measurement of every day since 2000, and test/allowance.py sets an allowance over as many days.
+measurement of every day since 2000, and test/allowance.py sets an allowance over as many days. test/probes.py
+has the most probes. slow/busy_meter.py times a station's posts beside 4.5 million valve reports, and
+slow/disagreements.py reads 744,000 disagreements. Those two are also run by hand.
 
 The access test reports three cases as not tested, because it tries every kind of body on one device,
 which keeps its kind. Two scenes try each type of event and each kind of device as each caller.

@@ -46,9 +46,9 @@ pub spec fn was_all_closed(day: Day, span: Span, openings: [Opening]) -> Bool {
   }
 }
 
-pub spec fn stayed_closed(volume: Volume, openings: [Opening]) -> Bool {
+pub spec fn stayed_closed(span: Span, openings: [Opening]) -> Bool {
   every moment: Moment {
-    if volume.has(moment) { is_all_closed(moment, openings) }
+    if span.has(moment) { is_all_closed(moment, openings) }
   }
 }
 
@@ -83,11 +83,11 @@ pub fn divide(volume: Volume, openings: [Opening], allowance: Allowance) -> List
   claim every portion in result { may_get(portion.block, portion.day, volume.span(), openings) }
 
   // Flow while every valve is closed is all a leak, whatever the allowance.
-  claim if stayed_closed(volume, openings) { leaked(result) == volume.liters }
+  claim if stayed_closed(volume.span(), openings) { leaked(result) == volume.liters }
 
   // Otherwise the allowance takes away all of the possible leak, or none of it.
   claim leaked(result)
-    == if leak_in(volume, openings) > allowance or stayed_closed(volume, openings) {
+    == if leak_in(volume, openings) > allowance or stayed_closed(volume.span(), openings) {
       leak_in(volume, openings)
     } else {
       0
@@ -109,16 +109,25 @@ fn leak_in(volume: Volume, openings: [Opening]) -> Liters {
 // dividing it takes. `leaks` and `closed` are of the time when every one was closed.
 pub data Usage { until: Moment, draws: List<Draw>, leaks: List<Draw>, closed: Duration }
 
-pub fn Usage.of(span: Span, openings: [Opening]) -> Usage {
-  claim every draw in result.draws {
-    draw.block is not none and may_get(draw.block, draw.day, span, openings)
-  }
+pub spec fn Usage.keeps_leaks_apart(self) -> Bool {
+  @draws.all(draw => draw.block is not none) and @leaks.all(draw => draw.block is none)
+}
 
-  claim every draw in result.leaks {
-    draw.block is none and may_get(draw.block, draw.day, span, openings)
-  }
+pub fn Usage.of(span: Span, openings: [Opening]) -> Usage {
+  require span.from < span.to
+  claim result.keeps_leaks_apart()
+  claim every draw in result.draws { may_get(draw.block, draw.day, span, openings) }
+  claim every draw in result.leaks { may_get(draw.block, draw.day, span, openings) }
+  claim result.draws.is_empty() == stayed_closed(span, openings)
+  claim if stayed_closed(span, openings) { result.closed == span.to - span.from }
 
   during = clipped(openings, span)
+  prove if stayed_closed(span, openings) { during.is_empty() } by {
+    if during.size > 0 {
+      prove span.has(during[0].from) and not is_all_closed(during[0].from, openings)
+    }
+  }
+
   gaps = closed_spans(span, during)
   closed = gaps.sum(gap => gap.to - gap.from)
   Usage { until: span.to, draws: draws_of(during), leaks: leak_draws(gaps), closed }
@@ -127,6 +136,8 @@ pub fn Usage.of(span: Span, openings: [Opening]) -> Usage {
 // Joins two that meet at midnight. The result is what `Usage.of` gives for both spans at once, with
 // the draws in the same order, since that settles who gets an odd liter.
 pub fn Usage.followed_by(self, next: Usage) -> Usage {
+  claim every draw in result.draws { @draws.has(draw) or next.draws.has(draw) }
+
   Usage {
     until: next.until,
     draws: (@draws + next.draws).sorted_by(draw => draw.first_valve else ""),
@@ -141,6 +152,25 @@ fn Usage.leak_in(self, volume: Volume) -> Liters {
 
 // `usage` is that of the volume's whole time.
 pub fn divide_by(volume: Volume, usage: Usage, allowance: Allowance) -> List<Portion> {
+  claim result.sum(portion => portion.liters) == volume.liters
+  claim every portion in result {
+    any draw in usage.draws + usage.leaks {
+      portion.block == draw.block and portion.day == draw.day
+    }
+  }
+
+  // As in `divide`, however the usage was gathered.
+  claim if usage.keeps_leaks_apart() {
+    leaked(result)
+      == if usage.draws.is_empty() {
+        volume.liters
+      } else if usage.leak_in(volume) > allowance {
+        usage.leak_in(volume)
+      } else {
+        0
+      }
+  }
+
   possible = usage.leak_in(volume)
 
   // Drippers can only have run over their rating if a valve was open.
@@ -188,7 +218,7 @@ spec fn most_for(block: Id?, day: Day, volumes: [Volume], openings: [Opening]) -
 }
 
 spec fn flow_while_closed(volumes: [Volume], openings: [Opening]) -> Int {
-  volumes.sum(volume => if stayed_closed(volume, openings) { volume.liters } else { 0 })
+  volumes.sum(volume => if stayed_closed(volume.span(), openings) { volume.liters } else { 0 })
 }
 
 // Adds up the portions that have the same day and place, in order of day, and leaves out zeros.
@@ -254,6 +284,7 @@ pub fn clipped(openings: [Opening], span: Span) -> List<Opening> {
 
 // The parts of the span when every valve was closed.
 fn closed_spans(span: Span, during: [Opening]) -> List<Span> {
+  proved require span.from < span.to
   proved require every part in during { span.from <= part.from < part.to <= span.to }
   claim every gap in result { is_gap(gap, span, during) }
   claim if during.is_empty() { result == [span] }
@@ -288,6 +319,7 @@ spec fn runs_on(day: Day, from: Moment, to: Moment) -> Bool {
 
 // What each block's valves would let through on each day, at their rated flows.
 fn draws_of(during: [Opening]) -> List<Draw> {
+  claim if during.any(opening => opening.from < opening.to) { result.size > 0 }
   claim every draw in result {
     any opening in during {
       draw.block == some(opening.block) and runs_on(draw.day, opening.from, opening.to)
@@ -322,7 +354,7 @@ fn add_flow(
   liters_per_hour: LitersPerHour,
   span: Span,
 ) {
-  claim draws.size >= old draws.size
+  claim draws.size >= old draws.size and (draws.size > 0 or span.to <= span.from)
   claim every i, draw in draws {
     if i < old draws.size {
       draw.block == (old draws)[i].block and draw.day == (old draws)[i].day
@@ -333,7 +365,7 @@ fn add_flow(
 
   var from = span.from
   while from < span.to {
-    invariant span.from <= from
+    invariant span.from <= from and (draws.size > 0 or from == span.from)
 
     day = calendar.day_of(from)
     to = min(span.to, calendar.end_of(day))

@@ -5,8 +5,8 @@ part lemmas/facts, lemmas/changes, lemmas/surveys
 import time
 import server/store
 import ./calendar
-import ./division { Portion, Volume, liters_to }
-import ./state { Batch, State, Survey, SurveyIndexes }
+import ./division { Portion, Usage, Volume, liters_to }
+import ./state { Batch, Progress, State, Survey, SurveyIndexes }
 import ./units { Day, Id }
 
 // A valve is open from a report that it opened until one that it closed. The two reports of a
@@ -19,6 +19,19 @@ pub spec fn is_open(state: State, valve: Id, moment: Moment) -> Bool {
 pub spec fn has_been_open(state: State, valve: Id, since: Moment, moment: Moment) -> Bool {
   since <= moment and state.positions.row((valve, since)) is some(:open) and every later: Moment {
     if since < later <= moment { state.positions.row((valve, later)) is not some(:closed) }
+  }
+}
+
+pub spec fn is_open_between(state: State, valve: Id, from: Moment, to: Moment) -> Bool {
+  opaque
+  every moment: Moment {
+    if from <= moment < to { is_open(state, valve, moment) }
+  }
+}
+
+pub spec fn closes_between(state: State, valve: Id, from: Moment, to: Moment) -> Bool {
+  any at: Moment {
+    from < at < to and state.positions.row((valve, at)) is some(:closed)
   }
 }
 
@@ -69,12 +82,38 @@ pub spec fn is_division(state: State, meter: Id, batch: time.Date, portions: [Po
   opaque
   portions.sum(portion => portion.liters) == batch_liters(state, meter, batch)
     and every portion in portions {
-      any from: Moment {
-        is_in_batch(from, batch)
-          and state.volumes.row((meter, from)) is some(volume)
-          and could_send(state, meter, volume, portion.block, portion.day)
-      }
+      batch_could_send(state, meter, batch, portion.block, portion.day)
     }
+}
+
+pub spec fn batch_could_send(
+  state: State,
+  meter: Id,
+  batch: time.Date,
+  block: Id?,
+  day: Day,
+) -> Bool {
+  any from: Moment {
+    is_in_batch(from, batch)
+      and state.volumes.row((meter, from)) is some(volume)
+      and could_send(state, meter, volume, block, day)
+  }
+}
+
+// Whether a usage has draws only where the batch's volumes could have sent water.
+pub spec fn is_usage(state: State, meter: Id, batch: time.Date, usage: Usage) -> Bool {
+  opaque
+  usage.keeps_leaks_apart()
+    and every draw in usage.draws { batch_could_send(state, meter, batch, draw.block, draw.day) }
+    and every draw in usage.leaks { batch_could_send(state, meter, batch, draw.block, draw.day) }
+}
+
+pub spec fn is_progress(state: State, meter: Id, batch: time.Date, progress: Progress) -> Bool {
+  match progress {
+    :pending(_) => true
+    :underway(_, usage) => is_usage(state, meter, batch, usage)
+    :divided(saved) => is_division(state, meter, batch, saved)
+  }
 }
 
 // Whether each volume is stored under its start, and no time is metered twice.
@@ -121,8 +160,8 @@ pub spec fn are_batches_sound(state: State) -> Bool {
   }
     and every meter: Id {
       every batch: time.Date {
-        if state.batches.row((meter, batch))?.progress is some(:divided(saved)) {
-          is_division(state, meter, batch, saved)
+        if state.batches.row((meter, batch)) is some(row) {
+          is_progress(state, meter, batch, row.progress)
         }
       }
     }

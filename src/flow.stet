@@ -240,17 +240,30 @@ fn leaks_among(meter: Id, portions: [Portion]) -> List<Leak> {
 // Saves the next step of a batch's division, which is usually the whole of it.
 pub fn settle(edit state: State, key: (Id, time.Date), most_reports: Int = reports_per_step) {
   claim identical(state, State { ..old state, batches: state.batches })
-  claim facts.saves_only_divisions(old state, state)
+  claim if facts.is_sound(old state) { facts.saves_only_divisions(old state, state) }
 
+  spec before = state
   row = state.batches.get(key) else panic("a batch that's due is there")
   progress = advanced(state, key.0, key.1, row.progress, most_reports)
+  spec saved = progress
   state.batches.put(key, Batch { progress })
+  prove if facts.is_sound(before) { facts.is_progress(state, key.0, key.1, saved) } by {
+    facts.batches_alter_nothing(before, state, key.0, key.1)
+    facts.stays_right(before, state, key.0, key.1, saved)
+  }
 }
 
 // Takes the steps that the job hasn't yet.
 fn finished(state: State, meter: Id, batch: time.Date, take saved: Progress) -> List<Portion> {
+  spec is_right = facts.is_progress(state, meter, batch, old saved)
+  claim if is_right { facts.is_division(state, meter, batch, result) }
+  claim if (old saved) is :divided(divided) { result == divided }
+
   var progress = saved
   loop {
+    invariant if is_right { facts.is_progress(state, meter, batch, progress) }
+    invariant if (old saved) is :divided(_) { progress == old saved }
+
     if progress is :divided(divided) { return divided }
     progress = advanced(state, meter, batch, progress, reports_per_step)
   }
@@ -265,6 +278,10 @@ fn advanced(
   take progress: Progress,
   most_reports: Int,
 ) -> Progress {
+  claim if facts.is_progress(state, meter, batch, old progress) {
+    facts.is_progress(state, meter, batch, result)
+  }
+
   (due, so_far): (Moment, Usage?) = match take progress {
     :divided(saved) => return :divided(saved)
     :pending(due) => (due, none)
@@ -297,28 +314,71 @@ fn count_reports(state: State, meter: Id, from: Moment, to: Moment) -> Int {
 }
 
 fn usage_until(state: State, meter: Id, volume: Volume, so_far: Usage?, to: Moment) -> Usage {
+  require volume.from <= (so_far?.until else volume.from), to <= volume.to
+  claim if so_far is none or (so_far is some(earlier) and earlier.keeps_leaks_apart()) {
+    result.keeps_leaks_apart()
+  }
+
+  claim every draw in result.draws {
+    (so_far is some(earlier) and earlier.draws.has(draw))
+      or facts.could_send(state, meter, volume, draw.block, draw.day)
+  }
+
+  claim every draw in result.leaks {
+    (so_far is some(earlier) and earlier.leaks.has(draw))
+      or facts.could_send(state, meter, volume, draw.block, draw.day)
+  }
+
   from = so_far?.until else volume.from
   next = Usage.of(Span { from, to }, openings(state, meter, from, to))
   if so_far is some(earlier) { earlier.followed_by(next) } else { next }
 }
 
 fn divide_each(state: State, meter: Id, volumes: [Volume]) -> List<Portion> {
-  whole = span_of(volumes) else return []
+  claim result.sum(portion => portion.liters) == volumes.sum(volume => volume.liters)
+  claim every portion in result {
+    any volume in volumes {
+      facts.could_send(state, meter, volume, portion.block, portion.day)
+    }
+  }
+
+  if volumes.is_empty() { return [] }
+  whole = span_of(volumes)
   found = openings(state, meter, whole.from, whole.to)
-  var divided = List<Portion>()
-  for run in volumes.chunks(volumes_per_run) {
-    near = division.clipped(found, span_of(run) else panic("no chunk is empty"))
-    divided.append(division.divide_all(run, near, state.allowance_of(meter)))
+  var divided = List<Portion>(), done = 0
+  while done < volumes.size {
+    invariant 0 <= done <= volumes.size
+    invariant divided.sum(portion => portion.liters) == volumes[..done].sum(volume => volume.liters)
+    invariant every portion in divided {
+      any volume in volumes {
+        facts.could_send(state, meter, volume, portion.block, portion.day)
+      }
+    }
+
+    run = volumes[done..min(done + volumes_per_run, volumes.size)]
+    near = division.clipped(found, span_of(run))
+    part = division.divide_all(run, near, state.allowance_of(meter))
+    prove every portion in part {
+      every volume in run {
+        if division.may_get(portion.block, portion.day, volume.span(), near) {
+          facts.could_send(state, meter, volume, portion.block, portion.day)
+        }
+      }
+    }
+
+    divided.append(part)
+    done += run.size
   }
 
   divided
 }
 
-fn span_of(volumes: [Volume]) -> Span? {
-  Span {
-    from: (try volumes.min_by(volume => volume.from)).from,
-    to: (try volumes.max_by(volume => volume.to)).to,
-  }
+fn span_of(volumes: [Volume]) -> Span {
+  claim every volume in volumes { result.from <= volume.from and volume.to <= result.to }
+
+  earliest = volumes.min_by(volume => volume.from) else panic("there's a volume")
+  latest = volumes.max_by(volume => volume.to) else panic("there's a volume")
+  Span { from: earliest.from, to: latest.to }
 }
 
 // When the meter's valves were open, between two times.
@@ -370,6 +430,7 @@ pub fn valve_openings(
       and opening.liters_per_hour == valve.liters_per_hour
       and from <= opening.from
       and opening.to <= to
+      and (opening.from < opening.to or to <= from)
   }
 
   claim every moment: Moment {
@@ -378,9 +439,9 @@ pub fn valve_openings(
     }
   }
 
-  // No time is counted twice.
+  // No time is counted twice, and no spell is split in two.
   claim every j in 0..result.size {
-    every i in 0..j { result[i].to <= result[j].from }
+    every i in 0..j { result[i].to < result[j].from }
   }
 
   var found = List<Opening>()
@@ -420,8 +481,12 @@ pub fn valve_openings(
         and opening.to <= (open_since else reached)
     }
 
+    invariant every opening in found {
+      opening.from < opening.to and if open_since is some(since) { opening.to < since }
+    }
+
     invariant every j in 0..found.size {
-      every i in 0..j { found[i].to <= found[j].from }
+      every i in 0..j { found[i].to < found[j].from }
     }
 
     invariant every moment: Moment {

@@ -332,7 +332,7 @@ pub State is saved_state.Stored {
     // No route or job removes a batch, or saves one that isn't a division of its volumes. Nor does
     // one save a wrong lapse.
     if not tx.skips_proof {
-      proved require facts.saves_only_divisions(before, after)
+      proved require if facts.is_sound(before) { facts.saves_only_divisions(before, after) }
       proved require facts.saves_only_lapses(before, after)
     }
 

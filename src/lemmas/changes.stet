@@ -88,16 +88,13 @@ pub spec fn keeps_valves(before: State, after: State) -> Bool {
   }
 }
 
-// Whether each batch that a change edits ends up pending, or divided as it should be.
+// Whether each batch that a change edits ends up pending, or divided as it should be so far.
 pub spec fn saves_only_divisions(before: State, after: State) -> Bool {
   every meter: Id {
     every batch: time.Date {
       after.batches.row((meter, batch)) == before.batches.row((meter, batch))
-        or match after.batches.row((meter, batch))?.progress {
-          none => false
-          some(:pending(_) | :underway(_, _)) => true
-          some(:divided(saved)) => is_division(after, meter, batch, saved)
-        }
+        or (after.batches.row((meter, batch)) is some(row)
+          and is_progress(after, meter, batch, row.progress))
     }
   }
 }
@@ -150,17 +147,24 @@ proof fn same_liters(before: State, after: State, meter: Id, batch: time.Date) {
   )
 }
 
-pub proof fn stays_a_division(
+pub proof fn stays_right(
   before: State,
   after: State,
   meter: Id,
   batch: time.Date,
-  portions: [Portion],
+  progress: Progress,
 ) {
-  require is_unaltered(before, after, meter, batch), is_division(before, meter, batch, portions)
-  claim is_division(after, meter, batch, portions)
+  require is_unaltered(before, after, meter, batch), is_progress(before, meter, batch, progress)
+  claim is_progress(after, meter, batch, progress)
 
   same_liters(before, after, meter, batch)
+  prove every block: Id? {
+    every day: Day {
+      if batch_could_send(before, meter, batch, block, day) {
+        batch_could_send(after, meter, batch, block, day)
+      }
+    }
+  }
 }
 
 pub proof fn batches_alter_nothing(before: State, after: State, meter: Id, batch: time.Date) {
@@ -329,19 +333,20 @@ pub proof fn stays_sound(before: State, edited: State, after: State, keys: [(Id,
 
   prove every meter: Id {
     every batch: time.Date {
-      if after.batches.row((meter, batch))?.progress is some(:divided(saved)) {
-        is_division(after, meter, batch, saved)
+      if after.batches.row((meter, batch)) is some(row) {
+        is_progress(after, meter, batch, row.progress)
       }
     }
   } by {
-    if after.batches.row((meter, batch))?.progress is some(:divided(portions)) {
+    if after.batches.row((meter, batch))?.progress is some(progress)
+        and progress is not :pending(_) {
       if edited.batches.row((meter, batch)) == before.batches.row((meter, batch)) {
-        stays_a_division(before, edited, meter, batch, portions)
+        stays_right(before, edited, meter, batch, progress)
       }
 
-      // It was a division once the route had made its edits, and reopening others doesn't alter it.
+      // It was right once the route had made its edits, and reopening others doesn't alter it.
       batches_alter_nothing(edited, after, meter, batch)
-      stays_a_division(edited, after, meter, batch, portions)
+      stays_right(edited, after, meter, batch, progress)
     }
   }
 
