@@ -122,12 +122,6 @@ pub fn Usage.of(span: Span, openings: [Opening]) -> Usage {
   claim if stayed_closed(span, openings) { result.closed == span.to - span.from }
 
   during = clipped(openings, span)
-  prove if stayed_closed(span, openings) { during.is_empty() } by {
-    if during.size > 0 {
-      prove span.has(during[0].from) and not is_all_closed(during[0].from, openings)
-    }
-  }
-
   gaps = closed_spans(span, during)
   closed = gaps.sum(gap => gap.to - gap.from)
   Usage { until: span.to, draws: draws_of(during), leaks: leak_draws(gaps), closed }

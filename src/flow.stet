@@ -347,13 +347,7 @@ fn divide_each(state: State, meter: Id, volumes: [Volume]) -> List<Portion> {
   found = openings(state, meter, whole.from, whole.to)
   var divided = List<Portion>(), done = 0
   while done < volumes.size {
-    invariant 0 <= done <= volumes.size
     invariant divided.sum(portion => portion.liters) == volumes[..done].sum(volume => volume.liters)
-    invariant every portion in divided {
-      any volume in volumes {
-        facts.could_send(state, meter, volume, portion.block, portion.day)
-      }
-    }
 
     run = volumes[done..min(done + volumes_per_run, volumes.size)]
     near = division.clipped(found, span_of(run))

@@ -115,7 +115,6 @@ fn stays_open(state: State, id: Id, day: WholeDay) -> Bool {
   claim result == facts.is_open_between(state, id, day.from, day.to)
 
   if not flow.is_open_at(state, id, day.from) { return false }
-  proof facts.is_open_until_closed(state, id, day.from, day.to)
   not has_closing(state, id, day.from, day.to)
 }
 

@@ -132,11 +132,6 @@ pub proof fn stays_as_it_was(state: State, valve: Id, from: Moment, to: Moment) 
   }
 }
 
-pub proof fn is_open_until_closed(state: State, valve: Id, from: Moment, to: Moment) {
-  require is_open(state, valve, from)
-  claim is_open_between(state, valve, from, to) != closes_between(state, valve, from, to)
-}
-
 pub spec fn saved_by(state: State, meters: [Id], block: Id, day: Day) -> Int {
   opaque
   state.batches.entries()
