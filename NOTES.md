@@ -1,7 +1,9 @@
 # Notes
 
 ## Open questions about the spec
-None.
+- May reports stay slow for over a minute after a new allowance on one meter with years of very busy
+  history? Its water takes 20 to 25 seconds a year to divide, if it reports each minute over 100 open
+  valves, or if they all turn each minute. Events don't wait for that, but a report may get 504 meanwhile.
 
 ## Rules that must always hold
 1. A block's opening water plus rain, irrigation and correction, minus use and drainage, is its
@@ -26,7 +28,8 @@ None.
     changes nothing.
 13. The figures are the same whether an allowance was set before the events came or long after.
 14. Every valve that was open for a whole day of a report's period, before today, is listed.
-15. One meter's load, within the quotas, can't keep stalling other devices' events.
+15. One meter's load, within the quotas, can't keep stalling other devices' events, and rule 8 holds
+    beside it.
 
 ## Other rules
 **Days and reports**
@@ -40,7 +43,7 @@ None.
 - For about half a minute after the first start on an earlier build's data, such a report takes around
   5 seconds in place of 1.
 - A month's water over 100 valves that all turn 1,500 times a day takes about 2 seconds to divide, and
-  a report on it takes that much longer until it's saved. Writes wait a quarter of a second at a time.
+  a report on it takes that much longer until it's saved. Each write waits a fraction of a second.
 - No day is ever final. A late event, a withdrawal or a change to a block or its soil restates the
   days from then on, including a measured day's correction. The measured percent stays.
 
