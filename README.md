@@ -3,7 +3,8 @@ An HTTP service that keeps a daily account, in whole liters, of the water availa
 vines. Stations post rain and evaporation, valves post openings and closings, and shared meters post
 volumes. The service divides metered water among the open blocks, reports possible leaks, counts the
 days that each block spends in its target range, and lists where moisture probes disagree with it.
-The agronomist can calibrate a block against its real soil. NOTES.md has the finer rules.
+The agronomist can calibrate a block against its real soil, but a probe never corrects it. A day runs
+from midnight to midnight in mainland Chile, with its clock changes. NOTES.md has the finer rules.
 
 ## Running it
     stet build
@@ -150,6 +151,8 @@ and no probe is compared on it. The account lists such days in `days_without_met
 - Leaks are judged by the valves' rated flows. A wrong rating can raise a false leak or hide a real one.
 - A new allowance has all of its meter's water divided again, and reports are slower until that's saved.
   On a large vineyard, set one meter's at a time, about 15 seconds apart.
+- While years of a very busy meter are divided again, reports may be slow or get 504, but events don't
+  wait. A meter that reports each minute over 100 open valves takes 20 to 25 seconds for each year.
 - A block on a shared meter must begin no later than its first watering. Its valve's earlier events
   are refused, so that water would go to the other open blocks, or show as a leak.
 - A meter must report all the time that a valve is open, even when nothing flows. A volume of 0
