@@ -160,6 +160,12 @@ and no probe is compared on it. The account lists such days in `days_without_met
 - The manager must withdraw an estimate of evaporation before the station's figure is taken.
 - A device may report 1,500 events a day. After that even a valve's closing is refused.
 
+These raise no warning:
+- A burst pipe isn't listed if a valve was open throughout its volume, and the open blocks get it all.
+- A silent meter isn't reported while its valves are closed, and a day with no rain report counts as dry.
+- A device whose clock has gone back to 2000 still gets 201, but its events are in no current report.
+- One second of overlap gets a whole volume refused, and if the valves were closed, no report shows the gap.
+
 ## What's proved, and what's tested
 A meter's volumes are divided among blocks and leaks in batches, one for each date. A batch's division
 is usually saved about 10 seconds after a change. Until then it's *pending*, and is redone at each read.
