@@ -21,13 +21,13 @@ fn with_server(scene: fn()) { scenarios.run(main, settings: scenes.tokens, scene
 
 test "only the manager adds a block, and it survives a crash" {
   with_server(() => {
-    expect manager().put("/blocks/north", block_form).status() == 400
+    expect manager().put("/blocks/north", block_form()).status() == 400
     add_device("hill", `{"kind":"station"}`)
-    expect anonymous().put("/blocks/north", block_form).status() == 401
-    expect field_worker().put("/blocks/north", block_form).status() == 403
-    expect agronomist().put("/blocks/north", block_form).status() == 403
-    expect manager().put("/blocks/north", block_form).status() == 201
-    expect manager().put("/blocks/north", block_form).status() == 200
+    expect anonymous().put("/blocks/north", block_form()).status() == 401
+    expect field_worker().put("/blocks/north", block_form()).status() == 403
+    expect agronomist().put("/blocks/north", block_form()).status() == 403
+    expect manager().put("/blocks/north", block_form()).status() == 201
+    expect manager().put("/blocks/north", block_form()).status() == 200
 
     kill()
     start([])
@@ -44,7 +44,7 @@ test "the agronomist sets soil sizes, and the manager sets stages" {
     thirsty = `{"name":"veraison","target":{"low_percent":30,"high_percent":50}}`
     expect agronomist().put(soil, size).status() == 404
     expect manager().put(stage, thirsty).status() == 404
-    expect manager().put("/blocks/north", block_form).status() == 201
+    expect manager().put("/blocks/north", block_form()).status() == 201
 
     expect manager().put(soil, size).status() == 403
     expect agronomist().put(soil, `{"capacity_liters":0}`).status() == 400
@@ -77,7 +77,7 @@ test "a valve needs a block and a meter, and a device keeps its kind" {
     expect manager()
       .put("/devices/p1", `{"kind":"probe","block":"north"}`)
       .contains("no such block")
-    expect manager().put("/blocks/north", block_form).status() == 201
+    expect manager().put("/blocks/north", block_form()).status() == 201
     expect manager().put("/devices/v1", valve.replace("pump", "hill")).contains("no such meter")
     expect agronomist().put("/devices/v1", valve).status() == 403
     expect manager().put("/devices/hill", valve).status() == 409
@@ -235,7 +235,7 @@ test "a valve has no report, nor two at one moment, before its block's first day
     expect post("north-valve", turn("opened", "01T00:00")).status() == 200
     if is_tied { report("north-valve", turn("closed", "01T00:00")) }
 
-    later_form = block_form.replace("02-01", "02-02")
+    later_form = block_form("2027-02-02")
     expect manager().put("/blocks/north", later_form).text_at("error") == "before_first_day"
     expect manager().put("/blocks/south", later_form).status() == 200
     expect post("south-valve", turn("opened", "01T23:59")).text_at("error") == "before_first_day"
@@ -379,7 +379,7 @@ test "a block's account, worked by hand" {
 test "a block opens with its share of the soil that it has on its first day" {
   with_server(() => {
     lay_out_vineyard()
-    from_the_third = block_form.replace(`"2027-02-01"`, `"2027-02-03","opening_percent":40`)
+    from_the_third = block_form("2027-02-03", opening_percent: 40)
     expect manager().put("/blocks/north", from_the_third).status() == 200
     path = "/blocks/north/account?from=2027-02-03"
 
@@ -396,7 +396,7 @@ test "a block opens with its share of the soil that it has on its first day" {
 test "a report that begins partway through a monthly volume has its days of it" {
   with_server(() => {
     lay_out_vineyard()
-    from_december = block_form.replace("2027-02-01", "2026-12-01")
+    from_december = block_form("2026-12-01")
     expect manager().put("/blocks/north", from_december).status() == 200
     set_soil("north", "01", 100_000)
 
@@ -460,14 +460,10 @@ test "today isn't judged until midnight in Chile" {
   })
 }
 
-const evaporation_of_the_fourth: Str = `{"type":"evaporation","day":"2027-02-04","mm":6.4}`
-
 // The example, with evaporation on these days.
 fn lay_out_dry_days(days: [Str] = ["04", "05"]) {
   lay_out_example()
-  for day in days {
-    report("hill", evaporation_of_the_fourth.replace("-04", "-{day}"))
-  }
+  for day in days { report("hill", evaporation(day, 6.4)) }
 }
 
 fn water(valve: Str, from: Str, to: Str) {
@@ -544,7 +540,7 @@ test "each valve is held against its own meter, for its own block" {
     lay_out_example()
     add_device("well", `{"kind":"meter"}`)
     add_device("v2", valve_form("north", 6_000, "well"))
-    expect manager().put("/blocks/south", block_form).status() == 201
+    expect manager().put("/blocks/south", block_form()).status() == 201
     set_soil("south", "01", 100_000)
     add_device("v3", valve_form("south", 6_000))
     report("v3", turn("closed", "04T06:00"))
@@ -592,7 +588,7 @@ test "rain that's reported at midnight counts on the day that has just ended" {
 test "so does rain at 01:00, on the day when the clocks skip midnight" {
   with_server(() => {
     lay_out_example()
-    from_september = block_form.replace("2027-02-01", "2026-09-05")
+    from_september = block_form("2026-09-05")
     expect manager().put("/blocks/north", from_september).status() == 200
     report("hill", `{"type":"rain","at":"2026-09-06T01:00:00-03:00","mm":2}`)
     expect rain_of_two_days("from=2026-09-05") == [20_000, 0]
@@ -665,12 +661,9 @@ test "thirsty vines empty a small soil, and use an exact share of the largest" {
     expect liters_at(first_days(), "days.0") == [4_500, 0, 0, 4_500, 0, 0]
 
     set_stress(70, capacity: 1_000_000_000_000)
-    largest = block_form
-      .replace("10000", "100000000")
-      .replace("0.5", "2")
-      .replace(`"2027-02-01"`, `"2027-02-04","opening_percent":45`)
+    largest = block_form("2027-02-04", opening_percent: 45, area_m2: 100_000_000, crop_factor: 2)
     expect manager().put("/blocks/north", largest).status() == 200
-    withdraw_event("hill", evaporation_of_the_fourth)
+    withdraw_event("hill", evaporation("04", 6.4))
     report("hill", evaporation("04", 30))
     expect daily("demand_liters")[0] == 6_000_000_000
     expect liters_at(first_days(), "days.0")
@@ -813,7 +806,7 @@ test "of allowances that are put as a division is saved, the one that's kept cou
 
 // Adds a block like north, whose valve is "v2".
 fn add_south(liters_per_hour: Int) {
-  like_north = block_form.replace(`"2027-02-01"`, `"2027-02-04","opening_percent":45`)
+  like_north = block_form("2027-02-04", opening_percent: 45)
   expect manager().put("/blocks/south", like_north).status() == 201
   set_soil("south", "04", 1_000_000)
   add_device("v2", valve_form("south", liters_per_hour))
@@ -957,24 +950,21 @@ test "an opening and a closing at one moment leave a valve as a late report says
   })
 }
 
-fn with_mm(event: Str, mm: Str) -> Text { event.replace(":0}", ":" + mm + "}") }
-
 test "a station's error codes are refused, whoever sends them" {
   is_station = each(true, false)
   with_server(() => {
     lay_out_dry_days(["04"])
     (sender, path) =
       (if is_station { with_new_key("hill") } else { manager() }, "/devices/hill/events")
-    for mm in ["999.9", "30.001"] {
-      expect sender.post(path, with_mm(evaporation("05", 0), mm)).status() == 400
-    }
+    expect sender.post(path, evaporation("05", 999.9)).status() == 400
+    expect sender.post(path, evaporation("05", 30.001)).status() == 400
 
     expect first_days().json_at("days_without_evaporation") == `["2027-02-05","2027-02-06"]`
     expect sender.post(path, evaporation("05", 30)).status() == 201
     expect daily("closing_liters")[1] == 268_000
-    for (mm, status) in [("999.9", 400), ("500.001", 400), ("500", 201)] {
-      expect sender.post(path, with_mm(rain("06T12:00", 0), mm)).status() == status
-    }
+    expect sender.post(path, rain("06T12:00", 999.9)).status() == 400
+    expect sender.post(path, rain("06T12:00", 500.001)).status() == 400
+    expect sender.post(path, rain("06T12:00", 500)).status() == 201
   })
 }
 
@@ -1157,7 +1147,7 @@ test "a measurement is a share of its day's soil, and has no effect before the b
     expect daily("correction_liters") == [0, -248_333, 0]
 
     listed = measurements()
-    from_the_sixth = block_form.replace(`"2027-02-01"`, `"2027-02-06","opening_percent":45`)
+    from_the_sixth = block_form("2027-02-06", opening_percent: 45)
     expect manager().put("/blocks/north", from_the_sixth).status() == 200
     expect measurements() == listed and daily("opening_liters") == [149_999]
     expect measure("05", 30).status() == 400 and remove_measurement("05").status() == 204
@@ -1277,9 +1267,13 @@ fn set_up_disagreement() {
   set_soil("north", "01", 100_000)
   add_device("north-probe", `{"kind":"probe","block":"north"}`)
   for day in ["01", "02"] { report("hill", evaporation(day, 2)) }
-  for (at, percent) in [("01T23:00", 85), ("01T06:00", 5), ("02T18:00", 55), ("03T00:00", 5)] {
-    report("north-probe", moisture(at, percent))
-  }
+  readings: List<(Text, Tenths)> = [
+    ("01T23:00", 85),
+    ("01T06:00", 5),
+    ("02T18:00", 55),
+    ("03T00:00", 5),
+  ]
+  for (at, percent) in readings { report("north-probe", moisture(at, percent)) }
 }
 
 test "a probe's last reading of a complete day is compared with the model" {
@@ -1515,7 +1509,7 @@ fn with_vineyard(scene: fn()) {
 
 // Sends a working request to each route that's hard to find one for.
 fn set_up_customer(name: Str) -> Customer {
-  expect manager().put("/blocks/{name}", block_form).status() == 201
+  expect manager().put("/blocks/{name}", block_form()).status() == 201
   set_soil(name, "01", 100_000)
   set_stage(name, "01", `{"name":"veraison","target":{"low_percent":20,"high_percent":40}}`)
   add_device(name, `{"kind":"station"}`)

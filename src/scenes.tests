@@ -2,7 +2,7 @@
 // starts on 2027-03-01, just after 06:00 in Chile.
 import json
 import server/scenarios { Reply, TestClient, as_user }
-import ./units { Tenths }
+import ./units { CropFactor, Millimeters, Tenths }
 
 pub const tokens: List<Text> = [
   "MANAGER_TOKENS=marta:token-of-marta-for-tests",
@@ -34,7 +34,7 @@ pub fn lay_out_vineyard() {
   add_device("hill", `{"kind":"station"}`)
   add_device("pump", `{"kind":"meter"}`)
   for (block, flow) in [("north", 3_000), ("south", 1_000)] {
-    expect manager().put("/blocks/{block}", block_form).status() == 201
+    expect manager().put("/blocks/{block}", block_form()).status() == 201
     add_device("{block}-valve", valve_form(block, flow))
   }
 }
@@ -44,15 +44,31 @@ pub fn lay_out_vineyard() {
 pub fn lay_out_example() {
   add_device("hill", `{"kind":"station"}`)
   add_device("pump", `{"kind":"meter"}`)
-  north = block_form.replace(`"2027-02-01"`, `"2027-02-04","opening_percent":45`)
+  north = block_form("2027-02-04", opening_percent: 45)
   expect manager().put("/blocks/north", north).status() == 201
   add_device("v1", valve_form("north", 6_000))
   set_soil("north", "04", 1_000_000)
   set_stage("north", "04", `{"name":"veraison","target":{"low_percent":30,"high_percent":50}}`)
 }
 
-pub const block_form: Str =
-  `{"name":"Carmenere","area_m2":10000,"station":"hill","crop_factor":0.5,"first_day":"2027-02-01"}`
+pub fn block_form(
+  first_day: Str = "2027-02-01",
+  opening_percent: Int? = none,
+  area_m2: Int = 10_000,
+  crop_factor: CropFactor = 0.5,
+) -> Text {
+  form = json.object()
+    .put("name", "Carmenere")
+    .put("area_m2", area_m2)
+    .put("station", "hill")
+    .put("crop_factor", crop_factor)
+    .put("first_day", first_day)
+  (if opening_percent is some(percent) {
+    form.put("opening_percent", percent)
+  } else {
+    form
+  }).finish()
+}
 
 pub fn meter_form(allowance: Int) -> Text {
   json.object().put("kind", "meter").put("leak_allowance_liters", allowance).finish()
@@ -103,15 +119,15 @@ pub fn set_stage(block: Str, from: Str, stage: Str) {
   expect manager().put("/blocks/{block}/stages/2027-02-{from}", stage).status() == 201
 }
 
-pub fn evaporation(day: Str, mm: Int) -> Text {
+pub fn evaporation(day: Str, mm: Millimeters) -> Text {
   json.object().put("type", "evaporation").put("day", "2027-02-{day}").put("mm", mm).finish()
 }
 
-pub fn rain(at: Str, mm: Int) -> Text {
+pub fn rain(at: Str, mm: Millimeters) -> Text {
   json.object().put("type", "rain").put("at", in_february(at)).put("mm", mm).finish()
 }
 
-pub fn moisture(at: Str, percent: Int) -> Text {
+pub fn moisture(at: Str, percent: Tenths) -> Text {
   json.object().put("type", "moisture").put("at", in_february(at)).put("percent", percent).finish()
 }
 
