@@ -12,6 +12,7 @@ import ./scenes {
   add_device, agronomist, block_form, field_worker, lay_out_example, lay_out_vineyard, manager,
   evaporation, moisture, post, rain, set_soil, set_stage, report, turn, valve_form, volume,
   with_new_key, measure, measurement_path, remove_measurement, meter_form, set_allowance,
+  add_north_probe, events_on, restart,
 }
 import ./units { Tenths }
 
@@ -29,8 +30,7 @@ test "only the manager adds a block, and it survives a crash" {
     expect manager().put("/blocks/north", block_form()).status() == 201
     expect manager().put("/blocks/north", block_form()).status() == 200
 
-    kill()
-    start([])
+    restart()
     expect field_worker().get("/blocks").text_at("blocks.0.name") == "Carmenere"
     expect anonymous().get("/blocks").status() == 401
   })
@@ -506,7 +506,7 @@ fn expect_fourth(closing: Int, is_metered: Bool) {
 test "a day isn't judged while over 10 minutes of its watering are unmetered" {
   with_server(() => {
     lay_out_dry_days()
-    add_device("north-probe", `{"kind":"probe","block":"north"}`)
+    add_north_probe()
     water("v1", "04T06:00", "04T08:00")
     report("north-probe", moisture("04T20:00", 80))
     expect_fourth(418_000, is_metered: false)
@@ -576,7 +576,7 @@ test "rain that's reported at midnight counts on the day that has just ended" {
     report("hill", rain("05T00:00:01", 1))
     expect rain_of_two_days("from=2027-02-04") == [120_000, 10_000]
     for (day, mm) in [("04", "12.000"), ("05", "1.000")] {
-      listed = field_worker().get("/devices/hill/events?day=2027-02-{day}")
+      listed = events_on("hill", day)
       expect listed.int_at("events.size") == 1 and listed.json_at("events.0.mm") == mm
     }
 
@@ -585,7 +585,7 @@ test "rain that's reported at midnight counts on the day that has just ended" {
   })
 }
 
-test "so does rain at 01:00, on the day when the clocks skip midnight" {
+test "rain at 01:00 counts on the day before, if the clocks have just skipped midnight" {
   with_server(() => {
     lay_out_example()
     from_september = block_form("2026-09-05")
@@ -609,42 +609,39 @@ test "rain at the midnight that ends 1999 is refused like an earlier event" {
 // North's account from the 4th to the 6th.
 fn first_days() -> Reply { field_worker().get("/blocks/north/account?to=2027-02-06") }
 
-// One figure of each of those days.
-fn daily(field: Str) -> List<Int> {
+// One field of each of those days, as JSON.
+fn daily(field: Str) -> List<Text> {
   account = first_days()
-  List.filled_by(account.int_at("days.size"), i => account.int_at("days.{i}.{field}"))
+  List.filled_by(account.int_at("days.size"), i => account.json_at("days.{i}.{field}"))
 }
 
-fn set_stress(percent: Int, capacity: Int = 1_000_000) {
-  size = json.object().put("capacity_liters", capacity).put("stress_below_percent", percent)
-  saved = agronomist().put("/blocks/north/soils/2027-02-04", size.finish())
-  expect saved.status() == 200 and saved.int_at("stress_below_percent") == percent
+fn daily_liters(name: Str) -> List<Int> {
+  daily("{name}_liters").map(liters => liters.to_int() else panic("liters are whole"))
 }
 
 test "vines use less once the soil holds less than its mark" {
   with_server(() => {
     lay_out_dry_days()
-    set_stress(60)
+    set_soil("north", "04", 1_000_000, stress_below: 60, status: 200)
     expect field_worker().get("/blocks/north").int_at("soils.0.stress_below_percent") == 60
-    expect daily("demand_liters") == [32_000, 32_000, 0]
-    expect daily("use_liters") == [24_000, 22_720, 0]
-    expect daily("closing_liters") == [426_000, 403_280, 403_280]
+    expect daily_liters("demand") == [32_000, 32_000, 0]
+    expect daily_liters("use") == [24_000, 22_720, 0]
+    expect daily_liters("closing") == [426_000, 403_280, 403_280]
     expect first_days().int_at("total.demand_liters") == 64_000
     expect first_days().int_at("total.use_liters") == 46_720
 
-    set_stress(45)
-    expect daily("use_liters") == [32_000, 29_724, 0]
+    set_soil("north", "04", 1_000_000, stress_below: 45, status: 200)
+    expect daily_liters("use") == [32_000, 29_724, 0]
 
-    plain = `{"capacity_liters":1000000}`
-    expect agronomist().put("/blocks/north/soils/2027-02-04", plain).status() == 200
-    expect daily("use_liters") == [32_000, 32_000, 0]
+    set_soil("north", "04", 1_000_000, status: 200)
+    expect daily_liters("use") == [32_000, 32_000, 0]
   })
 }
 
 test "the day's rain and irrigation go in before the mark is looked at" {
   with_server(() => {
     lay_out_dry_days()
-    set_stress(60)
+    set_soil("north", "04", 1_000_000, stress_below: 60, status: 200)
     water("v1", "04T06:00", "04T08:00")
     report("pump", volume("04T06:00", "04T08:00", 12_000))
     expect liters_at(first_days(), "days.0") == [450_000, 0, 12_000, 24_640, 0, 437_360]
@@ -657,15 +654,15 @@ test "the day's rain and irrigation go in before the mark is looked at" {
 test "thirsty vines empty a small soil, and use an exact share of the largest" {
   with_server(() => {
     lay_out_dry_days()
-    set_stress(60, capacity: 10_000)
+    set_soil("north", "04", 10_000, stress_below: 60, status: 200)
     expect liters_at(first_days(), "days.0") == [4_500, 0, 0, 4_500, 0, 0]
 
-    set_stress(70, capacity: 1_000_000_000_000)
+    set_soil("north", "04", 1_000_000_000_000, stress_below: 70, status: 200)
     largest = block_form("2027-02-04", opening_percent: 45, area_m2: 100_000_000, crop_factor: 2)
     expect manager().put("/blocks/north", largest).status() == 200
     withdraw_event("hill", evaporation("04", 6.4))
     report("hill", evaporation("04", 30))
-    expect daily("demand_liters")[0] == 6_000_000_000
+    expect daily_liters("demand")[0] == 6_000_000_000
     expect liters_at(first_days(), "days.0")
       == [450_000_000_000, 0, 0, 3_857_142_857, 0, 446_142_857_143]
   })
@@ -681,7 +678,7 @@ fn expect_water(north: [Int], leaks: [Int]) {
   }
 
   for _ in ["pending", "saved"] {
-    expect daily("irrigation_liters") == north
+    expect daily_liters("irrigation") == north
     expect field_worker().get("/leaks").json_at("possible_leaks") == "[{expected.join(",")}]"
     expect field_worker().get("/meters/pump/flow").int_at("possible_leak_liters") == leaks.sum()
     wait(1m)
@@ -701,11 +698,10 @@ test "an allowance turns an earlier small leak into irrigation at once, and outl
     expect_water([12_000, 0, 0], leaks: [960])
     set_allowance(1_000)
     for _ in ["running", "restarted"] {
-      expect daily("closing_liters")[0] == 430_960
+      expect daily_liters("closing")[0] == 430_960
       expect_water([12_960, 0, 0], leaks: [])
       expect listed_pump() == meter_form(1_000)
-      kill()
-      start([])
+      restart()
     }
   })
 }
@@ -906,18 +902,18 @@ test "each of two reports at one moment is listed, repeated and withdrawn by its
     lay_out_dry_days(["04", "05", "06"])
     for (device, event) in back_to_back { report(device, event) }
     for _ in ["running", "restarted"] {
-      listed = field_worker().get("/devices/v1/events?day=2027-02-04")
+      listed = events_on("v1", "04")
       expect List.filled_by(listed.int_at("events.size"), i => listed.text_at("events.{i}.type"))
         == ["opened", "closed", "opened", "closed"]
       for (device, event) in back_to_back { expect post(device, event).status() == 200 }
       expect_water([24_000, 0, 0], leaks: [])
-      kill()
-      start([])
+      restart()
     }
 
     withdraw_event("v1", turn(withdrawn, "04T08:00"))
     expect manager().post("/devices/v1/withdrawals", turn(withdrawn, "04T08:00")).status() == 404
-    expect events_of_the_fourth("v1") == 3 and post("v1", turn(kept, "04T08:00")).status() == 200
+    expect events_on("v1", "04").int_at("events.size") == 3
+      and post("v1", turn(kept, "04T08:00")).status() == 200
     expect_water([north, 0, 0], leaks: [24_000 - north])
   })
 }
@@ -946,7 +942,7 @@ test "an opening and a closing at one moment leave a valve as a late report says
 
     report("v1", turn("opened", "04T23:00"))
     expect_water([0, 12_000, 0], leaks: [])
-    expect daily("closing_liters")[1] == 398_000 and unmetered_days("north") == `["2027-02-04"]`
+    expect daily_liters("closing")[1] == 398_000 and unmetered_days("north") == `["2027-02-04"]`
   })
 }
 
@@ -961,7 +957,7 @@ test "a station's error codes are refused, whoever sends them" {
 
     expect first_days().json_at("days_without_evaporation") == `["2027-02-05","2027-02-06"]`
     expect sender.post(path, evaporation("05", 30)).status() == 201
-    expect daily("closing_liters")[1] == 268_000
+    expect daily_liters("closing")[1] == 268_000
     expect sender.post(path, rain("06T12:00", 999.9)).status() == 400
     expect sender.post(path, rain("06T12:00", 500.001)).status() == 400
     expect sender.post(path, rain("06T12:00", 500)).status() == 201
@@ -1062,7 +1058,7 @@ test "a block's measurements are listed in order of day, until they're replaced 
 test "a measurement is refused unless it's the agronomist's, of one of the block's past days" {
   with_server(() => {
     lay_out_dry_days()
-    add_device("north-probe", `{"kind":"probe","block":"north"}`)
+    add_north_probe()
     expect measure("05", 25.5).status() == 201
     (listed, account) = (measurements(), first_days().body)
     (path, half) = (measurement_path("05"), `{"percent":50}`)
@@ -1105,35 +1101,28 @@ test "of measurements of one day that are sent at once, one is new" {
   })
 }
 
-// One field of each of the first days, as JSON.
-fn daily_json(field: Str) -> List<Text> {
-  account = first_days()
-  List.filled_by(account.int_at("days.size"), i => account.json_at("days.{i}.{field}"))
-}
-
 test "a measured day closes at its measurement, even after late rain and a restart" {
   with_server(() => {
     lay_out_dry_days(["04", "05", "06"])
     expect measure("05", 25.5).status() == 201
-    expect daily_json("measured_percent") == ["null", "25.5", "null"]
-    expect daily("use_liters") == [32_000, 32_000, 32_000]
-    expect daily("correction_liters") == [0, -131_000, 0]
-    expect daily("closing_liters") == [418_000, 255_000, 223_000]
+    expect daily("measured_percent") == ["null", "25.5", "null"]
+    expect daily_liters("use") == [32_000, 32_000, 32_000]
+    expect daily_liters("correction") == [0, -131_000, 0]
+    expect daily_liters("closing") == [418_000, 255_000, 223_000]
     expect first_days().text_at("days.1.standing") == "too_dry"
     expect liters_at(first_days(), "total") == [450_000, 0, 0, 96_000, 0, 223_000]
     expect first_days().int_at("total.correction_liters") == -131_000
 
     report("hill", rain("04T12:00", 70))
     for _ in ["running", "restarted"] {
-      expect daily("drainage_liters") == [118_000, 0, 0]
-      expect daily("correction_liters") == [0, -713_000, 0]
-      expect daily("closing_liters") == [1_000_000, 255_000, 223_000]
-      kill()
-      start([])
+      expect daily_liters("drainage") == [118_000, 0, 0]
+      expect daily_liters("correction") == [0, -713_000, 0]
+      expect daily_liters("closing") == [1_000_000, 255_000, 223_000]
+      restart()
     }
 
     expect remove_measurement("05").status() == 204
-    expect daily("closing_liters") == [1_000_000, 968_000, 936_000]
+    expect daily_liters("closing") == [1_000_000, 968_000, 936_000]
     expect remove_measurement("05").status() == 404
   })
 }
@@ -1144,12 +1133,12 @@ test "a measurement is a share of its day's soil, and has no effect before the b
     expect measure("05", 25.5).status() == 201
     set_soil("north", "05", 333_333)
     expect liters_at(first_days(), "days.1") == [418_000, 0, 0, 32_000, 52_667, 85_000]
-    expect daily("correction_liters") == [0, -248_333, 0]
+    expect daily_liters("correction") == [0, -248_333, 0]
 
     listed = measurements()
     from_the_sixth = block_form("2027-02-06", opening_percent: 45)
     expect manager().put("/blocks/north", from_the_sixth).status() == 200
-    expect measurements() == listed and daily("opening_liters") == [149_999]
+    expect measurements() == listed and daily_liters("opening") == [149_999]
     expect measure("05", 30).status() == 400 and remove_measurement("05").status() == 204
   })
 }
@@ -1157,9 +1146,9 @@ test "a measurement is a share of its day's soil, and has no effect before the b
 test "a measurement can close a day empty or full" {
   with_server(() => {
     lay_out_dry_days()
-    expect measure("04", 0).status() == 201 and daily("closing_liters") == [0, 0, 0]
+    expect measure("04", 0).status() == 201 and daily_liters("closing") == [0, 0, 0]
     expect measure("04", 100).status() == 200
-    expect daily("closing_liters") == [1_000_000, 968_000, 968_000]
+    expect daily_liters("closing") == [1_000_000, 968_000, 968_000]
   })
 }
 
@@ -1168,8 +1157,8 @@ test "a measured day is judged by its percent, though its closing is rounded up"
     lay_out_dry_days()
     set_soil("north", "05", 333_333)
     expect measure("04", 50).status() == 201 and measure("05", 50).status() == 201
-    expect daily("closing_liters") == [500_000, 166_667, 166_667]
-    expect daily_json("standing") == [`"in_range"`, `"in_range"`, `"incomplete"`]
+    expect daily_liters("closing") == [500_000, 166_667, 166_667]
+    expect daily("standing") == [`"in_range"`, `"in_range"`, `"incomplete"`]
   })
 }
 
@@ -1177,7 +1166,7 @@ test "a day that's measured at either end of its target is in range, and the nex
   with_server(() => {
     lay_out_dry_days(["04"])
     report("hill", evaporation("05", 0))
-    set_stress(0, capacity: 333_333)
+    set_soil("north", "04", 333_333, stress_below: 0, status: 200)
     cases: List<(Tenths, Int, Text, Text)> = [
       (50, 166_667, "in_range", "too_wet"),
       (50.1, 167_000, "too_wet", "too_wet"),
@@ -1187,7 +1176,7 @@ test "a day that's measured at either end of its target is in range, and the nex
 
     for i, (percent, closing, standing, next_standing) in cases {
       expect measure("04", percent).status() == if i == 0 { 201 } else { 200 }
-      expect daily("closing_liters") == [closing, closing, closing]
+      expect daily_liters("closing") == [closing, closing, closing]
       expect first_days().text_at("days.0.standing") == standing
       expect first_days().text_at("days.1.standing") == next_standing
 
@@ -1201,7 +1190,7 @@ test "a day that's measured at either end of its target is in range, and the nex
 test "probes are compared with the corrected closing, and a review outlasts a measurement" {
   with_server(() => {
     lay_out_dry_days(["04", "05", "06"])
-    add_device("north-probe", `{"kind":"probe","block":"north"}`)
+    add_north_probe()
     for day in ["04", "05"] { report("north-probe", moisture("{day}T20:00", 20)) }
     verdict = `{"verdict":"model_is_wrong"}`
     expect agronomist().put("/probes/north-probe/reviews/2027-02-04", verdict).status() == 201
@@ -1210,7 +1199,7 @@ test "probes are compared with the corrected closing, and a review outlasts a me
     expect reviewed.text_at("disagreements.0.review.verdict") == "model_is_wrong"
 
     expect measure("04", 22).status() == 201
-    expect daily("closing_liters") == [220_000, 188_000, 156_000]
+    expect daily_liters("closing") == [220_000, 188_000, 156_000]
     expect agronomist().get("/disagreements").int_at("disagreements.size") == 0
     expect agronomist().get("/probes/north-probe/reviews").text_at("reviews.0.day") == "2027-02-04"
 
@@ -1221,7 +1210,7 @@ test "probes are compared with the corrected closing, and a review outlasts a me
 
 // Checks the 4th, 5th and 6th, in a report on all three and in one on the 6th alone.
 fn expect_doubtful(days: [Bool]) {
-  expect daily_json("is_doubtful") == days.map(is_doubtful => "{is_doubtful}")
+  expect daily("is_doubtful") == days.map(is_doubtful => "{is_doubtful}")
   for (from, skipped) in [("04", 0), ("06", 2)] {
     period = "from=2027-02-{from}&to=2027-02-06"
     count = days[skipped..].count(is_doubtful => is_doubtful)
@@ -1234,21 +1223,21 @@ test "the days after an unmetered one are judged, but doubtful until a measureme
   with_server(() => {
     lay_out_dry_days(["04", "05", "06"])
     water("v1", "04T06:00", "04T08:00")
-    standings = daily_json("standing")
+    standings = daily("standing")
     expect standings == [`"incomplete"`, `"in_range"`, `"in_range"`]
     expect_doubtful([false, true, true])
 
-    expect measure("06", 40).status() == 201 and daily("correction_liters") == [0, 0, 46_000]
+    expect measure("06", 40).status() == 201 and daily_liters("correction") == [0, 0, 46_000]
     expect_doubtful([false, true, false])
 
     expect remove_measurement("06").status() == 204 and measure("04", 40).status() == 201
     expect_doubtful([false, false, false])
-    expect daily("closing_liters") == [400_000, 368_000, 336_000]
-    expect daily_json("standing") == standings and unmetered_days("north") == `["2027-02-04"]`
+    expect daily_liters("closing") == [400_000, 368_000, 336_000]
+    expect daily("standing") == standings and unmetered_days("north") == `["2027-02-04"]`
   })
 }
 
-test "so are the days after one without evaporation, even if they have no target" {
+test "the days after one without evaporation are doubtful, even if they have no target" {
   with_server(() => {
     lay_out_dry_days(["05", "06"])
     expect_doubtful([false, true, true])
@@ -1265,7 +1254,7 @@ test "so are the days after one without evaporation, even if they have no target
 fn set_up_disagreement() {
   lay_out_vineyard()
   set_soil("north", "01", 100_000)
-  add_device("north-probe", `{"kind":"probe","block":"north"}`)
+  add_north_probe()
   for day in ["01", "02"] { report("hill", evaporation(day, 2)) }
   readings: List<(Text, Tenths)> = [
     ("01T23:00", 85),
@@ -1338,14 +1327,13 @@ test "the manager can list an event of any type, and withdraw it" {
     report("hill", rain("02T01:00", 1))
     account = field_worker().get("/blocks/north/account").body
     for (device, event) in one_of_each_event("hill", "north-valve", "pump", "north-probe") {
-      (list, withdraw) =
-        ("/devices/{device}/events?day=2027-02-04", "/devices/{device}/withdrawals")
+      withdraw = "/devices/{device}/withdrawals"
       report(device, event)
-      listed = field_worker().get(list).json_at("events.0")
+      listed = events_on(device, "04").json_at("events.0")
       expect with_new_key(device).post(withdraw, listed).status() == 403
       expect manager().post(withdraw, listed).status() == 204
       expect manager().post(withdraw, event).status() == 404
-      expect field_worker().get(list).int_at("events.size") == 0
+      expect events_on(device, "04").int_at("events.size") == 0
     }
 
     expect field_worker().get("/blocks/north/account").body == account
@@ -1353,10 +1341,6 @@ test "the manager can list an event of any type, and withdraw it" {
       expect manager().post("/devices/hill/withdrawals", wrong).status() == 404
     }
   })
-}
-
-fn events_of_the_fourth(device: Str) -> Int {
-  field_worker().get("/devices/{device}/events?day=2027-02-04").int_at("events.size")
 }
 
 test "each type of event is taken from its own device alone, and withdrawn by the manager alone" {
@@ -1379,7 +1363,7 @@ test "each type of event is taken from its own device alone, and withdrawn by th
         }
       }
 
-      expect ids.all(id => events_of_the_fourth(id) == 0)
+      expect ids.all(id => events_on(id, "04").int_at("events.size") == 0)
       expect keys[ids.find(device) else panic("it's listed")].post(send, event).status() == 201
 
       expect anonymous().post(withdraw, event).status() == 401
@@ -1387,7 +1371,7 @@ test "each type of event is taken from its own device alone, and withdrawn by th
         expect other.post(withdraw, event).status() == 403
       }
 
-      expect events_of_the_fourth(device) == 1
+      expect events_on(device, "04").int_at("events.size") == 1
       expect manager().post(withdraw, event).status() == 204
     }
   })

@@ -1,7 +1,7 @@
 // Helpers for tests that run the real server on a simulated network, disk and clock. A scene
 // starts on 2027-03-01, just after 06:00 in Chile.
 import json
-import server/scenarios { Reply, TestClient, as_user }
+import server/scenarios { Reply, TestClient, as_user, kill, start }
 import ./units { CropFactor, Millimeters, Tenths }
 
 pub const tokens: List<Text> = [
@@ -18,8 +18,17 @@ pub fn manager() -> TestClient { person("marta") }
 pub fn agronomist() -> TestClient { person("alonso") }
 pub fn field_worker() -> TestClient { person("fabi") }
 
+pub fn restart() {
+  kill()
+  start([])
+}
+
 pub fn add_device(id: Str, device: Str) {
   expect manager().put("/devices/{id}", device).status() == 201
+}
+
+pub fn add_north_probe() {
+  add_device("north-probe", `{"kind":"probe","block":"north"}`)
 }
 
 // Issues a key to a device, and returns a client that sends it.
@@ -57,17 +66,14 @@ pub fn block_form(
   area_m2: Int = 10_000,
   crop_factor: CropFactor = 0.5,
 ) -> Text {
-  form = json.object()
+  var form = json.object()
     .put("name", "Carmenere")
     .put("area_m2", area_m2)
     .put("station", "hill")
     .put("crop_factor", crop_factor)
     .put("first_day", first_day)
-  (if opening_percent is some(percent) {
-    form.put("opening_percent", percent)
-  } else {
-    form
-  }).finish()
+  if opening_percent is some(percent) { form = form.put("opening_percent", percent) }
+  form.finish()
 }
 
 pub fn meter_form(allowance: Int) -> Text {
@@ -110,9 +116,22 @@ pub fn volume(from: Str, to: Str, liters: Int) -> Text {
 pub fn post(device: Str, event: Str) -> Reply { manager().post("/devices/{device}/events", event) }
 pub fn report(device: Str, event: Str) { expect post(device, event).status() == 201 }
 
-pub fn set_soil(block: Str, from: Str, capacity_liters: Int) {
-  size = json.object().put("capacity_liters", capacity_liters).finish()
-  expect agronomist().put("/blocks/{block}/soils/2027-02-{from}", size).status() == 201
+pub fn events_on(device: Str, day: Str) -> Reply {
+  field_worker().get("/devices/{device}/events?day=2027-02-{day}")
+}
+
+// `status` is 200 if it replaces a soil size.
+pub fn set_soil(
+  block: Str,
+  from: Str,
+  capacity: Int,
+  stress_below: Int? = none,
+  status: Int = 201,
+) {
+  var form = json.object().put("capacity_liters", capacity)
+  if stress_below is some(percent) { form = form.put("stress_below_percent", percent) }
+  saved = agronomist().put("/blocks/{block}/soils/2027-02-{from}", form.finish())
+  expect saved.status() == status and saved.int_at("stress_below_percent") == (stress_below else 0)
 }
 
 pub fn set_stage(block: Str, from: Str, stage: Str) {
