@@ -4,21 +4,21 @@ import tasks
 import server/access_test { Customer }
 import server/request_search
 import server/scenarios {
-  Reply, anonymous, as_user, checkpoint, count_files_containing, kill, set_disk_fault, start, wait,
+  Reply, anonymous, as_user, checkpoint, count_files_containing, set_disk_fault, start, wait,
 }
 import server/two_worlds
 import ./fixtures
 import ./scenes {
-  add_device, agronomist, block_form, field_worker, lay_out_example, lay_out_vineyard, manager,
-  evaporation, moisture, post, rain, set_soil, set_stage, report, turn, valve_form, volume,
-  with_new_key, measure, measurement_path, remove_measurement, meter_form, set_allowance,
-  add_north_probe, events_on, restart,
+  add_device, add_north_probe, add_south, agronomist, block_form, daily, daily_liters, evaporation,
+  events_on, expect_water, field_worker, first_days, lay_out_dry_days, lay_out_example,
+  lay_out_vineyard, leaks_between, liters_at, manager, measure, measurement_path, meter_form,
+  moisture, one_of_each_event, post, rain, remove_measurement, report, restart, set_allowance,
+  set_soil, set_stage, set_up_disagreement, turn, unmetered_days, valve_form, volume, water,
+  with_new_key, with_server, withdraw_event,
 }
 import ./units { Tenths }
 
 with scenarios
-
-fn with_server(scene: fn()) { scenarios.run(main, settings: scenes.tokens, scene) }
 
 test "only the manager adds a block, and it survives a crash" {
   with_server(() => {
@@ -337,13 +337,6 @@ test "a report covers 30 days unless it's told otherwise, and stops at today" {
   })
 }
 
-// A day's opening, rain, irrigation, use, drainage and closing.
-fn liters_at(account: Reply, path: Str) -> List<Int> {
-  ["opening", "rain", "irrigation", "use", "drainage", "closing"].map(
-    name => account.int_at("{path}.{name}_liters")
-  )
-}
-
 test "a block's account, worked by hand" {
   with_server(() => {
     lay_out_vineyard()
@@ -458,25 +451,6 @@ test "today isn't judged until midnight in Chile" {
     wait(1h)
     expect field_worker().get(path).text_at("days.0.standing") == "in_range"
   })
-}
-
-// The example, with evaporation on these days.
-fn lay_out_dry_days(days: [Str] = ["04", "05"]) {
-  lay_out_example()
-  for day in days { report("hill", evaporation(day, 6.4)) }
-}
-
-fn water(valve: Str, from: Str, to: Str) {
-  report(valve, turn("opened", from))
-  report(valve, turn("closed", to))
-}
-
-fn withdraw_event(device: Str, event: Str) {
-  expect manager().post("/devices/{device}/withdrawals", event).status() == 204
-}
-
-fn unmetered_days(block: Str) -> Text {
-  field_worker().get("/blocks/{block}/account").json_at("days_without_metering")
 }
 
 // Checks every report on the example's first two days, at once and then after the jobs have run.
@@ -606,19 +580,6 @@ test "rain at the midnight that ends 1999 is refused like an earlier event" {
   })
 }
 
-// North's account from the 4th to the 6th.
-fn first_days() -> Reply { field_worker().get("/blocks/north/account?to=2027-02-06") }
-
-// One field of each of those days, as JSON.
-fn daily(field: Str) -> List<Text> {
-  account = first_days()
-  List.filled_by(account.int_at("days.size"), i => account.json_at("days.{i}.{field}"))
-}
-
-fn daily_liters(name: Str) -> List<Int> {
-  daily("{name}_liters").map(liters => liters.to_int() else panic("liters are whole"))
-}
-
 test "vines use less once the soil holds less than its mark" {
   with_server(() => {
     lay_out_dry_days()
@@ -666,23 +627,6 @@ test "thirsty vines empty a small soil, and use an exact share of the largest" {
     expect liters_at(first_days(), "days.0")
       == [450_000_000_000, 0, 0, 3_857_142_857, 0, 446_142_857_143]
   })
-}
-
-// Checks the 4th, 5th and 6th in north's account and the pump's reports, at once and then after the
-// jobs have run.
-fn expect_water(north: [Int], leaks: [Int]) {
-  var expected = List<Text>()
-  for i, liters in leaks {
-    leak = json.object().put("meter", "pump").put("day", "2027-02-0{4 + i}").put("liters", liters)
-    if liters > 0 { expected.push(leak.finish()) }
-  }
-
-  for _ in ["pending", "saved"] {
-    expect daily_liters("irrigation") == north
-    expect field_worker().get("/leaks").json_at("possible_leaks") == "[{expected.join(",")}]"
-    expect field_worker().get("/meters/pump/flow").int_at("possible_leak_liters") == leaks.sum()
-    wait(1m)
-  }
 }
 
 // The drippers give 8% over their rating.
@@ -798,18 +742,6 @@ test "of allowances that are put as a division is saved, the one that's kept cou
     leak = if listed_pump() == meter_form(959) { 960 } else { 0 }
     expect_water([12_960 - leak, 0, 0], leaks: [leak])
   })
-}
-
-// Adds a block like north, whose valve is "v2".
-fn add_south(liters_per_hour: Int) {
-  like_north = block_form("2027-02-04", opening_percent: 45)
-  expect manager().put("/blocks/south", like_north).status() == 201
-  set_soil("south", "04", 1_000_000)
-  add_device("v2", valve_form("south", liters_per_hour))
-}
-
-fn leaks_between(from: Str, to: Str) -> Reply {
-  field_worker().get("/leaks?from=2027-02-{from}&to=2027-02-{to}")
 }
 
 fn left_open(from: Str, to: Str) -> Text { leaks_between(from, to).json_at("valves_left_open") }
@@ -1250,21 +1182,6 @@ test "the days after one without evaporation are doubtful, even if they have no 
   })
 }
 
-// North goes from 100 to 90 percent on the 1st, and to 80 on the 2nd, when its probe ends at 55.
-fn set_up_disagreement() {
-  lay_out_vineyard()
-  set_soil("north", "01", 100_000)
-  add_north_probe()
-  for day in ["01", "02"] { report("hill", evaporation(day, 2)) }
-  readings: List<(Text, Tenths)> = [
-    ("01T23:00", 85),
-    ("01T06:00", 5),
-    ("02T18:00", 55),
-    ("03T00:00", 5),
-  ]
-  for (at, percent) in readings { report("north-probe", moisture(at, percent)) }
-}
-
 test "a probe's last reading of a complete day is compared with the model" {
   with_server(() => {
     set_up_disagreement()
@@ -1308,17 +1225,6 @@ test "a review settles a disagreement until its figures change" {
     expect agronomist().put(path, verdict).status() == 200
     expect agronomist().get("/disagreements").int_at("unreviewed") == 0
   })
-}
-
-fn one_of_each_event(station: Str, valve: Str, meter: Str, probe: Str) -> List<(Text, Text)> {
-  [
-    (station, rain("04T23:59", 9)),
-    (station, evaporation("04", 9)),
-    (valve, turn("opened", "04T00:00")),
-    (valve, turn("closed", "04T08:00")),
-    (meter, volume("04T23:00", "05T01:00", 9)),
-    (probe, moisture("04T08:00", 9)),
-  ]
 }
 
 test "the manager can list an event of any type, and withdraw it" {
