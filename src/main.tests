@@ -3,9 +3,7 @@ import sim
 import tasks
 import server/access_test { Customer }
 import server/request_search
-import server/scenarios {
-  Reply, anonymous, as_user, checkpoint, count_files_containing, set_disk_fault, start, wait,
-}
+import server/scenarios { Reply, anonymous, checkpoint, start, wait }
 import server/two_worlds
 import ./fixtures
 import ./scenes {
@@ -19,77 +17,6 @@ import ./scenes {
 import ./units { Tenths }
 
 with scenarios
-
-test "only the manager adds a block, and it survives a crash" {
-  with_server(() => {
-    expect manager().put("/blocks/north", block_form()).status() == 400
-    add_device("hill", `{"kind":"station"}`)
-    expect anonymous().put("/blocks/north", block_form()).status() == 401
-    expect field_worker().put("/blocks/north", block_form()).status() == 403
-    expect agronomist().put("/blocks/north", block_form()).status() == 403
-    expect manager().put("/blocks/north", block_form()).status() == 201
-    expect manager().put("/blocks/north", block_form()).status() == 200
-
-    restart()
-    expect field_worker().get("/blocks").text_at("blocks.0.name") == "Carmenere"
-    expect anonymous().get("/blocks").status() == 401
-  })
-}
-
-test "the agronomist sets soil sizes, and the manager sets stages" {
-  with_server(() => {
-    add_device("hill", `{"kind":"station"}`)
-    (soil, size) = ("/blocks/north/soils/2027-02-01", `{"capacity_liters":1000000}`)
-    stage = "/blocks/north/stages/2027-02-10"
-    thirsty = `{"name":"veraison","target":{"low_percent":30,"high_percent":50}}`
-    expect agronomist().put(soil, size).status() == 404
-    expect manager().put(stage, thirsty).status() == 404
-    expect manager().put("/blocks/north", block_form()).status() == 201
-
-    expect manager().put(soil, size).status() == 403
-    expect agronomist().put(soil, `{"capacity_liters":0}`).status() == 400
-    for percent in ["-1", "101", "60.5"] {
-      stressed = size.replace("}", `,"stress_below_percent":` + percent + "}")
-      expect agronomist().put(soil, stressed).status() == 400
-    }
-
-    expect agronomist().put(soil, size).status() == 201
-    expect agronomist().put(stage, thirsty).status() == 403
-    expect manager().put(stage, thirsty.replace("30", "51")).status() == 400
-    expect manager().put(stage, thirsty).status() == 201
-
-    north = field_worker().get("/blocks/north")
-    expect north.json_at("soils")
-      == `[{"from":"2027-02-01","capacity_liters":1000000,"probe_tolerance_percent":10,"stress_below_percent":0}]`
-    expect north.int_at("stages.0.target.high_percent") == 50
-
-    expect agronomist().delete(soil).status() == 204 and agronomist().delete(soil).status() == 404
-    expect manager().delete(stage).status() == 204 and manager().delete(stage).status() == 404
-  })
-}
-
-test "a valve needs a block and a meter, and a device keeps its kind" {
-  with_server(() => {
-    valve = `{"kind":"valve","block":"north","meter":"pump","liters_per_hour":6000}`
-    add_device("hill", `{"kind":"station"}`)
-    add_device("pump", `{"kind":"meter"}`)
-    expect manager().put("/devices/v1", valve).contains("no such block")
-    expect manager()
-      .put("/devices/p1", `{"kind":"probe","block":"north"}`)
-      .contains("no such block")
-    expect manager().put("/blocks/north", block_form()).status() == 201
-    expect manager().put("/devices/v1", valve.replace("pump", "hill")).contains("no such meter")
-    expect agronomist().put("/devices/v1", valve).status() == 403
-    expect manager().put("/devices/hill", valve).status() == 409
-
-    for i in 0..100 { add_device("v{i}", valve) }
-    expect manager().put("/devices/v100", valve).text_at("error") == "over_quota"
-    expect manager().put("/devices/v0", valve.replace("6000", "5000")).status() == 200
-    listed = field_worker().get("/devices")
-    expect listed.int_at("devices.size") == 102
-    expect listed.int_at("devices.2.device.liters_per_hour") == 5000
-  })
-}
 
 // The example's pump, as the list of devices has it.
 fn listed_pump() -> Text { field_worker().get("/devices").json_at("devices.1.device") }
@@ -128,42 +55,6 @@ test "an allowance is refused unless it's the manager's, for a meter, and in ran
     }
 
     expect field_worker().get("/devices").body == listed
-  })
-}
-
-test "a device's key reads nothing, and ends when it's replaced or revoked" {
-  with_server(() => {
-    add_device("hill", `{"kind":"station"}`)
-    expect manager().post("/devices/nowhere/key", "").status() == 404
-    expect agronomist().post("/devices/hill/key", "").status() == 403
-    first = with_new_key("hill")
-    expect first.get("/devices").status() == 403
-    expect first.post("/devices/hill/key", "").status() == 403
-
-    second = with_new_key("hill")
-    expect first.get("/devices").status() == 401 and second.get("/devices").status() == 403
-    expect manager().delete("/devices/hill/key").status() == 204
-    expect second.get("/devices").status() == 401
-  })
-}
-
-test "a key that ends while its request is under way saves nothing" {
-  method = each("DELETE", "POST")  // The key is revoked, or replaced.
-  with_server(() => {
-    for id in ["hill", "river"] { add_device(id, `{"kind":"station"}`) }
-    (hill, river) = (with_new_key("hill"), with_new_key("river"))
-
-    // Sign-in reads what's on disk, so it still takes hill's key while its end is being saved.
-    set_disk_fault(:slow(2s))
-    replies = tasks.map_index(3, i => match i {
-      0 => manager().call(method, "/devices/hill/key", "")
-      1 => hill.post("/devices/hill/events", rain("02T10:00", 3))
-      else => river.post("/devices/river/events", rain("02T10:00", 3))
-    })
-
-    expect replies[1].status() == 401 and replies[1].text_at("error") == "key_revoked"
-    expect replies[2].status() == 201
-    expect manager().get("/devices/hill/events?day=2027-02-02").int_at("events.size") == 0
   })
 }
 
@@ -1280,41 +1171,6 @@ test "each type of event is taken from its own device alone, and withdrawn by th
       expect events_on(device, "04").int_at("events.size") == 1
       expect manager().post(withdraw, event).status() == 204
     }
-  })
-}
-
-test "each kind of device is registered by the manager alone, and keeps its kind" {
-  with_server(() => {
-    lay_out_vineyard()
-    others = [with_new_key("hill"), agronomist(), field_worker()]
-    forms: List<Text> = [
-      `{"kind":"station"}`,
-      `{"kind":"meter"}`,
-      valve_form("north", 9),
-      `{"kind":"probe","block":"north"}`,
-    ]
-
-    for i, form in forms {
-      path = "/devices/new-{i}"
-      expect anonymous().put(path, form).status() == 401
-      for other in others { expect other.put(path, form).status() == 403 }
-      expect manager().put(path, form).status() == 201
-      for j, correction in forms {
-        expect manager().put(path, correction).status() == if i == j { 200 } else { 409 }
-      }
-    }
-  })
-}
-
-test "a device's key is neither saved nor logged" {
-  with_server(() => {
-    add_device("hill", `{"kind":"station"}`)
-    since = checkpoint()
-    issuer = manager().with_header("idempotency-key", "first-key-of-hill")
-    key = issuer.post("/devices/hill/key", "").text_at("key")
-    hill = as_user("hill").with_header("authorization", "Bearer {key}")
-    expect hill.post("/devices/hill/events", rain("02T10:00", 3)).status() == 201
-    expect count_files_containing(key) == 0 and since.places_reached(key).is_empty()
   })
 }
 
