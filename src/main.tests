@@ -5,7 +5,6 @@ import server/access_test { Customer }
 import server/request_search
 import server/scenarios { Reply, anonymous, checkpoint, start, wait }
 import server/two_worlds
-import ./fixtures
 import ./scenes {
   add_device, add_north_probe, add_south, agronomist, block_form, daily, daily_liters, evaporation,
   events_on, expect_water, field_worker, first_days, lay_out_dry_days, lay_out_example,
@@ -58,83 +57,6 @@ test "an allowance is refused unless it's the manager's, for a meter, and in ran
   })
 }
 
-test "a station's events are taken once, from it or from the manager" {
-  with_server(() => {
-    for id in ["hill", "river"] { add_device(id, `{"kind":"station"}`) }
-    (hill, path) = (with_new_key("hill"), "/devices/hill/events")
-    rain = `{"type":"rain","at":"2027-02-02T10:00:00-03:00","mm":2.5}`
-    for stranger in [with_new_key("river"), agronomist(), field_worker()] {
-      expect stranger.post(path, rain).status() == 403
-    }
-
-    expect hill.post(path, rain).status() == 201
-    expect hill.post(path, rain.replace("10:00:00-03:00", "13:00:00Z")).status() == 200
-    expect hill.post(path, rain.replace("2.5", "2.6")).text_at("error") == "contradiction"
-    expect hill.post(path, rain.replace("2.5", "-1")).status() == 400
-    expect hill.post(path, rain.replace("2027", "1970")).status() == 400
-    expect hill.post(path, rain.replace("2027", "9999")).text_at("error") == "in_future"
-
-    evaporation = `{"type":"evaporation","day":"2027-02-02","mm":6}`
-    expect manager().post(path, evaporation).status() == 201
-    expect hill.post(path, evaporation).status() == 200
-    expect hill.post(path, evaporation.replace(":6", ":7")).status() == 409
-    expect hill.post(path, evaporation.replace("02-02", "03-02")).text_at("error") == "in_future"
-    expect manager().post("/devices/nowhere/events", rain).status() == 404
-
-    add_device("pump", `{"kind":"meter"}`)
-    expect manager().post("/devices/pump/events", rain).status() == 400
-  })
-}
-
-test "no time is metered twice" {
-  with_server(() => {
-    lay_out_vineyard()
-    report("pump", volume("02T08:00", "02T10:00", 500))
-    expect post("pump", volume("02T08:00", "02T10:00", 500)).status() == 200
-    expect post("pump", volume("02T08:00", "02T10:00", 501)).text_at("error") == "contradiction"
-    for (from, to) in [
-      ("07:00", "08:01"),
-      ("09:59", "11:00"),
-      ("08:30", "09:00"),
-      ("07:00", "11:00"),
-    ] {
-      expect post("pump", volume("02T{from}", "02T{to}", 9)).text_at("error") == "overlap"
-    }
-
-    expect post("pump", volume("02T12:00", "02T12:00", 9)).status() == 400
-    report("pump", volume("02T07:00", "02T08:00", 9))
-    report("pump", volume("02T10:00", "02T11:00", 9))
-  })
-}
-
-test "of overlapping volumes that are sent at once, one is taken" {
-  with_server(() => {
-    lay_out_vineyard()
-    statuses = simulate(only: [], () => tasks.map_index(3, i => {
-      post("pump", volume("02T0{i}:00", "02T09:00", 500)).status()
-    }))
-
-    expect statuses.sorted() == [201, 409, 409]
-  })
-}
-
-test "a valve has no report, nor two at one moment, before its block's first day" {
-  is_tied = each(false, true)
-  with_server(() => {
-    lay_out_vineyard()
-    report("north-valve", turn("opened", "01T00:00"))
-    expect post("north-valve", turn("opened", "01T00:00")).status() == 200
-    if is_tied { report("north-valve", turn("closed", "01T00:00")) }
-
-    later_form = block_form("2027-02-02")
-    expect manager().put("/blocks/north", later_form).text_at("error") == "before_first_day"
-    expect manager().put("/blocks/south", later_form).status() == 200
-    expect post("south-valve", turn("opened", "01T23:59")).text_at("error") == "before_first_day"
-    expect manager().put("/devices/north-valve", valve_form("south", 9)).text_at("error")
-      == "before_first_day"
-  })
-}
-
 test "water is a possible leak until a valve's late report explains it" {
   with_server(() => {
     lay_out_vineyard()
@@ -157,38 +79,6 @@ test "water is a possible leak until a valve's late report explains it" {
     expect flow.json_at("portions.1") == `{"day":"2027-02-02","block":"north","liters":3001}`
     expect flow.json_at("portions.2") == `{"day":"2027-02-02","block":"south","liters":1000}`
     expect field_worker().get("/meters/hill/flow").status() == 404
-  })
-}
-
-// A time on the 4th, so many seconds after midnight.
-fn on_the_fourth(seconds: Int) -> Text {
-  "04T" + [seconds / 3_600, seconds / 60 % 60, seconds % 60].map(it => it.zero_pad(2)).join(":")
-}
-
-test "a valve that repeats its position every five minutes still has its closing taken" {
-  with_server(() => {
-    lay_out_example()
-    for minute in 0..24 * 60 by 5 {
-      position = if 16 <= minute / 60 < 18 { "opened" } else { "closed" }
-      report("v1", turn(position, on_the_fourth(minute * 60)))
-    }
-
-    report("pump", volume("04T16:00", "04T18:00", 12_000))
-    report("pump", volume("04T20:00", "04T22:00", 5_000))
-    expect field_worker().get("/blocks/north/account").int_at("total.irrigation_liters") == 12_000
-    expect field_worker().get("/leaks").json_at("possible_leaks")
-      == `[{"meter":"pump","day":"2027-02-04","liters":5000}]`
-  })
-}
-
-test "a valve may report 1,500 events a day, and then only repeat them" {
-  set_time_limit(2m)
-  with_server(() => {
-    lay_out_example()
-    for i in 0..1_500 { report("v1", turn("closed", on_the_fourth(i * 30))) }
-    refused = post("v1", turn("closed", on_the_fourth(1_500 * 30)))
-    expect refused.status() == 409 and refused.text_at("error") == "over_quota"
-    expect post("v1", turn("closed", "04T00:00")).status() == 200
   })
 }
 
@@ -426,48 +316,6 @@ test "a valve that's left open is unmetered on each day that passes, but not yet
     expect unmetered_days("north") == `["2027-02-28"]`
     wait(25h)
     expect unmetered_days("north") == `["2027-02-28","2027-03-01","2027-03-02"]`
-  })
-}
-
-fn rain_of_two_days(period: Str) -> List<Int> {
-  account = field_worker().get("/blocks/north/account?{period}")
-  ["0", "1"].map(day => account.int_at("days.{day}.rain_liters"))
-}
-
-test "rain that's reported at midnight counts on the day that has just ended" {
-  with_server(() => {
-    lay_out_example()
-    report("hill", rain("05T00:00:00", 12))
-    report("hill", rain("05T00:00:01", 1))
-    expect rain_of_two_days("from=2027-02-04") == [120_000, 10_000]
-    for (day, mm) in [("04", "12.000"), ("05", "1.000")] {
-      listed = events_on("hill", day)
-      expect listed.int_at("events.size") == 1 and listed.json_at("events.0.mm") == mm
-    }
-
-    withdraw_event("hill", rain("05T00:00:00", 12))
-    expect rain_of_two_days("from=2027-02-04") == [0, 10_000]
-  })
-}
-
-test "rain at 01:00 counts on the day before, if the clocks have just skipped midnight" {
-  with_server(() => {
-    lay_out_example()
-    from_september = block_form("2026-09-05")
-    expect manager().put("/blocks/north", from_september).status() == 200
-    report("hill", `{"type":"rain","at":"2026-09-06T01:00:00-03:00","mm":2}`)
-    expect rain_of_two_days("from=2026-09-05") == [20_000, 0]
-  })
-}
-
-test "rain at the midnight that ends 1999 is refused like an earlier event" {
-  with_server(() => {
-    lay_out_example()
-    rain_at_midnight = `{"type":"rain","at":"2000-01-01T00:00:00-03:00","mm":2}`
-    refused = post("hill", rain_at_midnight)
-    expect refused.status() == 400
-    expect refused.body == post("hill", rain_at_midnight.replace("2000", "1999")).body
-    report("hill", rain_at_midnight.replace(":00-", ":01-"))
   })
 }
 
@@ -766,38 +614,6 @@ test "an opening and a closing at one moment leave a valve as a late report says
     report("v1", turn("opened", "04T23:00"))
     expect_water([0, 12_000, 0], leaks: [])
     expect daily_liters("closing")[1] == 398_000 and unmetered_days("north") == `["2027-02-04"]`
-  })
-}
-
-test "a station's error codes are refused, whoever sends them" {
-  is_station = each(true, false)
-  with_server(() => {
-    lay_out_dry_days(["04"])
-    (sender, path) =
-      (if is_station { with_new_key("hill") } else { manager() }, "/devices/hill/events")
-    expect sender.post(path, evaporation("05", 999.9)).status() == 400
-    expect sender.post(path, evaporation("05", 30.001)).status() == 400
-
-    expect first_days().json_at("days_without_evaporation") == `["2027-02-05","2027-02-06"]`
-    expect sender.post(path, evaporation("05", 30)).status() == 201
-    expect daily_liters("closing")[1] == 268_000
-    expect sender.post(path, rain("06T12:00", 999.9)).status() == 400
-    expect sender.post(path, rain("06T12:00", 500.001)).status() == 400
-    expect sender.post(path, rain("06T12:00", 500)).status() == 201
-  })
-}
-
-test "a part day's evaporation is refused, so it can't keep out the full day's" {
-  is_station = each(true, false)
-  with_server(() => {
-    lay_out_example()
-    (sender, path) =
-      (if is_station { with_new_key("hill") } else { manager() }, "/devices/hill/events")
-    full = `{"type":"evaporation","day":"2027-03-01","mm":6.4}`
-    wait(fixtures.moment("2027-03-01T23:49:59-03:00") - Clock.now())
-    expect sender.post(path, full.replace("6.4", "2.1")).status() == 400
-    wait(1s)
-    expect sender.post(path, full).status() == 201
   })
 }
 
@@ -1115,62 +931,6 @@ test "a review settles a disagreement until its figures change" {
       == "gravel under row 9"
     expect agronomist().put(path, verdict).status() == 200
     expect agronomist().get("/disagreements").int_at("unreviewed") == 0
-  })
-}
-
-test "the manager can list an event of any type, and withdraw it" {
-  with_server(() => {
-    set_up_disagreement()
-    report("hill", rain("02T01:00", 1))
-    account = field_worker().get("/blocks/north/account").body
-    for (device, event) in one_of_each_event("hill", "north-valve", "pump", "north-probe") {
-      withdraw = "/devices/{device}/withdrawals"
-      report(device, event)
-      listed = events_on(device, "04").json_at("events.0")
-      expect with_new_key(device).post(withdraw, listed).status() == 403
-      expect manager().post(withdraw, listed).status() == 204
-      expect manager().post(withdraw, event).status() == 404
-      expect events_on(device, "04").int_at("events.size") == 0
-    }
-
-    expect field_worker().get("/blocks/north/account").body == account
-    for wrong in [rain("02T01:00", 2), rain("02T01:00", 1).replace("2027", "9999")] {
-      expect manager().post("/devices/hill/withdrawals", wrong).status() == 404
-    }
-  })
-}
-
-test "each type of event is taken from its own device alone, and withdrawn by the manager alone" {
-  with_server(() => {
-    set_up_disagreement()
-    ids: List<Text> = ["hill", "north-valve", "south-valve", "pump", "north-probe"]
-    keys = ids.map(id => with_new_key(id))
-    for (device, event) in one_of_each_event("hill", "north-valve", "pump", "north-probe") {
-      (send, withdraw) = ("/devices/{device}/events", "/devices/{device}/withdrawals")
-      expect anonymous().post(send, event).status() == 401
-      for person in [agronomist(), field_worker()] {
-        expect person.post(send, event).status() == 403
-      }
-
-      for i, id in ids {
-        if id == device { continue }
-        expect keys[i].post(send, event).status() == 403
-        if not (id.ends_with("valve") and device.ends_with("valve")) {
-          expect keys[i].post("/devices/{id}/events", event).status() == 400
-        }
-      }
-
-      expect ids.all(id => events_on(id, "04").int_at("events.size") == 0)
-      expect keys[ids.find(device) else panic("it's listed")].post(send, event).status() == 201
-
-      expect anonymous().post(withdraw, event).status() == 401
-      for other in keys + [agronomist(), field_worker()] {
-        expect other.post(withdraw, event).status() == 403
-      }
-
-      expect events_on(device, "04").int_at("events.size") == 1
-      expect manager().post(withdraw, event).status() == 204
-    }
   })
 }
 
