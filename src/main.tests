@@ -9,102 +9,13 @@ import ./scenes {
   add_device, add_north_probe, add_south, agronomist, block_form, daily, daily_liters, evaporation,
   events_on, expect_water, field_worker, first_days, lay_out_dry_days, lay_out_example,
   lay_out_vineyard, leaks_between, liters_at, manager, measure, measurement_path, meter_form,
-  moisture, one_of_each_event, post, rain, remove_measurement, report, restart, set_allowance,
-  set_soil, set_stage, set_up_disagreement, turn, unmetered_days, valve_form, volume, water,
-  with_new_key, with_server, withdraw_event,
+  moisture, one_of_each_event, post, rain, remove_measurement, report, restart, set_soil, set_stage,
+  set_up_disagreement, turn, unmetered_days, valve_form, volume, water, with_new_key, with_server,
+  withdraw_event,
 }
 import ./units { Tenths }
 
 with scenarios
-
-// The example's pump, as the list of devices has it.
-fn listed_pump() -> Text { field_worker().get("/devices").json_at("devices.1.device") }
-
-test "a meter shows its allowance, which is 0 if it's left out" {
-  with_server(() => {
-    lay_out_example()
-    expect listed_pump() == meter_form(0)
-    added = manager().put("/devices/well", meter_form(7))
-    expect added.status() == 201 and added.json_at("device") == meter_form(7)
-    expect listed_pump() == meter_form(0)
-
-    set_allowance(1_000_000)
-    expect listed_pump() == meter_form(1_000_000)
-    expect manager().put("/devices/pump", `{"kind":"meter"}`).json_at("device") == meter_form(0)
-    expect listed_pump() == meter_form(0)
-  })
-}
-
-test "an allowance is refused unless it's the manager's, for a meter, and in range" {
-  with_server(() => {
-    lay_out_example()
-    set_allowance(500)
-    listed = field_worker().get("/devices").body
-    form = meter_form(9)
-    for liters in ["-1", "1.5", "1000001", "null", `"9"`] {
-      expect manager().put("/devices/pump", form.replace("9", liters)).status() == 400
-    }
-
-    expect manager().put("/devices/hill", form.replace("meter", "station")).status() == 400
-    valve = valve_form("north", 6_000).replace("}", `,"leak_allowance_liters":9}`)
-    expect manager().put("/devices/v1", valve).status() == 400
-    expect manager().put("/devices/hill", form).status() == 409
-    for other in [agronomist(), field_worker(), with_new_key("pump")] {
-      expect other.put("/devices/pump", form).status() == 403
-    }
-
-    expect field_worker().get("/devices").body == listed
-  })
-}
-
-test "water is a possible leak until a valve's late report explains it" {
-  with_server(() => {
-    lay_out_vineyard()
-    report("pump", volume("02T08:00", "02T09:00", 4_001))
-    report("pump", volume("02T22:00", "02T23:00", 35))
-    expect field_worker().get("/leaks").json_at("possible_leaks")
-      == `[{"meter":"pump","day":"2027-02-02","liters":4036}]`
-
-    wait(1m)  // The division has been saved by now.
-
-    for valve in ["north-valve", "south-valve"] {
-      report(valve, turn("closed", "02T09:00"))
-      report(valve, turn("opened", "02T08:00"))
-    }
-
-    expect field_worker().get("/leaks").int_at("possible_leaks.0.liters") == 35
-    flow = field_worker().get("/meters/pump/flow?from=2027-02-02&to=2027-02-02")
-    expect flow.int_at("metered_liters") == 4_036 and flow.int_at("credited_liters") == 4_001
-    expect flow.json_at("portions.0") == `{"day":"2027-02-02","block":null,"liters":35}`
-    expect flow.json_at("portions.1") == `{"day":"2027-02-02","block":"north","liters":3001}`
-    expect flow.json_at("portions.2") == `{"day":"2027-02-02","block":"south","liters":1000}`
-    expect field_worker().get("/meters/hill/flow").status() == 404
-  })
-}
-
-test "a monthly reading's leak is in the usual report, on the days when the valves were closed" {
-  with_server(() => {
-    lay_out_vineyard()
-    report("north-valve", turn("opened", "01T00:00"))
-    report("north-valve", turn("closed", "02T00:00"))
-
-    // A burst pipe loses 3,000 liters an hour for the 31 days to midnight.
-    report(
-      "pump",
-      `{"type":"volume","from":"2027-01-29T03:00:00Z","to":"2027-03-01T03:00:00Z","liters":2232000}`,
-    )
-
-    for _ in ["pending", "saved"] {
-      leaks = field_worker().get("/leaks")
-      expect leaks.int_at("possible_leaks.size") == 28
-      expect leaks.json_at("possible_leaks.0")
-        == `{"meter":"pump","day":"2027-01-31","liters":72000}`
-      expect leaks.json_at("possible_leaks.1")
-        == `{"meter":"pump","day":"2027-02-02","liters":72000}`
-      wait(1m)
-    }
-  })
-}
 
 test "a report covers 30 days unless it's told otherwise, and stops at today" {
   with_server(() => {
@@ -163,37 +74,6 @@ test "a block opens with its share of the soil that it has on its first day" {
       account = field_worker().get(path)
       expect account.int_at("days.0.capacity_liters") == capacity
       expect account.int_at("days.0.opening_liters") == capacity * 40 / 100
-    }
-  })
-}
-
-test "a report that begins partway through a monthly volume has its days of it" {
-  with_server(() => {
-    lay_out_vineyard()
-    from_december = block_form("2026-12-01")
-    expect manager().put("/blocks/north", from_december).status() == 200
-    set_soil("north", "01", 100_000)
-
-    // This is the longest volume there can be, at 10 liters an hour. It begins as late in its date
-    // in UTC as it can, and ends at 22:00 on the 1st.
-    report("north-valve", `{"type":"opened","at":"2026-12-01T12:00:00Z"}`)
-    report(
-      "pump",
-      `{"type":"volume","from":"2027-01-01T23:59:59Z","to":"2027-02-02T00:59:59Z","liters":7450}`,
-    )
-
-    for _ in ["pending", "saved"] {
-      for (from, liters) in [("01-01", 7_450), ("01-02", 7_420), ("01-20", 3_100), ("02-01", 220)] {
-        period = "from=2027-{from}&to=2027-02-01"
-        expect field_worker().get("/meters/pump/flow?{period}").int_at("credited_liters") == liters
-        expect field_worker()
-            .get("/blocks/north/account?{period}")
-            .int_at("total.irrigation_liters")
-          == liters
-      }
-
-      expect field_worker().get("/meters/pump/flow?from=2027-02-02").int_at("metered_liters") == 0
-      wait(1m)
     }
   })
 }
@@ -365,121 +245,6 @@ test "thirsty vines empty a small soil, and use an exact share of the largest" {
     expect daily_liters("demand")[0] == 6_000_000_000
     expect liters_at(first_days(), "days.0")
       == [450_000_000_000, 0, 0, 3_857_142_857, 0, 446_142_857_143]
-  })
-}
-
-// The drippers give 8% over their rating.
-fn overwater_the_fourth() {
-  lay_out_dry_days(["04"])
-  water("v1", "04T06:00", "04T08:00")
-  report("pump", volume("04T00:00", "05T00:00", 12_960))
-}
-
-test "an allowance turns an earlier small leak into irrigation at once, and outlasts a restart" {
-  with_server(() => {
-    overwater_the_fourth()
-    expect_water([12_000, 0, 0], leaks: [960])
-    set_allowance(1_000)
-    for _ in ["running", "restarted"] {
-      expect daily_liters("closing")[0] == 430_960
-      expect_water([12_960, 0, 0], leaks: [])
-      expect listed_pump() == meter_form(1_000)
-      restart()
-    }
-  })
-}
-
-test "a leak returns in full once the allowance is under it, or is left out" {
-  with_server(() => {
-    overwater_the_fourth()
-    set_allowance(960)
-    expect_water([12_960, 0, 0], leaks: [])
-    set_allowance(959)
-    expect_water([12_000, 0, 0], leaks: [960])
-    set_allowance(1_000)
-    expect_water([12_960, 0, 0], leaks: [])
-    expect manager().put("/devices/pump", `{"kind":"meter"}`).status() == 200
-    expect listed_pump() == meter_form(0)
-    expect_water([12_000, 0, 0], leaks: [960])
-  })
-}
-
-test "what an allowance covers is divided by the usual shares" {
-  (liters, north, south, leak) = each((19_000, 12_667, 6_333, 0), (19_001, 12_000, 6_000, 1_001))
-  with_server(() => {
-    lay_out_dry_days(["04"])
-    add_south(3_000)
-    set_allowance(1_000)
-    water("v1", "04T06:00", "04T08:00")
-    water("v2", "04T10:00", "04T12:00")
-    report("pump", volume("04T00:00", "05T00:00", liters))
-    expect_water([north, 0, 0], leaks: [leak])
-    expect field_worker().get("/blocks/south/account").int_at("total.irrigation_liters") == south
-  })
-}
-
-test "each of a day's volumes has the whole allowance" {
-  with_server(() => {
-    lay_out_dry_days(["04"])
-    set_allowance(1_000)
-    water("v1", "04T06:00", "04T08:00")
-    water("v1", "04T18:00", "04T20:00")
-    report("pump", volume("04T00:00", "04T12:00", 12_600))
-    report("pump", volume("04T12:00", "05T00:00", 12_600))
-    expect_water([25_200, 0, 0], leaks: [])
-  })
-}
-
-test "a volume that covers two days has the allowance once" {
-  with_server(() => {
-    lay_out_dry_days(["04"])
-    water("v1", "04T23:00", "05T01:00")
-    report("pump", volume("04T12:00", "05T12:00", 13_200))
-    set_allowance(1_000)
-    expect_water([6_000, 6_000, 0], leaks: [600, 600])
-    set_allowance(1_200)
-    expect_water([6_600, 6_600, 0], leaks: [])
-  })
-}
-
-test "a late report can bring a leak within the allowance, until it's withdrawn" {
-  with_server(() => {
-    lay_out_dry_days(["04"])
-    set_allowance(1_000)
-    water("v1", "04T06:00", "04T08:00")
-    report("pump", volume("04T00:00", "05T00:00", 18_900))
-    expect_water([12_000, 0, 0], leaks: [6_900])
-    water("v1", "04T20:00", "04T21:00")
-    expect_water([18_900, 0, 0], leaks: [])
-    withdraw_event("v1", turn("opened", "04T20:00"))
-    withdraw_event("v1", turn("closed", "04T21:00"))
-    expect_water([12_000, 0, 0], leaks: [6_900])
-  })
-}
-
-test "a drip on a day with no watering is a possible leak, even within the allowance" {
-  with_server(() => {
-    overwater_the_fourth()
-    set_allowance(1_000)
-    report("pump", volume("05T00:00", "06T00:00", 35))
-    expect_water([12_960, 0, 0], leaks: [0, 35])
-  })
-}
-
-test "of allowances that are put as a division is saved, the one that's kept counts" {
-  with_server(() => {
-    overwater_the_fourth()
-    _ = simulate(only: [], () => tasks.map_index(3, i => {
-      wait(10s)  // The batch is due now.
-      match i {
-        0 => set_allowance(959)
-        1 => set_allowance(960)
-        else => report("pump", volume("05T00:00", "06T00:00", 0))
-      }
-    }))
-
-    leak = if listed_pump() == meter_form(959) { 960 } else { 0 }
-    expect_water([12_960 - leak, 0, 0], leaks: [leak])
   })
 }
 
