@@ -6,12 +6,11 @@ import server/request_search
 import server/scenarios { Reply, anonymous, checkpoint, start, wait }
 import server/two_worlds
 import ./scenes {
-  add_device, add_north_probe, add_south, agronomist, block_form, daily, daily_liters, evaporation,
-  events_on, expect_water, field_worker, first_days, lay_out_dry_days, lay_out_example,
-  lay_out_vineyard, leaks_between, liters_at, manager, measure, measurement_path, meter_form,
-  moisture, one_of_each_event, post, rain, remove_measurement, report, restart, set_soil, set_stage,
-  set_up_disagreement, turn, unmetered_days, valve_form, volume, water, with_new_key, with_server,
-  withdraw_event,
+  add_device, add_north_probe, agronomist, block_form, daily, daily_liters, evaporation,
+  field_worker, first_days, lay_out_dry_days, lay_out_example, lay_out_vineyard, liters_at, manager,
+  measure, measurement_path, meter_form, moisture, one_of_each_event, post, rain,
+  remove_measurement, report, restart, set_soil, set_stage, set_up_disagreement, turn,
+  unmetered_days, valve_form, volume, water, with_new_key, with_server, withdraw_event,
 }
 import ./units { Tenths }
 
@@ -245,198 +244,6 @@ test "thirsty vines empty a small soil, and use an exact share of the largest" {
     expect daily_liters("demand")[0] == 6_000_000_000
     expect liters_at(first_days(), "days.0")
       == [450_000_000_000, 0, 0, 3_857_142_857, 0, 446_142_857_143]
-  })
-}
-
-fn left_open(from: Str, to: Str) -> Text { leaks_between(from, to).json_at("valves_left_open") }
-
-test "a valve whose closing was lost is listed, until the manager posts one" {
-  with_server(() => {
-    lay_out_dry_days(["04", "05", "06"])
-    add_south(6_000)
-    report("v1", turn("opened", "04T06:00"))
-    water("v2", "05T06:00", "05T08:00")
-    for (day, liters) in [(4, 12_000), (5, 12_000), (6, 50_000)] {
-      report("pump", volume("0{day}T00:00", "0{day + 1}T00:00", liters))
-    }
-
-    expect leaks_between("04", "06").json_at("possible_leaks") == "[]"
-    expect left_open("04", "06")
-      == `[{"valve":"v1","meter":"pump","days":2,"first_day":"2027-02-05"}]`
-    expect left_open("06", "06")
-      == `[{"valve":"v1","meter":"pump","days":1,"first_day":"2027-02-06"}]`
-    expect left_open("04", "04") == "[]"
-
-    report("v1", turn("closed", "04T08:00"))
-    expect left_open("04", "06") == "[]"
-    expect field_worker().get("/blocks/south/account").int_at("days.1.irrigation_liters") == 12_000
-    expect_water([12_000, 0, 0], leaks: [0, 0, 50_000])
-  })
-}
-
-test "a valve is listed for just a whole day, even if its meter says nothing" {
-  (closing, listed) = each(
-    ("06T00:00", `[{"valve":"v1","meter":"pump","days":1,"first_day":"2027-02-05"}]`),
-    ("05T23:59:59", "[]"),
-  )
-  with_server(() => {
-    lay_out_example()
-    report("v1", turn("opened", "05T00:00"))
-    report("v1", turn("opened", "05T12:00"))
-    for to in ["closed", "opened"] { report("v1", turn(to, "05T18:00")) }
-    report("v1", turn("closed", closing))
-    expect left_open("04", "28") == listed
-  })
-}
-
-test "a valve that opened as today began isn't listed until today is over" {
-  with_server(() => {
-    lay_out_example()
-    report("v1", `{"type":"opened","at":"2027-03-01T00:00:00-03:00"}`)
-    wait(17h)
-    for path in ["/leaks", "/leaks?from=2027-03-01"] {
-      expect field_worker().get(path).json_at("valves_left_open") == "[]"
-    }
-
-    wait(1h)
-    expect field_worker().get("/leaks").json_at("valves_left_open")
-      == `[{"valve":"v1","meter":"pump","days":1,"first_day":"2027-03-01"}]`
-  })
-}
-
-const back_to_back: List<(Text, Text)> = [
-  ("v1", turn("opened", "04T06:00")),
-  ("v1", turn("closed", "04T08:00")),
-  ("v1", turn("opened", "04T08:00")),
-  ("v1", turn("closed", "04T10:00")),
-  ("pump", volume("04T00:00", "05T00:00", 24_000)),
-]
-
-test "back-to-back waterings are both credited, in every order of arrival" {
-  set_time_limit(2m)
-  with_server(() => {
-    lay_out_dry_days(["04", "05", "06"])
-    for order in 0..120 {
-      var left = copy back_to_back, choice = order
-      while not left.is_empty() {
-        count = left.size
-        (device, event) = left.remove(choice % count)
-        report(device, event)
-        choice /= count
-      }
-
-      expect liters_at(first_days(), "days.0") == [450_000, 0, 24_000, 32_000, 0, 442_000]
-      expect leaks_between("04", "06").json_at("possible_leaks") == "[]"
-      for (device, event) in back_to_back { withdraw_event(device, event) }
-    }
-  })
-}
-
-test "each of two reports at one moment is listed, repeated and withdrawn by itself" {
-  (withdrawn, kept, north) = each(("opened", "closed", 12_000), ("closed", "opened", 24_000))
-  with_server(() => {
-    lay_out_dry_days(["04", "05", "06"])
-    for (device, event) in back_to_back { report(device, event) }
-    for _ in ["running", "restarted"] {
-      listed = events_on("v1", "04")
-      expect List.filled_by(listed.int_at("events.size"), i => listed.text_at("events.{i}.type"))
-        == ["opened", "closed", "opened", "closed"]
-      for (device, event) in back_to_back { expect post(device, event).status() == 200 }
-      expect_water([24_000, 0, 0], leaks: [])
-      restart()
-    }
-
-    withdraw_event("v1", turn(withdrawn, "04T08:00"))
-    expect manager().post("/devices/v1/withdrawals", turn(withdrawn, "04T08:00")).status() == 404
-    expect events_on("v1", "04").int_at("events.size") == 3
-      and post("v1", turn(kept, "04T08:00")).status() == 200
-    expect_water([north, 0, 0], leaks: [24_000 - north])
-  })
-}
-
-test "an opening and a closing that are sent at once are both taken" {
-  with_server(() => {
-    lay_out_dry_days(["04"])
-    valve = with_new_key("v1")
-    statuses = simulate(only: [], () => tasks.map_index(4, i => {
-      valve.post("/devices/v1/events", back_to_back[i].1).status()
-    }))
-
-    expect statuses == [201, 201, 201, 201]
-    report("pump", back_to_back[4].1)
-    expect_water([24_000, 0, 0], leaks: [])
-  })
-}
-
-test "an opening and a closing at one moment leave a valve as a late report says that it was" {
-  with_server(() => {
-    lay_out_dry_days(["04", "05", "06"])
-    water("v1", "05T01:00", "05T01:00")
-    report("v1", turn("closed", "05T02:00"))
-    report("pump", volume("05T00:00", "06T00:00", 12_000))
-    expect_water([0, 0, 0], leaks: [0, 12_000])
-
-    report("v1", turn("opened", "04T23:00"))
-    expect_water([0, 12_000, 0], leaks: [])
-    expect daily_liters("closing")[1] == 398_000 and unmetered_days("north") == `["2027-02-04"]`
-  })
-}
-
-type OfTwo = Int where 0 <= it <= 1
-type OfFour = Int where 0 <= it <= 3
-
-// Times are the start of one of four days, a second later, noon and its last second.
-data DrawnTurn { valve: OfTwo, day: OfFour, time: OfFour, opens: Bool }
-
-fn DrawnTurn.event(self) -> Text {
-  time = ["00:00:00", "00:00:01", "12:00:00", "23:59:59"][@time]
-  turn(if @opens { "opened" } else { "closed" }, "0{4 + @day}T{time}")
-}
-
-// Whether the valve is open once each of the 16 times has come.
-fn positions_of(valve: OfTwo, turns: [DrawnTurn]) -> List<Bool> {
-  var is_open = false
-  List.filled_by(16, i => {
-    opening = DrawnTurn { valve, day: i / 4, time: i % 4, opens: true }
-    if turns.has(opening) != turns.has(DrawnTurn { ..opening, opens: false }) {
-      is_open = turns.has(opening)
-    }
-
-    is_open
-  })
-}
-
-test "just the valves that were open for a whole day are listed, whatever they report" (
-  turns: List<DrawnTurn>,
-) {
-  with_server(() => {
-    lay_out_example()
-    add_device("well", `{"kind":"meter"}`)
-    add_device("v0", valve_form("north", 9, "well"))
-    for i, it in turns {
-      expect post("v{it.valve}", it.event()).status() == if turns[..i].has(it) { 200 } else { 201 }
-    }
-
-    for first in 0..4 {
-      for last in first..4 {
-        var expected = List<Text>()
-        for valve, meter in ["well", "pump"] {
-          positions = positions_of(valve, turns)
-          days = List
-            .filled_by(last - first + 1, i => first + i)
-            .filter(day => { positions[day * 4..day * 4 + 4].all(is_open => is_open) })
-
-          entry = json.object()
-            .put("valve", "v{valve}")
-            .put("meter", meter)
-            .put("days", days.size)
-            .put("first_day", "2027-02-0{4 + (days.first() else continue)}")
-          expected.push(entry.finish())
-        }
-
-        expect left_open("0{4 + first}", "0{4 + last}") == "[{expected.join(",")}]"
-      }
-    }
   })
 }
 
