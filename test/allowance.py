@@ -8,7 +8,7 @@ import sys
 import time
 
 sys.dont_write_bytecode = True
-from client import add_block, add_device, call, get, send_all, start
+from client import add_block, add_device, call, get, restart, send_all, start
 
 VALVES = int(os.environ.get("VALVES", 5))
 FIRST_DAY, LAST_DAY = dt.date(2000, 1, 1), dt.date.today() - dt.timedelta(days=2)
@@ -55,9 +55,7 @@ try:
     allow(1_000_000)
     check_water(leak=0)
     allow(959)
-    server.kill()
-    server.wait()
-    server = start()
+    server = restart(server)
     check_water(leak=960)
 finally:
     server.kill()

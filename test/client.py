@@ -22,6 +22,17 @@ def start():
     return server
 
 
+def kill(server):
+    server.kill()
+    server.wait()
+
+
+def restart(server):
+    """Kills the server with no warning, and starts another on its data."""
+    kill(server)
+    return start()
+
+
 def call(method, path, body=None, token=MANAGER, status=201):
     if not hasattr(connections, "open"):
         connections.open = http.client.HTTPConnection("127.0.0.1", os.environ["PORT"], timeout=90)

@@ -6,7 +6,7 @@ import sys
 from concurrent.futures import ThreadPoolExecutor
 
 sys.dont_write_bytecode = True
-from client import AGRONOMIST, add_block, add_device, call, get, start
+from client import AGRONOMIST, add_block, add_device, call, get, restart, start
 
 FIRST_DAY, LAST_DAY = dt.date(2000, 1, 1), dt.date.today() - dt.timedelta(days=2)
 DAYS = [str(FIRST_DAY + dt.timedelta(days=i)) for i in range((LAST_DAY - FIRST_DAY).days + 1)]
@@ -35,9 +35,7 @@ try:
     add_block("north", FIRST_DAY)
     with ThreadPoolExecutor(16) as pool:
         list(pool.map(measure, DAYS))
-    server.kill()
-    server.wait()
-    server = start()
+    server = restart(server)
     check_block()
 finally:
     server.kill()

@@ -6,7 +6,7 @@ import os
 import sys
 
 sys.dont_write_bytecode = True
-from client import add_block, add_device, get, send_all, start
+from client import add_block, add_device, get, restart, send_all, start
 
 DAYS = int(os.environ.get("DAYS", 120))
 BLOCKS = [f"block-{i}" for i in range(10)]
@@ -71,9 +71,7 @@ server = start()
 try:
     send_season()
     check_season()
-    server.kill()
-    server.wait()
-    server = start()
+    server = restart(server)
     check_season()
     server.terminate()
     assert server.wait(30) == 0

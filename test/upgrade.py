@@ -10,7 +10,7 @@ import sys
 from pathlib import Path
 
 sys.dont_write_bytecode = True
-from client import AGRONOMIST, call, get, start
+from client import AGRONOMIST, call, get, kill, restart, start
 
 # Each report's station, time in Chile and millimeters, and the day that it should count on.
 RAIN = [
@@ -81,17 +81,14 @@ try:
     check_metering()
     check_calibration()
     check_allowance()
-    server.kill()
-    server.wait()
-    server = start()
+    server = restart(server)
     check_metering()
     for done, (station, at, mm, _) in enumerate(RAIN):
         check_rain(RAIN[done:])
         event = {"type": "rain", "at": f"{at}-03:00", "mm": mm}
         call("POST", f"/devices/{station}/withdrawals", event, status=204)
     check_rain([])
-    server.kill()
-    server.wait()
+    kill(server)
     server = start_on("version-2.tar.gz")
     check_false_weather()
 finally:
