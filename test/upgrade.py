@@ -62,8 +62,11 @@ def check_allowance():
 
 def check_false_weather():
     path = "/blocks/north/account?from=2027-01-05&to=2027-01-05"
-    assert get(path)["total"]["closing_liters"] == 0
     event = {"type": "evaporation", "day": "2027-01-05", "mm": 999.9}
+    call("POST", "/devices/hill/events", event, status=400)
+    call("POST", "/devices/hill/events", event | {"mm": 6.4}, status=409)
+    assert get("/devices/hill/events?day=2027-01-05")["events"] == [event]
+    assert get(path)["total"]["closing_liters"] == 0
     call("POST", "/devices/hill/withdrawals", event, status=204)
     call("POST", "/devices/hill/events", event | {"mm": 6.4})
     assert get(path)["total"]["closing_liters"] == 386_000

@@ -1,7 +1,7 @@
 // A block's daily account, and how its days stand against their target.
 import server/scenarios { wait }
 import ../scenes {
-  block_form, daily_liters, evaporation, field_worker, first_days, lay_out_dry_days,
+  block_form, daily, daily_liters, evaporation, field_worker, first_days, lay_out_dry_days,
   lay_out_vineyard, liters_at, manager, rain, report, set_soil, set_stage, turn, volume, water,
   with_server, withdraw_event,
 }
@@ -66,6 +66,15 @@ test "a block opens with its share of the soil that it has on its first day" {
       expect account.int_at("days.0.capacity_liters") == capacity
       expect account.int_at("days.0.opening_liters") == capacity * 40 / 100
     }
+  })
+}
+
+test "a soil that's made larger counts the new part as dry" {
+  with_server(() => {
+    lay_out_dry_days(["04", "05", "06"])
+    set_soil("north", "05", 1_500_000)
+    expect liters_at(first_days(), "days.1") == [418_000, 0, 0, 32_000, 0, 386_000]
+    expect daily("closing_percent")[1] == "25.7" and daily("standing")[1] == `"too_dry"`
   })
 }
 
@@ -137,6 +146,17 @@ test "field staff read the days spent in the target range" {
     expect account.json_at("target_days") == overview.json_at("blocks.0.target_days")
     expect account.json_at("days.2.closing_percent") == "40.0"
     expect account.text_at("days.2.stage") == "veraison"
+  })
+}
+
+test "a day with no target is counted as that, even if it's incomplete" {
+  with_server(() => {
+    lay_out_dry_days(["04", "06"])
+    expect manager().delete("/blocks/north/stages/2027-02-04").status() == 204
+    expect first_days().json_at("target_days")
+      == `{"in_range":0,"too_dry":0,"too_wet":0,"no_target":3,"incomplete":0}`
+    expect first_days().json_at("days_without_evaporation") == `["2027-02-05"]`
+    expect daily("is_doubtful") == ["false", "false", "true"]
   })
 }
 

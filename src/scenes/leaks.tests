@@ -1,7 +1,8 @@
 // How a meter's water is divided among blocks and possible leaks.
 import server/scenarios { wait }
 import ../scenes {
-  block_form, field_worker, lay_out_vineyard, manager, report, set_soil, turn, volume, with_server,
+  block_form, daily, daily_liters, expect_water, field_worker, lay_out_dry_days, lay_out_vineyard,
+  manager, report, set_soil, turn, volume, water, with_server,
 }
 
 with scenarios
@@ -28,6 +29,16 @@ test "water is a possible leak until a valve's late report explains it" {
     expect flow.json_at("portions.1") == `{"day":"2027-02-02","block":"north","liters":3001}`
     expect flow.json_at("portions.2") == `{"day":"2027-02-02","block":"south","liters":1000}`
     expect field_worker().get("/meters/hill/flow").status() == 404
+  })
+}
+
+test "a burst pipe is no leak if a valve was open throughout its volume" {
+  with_server(() => {
+    lay_out_dry_days(["04", "05", "06"])
+    water("v1", "04T06:00", "04T08:00")
+    report("pump", volume("04T06:00", "04T08:00", 120_000))
+    expect_water([120_000, 0, 0], leaks: [])
+    expect daily_liters("closing")[0] == 538_000 and daily("standing")[0] == `"too_wet"`
   })
 }
 

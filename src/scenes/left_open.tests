@@ -3,7 +3,8 @@ import json
 import server/scenarios { wait }
 import ../scenes {
   add_device, add_south, expect_water, field_worker, lay_out_dry_days, lay_out_example,
-  leaks_between, post, report, turn, valve_form, volume, water, with_server,
+  leaks_between, manager, post, report, turn, unmetered_days, valve_form, volume, water,
+  with_server,
 }
 
 with scenarios
@@ -46,6 +47,36 @@ test "a valve is listed for just a whole day, even if its meter says nothing" {
     for to in ["closed", "opened"] { report("v1", turn(to, "05T18:00")) }
     report("v1", turn("closed", closing))
     expect left_open("04", "28") == listed
+  })
+}
+
+test "a closing that's lost between two daily waterings raises no warning" {
+  with_server(() => {
+    lay_out_dry_days(["04", "05", "06"])
+    report("v1", turn("opened", "04T06:00"))
+    water("v1", "05T06:00", "05T08:00")
+    report("pump", volume("04T00:00", "05T00:00", 12_000))
+    report("pump", volume("05T00:00", "06T00:00", 12_000))
+    expect_water([12_000, 12_000, 0], leaks: [])
+    expect left_open("04", "06") == "[]"
+  })
+}
+
+test "a valve that's corrected to another meter is listed there, and its water becomes a leak" {
+  with_server(() => {
+    lay_out_dry_days(["04", "05", "06"])
+    water("v1", "05T00:00", "06T00:00")
+    report("pump", volume("05T00:00", "06T00:00", 144_000))
+    expect_water([0, 144_000, 0], leaks: [])
+    expect left_open("04", "06")
+      == `[{"valve":"v1","meter":"pump","days":1,"first_day":"2027-02-05"}]`
+
+    add_device("well", `{"kind":"meter"}`)
+    expect manager().put("/devices/v1", valve_form("north", 6_000, "well")).status() == 200
+    expect_water([0, 0, 0], leaks: [0, 144_000])
+    expect unmetered_days("north") == `["2027-02-05"]`
+    expect left_open("04", "06")
+      == `[{"valve":"v1","meter":"well","days":1,"first_day":"2027-02-05"}]`
   })
 }
 

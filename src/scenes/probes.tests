@@ -1,8 +1,9 @@
 // Where probes disagree with the model, and the reviews of that.
 import server/scenarios
 import ../scenes {
-  add_north_probe, agronomist, daily_liters, field_worker, lay_out_dry_days, manager, measure,
-  moisture, post, rain, remove_measurement, report, set_up_disagreement, with_server,
+  add_north_probe, agronomist, daily_liters, evaporation, field_worker, lay_out_dry_days,
+  lay_out_example, manager, measure, moisture, post, rain, remove_measurement, report,
+  set_up_disagreement, with_server,
 }
 
 with scenarios
@@ -22,6 +23,23 @@ test "a probe's last reading of a complete day is compared with the model" {
     lenient = `{"capacity_liters":100000,"probe_tolerance_percent":25}`
     expect agronomist().put("/blocks/north/soils/2027-02-01", lenient).status() == 200
     expect agronomist().get("/disagreements").int_at("disagreements.size") == 0
+  })
+}
+
+test "a probe is compared with percents that are rounded down to a tenth" {
+  with_server(() => {
+    lay_out_example()
+    add_north_probe()
+    report("hill", evaporation("04", 3.808))
+    expect daily_liters("closing")[0] == 430_960
+    report("north-probe", moisture("04T20:00", 33))
+    expect agronomist().get("/disagreements").int_at("disagreements.size") == 0
+
+    report("north-probe", moisture("04T21:00", 32.9))
+    listed = agronomist().get("/disagreements")
+    expect listed.int_at("disagreements.size") == 1
+    expect listed.json_at("disagreements.0.comparison")
+      == `{"probe_percent":32.9,"opening_percent":45.0,"closing_percent":43.0}`
   })
 }
 

@@ -55,6 +55,19 @@ test "a station's error codes are refused, whoever sends them" {
   })
 }
 
+test "a station is told which limit its figure is over" {
+  with_server(() => {
+    lay_out_example()
+    expect post("hill", evaporation("04", 31)).text_at("message")
+      == "a day's evaporation may be 30 mm at most"
+    expect post("hill", rain("04T12:00", 501)).text_at("message")
+      == "one report may have 500 mm of rain at most"
+    for hour in 1..=4 { report("hill", rain("04T0{hour}:00", 500)) }
+    expect post("hill", rain("04T12:00", 0.001)).text_at("message")
+      == "that makes over 2,000 mm of rain in a day"
+  })
+}
+
 test "a part day's evaporation is refused, so it can't keep out the full day's" {
   is_station = each(true, false)
   with_server(() => {
