@@ -10,7 +10,7 @@ import ./state { Measurement, Probe, Valve }
 import ./units { Percent, Target, Thousandths }
 import ./reopening
 import ./flow
-import ./metering
+import ./surveys
 
 const origin = moment("2026-04-03T00:00:00-03:00")
 const dates = day("2026-04-03").through(day("2026-04-06"))
@@ -458,7 +458,7 @@ test "accounts and leaks match the model, in whatever order events arrive" (step
 
     // The next step then has to reopen every batch and survey that it alters.
     for key in state.batches.all().keys() { flow.settle(edit state, key) }
-    for meter in state.surveys.all().keys() { metering.advance(edit state, meter, now) }
+    for meter in state.surveys.all().keys() { surveys.advance(edit state, meter, now) }
   }
 
   expect_agreement(state, model)

@@ -9,7 +9,7 @@ import ./state { Position, Rain, State, Tie, Weather }
 import ./units { Day, Id, Millimeters, Moisture, Time }
 
 // How far ahead of ours a device's clock may be.
-const clock_allowance = 10m
+const max_clock_lead = 10m
 
 // That's one a minute, even on a day of 25 hours.
 const max_daily_events = 1_500
@@ -72,7 +72,7 @@ pub type Outcome = recorded | repeated
 pub fn record(edit state: State, id: Id, event: Event, now: Moment) -> Outcome {
   device = error.found(state.devices.get(id))
   error.check(device.kind() == event.device_kind(), "this device can't report that type of event")
-  error.check(event.known_at() <= now + clock_allowance, "that's in the future", code: "in_future")
+  error.check(event.known_at() <= now + max_clock_lead, "that's in the future", code: "in_future")
   match event {
     :rain(rain) => record_rain(edit state, id, rain)
     :evaporation(evaporation) => record_evaporation(edit state, id, evaporation)
@@ -231,7 +231,7 @@ pub fn on_day(state: State, id: Id, day: Day) -> List<Event> {
 // Takes back a wrong event, as if it had never been sent.
 pub fn withdraw(edit state: State, id: Id, event: Event, now: Moment) {
   // An earlier build took a day's evaporation before it could be known.
-  is_in_future = event is not :evaporation(_) and event.known_at() > now + clock_allowance
+  is_in_future = event is not :evaporation(_) and event.known_at() > now + max_clock_lead
   if is_in_future or not on_day(state, id, event.day()).has(event) {
     fail error.not_found("this device has no such event")
   }

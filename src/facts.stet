@@ -263,28 +263,28 @@ pub spec fn unmetered_time(state: State, valve: Id, meter: Id, from: Moment, to:
 }
 
 // Whether a valve was open for over 10 minutes of a day that this meter didn't report.
-pub spec fn has_lapsed(state: State, valve: Id, meter: Id, day: Day) -> Bool {
+pub spec fn is_valve_unmetered(state: State, valve: Id, meter: Id, day: Day) -> Bool {
   unmetered_time(state, valve, meter, calendar.start_of(day), calendar.end_of(day)) > 10m.micros()
 }
 
-pub spec fn is_lapse(state: State, meter: Id, block: Id, day: Day) -> Bool {
+pub spec fn is_unmetered_by(state: State, meter: Id, block: Id, day: Day) -> Bool {
   opaque
   any id: Id {
     state.devices.row(id) is some(:valve(valve))
       and valve.meter == meter
       and valve.block == block
-      and has_lapsed(state, id, meter, day)
+      and is_valve_unmetered(state, id, meter, day)
   }
 }
 
 pub spec fn is_unmetered(state: State, block: Id, day: Day) -> Bool {
-  any meter: Id { is_lapse(state, meter, block, day) }
+  any meter: Id { is_unmetered_by(state, meter, block, day) }
 }
 
-// Whether the lapses that are saved for each surveyed day are just those that the events give.
+// Whether each surveyed day is saved as unmetered for just the blocks that the events give.
 // `State.rules` proves that every change keeps this true.
 pub spec fn are_surveys_sound(state: State) -> Bool {
-  surveys_match(state.surveys, state.lapses, state)
+  surveys_match(state.surveys, state.unmetered_days, state)
 }
 
 pub proof fn a_new_store_has_sound_surveys() {
@@ -292,7 +292,7 @@ pub proof fn a_new_store_has_sound_surveys() {
 
   prove every meter: Id {
     every block: Id {
-      every day: Day { not is_lapse(State {}, meter, block, day) }
+      every day: Day { not is_unmetered_by(State {}, meter, block, day) }
     }
   }
 }

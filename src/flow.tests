@@ -1,7 +1,7 @@
 import tasks
 import ./division { Volume }
 import ./fixtures { day, moment }
-import ./metering
+import ./surveys
 import ./reopening
 
 const midnight = moment("2026-12-01T00:00:00Z")
@@ -57,7 +57,7 @@ test "no step of a job holds up writers for long, whatever a meter reports withi
       state = briefly(state, next => settle(edit next, key, reports_per_step / 10))
     }
 
-    _ = briefly(state, next => metering.advance(edit next, "pump", now))
+    _ = briefly(state, next => surveys.advance(edit next, "pump", now))
     expect portions(state, "pump", day("2026-11-30"), day("2027-01-02")).sum(it => it.liters)
       == 100_000_000 + 100 * short_volumes
   }

@@ -5,7 +5,7 @@ import time
 import ./division { Portion, liters_to }
 import ./facts
 import ./flow
-import ./metering { Unmetered }
+import ./surveys { UnmeteredDays }
 import ./state { State }
 import ./units { Day, Id }
 
@@ -13,7 +13,7 @@ import ./units { Day, Id }
 pub type Irrigation {
   last: Day,
   liters: Map<Id, List<Int>> = Map(),
-  pub readonly unmetered: Unmetered,
+  pub readonly unmetered: UnmeteredDays,
 }
 
 pub fn Irrigation.on(self, block: Id, day: Day) -> Int {
@@ -40,7 +40,7 @@ pub fn Irrigation.of(state: State, blocks: [Id], last: Day) -> Irrigation {
 
   first = earliest_day(state, blocks) else last
   meters = meters_of(state, blocks)
-  var found = Irrigation { last, unmetered: Unmetered.of(state, meters, first, last) }
+  var found = Irrigation { last, unmetered: UnmeteredDays.of(state, meters, first, last) }
   spec unmetered = found.unmetered
   for done, meter in meters {
     invariant found.last == last and identical(found.unmetered, unmetered)

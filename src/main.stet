@@ -11,7 +11,7 @@ import ./access
 import ./blocks
 import ./devices
 import ./flow
-import ./metering
+import ./surveys
 import ./reports
 import ./reviews
 import ./state { database }
@@ -34,7 +34,7 @@ fn add_routes(edit router: http.Router<Text>) {
     () => jobs.when_due(
       database,
       state => state.surveys.times(it => it.due),
-      (state, tx, meter) => metering.advance(edit state, meter, tx.now),
+      (state, tx, meter) => surveys.advance(edit state, meter, tx.now),
     )
   )
 }

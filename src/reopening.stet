@@ -268,7 +268,7 @@ pub fn reopen_surveys(before: State, edit after: State, now: Moment) {
   claim if facts.is_change_of(after, before)
       and facts.is_sound(before)
       and facts.are_surveys_sound(before)
-      and facts.saves_only_lapses(before, old after) {
+      and facts.saves_only_unmetered(before, old after) {
     facts.are_surveys_sound(after)
   }
 
@@ -280,7 +280,7 @@ pub fn reopen_surveys(before: State, edit after: State, now: Moment) {
   }
 
   prove if facts.is_change_of(after, before)
-      and facts.surveys_match(edited.surveys, after.lapses, before) {
+      and facts.surveys_match(edited.surveys, after.unmetered_days, before) {
     facts.are_surveys_sound(after)
   } by {
     facts.surveys_stay_sound(before, edited.surveys, after, starts)

@@ -113,9 +113,9 @@ pub BatchIndexes is store.Indexes<(Id, time.Date), Batch> {
   }
 }
 
-// How far a meter's days have been searched for unmetered watering. Its lapses are saved for the
-// days before `next_day`, and the search goes on when it's `due`. A meter can be without one only
-// while none of its valves has reported.
+// How far a meter's days have been searched for unmetered ones. Those before `next_day` are saved,
+// and the search goes on when it's `due`. A meter can be without one only while none of its valves
+// has reported.
 pub data Survey { next_day: Day, due: Moment }
 pub data SurveyIndexes { due: store.Due }
 
@@ -156,10 +156,10 @@ pub type State {
   // src/flow.stet saves these, so that a read needn't go through years of events.
   pub batches: store.Table<(Id, time.Date), Batch, store.InMemory, BatchIndexes> = store.Table(),
 
-  // src/metering.stet saves these, for the same reason. A lapse is keyed by a meter and a day, and
-  // has the blocks that it left unmetered. From its survey's next day on, it may be out of date.
+  // src/surveys.stet saves these, for the same reason. An unmetered day is keyed by a meter and a
+  // day, and has the blocks concerned. From its survey's next day on, it may be out of date.
   pub surveys: store.Table<Id, Survey, store.InMemory, SurveyIndexes> = store.Table(),
-  pub lapses: store.Table<(Id, Day), List<Id>> = store.Table(),
+  pub unmetered_days: store.Table<(Id, Day), List<Id>> = store.Table(),
 
   // These are keyed by a probe and the day on which it disagreed.
   pub reviews: store.Table<(Id, Day), Review> = store.Table(),
@@ -168,7 +168,7 @@ pub type State {
   pub data_version: Int = 1,
 }
 
-pub State is store.Tables
+pub State is store.Tables { unmetered_days as "lapses" }
 
 // A meter that an earlier build saved has no row.
 pub fn State.allowance_of(self, meter: Id) -> Allowance { @allowances.get(meter) else 0 }
@@ -330,10 +330,10 @@ pub State is saved_state.Stored {
 
   fn add_to_change(before: State, edit after: State, edit tx: Tx) {
     // No route or job removes a batch, or saves one that isn't a division of its volumes. Nor does
-    // one save a wrong lapse.
+    // one save a wrong unmetered day.
     if not tx.skips_proof {
       proved require if facts.is_sound(before) { facts.saves_only_divisions(before, after) }
-      proved require facts.saves_only_lapses(before, after)
+      proved require facts.saves_only_unmetered(before, after)
     }
 
     reopening.reopen_batches(before, edit after, tx.now)
@@ -358,7 +358,7 @@ pub State is saved_state.Stored {
       ties,
       batches,
       surveys: _,
-      lapses: _,
+      unmetered_days: _,
       reviews,
       data_version: _,
     } = after
@@ -467,8 +467,8 @@ pub State is saved_state.Stored {
     kept_kinds = tx.keeps_rule("a device stays, and keeps its kind", kinds_are_fixed)
     proved require kept_kinds
 
-    // Whatever a route or a job changes, no saved division or lapse is left wrong for the events as
-    // they now are. Only tests skip this, to break a rule on purpose.
+    // Whatever a route or a job changes, no saved division or unmetered day is left wrong for the
+    // events as they now are. Only tests skip this, to break a rule on purpose.
     if not tx.skips_proof {
       proved require facts.is_change_of(after, before) and facts.keeps_valves(before, after)
       proved require if facts.is_sound(before) and metered_once { facts.is_sound(after) }

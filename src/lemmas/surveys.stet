@@ -1,24 +1,25 @@
-// Why a change keeps the saved lapses right.
+// Why a change keeps the saved unmetered days right.
 part of facts
 
 pub type Surveys = store.Table<Id, Survey, store.InMemory, SurveyIndexes>
-pub type Lapses = store.Table<(Id, Day), List<Id>>
+pub type SavedDays = store.Table<(Id, Day), List<Id>>
 
-pub spec fn is_saved_lapse(lapses: Lapses, meter: Id, block: Id, day: Day) -> Bool {
-  lapses.row((meter, day)) is some(blocks) and blocks.has(block)
+pub spec fn is_saved_unmetered(saved: SavedDays, meter: Id, block: Id, day: Day) -> Bool {
+  saved.row((meter, day)) is some(blocks) and blocks.has(block)
 }
 
-// The surveys and lapses may be from another state than the events.
-pub spec fn surveys_match(surveys: Surveys, lapses: Lapses, events: State) -> Bool {
+// The surveys and the saved days may be from another state than the events.
+pub spec fn surveys_match(surveys: Surveys, saved: SavedDays, events: State) -> Bool {
   opaque
   every meter: Id {
     every block: Id {
       every day: Day {
         match surveys.row(meter) {
-          none => not is_saved_lapse(lapses, meter, block, day)
-            and not is_lapse(events, meter, block, day)
+          none => not is_saved_unmetered(saved, meter, block, day)
+            and not is_unmetered_by(events, meter, block, day)
           some(survey) => if day < survey.next_day {
-            is_saved_lapse(lapses, meter, block, day) == is_lapse(events, meter, block, day)
+            is_saved_unmetered(saved, meter, block, day)
+              == is_unmetered_by(events, meter, block, day)
           }
         }
       }
@@ -27,9 +28,9 @@ pub spec fn surveys_match(surveys: Surveys, lapses: Lapses, events: State) -> Bo
 }
 
 // Whether what a change saves of surveys is right for the events that it began with.
-pub spec fn saves_only_lapses(before: State, after: State) -> Bool {
+pub spec fn saves_only_unmetered(before: State, after: State) -> Bool {
   if are_volumes_apart(before) and are_surveys_sound(before) {
-    surveys_match(after.surveys, after.lapses, before)
+    surveys_match(after.surveys, after.unmetered_days, before)
   }
 }
 
@@ -112,7 +113,7 @@ pub proof fn no_time(state: State, id: Id, meter: Id, from: Moment, to: Moment) 
   if from < to { no_time(state, id, meter, from, to - 1us) }
 }
 
-proof fn same_lapse(
+proof fn same_unmetered(
   before: State,
   after: State,
   starts: [(Id, Moment)],
@@ -122,7 +123,7 @@ proof fn same_lapse(
 ) {
   require has_edits(before, after, starts)
   require every start in starts { start.0 != meter or calendar.end_of(day) <= start.1 }
-  claim is_lapse(after, meter, block, day) == is_lapse(before, meter, block, day)
+  claim is_unmetered_by(after, meter, block, day) == is_unmetered_by(before, meter, block, day)
 
   spec (from, to) = (calendar.start_of(day), calendar.end_of(day))
   prove every at: Moment { at >= to or not starts_by(starts, meter, at) }
@@ -130,7 +131,7 @@ proof fn same_lapse(
     if after.devices.row(id) == before.devices.row(id)
         and after.devices.row(id) is some(:valve(valve))
         and valve.meter == meter {
-      has_lapsed(after, id, meter, day) == has_lapsed(before, id, meter, day)
+      is_valve_unmetered(after, id, meter, day) == is_valve_unmetered(before, id, meter, day)
     }
   } by {
     same_time(before, after, id, meter, from, to)
@@ -140,7 +141,7 @@ proof fn same_lapse(
     if after.devices.row(id) != before.devices.row(id)
         and before.devices.row(id) is some(:valve(valve))
         and valve.meter == meter {
-      not has_lapsed(before, id, meter, day)
+      not is_valve_unmetered(before, id, meter, day)
     }
   } by {
     no_time(before, id, meter, from, to)
@@ -150,7 +151,7 @@ proof fn same_lapse(
     if after.devices.row(id) != before.devices.row(id)
         and after.devices.row(id) is some(:valve(valve))
         and valve.meter == meter {
-      not has_lapsed(after, id, meter, day)
+      not is_valve_unmetered(after, id, meter, day)
     }
   } by {
     // A corrected valve had no report by the end of this day, or it would be among the starts.
@@ -160,7 +161,7 @@ proof fn same_lapse(
 }
 
 pub proof fn surveys_stay_sound(before: State, was: Surveys, after: State, starts: [(Id, Moment)]) {
-  require surveys_match(was, after.lapses, before)
+  require surveys_match(was, after.unmetered_days, before)
   require has_edits(before, after, starts), are_taken_back(was, after.surveys, starts)
   claim are_surveys_sound(after)
 
@@ -169,12 +170,12 @@ pub proof fn surveys_stay_sound(before: State, was: Surveys, after: State, start
       every day: Day {
         if after.surveys.row(meter) is none
             or (after.surveys.row(meter) is some(survey) and day < survey.next_day) {
-          is_lapse(after, meter, block, day) == is_lapse(before, meter, block, day)
+          is_unmetered_by(after, meter, block, day) == is_unmetered_by(before, meter, block, day)
         }
       }
     }
   } by {
-    same_lapse(before, after, starts, meter, block, day)
+    same_unmetered(before, after, starts, meter, block, day)
   }
 }
 

@@ -1,5 +1,5 @@
-// When a block's valve was open for too long while its meter said nothing, worked out from the
-// events.
+// A block's day is unmetered if one of its valves was open for too long while its meter said
+// nothing. No water is guessed for such a day, so it isn't judged. This finds them from the events.
 import time
 import ./calendar
 import ./division { Opening, Span }
@@ -9,17 +9,17 @@ import ./state { State, Valve }
 import ./units { Day, Id }
 
 // How long a valve may be open in one day, in all, at times that its meter doesn't report.
-const allowance = 10m
+const max_unmetered_time = 10m
 
-pub data Lapse { block: Id, day: Day }
+pub data UnmeteredDay { block: Id, day: Day }
 
 // Returns those of one meter's valves on these days.
-pub fn of_meter(state: State, meter: Id, first: Day, last: Day) -> List<Lapse> {
+pub fn of_meter(state: State, meter: Id, first: Day, last: Day) -> List<UnmeteredDay> {
   claim every block: Id {
     every day: Day {
       if facts.are_volumes_apart(state) {
-        result.has(Lapse { block, day })
-          == (first <= day <= last and facts.is_lapse(state, meter, block, day))
+        result.has(UnmeteredDay { block, day })
+          == (first <= day <= last and facts.is_unmetered_by(state, meter, block, day))
       }
     }
   }
@@ -32,11 +32,11 @@ pub fn of_meter(state: State, meter: Id, first: Day, last: Day) -> List<Lapse> {
     }
   }
 
-  var found = List<Lapse>()
+  var found = List<UnmeteredDay>()
   for done, (id, device) in valves {
-    invariant every lapse in found {
+    invariant every it in found {
       if facts.are_volumes_apart(state) {
-        first <= lapse.day <= last and facts.is_lapse(state, meter, lapse.block, lapse.day)
+        first <= it.day <= last and facts.is_unmetered_by(state, meter, it.block, it.day)
       }
     }
 
@@ -45,8 +45,8 @@ pub fn of_meter(state: State, meter: Id, first: Day, last: Day) -> List<Lapse> {
         if facts.are_volumes_apart(state)
             and first <= day <= last
             and valves[i].1 is :valve(valve)
-            and facts.has_lapsed(state, valves[i].0, meter, day) {
-          found.has(Lapse { block: valve.block, day })
+            and facts.is_valve_unmetered(state, valves[i].0, meter, day) {
+          found.has(UnmeteredDay { block: valve.block, day })
         }
       }
     }
@@ -70,29 +70,30 @@ fn of_valve(
   first: Day,
   last: Day,
   silent: [Span],
-) -> List<Lapse> {
+) -> List<UnmeteredDay> {
   spec is_exact = are_silences(state, valve.meter, span_of(first, last), silent)
-  claim every lapse in result { lapse.block == valve.block and first <= lapse.day <= last }
+  claim every it in result { it.block == valve.block and first <= it.day <= last }
   claim every day: Day {
     if is_exact and first <= day <= last {
-      result.has(Lapse { block: valve.block, day }) == facts.has_lapsed(state, id, valve.meter, day)
+      result.has(UnmeteredDay { block: valve.block, day })
+        == facts.is_valve_unmetered(state, id, valve.meter, day)
     }
   }
 
   unmetered = unmetered_spans(state, id, valve, span_of(first, last), silent)
-  var found = List<Lapse>()
+  var found = List<UnmeteredDay>()
   days = first.through(last)
   for done, date in days {
-    invariant every lapse in found {
-      lapse.block == valve.block
-        and first <= lapse.day
-        and time.epoch_day(lapse.day) < time.epoch_day(first) + done
+    invariant every it in found {
+      it.block == valve.block
+        and first <= it.day
+        and time.epoch_day(it.day) < time.epoch_day(first) + done
     }
 
     invariant every day: Day {
       if is_exact and first <= day and time.epoch_day(day) < time.epoch_day(first) + done {
-        found.has(Lapse { block: valve.block, day })
-          == facts.has_lapsed(state, id, valve.meter, day)
+        found.has(UnmeteredDay { block: valve.block, day })
+          == facts.is_valve_unmetered(state, id, valve.meter, day)
       }
     }
 
@@ -107,8 +108,8 @@ fn of_valve(
       counts_each_moment(state, id, valve.meter, unmetered, span.from, span.to)
     }
 
-    if micros_within(span, unmetered) > allowance.micros() {
-      found.push(Lapse { block: valve.block, day })
+    if micros_within(span, unmetered) > max_unmetered_time.micros() {
+      found.push(UnmeteredDay { block: valve.block, day })
     }
   }
 

@@ -1,5 +1,5 @@
 // Compares the unmetered days with a count that goes minute by minute. The hourly model in
-// src/account.tests can't come near the allowance, and has too few days to fill a week.
+// src/account.tests can't come near the 10 minutes, and has too few days to fill a week.
 import ./devices
 import ./division { Volume }
 import ./events { Event, ValveEvent }
@@ -150,7 +150,7 @@ fn expect_agreement(state: State, model: Model) {
   }
 
   for count in [1, 7, dates.size] {
-    found = Unmetered.of(state, meter_ids, dates[0], dates[count - 1])
+    found = UnmeteredDays.of(state, meter_ids, dates[0], dates[count - 1])
     for block in block_ids {
       expect dates.filter(date => found.has(block, date))
         == dates[..count].filter(date => expected.has((block, date)))

@@ -1,10 +1,9 @@
-// The days on which a block was watered while its meter said nothing. No water is guessed for them,
-// so they aren't judged. A job surveys each meter's days in order and saves what it finds, so a
-// read goes through the events of only the days that it hasn't reached.
+// The job that surveys each meter's days in order, and saves those that are unmetered. A read then
+// goes through the events of only the days that the job hasn't reached.
 import time
 import ./calendar
 import ./facts
-import ./lapses { Lapse }
+import ./unmetered { UnmeteredDay }
 import ./state { State, Survey }
 import ./units { Day, Id }
 
@@ -13,27 +12,29 @@ const days_per_read = 31
 const days_per_step = 7
 
 // Each block's list counts back from the last day.
-pub type Unmetered { last: Day, days: Map<Id, List<Bool>> = Map() }
+pub type UnmeteredDays { last: Day, days: Map<Id, List<Bool>> = Map() }
 
-pub fn Unmetered.has(self, block: Id, day: Day) -> Bool {
+pub fn UnmeteredDays.has(self, block: Id, day: Day) -> Bool {
   @days.get(block)?.get(time.days_between(day, @last)) else false
 }
 
-pub fn Unmetered.of(state: State, meters: [Id], first: Day, last: Day) -> Unmetered {
+pub fn UnmeteredDays.of(state: State, meters: [Id], first: Day, last: Day) -> UnmeteredDays {
   claim every block: Id {
     every day: Day {
       if is_sound(state) and first <= day <= last {
-        result.has(block, day) == any meter in meters { facts.is_lapse(state, meter, block, day) }
+        result.has(block, day)
+          == any meter in meters { facts.is_unmetered_by(state, meter, block, day) }
       }
     }
   }
 
-  var found = Unmetered { last }
+  var found = UnmeteredDays { last }
   for done, meter in meters {
     invariant every block: Id {
       every day: Day {
         if is_sound(state) and first <= day <= last {
-          found.has(block, day) == any i in 0..done { facts.is_lapse(state, meters[i], block, day) }
+          found.has(block, day)
+            == any i in 0..done { facts.is_unmetered_by(state, meters[i], block, day) }
         }
       }
     }
@@ -50,7 +51,7 @@ spec fn is_sound(state: State) -> Bool {
   facts.are_volumes_apart(state) and facts.are_surveys_sound(state)
 }
 
-fn Unmetered.add_saved(edit self, state: State, meter: Id, next_day: Day) {
+fn UnmeteredDays.add_saved(edit self, state: State, meter: Id, next_day: Day) {
   claim @last == old @last
   claim every block: Id {
     every day: Day {
@@ -58,14 +59,14 @@ fn Unmetered.add_saved(edit self, state: State, meter: Id, next_day: Day) {
         == ((old self).has(block, day)
           or (day < next_day
             and day <= @last
-            and facts.is_saved_lapse(state.lapses, meter, block, day)))
+            and facts.is_saved_unmetered(state.unmetered_days, meter, block, day)))
     }
   }
 
-  keys = state.lapses.all().under(meter).keys()
+  keys = state.unmetered_days.all().under(meter).keys()
   prove every key in keys { key.0 == meter }
   prove every day: Day {
-    if state.lapses.row((meter, day)) is not none { keys.has((meter, day)) }
+    if state.unmetered_days.row((meter, day)) is not none { keys.has((meter, day)) }
   }
 
   for done, (_, date) in keys {
@@ -76,24 +77,24 @@ fn Unmetered.add_saved(edit self, state: State, meter: Id, next_day: Day) {
             or (day < next_day
               and day <= @last
               and keys[..done].has((meter, day))
-              and facts.is_saved_lapse(state.lapses, meter, block, day)))
+              and facts.is_saved_unmetered(state.unmetered_days, meter, block, day)))
       }
     }
 
     if date >= next_day or date > @last { continue }
-    blocks = state.lapses.get((meter, date)) else panic("the walk found this key")
-    @add(blocks.map(block => Lapse { block, day: date }))
+    blocks = state.unmetered_days.get((meter, date)) else panic("the walk found this key")
+    @add(blocks.map(block => UnmeteredDay { block, day: date }))
   }
 }
 
-fn Unmetered.add_unsurveyed(edit self, state: State, meter: Id, first: Day) {
+fn UnmeteredDays.add_unsurveyed(edit self, state: State, meter: Id, first: Day) {
   claim @last == old @last
   claim every block: Id {
     every day: Day {
       if facts.are_volumes_apart(state) {
         @has(block, day)
           == ((old self).has(block, day)
-            or (first <= day <= @last and facts.is_lapse(state, meter, block, day)))
+            or (first <= day <= @last and facts.is_unmetered_by(state, meter, block, day)))
       }
     }
   }
@@ -108,34 +109,35 @@ fn Unmetered.add_unsurveyed(edit self, state: State, meter: Id, first: Day) {
             == ((old self).has(block, day)
               or (first <= day <= @last
                 and day < from
-                and facts.is_lapse(state, meter, block, day)))
+                and facts.is_unmetered_by(state, meter, block, day)))
         }
       }
     }
 
     to = stretch_end(from, days_per_read, @last)
-    @add(lapses.of_meter(state, meter, from, to))
+    @add(unmetered.of_meter(state, meter, from, to))
     from = calendar.shifted(to, 1)
   }
 }
 
-fn Unmetered.add(edit self, found: [Lapse]) {
+fn UnmeteredDays.add(edit self, found: [UnmeteredDay]) {
   claim @last == old @last
   claim every block: Id {
     every day: Day {
-      @has(block, day) == ((old self).has(block, day) or found.has(Lapse { block, day }))
+      @has(block, day) == ((old self).has(block, day) or found.has(UnmeteredDay { block, day }))
     }
   }
 
-  for done, lapse in found {
+  for done, it in found {
     invariant every block: Id {
       every day: Day {
-        @has(block, day) == ((old self).has(block, day) or found[..done].has(Lapse { block, day }))
+        @has(block, day)
+          == ((old self).has(block, day) or found[..done].has(UnmeteredDay { block, day }))
       }
     }
 
-    days_back = time.days_between(lapse.day, @last)
-    edit days = @days.get_or_insert(lapse.block, [])
+    days_back = time.days_between(it.day, @last)
+    edit days = @days.get_or_insert(it.block, [])
     days.grow_to(days_back + 1, false)
     days[days_back] = true
   }
@@ -147,10 +149,15 @@ fn stretch_end(first: Day, days: Int, last: Day) -> Day {
   min(calendar.shifted(first, days - 1), last)
 }
 
-// Saves the lapses of the next few days that are over, and says when to go on.
+// Saves which of the next few days were unmetered, and says when to go on.
 pub fn advance(edit state: State, meter: Id, now: Moment) {
-  claim identical(state, State { ..old state, surveys: state.surveys, lapses: state.lapses })
-  claim facts.saves_only_lapses(old state, state)
+  claim identical(state, State {
+    ..old state,
+    surveys: state.surveys,
+    unmetered_days: state.unmetered_days,
+  })
+
+  claim facts.saves_only_unmetered(old state, state)
 
   spec before = state
   first = (state.surveys.get(meter) else panic("a survey that's due is there")).next_day
@@ -158,27 +165,30 @@ pub fn advance(edit state: State, meter: Id, now: Moment) {
   var next_day = first
   if first < today {
     last = stretch_end(first, days_per_step, calendar.shifted(today, -1))
-    found = lapses.of_meter(state, meter, first, last)
+    found = unmetered.of_meter(state, meter, first, last)
     for done, date in first.through(last) {
       invariant every id: Id {
         every block: Id {
           every day: Day {
-            facts.is_saved_lapse(state.lapses, id, block, day)
+            facts.is_saved_unmetered(state.unmetered_days, id, block, day)
               == if id == meter and 0 <= time.epoch_day(day) - time.epoch_day(first) < done {
-                found.has(Lapse { block, day })
+                found.has(UnmeteredDay { block, day })
               } else {
-                facts.is_saved_lapse(before.lapses, id, block, day)
+                facts.is_saved_unmetered(before.unmetered_days, id, block, day)
               }
           }
         }
       }
 
-      blocks = found.filter(lapse => lapse.day == date).map(lapse => lapse.block)
-      prove every block: Id { blocks.has(block) == found.has(Lapse { block, day: date }) }
+      blocks = found.filter(it => it.day == date).map(it => it.block)
+      prove every block: Id {
+        blocks.has(block) == found.has(UnmeteredDay { block, day: date })
+      }
+
       if blocks.is_empty() {
-        state.lapses.remove((meter, date))
+        state.unmetered_days.remove((meter, date))
       } else {
-        state.lapses.put((meter, date), blocks)
+        state.unmetered_days.put((meter, date), blocks)
       }
     }
 
