@@ -118,7 +118,7 @@ spec fn is_entry_of(state: State, id: Id, block: Block, today: Day, entry: Entry
       demand: bucket.demand_liters(weather.evaporation else 0, crop_factor, block.area_m2),
       measured: entry.measured,
     })
-    and if facts.is_sound(state) {
+    and if facts.are_divisions_sound(state) {
       facts.is_irrigation(state, id, entry.day, entry.balance.irrigation_liters)
         and if facts.are_surveys_sound(state) {
           entry.is_unmetered == facts.is_unmetered(state, id, entry.day)
@@ -184,14 +184,14 @@ pub fn of_block(
   }
 
   // No unmetered day is judged, and just those that are over are listed.
-  spec is_sound = facts.is_sound(state) and facts.are_surveys_sound(state)
-  claim if is_sound and result is some(found) {
+  spec is_saved_work_sound = facts.are_divisions_sound(state) and facts.are_surveys_sound(state)
+  claim if is_saved_work_sound and result is some(found) {
     every entry in found.entries {
       if facts.is_unmetered(state, id, entry.day) { not entry.is_complete }
     }
   }
 
-  claim if is_sound and result is some(found) and state.blocks.row(id) is some(block) {
+  claim if is_saved_work_sound and result is some(found) and state.blocks.row(id) is some(block) {
     every day: Day {
       found.days_without_metering.has(day)
         == (block.first_day <= day <= period.last
@@ -210,7 +210,7 @@ pub fn of_block(
   }
 
   prove every entry in entries {
-    if is_sound {
+    if is_saved_work_sound {
       entry.is_unmetered == facts.is_unmetered(state, id, entry.day)
     }
   }

@@ -141,14 +141,14 @@ pub spec fn only_valves_turn(state: State) -> Bool {
 
 // Whether each volume is in a batch, and each saved batch is a division of its volumes by the
 // valves as they're now reported. `State.rules` proves that every change keeps this true.
-pub spec fn is_sound(state: State) -> Bool {
+pub spec fn are_divisions_sound(state: State) -> Bool {
   opaque
-  are_volumes_apart(state) and only_valves_turn(state) and are_batches_sound(state)
+  are_volumes_apart(state) and only_valves_turn(state) and batches_match(state)
 }
 
-pub proof fn a_new_store_is_sound() { claim is_sound(State {}) }
+pub proof fn a_new_store_has_sound_divisions() { claim are_divisions_sound(State {}) }
 
-pub spec fn are_batches_sound(state: State) -> Bool {
+pub spec fn batches_match(state: State) -> Bool {
   every meter: Id {
     every from: Moment {
       if state.volumes.row((meter, from)) is some(volume) {

@@ -21,20 +21,22 @@ const volumes_per_run = 50
 // Returns one portion for each of these days and each place that the meter's water went to.
 pub fn portions(state: State, meter: Id, first: Day, last: Day) -> List<Portion> {
   // A block gets water only on a day when its valve was open, and a leak needs them all closed.
-  claim if facts.is_sound(state) {
+  claim if facts.are_divisions_sound(state) {
     every portion in result { facts.is_explained(state, meter, portion.block, portion.day) }
   }
 
   // No liter is lost or counted twice, whether its batch is pending or saved.
   claim every portion in result { first <= portion.day <= last }
-  claim if facts.is_sound(state) and facts.covers(state, meter, first, last) {
+  claim if facts.are_divisions_sound(state) and facts.covers(state, meter, first, last) {
     result.sum(portion => portion.liters) == facts.metered_liters(state, meter)
   }
 
   // A day has all that was saved for it, wherever the period begins.
   claim every day: Day {
     every block: Id? {
-      if facts.is_sound(state) and first <= day <= last and facts.is_settled(state, meter, day) {
+      if facts.are_divisions_sound(state)
+          and first <= day <= last
+          and facts.is_settled(state, meter, day) {
         liters_to(block, day, result) == facts.saved_liters(state, meter, block, day)
       }
     }
@@ -48,18 +50,20 @@ pub fn portions(state: State, meter: Id, first: Day, last: Day) -> List<Portion>
   var found = List<Portion>()
   for done, date in dates {
     invariant every portion in found { first <= portion.day <= last }
-    invariant if facts.is_sound(state) {
+    invariant if facts.are_divisions_sound(state) {
       every portion in found { facts.is_explained(state, meter, portion.block, portion.day) }
     }
 
-    invariant if facts.is_sound(state) and facts.covers(state, meter, first, last) {
+    invariant if facts.are_divisions_sound(state) and facts.covers(state, meter, first, last) {
       found.sum(portion => portion.liters)
         == facts.metered_between(state, meter, start, start + done)
     }
 
     invariant every day: Day {
       every block: Id? {
-        if facts.is_sound(state) and first <= day <= last and facts.is_settled(state, meter, day) {
+        if facts.are_divisions_sound(state)
+            and first <= day <= last
+            and facts.is_settled(state, meter, day) {
           liters_to(block, day, found)
             == facts.saved_between(state, meter, start, start + done, block, day)
         }
@@ -86,7 +90,7 @@ pub fn portions(state: State, meter: Id, first: Day, last: Day) -> List<Portion>
 
   prove every day: Day {
     every block: Id? {
-      if facts.is_sound(state) and first <= day <= last {
+      if facts.are_divisions_sound(state) and first <= day <= last {
         facts.saved_between(state, meter, start, start + dates.size, block, day)
           == facts.saved_liters(state, meter, block, day)
       }
@@ -95,7 +99,7 @@ pub fn portions(state: State, meter: Id, first: Day, last: Day) -> List<Portion>
     facts.none_saved_outside(state, meter, start, start + dates.size, block, day)
   }
 
-  prove if facts.is_sound(state) and facts.covers(state, meter, first, last) {
+  prove if facts.are_divisions_sound(state) and facts.covers(state, meter, first, last) {
     facts.metered_between(state, meter, start, start + dates.size)
       == facts.metered_liters(state, meter)
   } by {
@@ -119,11 +123,11 @@ fn batch_portions(
   last: Day,
 ) -> List<Portion> {
   claim every portion in result { first <= portion.day <= last }
-  claim if facts.is_sound(state) {
+  claim if facts.are_divisions_sound(state) {
     every portion in result { facts.is_explained(state, meter, portion.block, portion.day) }
   }
 
-  claim if facts.is_sound(state) and facts.covers(state, meter, first, last) {
+  claim if facts.are_divisions_sound(state) and facts.covers(state, meter, first, last) {
     result.sum(portion => portion.liters)
       == if state.batches.row((meter, batch)) is none {
         0
@@ -134,7 +138,9 @@ fn batch_portions(
 
   claim every day: Day {
     every block: Id? {
-      if facts.is_sound(state) and first <= day <= last and facts.is_settled(state, meter, day) {
+      if facts.are_divisions_sound(state)
+          and first <= day <= last
+          and facts.is_settled(state, meter, day) {
         liters_to(block, day, result)
           == if state.batches.row((meter, batch)) is some(row) {
             facts.saved_in(row, block, day)
@@ -148,7 +154,7 @@ fn batch_portions(
   row = state.batches.get((meter, batch)) else return []
   all = finished(state, meter, batch, row.progress)
 
-  prove if facts.is_sound(state) {
+  prove if facts.are_divisions_sound(state) {
     every portion in all {
       facts.reaches(batch, portion.day)
         and facts.is_explained(state, meter, portion.block, portion.day)
@@ -158,7 +164,7 @@ fn batch_portions(
   }
 
   prove every portion in all {
-    if facts.is_sound(state) and facts.covers(state, meter, first, last) {
+    if facts.are_divisions_sound(state) and facts.covers(state, meter, first, last) {
       first <= portion.day <= last
     }
   } by {
@@ -176,13 +182,13 @@ spec fn leaked_at(meter: Id, day: Day, found: [Leak]) -> Int {
 
 // Returns every meter's possible leaks.
 pub fn leaks(state: State, first: Day, last: Day) -> List<Leak> {
-  claim if facts.is_sound(state) {
+  claim if facts.are_divisions_sound(state) {
     every leak in result { facts.is_explained(state, leak.meter, none, leak.day) }
   }
 
   claim every meter: Id {
     every day: Day {
-      if facts.is_sound(state)
+      if facts.are_divisions_sound(state)
           and state.devices.row(meter) is some(:meter)
           and first <= day <= last
           and facts.is_settled(state, meter, day) {
@@ -200,7 +206,7 @@ pub fn leaks(state: State, first: Day, last: Day) -> List<Leak> {
 
     invariant every i in 0..done {
       every day: Day {
-        if facts.is_sound(state)
+        if facts.are_divisions_sound(state)
             and devices[i].1 is :meter
             and first <= day <= last
             and facts.is_settled(state, devices[i].0, day) {
@@ -240,14 +246,14 @@ fn leaks_among(meter: Id, portions: [Portion]) -> List<Leak> {
 // Saves the next step of a batch's division, which is usually the whole of it.
 pub fn settle(edit state: State, key: (Id, time.Date), most_reports: Int = reports_per_step) {
   claim identical(state, State { ..old state, batches: state.batches })
-  claim if facts.is_sound(old state) { facts.saves_only_divisions(old state, state) }
+  claim if facts.are_divisions_sound(old state) { facts.saves_only_divisions(old state, state) }
 
   spec before = state
   row = state.batches.get(key) else panic("a batch that's due is there")
   progress = advanced(state, key.0, key.1, row.progress, most_reports)
   spec saved = progress
   state.batches.put(key, Batch { progress })
-  prove if facts.is_sound(before) { facts.is_progress(state, key.0, key.1, saved) } by {
+  prove if facts.are_divisions_sound(before) { facts.is_progress(state, key.0, key.1, saved) } by {
     facts.batches_alter_nothing(before, state, key.0, key.1)
     facts.stays_right(before, state, key.0, key.1, saved)
   }

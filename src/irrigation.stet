@@ -23,7 +23,7 @@ pub fn Irrigation.on(self, block: Id, day: Day) -> Int {
 // Whether this has all of a block's water, from its first day to `last`.
 pub spec fn Irrigation.covers(self, state: State, id: Id, last: Day) -> Bool {
   every day: Day {
-    if facts.is_sound(state)
+    if facts.are_divisions_sound(state)
         and state.blocks.row(id) is some(block)
         and block.first_day <= day <= last {
       facts.is_irrigation(state, id, day, @on(id, day))
@@ -50,7 +50,7 @@ pub fn Irrigation.of(state: State, blocks: [Id], last: Day) -> Irrigation {
 
     invariant every block: Id {
       every day: Day {
-        if facts.is_sound(state) and found.on(block, day) != 0 {
+        if facts.are_divisions_sound(state) and found.on(block, day) != 0 {
           any source: Id { facts.is_explained(state, source, block, day) }
         }
       }
@@ -58,7 +58,7 @@ pub fn Irrigation.of(state: State, blocks: [Id], last: Day) -> Irrigation {
 
     invariant every block: Id {
       every day: Day {
-        if facts.is_sound(state)
+        if facts.are_divisions_sound(state)
             and first <= day <= last
             and facts.is_block_settled(state, block, day) {
           found.on(block, day) == facts.saved_by(state, meters[..done], block, day)
@@ -80,7 +80,7 @@ pub fn Irrigation.of(state: State, blocks: [Id], last: Day) -> Irrigation {
     portions = flow.portions(state, meter, first, last)
     prove every block: Id {
       every day: Day {
-        if facts.is_sound(state) and liters_to(block, day, portions) != 0 {
+        if facts.are_divisions_sound(state) and liters_to(block, day, portions) != 0 {
           facts.is_explained(state, meter, block, day)
         }
       }
@@ -88,7 +88,7 @@ pub fn Irrigation.of(state: State, blocks: [Id], last: Day) -> Irrigation {
 
     prove every block: Id {
       every day: Day {
-        if facts.is_sound(state) and not facts.feeds(state, meter, block) {
+        if facts.are_divisions_sound(state) and not facts.feeds(state, meter, block) {
           liters_to(block, day, portions) == 0 and facts.saved_liters(state, meter, block, day) == 0
         }
       }
@@ -101,7 +101,7 @@ pub fn Irrigation.of(state: State, blocks: [Id], last: Day) -> Irrigation {
 
   prove every block in blocks {
     every day: Day {
-      if facts.is_sound(state) {
+      if facts.are_divisions_sound(state) {
         facts.saved_by(state, meters, block, day) == facts.saved_irrigation(state, block, day)
       }
     }

@@ -13,11 +13,11 @@ const settling_time = 10s
 pub fn reopen_batches(before: State, edit after: State, now: Moment) {
   claim identical(after, State { ..old after, batches: after.batches })
   claim if facts.is_change_of(after, before)
-      and facts.is_sound(before)
+      and facts.are_divisions_sound(before)
       and facts.are_volumes_apart(after)
       and facts.keeps_valves(before, after)
       and facts.saves_only_divisions(before, old after) {
-    facts.is_sound(after)
+    facts.are_divisions_sound(after)
   }
 
   // No division that was saved under another allowance is left.
@@ -38,13 +38,13 @@ pub fn reopen_batches(before: State, edit after: State, now: Moment) {
   }
 
   prove if facts.is_change_of(after, before)
-      and facts.is_sound(before)
+      and facts.are_divisions_sound(before)
       and facts.are_volumes_apart(after)
       and facts.keeps_valves(before, after)
       and facts.saves_only_divisions(before, edited) {
-    facts.is_sound(after)
+    facts.are_divisions_sound(after)
   } by {
-    facts.stays_sound(before, edited, after, keys)
+    facts.divisions_stay_sound(before, edited, after, keys)
   }
 }
 
@@ -264,9 +264,9 @@ fn batches_under_position(state: State, id: Id, at: Moment) -> List<(Id, time.Da
 // every change.
 pub fn reopen_surveys(before: State, edit after: State, now: Moment) {
   claim identical(after, State { ..old after, surveys: after.surveys })
-  claim if facts.is_sound(old after) { facts.is_sound(after) }
+  claim if facts.are_divisions_sound(old after) { facts.are_divisions_sound(after) }
   claim if facts.is_change_of(after, before)
-      and facts.is_sound(before)
+      and facts.are_divisions_sound(before)
       and facts.are_surveys_sound(before)
       and facts.saves_only_unmetered(before, old after) {
     facts.are_surveys_sound(after)
@@ -275,7 +275,7 @@ pub fn reopen_surveys(before: State, edit after: State, now: Moment) {
   spec edited = after
   starts = edited_times(before, after)
   survey_again(edit after, starts, now)
-  prove if facts.is_sound(edited) { facts.is_sound(after) } by {
+  prove if facts.are_divisions_sound(edited) { facts.are_divisions_sound(after) } by {
     facts.surveys_alter_nothing(edited, after)
   }
 

@@ -332,7 +332,10 @@ pub State is saved_state.Stored {
     // No route or job removes a batch, or saves one that isn't a division of its volumes. Nor does
     // one save a wrong unmetered day.
     if not tx.skips_proof {
-      proved require if facts.is_sound(before) { facts.saves_only_divisions(before, after) }
+      proved require if facts.are_divisions_sound(before) {
+        facts.saves_only_divisions(before, after)
+      }
+
       proved require facts.saves_only_unmetered(before, after)
     }
 
@@ -471,8 +474,11 @@ pub State is saved_state.Stored {
     // events as they now are. Only tests skip this, to break a rule on purpose.
     if not tx.skips_proof {
       proved require facts.is_change_of(after, before) and facts.keeps_valves(before, after)
-      proved require if facts.is_sound(before) and metered_once { facts.is_sound(after) }
-      proved require if facts.is_sound(before) and facts.are_surveys_sound(before) {
+      proved require if facts.are_divisions_sound(before) and metered_once {
+        facts.are_divisions_sound(after)
+      }
+
+      proved require if facts.are_divisions_sound(before) and facts.are_surveys_sound(before) {
         facts.are_surveys_sound(after)
       }
     }

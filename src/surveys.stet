@@ -21,7 +21,7 @@ pub fn UnmeteredDays.has(self, block: Id, day: Day) -> Bool {
 pub fn UnmeteredDays.of(state: State, meters: [Id], first: Day, last: Day) -> UnmeteredDays {
   claim every block: Id {
     every day: Day {
-      if is_sound(state) and first <= day <= last {
+      if can_trust_surveys(state) and first <= day <= last {
         result.has(block, day)
           == any meter in meters { facts.is_unmetered_by(state, meter, block, day) }
       }
@@ -32,7 +32,7 @@ pub fn UnmeteredDays.of(state: State, meters: [Id], first: Day, last: Day) -> Un
   for done, meter in meters {
     invariant every block: Id {
       every day: Day {
-        if is_sound(state) and first <= day <= last {
+        if can_trust_surveys(state) and first <= day <= last {
           found.has(block, day)
             == any i in 0..done { facts.is_unmetered_by(state, meters[i], block, day) }
         }
@@ -47,7 +47,8 @@ pub fn UnmeteredDays.of(state: State, meters: [Id], first: Day, last: Day) -> Un
   found
 }
 
-spec fn is_sound(state: State) -> Bool {
+// A day that isn't surveyed yet is read from the volumes, so those have to be apart too.
+spec fn can_trust_surveys(state: State) -> Bool {
   facts.are_volumes_apart(state) and facts.are_surveys_sound(state)
 }
 

@@ -324,12 +324,17 @@ pub spec fn reopens(edited: State, after: State, keys: [(Id, time.Date)]) -> Boo
   }
 }
 
-pub proof fn stays_sound(before: State, edited: State, after: State, keys: [(Id, time.Date)]) {
-  require is_sound(before), are_volumes_apart(after), only_valves_turn(edited)
+pub proof fn divisions_stay_sound(
+  before: State,
+  edited: State,
+  after: State,
+  keys: [(Id, time.Date)],
+) {
+  require are_divisions_sound(before), are_volumes_apart(after), only_valves_turn(edited)
   require saves_only_divisions(before, edited),
     has_altered_batches(before, edited, keys),
     reopens(edited, after, keys)
-  claim is_sound(after)
+  claim are_divisions_sound(after)
 
   prove every meter: Id {
     every batch: time.Date {

@@ -65,20 +65,20 @@ pub proof fn metered_up_to(state: State, meter: Id, from: Int, batch: time.Date)
   claim metered_between(state, meter, from, time.epoch_day(batch) + 1)
     == metered_between(state, meter, from, time.epoch_day(batch))
       + batch_liters(state, meter, batch)
-  claim if is_sound(state) and state.batches.row((meter, batch)) is none {
+  claim if are_divisions_sound(state) and state.batches.row((meter, batch)) is none {
     batch_liters(state, meter, batch) == 0
   }
 }
 
 pub proof fn stays_within_reach(state: State, meter: Id, batch: time.Date, portions: [Portion]) {
-  require is_sound(state), is_division(state, meter, batch, portions)
+  require are_divisions_sound(state), is_division(state, meter, batch, portions)
   claim every portion in portions {
     reaches(batch, portion.day) and is_explained(state, meter, portion.block, portion.day)
   }
 }
 
 pub proof fn none_saved_outside(state: State, meter: Id, from: Int, to: Int, block: Id?, day: Day) {
-  require is_sound(state)
+  require are_divisions_sound(state)
   require every batch: time.Date {
     if reaches(batch, day) { from <= time.epoch_day(batch) < to }
   }
@@ -100,7 +100,7 @@ pub proof fn none_metered_outside(
   from: Int,
   to: Int,
 ) {
-  require is_sound(state), covers(state, meter, first, last)
+  require are_divisions_sound(state), covers(state, meter, first, last)
   require from <= time.epoch_day(first), time.epoch_day(last) + 2 <= to
   claim metered_between(state, meter, from, to) == metered_liters(state, meter)
 
@@ -112,7 +112,9 @@ pub proof fn none_metered_outside(
 }
 
 pub proof fn is_covered(state: State, meter: Id, first: Day, last: Day, block: Id?, day: Day) {
-  require is_sound(state), covers(state, meter, first, last), is_explained(state, meter, block, day)
+  require are_divisions_sound(state),
+    covers(state, meter, first, last),
+    is_explained(state, meter, block, day)
   claim first <= day <= last
 }
 
@@ -145,7 +147,7 @@ pub proof fn saved_by_one_more(state: State, meters: [Id], done: Int, block: Id,
 }
 
 pub proof fn only_its_meters_feed(state: State, meters: [Id], block: Id, day: Day) {
-  require is_sound(state)
+  require are_divisions_sound(state)
   require every meter: Id {
     if feeds(state, meter, block) { meters.has(meter) }
   }
@@ -160,7 +162,7 @@ pub proof fn only_its_meters_feed(state: State, meters: [Id], block: Id, day: Da
 }
 
 pub proof fn none_saved_unless_fed(state: State, meter: Id, block: Id, day: Day) {
-  require is_sound(state), not feeds(state, meter, block)
+  require are_divisions_sound(state), not feeds(state, meter, block)
   claim not is_explained(state, meter, block, day) and saved_liters(state, meter, block, day) == 0
 
   prove not is_explained(state, meter, block, day)

@@ -180,8 +180,10 @@ pub proof fn surveys_stay_sound(before: State, was: Surveys, after: State, start
 }
 
 pub proof fn surveys_alter_nothing(before: State, after: State) {
-  require is_sound(before), has_same_events(before, after), identical(before.batches, after.batches)
-  claim is_sound(after)
+  require are_divisions_sound(before),
+    has_same_events(before, after),
+    identical(before.batches, after.batches)
+  claim are_divisions_sound(after)
 
-  stays_sound(before, after, after, [])
+  divisions_stay_sound(before, after, after, [])
 }
