@@ -8,7 +8,7 @@ import ./fixtures { day, moment }
 import ./probes
 import ./state { Measurement, Probe, Valve }
 import ./units { Percent, Target, Thousandths }
-import ./reopening
+import ./invalidation
 import ./flow
 import ./surveys
 
@@ -369,8 +369,8 @@ fn take_step(edit state: State, edit model: Model, step: Step) {
     }
   }
 
-  reopening.reopen_batches(before, edit state, now)
-  reopening.reopen_surveys(before, edit state, now)
+  invalidation.invalidate_batches(before, edit state, now)
+  invalidation.invalidate_surveys(before, edit state, now)
 }
 
 fn expect_agreement(state: State, model: Model) {
@@ -456,7 +456,7 @@ test "accounts and leaks match the model, in whatever order events arrive" (step
     take_step(edit state, edit model, step)
     expect_agreement(state, model)
 
-    // The next step then has to reopen every batch and survey that it alters.
+    // The next step then has to invalidate every batch and survey that it alters.
     for key in state.batches.all().keys() { flow.settle(edit state, key) }
     for meter in state.surveys.all().keys() { surveys.advance(edit state, meter, now) }
   }
@@ -472,8 +472,8 @@ test "accounts and leaks match the model, in whatever order events arrive" (step
 
   expect resent.events == model.events.reversed()
 
-  reopening.reopen_batches(empty, edit backwards, now)
-  reopening.reopen_surveys(empty, edit backwards, now)
+  invalidation.invalidate_batches(empty, edit backwards, now)
+  invalidation.invalidate_surveys(empty, edit backwards, now)
   expect_agreement(backwards, model)
 }
 

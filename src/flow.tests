@@ -2,7 +2,7 @@ import tasks
 import ./division { Volume }
 import ./fixtures { day, moment }
 import ./surveys
-import ./reopening
+import ./invalidation
 
 const midnight = moment("2026-12-01T00:00:00Z")
 const key: (Id, time.Date) = ("pump", day("2026-12-01"))
@@ -42,7 +42,7 @@ fn briefly(state: State, step: concurrent fn(edit State)) -> State {
 test "no step of a job holds up writers for long, whatever a meter reports within its quotas" {
   set_time_limit(2m)
   var busy = busy_meter(10, each(1, 600, none))
-  reopening.survey_again(edit busy, [("pump", midnight)], now)
+  invalidation.survey_again(edit busy, [("pump", midnight)], now)
   for (short_volumes, last) in [(0, 24h), (0, 745h), (2_999, 1m), (2_999, 745h)] {
     var state = copy busy, reached = midnight
     for i in 0..short_volumes {
@@ -107,7 +107,7 @@ test "a batch that's divided a day at a time ends the same, whatever changes par
       :settle => settle(edit state, batch, most_reports: -1)
     }
 
-    reopening.reopen_batches(before, edit state, now)
+    invalidation.invalidate_batches(before, edit state, now)
     found = openings(state, "pump", origin, now)
     expect portions(state, "pump", first, last)
       == division.divide_all(state.volumes_in("pump", batch.1), found, state.allowance_of("pump"))

@@ -9,7 +9,7 @@ import ./calendar
 import ./division { Portion, Usage, Volume }
 import ./facts
 import ./probes { Comparison }
-import ./reopening
+import ./invalidation
 import ./units {
   Allowance, Capacity, CropFactor, DailyRain, Day, Fullness, Id, LitersPerHour, Millimeters,
   Moisture, Name, Note, Percent, SquareMeters, Target,
@@ -94,7 +94,7 @@ pub data Batch { progress: Progress }
 // usage of its last volume so far. No other volume of it runs past the end of its date.
 pub type Progress = pending(Moment) | divided(List<Portion>) | underway(Moment, Usage)
 
-// When the way that water is divided changes, raise the version, and reopen what that alters.
+// When the way that water is divided changes, raise the version, and invalidate what it alters.
 pub Batch is store.Row {
   version = 2
 
@@ -339,8 +339,8 @@ pub State is saved_state.Stored {
       proved require facts.saves_only_unmetered(before, after)
     }
 
-    reopening.reopen_batches(before, edit after, tx.now)
-    reopening.reopen_surveys(before, edit after, tx.now)
+    invalidation.invalidate_batches(before, edit after, tx.now)
+    invalidation.invalidate_surveys(before, edit after, tx.now)
   }
 
   fn rules(before: State, after: State, edit tx: Tx) {

@@ -4,7 +4,7 @@ import ./devices
 import ./division { Volume }
 import ./events { Event, ValveEvent }
 import ./fixtures { day, moment }
-import ./reopening
+import ./invalidation
 import ./state { Block, Valve }
 
 // The first of these days has 25 hours.
@@ -140,7 +140,7 @@ fn take_step(edit state: State, edit model: Model, step: Step) {
     }
   }
 
-  reopening.reopen_surveys(before, edit state, now)
+  invalidation.invalidate_surveys(before, edit state, now)
 }
 
 fn expect_agreement(state: State, model: Model) {

@@ -3,7 +3,7 @@
 import server/rules
 import server/store
 import ./calendar
-import ./reopening
+import ./invalidation
 import ./state { Rain, State, Weather, database }
 import ./units { Day, Id }
 
@@ -22,8 +22,8 @@ pub fn run() {
 
   database.change(rules.no_caller(), (state, tx) => {
     // Version 1 had no surveys.
-    starts = reopening.first_reports(state, state.devices.all().keys())
-    reopening.survey_again(edit state, starts, tx.now)
+    starts = invalidation.first_reports(state, state.devices.all().keys())
+    invalidation.survey_again(edit state, starts, tx.now)
     state.data_version = latest_version
   })
 }

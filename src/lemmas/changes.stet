@@ -314,7 +314,7 @@ pub spec fn has_altered_batches(before: State, after: State, keys: [(Id, time.Da
   }
 }
 
-pub spec fn reopens(edited: State, after: State, keys: [(Id, time.Date)]) -> Bool {
+pub spec fn makes_pending(edited: State, after: State, keys: [(Id, time.Date)]) -> Bool {
   has_same_events(edited, after) and every key: (Id, time.Date) {
     if keys.has(key) {
       after.batches.row(key)?.progress is some(:pending(_))
@@ -333,7 +333,7 @@ pub proof fn divisions_stay_sound(
   require are_divisions_sound(before), are_volumes_apart(after), only_valves_turn(edited)
   require saves_only_divisions(before, edited),
     has_altered_batches(before, edited, keys),
-    reopens(edited, after, keys)
+    makes_pending(edited, after, keys)
   claim are_divisions_sound(after)
 
   prove every meter: Id {
@@ -349,7 +349,7 @@ pub proof fn divisions_stay_sound(
         stays_right(before, edited, meter, batch, progress)
       }
 
-      // It was right once the route had made its edits, and reopening others doesn't alter it.
+      // It was right once the route had made its edits, and others going pending doesn't alter it.
       batches_alter_nothing(edited, after, meter, batch)
       stays_right(edited, after, meter, batch, progress)
     }

@@ -6,11 +6,11 @@ import ./state { Batch, State, Survey, changed_keys }
 import ./units { Day, Id }
 
 // A burst of events then leads to one division, and not to one each.
-const settling_time = 10s
+const saving_delay = 10s
 
 // Makes each batch pending if this change could alter its division. It runs after every change, so
 // no route can forget to.
-pub fn reopen_batches(before: State, edit after: State, now: Moment) {
+pub fn invalidate_batches(before: State, edit after: State, now: Moment) {
   claim identical(after, State { ..old after, batches: after.batches })
   claim if facts.is_change_of(after, before)
       and facts.are_divisions_sound(before)
@@ -30,10 +30,10 @@ pub fn reopen_batches(before: State, edit after: State, now: Moment) {
   spec edited = after
   keys = altered_batches(before, after)
   for done, key in keys {
-    invariant facts.reopens(edited, after, keys[..done])
+    invariant facts.makes_pending(edited, after, keys[..done])
 
     if after.batches.get(key)?.progress is not some(:pending(_)) {
-      after.batches.put(key, Batch { progress: :pending(now + settling_time) })
+      after.batches.put(key, Batch { progress: :pending(now + saving_delay) })
     }
   }
 
@@ -262,7 +262,7 @@ fn batches_under_position(state: State, id: Id, at: Moment) -> List<(Id, time.Da
 
 // Takes each meter's survey back to the first day that this change could alter. This too runs after
 // every change.
-pub fn reopen_surveys(before: State, edit after: State, now: Moment) {
+pub fn invalidate_surveys(before: State, edit after: State, now: Moment) {
   claim identical(after, State { ..old after, surveys: after.surveys })
   claim if facts.are_divisions_sound(old after) { facts.are_divisions_sound(after) }
   claim if facts.is_change_of(after, before)
@@ -340,6 +340,6 @@ pub fn survey_again(edit state: State, starts: [(Id, Moment)], now: Moment) {
     }
 
     if state.surveys.get(meter) is some(survey) and survey.next_day <= day { continue }
-    state.surveys.put(meter, Survey { next_day: day, due: now + settling_time })
+    state.surveys.put(meter, Survey { next_day: day, due: now + saving_delay })
   }
 }
