@@ -3,6 +3,7 @@ import ./division { Volume }
 import ./fixtures { day, moment }
 import ./surveys
 import ./invalidation
+import ./open_times
 
 const midnight = moment("2026-12-01T00:00:00Z")
 const key: (Id, time.Date) = ("pump", day("2026-12-01"))
@@ -108,7 +109,7 @@ test "a batch that's divided a day at a time ends the same, whatever changes par
     }
 
     invalidation.invalidate_batches(before, edit state, now)
-    found = openings(state, "pump", origin, now)
+    found = open_times.of_meter(state, "pump", origin, now)
     expect portions(state, "pump", first, last)
       == division.divide_all(state.volumes_in("pump", batch.1), found, state.allowance_of("pump"))
   }

@@ -8,6 +8,7 @@ import ./flow
 import ./period { Period }
 import ./state { State, Valve }
 import ./units { Day, Id }
+import ./open_times
 
 // Up to this many a day, it's quicker to read all of a valve's reports than to look up each day.
 const few_reports = 16
@@ -103,7 +104,7 @@ fn open_days(state: State, id: Id, valve: Valve, days: [WholeDay]) -> List<Whole
     calendar.days_are_in_order(it.day, days[days.size - 1].day)
   }
 
-  openings = flow.valve_openings(state, id, valve, from, to)
+  openings = open_times.of_valve(state, id, valve, from, to)
   prove every it in days {
     facts.is_open_between(state, id, it.from, it.to) == is_covered(it, openings)
   }
@@ -114,7 +115,7 @@ fn open_days(state: State, id: Id, valve: Valve, days: [WholeDay]) -> List<Whole
 fn stays_open(state: State, id: Id, day: WholeDay) -> Bool {
   claim result == facts.is_open_between(state, id, day.from, day.to)
 
-  if not flow.is_open_at(state, id, day.from) { return false }
+  if not open_times.is_open_at(state, id, day.from) { return false }
   not has_closing(state, id, day.from, day.to)
 }
 

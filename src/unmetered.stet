@@ -7,6 +7,7 @@ import ./facts
 import ./flow
 import ./state { State, Valve }
 import ./units { Day, Id }
+import ./open_times
 
 // How long a valve may be open in one day, in all, at times that its meter doesn't report.
 const max_unmetered_time = 10m
@@ -213,7 +214,7 @@ fn unmetered_spans(state: State, id: Id, valve: Valve, whole: Span, silent: [Spa
   }
 
   if silent.is_empty() { return [] }  // Then the valve's reports needn't be read.
-  overlaps(flow.valve_openings(state, id, valve, whole.from, whole.to), silent)
+  overlaps(open_times.of_valve(state, id, valve, whole.from, whole.to), silent)
 }
 
 // The times that are in both lists.
