@@ -16,6 +16,7 @@ import ./reports
 import ./reviews
 import ./state { database }
 import ./upgrade
+import ./batches
 
 fn add_routes(edit router: http.Router<Text>) {
   blocks.add_routes(edit router)
@@ -27,7 +28,7 @@ fn add_routes(edit router: http.Router<Text>) {
     () => jobs.when_due(
       database,
       state => state.batches.times(it => it.due),
-      (state, _, key) => flow.settle(edit state, key),
+      (state, _, key) => batches.settle(edit state, key),
     )
   )
   router.background(

@@ -153,7 +153,7 @@ pub type State {
   // and finding that never means going through years of ties.
   pub ties: store.Table<(Id, Moment), Tie, store.OnDisk> = store.Table(),
 
-  // src/flow.stet saves these, so that a read needn't go through years of events.
+  // src/batches.stet saves these, so that a read needn't go through years of events.
   pub batches: store.Table<(Id, time.Date), Batch, store.InMemory, BatchIndexes> = store.Table(),
 
   // src/surveys.stet saves these, for the same reason. An unmetered day is keyed by a meter and a

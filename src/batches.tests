@@ -3,7 +3,8 @@ import ./division { Volume }
 import ./fixtures { day, moment }
 import ./surveys
 import ./invalidation
-import ./open_times
+import ./flow
+import ./state { Valve }
 
 const midnight = moment("2026-12-01T00:00:00Z")
 const key: (Id, time.Date) = ("pump", day("2026-12-01"))
@@ -59,7 +60,7 @@ test "no step of a job holds up writers for long, whatever a meter reports withi
     }
 
     _ = briefly(state, next => surveys.advance(edit next, "pump", now))
-    expect portions(state, "pump", day("2026-11-30"), day("2027-01-02")).sum(it => it.liters)
+    expect flow.portions(state, "pump", day("2026-11-30"), day("2027-01-02")).sum(it => it.liters)
       == 100_000_000 + 100 * short_volumes
   }
 }
@@ -110,7 +111,7 @@ test "a batch that's divided a day at a time ends the same, whatever changes par
 
     invalidation.invalidate_batches(before, edit state, now)
     found = open_times.of_meter(state, "pump", origin, now)
-    expect portions(state, "pump", first, last)
+    expect flow.portions(state, "pump", first, last)
       == division.divide_all(state.volumes_in("pump", batch.1), found, state.allowance_of("pump"))
   }
 
