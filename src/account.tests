@@ -458,8 +458,8 @@ test "accounts and leaks match the model, in whatever order events arrive" (step
     expect_agreement(state, model)
 
     // The next step then has to invalidate every batch and survey that it alters.
-    for key in state.batches.all().keys() { batches.settle(edit state, key) }
-    for meter in state.surveys.all().keys() { surveys.advance(edit state, meter, now) }
+    for key in state.batches.all().keys() { batches.save_next_step(edit state, key) }
+    for meter in state.surveys.all().keys() { surveys.save_next_step(edit state, meter, now) }
   }
 
   expect_agreement(state, model)
@@ -498,7 +498,9 @@ test "an allowance gives the model's figures, whether it's set first or last" (s
   for liters in [1_000, 0, 500, 999, 1_000] {
     take_step(edit state, edit model, :allow(0, u16(liters)))
     for key in state.batches.all().keys() {
-      if state.batches.get(key)?.progress is some(:pending(_)) { batches.settle(edit state, key) }
+      if state.batches.get(key)?.progress is some(:pending(_)) {
+        batches.save_next_step(edit state, key)
+      }
     }
 
     expect_agreement(state, model)
@@ -509,7 +511,7 @@ test "a meter's batches stay saved if its allowance is put as it was, or another
   var model = Model {}
   var state = new_vineyard(model)
   take_step(edit state, edit model, :meter(0, 0, 4, 1_400))
-  for key in state.batches.all().keys() { batches.settle(edit state, key) }
+  for key in state.batches.all().keys() { batches.save_next_step(edit state, key) }
   take_step(edit state, edit model, each(:allow(0, 0), :allow(1, 9)))
   expect state.batches.all().values().map(batch => batch.progress is :divided(_)) == [true]
 }

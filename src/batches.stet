@@ -15,13 +15,17 @@ const reports_per_step = 200_000
 const volumes_per_run = 50
 
 // Saves the next step of a batch's division, which is usually the whole of it.
-pub fn settle(edit state: State, key: (Id, time.Date), most_reports: Int = reports_per_step) {
+pub fn save_next_step(
+  edit state: State,
+  key: (Id, time.Date),
+  most_reports: Int = reports_per_step,
+) {
   claim identical(state, State { ..old state, batches: state.batches })
   claim if facts.are_divisions_sound(old state) { facts.saves_only_divisions(old state, state) }
 
   spec before = state
   row = state.batches.get(key) else panic("a batch that's due is there")
-  progress = advanced(state, key.0, key.1, row.progress, most_reports)
+  progress = next_progress(state, key.0, key.1, row.progress, most_reports)
   spec saved = progress
   state.batches.put(key, Batch { progress })
   prove if facts.are_divisions_sound(before) { facts.is_progress(state, key.0, key.1, saved) } by {
@@ -30,8 +34,13 @@ pub fn settle(edit state: State, key: (Id, time.Date), most_reports: Int = repor
   }
 }
 
-// Takes the steps that the job hasn't yet.
-pub fn finished(state: State, meter: Id, batch: time.Date, take saved: Progress) -> List<Portion> {
+// Returns a batch's portions. This takes any steps that the job hasn't yet, and saves nothing.
+pub fn division_of(
+  state: State,
+  meter: Id,
+  batch: time.Date,
+  take saved: Progress,
+) -> List<Portion> {
   spec is_right = facts.is_progress(state, meter, batch, old saved)
   claim if is_right { facts.is_division(state, meter, batch, result) }
   claim if (old saved) is :divided(divided) { result == divided }
@@ -42,13 +51,13 @@ pub fn finished(state: State, meter: Id, batch: time.Date, take saved: Progress)
     invariant if (old saved) is :divided(_) { progress == old saved }
 
     if progress is :divided(divided) { return divided }
-    progress = advanced(state, meter, batch, progress, reports_per_step)
+    progress = next_progress(state, meter, batch, progress, reports_per_step)
   }
 }
 
 // Divides the batch, unless that means reading too many reports. Then it goes through one more day
 // of the last volume.
-fn advanced(
+fn next_progress(
   state: State,
   meter: Id,
   batch: time.Date,
@@ -71,6 +80,8 @@ fn advanced(
   if last.to - from > calendar.longest_day
       and count_reports(state, meter, from, last.to) > most_reports {
     midnight = calendar.end_of(calendar.day_of(from))
+
+    // The job keeps a step only if it changes its row's time. This one is still due, so it goes on.
     return :underway(due + 1ms, usage_until(state, meter, last, so_far, midnight))
   }
 

@@ -56,10 +56,10 @@ test "no step of a job holds up writers for long, whatever a meter reports withi
     add_volume(edit state, reached, reached + last, 100_000_000)
     state.batches.put(key, Batch { progress: :pending(now) })
     while state.batches.get(key)?.progress is not some(:divided(_)) {
-      state = briefly(state, next => settle(edit next, key, reports_per_step / 10))
+      state = briefly(state, next => save_next_step(edit next, key, reports_per_step / 10))
     }
 
-    _ = briefly(state, next => surveys.advance(edit next, "pump", now))
+    _ = briefly(state, next => surveys.save_next_step(edit next, "pump", now))
     expect flow.portions(state, "pump", day("2026-11-30"), day("2027-01-02")).sum(it => it.liters)
       == 100_000_000 + 100 * short_volumes
   }
@@ -70,9 +70,12 @@ test "no step of a job holds up writers for long, whatever a meter reports withi
 const origin = moment("2026-04-02T00:00:00-03:00")
 const valve_ids: List<Id> = ["v1", "v1-a", "v10", "v2"]
 
+// Even no reports at all are over this limit, so every step goes through just one day.
+const below_any_count = -1
+
 type Slot = Int where 0 <= it <= 24
 type OfFour = Int where 0 <= it <= 3
-type Step = turn(OfFour, Slot, Bool) | allow(u16) | move(OfFour, OfFour) | settle
+type Step = turn(OfFour, Slot, Bool) | allow(u16) | move(OfFour, OfFour) | save
 
 fn put_valve(edit state: State, valve: OfFour, block: Int) {
   state.devices.put(valve_ids[valve], :valve(Valve {
@@ -95,7 +98,7 @@ test "a batch that's divided a day at a time ends the same, whatever changes par
   add_volume(edit state, origin, origin + 7h, 101)
   add_volume(edit state, origin + 7h, origin + 60h + end * 5h, liters)
   state.batches.put(batch, Batch { progress: :pending(now) })
-  for step in steps + List.filled(9, Step.settle) {
+  for step in steps + List.filled(9, Step.save) {
     before = copy state
     match step {
       :turn(valve, slot, opens) => {
@@ -106,7 +109,7 @@ test "a batch that's divided a day at a time ends the same, whatever changes par
       }
       :allow(allowance) => state.allowances.put("pump", allowance)
       :move(valve, block) => put_valve(edit state, valve, block)
-      :settle => settle(edit state, batch, most_reports: -1)
+      :save => save_next_step(edit state, batch, most_reports: below_any_count)
     }
 
     invalidation.invalidate_batches(before, edit state, now)

@@ -146,7 +146,7 @@ fn batch_portions(
   }
 
   row = state.batches.get((meter, batch)) else return []
-  all = batches.finished(state, meter, batch, row.progress)
+  all = batches.division_of(state, meter, batch, row.progress)
 
   prove if facts.are_divisions_sound(state) {
     every portion in all {

@@ -28,14 +28,14 @@ fn add_routes(edit router: http.Router<Text>) {
     () => jobs.when_due(
       database,
       state => state.batches.times(it => it.due),
-      (state, _, key) => batches.settle(edit state, key),
+      (state, _, key) => batches.save_next_step(edit state, key),
     )
   )
   router.background(
     () => jobs.when_due(
       database,
       state => state.surveys.times(it => it.due),
-      (state, tx, meter) => surveys.advance(edit state, meter, tx.now),
+      (state, tx, meter) => surveys.save_next_step(edit state, meter, tx.now),
     )
   )
 }

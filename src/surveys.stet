@@ -151,7 +151,7 @@ fn stretch_end(first: Day, days: Int, last: Day) -> Day {
 }
 
 // Saves which of the next few days were unmetered, and says when to go on.
-pub fn advance(edit state: State, meter: Id, now: Moment) {
+pub fn save_next_step(edit state: State, meter: Id, now: Moment) {
   claim identical(state, State {
     ..old state,
     surveys: state.surveys,
@@ -196,5 +196,7 @@ pub fn advance(edit state: State, meter: Id, now: Moment) {
     next_day = calendar.shifted(last, 1)
   }
 
+  // The job keeps a step only if it changes its row's time, which is `now` at the latest. So if the
+  // next day is already over, the survey is due just after that.
   state.surveys.put(meter, Survey { next_day, due: max(calendar.end_of(next_day), now + 1ms) })
 }

@@ -168,7 +168,7 @@ test "the unmetered days match a count of minutes, however many are saved" (
     take_step(edit state, edit model, step)
     expect_agreement(state, model)
     for _ in 0..runs {
-      for meter in state.surveys.all().keys() { advance(edit state, meter, now) }
+      for meter in state.surveys.all().keys() { save_next_step(edit state, meter, now) }
       expect_agreement(state, model)
     }
   }
@@ -178,9 +178,9 @@ test "a survey goes on at once until today, and its days aren't read from the ev
   var model = Model {}
   var state = new_vineyard(model)
   take_step(edit state, edit model, :turn(0, Near { night: 0, offset: -11 }, true))
-  advance(edit state, "m", now)
+  save_next_step(edit state, "m", now)
   expect state.surveys.get("m") == Survey { next_day: dates[7], due: now + 1ms }
-  advance(edit state, "m", now)
+  save_next_step(edit state, "m", now)
   expect state.surveys.get("m")
     == Survey { next_day: day("2026-04-14"), due: moment("2026-04-15T00:00:00-04:00") }
 
