@@ -8,23 +8,22 @@ import server/verbs { Verbs }
 import ./access { Agronomist, Manager, Person }
 import ./calendar
 import ./events
+import ./route_limits { long_reply_cpu, most_memory }
 import ./state { Block, Measurement, Soil, Stage, database }
 import ./units {
   Capacity, CropFactor, Day, Fullness, Id, Name, Note, Percent, SquareMeters, Target,
 }
 
-// A measurement of every day since 2000, each with the longest note, can take 240 MB as JSON.
-// Copying that out of the read is one step that can't be paused.
-const most_details_memory = 1 << 30
-const most_details_cpu = 2s
-
 pub fn add_routes(edit router: http.Router<Text>) {
   router.write("PUT /blocks/:id", put_block)
   router.read("GET /blocks", list_blocks)
+
+  // A measurement of every day since 2000, each with the longest note, can take 240 MB as JSON.
   router.with(
-    http.Options { memory: most_details_memory, cpu: most_details_cpu },
+    http.Options { memory: most_memory, cpu: long_reply_cpu },
     group => group.read("GET /blocks/:id", show_block),
   )
+
   router.write("PUT /blocks/:id/soils/:from", put_soil)
   router.write("DELETE /blocks/:id/soils/:from", remove_soil)
   router.write("PUT /blocks/:id/stages/:from", put_stage)

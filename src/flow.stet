@@ -9,9 +9,6 @@ import ./facts
 import ./state { State }
 import ./units { Day, Id, Liters }
 
-// What a request may need for the largest report.
-pub const most_memory = 1 << 30
-
 // Returns one portion for each of these days and each place that the meter's water went to.
 pub fn portions(state: State, meter: Id, first: Day, last: Day) -> List<Portion> {
   // A block gets water only on a day when its valve was open, and a leak needs them all closed.

@@ -13,13 +13,14 @@ import ./flow { Leak }
 import ./irrigation { Irrigation }
 import ./left_open { LeftOpen }
 import ./period { Period, Wanted }
+import ./route_limits { most_memory }
 import ./state { database }
 import ./targets { Standing, Tally }
 import ./units { Capacity, Day, Fullness, Id, Liters, Millimeters, Name, Target, Tenths }
 
 pub fn add_routes(edit router: http.Router<Text>) {
   // These go through every day since a block's first, so they may run long, behind other work.
-  router.with(http.Options { slow: :cut, memory: flow.most_memory }, group => {
+  router.with(http.Options { slow: :cut, memory: most_memory }, group => {
     group.read("GET /blocks/:id/account", show_account)
     group.read("GET /targets", list_targets)
     group.read("GET /meters/:id/flow", show_flow)

@@ -7,21 +7,22 @@ import server/verbs { Verbs }
 import ./access { Agronomist, Person }
 import ./blocks { put_status }
 import ./calendar
+import ./flow
 import ./period { Period, Wanted }
 import ./probes { Comparison, Disagreement }
+import ./route_limits { long_reply_cpu, most_memory }
 import ./state { Review, State, Verdict, database }
 import ./units { Day, Id, Note }
-import ./flow
 
 pub fn add_routes(edit router: http.Router<Text>) {
-  // The longest reply is 200 MB, and copying that out of the read is one step that can't be paused.
+  // A report of the most probe days can take 200 MB as JSON.
   router.with(
-    http.Options { slow: :cut, memory: flow.most_memory, cpu: 2s },
+    http.Options { slow: :cut, memory: most_memory, cpu: long_reply_cpu },
     group => group.read("GET /disagreements", list_disagreements),
   )
   router.read("GET /probes/:id/reviews", list_reviews)
   router.with(
-    http.Options { memory: flow.most_memory },
+    http.Options { memory: most_memory },
     group => group.write("PUT /probes/:id/reviews/:day", put_review),
   )
 }
