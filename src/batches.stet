@@ -6,6 +6,7 @@ import ./facts
 import ./open_times
 import ./state { Batch, Progress, State }
 import ./units { Id }
+import ./volume_search
 
 // Writers wait for a step of the job, so it reads about so many valve reports at most. That's over
 // a day's, for the most valves at their quota.
@@ -74,7 +75,7 @@ fn next_progress(
     :underway(due, usage) => (due, usage)
   }
 
-  volumes = state.volumes_in(meter, batch)
+  volumes = volume_search.in_batch(state, meter, batch)
   last = volumes.last() else return :divided([])
   from = so_far?.until else last.from
   if last.to - from > calendar.longest_day

@@ -114,8 +114,11 @@ test "a batch that's divided a day at a time ends the same, whatever changes par
 
     invalidation.invalidate_batches(before, edit state, now)
     found = open_times.of_meter(state, "pump", origin, now)
-    expect flow.portions(state, "pump", first, last)
-      == division.divide_all(state.volumes_in("pump", batch.1), found, state.allowance_of("pump"))
+    expect flow.portions(state, "pump", first, last) == division.divide_all(
+      volume_search.in_batch(state, "pump", batch.1),
+      found,
+      state.allowance_of("pump"),
+    )
   }
 
   expect state.batches.get(batch)?.progress is some(:divided(_))

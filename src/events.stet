@@ -7,6 +7,7 @@ import ./calendar
 import ./division { Volume }
 import ./state { Position, Rain, State, Tie, Weather }
 import ./units { Day, Id, Millimeters, Moisture, Time }
+import ./volume_search
 
 // How far ahead of ours a device's clock may be.
 const max_clock_lead = 10m
@@ -169,7 +170,7 @@ fn record_volume(edit state: State, meter: Id, volume: Volume) -> Outcome {
     return repeated_if(earlier == volume)
   }
 
-  if state.has_overlap(meter, volume) {
+  if volume_search.has_overlap(state, meter, volume) {
     fail error.conflict("some of that time has already been metered", code: "overlap")
   }
 

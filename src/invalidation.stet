@@ -1,9 +1,11 @@
 // Which saved divisions and surveys a change makes out of date.
 import time
 import ./calendar
+import ./edits { changed_keys }
 import ./facts
-import ./state { Batch, State, Survey, changed_keys }
+import ./state { Batch, State, Survey }
 import ./units { Day, Id }
+import ./volume_search
 
 // A burst of events then leads to one division, and not to one each.
 const saving_delay = 10s
@@ -205,7 +207,8 @@ fn batches_under_position(state: State, id: Id, at: Moment) -> List<(Id, time.Da
   }
 
   [(_, newest_batch)] = newest else return []
-  start = if state.volume_before(meter, at) is some((from, volume)) and volume.to > at {
+  start = if volume_search.last_before(state, meter, at) is some((from, volume))
+      and volume.to > at {
     from
   } else {
     at

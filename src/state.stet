@@ -7,6 +7,7 @@ import server/store
 import ./access { agronomist_role, manager_role, speaks_for }
 import ./calendar
 import ./division { Portion, Usage, Volume }
+import ./edits { changed_keys }
 import ./facts
 import ./probes { Comparison }
 import ./invalidation
@@ -14,6 +15,7 @@ import ./units {
   Allowance, Capacity, CropFactor, DailyRain, Day, Fullness, Id, LitersPerHour, Millimeters,
   Moisture, Name, Note, Percent, SquareMeters, Target,
 }
+import ./volume_search
 
 pub data Block {
   name: Name,
@@ -173,65 +175,6 @@ pub State is store.Tables { unmetered_days as "lapses" }
 // A meter that an earlier build saved has no row.
 pub fn State.allowance_of(self, meter: Id) -> Allowance { @allowances.get(meter) else 0 }
 
-// Whether a volume that begins at another time shares any of this one's. Only the last to begin
-// before it can reach into it, since those that are stored don't overlap.
-pub fn State.has_overlap(self, meter: Id, volume: Volume) -> Bool {
-  claim result or facts.clears_neighbors(self, meter, volume)
-
-  (earlier, later) = (@volume_before(meter, volume.from), @volume_after(meter, volume.from))
-  (earlier is some((_, other)) and other.to > volume.from)
-    or (later is some((_, next)) and next.from < volume.to)
-}
-
-// Returns the last of a meter's volumes to begin before a moment, and its key's time.
-pub fn State.volume_before(self, meter: Id, moment: Moment) -> (Moment, Volume)? {
-  claim if result is some((from, volume)) {
-    from < moment and @volumes.row((meter, from)) == volume
-  }
-
-  claim every at: Moment {
-    if at < moment and @volumes.row((meter, at)) is not none {
-      result is some((from, _)) and at <= from
-    }
-  }
-
-  rows = @volumes.all().under(meter).before((meter, moment)).reversed().limit(1).to_list()
-  prove every at: Moment {
-    if at < moment and @volumes.row((meter, at)) is not none {
-      rows.size == 1 and at <= rows[0].0.1
-    }
-  }
-
-  [((id, from), volume)] = rows else return none
-  prove id == meter
-  prove @volumes.row((id, from)) == volume
-  (from, volume)
-}
-
-fn State.volume_after(self, meter: Id, moment: Moment) -> (Moment, Volume)? {
-  claim if result is some((from, volume)) {
-    moment < from and @volumes.row((meter, from)) == volume
-  }
-
-  claim every at: Moment {
-    if moment < at and @volumes.row((meter, at)) is not none {
-      result is some((from, _)) and from <= at
-    }
-  }
-
-  rows = @volumes.all().under(meter).after((meter, moment)).limit(1).to_list()
-  prove every at: Moment {
-    if moment < at and @volumes.row((meter, at)) is not none {
-      rows.size == 1 and rows[0].0.1 <= at
-    }
-  }
-
-  [((id, from), volume)] = rows else return none
-  prove id == meter
-  prove @volumes.row((id, from)) == volume
-  (from, volume)
-}
-
 fn keeps_volumes_apart(before: State, after: State) -> Bool {
   claim if result
       and after.volumes.has_same_origin(before.volumes)
@@ -245,7 +188,7 @@ fn keeps_volumes_apart(before: State, after: State) -> Bool {
 
     volume = after.volumes.get((meter, from)) else continue
     if volume.from != from or from >= calendar.end_of_time { return false }
-    if after.has_overlap(meter, volume) { return false }
+    if volume_search.has_overlap(after, meter, volume) { return false }
   }
 
   prove if after.volumes.has_same_origin(before.volumes) and facts.are_volumes_apart(before) {
@@ -255,51 +198,6 @@ fn keeps_volumes_apart(before: State, after: State) -> Bool {
   }
 
   true
-}
-
-// Returns the keys of the rows that this change has added, edited or removed.
-pub fn changed_keys<K: store.SavedKey + Key + Copy, V: Copy + Owned + Equal, In: store.Place<V>, By: store.Indexes<K, V>>(
-  before: store.Table<K, V, In, By>,
-  after: store.Table<K, V, In, By>,
-) -> List<K> {
-  claim if after.has_same_origin(before) {
-    every key: K { after.row(key) == before.row(key) or result.has(key) }
-  }
-
-  var keys = Set<K>()
-  _ = after.all_changes(before, (key, _, _) => {
-    keys.add(key)
-    true
-  })
-
-  // A proof follows what `all_changes` answers, but not what its function collects.
-  if not after.all_changes(before, (key, _, _) => keys.has(key)) { panic("it visits every edit") }
-  keys.keys()
-}
-
-pub fn State.volumes_in(self, meter: Id, batch: time.Date) -> List<Volume> {
-  claim result.sum(volume => volume.liters) == facts.batch_liters(self, meter, batch)
-  claim every volume in result {
-    any from: Moment {
-      facts.is_in_batch(from, batch) and @volumes.row((meter, from)) == volume
-    }
-  }
-
-  start = batch.start_of_day()
-  rows = @volumes.all().under(meter).from((meter, start)).before((meter, start + 24h)).to_list()
-  spec wanted =
-    @volumes.entries().filter(row => row.0.0 == meter and facts.is_in_batch(row.0.1, batch))
-  prove every row in rows { row.0.0 == meter and facts.is_in_batch(row.0.1, batch) }
-  prove every row in rows { @volumes.entries().has(row) }
-  prove every row in rows { wanted.has(row) }
-  prove every row in wanted { rows.has(row) }
-  proof same_members_sorted(rows, wanted, (a, b) => a.0.1 < b.0.1)
-  proof filter_sum(
-    @volumes.entries(),
-    row => row.0.0 == meter and facts.is_in_batch(row.0.1, batch),
-    row => row.1.liters,
-  )
-  rows.map(row => row.1)
 }
 
 // When the account of a valve's block begins.
@@ -456,7 +354,7 @@ pub State is saved_state.Stored {
         none => false
         some(:pending(_) | :underway(_, _)) => true
         some(:divided(portions)) => portions.sum(portion => portion.liters)
-          == after.volumes_in(meter, date).sum(volume => volume.liters)
+          == volume_search.in_batch(after, meter, date).sum(volume => volume.liters)
       }
     })
 

@@ -7,6 +7,7 @@ import ./facts
 import ./flow
 import ./state { State, Valve }
 import ./units { Day, Id }
+import ./volume_search
 import ./open_times
 
 // How long a valve may be open in one day, in all, at times that its meter doesn't report.
@@ -141,7 +142,10 @@ fn silences(state: State, meter: Id, whole: Span) -> List<Span> {
 
   Span { from, to } = whole
   var found = List<Span>(), reached = from
-  if state.volume_before(meter, from) is some((_, earlier)) { reached = max(from, earlier.to) }
+  if volume_search.last_before(state, meter, from) is some((_, earlier)) {
+    reached = max(from, earlier.to)
+  }
+
   rows = state.volumes.all().under(meter).from((meter, from)).before((meter, to)).to_list()
   prove every row in rows {
     row.0.0 == meter and from <= row.0.1 < to and state.volumes.row((meter, row.0.1)) == row.1
