@@ -1,4 +1,6 @@
-// The stored data, and the rules that every change to it has to pass.
+// The stored data. The rules that every change to it has to pass are in src/rules.stet.
+part rules
+
 import error
 import json { Json }
 import time
@@ -9,8 +11,8 @@ import ./calendar
 import ./division { Portion, Usage, Volume }
 import ./edits { changed_keys }
 import ./facts
-import ./probes { Comparison }
 import ./invalidation
+import ./probes { Comparison }
 import ./units {
   Allowance, Capacity, CropFactor, DailyRain, Day, Fullness, Id, LitersPerHour, Millimeters,
   Moisture, Name, Note, Percent, SquareMeters, Target,
@@ -175,210 +177,9 @@ pub State is store.Tables { unmetered_days as "lapses" }
 // A meter that an earlier build saved has no row.
 pub fn State.allowance_of(self, meter: Id) -> Allowance { @allowances.get(meter) else 0 }
 
-fn keeps_volumes_apart(before: State, after: State) -> Bool {
-  claim if result
-      and after.volumes.has_same_origin(before.volumes)
-      and facts.are_volumes_apart(before) {
-    facts.are_volumes_apart(after)
-  }
-
-  keys = changed_keys(before.volumes, after.volumes)
-  for done, (meter, from) in keys {
-    invariant every i in 0..done { facts.fits(after, keys[i]) }
-
-    volume = after.volumes.get((meter, from)) else continue
-    if volume.from != from or from >= calendar.end_of_time { return false }
-    if volume_search.has_overlap(after, meter, volume) { return false }
-  }
-
-  prove if after.volumes.has_same_origin(before.volumes) and facts.are_volumes_apart(before) {
-    facts.are_volumes_apart(after)
-  } by {
-    facts.volumes_stay_apart(before, after)
-  }
-
-  true
-}
-
-// When the account of a valve's block begins.
-fn State.account_start(self, id: Id) -> Moment? {
-  some(:valve(valve)) = @devices.get(id) else return none
-  calendar.start_of((try @blocks.get(valve.block)).first_day)
-}
-
-fn State.is_within_account(self, id: Id) -> Bool {
-  if @devices.get(id) is not some(:valve(_)) { return true }
-  start = @account_start(id) else return false
-  not @has_reported_before(id, start)
-}
-
 pub fn State.has_reported_before(self, valve: Id, moment: Moment) -> Bool {
   first = @positions.all().under(valve).limit(1).keys() + @ties.all().under(valve).limit(1).keys()
   first.any(((_, at)) => at < moment)
 }
 
 pub const database = saved_state.Database<State>.new()
-
-pub State is saved_state.Stored {
-  // A key may be revoked while a request that used it is under way.
-  fn check_caller(self, user: saved_state.AppUser, _now: Moment) {
-    hash = user.key_hash else return
-    if @keys.find(it => it.hash, hash) is none { fail error.new(401, code: "key_revoked") }
-  }
-
-  fn add_to_change(before: State, edit after: State, edit tx: Tx) {
-    // No route or job removes a batch, or saves one that isn't a division of its volumes. Nor does
-    // one save a wrong unmetered day.
-    if not tx.skips_proof {
-      proved require if facts.are_divisions_sound(before) {
-        facts.saves_only_divisions(before, after)
-      }
-
-      proved require facts.saves_only_unmetered(before, after)
-    }
-
-    invalidation.invalidate_batches(before, edit after, tx.now)
-    invalidation.invalidate_surveys(before, edit after, tx.now)
-  }
-
-  fn rules(before: State, after: State, edit tx: Tx) {
-    // A new table won't compile until it's listed here.
-    State {
-      devices,
-      keys,
-      blocks,
-      allowances,
-      soils,
-      stages,
-      measurements,
-      rains,
-      positions,
-      volumes,
-      moistures,
-      weather,
-      ties,
-      batches,
-      surveys: _,
-      unmetered_days: _,
-      reviews,
-      data_version: _,
-    } = after
-
-    is_manager = tx.role == manager_role
-    layout_by_manager = blocks.all_changes(before.blocks, (_, _, _) => is_manager)
-      and stages.all_changes(before.stages, (_, _, _) => is_manager)
-      and devices.all_changes(before.devices, (_, _, _) => is_manager)
-      and allowances.all_changes(before.allowances, (_, _, _) => is_manager)
-      and keys.all_changes(before.keys, (_, _, _) => is_manager)
-    tx.guard_rule("only the manager lays out the vineyard", layout_by_manager)
-
-    is_agronomist = tx.role == agronomist_role
-    soils_by_agronomist = soils.all_changes(before.soils, (_, _, _) => is_agronomist)
-    tx.guard_rule("only the agronomist sets soil sizes", soils_by_agronomist)
-
-    measured_by_agronomist =
-      measurements.all_changes(before.measurements, (_, _, _) => is_agronomist)
-    tx.guard_rule("only the agronomist sets measurements", measured_by_agronomist)
-
-    reviews_by_agronomist = reviews.all_changes(before.reviews, (_, _, _) => is_agronomist)
-    tx.guard_rule("only the agronomist reviews disagreements", reviews_by_agronomist)
-
-    // A report's day and a day's total aren't events. They follow from those, by the rules below.
-    (user, role) = (tx.user_id, tx.role)
-    own_events = rains.all_changes(before.rains, ((id, _), old_rain, new_rain) => {
-      old_rain?.mm == new_rain?.mm or speaks_for(user, role, id)
-    })
-      and positions.all_changes(before.positions, ((id, _), _, _) => speaks_for(user, role, id))
-      and ties.all_changes(before.ties, ((id, _), _, _) => speaks_for(user, role, id))
-      and volumes.all_changes(before.volumes, ((id, _), _, _) => speaks_for(user, role, id))
-      and moistures.all_changes(before.moistures, ((id, _), _, _) => speaks_for(user, role, id))
-      and weather.all_changes(before.weather, ((id, _), old_day, new_day) => {
-        old_day?.evaporation == new_day?.evaporation or speaks_for(user, role, id)
-      })
-
-    tx.guard_rule("only a device or the manager reports its events", own_events)
-
-    events_are_kept = is_manager
-      or (rains.all_changes(before.rains, (_, old_rain, new_rain) => {
-        old_rain is none or old_rain?.mm == new_rain?.mm
-      })
-        and positions.all_changes(before.positions, (key, was, _) => was is none or ties.has(key))
-        and ties.all_old_rows(before.ties, _ => false)
-        and volumes.all_old_rows(before.volumes, _ => false)
-        and moistures.all_old_rows(before.moistures, _ => false)
-        and weather.all_changes(before.weather, (_, old_day, new_day) => {
-          old_day?.evaporation is none or old_day?.evaporation == new_day?.evaporation
-        }))
-
-    tx.guard_rule("only the manager takes back an event", events_are_kept)
-
-    ties_stand_alone = positions.all_changes(before.positions, (key, _, position) => {
-      position is none or not ties.has(key)
-    }) and ties.all_changes(before.ties, (key, _, tie) => tie is none or not positions.has(key))
-
-    tx.guard_rule("no moment has both a position and a tie", ties_stand_alone)
-
-    // Otherwise that valve's water would be in nobody's account.
-    valves_in_accounts = positions.all_changes(before.positions, ((id, at), _, position) => {
-      position is none or (after.account_start(id) is some(start) and start <= at)
-    })
-      and ties.all_changes(before.ties, ((id, _), _, _) => after.is_within_account(id))
-      and devices.all_changes(before.devices, (id, _, _) => after.is_within_account(id))
-      and blocks.all_changes(before.blocks, (block, _, _) => {
-        devices.all_with_key(it => it.of_block, block).keys().all(id => after.is_within_account(id))
-      })
-
-    tx.guard_rule("a valve has a block, and no event before its first day", valves_in_accounts)
-
-    rain_adds_up = rains.totals_match(
-      before.rains,
-      key: rain => rain.counted_in,
-      amount: rain => rain.mm.units,
-      totals: weather,
-      totals_before: before.weather,
-      total: day => day.rain.units,
-    )
-    tx.guard_rule("a day's rain is the sum of its reports", rain_adds_up)
-
-    rain_is_dated = rains.all_changes(before.rains, ((id, at), _, rain) => {
-      rain is none or (calendar.day_until(at) is some(day) and rain?.counted_in == some((id, day)))
-    })
-
-    tx.guard_rule("rain counts on the day that ran until its report", rain_is_dated)
-
-    metered_once = keeps_volumes_apart(before, after)
-    tx.guard_rule("a meter's volumes don't overlap", metered_once)
-
-    batches_add_up = batches.all_changes(before.batches, ((meter, date), _, new_batch) => {
-      match new_batch?.progress {
-        none => false
-        some(:pending(_) | :underway(_, _)) => true
-        some(:divided(portions)) => portions.sum(portion => portion.liters)
-          == volume_search.in_batch(after, meter, date).sum(volume => volume.liters)
-      }
-    })
-
-    tx.guard_rule("a batch's portions add up to its volumes", batches_add_up)
-
-    // Blocks and events refer to devices, and count on this.
-    kinds_are_fixed = devices.all_changes(before.devices, (_, old_device, new_device) => {
-      old_device is none or old_device?.kind() == new_device?.kind()
-    })
-
-    kept_kinds = tx.keeps_rule("a device stays, and keeps its kind", kinds_are_fixed)
-    proved require kept_kinds
-
-    // Whatever a route or a job changes, no saved division or unmetered day is left wrong for the
-    // events as they now are. Only tests skip this, to break a rule on purpose.
-    if not tx.skips_proof {
-      proved require facts.is_change_of(after, before) and facts.keeps_valves(before, after)
-      proved require if facts.are_divisions_sound(before) and metered_once {
-        facts.are_divisions_sound(after)
-      }
-
-      proved require if facts.are_divisions_sound(before) and facts.are_surveys_sound(before) {
-        facts.are_surveys_sound(after)
-      }
-    }
-  }
-}
