@@ -5,8 +5,9 @@ import json { Json }
 import server/store
 import ./calendar
 import ./division { Volume }
-import ./state { Position, Rain, State, Tie, Weather }
+import ./state { Position, Rain, State, Weather }
 import ./units { Day, Id, Millimeters, Moisture, Time }
+import ./valve_reports
 import ./volume_search
 
 // How far ahead of ours a device's clock may be.
@@ -139,16 +140,10 @@ fn record_evaporation(edit state: State, station: Id, event: EvaporationEvent) -
 }
 
 fn record_position(edit state: State, valve: Id, at: Time, position: Position) -> Outcome {
-  earlier = state.positions.get((valve, at))
-  if earlier == position or state.ties.has((valve, at)) { return :repeated }
-  check_room(count_on_day(state.positions, valve, at) + 2 * count_on_day(state.ties, valve, at))
-  if earlier is none {
-    state.positions.insert((valve, at), position)
-  } else {
-    state.positions.remove((valve, at))
-    state.ties.insert((valve, at), Tie {})
-  }
-
+  if valve_reports.has(state, valve, at, position) { return :repeated }
+  day = calendar.day_of(at)
+  check_room(valve_reports.count(state, valve, calendar.start_of(day), calendar.end_of(day)))
+  valve_reports.add(edit state, valve, at, position)
   check_within_account(state, valve)
   :recorded
 }
@@ -157,7 +152,7 @@ fn record_position(edit state: State, valve: Id, at: Time, position: Position) -
 pub fn check_within_account(state: State, id: Id) {
   :valve(valve) = error.found(state.devices.get(id)) else return
   block = state.blocks.get(valve.block) else panic("a valve's block is there")
-  if state.has_reported_before(id, calendar.start_of(block.first_day)) {
+  if valve_reports.has_any_before(state, id, calendar.start_of(block.first_day)) {
     fail error.conflict(
       "a valve would have an event before its block's first day",
       code: "before_first_day",
@@ -216,9 +211,8 @@ pub fn on_day(state: State, id: Id, day: Day) -> List<Event> {
       found
     }
     :valve(_) => {
-      var reports = rows_on(state.positions, id, day)
-      for (at, _) in rows_on(state.ties, id, day) { reports.extend([(at, :closed), (at, :open)]) }
-      reports.sorted_by(((at, _)) => at).map(((at, position)) => match position {
+      reports = valve_reports.between(state, id, calendar.start_of(day), calendar.end_of(day))
+      reports.map(((at, position)) => match position {
         :open => Event.opened(ValveEvent { at })
         :closed => Event.closed(ValveEvent { at })
       })
@@ -242,8 +236,8 @@ pub fn withdraw(edit state: State, id: Id, event: Event, now: Moment) {
     :evaporation(evaporation) => {
       _ = state.weather.update((id, evaporation.day), weather => { weather.evaporation = none })
     }
-    :opened(turn) => withdraw_position(edit state, id, turn.at, opposite: :closed)
-    :closed(turn) => withdraw_position(edit state, id, turn.at, opposite: :open)
+    :opened(turn) => valve_reports.remove(edit state, id, turn.at, :open)
+    :closed(turn) => valve_reports.remove(edit state, id, turn.at, :closed)
     :volume(volume) => state.volumes.remove((id, volume.from))
     :moisture(moisture) => state.moistures.remove((id, moisture.at))
   }
@@ -253,14 +247,4 @@ fn withdraw_rain(edit state: State, station: Id, at: Time) {
   rain = state.rains.get((station, at)) else panic("the caller found this report")
   _ = state.weather.update(rain.counted_in, weather => { weather.rain -= rain.mm })
   state.rains.remove((station, at))
-}
-
-// If the report was half of a tie, the opposite one is left.
-fn withdraw_position(edit state: State, valve: Id, at: Time, opposite: Position) {
-  if state.ties.has((valve, at)) {
-    state.ties.remove((valve, at))
-    state.positions.insert((valve, at), opposite)
-  } else {
-    state.positions.remove((valve, at))
-  }
 }

@@ -193,7 +193,7 @@ fn State.account_start(self, id: Id) -> Moment? {
 fn State.is_within_account(self, id: Id) -> Bool {
   if @devices.get(id) is not some(:valve(_)) { return true }
   start = @account_start(id) else return false
-  not @has_reported_before(id, start)
+  not valve_reports.has_any_before(self, id, start)
 }
 
 fn rain_adds_up(before: State, after: State) -> Bool {

@@ -17,6 +17,7 @@ import ./units {
   Allowance, Capacity, CropFactor, DailyRain, Day, Fullness, Id, LitersPerHour, Millimeters,
   Moisture, Name, Note, Percent, SquareMeters, Target,
 }
+import ./valve_reports
 import ./volume_search
 
 pub data Block {
@@ -176,10 +177,5 @@ pub State is store.Tables { unmetered_days as "lapses" }
 
 // A meter that an earlier build saved has no row.
 pub fn State.allowance_of(self, meter: Id) -> Allowance { @allowances.get(meter) else 0 }
-
-pub fn State.has_reported_before(self, valve: Id, moment: Moment) -> Bool {
-  first = @positions.all().under(valve).limit(1).keys() + @ties.all().under(valve).limit(1).keys()
-  first.any(((_, at)) => at < moment)
-}
 
 pub const database = saved_state.Database<State>.new()
