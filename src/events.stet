@@ -57,10 +57,15 @@ fn Event.known_at(self) -> Moment {
   }
 }
 
-// The day under which this event is listed.
-fn Event.day(self) -> Day {
+fn Event.is_in_future(self, now: Moment) -> Bool { @known_at() > now + max_clock_lead }
+
+// The day under which this event would be listed. A time in the future has none, since it can't
+// have been stored, and it may be past the calendar's last day.
+fn Event.listed_on(self, now: Moment) -> Day? {
   match self {
+    // This names its day. An earlier build took it even before that day was over.
     :evaporation(evaporation) => evaporation.day
+    _ if @is_in_future(now) => none
     :volume(volume) => calendar.day_of(volume.from)
     // An earlier build took rain at the first moment of 2000, and that stays on its first day.
     :rain(rain) => calendar.day_until(rain.at) else calendar.first_day
@@ -74,7 +79,7 @@ pub type Outcome = recorded | repeated
 pub fn record(edit state: State, id: Id, event: Event, now: Moment) -> Outcome {
   device = error.found(state.devices.get(id))
   error.check(device.kind() == event.device_kind(), "this device can't report that type of event")
-  error.check(event.known_at() <= now + max_clock_lead, "that's in the future", code: "in_future")
+  error.check(not event.is_in_future(now), "that's in the future", code: "in_future")
   match event {
     :rain(rain) => record_rain(edit state, id, rain)
     :evaporation(evaporation) => record_evaporation(edit state, id, evaporation)
@@ -225,11 +230,8 @@ pub fn on_day(state: State, id: Id, day: Day) -> List<Event> {
 
 // Takes back a wrong event, as if it had never been sent.
 pub fn withdraw(edit state: State, id: Id, event: Event, now: Moment) {
-  // An earlier build took a day's evaporation before it could be known.
-  is_in_future = event is not :evaporation(_) and event.known_at() > now + max_clock_lead
-  if is_in_future or not on_day(state, id, event.day()).has(event) {
-    fail error.not_found("this device has no such event")
-  }
+  is_stored = event.listed_on(now) is some(day) and on_day(state, id, day).has(event)
+  if not is_stored { fail error.not_found("this device has no such event") }
 
   match event {
     :rain(rain) => withdraw_rain(edit state, id, rain.at)
