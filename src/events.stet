@@ -18,8 +18,11 @@ const max_daily_events = 1_500
 
 // A larger figure is a station's error code. These aren't in the events' types, since an earlier
 // build stored such reports, and they can still be listed and withdrawn.
-const max_evaporation: Millimeters = 30
-const max_rain: Millimeters = 500
+const max_evaporation_mm = 30
+const max_rain_mm = 500
+
+// No station has ever measured this much rain in a day.
+const max_daily_rain_mm = 2_000
 
 // The rain that has fallen since the station's last report.
 pub data RainEvent { at: Time, mm: Millimeters }
@@ -121,7 +124,7 @@ fn check_room(events_that_day: Int) {
 fn record_rain(edit state: State, station: Id, event: RainEvent) -> Outcome {
   day = calendar.day_until(event.at)
     else fail error.with_field(error.bad_request("must be in the year 2000 or later"), "at")
-  error.check(event.mm <= max_rain, "one report may have 500 mm of rain at most")
+  error.check(event.mm <= max_rain_mm, "one report may have {max_rain_mm} mm of rain at most")
   if state.rains.get((station, event.at)) is some(earlier) {
     return repeated_if(earlier.mm == event.mm)
   }
@@ -129,15 +132,22 @@ fn record_rain(edit state: State, station: Id, event: RainEvent) -> Outcome {
   (start, end) = (calendar.start_of(day), calendar.end_of(day))
   check_room(state.rains.all().after((station, start)).through((station, end)).count())
   weather = state.weather.get((station, day)) else Weather {}
-  rain = Millimeters.of(weather.rain + event.mm)
-    else fail error.conflict("that makes over 2,000 mm of rain in a day", code: "too_much_rain")
+  rain = weather.rain + event.mm
+  if rain > max_daily_rain_mm {
+    // A number in a message can't be given a comma, so this one is written out.
+    fail error.conflict("that makes over 2,000 mm of rain in a day", code: "too_much_rain")
+  }
+
   state.weather.put((station, day), Weather { ..weather, rain })
   state.rains.insert((station, event.at), Rain { counted_in: (station, day), mm: event.mm })
   :recorded
 }
 
 fn record_evaporation(edit state: State, station: Id, event: EvaporationEvent) -> Outcome {
-  error.check(event.mm <= max_evaporation, "a day's evaporation may be 30 mm at most")
+  error.check(
+    event.mm <= max_evaporation_mm,
+    "a day's evaporation may be {max_evaporation_mm} mm at most",
+  )
   weather = state.weather.get((station, event.day)) else Weather {}
   if weather.evaporation is some(earlier) { return repeated_if(earlier == event.mm) }
   state.weather.put((station, event.day), Weather { ..weather, evaporation: event.mm })

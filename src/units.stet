@@ -28,10 +28,10 @@ pub type Thousandths = Decimal(3)
 // How much the vines use for each millimeter of the station's evaporation.
 pub type CropFactor = Thousandths where 0 <= it <= 2
 
-// No station has ever measured this much rain in a day.
+// A station's figure, as it may be stored. src/events.stet has the limits on a new one.
 pub type Millimeters = Thousandths where 0 <= it <= 2_000
 
-// A day's rain. It can pass that limit only where src/upgrade.stet has moved a report to it.
+// A day's rain. It can be over 2,000 only where src/upgrade.stet has moved a report to it.
 pub type DailyRain = Thousandths where 0 <= it <= 4_000
 
 pub type Liters = Int where 0 <= it
