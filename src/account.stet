@@ -6,8 +6,8 @@ import ./facts
 import ./irrigation { Irrigation }
 import ./period { Period }
 import ./state { Block, Soil, Stage, State, Weather }
-import ./targets { Standing }
-import ./units { Capacity, Day, Fullness, Id, Liters, Millimeters, Tenths }
+import ./targets { Level, Standing }
+import ./units { Day, Fullness, Id, Liters, Millimeters, Tenths }
 
 pub data Entry {
   day: Day,
@@ -47,14 +47,13 @@ pub fn Entry.standing(self) -> Standing {
     (if result is :too_dry { percent < 100 }) and (if result is :too_wet { percent > 0 })
   }
 
-  // A measured day's closing is rounded up, so it's judged in tenths of a percent and not in
-  // liters.
-  (held, capacity): (Liters, Capacity) = match @measured {
-    some(percent) => (percent.units, 1_000)
-    none => (@balance.closing_liters, @soil.capacity)
+  // A measured day's closing is rounded up, so it's judged by its percent.
+  level = match @measured {
+    some(percent) => Level.of_percent(percent)
+    none => Level.of_liters(@balance.closing_liters, @soil.capacity)
   }
 
-  targets.standing(held, capacity, @stage?.target, @is_complete)
+  targets.standing(level, @stage?.target, @is_complete)
 }
 
 // What share of this day's soil so much water fills, rounded down.

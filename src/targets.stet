@@ -1,33 +1,37 @@
 // Whether a block ended a day as thirsty as the manager wanted.
 import json { Json }
-import ./units { Capacity, Liters, Target }
+import ./units { Capacity, Fullness, Liters, Target }
 
 // A day is incomplete until it's over, its evaporation has come in and its watering is metered.
 pub type Standing = in_range | too_dry | too_wet | no_target | incomplete
 
+// How full a soil is, as an exact fraction.
+pub data Level { part: Int, whole: Int } where 0 <= part and 0 < whole
+
+pub fn Level.of_liters(held: Liters, capacity: Capacity) -> Level {
+  Level { part: held, whole: capacity }
+}
+
+// A percent's units are tenths.
+pub fn Level.of_percent(percent: Fullness) -> Level { Level { part: percent.units, whole: 1_000 } }
+
 // Both ends of a target are in range. The comparison is exact, and not of a rounded percentage.
-// `closing` and `capacity` may be in any one unit.
-pub fn standing(
-  closing: Liters,
-  capacity: Capacity,
-  target: Target?,
-  is_complete: Bool,
-) -> Standing {
+pub fn standing(level: Level, target: Target?, is_complete: Bool) -> Standing {
   claim (result is :in_range)
     == (is_complete
       and target is some(range)
-      and range.low_percent * capacity <= closing * 100 <= range.high_percent * capacity)
+      and range.low_percent * level.whole <= level.part * 100 <= range.high_percent * level.whole)
 
   claim is_complete or result is :incomplete | :no_target
 
   // Nobody is told to water a full block, or to hold back on an empty one.
-  claim if result is :too_dry { closing < capacity }
-  claim if result is :too_wet { closing > 0 }
+  claim if result is :too_dry { level.part < level.whole }
+  claim if result is :too_wet { level.part > 0 }
 
   range = target else return :no_target
   if not is_complete { return :incomplete }
-  if closing * 100 < range.low_percent * capacity { return :too_dry }
-  if closing * 100 > range.high_percent * capacity { :too_wet } else { :in_range }
+  if level.part * 100 < range.low_percent * level.whole { return :too_dry }
+  if level.part * 100 > range.high_percent * level.whole { :too_wet } else { :in_range }
 }
 
 // How many days had each standing.
