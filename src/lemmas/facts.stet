@@ -30,13 +30,6 @@ pub spec fn metered_between(state: State, meter: Id, from: Int, to: Int) -> Int 
   })
 }
 
-pub proof fn nothing_between(state: State, meter: Id, at: Int) {
-  claim metered_between(state, meter, at, at) == 0
-  claim every day: Day {
-    every block: Id? { saved_between(state, meter, at, at, block, day) == 0 }
-  }
-}
-
 pub proof fn saved_up_to(
   state: State,
   meter: Id,
