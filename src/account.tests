@@ -1,17 +1,17 @@
 // Compares the accounts with a slow, plain model that goes hour by hour and shares no code with
 // them. The days are 2026-04-03 to 2026-04-06, and the second has 25 hours.
 import error
+import ./batches
 import ./devices
 import ./division { Volume }
 import ./events { EvaporationEvent, Event, MoistureEvent, RainEvent, ValveEvent }
 import ./fixtures { day, moment }
+import ./flow
+import ./invalidation
 import ./probes
 import ./state { Measurement, Probe, Valve }
-import ./units { Percent, Target, Thousandths }
-import ./invalidation
-import ./flow
 import ./surveys
-import ./batches
+import ./units { Percent, Target, Thousandths }
 
 const origin = moment("2026-04-03T00:00:00-03:00")
 const dates = day("2026-04-03").through(day("2026-04-06"))

@@ -1,10 +1,10 @@
 import tasks
 import ./division { Volume }
 import ./fixtures { day, moment }
-import ./surveys
-import ./invalidation
 import ./flow
+import ./invalidation
 import ./state { Valve }
+import ./surveys
 
 const midnight = moment("2026-12-01T00:00:00Z")
 const key: (Id, time.Date) = ("pump", day("2026-12-01"))

@@ -5,8 +5,8 @@ import time
 import ./division { Portion, liters_to }
 import ./facts
 import ./flow
-import ./surveys { UnmeteredDays }
 import ./state { State }
+import ./surveys { UnmeteredDays }
 import ./units { Day, Id }
 
 // Each block's list counts back from the last day.

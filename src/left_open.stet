@@ -4,11 +4,10 @@ import json { Json }
 import ./calendar
 import ./division { Opening }
 import ./facts
-import ./flow
+import ./open_times
 import ./period { Period }
 import ./state { State, Valve }
 import ./units { Day, Id }
-import ./open_times
 
 // Up to this many a day, it's quicker to read all of a valve's reports than to look up each day.
 const few_reports = 16

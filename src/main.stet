@@ -8,15 +8,14 @@ import server/jobs
 import server/saved_state
 import server/saved_state_disk
 import ./access
+import ./batches
 import ./blocks
 import ./devices
-import ./flow
-import ./surveys
 import ./reports
 import ./reviews
 import ./state { database }
+import ./surveys
 import ./upgrade
-import ./batches
 
 fn add_routes(edit router: http.Router<Text>) {
   blocks.add_routes(edit router)

@@ -2,11 +2,11 @@
 import json { Json }
 import ./account { Entry }
 import ./calendar
+import ./flow
 import ./irrigation { Irrigation }
 import ./period { Period, max_days }
 import ./state { State }
 import ./units { Day, Id, Moisture, Percent, Tenths }
-import ./flow
 
 // The most that a report may compare, counting each of the vineyard's probes on each of its days.
 const max_probe_days = 750_000

@@ -1,8 +1,8 @@
 // These break each rule in `State.rules` on purpose. The routes never do, so nothing else would
 // notice if a rule were weakened.
 import time
-import ./fixtures { moment }
 import ./access { device_role, field_role }
+import ./fixtures { moment }
 
 const first_day: Day = time.Date { year: 2027, month: 2, day: 1 }
 

@@ -3,9 +3,9 @@
 import time
 import ./calendar
 import ./facts
-import ./unmetered { UnmeteredDay }
 import ./state { State, Survey }
 import ./units { Day, Id }
+import ./unmetered { UnmeteredDay }
 
 // How many days' events are gone through at once. The job takes fewer, since writers wait for it.
 const days_per_read = 31

@@ -4,11 +4,10 @@ import time
 import ./calendar
 import ./division { Opening, Span }
 import ./facts
-import ./flow
+import ./open_times
 import ./state { State, Valve }
 import ./units { Day, Id }
 import ./volume_search
-import ./open_times
 
 // How long a valve may be open in one day, in all, at times that its meter doesn't report.
 const max_unmetered_time = 10m
