@@ -38,8 +38,7 @@ These are the ones that neither SPEC.md nor README.md gives.
 - Each day, rain and irrigation go in, then the vines use water, and then the excess drains. A
   measurement sets the level after all of that.
 - Demand is evaporation × crop factor × area, and all rain counts. Each is rounded to the nearest liter.
-- A soil's mark isn't rounded. The vines' use below it is rounded down, and they never use more than
-  is there.
+- A soil's mark isn't rounded. Below it the vines use demand × water held ÷ mark, rounded down.
 - A soil size or a stage lasts from its day until the next one. The first soil size also covers
   earlier days.
 - If a soil is made smaller, the excess drains that day. If it's made larger, the new part is dry.
@@ -52,7 +51,8 @@ These are the ones that neither SPEC.md nor README.md gives.
   toward that day's quotas. If that day is before 2000, it's refused.
 - Such rain that an earlier build stored is moved at the first start, even if that takes a day past
   its quotas. A stored report from the first moment of 2000 stays on 1 January.
-- A day with no evaporation counts no use, which leaves later days too wet.
+- A day with no evaporation counts no use, which leaves later days too wet. The manager can post an
+  estimate.
 - A station's limits are checked first, so even a repeat of a false figure that's stored gets 400.
 
 **Measurements and doubt**
@@ -85,8 +85,9 @@ These are the ones that neither SPEC.md nor README.md gives.
   and still disagree, it's needed again.
 
 **Devices and layout**
-- A `PUT` of a block or a device is a correction, and applies to all of its history. For a valve or
-  a probe that has really been moved, register a new one, and close the old valve.
+- A `PUT` of a block or a device is a correction, and applies to all of its history. A field that's
+  left out goes back to its default. For a valve or a probe that has really been moved, register a new
+  one, and close the old valve.
 - Blocks and devices can't be deleted, and a device keeps its kind. To retire one, revoke its key.
 - A device has one key at a time, and can read nothing. People's tokens change at a restart.
 - An event may be 10 minutes in the future at most, and can't be from before 2000.
