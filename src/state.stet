@@ -173,6 +173,7 @@ pub type State {
   pub data_version: Int = 1,
 }
 
+// The table of unmetered days is stored under the name that earlier builds gave it.
 pub State is store.Tables { unmetered_days as "lapses" }
 
 // A meter that an earlier build saved has no row.
